@@ -1,0 +1,104 @@
+// What the user writes: named buffers, and the passes that make one frame, in order.
+
+import ./picture { Canvas, Picture, Shape }
+
+// Draws one pass of one frame. `inputs` has the pass's `reads`, and `outputs` has its `overwrites`
+// and then its `updates`. A stored function can reach nothing else, so no use goes undeclared.
+pub type Effect = fn(frame: Int, inputs: [Picture], edit outputs: [Canvas])
+
+pub data Pass {
+  name: Text,
+  effect: Effect,
+  // The pass sees these as they were before it began, even one that it also overwrites.
+  reads: List<Text> = [],
+  // These begin black, so the pass can be given spares in their place.
+  overwrites: List<Text> = [],
+  // These keep their pixels, so the pass waits until nothing earlier is using them.
+  updates: List<Text> = [],
+  during: Frames = Frames {},
+}
+
+// The frames from `start` up to, but not including, `end`.
+pub data Frames { start: Int = 0, end: Int? = none }
+
+pub fn Frames.has(self, frame: Int) -> Bool {
+  frame >= @start and not (@end is some(end) and frame >= end)
+}
+
+pub type Mistake =
+  | bad_size(buffer: Text)
+  | buffer_exists(buffer: Text)
+  | pass_exists(pass: Text)
+  | unknown_buffer(buffer: Text)
+  | written_twice(buffer: Text)
+  | read_and_updated(buffer: Text)
+
+Mistake is Shown {
+  fn text(self) -> Text {
+    match self {
+      :bad_size(buffer) => "buffer {buffer} needs sides of at least 1, and at most 2^48 pixels"
+      :buffer_exists(buffer) => "there's already a buffer named {buffer}"
+      :pass_exists(pass) => "there's already a pass named {pass}"
+      :unknown_buffer(buffer) => "there's no buffer named {buffer}"
+      :written_twice(buffer) => "a pass lists {buffer} twice among its overwrites and updates"
+      :read_and_updated(buffer) =>
+        "a pass both reads and updates {buffer}: read it from the canvas, or overwrite it instead"
+    }
+  }
+}
+
+pub type Access = read | overwrite | update
+
+// One pass's use of one buffer, which is given by its position in `Sequence.buffers`.
+pub data Use { buffer: Size, access: Access }
+
+pub data Buffer { name: Text, shape: Shape }
+
+// A pass whose buffers have been looked up. Its uses are in the order in which its effect gets
+// them, so the reads come first.
+pub data Step { name: Text, effect: Effect, uses: List<Use>, during: Frames }
+
+pub type Sequence {
+  internal readonly buffers: List<Buffer> = [],
+  internal readonly steps: List<Step> = [],
+}
+
+pub fn Sequence.new() -> Sequence { Sequence {} }
+
+// Declares a buffer. It's black before the first frame, and keeps its pixels from each frame to the
+// next.
+pub fn Sequence.add_buffer(edit self, name: Str, width: Int, height: Int) fails Mistake
+    uses nothing {
+  if @buffers.any(buffer => buffer.name == name) { fail :buffer_exists(name) }
+  shape = Shape.from_sides(width, height) else fail :bad_size(name)
+  @buffers.push(Buffer { name, shape })
+}
+
+// Adds a pass after those that are already there.
+pub fn Sequence.add_pass(edit self, pass: Pass) fails Mistake uses nothing {
+  // The trace tells passes apart by their names.
+  if @steps.any(step => step.name == pass.name) { fail :pass_exists(pass.name) }
+
+  written = pass.overwrites + pass.updates
+  for at, name in written {
+    if written[..at].has(name) { fail :written_twice(name) }
+  }
+
+  // Its input would change under it as it drew.
+  if pass.updates.first_where(name => pass.reads.has(name)) is some(name) {
+    fail :read_and_updated(name)
+  }
+
+  uses = @look_up(pass.reads, :read)
+    + @look_up(pass.overwrites, :overwrite)
+    + @look_up(pass.updates, :update)
+  @steps.push(Step { name: pass.name, effect: pass.effect, uses, during: pass.during })
+}
+
+internal fn Sequence.find_buffer(self, name: Str) -> Size fails Mistake {
+  @buffers.find_where(buffer => buffer.name == name) else fail :unknown_buffer(name)
+}
+
+fn Sequence.look_up(self, names: [Text], access: Access) -> List<Use> fails Mistake {
+  names.map(name => Use { buffer: @find_buffer(name), access })
+}
