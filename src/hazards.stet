@@ -1,0 +1,57 @@
+// Works out which earlier tasks a task must wait for, from the buffers that each one uses.
+//
+// A task is one pass of one frame, and tasks are numbered in the order they were written. An
+// overwrite waits for no task here. It only needs some memory to draw in, which is the renamer's
+// business.
+
+import ./sequence { Use }
+
+pub type Hazard =
+  | needs_pixels    // The task reads or updates what the earlier one wrote.
+  | updates_in_use  // The task updates, in place, what the earlier one reads.
+
+pub data Dependency { task: Size, buffer: Size, hazard: Hazard }
+
+// The last task that wrote to a buffer, and those that have read it since.
+type History { writer: Size? = none, readers: Deque<Size> = Deque() }
+
+pub type Hazards { histories: List<History> }
+
+pub fn Hazards.new(buffer_count: Size) -> Hazards {
+  Hazards { histories: List.filled(buffer_count, History {}) }
+}
+
+// Records the next task, and returns what it has to wait for. Tasks before `oldest` have finished,
+// and are left out.
+pub fn Hazards.add(edit self, task: Size, uses: [Use], oldest: Size) -> List<Dependency> {
+  var found = List<Dependency>()
+  for Use { buffer, access } in uses {
+    edit history = @histories[buffer]
+
+    // Without this, a texture that's read forever would have an endless list of readers.
+    while history.readers.first() is some(reader) and reader < oldest {
+      decreases history.readers.size
+
+      history.readers.pop_front()
+    }
+
+    if access is not :overwrite and history.writer is some(writer) and writer >= oldest {
+      found.push(Dependency { task: writer, buffer, hazard: :needs_pixels })
+    }
+
+    if access is :update {
+      for reader in history.readers {
+        found.push(Dependency { task: reader, buffer, hazard: :updates_in_use })
+      }
+    }
+
+    if access is :read {
+      history.readers.push_back(task)
+    } else {
+      history.writer = task
+      history.readers.clear()
+    }
+  }
+
+  found
+}
