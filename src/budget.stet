@@ -1,0 +1,77 @@
+// Divides the memory budget among the buffers. It's done once, before the first frame, so no
+// pixels are allocated or freed while frames are flowing.
+
+import ./picture { pixel_bytes }
+import ./sequence { Sequence }
+
+// What one buffer asks for. It can't do without its `own` copies, and could use up to `most`.
+pub data Demand { bytes: Size, own: Size, most: i128 }
+
+// `needed` is the smallest budget that would do.
+pub data TooSmall { needed: i128 }
+
+pub fn demands(sequence: Sequence, frames_in_flight: Size) -> List<Demand> {
+  var found = sequence.buffers.map(buffer => Demand {
+    bytes: buffer.shape.area() * pixel_bytes,
+    own: 1,
+    most: 1,
+  })
+
+  for step in sequence.steps {
+    for use in step.uses {
+      if use.access is not :overwrite { continue }
+      edit demand = found[use.buffer]
+      demand.most += frames_in_flight
+
+      // A pass that reads what it overwrites needs both copies at once.
+      if step.uses.any(other => other.buffer == use.buffer and other.access is :read) {
+        demand.own = 2
+      }
+    }
+  }
+
+  found
+}
+
+// How many copies of a buffer to allocate. Those beyond its own are spares.
+pub data Share { demand: Demand, copies: Size }
+
+pub fn divide(budget: Size, demands: [Demand]) -> List<Share> fails TooSmall {
+  claim fails == (demands.sum(demand => demand.own * demand.bytes) > budget)
+  claim if succeeds { total_bytes(result) <= budget }
+  claim if succeeds { result.map(share => share.demand) == demands }
+  claim if succeeds {
+    every share in result { share.copies >= share.demand.own }
+  }
+
+  var needed = i128(0)
+  for demand in demands { needed += i128(demand.own) * i128(demand.bytes) }
+  if needed > budget { fail TooSmall { needed } }
+
+  var shares = demands.map(demand => Share { demand, copies: demand.own })
+  var room = budget - Int(needed)
+
+  // Buffers take turns, the largest first, so that small spares don't use up a large one's room.
+  turns = List.filled_by(demands.size, at => at).sorted_by(at => -demands[at].bytes)
+  loop {
+    decreases room
+    invariant total_bytes(shares) + room == budget
+
+    room_before = room
+    for at in turns {
+      invariant total_bytes(shares) + room == budget
+
+      edit share = shares[at]
+      if share.copies < share.demand.most and share.demand.bytes <= room {
+        share.copies += 1
+        room -= share.demand.bytes
+      }
+    }
+
+    if room == room_before { return shares }
+  }
+}
+
+spec fn total_bytes(shares: [Share]) -> Int {
+  shares.sum(share => share.copies * share.demand.bytes)
+}
