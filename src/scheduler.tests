@@ -1,0 +1,184 @@
+import random
+import ./budget
+import ./sketches { Name, Role, Sketch, Sketches, least_bytes, sequence_of }
+
+// A frame and a step. It also stands for the pixels which that task wrote.
+type Turn = (Int, Int)
+
+const frame_count = 5
+const black: Turn = (-1, -1)
+
+// Stands in for the workers and the memory, and checks each task against the order it was written
+// in.
+type Rig {
+  sketches: List<Sketch>,
+  screen: Name,
+  frames_in_flight: Size,
+  scheduler: Scheduler,
+  memory: List<Turn>,
+  running: List<Started> = [],
+  started: List<Turn> = [],
+  finished: List<Turn> = [],
+  shown: Size = 0,
+}
+
+fn Rig.new(sketches: [Sketch], screen: Name, spare_bytes: Size, frames_in_flight: Size) -> Rig {
+  sequence = sequence_of(sketches)
+  bytes = least_bytes(sketches) + spare_bytes
+  shares = budget.divide(bytes, budget.demands(sequence, frames_in_flight))
+  scheduler =
+    Scheduler.new(sequence, Int(screen), shares, Limits { frames: frame_count, frames_in_flight })
+  expect scheduler.renamer.slot_bytes.sum() <= bytes
+  memory = List.filled(scheduler.renamer.slot_bytes.size, black)
+  Rig { sketches, screen, frames_in_flight, scheduler, memory }
+}
+
+// Every task, in the order it was written.
+fn Rig.turns(self) -> List<Turn> {
+  var turns = List<Turn>()
+  for frame in 0..frame_count {
+    for step, sketch in @sketches {
+      if sketch.runs_in(frame) { turns.push((frame, step)) }
+    }
+
+    turns.push((frame, @sketches.size))
+  }
+
+  turns
+}
+
+fn Rig.role(self, turn: Turn, buffer: Int) -> Role {
+  if @sketches.get(turn.1) is some(sketch) { return sketch.roles[buffer] }
+  if buffer == Int(@screen) { :read } else { :ignore }
+}
+
+fn Rig.last_writer(self, before: Turn, buffer: Int) -> Turn {
+  @turns().last_where(turn => turn < before and @role(turn, buffer) is not :ignore | :read)
+    else black
+}
+
+fn Rig.begin(edit self, take task: Started) {
+  turn = (Int(task.frame), Int(task.step))
+  expect not @started.has(turn) and task.frame < @shown + @frames_in_flight
+  for at, placed in task.placements {
+    if placed.is_renamed { expect @role(turn, placed.buffer).overwrites }
+    if placed.access is not :overwrite {
+      expect @memory[placed.slot] == @last_writer(turn, placed.buffer)
+    }
+
+    // Only readers share memory.
+    for other in @running.flat_map(other => other.placements) + task.placements[..at] {
+      if other.slot == placed.slot { expect other.access is :read and placed.access is :read }
+    }
+  }
+
+  @started.push(turn)
+  @running.push(task)
+}
+
+fn Rig.start_pass(edit self) -> Bool {
+  could = @scheduler.can_start_pass()
+  task = @scheduler.start_pass()
+  expect could == (task is not none)
+  if task is some(started) { @begin(started) }
+  could
+}
+
+fn Rig.start_show(edit self) -> Bool {
+  if @running.any(task => task.step == @sketches.size) { return false }
+  task = @scheduler.start_show() else return false
+  expect task.frame == @shown
+  @begin(task)
+  true
+}
+
+fn Rig.finish(edit self, at: Int) {
+  task = @running.remove(at)
+  turn = (Int(task.frame), Int(task.step))
+  for placed in task.placements {
+    if placed.access is not :read { @memory[placed.slot] = turn }
+  }
+
+  if task.step == @sketches.size { @shown += 1 }
+  @finished.push(turn)
+  @scheduler.finish(task.task)
+}
+
+fn Rig.start_all(edit self) {
+  while @start_pass() or @start_show() {}
+}
+
+// Whether nothing that a pass reads or updates is still to be written, and nothing that it updates
+// is still to be read.
+fn Rig.has_pixels(self, turn: Turn) -> Bool {
+  for buffer in 0..4 {
+    role = @role(turn, buffer)
+    if not role.reads and not role.updates { continue }
+    writer = @last_writer(turn, buffer)
+    if writer != black and not @finished.has(writer) { return false }
+    readers = @turns().filter(other => writer < other < turn and @role(other, buffer).reads)
+    if role.updates and not readers.all(reader => @finished.has(reader)) { return false }
+  }
+
+  true
+}
+
+type Spare = Size where it <= 100
+type InFlight = Size where 1 <= it <= 4
+type Workers = Size where 1 <= it <= 5
+
+test "in any order and on any budget, each task finds the right pixels and all of them finish" (
+  sketches: Sketches,
+  screen: Name,
+  spare: Spare,
+  in_flight: InFlight,
+  workers: Workers,
+  seed: u32,
+) {
+  var rig = Rig.new(sketches, screen, each(0, spare), in_flight), rng = random.new(seed)
+  while not rig.scheduler.is_done() {
+    if rng.below(3) > 0 and rig.running.size < workers and rig.start_pass() { continue }
+    if rng.below(3) == 0 and rig.start_show() { continue }
+    if rig.running.is_empty() {
+      is_alive = rig.start_pass() or rig.start_show()
+      expect is_alive
+    } else {
+      rig.finish(rng.below(rig.running.size))
+    }
+  }
+
+  expect rig.finished.sorted() == rig.turns()
+}
+
+test "with spares enough, a pass waits only for its pixels" (
+  sketches: Sketches,
+  screen: Name,
+  in_flight: InFlight,
+  seed: u32,
+) {
+  var rig = Rig.new(sketches, screen, 1 << 20, in_flight), rng = random.new(seed)
+  while not rig.scheduler.is_done() {
+    rig.start_all()
+    for turn in rig.turns() {
+      if turn.1 == sketches.size or turn.0 >= rig.shown + in_flight { continue }
+      expect rig.started.has(turn) == rig.has_pixels(turn)
+    }
+
+    rig.finish(rng.below(rig.running.size))
+  }
+}
+
+test "each spare lets one more frame be drawn at once" {
+  spares = each(0..4)
+  var rig = Rig.new([Sketch { roles: [:overwrite, :ignore, :ignore, :ignore] }], :a, spares * 24, 4)
+  rig.start_all()
+  expect rig.started == List.filled_by(spares + 1, frame => (frame, 0))
+}
+
+test "a pass that has no spare doesn't hold up a later one that needs none" {
+  draw = Sketch { roles: [:overwrite, :ignore, :ignore, :ignore] }
+  other = Sketch { roles: [:ignore, :update, :ignore, :ignore] }
+  var rig = Rig.new([draw, draw, other], :a, 0, 1)
+  rig.start_all()
+  expect rig.started == [(0, 0), (0, 2)]
+}
