@@ -4,6 +4,7 @@
 pub module
 
 import ./src/picture
+import ./src/player
 import ./src/sequence
 
 pub type Pixel = picture.Pixel
@@ -15,3 +16,26 @@ pub type Pass = sequence.Pass
 pub type Effect = sequence.Effect
 pub type Frames = sequence.Frames
 pub type Mistake = sequence.Mistake
+
+pub type Options = player.Options
+pub type Workers = player.Workers
+pub type FramesInFlight = player.FramesInFlight
+pub type Frame = player.Frame
+pub type Flow = player.Flow
+pub type Played<S> = player.Played<S>
+pub type PlayError = player.PlayError
+
+// Draws frames from number 0 on, and calls `show` with each in turn, on the caller's thread. `show`
+// can edit a copy of `state`, which is returned at the end. If `show` fails, so does this.
+//
+// It starts threads, so only main's own task can call it. A `show` that keeps a frame's picture is
+// safe, but the runtime then has to replace that memory with a copy, which the budget doesn't
+// count.
+pub fn play<S: Copy + Owned, E: Copy>(
+  sequence: Sequence,
+  options: Options,
+  state: S,
+  show: concurrent fn(edit S, Frame) -> Flow fails E,
+) -> Played<S> fails PlayError | E uses tasks {
+  player.play(sequence, options, state, show)
+}

@@ -1,4 +1,4 @@
-// Generates small sequences for tests.
+// Generates small sequences for tests, and has the plain way of running one.
 
 import ./picture { Canvas, Picture, Pixel }
 import ./sequence { Frames, Pass, Sequence }
@@ -65,6 +65,31 @@ pub fn least_bytes(sketches: [Sketch]) -> Size {
     copies = if sketches.any(sketch => sketch.roles[Int(name)] is :zoom) { 2 } else { 1 }
     copies * 4 * name.width * name.height
   })
+}
+
+// Runs the passes one after another, with one list for each buffer, and returns each frame.
+pub fn frames_in_order(sketches: [Sketch], screen: Name, frames: Size) -> List<List<Pixel>> {
+  var buffers = Name.all.map(name => List.filled(name.width * name.height, Pixel(0)))
+  var shown = List<List<Pixel>>()
+  for frame in 0..frames {
+    for at, sketch in sketches {
+      if not sketch.runs_in(frame) { continue }
+      var digest = mix(u32(frame), u32(at))
+      for name in sketch.names(role => role.reads) { digest = mix_all(digest, buffers[Int(name)]) }
+
+      overwritten = sketch.names(role => role.overwrites)
+      for name in overwritten { buffers[Int(name)].fill(0) }
+      for name in overwritten + sketch.names(role => role.updates) {
+        digest = mix(digest, 1)
+        y = Int(digest) % name.height
+        scribble_row(edit buffers[Int(name)][y * name.width..(y + 1) * name.width], digest)
+      }
+    }
+
+    shown.push(buffers[Int(screen)])
+  }
+
+  shown
 }
 
 // Depends on every pixel that it's given, and draws just one row of each output, so that a stale

@@ -1,0 +1,109 @@
+import tasks
+import ./src/sketches { Name, Sketch, Sketches, frames_in_order, least_bytes, sequence_of }
+
+type Spare = Size where it <= 100
+type Few = Size where 1 <= it <= 4
+
+data Broken { frame: Int }
+
+// A fresh picture, a zoomer that's fed by it, a trail that's updated in place, and a mix of them.
+const feedback: List<Sketch> = [
+  Sketch { roles: [:ignore, :overwrite, :ignore, :ignore] },
+  Sketch { roles: [:ignore, :read, :zoom, :ignore] },
+  Sketch { roles: [:ignore, :read, :ignore, :update] },
+  Sketch { roles: [:overwrite, :ignore, :read, :read] },
+]
+
+const roomy = Options { screen: "a", budget_bytes: 1000, frames: 6, workers: 3 }
+
+fn keep_pixels(edit shown: List<List<Pixel>>, frame: Frame) -> Flow {
+  expect frame.number == shown.size
+  shown.push(frame.picture.pixels())
+  :go_on
+}
+
+fn frames_played(sketches: [Sketch], options: Options) -> List<List<Pixel>> {
+  play(sequence_of(sketches), options, List<List<Pixel>>(), keep_pixels).state
+}
+
+test "any sequence gives the frames of its passes in order" (
+  sketches: Sketches,
+  screen: Name,
+  spare: Spare,
+  workers: Few,
+  frames_in_flight: Few,
+) {
+  budget_bytes = least_bytes(sketches) + spare
+  options = Options { screen: screen.name, budget_bytes, frames: 5, workers, frames_in_flight }
+  expect frames_played(sketches, options) == frames_in_order(sketches, screen, 5)
+}
+
+test "however the threads take turns, with few spares or none, the frames are the same" {
+  options = Options { ..roomy, budget_bytes: least_bytes(feedback) + each(0, 24, 1000) }
+  shown = simulate(only: [], () => frames_played(feedback, options))
+  expect shown == frames_in_order(feedback, :a, 6)
+}
+
+test "the defaults play too, as do no frames and no passes" {
+  expect frames_played(feedback, Options { screen: "c", budget_bytes: 1000, frames: 3 })
+    == frames_in_order(feedback, :c, 3)
+  expect frames_played(feedback, Options { ..roomy, frames: 0 }).is_empty()
+  expect frames_played([], Options { ..roomy, screen: "d", frames: 2 }) == [[0, 0], [0, 0]]
+}
+
+test "a picture that show keeps isn't drawn over" {
+  played = play(sequence_of(feedback), roomy, List<Picture>(), (edit kept, frame) => {
+    kept.push(frame.picture)
+    :go_on
+  })
+
+  expect played.state.map(picture => copy picture.pixels()) == frames_in_order(feedback, :a, 6)
+}
+
+fn swap_and_draw(_frame: Int, _inputs: [Picture], edit outputs: [Canvas]) {
+  outputs.swap(0, 1)
+  outputs[0].pixels().fill(7)
+}
+
+test "a pass that swaps its canvases doesn't mix up their buffers" {
+  var sequence = sequence_of([])
+  sequence.add_pass(Pass { name: "swap", effect: swap_and_draw, overwrites: ["a", "d"] })
+  options = Options { ..roomy, screen: "d", frames: 2 }
+  expect play(sequence, options, List<List<Pixel>>(), keep_pixels).state == [[7, 7], [7, 7]]
+}
+
+test "show can stop an endless sequence" {
+  played = simulate(only: [], () => {
+    play(sequence_of(feedback), Options { ..roomy, frames: none }, 0, (edit count, frame) => {
+      count += 1
+      if frame.number == 3 { :stop } else { :go_on }
+    })
+  })
+
+  expect played.state == 4
+}
+
+test "a failure in show ends the playing" {
+  expect simulate(only: [], () => {
+    play(sequence_of(feedback), Options { ..roomy, frames: none }, 0, (edit _, frame) => {
+      if frame.number == 2 { fail Broken { frame: frame.number } }
+      :go_on
+    })
+  }) fails Broken { frame: 2 }
+}
+
+test "a deadline ends the playing, and says so" {
+  expect tasks.limit_waits(1s, () => {
+    play(sequence_of(feedback), Options { ..roomy, frames: none }, 0, (edit _, _) => {
+      _ = tasks.sleep(300ms)
+      :go_on
+    })
+  }) fails :canceled
+}
+
+test "options that can't be met are refused" {
+  expect frames_played(feedback, Options { ..roomy, screen: "x" }) fails :unknown_screen("x")
+  expect frames_played(feedback, Options { ..roomy, budget_bytes: 103 }) fails :budget_too_small(
+    104
+  )
+}
