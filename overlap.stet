@@ -36,6 +36,6 @@ pub fn play<S: Copy + Owned, E: Copy>(
   options: Options,
   state: S,
   show: concurrent fn(edit S, Frame) -> Flow fails E,
-) -> Played<S> fails PlayError | E uses tasks {
+) -> Played<S> fails PlayError | E uses tasks, Clock {
   player.play(sequence, options, state, show)
 }

@@ -1,3 +1,4 @@
+import sim
 import tasks
 import ./src/sketches { Name, Sketch, Sketches, frames_in_order, least_bytes, sequence_of }
 
@@ -99,6 +100,24 @@ test "a deadline ends the playing, and says so" {
       :go_on
     })
   }) fails :canceled
+}
+
+test "frames keep to the interval, and a late one isn't followed by a burst" {
+  sim.set_max_delay(0ms)
+  start = Clock.monotonic()
+  options = Options { ..roomy, interval: 20ms }
+  played = play(sequence_of(feedback), options, List<Duration>(), (edit times, frame) => {
+    times.push(Clock.monotonic() - start)
+    _ = tasks.sleep(if frame.number == 2 { 70ms } else { 5ms })
+    :go_on
+  })
+
+  expect played.state == [0ms, 20ms, 40ms, 110ms, 130ms, 150ms]
+}
+
+test "a deadline ends the wait for a frame's turn" {
+  options = Options { ..roomy, interval: 1h }
+  expect tasks.limit_waits(1s, () => frames_played(feedback, options)) fails :canceled
 }
 
 test "options that can't be met are refused" {

@@ -25,6 +25,8 @@ pub data Options {
   workers: Workers? = none,
   // How many frames may be begun and not yet shown. With none, it's two more than the workers.
   frames_in_flight: FramesInFlight? = none,
+  // The time from one frame to the next. With 0s, each is shown as soon as it's ready.
+  interval: Duration = 0s,
 }
 
 pub data Frame { number: Size, picture: Picture }
@@ -64,7 +66,7 @@ pub fn play<S: Copy + Owned, E: Copy>(
       () => cores.each(workers + 1, core => if core > 0 {
         work(sequence, core - 1, bells.workers[core - 1])
       }),
-      () => present(sequence, bells.presenter, state, show),
+      () => present(sequence, options.interval, bells.presenter, state, show),
     )
     Played { state: last_state }
   }
@@ -113,14 +115,16 @@ fn draw(sequence: Sequence, take job: Job) -> List<Written> {
 
 fn present<S: Copy + Owned, E: Copy>(
   sequence: Sequence,
+  interval: Duration,
   bell: Notify,
   first_state: S,
   show: concurrent fn(edit S, Frame) -> Flow fails E,
 ) -> S fails PlayError | E {
-  var state = copy first_state
+  var state = copy first_state, due = Clock.monotonic()
   loop {
     :ok(order) = bell.wait_for_item(() => Shared.next_show()) else fail PlayError.canceled
     :run(job) = take order else break
+    due = wait_for_turn(due) + interval
     task = job.started.task
     if show(edit state, frame_of(sequence, job)) is :stop { break }
     Shared.finish_show(task)
@@ -131,6 +135,15 @@ fn present<S: Copy + Owned, E: Copy>(
 
   Shared.close()
   state
+}
+
+// Returns the time from which the next interval counts. For a frame that was early that's `due`, so
+// that oversleeping doesn't add up. For a late one it's now, so that no burst of frames follows.
+fn wait_for_turn(due: MonotonicTime) -> MonotonicTime fails PlayError {
+  now = Clock.monotonic()
+  if now >= due { return now }
+  if tasks.sleep(due - now) is not :woke { fail :canceled }
+  due
 }
 
 fn frame_of(sequence: Sequence, take job: Job) -> Frame {
