@@ -6,6 +6,7 @@ pub module
 import ./src/picture
 import ./src/player
 import ./src/sequence
+import ./src/trace
 
 pub type Pixel = picture.Pixel
 pub type Picture = picture.Picture
@@ -24,6 +25,10 @@ pub type Frame = player.Frame
 pub type Flow = player.Flow
 pub type Played<S> = player.Played<S>
 pub type PlayError = player.PlayError
+
+pub type Trace = trace.Trace
+pub type Event = trace.Event
+pub type Awaited = trace.Awaited
 
 // Draws frames from number 0 on, and calls `show` with each in turn, on the caller's thread. `show`
 // can edit a copy of `state`, which is returned at the end. If `show` fails, so does this.

@@ -120,6 +120,42 @@ test "a deadline ends the wait for a frame's turn" {
   expect tasks.limit_waits(1s, () => frames_played(feedback, options)) fails :canceled
 }
 
+// Showing is slow here, so the workers get as far ahead as they can.
+fn trace_of(sketches: [Sketch], options: Options) -> Trace {
+  played = play(sequence_of(sketches), options, 0, (edit _, _) => {
+    _ = tasks.sleep(10ms)
+    :go_on
+  })
+
+  played.trace
+}
+
+const redraw: List<Sketch> = [Sketch { roles: [:overwrite, :ignore, :ignore, :ignore] }]
+
+test "the trace lists the passes of the last frames, in the order they were written" {
+  trace = simulate(only: [], () => trace_of(redraw, Options { ..roomy, traced_frames: 2 }))
+  expect trace.events.map(event => "{event.frame} {event.pass}")
+    == ["4 pass 0", "4 (show)", "5 pass 0", "5 (show)"]
+  expect trace.events.all(event => (event.worker is none) == (event.pass == "(show)"))
+  expect trace.events[3].end - trace.events[3].start >= 10ms
+  expect trace_of(redraw, Options { ..roomy, traced_frames: 0 }).events.is_empty()
+}
+
+test "the trace says when a buffer was renamed, and when there was no spare" {
+  renaming = trace_of(redraw, roomy)
+  expect renaming.events[2] is Event { frame: 1, renamed: ["a"], lacked_spare: none, .. }
+
+  waiting = trace_of(redraw, Options { ..roomy, budget_bytes: least_bytes(redraw) + 23 })
+  expect waiting.events[2] is Event { frame: 1, renamed: [], lacked_spare: "a", .. }
+  expect waiting.memory_bytes == least_bytes(redraw)
+}
+
+test "the trace says which pass another waited for" {
+  trail: List<Sketch> = [Sketch { roles: [:update, :ignore, :ignore, :ignore] }]
+  expect trace_of(trail, roomy).events[2].awaited
+    == Awaited { pass: "(show)", frame: 0, buffer: "a" }
+}
+
 test "options that can't be met are refused" {
   expect frames_played(feedback, Options { ..roomy, screen: "x" }) fails :unknown_screen("x")
   expect frames_played(feedback, Options { ..roomy, budget_bytes: 103 }) fails :budget_too_small(

@@ -3,6 +3,7 @@
 
 import tasks { Notify }
 import ./picture { Pixel, pixel_bytes }
+import ./recording { Record, Recording }
 import ./scheduler { Scheduler, Started }
 
 pub type Memory = Frozen<List<Pixel>>
@@ -22,16 +23,17 @@ pub type Board {
   scheduler: Scheduler,
   // A slot is empty while a task is writing to it.
   slots: List<Memory?>,
+  recording: Recording,
   bells: Bells,
   idle_workers: List<Size> = [],
   is_closed: Bool = false,
 }
 
-pub fn Board.new(take scheduler: Scheduler, bells: Bells) -> Board {
+pub fn Board.new(take scheduler: Scheduler, take recording: Recording, bells: Bells) -> Board {
   slots = scheduler.renamer.slot_bytes.map(
     bytes => some(Frozen.of(List.filled(bytes / pixel_bytes, Pixel(0))))
   )
-  Board { scheduler, slots, bells }
+  Board { scheduler, slots, recording, bells }
 }
 
 // Returns none if the worker should wait for its bell.
@@ -50,9 +52,9 @@ pub fn Board.next_pass(edit self, worker: Size) -> Order? {
 }
 
 // The worker has to ask for its next pass after this, so no other needs to be woken.
-pub fn Board.finish_pass(edit self, task: Size, take written: List<Written>) {
+pub fn Board.finish_pass(edit self, take record: Record, take written: List<Written>) {
   for Written { slot, memory } in take written { @slots[slot] = memory }
-  @scheduler.finish(task)
+  @finish(record)
   if @scheduler.can_start_show() { @bells.presenter.wake_all() }
 }
 
@@ -62,15 +64,22 @@ pub fn Board.next_show(edit self) -> Order? {
   :run(@lend(try @scheduler.start_show()))
 }
 
-pub fn Board.finish_show(edit self, task: Size) {
-  @scheduler.finish(task)
+pub fn Board.finish_show(edit self, take record: Record) {
+  @finish(record)
   @wake_a_worker()
 }
+
+pub fn Board.last_frames(self) -> List<Record> { @recording.last_frames() }
 
 // Has each worker quit once its pass is finished.
 pub fn Board.close(edit self) {
   @is_closed = true
   for bell in @bells.workers { bell.wake_all() }
+}
+
+fn Board.finish(edit self, take record: Record) {
+  @scheduler.finish(record.started.task)
+  @recording.add(record)
 }
 
 // The worker that slept last is woken first, since its caches are the warmest.

@@ -2,11 +2,13 @@
 
 import cores
 import tasks { Notify }
-import ./board { Bells, Board, Job, Written }
+import ./board { Bells, Board, Job, Memory, Written }
 import ./budget
 import ./picture { Canvas, Picture }
-import ./scheduler { Limits, Scheduler }
+import ./recording { Record, Recording }
+import ./scheduler { Limits, Scheduler, Started }
 import ./sequence { Sequence }
+import ./trace { Trace }
 
 // The caller's thread is one of the 256 that a program can have.
 const max_workers = 255
@@ -27,13 +29,15 @@ pub data Options {
   frames_in_flight: FramesInFlight? = none,
   // The time from one frame to the next. With 0s, each is shown as soon as it's ready.
   interval: Duration = 0s,
+  // The trace covers this many of the last frames.
+  traced_frames: Size = 120,
 }
 
 pub data Frame { number: Size, picture: Picture }
 
 pub type Flow = go_on | stop
 
-pub data Played<S> { state: S }
+pub data Played<S> { state: S, trace: Trace }
 
 pub type PlayError = unknown_screen(buffer: Text) | budget_too_small(needed_bytes: i128) | canceled
 
@@ -47,7 +51,7 @@ PlayError is Shown {
   }
 }
 
-locked port Shared = Board { next_pass, finish_pass, next_show, finish_show, close }
+locked port Shared = Board { next_pass, finish_pass, next_show, finish_show, close, last_frames }
 
 pub fn play<S: Copy + Owned, E: Copy>(
   sequence: Sequence,
@@ -58,8 +62,11 @@ pub fn play<S: Copy + Owned, E: Copy>(
   workers = options.workers else min(cores.count(), max_workers)
   scheduler = plan(sequence, options, options.frames_in_flight else workers + 2)
   bells = Bells { workers: List.filled_by(workers, _ => Notify.new()), presenter: Notify.new() }
+  memory_bytes = scheduler.renamer.slot_bytes.sum()
 
-  with Shared = Board.new(scheduler, bells) {
+  with Shared = Board.new(scheduler, Recording.new(options.traced_frames), bells) {
+    origin = Clock.monotonic()
+
     // Core 0 is the caller's thread. It gets no worker, so a long pass can't make a frame late. If
     // `present` fails, that cancels the workers.
     (_, last_state) = tasks.all(
@@ -68,7 +75,9 @@ pub fn play<S: Copy + Owned, E: Copy>(
       }),
       () => present(sequence, options.interval, bells.presenter, state, show),
     )
-    Played { state: last_state }
+
+    trace = Trace.of(sequence, Shared.last_frames(), origin, workers, memory_bytes)
+    Played { state: last_state, trace }
   }
 }
 
@@ -82,15 +91,16 @@ fn plan(sequence: Sequence, options: Options, frames_in_flight: Size) -> Schedul
 fn work(sequence: Sequence, worker: Size, bell: Notify) {
   loop {
     :ok(:run(job)) = bell.wait_for_item(() => Shared.next_pass(worker)) else return
-    task = job.started.task
-    Shared.finish_pass(task, draw(sequence, job))
+    Job { started, memory } = take job
+    start = Clock.monotonic()
+    written = draw(sequence, started, memory)
+    Shared.finish_pass(Record { started, worker, start, end: Clock.monotonic() }, written)
   }
 }
 
-// This takes the job so that its inputs are dropped before the pass counts as finished. Otherwise
-// their next writer could find them still shared, and would have to copy them.
-fn draw(sequence: Sequence, take job: Job) -> List<Written> {
-  Job { started, memory } = take job
+// This takes the memory so that the inputs are dropped before the pass counts as finished.
+// Otherwise their next writer could find them still shared, and would have to copy them.
+fn draw(sequence: Sequence, started: Started, take memory: List<Memory>) -> List<Written> {
   var inputs = List<Picture>(), outputs = List<Canvas>()
   for at, pixels in take memory {
     placed = started.placements[at]
@@ -125,9 +135,12 @@ fn present<S: Copy + Owned, E: Copy>(
     :ok(order) = bell.wait_for_item(() => Shared.next_show()) else fail PlayError.canceled
     :run(job) = take order else break
     due = wait_for_turn(due) + interval
-    task = job.started.task
-    if show(edit state, frame_of(sequence, job)) is :stop { break }
-    Shared.finish_show(task)
+
+    Job { started, memory } = take job
+    start = Clock.monotonic()
+    flow = show(edit state, frame_of(sequence, started, memory))
+    Shared.finish_show(Record { started, worker: none, start, end: Clock.monotonic() })
+    if flow is :stop { break }
 
     // If frames are always ready, nothing else here would let the caller's other tasks run.
     _ = tasks.yield_now()
@@ -146,7 +159,7 @@ fn wait_for_turn(due: MonotonicTime) -> MonotonicTime fails PlayError {
   due
 }
 
-fn frame_of(sequence: Sequence, take job: Job) -> Frame {
-  shape = sequence.buffers[job.started.placements[0].buffer].shape
-  Frame { number: job.started.frame, picture: Picture.of(shape, job.memory.remove(0)) }
+fn frame_of(sequence: Sequence, started: Started, take memory: List<Memory>) -> Frame {
+  shape = sequence.buffers[started.placements[0].buffer].shape
+  Frame { number: started.frame, picture: Picture.of(shape, memory.remove(0)) }
 }

@@ -15,11 +15,16 @@ type Task {
   unmet: Size = 0,
   // Here a Dependency names the later task.
   dependents: List<Dependency> = [],
+  holds: Holds = Holds {},
   is_finished: Bool = false,
 }
 
+// What held a pass back: the last task that it waited for, and a buffer that it had no spare for.
+pub data Holds { awaited: Hold? = none, lacked_spare: Size? = none }
+pub data Hold { frame: Size, step: Size, buffer: Size }
+
 // A task that has started, and the memory that it has until it's finished.
-pub data Started { task: Size, frame: Size, step: Size, placements: List<Placement> }
+pub data Started { task: Size, frame: Size, step: Size, placements: List<Placement>, holds: Holds }
 
 pub data Limits { frames: Size?, frames_in_flight: Size } where frames_in_flight >= 1
 
@@ -35,7 +40,7 @@ pub type Scheduler {
   // The passes that wait for no other task and haven't started, oldest first.
   ready: List<Size> = [],
   frames_begun: Size = 0,
-  pub readonly frames_shown: Size = 0,
+  frames_shown: Size = 0,
 }
 
 pub fn Scheduler.new(
@@ -58,7 +63,9 @@ pub fn Scheduler.new(
 
 pub fn Scheduler.is_done(self) -> Bool { @window.is_empty() }
 
-pub fn Scheduler.can_start_pass(self) -> Bool { @first_runnable() is not none }
+// Call this, or `start_pass`, only for a worker that's free, since both note which passes it would
+// have run if there had been a spare.
+pub fn Scheduler.can_start_pass(edit self) -> Bool { @first_runnable() is not none }
 
 // Starts the oldest pass that can run. Favoring the oldest keeps frames coming out steadily.
 pub fn Scheduler.start_pass(edit self) -> Started? {
@@ -80,11 +87,13 @@ pub fn Scheduler.finish(edit self, id: Size) {
   edit task = @window[id - @oldest]
   task.is_finished = true
   @renamer.release(task.bindings)
-  if task.step == @steps.size { @frames_shown += 1 }
+  (frame, step) = (task.frame, task.step)
+  if step == @steps.size { @frames_shown += 1 }
 
   for dependent in replace(edit task.dependents, []) {
     edit later = @window[dependent.task - @oldest]
     later.unmet -= 1
+    later.holds.awaited = Hold { frame, step, buffer: dependent.buffer }
     if later.unmet == 0 {
       @ready.insert(@ready.partition_point(other => other < dependent.task), dependent.task)
     }
@@ -100,8 +109,14 @@ pub fn Scheduler.finish(edit self, id: Size) {
   @begin_frames()
 }
 
-fn Scheduler.first_runnable(self) -> Size? {
-  @ready.find_where(id => @renamer.shortage(@window[id - @oldest].bindings) is none)
+fn Scheduler.first_runnable(edit self) -> Size? {
+  for at, id in @ready {
+    edit task = @window[id - @oldest]
+    buffer = @renamer.shortage(task.bindings) else return at
+    task.holds.lacked_spare = buffer
+  }
+
+  none
 }
 
 fn Scheduler.start(edit self, id: Size) -> Started {
@@ -111,6 +126,7 @@ fn Scheduler.start(edit self, id: Size) -> Started {
     frame: task.frame,
     step: task.step,
     placements: @renamer.place(task.bindings),
+    holds: task.holds,
   }
 }
 

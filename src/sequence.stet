@@ -58,6 +58,9 @@ pub data Buffer { name: Text, shape: Shape }
 // them, so the reads come first.
 pub data Step { name: Text, effect: Effect, uses: List<Use>, during: Frames }
 
+// What a trace calls the showing of a frame.
+const show_name = "(show)"
+
 pub type Sequence {
   internal readonly buffers: List<Buffer> = [],
   internal readonly steps: List<Step> = [],
@@ -77,7 +80,9 @@ pub fn Sequence.add_buffer(edit self, name: Str, width: Int, height: Int) fails 
 // Adds a pass after those that are already there.
 pub fn Sequence.add_pass(edit self, pass: Pass) fails Mistake uses nothing {
   // The trace tells passes apart by their names.
-  if @steps.any(step => step.name == pass.name) { fail :pass_exists(pass.name) }
+  if pass.name == show_name or @steps.any(step => step.name == pass.name) {
+    fail :pass_exists(pass.name)
+  }
 
   written = pass.overwrites + pass.updates
   for at, name in written {
@@ -97,6 +102,11 @@ pub fn Sequence.add_pass(edit self, pass: Pass) fails Mistake uses nothing {
 
 internal fn Sequence.find_buffer(self, name: Str) -> Size fails Mistake {
   @buffers.find_where(buffer => buffer.name == name) else fail :unknown_buffer(name)
+}
+
+// The step after the last one shows the frame.
+internal fn Sequence.step_name(self, step: Size) -> Text {
+  if step == @steps.size { show_name } else { @steps[step].name }
 }
 
 fn Sequence.look_up(self, names: [Text], access: Access) -> List<Use> fails Mistake {

@@ -39,6 +39,7 @@ test "a pass that can't be run is refused, and leaves the sequence as it was" {
 
   sequence.add_pass(idle())
   expect sequence.add_pass(idle()) fails :pass_exists("idle")
+  expect sequence.add_pass(Pass { ..idle(), name: "(show)" }) fails :pass_exists("(show)")
 }
 
 test "a range of frames has its start but not its end" {

@@ -1,0 +1,59 @@
+// What happened in the last frames that were shown, in the user's own names.
+
+import ./recording { Record }
+import ./sequence { Sequence }
+
+// The earlier pass that a pass had to wait for longest, and the buffer that they both use.
+pub data Awaited { pass: Text, frame: Size, buffer: Text }
+
+// One pass of one frame. Showing a frame is listed as a pass too, with no worker.
+pub data Event {
+  frame: Size,
+  pass: Text,
+  worker: Size?,
+  // These count from the start of playing.
+  start: Duration,
+  end: Duration,
+  // The buffers for which it was given other memory, since theirs was still in use.
+  renamed: List<Text>,
+  awaited: Awaited?,
+  // A buffer for which it had no spare, at a time when a worker was free to run it.
+  lacked_spare: Text?,
+}
+
+pub data Trace {
+  // In the order in which the passes were written, frame by frame.
+  events: List<Event>,
+  workers: Size,
+  // What was allocated for buffers and spares.
+  memory_bytes: Size,
+}
+
+internal fn Trace.of(
+  sequence: Sequence,
+  records: [Record],
+  origin: MonotonicTime,
+  workers: Size,
+  memory_bytes: Size,
+) -> Trace {
+  Trace { events: records.map(record => event_of(sequence, record, origin)), workers, memory_bytes }
+}
+
+fn event_of(sequence: Sequence, record: Record, origin: MonotonicTime) -> Event {
+  started = record.started
+  renamed = started.placements.filter(placed => placed.is_renamed)
+  Event {
+    frame: started.frame,
+    pass: sequence.step_name(started.step),
+    worker: record.worker,
+    start: record.start - origin,
+    end: record.end - origin,
+    renamed: renamed.map(placed => sequence.buffers[placed.buffer].name),
+    awaited: started.holds.awaited.map(hold => Awaited {
+      pass: sequence.step_name(hold.step),
+      frame: hold.frame,
+      buffer: sequence.buffers[hold.buffer].name,
+    }),
+    lacked_spare: started.holds.lacked_spare.map(buffer => sequence.buffers[buffer].name),
+  }
+}
