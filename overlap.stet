@@ -3,6 +3,7 @@
 
 pub module
 
+import ./src/feedback
 import ./src/picture
 import ./src/player
 import ./src/sequence
@@ -29,6 +30,7 @@ pub type PlayError = player.PlayError
 pub type Trace = trace.Trace
 pub type Event = trace.Event
 pub type Awaited = trace.Awaited
+pub type Feedback = feedback.Feedback
 
 // Draws frames from number 0 on, and calls `show` with each in turn, on the caller's thread. `show`
 // can edit a copy of `state`, which is returned at the end. If `show` fails, so does this.

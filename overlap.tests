@@ -8,7 +8,7 @@ type Few = Size where 1 <= it <= 4
 data Broken { frame: Int }
 
 // A fresh picture, a zoomer that's fed by it, a trail that's updated in place, and a mix of them.
-const feedback: List<Sketch> = [
+const with_feedback: List<Sketch> = [
   Sketch { roles: [:ignore, :overwrite, :ignore, :ignore] },
   Sketch { roles: [:ignore, :read, :zoom, :ignore] },
   Sketch { roles: [:ignore, :read, :ignore, :update] },
@@ -40,25 +40,25 @@ test "any sequence gives the frames of its passes in order" (
 }
 
 test "however the threads take turns, with few spares or none, the frames are the same" {
-  options = Options { ..roomy, budget_bytes: least_bytes(feedback) + each(0, 24, 1000) }
-  shown = simulate(only: [], () => frames_played(feedback, options))
-  expect shown == frames_in_order(feedback, :a, 6)
+  options = Options { ..roomy, budget_bytes: least_bytes(with_feedback) + each(0, 24, 1000) }
+  shown = simulate(only: [], () => frames_played(with_feedback, options))
+  expect shown == frames_in_order(with_feedback, :a, 6)
 }
 
 test "the defaults play too, as do no frames and no passes" {
-  expect frames_played(feedback, Options { screen: "c", budget_bytes: 1000, frames: 3 })
-    == frames_in_order(feedback, :c, 3)
-  expect frames_played(feedback, Options { ..roomy, frames: 0 }).is_empty()
+  expect frames_played(with_feedback, Options { screen: "c", budget_bytes: 1000, frames: 3 })
+    == frames_in_order(with_feedback, :c, 3)
+  expect frames_played(with_feedback, Options { ..roomy, frames: 0 }).is_empty()
   expect frames_played([], Options { ..roomy, screen: "d", frames: 2 }) == [[0, 0], [0, 0]]
 }
 
 test "a picture that show keeps isn't drawn over" {
-  played = play(sequence_of(feedback), roomy, List<Picture>(), (edit kept, frame) => {
+  played = play(sequence_of(with_feedback), roomy, List<Picture>(), (edit kept, frame) => {
     kept.push(frame.picture)
     :go_on
   })
 
-  expect played.state.map(picture => copy picture.pixels()) == frames_in_order(feedback, :a, 6)
+  expect played.state.map(picture => copy picture.pixels()) == frames_in_order(with_feedback, :a, 6)
 }
 
 fn swap_and_draw(_frame: Int, _inputs: [Picture], edit outputs: [Canvas]) {
@@ -75,7 +75,7 @@ test "a pass that swaps its canvases doesn't mix up their buffers" {
 
 test "show can stop an endless sequence" {
   played = simulate(only: [], () => {
-    play(sequence_of(feedback), Options { ..roomy, frames: none }, 0, (edit count, frame) => {
+    play(sequence_of(with_feedback), Options { ..roomy, frames: none }, 0, (edit count, frame) => {
       count += 1
       if frame.number == 3 { :stop } else { :go_on }
     })
@@ -86,7 +86,7 @@ test "show can stop an endless sequence" {
 
 test "a failure in show ends the playing" {
   expect simulate(only: [], () => {
-    play(sequence_of(feedback), Options { ..roomy, frames: none }, 0, (edit _, frame) => {
+    play(sequence_of(with_feedback), Options { ..roomy, frames: none }, 0, (edit _, frame) => {
       if frame.number == 2 { fail Broken { frame: frame.number } }
       :go_on
     })
@@ -95,7 +95,7 @@ test "a failure in show ends the playing" {
 
 test "a deadline ends the playing, and says so" {
   expect tasks.limit_waits(1s, () => {
-    play(sequence_of(feedback), Options { ..roomy, frames: none }, 0, (edit _, _) => {
+    play(sequence_of(with_feedback), Options { ..roomy, frames: none }, 0, (edit _, _) => {
       _ = tasks.sleep(300ms)
       :go_on
     })
@@ -106,7 +106,7 @@ test "frames keep to the interval, and a late one isn't followed by a burst" {
   sim.set_max_delay(0ms)
   start = Clock.monotonic()
   options = Options { ..roomy, interval: 20ms }
-  played = play(sequence_of(feedback), options, List<Duration>(), (edit times, frame) => {
+  played = play(sequence_of(with_feedback), options, List<Duration>(), (edit times, frame) => {
     times.push(Clock.monotonic() - start)
     _ = tasks.sleep(if frame.number == 2 { 70ms } else { 5ms })
     :go_on
@@ -117,7 +117,7 @@ test "frames keep to the interval, and a late one isn't followed by a burst" {
 
 test "a deadline ends the wait for a frame's turn" {
   options = Options { ..roomy, interval: 1h }
-  expect tasks.limit_waits(1s, () => frames_played(feedback, options)) fails :canceled
+  expect tasks.limit_waits(1s, () => frames_played(with_feedback, options)) fails :canceled
 }
 
 // Showing is slow here, so the workers get as far ahead as they can.
@@ -156,9 +156,18 @@ test "the trace says which pass another waited for" {
     == Awaited { pass: "(show)", frame: 0, buffer: "a" }
 }
 
+test "the trace names the feedback effects, and no other pass" {
+  expect trace_of(redraw, roomy).feedback.is_empty()
+  expect trace_of(with_feedback, roomy).feedback
+      .map(found => (found.passes, found.buffers))
+      .sorted()
+    == [(["pass 1"], ["c"]), (["pass 2", "pass 3"], ["d"])]
+}
+
 test "options that can't be met are refused" {
-  expect frames_played(feedback, Options { ..roomy, screen: "x" }) fails :unknown_screen("x")
-  expect frames_played(feedback, Options { ..roomy, budget_bytes: 103 }) fails :budget_too_small(
-    104
-  )
+  expect frames_played(with_feedback, Options { ..roomy, screen: "x" }) fails :unknown_screen("x")
+  expect frames_played(with_feedback, Options {
+    ..roomy,
+    budget_bytes: 103,
+  }) fails :budget_too_small(104)
 }

@@ -1,5 +1,6 @@
 // What happened in the last frames that were shown, in the user's own names.
 
+import ./feedback { Feedback }
 import ./recording { Record }
 import ./sequence { Sequence }
 
@@ -24,6 +25,8 @@ pub data Event {
 pub data Trace {
   // In the order in which the passes were written, frame by frame.
   events: List<Event>,
+  // The loops that keep frames from overlapping, with the slowest first.
+  feedback: List<Feedback>,
   workers: Size,
   // What was allocated for buffers and spares.
   memory_bytes: Size,
@@ -36,7 +39,12 @@ internal fn Trace.of(
   workers: Size,
   memory_bytes: Size,
 ) -> Trace {
-  Trace { events: records.map(record => event_of(sequence, record, origin)), workers, memory_bytes }
+  Trace {
+    events: records.map(record => event_of(sequence, record, origin)),
+    feedback: feedback.find(sequence, records),
+    workers,
+    memory_bytes,
+  }
 }
 
 fn event_of(sequence: Sequence, record: Record, origin: MonotonicTime) -> Event {

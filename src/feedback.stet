@@ -1,0 +1,107 @@
+// Finds the feedback effects in a recording: passes that, by way of each other, wait for their own
+// work on an earlier frame. No number of spares or workers lets two frames of such a loop overlap.
+
+import graph
+import ./hazards { Dependency, Hazards }
+import ./recording { Record }
+import ./sequence { Sequence, Use }
+
+pub data Feedback {
+  // It was seen from the first of these frames to the last.
+  first_frame: Size,
+  last_frame: Size,
+  passes: List<Text>,
+  // The buffers that tie one frame of the loop to the next.
+  buffers: List<Text>,
+  // The loop's longest chain of work, for each frame. Frames can't come faster than this.
+  time_per_frame: Duration,
+}
+
+// Takes records in the order that their tasks were written, and returns the slowest loop first.
+pub fn find(sequence: Sequence, records: [Record]) -> List<Feedback> {
+  // Each scene is taken by itself, since two scenes' waits could make a loop that neither has.
+  var cuts = List<Int>()
+  for step in sequence.steps {
+    cuts.push(step.during.start)
+    if step.during.end is some(end) { cuts.push(end) }
+  }
+
+  cuts.sort()
+  var found = List<Feedback>()
+  for scene in records.chunks_by(
+    record => cuts.partition_point(cut => cut <= record.started.frame)
+  ) {
+    found.append(find_in_scene(sequence, scene))
+  }
+
+  found.sorted_by(feedback => -feedback.time_per_frame.micros())
+}
+
+type Loop { steps: List<Size>, carriers: List<Size> = [], longest_chain: Duration = 0s }
+
+fn find_in_scene(sequence: Sequence, records: [Record]) -> List<Feedback> {
+  dependencies = dependencies_of(sequence, records)
+  var loops = candidate_loops(sequence, records, dependencies)
+  var loop_of = List.filled(sequence.steps.size + 1, 0)
+  for at, candidate in loops {
+    for step in candidate.steps { loop_of[step] = at }
+  }
+
+  // When each task would have ended, if it had waited for nothing but its own loop.
+  var ends = List<Duration>()
+  for at, record in records {
+    home = loop_of[record.started.step]
+    var start = 0s
+    for dependency in dependencies[at] {
+      earlier = records[dependency.task].started
+      if loop_of[earlier.step] != home { continue }
+      start = max(start, ends[dependency.task])
+      if earlier.frame < record.started.frame {
+        loops[home].carriers.push_unique(dependency.buffer)
+      }
+    }
+
+    ends.push(start + (record.end - record.start))
+    loops[home].longest_chain = max(loops[home].longest_chain, ends[at])
+  }
+
+  first_frame = records[0].started.frame
+  last_frame = records[records.size - 1].started.frame
+  loops.filter(found => not found.carriers.is_empty()).map(found => Feedback {
+    first_frame,
+    last_frame,
+    passes: found.steps.sorted().map(step => sequence.step_name(step)),
+    buffers: found.carriers.sorted().map(buffer => sequence.buffers[buffer].name),
+    time_per_frame: found.longest_chain / (last_frame - first_frame + 1),
+  })
+}
+
+// Returns what each record depends on, whether or not it happened to wait. A task is a position in
+// `records`.
+fn dependencies_of(sequence: Sequence, records: [Record]) -> List<List<Dependency>> {
+  var hazards = Hazards.new(sequence.buffers.size), dependencies = List<List<Dependency>>()
+  for at, record in records {
+    uses =
+      record.started.placements.map(placed => Use { buffer: placed.buffer, access: placed.access })
+    dependencies.push(hazards.add(at, uses, oldest: 0))
+  }
+
+  dependencies
+}
+
+// Groups the steps that depend on each other. A step that's in no loop is in a group of its own.
+fn candidate_loops(
+  sequence: Sequence,
+  records: [Record],
+  dependencies: [List<Dependency>],
+) -> List<Loop> {
+  var edges = Set<(Size, Size)>()
+  for at, record in records {
+    for dependency in dependencies[at] {
+      edges.add((records[dependency.task].started.step, record.started.step))
+    }
+  }
+
+  steps = List<Size>.filled_by(sequence.steps.size + 1, step => step)
+  graph.strongly_connected_components(steps, edges.keys()).map(group => Loop { steps: group })
+}
