@@ -31,6 +31,7 @@ pub type Trace = trace.Trace
 pub type Event = trace.Event
 pub type Awaited = trace.Awaited
 pub type Feedback = feedback.Feedback
+pub type Pace = trace.Pace
 
 // Draws frames from number 0 on, and calls `show` with each in turn, on the caller's thread. `show`
 // can edit a copy of `state`, which is returned at the end. If `show` fails, so does this.

@@ -1,5 +1,7 @@
 // What happened in the last frames that were shown, in the user's own names.
 
+part summary
+
 import ./feedback { Feedback }
 import ./recording { Record }
 import ./sequence { Sequence }

@@ -1,0 +1,56 @@
+fn event(frame: Size, pass: Str, worker: Size?, start: Duration, end: Duration) -> Event {
+  Event { frame, pass, worker, start, end, renamed: [], awaited: none, lacked_spare: none }
+}
+
+fn three_frames() -> Trace {
+  Trace {
+    events: [
+      event(0, "zoom", 0, 0ms, 2ms),
+      event(0, "(show)", none, 2ms, 3ms),
+      Event {
+        ..event(1, "zoom", 1, 2ms, 4ms),
+        renamed: ["echo"],
+        awaited: Awaited { pass: "zoom", frame: 0, buffer: "echo" },
+      },
+      event(1, "(show)", none, 4ms, 5ms),
+      Event { ..event(2, "zoom", 0, 5ms, 10ms), renamed: ["echo"], lacked_spare: "echo" },
+      event(2, "(show)", none, 10ms, 11ms),
+    ],
+    feedback: [
+      Feedback {
+        first_frame: 0,
+        last_frame: 2,
+        passes: ["zoom"],
+        buffers: ["echo"],
+        time_per_frame: 3ms,
+      },
+    ],
+    workers: 2,
+    memory_bytes: 4096,
+  }
+}
+
+test "the pace is measured between the showing of frames" {
+  expect three_frames().pace() == Pace { mean_gap: 4ms, longest_gap: 6ms }
+  expect three_frames().pace(0, 1) == Pace { mean_gap: 2ms, longest_gap: 2ms }
+  expect three_frames().pace(2) is none
+}
+
+test "the summary has the pace, each pass and each feedback loop" {
+  expect three_frames().summary() == """
+    Frames 0 to 2, on 2 workers, in 4,096 bytes.
+    A frame every 4.00 ms, with gaps of up to 6.00 ms.
+
+    pass         runs       each    renamed   no spare
+    zoom            3    3.00 ms          2          1
+    (show)          3    1.00 ms          0          0
+
+    Feedback through echo in frames 0 to 2 (zoom) needs 3.00 ms of each 4.00 ms frame.
+    """
+}
+
+test "the summary says when there's nothing to report" {
+  expect Trace { ..three_frames(), feedback: [] }.summary()
+    .ends_with("\nNo feedback keeps these frames from overlapping.")
+  expect Trace { ..three_frames(), events: [] }.summary() == "No frames were traced."
+}
