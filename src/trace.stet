@@ -1,6 +1,6 @@
 // What happened in the last frames that were shown, in the user's own names.
 
-part summary
+part summary, timeline
 
 import ./feedback { Feedback }
 import ./recording { Record }

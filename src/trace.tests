@@ -54,3 +54,21 @@ test "the summary says when there's nothing to report" {
     .ends_with("\nNo feedback keeps these frames from overlapping.")
   expect Trace { ..three_frames(), events: [] }.summary() == "No frames were traced."
 }
+
+test "the timeline has a bar for each pass, and marks those in a feedback loop" {
+  svg = three_frames().timeline_svg()
+  expect svg.count("<g>") == 6 and svg.count("#d00000") == 3
+  expect svg.contains(
+    "zoom in frame 1 took 2.00 ms. It waited for zoom in frame 0, because of echo. It renamed echo."
+  )
+  expect svg.contains("It had no spare for echo at first.")
+
+  // The second zoom is on worker 1, from 2 ms to 4 ms of 11.
+  expect svg.contains("<rect x='243.6' y='64' width='163.6'")
+}
+
+test "a pass's name can't break the timeline, and nor can an empty trace" {
+  odd = Trace { ..three_frames(), events: [event(0, "<b>&", 0, 0ms, 0ms)] }
+  expect odd.timeline_svg().contains("&lt;b&gt;&amp;")
+  expect Trace { ..odd, events: [] }.timeline_svg().contains("0 frames")
+}

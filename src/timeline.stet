@@ -1,0 +1,92 @@
+// A trace as a picture, with a lane for each thread and a bar for each pass.
+
+part of trace
+
+import markup
+
+const lane_height = 34
+const left_margin = 80
+const top_margin = 30
+const width_per_frame = 90
+const least_width = 900
+const letter_width = 7
+
+// Neighboring frames get different colors, so overlap shows as a mix of them.
+const frame_colors = ["#8ecae6", "#ffd166", "#a7d8a0", "#cdb4db", "#f4b6a6", "#c9d1d9"]
+
+// Maps times to distances from the picture's left edge.
+data Axis { start: Duration, length: Duration, width: Int }
+
+fn Axis.x(self, time: Duration) -> F64 {
+  F64(left_margin) + F64(@width) * (time - @start).float_seconds() / @length.float_seconds()
+}
+
+// Returns an SVG file. A pass that's in a feedback loop has a red line under it, and pointing at a
+// bar tells what held it back.
+pub fn Trace.timeline_svg(self) -> Text {
+  start = @events.map(event => event.start).min() else 0s
+  end = @events.map(event => event.end).max() else 0s
+  frames = @events.count(event => event.worker is none)
+  axis = Axis {
+    start,
+    length: max(end - start, 1us),
+    width: max(frames * width_per_frame, least_width),
+  }
+
+  var shapes = List<Html>()
+  for lane in 0..=@workers {
+    name: Text = if lane < @workers { "worker {lane}" } else { "show" }
+    shapes.push("<text x='8' y='{top_margin + lane * lane_height + 17}'>{name}</text>")
+  }
+
+  for event in @events { shapes.push(@bar(event, axis)) }
+
+  width = left_margin + axis.width + 10
+  height = top_margin + (@workers + 1) * lane_height
+  picture: Html = """
+    <svg xmlns='http://www.w3.org/2000/svg' width='{width}' height='{height}' font-family='monospace' font-size='11'>
+    <rect width='{width}' height='{height}' fill='white'/>
+    <text x='8' y='18'>{frames} frames in {in_ms(end - start)}. Each frame has a color, and red marks feedback.</text>
+    {shapes}
+    </svg>
+    """
+  picture.text()
+}
+
+fn Trace.bar(self, event: Event, axis: Axis) -> Html {
+  left = axis.x(event.start)
+  span = max(axis.x(event.end) - left, 1.0)  // Even the quickest pass can be seen.
+  (x, width) = (left.to_fixed(1), span.to_fixed(1))
+  y = top_margin + (event.worker else @workers) * lane_height
+  color = frame_colors[event.frame % frame_colors.size]
+  var shapes: List<Html> = [
+    "<rect x='{x}' y='{y}' width='{width}' height='26' fill='{color}' stroke='white' stroke-width='0.5'/>",
+  ]
+
+  if @is_in_feedback(event) {
+    shapes.push("<rect x='{x}' y='{y + 26}' width='{width}' height='4' fill='#d00000'/>")
+  }
+
+  if F64((event.pass.char_count() + 1) * letter_width) <= span {
+    shapes.push("<text x='{x}' dx='3' y='{y + 17}'>{event.pass}</text>")
+  }
+
+  "<g><title>{describe(event)}</title>{shapes}</g>\n"
+}
+
+fn Trace.is_in_feedback(self, event: Event) -> Bool {
+  @feedback.any(
+    found => found.first_frame <= event.frame <= found.last_frame and found.passes.has(event.pass)
+  )
+}
+
+fn describe(event: Event) -> Text {
+  var text = "{event.pass} in frame {event.frame} took {in_ms(event.end - event.start)}."
+  if event.awaited is some(awaited) {
+    text.add(" It waited for {awaited.pass} in frame {awaited.frame}, because of {awaited.buffer}.")
+  }
+
+  if event.lacked_spare is some(buffer) { text.add(" It had no spare for {buffer} at first.") }
+  if not event.renamed.is_empty() { text.add(" It renamed {event.renamed.join(", ")}.") }
+  text
+}
