@@ -50,7 +50,7 @@ pub fn Trace.timeline_svg(self) -> Text {
     {shapes}
     </svg>
     """
-  picture.text()
+  picture.xml()
 }
 
 fn Trace.bar(self, event: Event, axis: Axis) -> Html {

@@ -68,7 +68,7 @@ test "the timeline has a bar for each pass, and marks those in a feedback loop" 
 }
 
 test "a pass's name can't break the timeline, and nor can an empty trace" {
-  odd = Trace { ..three_frames(), events: [event(0, "<b>&", 0, 0ms, 0ms)] }
-  expect odd.timeline_svg().contains("&lt;b&gt;&amp;")
+  odd = Trace { ..three_frames(), events: [event(0, "<b>&\u{1}", 0, 0ms, 0ms)] }
+  expect odd.timeline_svg().contains("&lt;b&gt;&amp;\u{fffd}")
   expect Trace { ..odd, events: [] }.timeline_svg().contains("0 frames")
 }
