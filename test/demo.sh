@@ -1,0 +1,40 @@
+#!/bin/sh
+# Plays the demo on real threads. Whatever the workers and the budget, its frames have to be those
+# that one worker draws, one frame at a time.
+set -e
+
+folder=$(mktemp -d)
+trap 'rm -rf "$folder"' EXIT
+stet build demo/main.stet -o "$folder/demo" > /dev/null
+
+# Takes the smallest budget, and then the demo's options.
+compare() {
+  least=$1
+  shift
+  "$folder/demo" "$@" --budget "$least" --workers 1 --in-flight 1 > "$folder/in_order"
+  expected=$(grep '^Checksum' "$folder/in_order")
+  for budget in "$least" $((least * 3 / 2)) $((least * 8)); do
+    for workers in 2 4 16; do
+      "$folder/demo" "$@" --budget "$budget" --workers "$workers" > "$folder/overlapped"
+      grep -qx "$expected" "$folder/overlapped"
+    done
+  done
+
+  if "$folder/demo" "$@" --budget $((least - 1)) 2> "$folder/refusal"; then exit 1; fi
+  grep -q "at least $least" "$folder/refusal"
+}
+
+compare 25920000 --width 1920 --height 1080 --frames 8
+grep -q '^No feedback' "$folder/overlapped"
+
+compare 42508800 --width 1920 --height 1080 --frames 8 --zoom
+test "$(grep -c '^Feedback' "$folder/overlapped")" = 1
+grep -q '^Feedback through echo in frames 0 to 7 (zoom) ' "$folder/overlapped"
+
+# Tiny passes make the threads meet at the lock as often as they can.
+compare 328 --width 4 --height 4 --frames 5000 --zoom
+
+"$folder/demo" --width 65 --height 37 --frames 3 --watch --timeline "$folder/trace.svg" \
+  --still "$folder/last.ppm" > /dev/null
+grep -q '</svg>' "$folder/trace.svg"
+test "$(wc -c < "$folder/last.ppm")" -eq $((13 + 65 * 37 * 3))
