@@ -51,6 +51,17 @@ test "a later overwrite may take a spare first, but never the memory that an ear
   expect renamer.shortage(second) == 0 and renamer.shortage(first) is none
 }
 
+test "a slot that's freed is kept for the oldest overwrite, even if a later one has a spare" {
+  var renamer = Renamer.new([share(4, 1, 1)])
+  reader = renamer.bind_one(:read)
+  first = renamer.bind_one(:overwrite)
+  second = renamer.bind_one(:overwrite)
+  third = renamer.bind_one(:overwrite)
+  _ = renamer.place(second)
+  _ = renamer.run(reader)
+  expect renamer.shortage(third) == 0 and renamer.shortage(first) is none
+}
+
 test "a pass that reads what it overwrites needs no spare" {
   var renamer = Renamer.new([share(4, 2, 0)])
   for frame in 0..4 {

@@ -108,6 +108,23 @@ fn Rig.start_all(edit self) {
   while @start_pass() or @start_show() {}
 }
 
+// Starts and finishes tasks in an order that the seed picks, and expects never to be stuck.
+fn Rig.play_at_random(edit self, workers: Size, seed: u32) {
+  var rng = random.new(seed)
+  while not @scheduler.is_done() {
+    if rng.below(3) > 0 and @running.size < workers and @start_pass() { continue }
+    if rng.below(3) == 0 and @start_show() { continue }
+    if @running.is_empty() {
+      is_alive = @start_pass() or @start_show()
+      expect is_alive
+    } else {
+      @finish(rng.below(@running.size))
+    }
+  }
+
+  expect @finished.sorted() == @turns()
+}
+
 // Whether nothing that a pass reads or updates is still to be written, and nothing that it updates
 // is still to be read.
 fn Rig.has_pixels(self, turn: Turn) -> Bool {
@@ -135,19 +152,20 @@ test "in any order and on any budget, each task finds the right pixels and all o
   workers: Workers,
   seed: u32,
 ) {
-  var rig = Rig.new(sketches, screen, each(0, spare), in_flight), rng = random.new(seed)
-  while not rig.scheduler.is_done() {
-    if rng.below(3) > 0 and rig.running.size < workers and rig.start_pass() { continue }
-    if rng.below(3) == 0 and rig.start_show() { continue }
-    if rig.running.is_empty() {
-      is_alive = rig.start_pass() or rig.start_show()
-      expect is_alive
-    } else {
-      rig.finish(rng.below(rig.running.size))
-    }
-  }
+  var rig = Rig.new(sketches, screen, each(0, spare), in_flight)
+  rig.play_at_random(workers, seed)
+}
 
-  expect rig.finished.sorted() == rig.turns()
+test "passes that run ahead and take the spares can't starve one that a loop holds back" {
+  // The second pass has to wait for the loop through b. The third never waits, and wants a too.
+  sketches = [
+    Sketch { roles: [:ignore, :update, :ignore, :ignore] },
+    Sketch { roles: [:overwrite, :read, :ignore, :ignore] },
+    Sketch { roles: [:overwrite, :ignore, :ignore, :ignore] },
+  ]
+
+  var rig = Rig.new(sketches, :a, 24 * each(0..4), 4)
+  rig.play_at_random(3, u32(each(0..20)))
 }
 
 test "with spares enough, a pass waits only for its pixels" (
