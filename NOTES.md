@@ -13,3 +13,14 @@
 5. Buffers and spares never take more memory than the budget.
 6. A pass waits only for the pixels that it needs, a spare, a worker, or its frame's turn to begin.
 7. The trace names each feedback effect that keeps frames from overlapping, and blames no other pass.
+
+## Other rules
+- A frame is shown once all of its passes have finished, even those that the screen doesn't depend on.
+- When there's a choice, the pass that was written first runs first.
+- After a late frame, the interval counts from that frame. No frames are dropped or hurried to catch up.
+- Spares are planned before the first frame. Buffers take turns at the budget, the largest first, and none gets more than the frames in flight could use.
+- A picture that the caller keeps stays as it was. The runtime copies that memory before drawing in it again, outside the budget.
+- After `:stop`, a failure or a cancel, passes that are under way finish, and their frames aren't shown. Only `:stop` returns a trace.
+- A pass can't list a buffer twice among its writes, or both read and update one. Names of buffers are unique, as are names of passes, and `(show)` is taken.
+- The trace counts showing a frame as a pass that reads the screen, so it's part of the loop if the screen is only ever updated.
+- A feedback loop is reported for each scene in which it's seen, where a scene is a run of frames with the same passes. That takes at least two traced frames.
