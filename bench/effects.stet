@@ -65,7 +65,10 @@ pub fn add(frame: Int, inputs: [Picture], edit outputs: [Canvas], band: Band) {
 // The feedback effect. The last frame's picture rises by a row, and a new row comes in below.
 pub fn rise(frame: Int, inputs: [Picture], edit outputs: [Canvas]) {
   last = inputs[0]
-  for y in 1..last.height { average(last.row(y - 1), last.row(y), edit outputs[0].row(y - 1)) }
+  for y in 1..last.height {
+    average(last.row(y - 1), last.row(y), edit outputs[0].row(y - 1))
+  }
+
   outputs[0].row(last.height - 1).fill(u32.wrap(frame * 0x070503) & 0xffffff)
 }
 

@@ -2,11 +2,11 @@
 // Pixels are only ever moved or shared here, so nobody holds the lock for long.
 
 import tasks { Notify }
-import ./picture { Pixel, pixel_bytes }
+import ./picture { Sheet, pixel_bytes }
 import ./recording { Record, Recording }
 import ./scheduler { Scheduler, Started }
 
-pub type Memory = Frozen<List<Pixel>>
+pub type Memory = Frozen<Sheet>
 
 // A task, with the memory for each of its placements.
 pub data Job { started: Started, memory: List<Memory> }
@@ -30,9 +30,8 @@ pub type Board {
 }
 
 pub fn Board.new(take scheduler: Scheduler, take recording: Recording, bells: Bells) -> Board {
-  slots = scheduler.renamer.slot_bytes.map(
-    bytes => some(Frozen.of(List.filled(bytes / pixel_bytes, Pixel(0))))
-  )
+  slots =
+    scheduler.renamer.slot_bytes.map(bytes => some(Frozen.of(Sheet.black(bytes / pixel_bytes))))
   Board { scheduler, slots, recording, bells }
 }
 

@@ -21,95 +21,165 @@ pub fn Shape.from_sides(width: Int, height: Int) -> Shape? {
 
 pub fn Shape.area(self) -> Size { @width * @height }
 
-// A buffer's pixels, which can't change. A copy of a Picture shares them.
-pub type Picture {
-  pub readonly width: Size,
-  pub readonly height: Size,
-  shared: Frozen<List<Pixel>>,
+// A word of marks has a bit for each of this many rows.
+const rows_per_word = 64
+
+// The rows that a pass may have drawn on, and those that still hold some earlier picture. Any other
+// row is black.
+data Marks { drawn: u64 = 0, stale: u64 = 0 }
+
+// The memory for one picture. It knows which of its rows aren't black, so that only those have to
+// be cleared when it's overwritten.
+pub type Sheet {
+  pixels: List<Pixel>,
+  // The length of the rows that are marked. A spare may last have been a buffer of another shape.
+  width: Size,
+  marks: List<Marks>,
 }
 
-internal fn Picture.of(shape: Shape, take shared: Frozen<List<Pixel>>) -> Picture {
-  require shared.size == shape.area()
+// The system gives a long list of zeros no real memory until it's written to.
+pub fn Sheet.black(area: Size) -> Sheet {
+  Sheet { pixels: List.filled(area, Pixel(0)), width: area, marks: [Marks {}] }
+}
+
+// Has the marks count rows of this shape.
+fn Sheet.reshape(edit self, shape: Shape) {
+  for word in 0..@marks.size { @clear_rows(word, @marks[word].drawn) }
+  @width = shape.width
+  @marks.clear()
+  @marks.grow_to(shape.height.ceil_div(rows_per_word), Marks {})
+}
+
+// Clears each run of rows in one go.
+fn Sheet.clear_rows(edit self, word: Size, rows: u64) {
+  var left = rows
+  while left != 0 {
+    first = left.trailing_zeros()
+    count = (~(left >> first)).trailing_zeros()
+    top = word * rows_per_word + first
+    @pixels[top * @width..(top + count) * @width].fill(0)
+    left &= ~lowest_bits(first + count)
+  }
+}
+
+fn Sheet.clear_stale(edit self) {
+  for word in 0..@marks.size {
+    stale = replace(edit @marks[word].stale, 0)
+    if stale != 0 { @clear_rows(word, stale) }
+  }
+}
+
+fn lowest_bits(count: Int) -> u64 {
+  if count >= rows_per_word { u64.max_value() } else { (u64(1) << count) - 1 }
+}
+
+// A buffer's pixels, which can't change. A copy of a Picture shares them.
+pub type Picture { pub readonly width: Size, pub readonly height: Size, shared: Frozen<Sheet> }
+
+internal fn Picture.of(shape: Shape, take shared: Frozen<Sheet>) -> Picture {
+  require shared.pixels.size == shape.area()
 
   Picture { width: shape.width, height: shape.height, shared }
 }
 
 // All of the rows, from the top.
-pub fn Picture.pixels(self) -> [Pixel] { @shared.value }
+pub fn Picture.pixels(self) -> [Pixel] { @shared.pixels }
 
 pub fn Picture.row(self, y: Int) -> [Pixel] {
   require 0 <= y < @height
 
-  @shared.value[y * @width..(y + 1) * @width]
+  @shared.pixels[y * @width..(y + 1) * @width]
 }
 
 // A buffer that a pass is drawing on.
 //
 // The memory of an overwritten buffer still holds some earlier picture, and which one depends on
-// timing. So each row is cleared before it's first seen, which costs less than clearing them all at
-// the start, since the row is then in the cache when the pass draws on it.
+// timing. So each row of that is cleared just before it's first seen, and is then in the cache when
+// the pass draws on it.
 pub unique type Canvas {
   pub readonly width: Size,
   pub readonly height: Size,
   // Where the pixels go back to. The canvas knows this itself, since a pass can swap its outputs.
   internal readonly slot: Size,
-  memory: List<Pixel>,
-  // The pixels from here on are stale.
-  fresh: Size,
-} where fresh <= memory.size
-
-// Returns a canvas that's all black, whatever `memory` holds.
-internal fn Canvas.blank(shape: Shape, slot: Size, take memory: List<Pixel>) -> Canvas {
-  require memory.size == shape.area()
-  claim every at in 0..result.memory.size { result.shown_at(at) == 0 }
-
-  Canvas { width: shape.width, height: shape.height, slot, memory, fresh: 0 }
+  sheet: Sheet,
+  // Whether every row has been handed out, so that a pass can call `pixels` as often as it likes.
+  is_whole: Bool = false,
 }
 
-// Returns a canvas that begins with the picture in `memory`.
-internal fn Canvas.over(shape: Shape, slot: Size, take memory: List<Pixel>) -> Canvas {
-  require memory.size == shape.area()
+// Returns a canvas that's all black, whatever `sheet` holds.
+internal fn Canvas.blank(shape: Shape, slot: Size, take sheet: Sheet) -> Canvas {
+  require sheet.pixels.size == shape.area()
+  tested claim if (old sheet).is_black_where_not_drawn() {
+    every at in 0..shape.area() { result.sheet.shown_at(at) == 0 }
+  }
 
-  fresh = memory.size
-  Canvas { width: shape.width, height: shape.height, slot, memory, fresh }
+  if sheet.width != shape.width { sheet.reshape(shape) }
+  for edit marks in sheet.marks { marks = Marks { stale: marks.drawn } }
+  Canvas { width: shape.width, height: shape.height, slot, sheet }
 }
 
-// Going through the rows from the top is the fastest way to draw.
+// Returns a canvas that begins with the picture in `sheet`, which has this shape or is black.
+internal fn Canvas.over(shape: Shape, slot: Size, take sheet: Sheet) -> Canvas {
+  require sheet.pixels.size == shape.area()
+
+  if sheet.width != shape.width { sheet.reshape(shape) }
+  Canvas { width: shape.width, height: shape.height, slot, sheet }
+}
+
+// A row that's never asked for costs nothing, so this is the fastest way to draw.
 pub fn Canvas.row(edit self, y: Int) -> edit [Pixel] {
   require 0 <= y < @height
 
   start = y * @width
   end = start + @width
-  @freshen(end)
-  @memory[start..end]
+  bit = u64(1) << (y % rows_per_word)
+  edit marks = @sheet.marks[y / rows_per_word]
+  is_stale = (marks.stale & bit) != 0
+  marks = Marks { drawn: marks.drawn | bit, stale: marks.stale & ~bit }
+  if is_stale { @sheet.pixels[start..end].fill(0) }
+  @sheet.pixels[start..end]
 }
 
 // All of the rows, from the top.
 pub fn Canvas.pixels(edit self) -> edit [Pixel] {
-  @freshen(@memory.size)
-  @memory[..]
+  if not @is_whole { @open_all_rows() }
+  @sheet.pixels[..]
 }
 
 // Returns the finished picture, in which whatever an overwriting pass didn't draw is black.
-internal fn Canvas.into_pixels(take self) -> List<Pixel> {
-  claim result.size == (old self).memory.size
-  claim every at in 0..result.size { result[at] == (old self).shown_at(at) }
+internal fn Canvas.into_sheet(take self) -> Sheet {
+  tested claim result.pixels.size == (old self).sheet.pixels.size
+  tested claim every at in 0..result.pixels.size {
+    result.pixels[at] == (old self).sheet.shown_at(at)
+  }
 
-  @freshen(@memory.size)
-  take @memory
+  @sheet.clear_stale()
+  take @sheet
 }
 
-fn Canvas.freshen(edit self, end: Size) {
-  require end <= @memory.size
-  claim @fresh >= end and @memory.size == old @memory.size
-  claim every at in 0..@memory.size { @shown_at(at) == (old self).shown_at(at) }
+fn Canvas.open_all_rows(edit self) {
+  tested claim @sheet.pixels.size == old @sheet.pixels.size
+  tested claim every at in 0..@sheet.pixels.size {
+    @sheet.pixels[at] == (old self).sheet.shown_at(at)
+  }
 
-  if end <= @fresh { return }
-  @memory[@fresh..end].fill(0)
-  @fresh = end
+  @sheet.clear_stale()
+  for word, edit marks in @sheet.marks { marks.drawn = lowest_bits(@height - word * rows_per_word) }
+  @is_whole = true
 }
 
 // The pixel that a pass would find at this place.
-spec fn Canvas.shown_at(self, at: Int) -> Int {
-  if 0 <= at < @fresh { @memory[at] } else { 0 }
+spec fn Sheet.shown_at(self, at: Int) -> Int {
+  if @is_marked(at, marks => marks.stale) { 0 } else { @pixels[at] }
+}
+
+// This holds of every sheet that isn't in a canvas.
+spec fn Sheet.is_black_where_not_drawn(self) -> Bool {
+  every at in 0..@pixels.size { @is_marked(at, marks => marks.drawn) or @pixels[at] == 0 }
+}
+
+spec fn Sheet.is_marked(self, at: Int, rows: fn(Marks) -> u64) -> Bool {
+  @width > 0
+    and @marks.get(at / @width / rows_per_word) is some(marks)
+    and ((rows(marks) >> (at / @width % rows_per_word)) & 1) == 1
 }

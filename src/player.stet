@@ -117,7 +117,7 @@ fn draw(sequence: Sequence, started: Started, take memory: List<Memory>) -> List
   var written = List<Written>()
   for canvas in take outputs {
     slot = canvas.slot
-    written.push(Written { slot, memory: Frozen.of(canvas.into_pixels()) })
+    written.push(Written { slot, memory: Frozen.of(canvas.into_sheet()) })
   }
 
   written
