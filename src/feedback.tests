@@ -1,5 +1,4 @@
-import ./renamer { Placement }
-import ./scheduler { Holds, Started }
+import ./scheduler { Holds, Placement, Started }
 import ./sketches { Name, Role, Sketch, Sketches, Timing, sequence_of }
 
 // Analyzes ten frames that show buffer a, in which step n takes n + 1 milliseconds.

@@ -8,30 +8,35 @@
 // those that it keeps idle and those of the versions before its first version with no slot. An idle
 // one goes only to that first version. When the oldest unfinished task overwrites a buffer, the
 // earlier versions are gone, unless it reads one of them itself, and so a slot is waiting for it.
+//
+// Idle slots and spares are only counted. All the free slots of one size are in one stack, so that
+// many buffers can take turns in a little memory that stays in the cache.
 
 import ./budget { Share }
-import ./sequence { Access, Use }
+import ./line { Line }
+import ./ring { Ring }
 
-// A use of a buffer, and the version that it means.
-pub data Binding { buffer: Size, access: Access, version: Size }
-
-// Where a binding's pixels are. It's renamed if an earlier version of the buffer is still in use.
-pub data Placement { buffer: Size, access: Access, slot: Size, is_renamed: Bool }
-
-type Version { number: Size, slot: Size?, users: Size }
+// The line is the scheduler's, and has the tasks that use this version.
+pub data Version { writer: Size, slot: Size?, line: Line = Line.new(), is_retired: Bool = false }
 
 type Lineage {
-  // The versions that are still wanted, oldest first. The newest is always among them.
-  versions: List<Version>,
+  // From the oldest that's still wanted. The newest is always wanted.
+  versions: Ring<Version>,
+  first_unplaced: Size = 1,
+  // How many of the versions before that one are still wanted.
+  placed_in_order: Size = 1,
   own: Size,
-  idle: List<Size>,
-  // Buffers with the same number of bytes share a pool of spares.
+  idle: Size,
+  // Buffers with the same number of bytes share a pool.
   pool: Size,
 }
 
+// The free slots are the spares, and those that the pool's buffers keep idle.
+type Pool { free: List<Size> = [], spares: Size = 0 }
+
 pub type Renamer {
   lineages: List<Lineage> = [],
-  pools: List<List<Size>> = [],
+  pools: List<Pool> = [],
   pub readonly slot_bytes: List<Size> = [],
 }
 
@@ -39,113 +44,89 @@ pub fn Renamer.new(shares: [Share]) -> Renamer {
   var renamer = Renamer {}, pool_of_size = Map<Int, Size>()
   for Share { demand, copies } in shares {
     pool = pool_of_size.get_or_insert(demand.bytes, renamer.pools.size)
-    renamer.pools.grow_to(pool_of_size.size, [])
+    renamer.pools.grow_to(pool_of_size.size, Pool {})
 
     slots = List<Size>.filled_by(copies, at => renamer.slot_bytes.size + at)
     renamer.slot_bytes.grow_by(copies, demand.bytes)
-    renamer.pools[pool].extend(slots[demand.own..])
-    renamer.lineages.push(Lineage {
-      versions: [Version { number: 0, slot: slots[0], users: 0 }],
-      own: demand.own,
-      idle: copy slots[1..demand.own],
-      pool,
-    })
+    renamer.pools[pool].free.extend(slots[1..])
+    renamer.pools[pool].spares += copies - demand.own
+
+    var versions = Ring<Version>.new()
+    versions.push(Version { writer: 0, slot: slots[0] })
+    renamer.lineages.push(Lineage { versions, own: demand.own, idle: demand.own - 1, pool })
   }
 
   renamer
 }
 
-// Binds the next task's uses to versions. Tasks have to be bound in the order they were written.
-pub fn Renamer.bind(edit self, uses: [Use]) -> List<Binding> {
-  var bindings = List<Binding>()
-  for Use { buffer, access } in uses {
-    edit versions = @lineages[buffer].versions
-    newest = versions.size - 1
-    if access is :overwrite {
-      version = versions[newest].number + 1
-      versions.push(Version { number: version, slot: none, users: 1 })
-      bindings.push(Binding { buffer, access, version })
-      @retire_if_unwanted(buffer, newest)
-    } else {
-      versions[newest].users += 1
-      bindings.push(Binding { buffer, access, version: versions[newest].number })
-    }
-  }
+pub fn Renamer.pool_count(self) -> Size { @pools.size }
 
-  bindings
+pub fn Renamer.pool_of(self, buffer: Size) -> Size { @lineages[buffer].pool }
+
+pub fn Renamer.spares(self, pool: Size) -> Size { @pools[pool].spares }
+
+pub fn Renamer.newest(self, buffer: Size) -> Size { @lineages[buffer].versions.end - 1 }
+
+pub inline fn Renamer.version(self, buffer: Size, number: Size) -> edit Version {
+  @lineages[buffer].versions.at(number)
 }
 
-// Returns a buffer that a task overwrites, if there's no memory for it yet.
-pub fn Renamer.shortage(self, bindings: [Binding]) -> Size? {
-  for at, binding in bindings {
-    if not @needs_spare(binding) { continue }
-    pool = @lineages[binding.buffer].pool
-    taken =
-      bindings[..at].count(other => @lineages[other.buffer].pool == pool and @needs_spare(other))
-    if taken >= @pools[pool].size { return binding.buffer }
-  }
-
-  none
+// Writers have to be added in the order they were written.
+pub inline fn Renamer.add_version(edit self, buffer: Size, writer: Size) {
+  @lineages[buffer].versions.push(Version { writer, slot: none })
 }
 
-// Gives a task that's starting all of its memory at once, so that it never holds some and waits for
-// more. It mustn't have a shortage.
-pub fn Renamer.place(edit self, bindings: [Binding]) -> List<Placement> {
-  var placements = List<Placement>()
-  for binding in bindings {
-    Binding { buffer, access, version } = binding
-    needs_spare = @needs_spare(binding)
-    edit lineage = @lineages[buffer]
-    at = lineage.position(version)
-    if access is :overwrite {
-      // The slot that was freed last is the likeliest to be in a cache.
-      lineage.versions[at].slot = if needs_spare {
-        @pools[lineage.pool].pop()
-      } else {
-        lineage.idle.pop()
-      }
-    }
-
-    slot = lineage.versions[at].slot else panic("a task starts only once it has its memory")
-    placements.push(Placement { buffer, access, slot, is_renamed: access is :overwrite and at > 0 })
-  }
-
-  placements
+pub inline fn Renamer.needs_spare(self, buffer: Size, number: Size) -> Bool {
+  lineage = @lineages[buffer]
+  lineage.idle == 0 or lineage.first_unplaced != number
 }
 
-// Records that a task has finished with its buffers.
-pub fn Renamer.release(edit self, bindings: [Binding]) {
-  for binding in bindings {
-    edit lineage = @lineages[binding.buffer]
-    at = lineage.position(binding.version)
-    lineage.versions[at].users -= 1
-    @retire_if_unwanted(binding.buffer, at)
-  }
+// Returns the task that a buffer is keeping an idle slot for.
+pub inline fn Renamer.heir(self, buffer: Size) -> Size? {
+  lineage = @lineages[buffer]
+  if lineage.idle == 0 or lineage.first_unplaced == lineage.versions.end { return none }
+  lineage.versions.at(lineage.first_unplaced).writer
 }
 
-fn Renamer.needs_spare(self, binding: Binding) -> Bool {
-  if binding.access is not :overwrite { return false }
-  lineage = @lineages[binding.buffer]
-  lineage.idle.is_empty() or lineage.versions[lineage.placed_in_order()].number != binding.version
-}
-
-fn Renamer.retire_if_unwanted(edit self, buffer: Size, at: Size) {
+// Gives a version its slot. It's renamed, and this returns true, if an earlier one is still in use.
+pub inline fn Renamer.place(edit self, buffer: Size, number: Size) -> Bool {
+  needs_spare = @needs_spare(buffer, number)
   edit lineage = @lineages[buffer]
-  if lineage.versions[at].users > 0 or at == lineage.versions.size - 1 { return }
+  edit pool = @pools[lineage.pool]
+  if needs_spare { pool.spares -= 1 } else { lineage.idle -= 1 }
+  slot = pool.free.pop() else panic("a pool has a slot for each that it counts")
+  lineage.versions.at(number).slot = slot
 
-  slot = lineage.versions.remove(at).slot else panic("a version's writer has finished")
-  if lineage.idle.size + lineage.placed_in_order() < lineage.own {
-    lineage.idle.push(slot)
-  } else {
-    @pools[lineage.pool].push(slot)
+  while lineage.first_unplaced < lineage.versions.end {
+    next = lineage.versions.at(lineage.first_unplaced)
+    if next.slot is none { break }
+    lineage.placed_in_order += Int(not next.is_retired)
+    lineage.first_unplaced += 1
   }
+
+  number > lineage.versions.start
 }
 
-fn Lineage.position(self, version: Size) -> Size {
-  @versions.partition_point(earlier => earlier.number < version)
-}
+// Frees the slot of a version that isn't the newest, and whose users have all finished.
+pub inline fn Renamer.retire(edit self, buffer: Size, number: Size) {
+  edit lineage = @lineages[buffer]
+  edit pool = @pools[lineage.pool]
+  edit version = lineage.versions.at(number)
+  version.is_retired = true
+  slot = version.slot else panic("a version's writer has finished")
 
-// Counts the versions before the first that has no slot.
-fn Lineage.placed_in_order(self) -> Size {
-  @versions.find_where(version => version.slot is none) else @versions.size
+  // A buffer's first slot has seldom been touched, and needs no real memory for as long as it
+  // isn't.
+  if number == 0 { pool.free.insert(0, slot) } else { pool.free.push(slot) }
+
+  if number < lineage.first_unplaced { lineage.placed_in_order -= 1 }
+  if lineage.idle + lineage.placed_in_order < lineage.own {
+    lineage.idle += 1
+  } else {
+    pool.spares += 1
+  }
+
+  while lineage.versions.at(lineage.versions.start).is_retired {
+    lineage.versions.drop_before(lineage.versions.start + 1)
+  }
 }

@@ -4,79 +4,86 @@ fn share(bytes: Size, own: Size, spares: Size) -> Share {
   Share { demand: Demand { bytes, own, most: 9 }, copies: own + spares }
 }
 
-fn Renamer.bind_one(edit self, access: Access, buffer: Size = 0) -> List<Binding> {
-  @bind([Use { buffer, access }])
+// Returns a renamer for one buffer, with versions 1 to `newest` still to be written. Each writer's
+// number is its version's.
+fn with_versions(own: Size, spares: Size, newest: Size) -> Renamer {
+  var renamer = Renamer.new([share(4, own, spares)])
+  for writer in 1..=newest { renamer.add_version(0, writer) }
+  renamer
 }
 
-// Starts a task and finishes it, and returns where its last buffer was.
-fn Renamer.run(edit self, task: [Binding]) -> Placement {
-  placements = @place(task)
-  @release(task)
-  placements[task.size - 1]
+fn Renamer.slot(self, number: Size, buffer: Size = 0) -> Size? { @version(buffer, number).slot }
+
+fn Renamer.can_place(self, number: Size, buffer: Size = 0) -> Bool {
+  not @needs_spare(buffer, number) or @spares(@pool_of(buffer)) > 0
 }
 
-test "a buffer that isn't in use is overwritten where it is" {
-  var renamer = Renamer.new([share(4, 1, 2)])
-  for _ in 0..3 {
-    placed = renamer.run(renamer.bind_one(:overwrite))
-    expect placed.slot == 0 and not placed.is_renamed
+test "a buffer that isn't in use is overwritten with no spare, and stays in the same memory" {
+  var renamer = with_versions(1, 2, 3)
+  for number in 1..=3 {
+    renamer.retire(0, number - 1)
+    expect not renamer.place(0, number)
+    expect renamer.slot(number) == 2 and renamer.spares(0) == 2
   }
 }
 
-test "a buffer that's in use is renamed, and each reader sees its own version" {
-  var renamer = Renamer.new([share(4, 1, 1)])
-  before = renamer.bind_one(:read)
-  overwrite = renamer.bind_one(:overwrite)
-  after = renamer.bind_one(:update)
-  expect renamer.run(overwrite) is Placement { slot: 1, is_renamed: true, .. }
-  expect renamer.run(after) is Placement { slot: 1, is_renamed: false, .. }
-  expect renamer.run(before) is Placement { slot: 0, is_renamed: false, .. }
+test "a buffer that's in use is renamed, and each version has its own memory" {
+  var renamer = with_versions(1, 1, 1)
+  expect renamer.place(0, 1)
+  expect renamer.slot(1) == 1 and renamer.slot(0) == 0
 }
 
 test "with no spare, an overwrite waits for the last reader" {
-  var renamer = Renamer.new([share(4, 1, 0)])
-  reader = renamer.bind_one(:read)
-  overwrite = renamer.bind_one(:overwrite)
-  expect renamer.shortage(overwrite) == 0
-  _ = renamer.run(reader)
-  expect renamer.shortage(overwrite) is none
+  var renamer = with_versions(1, 0, 1)
+  expect not renamer.can_place(1) and renamer.heir(0) is none
+  renamer.retire(0, 0)
+  expect renamer.can_place(1) and renamer.heir(0) == 1
 }
 
 test "a later overwrite may take a spare first, but never the memory that an earlier one needs" {
-  var renamer = Renamer.new([share(4, 1, 1)])
-  first = renamer.bind_one(:overwrite)
-  second = renamer.bind_one(:overwrite)
-  third = renamer.bind_one(:overwrite)
-  expect renamer.run(third).slot == 1
-  expect renamer.shortage(second) == 0 and renamer.shortage(first) is none
+  var renamer = with_versions(1, 1, 3)
+  renamer.retire(0, 0)
+  expect renamer.place(0, 3)
+  expect not renamer.can_place(2) and renamer.can_place(1)
 }
 
 test "a slot that's freed is kept for the oldest overwrite, even if a later one has a spare" {
-  var renamer = Renamer.new([share(4, 1, 1)])
-  reader = renamer.bind_one(:read)
-  first = renamer.bind_one(:overwrite)
-  second = renamer.bind_one(:overwrite)
-  third = renamer.bind_one(:overwrite)
-  _ = renamer.place(second)
-  _ = renamer.run(reader)
-  expect renamer.shortage(third) == 0 and renamer.shortage(first) is none
+  var renamer = with_versions(1, 1, 3)
+  _ = renamer.place(0, 2)
+  renamer.retire(0, 0)
+  expect not renamer.can_place(3) and renamer.can_place(1)
 }
 
 test "a pass that reads what it overwrites needs no spare" {
-  var renamer = Renamer.new([share(4, 2, 0)])
-  for frame in 0..4 {
-    zoom = renamer.bind([Use { buffer: 0, access: :read }, Use { buffer: 0, access: :overwrite }])
-    expect renamer.shortage(zoom) is none
-    expect renamer.run(zoom).slot == (frame + 1) % 2
+  var renamer = with_versions(2, 0, 4)
+  for number in 1..=4 {
+    expect renamer.can_place(number)
+    _ = renamer.place(0, number)
+    expect renamer.slot(number) == number % 2
+    renamer.retire(0, number - 1)
   }
 }
 
-test "buffers of one size share their spares, and a task gets all that it needs or nothing" {
+test "buffers of one size share their spares" {
   var renamer = Renamer.new([share(4, 1, 1), share(4, 1, 0), share(8, 1, 0)])
-  for buffer in 0..3 { _ = renamer.bind_one(:read, buffer) }
-  both =
-    renamer.bind([Use { buffer: 0, access: :overwrite }, Use { buffer: 1, access: :overwrite }])
-  expect renamer.shortage(both) == 1
-  expect renamer.shortage(renamer.bind_one(:overwrite, 1)) is none
-  expect renamer.shortage(renamer.bind_one(:overwrite, 2)) == 2
+  for buffer in 0..3 { renamer.add_version(buffer, buffer) }
+  expect renamer.can_place(1, buffer: 1) and not renamer.can_place(1, buffer: 2)
+  _ = renamer.place(1, 1)
+  expect not renamer.can_place(1, buffer: 0)
+}
+
+test "buffers that are never in use together take turns in one slot" {
+  var renamer = Renamer.new(List.filled(3, share(4, 1, 0))), slots = Set<Size?>()
+  for buffer in 0..3 {
+    for writer in 0..2 { renamer.add_version(buffer, writer) }
+    renamer.retire(buffer, 0)
+  }
+
+  for buffer in 0..3 {
+    _ = renamer.place(buffer, 1)
+    slots.add(renamer.slot(1, buffer))
+    renamer.retire(buffer, 1)
+  }
+
+  expect slots.size == 1
 }

@@ -1,5 +1,6 @@
 import random
 import ./budget
+import ./plain_scheduler as plain
 import ./sketches { Name, Role, Sketch, Sketches, least_bytes, sequence_of }
 
 // A frame and a step. It also stands for the pixels which that task wrote.
@@ -8,13 +9,14 @@ type Turn = (Int, Int)
 const frame_count = 5
 const black: Turn = (-1, -1)
 
-// Stands in for the workers and the memory, and checks each task against the order it was written
-// in.
+// Stands in for the workers and the memory. It checks each task against the order it was written
+// in, and each choice against the plain scheduler's.
 type Rig {
   sketches: List<Sketch>,
   screen: Name,
   frames_in_flight: Size,
   scheduler: Scheduler,
+  plain: plain.Scheduler,
   memory: List<Turn>,
   running: List<Started> = [],
   started: List<Turn> = [],
@@ -30,7 +32,15 @@ fn Rig.new(sketches: [Sketch], screen: Name, spare_bytes: Size, frames_in_flight
     Scheduler.new(sequence, Int(screen), shares, Limits { frames: frame_count, frames_in_flight })
   expect scheduler.renamer.slot_bytes.sum() <= bytes
   memory = List.filled(scheduler.renamer.slot_bytes.size, black)
-  Rig { sketches, screen, frames_in_flight, scheduler, memory }
+  limits = plain.Limits { frames: frame_count, frames_in_flight }
+  Rig {
+    sketches,
+    screen,
+    frames_in_flight,
+    scheduler,
+    plain: plain.Scheduler.new(sequence, Int(screen), shares, limits),
+    memory,
+  }
 }
 
 // Every task, in the order it was written.
@@ -76,17 +86,32 @@ fn Rig.begin(edit self, take task: Started) {
   @running.push(task)
 }
 
+// They may differ in which slot they give, and in which of several buffers they say had no spare.
+fn expect_same(fast: Started?, slow: plain.Started?) {
+  expect fast.map(started => started.task) == slow.map(started => started.task)
+  (some(one), some(other)) = (fast, slow) else return
+  expect (one.frame, one.step) == (other.frame, other.step)
+  expect one.placements.map(placed => (placed.buffer, placed.access, placed.is_renamed))
+    == other.placements.map(placed => (placed.buffer, placed.access, placed.is_renamed))
+  expect one.holds.awaited.map(hold => (hold.frame, hold.step, hold.buffer))
+    == other.holds.awaited.map(hold => (hold.frame, hold.step, hold.buffer))
+  expect (one.holds.lacked_spare is none) == (other.holds.lacked_spare is none)
+}
+
 fn Rig.start_pass(edit self) -> Bool {
   could = @scheduler.can_start_pass()
   task = @scheduler.start_pass()
   expect could == (task is not none)
+  expect_same(task, @plain.start_pass())
   if task is some(started) { @begin(started) }
   could
 }
 
 fn Rig.start_show(edit self) -> Bool {
   if @running.any(task => task.step == @sketches.size) { return false }
-  task = @scheduler.start_show() else return false
+  show = @scheduler.start_show()
+  expect_same(show, @plain.start_show())
+  task = show else return false
   expect task.frame == @shown
   @begin(task)
   true
@@ -102,6 +127,7 @@ fn Rig.finish(edit self, at: Int) {
   if task.step == @sketches.size { @shown += 1 }
   @finished.push(turn)
   @scheduler.finish(task.task)
+  @plain.finish(task.task)
 }
 
 fn Rig.start_all(edit self) {
@@ -197,6 +223,15 @@ test "a pass that has no spare doesn't hold up a later one that needs none" {
   draw = Sketch { roles: [:overwrite, :ignore, :ignore, :ignore] }
   other = Sketch { roles: [:ignore, :update, :ignore, :ignore] }
   var rig = Rig.new([draw, draw, other], :a, 0, 1)
+  rig.start_all()
+  expect rig.started == [(0, 0), (0, 2)]
+}
+
+test "a pass gets all the spares that it needs, or none" {
+  reader = Sketch { roles: [:read, :read, :ignore, :ignore] }
+  both = Sketch { roles: [:overwrite, :overwrite, :ignore, :ignore] }
+  one = Sketch { roles: [:ignore, :overwrite, :ignore, :ignore] }
+  var rig = Rig.new([reader, both, one], :a, 24, 1)
   rig.start_all()
   expect rig.started == [(0, 0), (0, 2)]
 }

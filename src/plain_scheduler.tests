@@ -1,0 +1,167 @@
+// The plain version of the scheduler, which tests compare the fast one with. Each task lists those
+// that depend on it, and every ready pass is looked at in each search.
+
+import ./budget { Share }
+import ./hazards { Dependency, Hazards }
+import ./plain_renamer { Binding, Placement, Renamer }
+import ./sequence { Sequence, Step, Use }
+
+// A task is one step of one frame. Each frame ends with a task that shows it, whose step is one
+// past the sequence's last.
+type Task {
+  frame: Size,
+  step: Size,
+  bindings: List<Binding>,
+  unmet: Size = 0,
+  // Here a Dependency names the later task.
+  dependents: List<Dependency> = [],
+  holds: Holds = Holds {},
+  is_finished: Bool = false,
+}
+
+// What held a pass back: the last task that it waited for, and a buffer that it had no spare for.
+pub data Holds { awaited: Hold? = none, lacked_spare: Size? = none }
+pub data Hold { frame: Size, step: Size, buffer: Size }
+
+// A task that has started, and the memory that it has until it's finished.
+pub data Started { task: Size, frame: Size, step: Size, placements: List<Placement>, holds: Holds }
+
+pub data Limits { frames: Size?, frames_in_flight: Size } where frames_in_flight >= 1
+
+pub type Scheduler {
+  steps: List<Step>,
+  show_uses: List<Use>,
+  limits: Limits,
+  hazards: Hazards,
+  pub readonly renamer: Renamer,
+  // The tasks of the frames in flight, from the oldest that hasn't finished.
+  window: Deque<Task> = Deque(),
+  oldest: Size = 0,
+  // The passes that wait for no other task and haven't started, oldest first.
+  ready: List<Size> = [],
+  frames_begun: Size = 0,
+  frames_shown: Size = 0,
+}
+
+pub fn Scheduler.new(
+  sequence: Sequence,
+  screen: Size,
+  shares: [Share],
+  limits: Limits,
+) -> Scheduler {
+  var scheduler = Scheduler {
+    steps: sequence.steps,
+    show_uses: [Use { buffer: screen, access: :read }],
+    limits,
+    hazards: Hazards.new(sequence.buffers.size),
+    renamer: Renamer.new(shares),
+  }
+
+  scheduler.begin_frames()
+  scheduler
+}
+
+pub fn Scheduler.is_done(self) -> Bool { @window.is_empty() }
+
+// Call this, or `start_pass`, only for a worker that's free, since both note which passes it would
+// have run if there had been a spare.
+pub fn Scheduler.can_start_pass(edit self) -> Bool { @first_runnable() is not none }
+
+// Starts the oldest pass that can run. Favoring the oldest keeps frames coming out steadily.
+pub fn Scheduler.start_pass(edit self) -> Started? {
+  at = try @first_runnable()
+  @start(@ready.remove(at))
+}
+
+// A frame is shown once everything before it has finished, which includes showing the last frame.
+pub fn Scheduler.can_start_show(self) -> Bool {
+  @window.first() is some(task) and task.step == @steps.size
+}
+
+// Only one caller may show frames, and it has to finish each before it asks for the next.
+pub fn Scheduler.start_show(edit self) -> Started? {
+  if @can_start_show() { @start(@oldest) } else { none }
+}
+
+pub fn Scheduler.finish(edit self, id: Size) {
+  edit task = @window[id - @oldest]
+  task.is_finished = true
+  @renamer.release(task.bindings)
+  (frame, step) = (task.frame, task.step)
+  if step == @steps.size { @frames_shown += 1 }
+
+  for dependent in replace(edit task.dependents, []) {
+    edit later = @window[dependent.task - @oldest]
+    later.unmet -= 1
+    later.holds.awaited = Hold { frame, step, buffer: dependent.buffer }
+    if later.unmet == 0 {
+      @ready.insert(@ready.partition_point(other => other < dependent.task), dependent.task)
+    }
+  }
+
+  while @window.first() is some(first) and first.is_finished {
+    decreases @window.size
+
+    @window.pop_front()
+    @oldest += 1
+  }
+
+  @begin_frames()
+}
+
+fn Scheduler.first_runnable(edit self) -> Size? {
+  for at, id in @ready {
+    edit task = @window[id - @oldest]
+    buffer = @renamer.shortage(task.bindings) else return at
+    task.holds.lacked_spare = buffer
+  }
+
+  none
+}
+
+fn Scheduler.start(edit self, id: Size) -> Started {
+  task = @window[id - @oldest]
+  Started {
+    task: id,
+    frame: task.frame,
+    step: task.step,
+    placements: @renamer.place(task.bindings),
+    holds: task.holds,
+  }
+}
+
+fn Scheduler.begin_frames(edit self) {
+  horizon = @frames_shown + @limits.frames_in_flight
+  end = if @limits.frames is some(frames) { min(frames, horizon) } else { horizon }
+  for frame in @frames_begun..end {
+    for step in 0..@steps.size {
+      if @steps[step].during.has(frame) { @add_task(frame, step) }
+    }
+
+    @add_task(frame, @steps.size)
+  }
+
+  @frames_begun = end
+}
+
+fn Scheduler.add_task(edit self, frame: Size, step: Size) {
+  id = @oldest + @window.size
+  is_show = step == @steps.size
+  uses = if is_show { @show_uses[..] } else { @steps[step].uses[..] }
+  var task = Task { frame, step, bindings: @renamer.bind(uses) }
+  dependencies = @hazards.add(id, uses, @oldest)
+
+  // Showing waits for every earlier task, so it needs no list of them.
+  if not is_show {
+    for dependency in dependencies {
+      edit earlier = @window[dependency.task - @oldest]
+      if earlier.is_finished { continue }
+      earlier.dependents.push(Dependency { ..dependency, task: id })
+      task.unmet += 1
+    }
+
+    if task.unmet == 0 { @ready.push(id) }
+  }
+
+  @window.push_back(task)
+}
