@@ -2,73 +2,102 @@
 // Pixels are only ever moved or shared here, so nobody holds the lock for long.
 
 import tasks { Notify }
-import ./picture { Sheet, pixel_bytes }
-import ./recording { Record, Recording }
-import ./scheduler { Scheduler, Started }
+import ./picture { Picture, Shape, Sheet, pixel_bytes }
+import ./recording { Record, Recorded, Recording }
+import ./scheduler { Scheduler }
 
 pub type Memory = Frozen<Sheet>
 
-// A task, with the memory for each of its placements.
-pub data Job { started: Started, memory: List<Memory> }
+// The memory that a pass writes to, and the slot that it goes back to.
+pub data Loan { slot: Size, memory: Memory }
 
-// What a task wrote, and the slot that it goes back to.
-pub data Written { slot: Size, memory: Memory }
+// A thread has one of these for all of its tasks, so that its lists are allocated only once.
+pub data Job {
+  // It's none while the thread has no task.
+  task: Size? = none,
+  frame: Size = 0,
+  step: Size = 0,
+  inputs: List<Picture> = [],
+  // The pass's overwrites and updates, with the last first.
+  loans: List<Loan> = [],
+  start: MonotonicTime,
+  end: MonotonicTime,
+}
 
-pub type Order = run(Job) | quit
+pub fn Job.new(now: MonotonicTime) -> Job { Job { start: now, end: now } }
+
+pub type Order = run | quit
 
 // Each thread waits on its own bell, so that one job wakes one thread.
 pub data Bells { workers: List<Notify>, presenter: Notify }
 
 pub type Board {
   scheduler: Scheduler,
+  shapes: List<Shape>,
   // A slot is empty while a task is writing to it.
   slots: List<Memory?>,
   recording: Recording,
   bells: Bells,
-  idle_workers: List<Size> = [],
+  idle_workers: List<u8> = [],
+  // The latest time that any thread has reported.
+  now: MonotonicTime = MonotonicTime.distant_past(),
   is_closed: Bool = false,
 }
 
-pub fn Board.new(take scheduler: Scheduler, take recording: Recording, bells: Bells) -> Board {
+pub fn Board.new(
+  take scheduler: Scheduler,
+  take shapes: List<Shape>,
+  take recording: Recording,
+  bells: Bells,
+) -> Board {
   slots =
     scheduler.renamer.slot_bytes.map(bytes => some(Frozen.of(Sheet.black(bytes / pixel_bytes))))
-  Board { scheduler, slots, recording, bells }
+  Board { scheduler, shapes, slots, recording, bells }
 }
 
-// Returns none if the worker should wait for its bell.
-pub fn Board.next_pass(edit self, worker: Size) -> Order? {
+// Takes back the worker's finished pass, if it has one, and puts its next one in `job`. Returns
+// none if the worker should wait for its bell. `job.end` has to be the time now, which saves
+// reading the clock again as the next pass starts.
+pub fn Board.next_pass(edit self, worker: u8, edit job: Job) -> Order? {
   if @is_closed { return :quit }
+  @now = max(@now, job.end)
+  if job.task.take() is some(task) {
+    @finish(task, worker, edit job)
+    if @scheduler.can_start_show() { @bells.presenter.wake_all() }
+  } else {
+    @idle_workers.retain(other => other != worker)
+  }
 
-  started = @scheduler.start_pass() else {
-    @idle_workers.push_unique(worker)
+  task = @scheduler.start_pass() else {
+    @idle_workers.push(worker)
     return none
   }
 
-  // Each worker that finds a job wakes the next, for as long as there are more.
-  @idle_workers.retain(other => other != worker)
-  @wake_a_worker()
-  :run(@lend(started))
-}
+  @lend(task, edit job)
+  job.start = @now
 
-// The worker has to ask for its next pass after this, so no other needs to be woken.
-pub fn Board.finish_pass(edit self, take record: Record, take written: List<Written>) {
-  for Written { slot, memory } in take written { @slots[slot] = memory }
-  @finish(record)
-  if @scheduler.can_start_show() { @bells.presenter.wake_all() }
+  // Each worker that finds a job wakes the next, for as long as there are more.
+  @wake_a_worker()
+  :run
 }
 
 // Returns none if the presenter should wait for its bell.
-pub fn Board.next_show(edit self) -> Order? {
+pub fn Board.next_show(edit self, edit job: Job) -> Order? {
   if @scheduler.is_done() { return :quit }
-  :run(@lend(try @scheduler.start_show()))
+  @lend(try @scheduler.start_show(), edit job)
+  :run
 }
 
-pub fn Board.finish_show(edit self, take record: Record) {
-  @finish(record)
+pub fn Board.finish_show(edit self, edit job: Job) {
+  task = job.task.take() else panic("a frame is being shown")
+  end_binding = @scheduler.task(task).end_binding
+  @now = max(@now, job.end)
+  @finish(task, none, edit job)
+  @recording.end_frame(task + 1, end_binding)
   @wake_a_worker()
 }
 
-pub fn Board.last_frames(self) -> List<Record> { @recording.last_frames() }
+pub fn Board.last_frames(self) -> Recorded { @recording.last_frames() }
 
 // Has each worker quit once its pass is finished.
 pub fn Board.close(edit self) {
@@ -76,9 +105,12 @@ pub fn Board.close(edit self) {
   for bell in @bells.workers { bell.wake_all() }
 }
 
-fn Board.finish(edit self, take record: Record) {
-  @scheduler.finish(record.started.task)
-  @recording.add(record)
+inline fn Board.finish(edit self, task: Size, worker: u8?, edit job: Job) {
+  while job.loans.pop() is some(loan) { @slots[loan.slot] = take loan.memory }
+  holds = @scheduler.task(task).holds
+  Job { frame, step, start, end, .. } = job
+  @recording.add(task, Record { frame, step, worker, start, end, holds })
+  @scheduler.finish(task)
 }
 
 // The worker that slept last is woken first, since its caches are the warmest.
@@ -87,17 +119,20 @@ fn Board.wake_a_worker(edit self) {
   if @idle_workers.pop() is some(worker) { @bells.workers[worker].wake_all() }
 }
 
-fn Board.lend(edit self, take started: Started) -> Job {
-  var memory = List<Memory>()
-  for placed in started.placements {
-    held = if placed.access is :read {
-      copy @slots[placed.slot]
+inline fn Board.lend(edit self, id: Size, edit job: Job) {
+  task = @scheduler.task(id)
+  (job.task, job.frame, job.step) = (id, task.frame, task.step)
+  for binding in task.first_binding..task.end_binding {
+    placed = @scheduler.placement(binding)
+    if placed.is_renamed { @recording.note_renamed(binding) }
+    if placed.access is :read {
+      memory = @slots[placed.slot] else panic("no task is given a slot that another is writing to")
+      job.inputs.push(Picture.of(@shapes[placed.buffer], memory))
     } else {
-      @slots[placed.slot].take()
+      memory = @slots[placed.slot].take() else panic("no slot has two writers at once")
+      job.loans.push(Loan { slot: placed.slot, memory })
     }
-
-    memory.push(held else panic("no task is given a slot that another is writing to"))
   }
 
-  Job { started, memory }
+  job.loans.reverse()
 }

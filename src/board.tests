@@ -9,15 +9,16 @@ test "when several passes become ready, a sleeping worker is woken for each, and
   shares = budget.divide(1000, budget.demands(sequence, 1))
   scheduler = Scheduler.new(sequence, 0, shares, Limits { frames: 1, frames_in_flight: 1 })
   bells = Bells { workers: List.filled_by(4, _ => Notify.new()), presenter: Notify.new() }
-  var board = Board.new(scheduler, Recording.new(0), bells)
+  shapes = sequence.buffers.map(buffer => buffer.shape)
+  var board = Board.new(scheduler, shapes, Recording.new(0), bells)
+  var jobs = List.filled(4, Job.new(Clock.monotonic()))
 
-  :run(job) = board.next_pass(0) else panic("the writer is ready")
-  for worker in 1..4 { expect board.next_pass(worker) is none }
-  now = Clock.monotonic()
-  written = Written { slot: job.started.placements[0].slot, memory: job.memory[0] }
-  board.finish_pass(Record { started: job.started, worker: 0, start: now, end: now }, [written])
+  expect board.next_pass(0, edit jobs[0]) is :run
+  for worker in 1..4 {
+    expect board.next_pass(u8(worker), edit jobs[worker]) is none
+  }
 
-  expect board.next_pass(0) is :run(_) and board.idle_workers == [1, 2]
-  expect board.next_pass(3) is :run(_) and board.idle_workers == [1]
-  expect board.next_pass(2) is :run(_) and board.idle_workers == [1]
+  expect board.next_pass(0, edit jobs[0]) is :run and board.idle_workers == [1, 2]
+  expect board.next_pass(3, edit jobs[3]) is :run and board.idle_workers == [1]
+  expect board.next_pass(2, edit jobs[2]) is :run and board.idle_workers == [1]
 }

@@ -18,7 +18,7 @@ pub data Feedback {
 }
 
 // Takes records in the order that their tasks were written, and returns the slowest loop first.
-pub fn find(sequence: Sequence, records: [Record]) -> List<Feedback> {
+pub fn find(sequence: Sequence, uses: [List<Use>], records: [Record]) -> List<Feedback> {
   // Each scene is taken by itself, since two scenes' waits could make a loop that neither has.
   var cuts = List<Int>()
   for step in sequence.steps {
@@ -28,10 +28,8 @@ pub fn find(sequence: Sequence, records: [Record]) -> List<Feedback> {
 
   cuts.sort()
   var found = List<Feedback>()
-  for scene in records.chunks_by(
-    record => cuts.partition_point(cut => cut <= record.started.frame)
-  ) {
-    found.append(find_in_scene(sequence, scene))
+  for scene in records.chunks_by(record => cuts.partition_point(cut => cut <= record.frame)) {
+    found.append(find_in_scene(sequence, uses, scene))
   }
 
   found.sorted_by(feedback => -feedback.time_per_frame.micros())
@@ -39,8 +37,8 @@ pub fn find(sequence: Sequence, records: [Record]) -> List<Feedback> {
 
 type Loop { steps: List<Size>, carriers: List<Size> = [], longest_chain: Duration = 0s }
 
-fn find_in_scene(sequence: Sequence, records: [Record]) -> List<Feedback> {
-  dependencies = dependencies_of(sequence, records)
+fn find_in_scene(sequence: Sequence, uses: [List<Use>], records: [Record]) -> List<Feedback> {
+  dependencies = dependencies_of(sequence, uses, records)
   var loops = candidate_loops(sequence, records, dependencies)
   var loop_of = List.filled(sequence.steps.size + 1, 0)
   for at, candidate in loops {
@@ -50,23 +48,21 @@ fn find_in_scene(sequence: Sequence, records: [Record]) -> List<Feedback> {
   // When each task would have ended, if it had waited for nothing but its own loop.
   var ends = List<Duration>()
   for at, record in records {
-    home = loop_of[record.started.step]
+    home = loop_of[record.step]
     var start = 0s
     for dependency in dependencies[at] {
-      earlier = records[dependency.task].started
+      earlier = records[dependency.task]
       if loop_of[earlier.step] != home { continue }
       start = max(start, ends[dependency.task])
-      if earlier.frame < record.started.frame {
-        loops[home].carriers.push_unique(dependency.buffer)
-      }
+      if earlier.frame < record.frame { loops[home].carriers.push_unique(dependency.buffer) }
     }
 
     ends.push(start + (record.end - record.start))
     loops[home].longest_chain = max(loops[home].longest_chain, ends[at])
   }
 
-  first_frame = records[0].started.frame
-  last_frame = records[records.size - 1].started.frame
+  first_frame = records[0].frame
+  last_frame = records[records.size - 1].frame
   loops.filter(found => not found.carriers.is_empty()).map(found => Feedback {
     first_frame,
     last_frame,
@@ -78,12 +74,14 @@ fn find_in_scene(sequence: Sequence, records: [Record]) -> List<Feedback> {
 
 // Returns what each record depends on, whether or not it happened to wait. A task is a position in
 // `records`.
-fn dependencies_of(sequence: Sequence, records: [Record]) -> List<List<Dependency>> {
+fn dependencies_of(
+  sequence: Sequence,
+  uses: [List<Use>],
+  records: [Record],
+) -> List<List<Dependency>> {
   var hazards = Hazards.new(sequence.buffers.size), dependencies = List<List<Dependency>>()
   for at, record in records {
-    uses =
-      record.started.placements.map(placed => Use { buffer: placed.buffer, access: placed.access })
-    dependencies.push(hazards.add(at, uses, oldest: 0))
+    dependencies.push(hazards.add(at, uses[record.step], oldest: 0))
   }
 
   dependencies
@@ -97,9 +95,7 @@ fn candidate_loops(
 ) -> List<Loop> {
   var edges = Set<(Size, Size)>()
   for at, record in records {
-    for dependency in dependencies[at] {
-      edges.add((records[dependency.task].started.step, record.started.step))
-    }
+    for dependency in dependencies[at] { edges.add((records[dependency.task].step, record.step)) }
   }
 
   steps = List<Size>.filled_by(sequence.steps.size + 1, step => step)

@@ -1,4 +1,4 @@
-import ./scheduler { Holds, Placement, Started }
+import ./scheduler { Holds }
 import ./sketches { Name, Role, Sketch, Sketches, Timing, sequence_of }
 
 // Analyzes ten frames that show buffer a, in which step n takes n + 1 milliseconds.
@@ -9,20 +9,12 @@ fn feedback_in(sketches: [Sketch]) -> List<Feedback> {
   for frame in 0..10 {
     for step in 0..=sketches.size {
       if sketches.get(step) is some(sketch) and not sketch.runs_in(frame) { continue }
-      uses: List<Use> = if step < sketches.size {
-        sequence.steps[step].uses
-      } else {
-        [Use { buffer: 0, access: :read }]
-      }
-
-      placements =
-        uses.map(Use { buffer, access } => Placement { buffer, access, slot: 0, is_renamed: false })
-      started = Started { task: records.size, frame, step, placements, holds: Holds {} }
-      records.push(Record { started, worker: 0, start, end: start + 1ms * (step + 1) })
+      end = start + 1ms * (step + 1)
+      records.push(Record { frame, step, worker: 0, start, end, holds: Holds {} })
     }
   }
 
-  find(sequence, records)
+  find(sequence, sequence.uses_by_step(0), records)
 }
 
 fn described(sketches: [Sketch]) -> List<Text> {

@@ -2,12 +2,12 @@
 
 import cores
 import tasks { Notify }
-import ./board { Bells, Board, Job, Memory, Written }
+import ./board { Bells, Board, Job, Loan }
 import ./budget
 import ./picture { Canvas, Picture }
-import ./recording { Record, Recording }
-import ./scheduler { Limits, Scheduler, Started }
-import ./sequence { Sequence }
+import ./recording { Recording }
+import ./scheduler { Limits, Scheduler }
+import ./sequence { Sequence, Use }
 import ./trace { Trace }
 
 // The caller's thread is one of the 256 that a program can have.
@@ -51,7 +51,7 @@ PlayError is Shown {
   }
 }
 
-locked port Shared = Board { next_pass, finish_pass, next_show, finish_show, close, last_frames }
+locked port Shared = Board { next_pass, next_show, finish_show, close, last_frames }
 
 pub fn play<S: Copy + Owned, E: Copy>(
   sequence: Sequence,
@@ -60,86 +60,92 @@ pub fn play<S: Copy + Owned, E: Copy>(
   show: concurrent fn(edit S, Frame) -> Flow fails E,
 ) -> Played<S> fails PlayError | E {
   workers = options.workers else min(cores.count(), max_workers)
-  scheduler = plan(sequence, options, options.frames_in_flight else workers + 2)
+  screen = sequence.find_buffer(options.screen) catch _ { fail :unknown_screen(options.screen) }
+  scheduler = plan(sequence, screen, options, options.frames_in_flight else workers + 2)
   bells = Bells { workers: List.filled_by(workers, _ => Notify.new()), presenter: Notify.new() }
   memory_bytes = scheduler.renamer.slot_bytes.sum()
 
-  with Shared = Board.new(scheduler, Recording.new(options.traced_frames), bells) {
+  shapes = sequence.buffers.map(buffer => buffer.shape)
+
+  with Shared = Board.new(scheduler, shapes, Recording.new(options.traced_frames), bells) {
     origin = Clock.monotonic()
 
     // Core 0 is the caller's thread. It gets no worker, so a long pass can't make a frame late. If
     // `present` fails, that cancels the workers.
     (_, last_state) = tasks.all(
       () => cores.each(workers + 1, core => if core > 0 {
-        work(sequence, core - 1, bells.workers[core - 1])
+        work(sequence, u8(core - 1), bells.workers[core - 1])
       }),
-      () => present(sequence, options.interval, bells.presenter, state, show),
+      () => present(options.interval, bells.presenter, state, show),
     )
 
-    trace = Trace.of(sequence, Shared.last_frames(), origin, workers, memory_bytes)
+    trace = Trace.of(sequence, screen, Shared.last_frames(), origin, workers, memory_bytes)
     Played { state: last_state, trace }
   }
 }
 
-fn plan(sequence: Sequence, options: Options, frames_in_flight: Size) -> Scheduler fails PlayError {
-  screen = sequence.find_buffer(options.screen) catch _ { fail :unknown_screen(options.screen) }
+fn plan(sequence: Sequence, screen: Size, options: Options, frames_in_flight: Size) -> Scheduler
+    fails PlayError {
   demands = budget.demands(sequence, frames_in_flight)
   shares = budget.divide(options.budget_bytes, demands) catch e { fail :budget_too_small(e.needed) }
   Scheduler.new(sequence, screen, shares, Limits { frames: options.frames, frames_in_flight })
 }
 
-fn work(sequence: Sequence, worker: Size, bell: Notify) {
+fn work(sequence: Sequence, worker: u8, bell: Notify) {
+  var job = Job.new(Clock.monotonic()), canvases = List<Canvas>()
   loop {
-    :ok(:run(job)) = bell.wait_for_item(() => Shared.next_pass(worker)) else return
-    Job { started, memory } = take job
-    start = Clock.monotonic()
-    written = draw(sequence, started, memory)
-    Shared.finish_pass(Record { started, worker, start, end: Clock.monotonic() }, written)
+    order = bell.wait_for_item(() => {
+      job.end = Clock.monotonic()
+      Shared.next_pass(worker, edit job)
+    })
+
+    if order is not :ok(:run) { return }
+    draw(sequence, edit job, edit canvases)
   }
 }
 
-// This takes the memory so that the inputs are dropped before the pass counts as finished.
-// Otherwise their next writer could find them still shared, and would have to copy them.
-fn draw(sequence: Sequence, started: Started, take memory: List<Memory>) -> List<Written> {
-  var inputs = List<Picture>(), outputs = List<Canvas>()
-  for at, pixels in take memory {
-    placed = started.placements[at]
-    shape = sequence.buffers[placed.buffer].shape
-    match placed.access {
-      :read => inputs.push(Picture.of(shape, pixels))
-      :overwrite => outputs.push(Canvas.blank(shape, placed.slot, pixels.into_owned()))
-      :update => outputs.push(Canvas.over(shape, placed.slot, pixels.into_owned()))
-    }
+// `canvases` is empty before and after, and is passed in only to be used again.
+fn draw(sequence: Sequence, edit job: Job, edit canvases: List<Canvas>) {
+  step = sequence.steps[job.step]
+  for Use { buffer, access } in step.uses[job.inputs.size..] {
+    Loan { slot, memory } = job.loans.pop() else panic("a job has a loan for each of its outputs")
+    shape = sequence.buffers[buffer].shape
+    sheet = memory.into_owned()
+    canvases.push(
+      if access is :overwrite {
+        Canvas.blank(shape, slot, sheet)
+      } else {
+        Canvas.over(shape, slot, sheet)
+      }
+    )
   }
 
-  sequence.steps[started.step].effect(started.frame, inputs, edit outputs)
+  step.effect(job.frame, job.inputs, edit canvases)
 
-  var written = List<Written>()
-  for canvas in take outputs {
+  // If the inputs outlived the pass, their next writer could find them shared, and copy them.
+  job.inputs.clear()
+  while canvases.pop() is some(canvas) {
     slot = canvas.slot
-    written.push(Written { slot, memory: Frozen.of(canvas.into_sheet()) })
+    job.loans.push(Loan { slot, memory: Frozen.of(canvas.into_sheet()) })
   }
-
-  written
 }
 
 fn present<S: Copy + Owned, E: Copy>(
-  sequence: Sequence,
   interval: Duration,
   bell: Notify,
   first_state: S,
   show: concurrent fn(edit S, Frame) -> Flow fails E,
 ) -> S fails PlayError | E {
-  var state = copy first_state, due = Clock.monotonic()
+  var state = copy first_state, due = Clock.monotonic(), job = Job.new(due)
   loop {
-    :ok(order) = bell.wait_for_item(() => Shared.next_show()) else fail PlayError.canceled
-    :run(job) = take order else break
+    :ok(order) = bell.wait_for_item(() => Shared.next_show(edit job)) else fail PlayError.canceled
+    if order is :quit { break }
     due = wait_for_turn(due) + interval
 
-    Job { started, memory } = take job
-    start = Clock.monotonic()
-    flow = show(edit state, frame_of(sequence, started, memory))
-    Shared.finish_show(Record { started, worker: none, start, end: Clock.monotonic() })
+    job.start = Clock.monotonic()
+    flow = show(edit state, Frame { number: job.frame, picture: job.inputs.remove(0) })
+    job.end = Clock.monotonic()
+    Shared.finish_show(edit job)
     if flow is :stop { break }
 
     // If frames are always ready, nothing else here would let the caller's other tasks run.
@@ -157,9 +163,4 @@ fn wait_for_turn(due: MonotonicTime) -> MonotonicTime fails PlayError {
   if now >= due { return now }
   if tasks.sleep(due - now) is not :woke { fail :canceled }
   due
-}
-
-fn frame_of(sequence: Sequence, started: Started, take memory: List<Memory>) -> Frame {
-  shape = sequence.buffers[started.placements[0].buffer].shape
-  Frame { number: started.frame, picture: Picture.of(shape, memory.remove(0)) }
 }

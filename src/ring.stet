@@ -24,6 +24,11 @@ pub inline fn Ring.push(edit self, take item: T) {
   @end += 1
 }
 
+// Copies the items that come before this number.
+pub fn Ring.before(self, number: Size) -> List<T> {
+  List.filled_by(number - @start, at => copy @at(@start + at))
+}
+
 pub fn Ring.drop_before(edit self, number: Size) {
   require @start <= number <= @end
 

@@ -12,7 +12,7 @@ test "a ring agrees with a list that forgets nothing" (steps: List<Step>) {
     }
 
     expect ring.end == plain.size
-    for number in ring.start..ring.end { expect ring.at(number) == plain[number] }
+    expect ring.before(ring.end) == plain[ring.start..]
   }
 }
 

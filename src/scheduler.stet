@@ -34,9 +34,6 @@ pub data Hold { frame: Size, step: Size, buffer: Size }
 // Where a binding's pixels are. It's renamed if an earlier version of the buffer is still in use.
 pub data Placement { buffer: Size, access: Access, slot: Size, is_renamed: Bool }
 
-// A task that has started, and the memory that it has until it's finished.
-pub data Started { task: Size, frame: Size, step: Size, placements: List<Placement>, holds: Holds }
-
 pub data Limits { frames: Size?, frames_in_flight: Size } where frames_in_flight >= 1
 
 // The steps that each frame has, up to but not including `end`.
@@ -71,7 +68,7 @@ pub fn Scheduler.new(
   renamer = Renamer.new(shares)
   starved = List.filled(renamer.pool_count(), TaskSet.new())
   var scheduler = Scheduler {
-    uses: sequence.steps.map(step => copy step.uses) + [[Use { buffer: screen, access: :read }]],
+    uses: sequence.uses_by_step(screen),
     during: sequence.steps.map(step => step.during) + [Frames {}],
     limits,
     renamer,
@@ -89,7 +86,7 @@ pub fn Scheduler.is_done(self) -> Bool { @tasks.is_empty() }
 pub fn Scheduler.can_start_pass(edit self) -> Bool { @first_runnable() is not none }
 
 // Starts the oldest pass that can run. Favoring the oldest keeps frames coming out steadily.
-pub fn Scheduler.start_pass(edit self) -> Started? {
+pub fn Scheduler.start_pass(edit self) -> Size? {
   id = try @first_runnable()
   if @tasks.at(id).starved_of.take() is some(pool) {
     @starved[pool].remove(id)
@@ -97,7 +94,8 @@ pub fn Scheduler.start_pass(edit self) -> Started? {
     @ready.remove(id)
   }
 
-  @start(id)
+  @place(id)
+  id
 }
 
 // A frame is shown once everything before it has finished, which includes showing the last frame.
@@ -106,8 +104,18 @@ pub fn Scheduler.can_start_show(self) -> Bool {
 }
 
 // Only one caller may show frames, and it has to finish each before it asks for the next.
-pub fn Scheduler.start_show(edit self) -> Started? {
-  if @can_start_show() { @start(@tasks.start) } else { none }
+pub fn Scheduler.start_show(self) -> Size? {
+  if @can_start_show() { @tasks.start } else { none }
+}
+
+// The task mustn't have finished.
+pub inline fn Scheduler.task(self, id: Size) -> read Task { @tasks.at(id) }
+
+// The binding's task has to be under way.
+pub inline fn Scheduler.placement(self, binding: Size) -> Placement {
+  Binding { buffer, version, access, is_renamed, .. } = @bindings.at(binding)
+  slot = @renamer.version(buffer, version).slot else panic("a task starts only with its memory")
+  Placement { buffer, access, slot, is_renamed }
 }
 
 pub fn Scheduler.finish(edit self, id: Size) {
@@ -232,18 +240,14 @@ inline fn Scheduler.pool_needed(self, binding: Size) -> Size? {
 }
 
 // A task gets all of its memory at once, so that it never holds some and waits for more.
-fn Scheduler.start(edit self, id: Size) -> Started {
-  Task { frame, step, first_binding, end_binding, holds, .. } = @tasks.at(id)
-  var placements = List<Placement>()
+inline fn Scheduler.place(edit self, id: Size) {
+  Task { first_binding, end_binding, .. } = @tasks.at(id)
   for at in first_binding..end_binding {
     Binding { buffer, version, access, .. } = @bindings.at(at)
-    is_renamed = access is :overwrite and @renamer.place(buffer, version)
-    if access is :overwrite { @offer_idle_slot(buffer) }
-    slot = @renamer.version(buffer, version).slot else panic("a task has its memory")
-    placements.push(Placement { buffer, access, slot, is_renamed })
+    if access is not :overwrite { continue }
+    @bindings.at(at).is_renamed = @renamer.place(buffer, version)
+    @offer_idle_slot(buffer)
   }
-
-  Started { task: id, frame, step, placements, holds }
 }
 
 fn Scheduler.begin_frames(edit self) {

@@ -6,6 +6,14 @@ import ./sketches { Name, Role, Sketch, Sketches, least_bytes, sequence_of }
 // A frame and a step. It also stands for the pixels which that task wrote.
 type Turn = (Int, Int)
 
+data Started { task: Size, frame: Size, step: Size, placements: List<Placement>, holds: Holds }
+
+fn Scheduler.started(self, id: Size) -> Started {
+  Task { frame, step, first_binding, end_binding, holds, .. } = @task(id)
+  placements = List.filled_by(end_binding - first_binding, at => @placement(first_binding + at))
+  Started { task: id, frame, step, placements, holds }
+}
+
 const frame_count = 5
 const black: Turn = (-1, -1)
 
@@ -100,7 +108,8 @@ fn expect_same(fast: Started?, slow: plain.Started?) {
 
 fn Rig.start_pass(edit self) -> Bool {
   could = @scheduler.can_start_pass()
-  task = @scheduler.start_pass()
+  id = @scheduler.start_pass()
+  task = id.map(found => @scheduler.started(found))
   expect could == (task is not none)
   expect_same(task, @plain.start_pass())
   if task is some(started) { @begin(started) }
@@ -109,7 +118,7 @@ fn Rig.start_pass(edit self) -> Bool {
 
 fn Rig.start_show(edit self) -> Bool {
   if @running.any(task => task.step == @sketches.size) { return false }
-  show = @scheduler.start_show()
+  show = @scheduler.start_show().map(id => @scheduler.started(id))
   expect_same(show, @plain.start_show())
   task = show else return false
   expect task.frame == @shown

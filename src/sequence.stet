@@ -109,6 +109,11 @@ internal fn Sequence.step_name(self, step: Size) -> Text {
   if step == @steps.size { show_name } else { @steps[step].name }
 }
 
+// Returns what each step uses, and then what the showing of a frame does.
+internal fn Sequence.uses_by_step(self, screen: Size) -> List<List<Use>> {
+  @steps.map(step => copy step.uses) + [[Use { buffer: screen, access: :read }]]
+}
+
 fn Sequence.look_up(self, names: [Text], access: Access) -> List<Use> fails Mistake {
   names.map(name => Use { buffer: @find_buffer(name), access })
 }

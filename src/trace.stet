@@ -3,7 +3,7 @@
 part summary, timeline
 
 import ./feedback { Feedback }
-import ./recording { Record }
+import ./recording { Record, Recorded }
 import ./sequence { Sequence }
 
 // The earlier pass that a pass had to wait for longest, and the buffer that they both use.
@@ -36,34 +36,47 @@ pub data Trace {
 
 internal fn Trace.of(
   sequence: Sequence,
-  records: [Record],
+  screen: Size,
+  recorded: Recorded,
   origin: MonotonicTime,
   workers: Size,
   memory_bytes: Size,
 ) -> Trace {
-  Trace {
-    events: records.map(record => event_of(sequence, record, origin)),
-    feedback: feedback.find(sequence, records),
-    workers,
-    memory_bytes,
+  uses = sequence.uses_by_step(screen)
+  loops = feedback.find(sequence, uses, recorded.records)
+  var events = List<Event>(), binding = 0
+  events.reserve_exact(recorded.records.size)
+  for record in recorded.records {
+    var renamed = List<Text>()
+    for use in uses[record.step] {
+      if recorded.is_renamed[binding] { renamed.push(sequence.buffers[use.buffer].name) }
+      binding += 1
+    }
+
+    events.push(event_of(sequence, record, renamed, origin))
   }
+
+  Trace { events, feedback: loops, workers, memory_bytes }
 }
 
-fn event_of(sequence: Sequence, record: Record, origin: MonotonicTime) -> Event {
-  started = record.started
-  renamed = started.placements.filter(placed => placed.is_renamed)
+fn event_of(
+  sequence: Sequence,
+  record: Record,
+  take renamed: List<Text>,
+  origin: MonotonicTime,
+) -> Event {
   Event {
-    frame: started.frame,
-    pass: sequence.step_name(started.step),
-    worker: record.worker,
+    frame: record.frame,
+    pass: sequence.step_name(record.step),
+    worker: record.worker.map(worker => Size(worker)),
     start: record.start - origin,
     end: record.end - origin,
-    renamed: renamed.map(placed => sequence.buffers[placed.buffer].name),
-    awaited: started.holds.awaited.map(hold => Awaited {
+    renamed,
+    awaited: record.holds.awaited.map(hold => Awaited {
       pass: sequence.step_name(hold.step),
       frame: hold.frame,
       buffer: sequence.buffers[hold.buffer].name,
     }),
-    lacked_spare: started.holds.lacked_spare.map(buffer => sequence.buffers[buffer].name),
+    lacked_spare: record.holds.lacked_spare.map(buffer => sequence.buffers[buffer].name),
   }
 }
