@@ -1,5 +1,6 @@
 import sim
 import tasks
+import ./src/player
 import ./src/sketches { Name, Sketch, Sketches, frames_in_order, least_bytes, sequence_of }
 
 type Spare = Size where it <= 100
@@ -27,6 +28,17 @@ fn frames_played(sketches: [Sketch], options: Options) -> List<List<Pixel>> {
   play(sequence_of(sketches), options, List<List<Pixel>>(), keep_pixels).state
 }
 
+// On a test's clock every pass is brief, and so most run on one worker. This spreads them all.
+fn frames_spread(sketches: [Sketch], options: Options) -> List<List<Pixel>> {
+  player.play(
+    sequence_of(sketches),
+    options,
+    List<List<Pixel>>(),
+    keep_pixels,
+    brief_limit: 0s,
+  ).state
+}
+
 test "any sequence gives the frames of its passes in order" (
   sketches: Sketches,
   screen: Name,
@@ -37,11 +49,20 @@ test "any sequence gives the frames of its passes in order" (
   budget_bytes = least_bytes(sketches) + spare
   options = Options { screen: screen.name, budget_bytes, frames: 5, workers, frames_in_flight }
   expect frames_played(sketches, options) == frames_in_order(sketches, screen, 5)
+  expect frames_spread(sketches, options) == frames_in_order(sketches, screen, 5)
 }
 
 test "however the threads take turns, with few spares or none, the frames are the same" {
   options = Options { ..roomy, budget_bytes: least_bytes(with_feedback) + each(0, 24, 1000) }
-  shown = simulate(only: [], () => frames_played(with_feedback, options))
+  is_spread = each(false, true)
+  shown = simulate(only: [], () => {
+    if is_spread {
+      frames_spread(with_feedback, options)
+    } else {
+      frames_played(with_feedback, options)
+    }
+  })
+
   expect shown == frames_in_order(with_feedback, :a, 6)
 }
 

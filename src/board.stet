@@ -2,9 +2,12 @@
 // Pixels are only ever moved or shared here, so nobody holds the lock for long.
 
 import tasks { Notify }
+import ./crew { Crew, Rest }
 import ./picture { Picture, Shape, Sheet, pixel_bytes }
 import ./recording { Record, Recorded, Recording }
 import ./scheduler { Scheduler }
+import ./sequence { Sequence }
+import ./timings { Timings }
 
 pub type Memory = Frozen<Sheet>
 
@@ -26,7 +29,7 @@ pub data Job {
 
 pub fn Job.new(now: MonotonicTime) -> Job { Job { start: now, end: now } }
 
-pub type Order = run | quit
+pub type Order = run | rest(Rest) | quit
 
 // Each thread waits on its own bell, so that one job wakes one thread.
 pub data Bells { workers: List<Notify>, presenter: Notify }
@@ -38,45 +41,54 @@ pub type Board {
   slots: List<Memory?>,
   recording: Recording,
   bells: Bells,
-  idle_workers: List<u8> = [],
+  timings: Timings,
+  crew: Crew,
+  // Whether the presenter knows that its next frame is ready.
+  is_show_announced: Bool = false,
   // The latest time that any thread has reported.
   now: MonotonicTime = MonotonicTime.distant_past(),
   is_closed: Bool = false,
 }
 
 pub fn Board.new(
+  sequence: Sequence,
   take scheduler: Scheduler,
-  take shapes: List<Shape>,
   take recording: Recording,
   bells: Bells,
+  brief_limit: Duration,
 ) -> Board {
   slots =
     scheduler.renamer.slot_bytes.map(bytes => some(Frozen.of(Sheet.black(bytes / pixel_bytes))))
-  Board { scheduler, shapes, slots, recording, bells }
+  Board {
+    scheduler,
+    shapes: sequence.buffers.map(buffer => buffer.shape),
+    slots,
+    recording,
+    bells,
+    timings: Timings.new(sequence.steps.size, brief_limit),
+    crew: Crew.new(brief_limit),
+  }
 }
 
-// Takes back the worker's finished pass, if it has one, and puts its next one in `job`. Returns
-// none if the worker should wait for its bell. `job.end` has to be the time now, which saves
-// reading the clock again as the next pass starts.
-pub fn Board.next_pass(edit self, worker: u8, edit job: Job) -> Order? {
+// Takes back the worker's finished pass, if it has one, and puts its next one in `job`. `job.end`
+// has to be the time now, which saves reading the clock again as the next pass starts.
+pub fn Board.next_pass(edit self, worker: u8, edit job: Job) -> Order {
   if @is_closed { return :quit }
   @now = max(@now, job.end)
   if job.task.take() is some(task) {
-    @finish(task, worker, edit job)
-    if @scheduler.can_start_show() { @bells.presenter.wake_all() }
+    @finish_pass(task, worker, edit job)
   } else {
-    @idle_workers.retain(other => other != worker)
+    @crew.end_rest(worker)
   }
 
-  task = @scheduler.start_pass() else {
-    @idle_workers.push(worker)
-    return none
-  }
-
+  has_runner = @crew.has_runner(@now)
+  if not has_runner { @scheduler.begin_frames() }
+  @announce_show()
+  task =
+    @scheduler.start_pass(only_long: has_runner) else return :rest(@crew.begin_rest(worker, @now))
   @lend(task, edit job)
   job.start = @now
-
-  // Each worker that finds a job wakes the next, for as long as there are more.
+  if not has_runner and @timings.runs_alone(job.step) { @crew.start_brief_pass(worker, @now) }
   @wake_a_worker()
   :run
 }
@@ -85,6 +97,7 @@ pub fn Board.next_pass(edit self, worker: u8, edit job: Job) -> Order? {
 pub fn Board.next_show(edit self, edit job: Job) -> Order? {
   if @scheduler.is_done() { return :quit }
   @lend(try @scheduler.start_show(), edit job)
+  @is_show_announced = true
   :run
 }
 
@@ -94,6 +107,10 @@ pub fn Board.finish_show(edit self, edit job: Job) {
   @now = max(@now, job.end)
   @finish(task, none, edit job)
   @recording.end_frame(task + 1, end_binding)
+  @is_show_announced = false
+
+  // A runner has the scheduler in its cache, and will be here in a moment.
+  if not @crew.has_runner(@now) { @scheduler.begin_frames() }
   @wake_a_worker()
 }
 
@@ -113,10 +130,24 @@ inline fn Board.finish(edit self, task: Size, worker: u8?, edit job: Job) {
   @scheduler.finish(task)
 }
 
-// The worker that slept last is woken first, since its caches are the warmest.
-fn Board.wake_a_worker(edit self) {
-  if @idle_workers.is_empty() or not @scheduler.can_start_pass() { return }
-  if @idle_workers.pop() is some(worker) { @bells.workers[worker].wake_all() }
+inline fn Board.finish_pass(edit self, task: Size, worker: u8, edit job: Job) {
+  @crew.finish_pass(worker)
+  @timings.add(job.step, job.end - job.start)
+  @scheduler.set_length(job.step, @timings.length(job.step))
+  @finish(task, worker, edit job)
+}
+
+inline fn Board.announce_show(edit self) {
+  if @is_show_announced or not @scheduler.can_start_show() { return }
+  @is_show_announced = true
+  @bells.presenter.wake_all()
+}
+
+inline fn Board.wake_a_worker(edit self) {
+  if not @crew.can_summon() { return }
+  if @crew.needs_watcher(@now) or @scheduler.can_start_pass(only_long: @crew.has_runner(@now)) {
+    @bells.workers[@crew.summon()].wake_all()
+  }
 }
 
 inline fn Board.lend(edit self, id: Size, edit job: Job) {

@@ -4,10 +4,12 @@ import cores
 import tasks { Notify }
 import ./board { Bells, Board, Job, Loan }
 import ./budget
+import ./crew
 import ./picture { Canvas, Picture }
 import ./recording { Recording }
 import ./scheduler { Limits, Scheduler }
 import ./sequence { Sequence, Use }
+import ./timings
 import ./trace { Trace }
 
 // The caller's thread is one of the 256 that a program can have.
@@ -53,11 +55,13 @@ PlayError is Shown {
 
 locked port Shared = Board { next_pass, next_show, finish_show, close, last_frames }
 
+// Tests can set `brief_limit` to 0s, since on their clock every pass would be brief.
 pub fn play<S: Copy + Owned, E: Copy>(
   sequence: Sequence,
   options: Options,
   state: S,
   show: concurrent fn(edit S, Frame) -> Flow fails E,
+  brief_limit: Duration = timings.default_brief_limit,
 ) -> Played<S> fails PlayError | E {
   workers = options.workers else min(cores.count(), max_workers)
   screen = sequence.find_buffer(options.screen) catch _ { fail :unknown_screen(options.screen) }
@@ -65,9 +69,9 @@ pub fn play<S: Copy + Owned, E: Copy>(
   bells = Bells { workers: List.filled_by(workers, _ => Notify.new()), presenter: Notify.new() }
   memory_bytes = scheduler.renamer.slot_bytes.sum()
 
-  shapes = sequence.buffers.map(buffer => buffer.shape)
+  recording = Recording.new(options.traced_frames)
 
-  with Shared = Board.new(scheduler, shapes, Recording.new(options.traced_frames), bells) {
+  with Shared = Board.new(sequence, scheduler, recording, bells, brief_limit) {
     origin = Clock.monotonic()
 
     // Core 0 is the caller's thread. It gets no worker, so a long pass can't make a frame late. If
@@ -93,14 +97,14 @@ fn plan(sequence: Sequence, screen: Size, options: Options, frames_in_flight: Si
 
 fn work(sequence: Sequence, worker: u8, bell: Notify) {
   var job = Job.new(Clock.monotonic()), canvases = List<Canvas>()
-  loop {
-    order = bell.wait_for_item(() => {
-      job.end = Clock.monotonic()
-      Shared.next_pass(worker, edit job)
-    })
-
-    if order is not :ok(:run) { return }
-    draw(sequence, edit job, edit canvases)
+  while not tasks.is_canceled() {
+    job.end = Clock.monotonic()
+    match Shared.next_pass(worker, edit job) {
+      :run => draw(sequence, edit job, edit canvases)
+      :rest(:wait) => _ = bell.wait()
+      :rest(:watch) => _ = bell.wait(crew.watch_interval)
+      :quit => return
+    }
   }
 }
 

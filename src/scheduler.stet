@@ -24,6 +24,8 @@ pub data Task {
   awaited_binding: Size = 0,
   // The pool that it's in the `starved` set of.
   starved_of: Size? = none,
+  // The queue that it's in, once it's ready.
+  length: Length = :long,
   is_finished: Bool = false,
 }
 
@@ -34,6 +36,19 @@ pub data Hold { frame: Size, step: Size, buffer: Size }
 // Where a binding's pixels are. It's renamed if an earlier version of the buffer is still in use.
 pub data Placement { buffer: Size, access: Access, slot: Size, is_renamed: Bool }
 
+// How long a step's passes are expected to take.
+pub type Length = long | brief
+
+// The passes of one length that wait for no other task and haven't started. One that's found to
+// lack a spare is moved from `ready` to its pool's `starved` set, so that it isn't looked at again
+// and again.
+type Queue {
+  ready: TaskSet = TaskSet.new(),
+  starved: List<TaskSet>,
+  // Each pool that has both a spare and a starved pass is among these.
+  stocked: List<Size> = [],
+}
+
 pub data Limits { frames: Size?, frames_in_flight: Size } where frames_in_flight >= 1
 
 // The steps that each frame has, up to but not including `end`.
@@ -43,18 +58,14 @@ pub type Scheduler {
   // These have an item for each step, and one for showing.
   uses: List<List<Use>>,
   during: List<Frames>,
+  lengths: List<Length>,
   limits: Limits,
   pub readonly renamer: Renamer,
   scene: Scene = Scene {},
   // The tasks of the frames in flight, from the oldest that hasn't finished.
   tasks: Ring<Task> = Ring.new(),
   bindings: Ring<Binding> = Ring.new(),
-  // The passes that wait for no other task and haven't started. One that's found to lack a spare is
-  // moved from `ready` to its pool's `starved` set, so that it isn't looked at again and again.
-  ready: TaskSet = TaskSet.new(),
-  starved: List<TaskSet>,
-  // Each pool that has both a spare and a starved pass is among these.
-  stocked: List<Size> = [],
+  queues: [Queue; 2],
   frames_begun: Size = 0,
   frames_shown: Size = 0,
 }
@@ -66,32 +77,39 @@ pub fn Scheduler.new(
   limits: Limits,
 ) -> Scheduler {
   renamer = Renamer.new(shares)
-  starved = List.filled(renamer.pool_count(), TaskSet.new())
+  queue = Queue { starved: List.filled(renamer.pool_count(), TaskSet.new()) }
   var scheduler = Scheduler {
     uses: sequence.uses_by_step(screen),
     during: sequence.steps.map(step => step.during) + [Frames {}],
     limits,
     renamer,
-    starved,
+    lengths: List.filled(sequence.steps.size + 1, Length.long),
+    queues: [queue, queue],
   }
 
   scheduler.begin_frames()
   scheduler
 }
 
-pub fn Scheduler.is_done(self) -> Bool { @tasks.is_empty() }
+pub fn Scheduler.is_done(self) -> Bool { @limits.frames == @frames_shown }
+
+// Each step is long until this says otherwise. It doesn't apply to passes that are ready already.
+pub fn Scheduler.set_length(edit self, step: Size, length: Length) { @lengths[step] = length }
 
 // Call this, or `start_pass`, only for a worker that's free, since both note which passes it would
 // have run if there had been a spare.
-pub fn Scheduler.can_start_pass(edit self) -> Bool { @first_runnable() is not none }
+pub inline fn Scheduler.can_start_pass(edit self, only_long: Bool) -> Bool {
+  @first_runnable(only_long) is not none
+}
 
 // Starts the oldest pass that can run. Favoring the oldest keeps frames coming out steadily.
-pub fn Scheduler.start_pass(edit self) -> Size? {
-  id = try @first_runnable()
+pub fn Scheduler.start_pass(edit self, only_long: Bool) -> Size? {
+  id = try @first_runnable(only_long)
+  edit queue = @queues[Int(@tasks.at(id).length)]
   if @tasks.at(id).starved_of.take() is some(pool) {
-    @starved[pool].remove(id)
+    queue.starved[pool].remove(id)
   } else {
-    @ready.remove(id)
+    queue.ready.remove(id)
   }
 
   @place(id)
@@ -136,10 +154,7 @@ pub fn Scheduler.finish(edit self, id: Size) {
     @tasks.drop_before(@tasks.start + 1)
   }
 
-  if @is_show(step) {
-    @frames_shown += 1
-    @begin_frames()
-  }
+  if @is_show(step) { @frames_shown += 1 }
 }
 
 fn Scheduler.is_show(self, step: Size) -> Bool { step == @uses.size - 1 }
@@ -159,64 +174,86 @@ inline fn Scheduler.end_wait(edit self, binding: Size, hold: Hold) {
   }
 
   task.unmet -= 1
-  if task.unmet == 0 { @ready.add(id) }
+  if task.unmet == 0 { @make_ready(id) }
+}
+
+inline fn Scheduler.make_ready(edit self, id: Size) {
+  edit task = @tasks.at(id)
+  task.length = @lengths[task.step]
+  @queues[Int(task.length)].ready.add(id)
 }
 
 inline fn Scheduler.retire_if_unused(edit self, buffer: Size, version: Size) {
   if not @renamer.version(buffer, version).line.is_empty() { return }
   @renamer.retire(buffer, version)
   @offer_idle_slot(buffer)
-  @note_stock(@renamer.pool_of(buffer))
+  pool = @renamer.pool_of(buffer)
+  if @renamer.spares(pool) == 0 { return }
+  for edit queue in @queues {
+    if not queue.starved[pool].is_empty() { queue.stocked.push_unique(pool) }
+  }
 }
 
 inline fn Scheduler.offer_idle_slot(edit self, buffer: Size) {
   heir = @renamer.heir(buffer) else return
   pool = @tasks.at(heir).starved_of.take() else return
-  @starved[pool].remove(heir)
-  @ready.add(heir)
+  @queues[Int(@tasks.at(heir).length)].starved[pool].remove(heir)
+  @make_ready(heir)
 }
 
-inline fn Scheduler.note_stock(edit self, pool: Size) {
-  if @is_stocked(pool) { @stocked.push_unique(pool) }
+inline fn Scheduler.first_runnable(edit self, only_long: Bool) -> Size? {
+  var found = @first_fed(:long)
+  if not only_long { found = earlier(found, @first_fed(:brief)) }
+  loop {
+    var next = @queues[Int(Length.long)].ready.first()
+    if not only_long {
+      next = earlier(next, @queues[Int(Length.brief)].ready.first())
+    }
+
+    id = next else return found
+    if found is some(fed) and fed < id { return found }
+    buffer = @shortage(id) else return id
+    @starve(id, buffer)
+  }
 }
 
-inline fn Scheduler.is_stocked(self, pool: Size) -> Bool {
-  @renamer.spares(pool) > 0 and not @starved[pool].is_empty()
-}
-
-fn Scheduler.first_runnable(edit self) -> Size? {
+// Returns the oldest starved pass that there are now spares for.
+inline fn Scheduler.first_fed(edit self, length: Length) -> Size? {
   var found: Size? = none
-  for at in reverse 0..@stocked.size {
-    pool = @stocked[at]
-    if not @is_stocked(pool) {
-      @stocked.swap_remove(at)
+  queue = Int(length)
+  for at in reverse 0..@queues[queue].stocked.size {
+    pool = @queues[queue].stocked[at]
+    var next = @queues[queue].starved[pool].first()
+    if next is none or @renamer.spares(pool) == 0 {
+      @queues[queue].stocked.swap_remove(at)
       continue
     }
 
     // Only a pass with several overwrites can still be short.
-    var next = @starved[pool].first()
-    while next is some(id) and not (found is some(best) and best < id) {
-      if @shortage(id) is none {
-        found = id
-        break
-      }
-
-      next = @starved[pool].first_after(id)
+    while next is some(id) and @shortage(id) is not none {
+      next = @queues[queue].starved[pool].first_after(id)
     }
-  }
 
-  while @ready.first() is some(id) and not (found is some(best) and best < id) {
-    buffer = @shortage(id) else return id
-    pool = @renamer.pool_of(buffer)
-    edit task = @tasks.at(id)
-    task.holds.lacked_spare = buffer
-    task.starved_of = pool
-    @ready.remove(id)
-    @starved[pool].add(id)
-    @note_stock(pool)
+    found = earlier(found, next)
   }
 
   found
+}
+
+inline fn earlier(a: Size?, b: Size?) -> Size? {
+  one = a else return b
+  min(one, b else one)
+}
+
+fn Scheduler.starve(edit self, id: Size, buffer: Size) {
+  pool = @renamer.pool_of(buffer)
+  edit task = @tasks.at(id)
+  task.holds.lacked_spare = buffer
+  task.starved_of = pool
+  edit queue = @queues[Int(task.length)]
+  queue.ready.remove(id)
+  queue.starved[pool].add(id)
+  if @renamer.spares(pool) > 0 { queue.stocked.push_unique(pool) }
 }
 
 // Returns a buffer that a task overwrites, if there's no memory for it yet.
@@ -250,15 +287,18 @@ inline fn Scheduler.place(edit self, id: Size) {
   }
 }
 
-fn Scheduler.begin_frames(edit self) {
+// Adds the tasks of each frame whose turn has come. Call it at some time after a frame is shown.
+pub inline fn Scheduler.begin_frames(edit self) {
   horizon = @frames_shown + @limits.frames_in_flight
   end = if @limits.frames is some(frames) { min(frames, horizon) } else { horizon }
-  for frame in @frames_begun..end {
-    if frame >= @scene.end { @scene = scene_at(@during, frame) }
-    for at in 0..@scene.steps.size { @add_task(frame, @scene.steps[at]) }
-  }
+  while @frames_begun < end { @begin_frame() }
+}
 
-  @frames_begun = end
+fn Scheduler.begin_frame(edit self) {
+  frame = @frames_begun
+  if frame >= @scene.end { @scene = scene_at(@during, frame) }
+  for at in 0..@scene.steps.size { @add_task(frame, @scene.steps[at]) }
+  @frames_begun += 1
 }
 
 fn scene_at(during: [Frames], frame: Size) -> Scene {
@@ -286,5 +326,5 @@ inline fn Scheduler.add_task(edit self, frame: Size, step: Size) {
   }
 
   @tasks.at(id).unmet = unmet
-  if unmet == 0 and not @is_show(step) { @ready.add(id) }
+  if unmet == 0 and not @is_show(step) { @make_ready(id) }
 }

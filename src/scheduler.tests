@@ -107,8 +107,8 @@ fn expect_same(fast: Started?, slow: plain.Started?) {
 }
 
 fn Rig.start_pass(edit self) -> Bool {
-  could = @scheduler.can_start_pass()
-  id = @scheduler.start_pass()
+  could = @scheduler.can_start_pass(only_long: false)
+  id = @scheduler.start_pass(only_long: false)
   task = id.map(found => @scheduler.started(found))
   expect could == (task is not none)
   expect_same(task, @plain.start_pass())
@@ -136,6 +136,7 @@ fn Rig.finish(edit self, at: Int) {
   if task.step == @sketches.size { @shown += 1 }
   @finished.push(turn)
   @scheduler.finish(task.task)
+  @scheduler.begin_frames()
   @plain.finish(task.task)
 }
 
@@ -147,6 +148,8 @@ fn Rig.start_all(edit self) {
 fn Rig.play_at_random(edit self, workers: Size, seed: u32) {
   var rng = random.new(seed)
   while not @scheduler.is_done() {
+    // Lengths make no difference to a worker that will take any pass.
+    @scheduler.set_length(rng.below(@sketches.size + 1), Length.all[rng.below(2)])
     if rng.below(3) > 0 and @running.size < workers and @start_pass() { continue }
     if rng.below(3) == 0 and @start_show() { continue }
     if @running.is_empty() {
@@ -243,4 +246,16 @@ test "a pass gets all the spares that it needs, or none" {
   var rig = Rig.new([reader, both, one], :a, 24, 1)
   rig.start_all()
   expect rig.started == [(0, 0), (0, 2)]
+}
+
+test "a worker that wants only a long pass leaves the brief ones" {
+  draw = Sketch { roles: [:overwrite, :ignore, :ignore, :ignore] }
+  reader = Sketch { roles: [:read, :ignore, :ignore, :ignore] }
+  var rig = Rig.new([draw, reader, reader], :a, 0, 1)
+  rig.scheduler.set_length(1, :brief)
+  expect rig.start_pass()
+  rig.finish(0)
+  expect rig.scheduler.start_pass(only_long: true) == 2
+  expect rig.scheduler.start_pass(only_long: true) is none
+  expect rig.scheduler.start_pass(only_long: false) == 1
 }
