@@ -19,7 +19,7 @@ pub data Job {
   // It's none while the thread has no task.
   task: Size? = none,
   frame: Size = 0,
-  step: Size = 0,
+  step: u32 = 0,
   inputs: List<Picture> = [],
   // The pass's overwrites and updates, with the last first.
   loans: List<Loan> = [],
@@ -84,8 +84,7 @@ pub fn Board.next_pass(edit self, worker: u8, edit job: Job) -> Order {
   has_runner = @crew.has_runner(@now)
   if not has_runner { @scheduler.begin_frames() }
   @announce_show()
-  task =
-    @scheduler.start_pass(only_long: has_runner) else return :rest(@crew.begin_rest(worker, @now))
+  task = @find_pass(has_runner) else return :rest(@crew.begin_rest(worker, @now))
   @lend(task, edit job)
   job.start = @now
   if not has_runner and @timings.runs_alone(job.step) { @crew.start_brief_pass(worker, @now) }
@@ -96,14 +95,13 @@ pub fn Board.next_pass(edit self, worker: u8, edit job: Job) -> Order {
 // Returns none if the presenter should wait for its bell.
 pub fn Board.next_show(edit self, edit job: Job) -> Order? {
   if @scheduler.is_done() { return :quit }
-  @lend(try @scheduler.start_show(), edit job)
-  @is_show_announced = true
+  @lend(try @scheduler.next_show(), edit job)
   :run
 }
 
 pub fn Board.finish_show(edit self, edit job: Job) {
   task = job.task.take() else panic("a frame is being shown")
-  end_binding = @scheduler.task(task).end_binding
+  end_binding = @scheduler.task(task).end_binding()
   @now = max(@now, job.end)
   @finish(task, none, edit job)
   @recording.end_frame(task + 1, end_binding)
@@ -137,15 +135,19 @@ inline fn Board.finish_pass(edit self, task: Size, worker: u8, edit job: Job) {
   @finish(task, worker, edit job)
 }
 
+inline fn Board.find_pass(edit self, has_runner: Bool) -> Size? {
+  if has_runner { @scheduler.next_long_pass() } else { @scheduler.next_pass() }
+}
+
 inline fn Board.announce_show(edit self) {
-  if @is_show_announced or not @scheduler.can_start_show() { return }
+  if @is_show_announced or @scheduler.next_show() is none { return }
   @is_show_announced = true
   @bells.presenter.wake_all()
 }
 
 inline fn Board.wake_a_worker(edit self) {
   if not @crew.can_summon() { return }
-  if @crew.needs_watcher(@now) or @scheduler.can_start_pass(only_long: @crew.has_runner(@now)) {
+  if @crew.needs_watcher(@now) or @find_pass(@crew.has_runner(@now)) is not none {
     @bells.workers[@crew.summon()].wake_all()
   }
 }
@@ -153,8 +155,7 @@ inline fn Board.wake_a_worker(edit self) {
 inline fn Board.lend(edit self, id: Size, edit job: Job) {
   task = @scheduler.task(id)
   (job.task, job.frame, job.step) = (id, task.frame, task.step)
-  for binding in task.first_binding..task.end_binding {
-    placed = @scheduler.placement(binding)
+  @scheduler.start(id, (binding, placed) => {
     if placed.is_renamed { @recording.note_renamed(binding) }
     if placed.access is :read {
       memory = @slots[placed.slot] else panic("no task is given a slot that another is writing to")
@@ -163,7 +164,7 @@ inline fn Board.lend(edit self, id: Size, edit job: Job) {
       memory = @slots[placed.slot].take() else panic("no slot has two writers at once")
       job.loans.push(Loan { slot: placed.slot, memory })
     }
-  }
+  })
 
   job.loans.reverse()
 }

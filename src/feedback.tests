@@ -10,7 +10,7 @@ fn feedback_in(sketches: [Sketch]) -> List<Feedback> {
     for step in 0..=sketches.size {
       if sketches.get(step) is some(sketch) and not sketch.runs_in(frame) { continue }
       end = start + 1ms * (step + 1)
-      records.push(Record { frame, step, worker: 0, start, end, holds: Holds {} })
+      records.push(Record { frame, step: u32(step), worker: 0, start, end, holds: Holds {} })
     }
   }
 

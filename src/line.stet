@@ -7,45 +7,55 @@ import ./sequence { Access }
 // One task's use of a buffer, and the version that it means.
 pub data Binding {
   task: Size,
-  buffer: Size,
   version: Size,
+  // The binding that's waiting behind this one, if any is.
+  next: Size = 0,
+  buffer: u32,
   access: Access,
-  is_renamed: Bool = false,
-  // The binding that's waiting behind this one.
-  next: Size? = none,
 }
 
 // Those that are waiting are linked through their bindings, from `first` to `last`.
-pub type Line { holders: Size = 0, is_writing: Bool = false, first: Size? = none, last: Size = 0 }
+pub type Line {
+  first: Size = 0,
+  last: Size = 0,
+  waiting: u32 = 0,
+  holders: u32 = 0,
+  is_writing: Bool = false,
+}
 
 pub fn Line.new() -> Line { Line {} }
+
+// The line of a version that has only its writer so far.
+pub fn Line.of_writer() -> Line { Line { holders: 1, is_writing: true } }
 
 // Nobody waits unless somebody has the turn.
 pub fn Line.is_empty(self) -> Bool { @holders == 0 }
 
 // Adds the newest of the bindings, and returns true if it has to wait.
 pub inline fn Line.join(edit self, edit bindings: Ring<Binding>, access: Access) -> Bool {
-  if @first is none and @has_room_for(access) {
+  if @waiting == 0 and @has_room_for(access) {
     @admit(access)
     return false
   }
 
   newest = bindings.end - 1
-  if @first is none { @first = newest } else { bindings.at(@last).next = newest }
+  if @waiting == 0 { @first = newest } else { bindings.at(@last).next = newest }
   @last = newest
+  @waiting += 1
   true
 }
 
-pub inline fn Line.leave(edit self) { @holders -= 1 }
-
-// Returns a binding whose turn has come. After a holder leaves, call this until there's none.
-pub inline fn Line.admit_next(edit self, bindings: Ring<Binding>) -> Size? {
-  first = try @first
-  binding = bindings.at(first)
-  if not @has_room_for(binding.access) { return none }
-  @admit(binding.access)
-  @first = binding.next
-  first
+// Ends a holder's turn, and calls `admitted` with each binding whose turn that begins.
+pub inline fn Line.leave(edit self, bindings: Ring<Binding>, admitted: fn(Size, Binding)) {
+  @holders -= 1
+  while @waiting > 0 {
+    binding = bindings.at(@first)
+    if not @has_room_for(binding.access) { return }
+    @admit(binding.access)
+    admitted(@first, binding)
+    @first = binding.next
+    @waiting -= 1
+  }
 }
 
 inline fn Line.has_room_for(self, access: Access) -> Bool {

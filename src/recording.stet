@@ -7,11 +7,11 @@ import ./scheduler { Holds }
 // A finished task. Showing a frame has no worker.
 pub data Record {
   frame: Size,
-  step: Size,
-  worker: u8?,
   start: MonotonicTime,
   end: MonotonicTime,
   holds: Holds,
+  step: u32,
+  worker: u8?,
 }
 
 // The tasks of some frames, in the order they were written. `is_renamed` has an item for each use

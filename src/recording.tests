@@ -5,7 +5,7 @@ fn Recording.finish(edit self, task: Size) {
   worker: u8? = if is_show { none } else { 0 }
   @add(task, Record {
     frame: task / 2,
-    step: task % 2,
+    step: u32(task % 2),
     worker,
     start: now,
     end: now,

@@ -16,8 +16,13 @@ import ./budget { Share }
 import ./line { Line }
 import ./ring { Ring }
 
+type Status = unplaced | placed | retired
+
 // The line is the scheduler's, and has the tasks that use this version.
-pub data Version { writer: Size, slot: Size?, line: Line = Line.new(), is_retired: Bool = false }
+type Version { writer: Size, line: Line, slot: u32 = 0, status: Status = :unplaced }
+
+// What a slot becomes when it's freed.
+pub type Freed = idle | spare
 
 type Lineage {
   // From the oldest that's still wanted. The newest is always wanted.
@@ -32,7 +37,7 @@ type Lineage {
 }
 
 // The free slots are the spares, and those that the pool's buffers keep idle.
-type Pool { free: List<Size> = [], spares: Size = 0 }
+type Pool { free: List<u32> = [], spares: Size = 0 }
 
 pub type Renamer {
   lineages: List<Lineage> = [],
@@ -46,13 +51,13 @@ pub fn Renamer.new(shares: [Share]) -> Renamer {
     pool = pool_of_size.get_or_insert(demand.bytes, renamer.pools.size)
     renamer.pools.grow_to(pool_of_size.size, Pool {})
 
-    slots = List<Size>.filled_by(copies, at => renamer.slot_bytes.size + at)
+    slots = List.filled_by(copies, at => u32(renamer.slot_bytes.size + at))
     renamer.slot_bytes.grow_by(copies, demand.bytes)
     renamer.pools[pool].free.extend(slots[1..])
     renamer.pools[pool].spares += copies - demand.own
 
     var versions = Ring<Version>.new()
-    versions.push(Version { writer: 0, slot: slots[0] })
+    versions.push(Version { writer: 0, line: Line.new(), slot: slots[0], status: :placed })
     renamer.lineages.push(Lineage { versions, own: demand.own, idle: demand.own - 1, pool })
   }
 
@@ -67,13 +72,19 @@ pub fn Renamer.spares(self, pool: Size) -> Size { @pools[pool].spares }
 
 pub fn Renamer.newest(self, buffer: Size) -> Size { @lineages[buffer].versions.end - 1 }
 
-pub inline fn Renamer.version(self, buffer: Size, number: Size) -> edit Version {
-  @lineages[buffer].versions.at(number)
+pub inline fn Renamer.line(self, buffer: Size, number: Size) -> edit Line {
+  @lineages[buffer].versions.at(number).line
+}
+
+pub inline fn Renamer.slot(self, buffer: Size, number: Size) -> u32 {
+  version = @lineages[buffer].versions.at(number)
+  if version.status is not :placed { panic("a task starts only once it has its memory") }
+  version.slot
 }
 
 // Writers have to be added in the order they were written.
 pub inline fn Renamer.add_version(edit self, buffer: Size, writer: Size) {
-  @lineages[buffer].versions.push(Version { writer, slot: none })
+  @lineages[buffer].versions.push(Version { writer, line: Line.of_writer() })
 }
 
 pub inline fn Renamer.needs_spare(self, buffer: Size, number: Size) -> Bool {
@@ -88,45 +99,57 @@ pub inline fn Renamer.heir(self, buffer: Size) -> Size? {
   lineage.versions.at(lineage.first_unplaced).writer
 }
 
-// Gives a version its slot. It's renamed, and this returns true, if an earlier one is still in use.
-pub inline fn Renamer.place(edit self, buffer: Size, number: Size) -> Bool {
+// Gives a version its slot. Returns that, and whether the buffer is renamed, which it is if an
+// earlier version is still in use.
+pub inline fn Renamer.place(edit self, buffer: Size, number: Size) -> (u32, Bool) {
   needs_spare = @needs_spare(buffer, number)
   edit lineage = @lineages[buffer]
   edit pool = @pools[lineage.pool]
   if needs_spare { pool.spares -= 1 } else { lineage.idle -= 1 }
   slot = pool.free.pop() else panic("a pool has a slot for each that it counts")
-  lineage.versions.at(number).slot = slot
-
-  while lineage.first_unplaced < lineage.versions.end {
-    next = lineage.versions.at(lineage.first_unplaced)
-    if next.slot is none { break }
-    lineage.placed_in_order += Int(not next.is_retired)
-    lineage.first_unplaced += 1
-  }
-
-  number > lineage.versions.start
+  edit version = lineage.versions.at(number)
+  (version.slot, version.status) = (slot, :placed)
+  if number == lineage.first_unplaced { lineage.pass_placed() }
+  (slot, number > lineage.versions.start)
 }
 
 // Frees the slot of a version that isn't the newest, and whose users have all finished.
-pub inline fn Renamer.retire(edit self, buffer: Size, number: Size) {
+pub inline fn Renamer.retire(edit self, buffer: Size, number: Size) -> ignorable Freed {
   edit lineage = @lineages[buffer]
   edit pool = @pools[lineage.pool]
   edit version = lineage.versions.at(number)
-  version.is_retired = true
-  slot = version.slot else panic("a version's writer has finished")
+  version.status = :retired
 
   // A buffer's first slot has seldom been touched, and needs no real memory for as long as it
   // isn't.
-  if number == 0 { pool.free.insert(0, slot) } else { pool.free.push(slot) }
+  if number == 0 { pool.free.insert(0, version.slot) } else { pool.free.push(version.slot) }
 
+  if number == lineage.versions.start { lineage.forget_retired() }
   if number < lineage.first_unplaced { lineage.placed_in_order -= 1 }
   if lineage.idle + lineage.placed_in_order < lineage.own {
     lineage.idle += 1
+    :idle
   } else {
     pool.spares += 1
+    :spare
   }
+}
 
-  while lineage.versions.at(lineage.versions.start).is_retired {
-    lineage.versions.drop_before(lineage.versions.start + 1)
+// The first version with no slot has just been given one.
+inline fn Lineage.pass_placed(edit self) {
+  @placed_in_order += 1
+  @first_unplaced += 1
+  while @first_unplaced < @versions.end {
+    status = @versions.at(@first_unplaced).status
+    if status is :unplaced { return }
+    @placed_in_order += Int(status is :placed)
+    @first_unplaced += 1
   }
+}
+
+// The oldest version has just been retired.
+inline fn Lineage.forget_retired(edit self) {
+  var oldest = @versions.start + 1
+  while @versions.at(oldest).status is :retired { oldest += 1 }
+  @versions.drop_before(oldest)
 }

@@ -12,8 +12,6 @@ fn with_versions(own: Size, spares: Size, newest: Size) -> Renamer {
   renamer
 }
 
-fn Renamer.slot(self, number: Size, buffer: Size = 0) -> Size? { @version(buffer, number).slot }
-
 fn Renamer.can_place(self, number: Size, buffer: Size = 0) -> Bool {
   not @needs_spare(buffer, number) or @spares(@pool_of(buffer)) > 0
 }
@@ -22,15 +20,14 @@ test "a buffer that isn't in use is overwritten with no spare, and stays in the 
   var renamer = with_versions(1, 2, 3)
   for number in 1..=3 {
     renamer.retire(0, number - 1)
-    expect not renamer.place(0, number)
-    expect renamer.slot(number) == 2 and renamer.spares(0) == 2
+    expect renamer.place(0, number) == (2, false) and renamer.spares(0) == 2
   }
 }
 
 test "a buffer that's in use is renamed, and each version has its own memory" {
   var renamer = with_versions(1, 1, 1)
-  expect renamer.place(0, 1)
-  expect renamer.slot(1) == 1 and renamer.slot(0) == 0
+  expect renamer.place(0, 1) == (1, true)
+  expect renamer.slot(0, 1) == 1 and renamer.slot(0, 0) == 0
 }
 
 test "with no spare, an overwrite waits for the last reader" {
@@ -43,7 +40,7 @@ test "with no spare, an overwrite waits for the last reader" {
 test "a later overwrite may take a spare first, but never the memory that an earlier one needs" {
   var renamer = with_versions(1, 1, 3)
   renamer.retire(0, 0)
-  expect renamer.place(0, 3)
+  expect renamer.place(0, 3) == (1, true)
   expect not renamer.can_place(2) and renamer.can_place(1)
 }
 
@@ -59,7 +56,7 @@ test "a pass that reads what it overwrites needs no spare" {
   for number in 1..=4 {
     expect renamer.can_place(number)
     _ = renamer.place(0, number)
-    expect renamer.slot(number) == number % 2
+    expect renamer.slot(0, number) == number % 2
     renamer.retire(0, number - 1)
   }
 }
@@ -73,7 +70,7 @@ test "buffers of one size share their spares" {
 }
 
 test "buffers that are never in use together take turns in one slot" {
-  var renamer = Renamer.new(List.filled(3, share(4, 1, 0))), slots = Set<Size?>()
+  var renamer = Renamer.new(List.filled(3, share(4, 1, 0))), slots = Set<u32>()
   for buffer in 0..3 {
     for writer in 0..2 { renamer.add_version(buffer, writer) }
     renamer.retire(buffer, 0)
@@ -81,7 +78,7 @@ test "buffers that are never in use together take turns in one slot" {
 
   for buffer in 0..3 {
     _ = renamer.place(buffer, 1)
-    slots.add(renamer.slot(1, buffer))
+    slots.add(renamer.slot(buffer, 1))
     renamer.retire(buffer, 1)
   }
 

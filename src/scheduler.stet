@@ -12,26 +12,32 @@ import ./task_set { TaskSet }
 
 // A task is one step of one frame. Each frame ends with a task that shows it, whose step is one
 // past the sequence's last.
+//
+// Thousands are in flight, and they share the cache with the pixels. So here and in the records
+// around it, a step, a buffer or a slot is a u32.
 pub data Task {
   frame: Size,
-  step: Size,
   first_binding: Size,
-  end_binding: Size,
+  step: u32,
+  binding_count: u32,
   // How many of its bindings are waiting for their turn.
-  unmet: Size = 0,
+  unmet: u32,
   holds: Holds = Holds {},
-  // The binding that `holds.awaited` is about.
-  awaited_binding: Size = 0,
-  // The pool that it's in the `starved` set of.
-  starved_of: Size? = none,
-  // The queue that it's in, once it's ready.
+  stage: Stage = :waiting,
+  // The queue that it's in, while it's ready or starved.
   length: Length = :long,
-  is_finished: Bool = false,
 }
 
+pub fn Task.end_binding(self) -> Size { @first_binding + @binding_count }
+
+// A starved task is in the set of the pool that `holds.lacked_spare` belongs to.
+pub type Stage = waiting | ready | starved | running | finished
+
 // What held a pass back: the last task that it waited for, and a buffer that it had no spare for.
-pub data Holds { awaited: Hold? = none, lacked_spare: Size? = none }
-pub data Hold { frame: Size, step: Size, buffer: Size }
+pub data Holds { awaited: Hold? = none, lacked_spare: u32? = none }
+
+// `use` says which of the later task's uses is of a buffer that the two have in common.
+pub data Hold { frames_back: u32, step: u32, use: u32 }
 
 // Where a binding's pixels are. It's renamed if an earlier version of the buffer is still in use.
 pub data Placement { buffer: Size, access: Access, slot: Size, is_renamed: Bool }
@@ -52,13 +58,14 @@ type Queue {
 pub data Limits { frames: Size?, frames_in_flight: Size } where frames_in_flight >= 1
 
 // The steps that each frame has, up to but not including `end`.
-type Scene { steps: List<Size> = [], end: Int = 0 }
+type Scene { steps: List<u32> = [], end: Int = 0 }
 
 pub type Scheduler {
   // These have an item for each step, and one for showing.
   uses: List<List<Use>>,
   during: List<Frames>,
   lengths: List<Length>,
+  show_step: u32,
   limits: Limits,
   pub readonly renamer: Renamer,
   scene: Scene = Scene {},
@@ -81,6 +88,7 @@ pub fn Scheduler.new(
   var scheduler = Scheduler {
     uses: sequence.uses_by_step(screen),
     during: sequence.steps.map(step => step.during) + [Frames {}],
+    show_step: u32(sequence.steps.size),
     limits,
     renamer,
     lengths: List.filled(sequence.steps.size + 1, Length.long),
@@ -96,99 +104,118 @@ pub fn Scheduler.is_done(self) -> Bool { @limits.frames == @frames_shown }
 // Each step is long until this says otherwise. It doesn't apply to passes that are ready already.
 pub fn Scheduler.set_length(edit self, step: Size, length: Length) { @lengths[step] = length }
 
-// Call this, or `start_pass`, only for a worker that's free, since both note which passes it would
-// have run if there had been a spare.
-pub inline fn Scheduler.can_start_pass(edit self, only_long: Bool) -> Bool {
-  @first_runnable(only_long) is not none
+// Returns the oldest pass that can run. Favoring the oldest keeps frames coming out steadily.
+//
+// Call this only for a worker that's free, since it notes which passes that worker would have run
+// if there had been a spare.
+pub inline fn Scheduler.next_pass(edit self) -> Size? {
+  // The oldest task of all never lacks memory.
+  if not @tasks.is_empty() and @tasks.at(@tasks.start).stage is :ready { return @tasks.start }
+  @search(only_long: false)
 }
 
-// Starts the oldest pass that can run. Favoring the oldest keeps frames coming out steadily.
-pub fn Scheduler.start_pass(edit self, only_long: Bool) -> Size? {
-  id = try @first_runnable(only_long)
-  edit queue = @queues[Int(@tasks.at(id).length)]
-  if @tasks.at(id).starved_of.take() is some(pool) {
-    queue.starved[pool].remove(id)
-  } else {
-    queue.ready.remove(id)
-  }
-
-  @place(id)
-  id
+pub inline fn Scheduler.next_long_pass(edit self) -> Size? {
+  queue = @queues[Int(Length.long)]
+  if queue.ready.is_empty() and queue.stocked.is_empty() { return none }
+  @search(only_long: true)
 }
 
 // A frame is shown once everything before it has finished, which includes showing the last frame.
-pub fn Scheduler.can_start_show(self) -> Bool {
-  not @tasks.is_empty() and @is_show(@tasks.at(@tasks.start).step)
-}
-
-// Only one caller may show frames, and it has to finish each before it asks for the next.
-pub fn Scheduler.start_show(self) -> Size? {
-  if @can_start_show() { @tasks.start } else { none }
+pub inline fn Scheduler.next_show(self) -> Size? {
+  if @tasks.is_empty() { return none }
+  oldest = @tasks.at(@tasks.start)
+  if @is_show(oldest.step) and oldest.stage is :waiting { @tasks.start } else { none }
 }
 
 // The task mustn't have finished.
 pub inline fn Scheduler.task(self, id: Size) -> read Task { @tasks.at(id) }
 
-// The binding's task has to be under way.
-pub inline fn Scheduler.placement(self, binding: Size) -> Placement {
-  Binding { buffer, version, access, is_renamed, .. } = @bindings.at(binding)
-  slot = @renamer.version(buffer, version).slot else panic("a task starts only with its memory")
-  Placement { buffer, access, slot, is_renamed }
-}
-
-pub fn Scheduler.finish(edit self, id: Size) {
-  @tasks.at(id).is_finished = true
-  Task { frame, step, first_binding, end_binding, .. } = @tasks.at(id)
-  for at in first_binding..end_binding {
-    Binding { buffer, version, .. } = @bindings.at(at)
-    @renamer.version(buffer, version).line.leave()
-    while @renamer.version(buffer, version).line.admit_next(@bindings) is some(next) {
-      @end_wait(next, Hold { frame, step, buffer })
-    }
-
-    if version < @renamer.newest(buffer) { @retire_if_unused(buffer, version) }
+// Starts the task that one of the `next` methods has just returned, and calls `placed` with each of
+// its bindings. A task gets all of its memory at once, so that it never holds some and waits for
+// more.
+pub inline fn Scheduler.start(edit self, id: Size, placed: fn(Size, Placement)) {
+  edit task = @tasks.at(id)
+  edit queue = @queues[Int(task.length)]
+  if task.stage is :ready {
+    queue.ready.remove(id)
+  } else if task.stage is :starved {
+    queue.starved[@renamer.pool_of(task.starved_buffer())].remove(id)
   }
 
-  while not @tasks.is_empty() and @tasks.at(@tasks.start).is_finished {
-    @bindings.drop_before(@tasks.at(@tasks.start).end_binding)
-    @tasks.drop_before(@tasks.start + 1)
+  task.stage = :running
+  (first, end) = (task.first_binding, task.end_binding())
+  for at in first..end {
+    Binding { buffer, version, access, .. } = @bindings.at(at)
+    if access is :overwrite {
+      (slot, is_renamed) = @renamer.place(buffer, version)
+      @offer_idle_slot(buffer)
+      placed(at, Placement { buffer, access, slot, is_renamed })
+    } else {
+      placed(at, Placement {
+        buffer,
+        access,
+        slot: @renamer.slot(buffer, version),
+        is_renamed: false,
+      })
+    }
+  }
+}
+
+pub inline fn Scheduler.finish(edit self, id: Size) {
+  edit task = @tasks.at(id)
+  task.stage = :finished
+  (frame, step, first, end) = (task.frame, task.step, task.first_binding, task.end_binding())
+  for at in first..end {
+    Binding { buffer, version, .. } = @bindings.at(at)
+    edit line = @renamer.line(buffer, version)
+    line.leave(@bindings, (number, binding) => {
+      edit later = @tasks.at(binding.task)
+
+      // Showing waits for every earlier task, so it's never made ready.
+      if later.step == @show_step { return }
+      later.end_wait(frame, step, number)
+      if later.unmet == 0 { make_ready(edit later, binding.task, @lengths, edit @queues) }
+    })
+
+    if line.is_empty() and version < @renamer.newest(buffer) { @retire(buffer, version) }
   }
 
   if @is_show(step) { @frames_shown += 1 }
+  if id == @tasks.start { @forget_finished() }
 }
 
-fn Scheduler.is_show(self, step: Size) -> Bool { step == @uses.size - 1 }
+fn Scheduler.is_show(self, step: u32) -> Bool { step == @show_step }
 
-// Showing waits for every earlier task, so it's never made ready.
-inline fn Scheduler.end_wait(edit self, binding: Size, hold: Hold) {
-  id = @bindings.at(binding).task
-  if @is_show(@tasks.at(id).step) { return }
-  edit task = @tasks.at(id)
-
-  // Of several buffers that two tasks have in common, the trace names the later task's last.
-  is_same_task =
-    task.holds.awaited is some(last) and (last.frame, last.step) == (hold.frame, hold.step)
-  if not is_same_task or binding > task.awaited_binding {
-    task.holds.awaited = hold
-    task.awaited_binding = binding
+// Of several buffers that two tasks have in common, the trace names the later task's last.
+inline fn Task.end_wait(edit self, frame: Size, step: u32, binding: Size) {
+  var hold = Hold { frames_back: u32(@frame - frame), step, use: u32(binding - @first_binding) }
+  if @holds.awaited is some(last) and last.frames_back == hold.frames_back and last.step == step {
+    hold.use = max(hold.use, last.use)
   }
 
-  task.unmet -= 1
-  if task.unmet == 0 { @make_ready(id) }
+  @holds.awaited = hold
+  @unmet -= 1
 }
 
-inline fn Scheduler.make_ready(edit self, id: Size) {
-  edit task = @tasks.at(id)
-  task.length = @lengths[task.step]
-  @queues[Int(task.length)].ready.add(id)
+fn Task.starved_buffer(self) -> u32 { @holds.lacked_spare else panic("the task is starved") }
+
+inline fn make_ready(edit task: Task, id: Size, lengths: [Length], edit queues: [Queue; 2]) {
+  (task.stage, task.length) = (:ready, lengths[task.step])
+  queues[Int(task.length)].ready.add(id)
 }
 
-inline fn Scheduler.retire_if_unused(edit self, buffer: Size, version: Size) {
-  if not @renamer.version(buffer, version).line.is_empty() { return }
-  @renamer.retire(buffer, version)
-  @offer_idle_slot(buffer)
+inline fn Scheduler.forget_finished(edit self) {
+  while not @tasks.is_empty() {
+    oldest = @tasks.at(@tasks.start)
+    if oldest.stage is not :finished { return }
+    @bindings.drop_before(oldest.end_binding())
+    @tasks.drop_before(@tasks.start + 1)
+  }
+}
+
+inline fn Scheduler.retire(edit self, buffer: Size, version: Size) {
+  if @renamer.retire(buffer, version) is :idle { return @offer_idle_slot(buffer) }
   pool = @renamer.pool_of(buffer)
-  if @renamer.spares(pool) == 0 { return }
   for edit queue in @queues {
     if not queue.starved[pool].is_empty() { queue.stocked.push_unique(pool) }
   }
@@ -196,12 +223,13 @@ inline fn Scheduler.retire_if_unused(edit self, buffer: Size, version: Size) {
 
 inline fn Scheduler.offer_idle_slot(edit self, buffer: Size) {
   heir = @renamer.heir(buffer) else return
-  pool = @tasks.at(heir).starved_of.take() else return
-  @queues[Int(@tasks.at(heir).length)].starved[pool].remove(heir)
-  @make_ready(heir)
+  edit task = @tasks.at(heir)
+  if task.stage is not :starved { return }
+  @queues[Int(task.length)].starved[@renamer.pool_of(task.starved_buffer())].remove(heir)
+  make_ready(edit task, heir, @lengths, edit @queues)
 }
 
-inline fn Scheduler.first_runnable(edit self, only_long: Bool) -> Size? {
+fn Scheduler.search(edit self, only_long: Bool) -> Size? {
   var found = @first_fed(:long)
   if not only_long { found = earlier(found, @first_fed(:brief)) }
   loop {
@@ -245,11 +273,10 @@ inline fn earlier(a: Size?, b: Size?) -> Size? {
   min(one, b else one)
 }
 
-fn Scheduler.starve(edit self, id: Size, buffer: Size) {
+fn Scheduler.starve(edit self, id: Size, buffer: u32) {
   pool = @renamer.pool_of(buffer)
   edit task = @tasks.at(id)
-  task.holds.lacked_spare = buffer
-  task.starved_of = pool
+  (task.stage, task.holds.lacked_spare) = (:starved, buffer)
   edit queue = @queues[Int(task.length)]
   queue.ready.remove(id)
   queue.starved[pool].add(id)
@@ -257,9 +284,9 @@ fn Scheduler.starve(edit self, id: Size, buffer: Size) {
 }
 
 // Returns a buffer that a task overwrites, if there's no memory for it yet.
-inline fn Scheduler.shortage(self, id: Size) -> Size? {
+inline fn Scheduler.shortage(self, id: Size) -> u32? {
   task = @tasks.at(id)
-  for at in task.first_binding..task.end_binding {
+  for at in task.first_binding..task.end_binding() {
     pool = @pool_needed(at) else continue
     var taken = 0
     for earlier in task.first_binding..at { taken += Int(@pool_needed(earlier) == pool) }
@@ -274,17 +301,6 @@ inline fn Scheduler.pool_needed(self, binding: Size) -> Size? {
   Binding { buffer, version, access, .. } = @bindings.at(binding)
   if access is not :overwrite or not @renamer.needs_spare(buffer, version) { return none }
   @renamer.pool_of(buffer)
-}
-
-// A task gets all of its memory at once, so that it never holds some and waits for more.
-inline fn Scheduler.place(edit self, id: Size) {
-  Task { first_binding, end_binding, .. } = @tasks.at(id)
-  for at in first_binding..end_binding {
-    Binding { buffer, version, access, .. } = @bindings.at(at)
-    if access is not :overwrite { continue }
-    @bindings.at(at).is_renamed = @renamer.place(buffer, version)
-    @offer_idle_slot(buffer)
-  }
 }
 
 // Adds the tasks of each frame whose turn has come. Call it at some time after a frame is shown.
@@ -304,7 +320,7 @@ fn Scheduler.begin_frame(edit self) {
 fn scene_at(during: [Frames], frame: Size) -> Scene {
   var scene = Scene { end: Int.max_value() }
   for step, frames in during {
-    if frames.has(frame) { scene.steps.push(step) }
+    if frames.has(frame) { scene.steps.push(u32(step)) }
     if frames.start > frame { scene.end = min(scene.end, frames.start) }
     if frames.end is some(end) and end > frame { scene.end = min(scene.end, end) }
   }
@@ -312,19 +328,26 @@ fn scene_at(during: [Frames], frame: Size) -> Scene {
   scene
 }
 
-inline fn Scheduler.add_task(edit self, frame: Size, step: Size) {
-  (id, first_binding) = (@tasks.end, @bindings.end)
-  @tasks.push(Task { frame, step, first_binding, end_binding: first_binding + @uses[step].size })
-  var unmet = 0
-  for at in 0..@uses[step].size {
+inline fn Scheduler.add_task(edit self, frame: Size, step: u32) {
+  (id, first_binding, binding_count) = (@tasks.end, @bindings.end, @uses[step].size)
+  @tasks.push(Task { frame, first_binding, step, binding_count: u32(binding_count), unmet: 0 })
+  var unmet: u32 = 0
+  for at in 0..binding_count {
     Use { buffer, access } = @uses[step][at]
-    if access is :overwrite { @renamer.add_version(buffer, id) }
-    version = @renamer.newest(buffer)
-    @bindings.push(Binding { task: id, buffer, version, access })
-    unmet += Int(@renamer.version(buffer, version).line.join(edit @bindings, access))
-    if access is :overwrite { @retire_if_unused(buffer, version - 1) }
+    newest = @renamer.newest(buffer)
+    version = newest + Int(access is :overwrite)
+    @bindings.push(Binding { task: id, version, buffer: u32(buffer), access })
+    edit line = @renamer.line(buffer, newest)
+    if access is :overwrite {
+      is_unused = line.is_empty()
+      @renamer.add_version(buffer, id)
+      if is_unused { @retire(buffer, newest) }
+    } else {
+      unmet += u32(line.join(edit @bindings, access))
+    }
   }
 
-  @tasks.at(id).unmet = unmet
-  if unmet == 0 and not @is_show(step) { @make_ready(id) }
+  edit task = @tasks.at(id)
+  task.unmet = unmet
+  if unmet == 0 and step != @show_step { make_ready(edit task, id, @lengths, edit @queues) }
 }

@@ -8,9 +8,11 @@ type Turn = (Int, Int)
 
 data Started { task: Size, frame: Size, step: Size, placements: List<Placement>, holds: Holds }
 
-fn Scheduler.started(self, id: Size) -> Started {
-  Task { frame, step, first_binding, end_binding, holds, .. } = @task(id)
-  placements = List.filled_by(end_binding - first_binding, at => @placement(first_binding + at))
+fn Scheduler.started(edit self, next: Size?) -> Started? {
+  id = try next
+  var placements = List<Placement>()
+  @start(id, (_, placed) => placements.push(placed))
+  Task { frame, step, holds, .. } = @task(id)
   Started { task: id, frame, step, placements, holds }
 }
 
@@ -101,24 +103,31 @@ fn expect_same(fast: Started?, slow: plain.Started?) {
   expect (one.frame, one.step) == (other.frame, other.step)
   expect one.placements.map(placed => (placed.buffer, placed.access, placed.is_renamed))
     == other.placements.map(placed => (placed.buffer, placed.access, placed.is_renamed))
-  expect one.holds.awaited.map(hold => (hold.frame, hold.step, hold.buffer))
-    == other.holds.awaited.map(hold => (hold.frame, hold.step, hold.buffer))
+  expect other.holds.awaited == one.holds.awaited.map(hold => plain.Hold {
+    frame: one.frame - hold.frames_back,
+    step: hold.step,
+    buffer: one.placements[hold.use].buffer,
+  })
+
   expect (one.holds.lacked_spare is none) == (other.holds.lacked_spare is none)
 }
 
 fn Rig.start_pass(edit self) -> Bool {
-  could = @scheduler.can_start_pass(only_long: false)
-  id = @scheduler.start_pass(only_long: false)
-  task = id.map(found => @scheduler.started(found))
-  expect could == (task is not none)
+  next = @scheduler.next_pass()
+  expect @scheduler.next_pass() == next
+  task = @scheduler.started(next)
   expect_same(task, @plain.start_pass())
-  if task is some(started) { @begin(started) }
-  could
+  @begin(task else return false)
+  true
 }
 
 fn Rig.start_show(edit self) -> Bool {
-  if @running.any(task => task.step == @sketches.size) { return false }
-  show = @scheduler.start_show().map(id => @scheduler.started(id))
+  if @running.any(task => task.step == @sketches.size) {
+    expect @scheduler.next_show() is none
+    return false
+  }
+
+  show = @scheduler.started(@scheduler.next_show())
   expect_same(show, @plain.start_show())
   task = show else return false
   expect task.frame == @shown
@@ -255,7 +264,7 @@ test "a worker that wants only a long pass leaves the brief ones" {
   rig.scheduler.set_length(1, :brief)
   expect rig.start_pass()
   rig.finish(0)
-  expect rig.scheduler.start_pass(only_long: true) == 2
-  expect rig.scheduler.start_pass(only_long: true) is none
-  expect rig.scheduler.start_pass(only_long: false) == 1
+  expect rig.scheduler.next_long_pass() == 2
+  _ = rig.scheduler.started(2)
+  expect rig.scheduler.next_long_pass() is none and rig.scheduler.next_pass() == 1
 }

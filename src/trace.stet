@@ -4,7 +4,7 @@ part summary, timeline
 
 import ./feedback { Feedback }
 import ./recording { Record, Recorded }
-import ./sequence { Sequence }
+import ./sequence { Sequence, Use }
 
 // The earlier pass that a pass had to wait for longest, and the buffer that they both use.
 pub data Awaited { pass: Text, frame: Size, buffer: Text }
@@ -53,7 +53,7 @@ internal fn Trace.of(
       binding += 1
     }
 
-    events.push(event_of(sequence, record, renamed, origin))
+    events.push(event_of(sequence, uses[record.step], record, renamed, origin))
   }
 
   Trace { events, feedback: loops, workers, memory_bytes }
@@ -61,6 +61,7 @@ internal fn Trace.of(
 
 fn event_of(
   sequence: Sequence,
+  uses: [Use],
   record: Record,
   take renamed: List<Text>,
   origin: MonotonicTime,
@@ -74,8 +75,8 @@ fn event_of(
     renamed,
     awaited: record.holds.awaited.map(hold => Awaited {
       pass: sequence.step_name(hold.step),
-      frame: hold.frame,
-      buffer: sequence.buffers[hold.buffer].name,
+      frame: record.frame - hold.frames_back,
+      buffer: sequence.buffers[uses[hold.use].buffer].name,
     }),
     lacked_spare: record.holds.lacked_spare.map(buffer => sequence.buffers[buffer].name),
   }
