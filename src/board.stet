@@ -7,6 +7,7 @@ import ./picture { Picture, Shape, Sheet, pixel_bytes }
 import ./recording { Record, Recorded, Recording }
 import ./scheduler { Scheduler }
 import ./sequence { Sequence }
+import ./shelf { Coverage }
 import ./timings { Timings }
 
 pub type Memory = Frozen<Sheet>
@@ -23,6 +24,8 @@ pub data Job {
   inputs: List<Picture> = [],
   // The pass's overwrites and updates, with the last first.
   loans: List<Loan> = [],
+  // How much of its outputs the finished pass drew on.
+  coverage: Coverage = :sparse,
   start: MonotonicTime,
   end: MonotonicTime,
 }
@@ -42,6 +45,8 @@ pub type Board {
   recording: Recording,
   bells: Bells,
   timings: Timings,
+  // For each step, what its last pass's was.
+  coverages: List<Coverage>,
   crew: Crew,
   // Whether the presenter knows that its next frame is ready.
   is_show_announced: Bool = false,
@@ -66,6 +71,7 @@ pub fn Board.new(
     recording,
     bells,
     timings: Timings.new(sequence.steps.size, brief_limit),
+    coverages: List.filled(sequence.steps.size + 1, Coverage.sparse),
     crew: Crew.new(brief_limit),
   }
 }
@@ -130,6 +136,7 @@ inline fn Board.finish(edit self, task: Size, worker: u8?, edit job: Job) {
 
 inline fn Board.finish_pass(edit self, task: Size, worker: u8, edit job: Job) {
   @crew.finish_pass(worker)
+  @coverages[job.step] = job.coverage
   @timings.add(job.step, job.end - job.start)
   @scheduler.set_length(job.step, @timings.length(job.step))
   @finish(task, worker, edit job)
@@ -155,7 +162,7 @@ inline fn Board.wake_a_worker(edit self) {
 inline fn Board.lend(edit self, id: Size, edit job: Job) {
   task = @scheduler.task(id)
   (job.task, job.frame, job.step) = (id, task.frame, task.step)
-  @scheduler.start(id, (binding, placed) => {
+  @scheduler.start(id, @coverages[job.step], (binding, placed) => {
     if placed.is_renamed { @recording.note_renamed(binding) }
     if placed.access is :read {
       memory = @slots[placed.slot] else panic("no task is given a slot that another is writing to")

@@ -42,6 +42,11 @@ pub fn Sheet.black(area: Size) -> Sheet {
   Sheet { pixels: List.filled(area, Pixel(0)), width: area, marks: [Marks {}] }
 }
 
+// Whether most of its rows may have been drawn on.
+pub fn Sheet.is_mostly_drawn(self) -> Bool {
+  @marks.sum(marks => marks.drawn.count_ones()) * @width > @pixels.size / 2
+}
+
 // Has the marks count rows of this shape.
 fn Sheet.reshape(edit self, shape: Shape) {
   for word in 0..@marks.size { @clear_rows(word, @marks[word].drawn) }

@@ -128,9 +128,12 @@ fn draw(sequence: Sequence, edit job: Job, edit canvases: List<Canvas>) {
 
   // If the inputs outlived the pass, their next writer could find them shared, and copy them.
   job.inputs.clear()
+  job.coverage = :sparse
   while canvases.pop() is some(canvas) {
     slot = canvas.slot
-    job.loans.push(Loan { slot, memory: Frozen.of(canvas.into_sheet()) })
+    sheet = canvas.into_sheet()
+    if sheet.is_mostly_drawn() { job.coverage = :full }
+    job.loans.push(Loan { slot, memory: Frozen.of(sheet) })
   }
 }
 

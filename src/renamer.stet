@@ -9,17 +9,24 @@
 // one goes only to that first version. When the oldest unfinished task overwrites a buffer, the
 // earlier versions are gone, unless it reads one of them itself, and so a slot is waiting for it.
 //
-// Idle slots and spares are only counted. All the free slots of one size are in one stack, so that
+// Idle slots and spares are only counted. All the free slots of one size are on one shelf, so that
 // many buffers can take turns in a little memory that stays in the cache.
 
 import ./budget { Share }
 import ./line { Line }
 import ./ring { Ring }
+import ./shelf { Coverage, Shelf }
 
 type Status = unplaced | placed | retired
 
 // The line is the scheduler's, and has the tasks that use this version.
-type Version { writer: Size, line: Line, slot: u32 = 0, status: Status = :unplaced }
+type Version {
+  writer: Size,
+  line: Line,
+  slot: u32 = 0,
+  status: Status = :unplaced,
+  coverage: Coverage = :sparse,
+}
 
 // What a slot becomes when it's freed.
 pub type Freed = idle | spare
@@ -37,7 +44,7 @@ type Lineage {
 }
 
 // The free slots are the spares, and those that the pool's buffers keep idle.
-type Pool { free: List<u32> = [], spares: Size = 0 }
+type Pool { free: Shelf = Shelf.new(), spares: Size = 0 }
 
 pub type Renamer {
   lineages: List<Lineage> = [],
@@ -53,7 +60,7 @@ pub fn Renamer.new(shares: [Share]) -> Renamer {
 
     slots = List.filled_by(copies, at => u32(renamer.slot_bytes.size + at))
     renamer.slot_bytes.grow_by(copies, demand.bytes)
-    renamer.pools[pool].free.extend(slots[1..])
+    renamer.pools[pool].free.add_untouched(slots[1..])
     renamer.pools[pool].spares += copies - demand.own
 
     var versions = Ring<Version>.new()
@@ -101,14 +108,19 @@ pub inline fn Renamer.heir(self, buffer: Size) -> Size? {
 
 // Gives a version its slot. Returns that, and whether the buffer is renamed, which it is if an
 // earlier version is still in use.
-pub inline fn Renamer.place(edit self, buffer: Size, number: Size) -> (u32, Bool) {
+pub inline fn Renamer.place(
+  edit self,
+  buffer: Size,
+  number: Size,
+  coverage: Coverage = :sparse,
+) -> (u32, Bool) {
   needs_spare = @needs_spare(buffer, number)
   edit lineage = @lineages[buffer]
   edit pool = @pools[lineage.pool]
   if needs_spare { pool.spares -= 1 } else { lineage.idle -= 1 }
-  slot = pool.free.pop() else panic("a pool has a slot for each that it counts")
+  slot = pool.free.pick(coverage)
   edit version = lineage.versions.at(number)
-  (version.slot, version.status) = (slot, :placed)
+  (version.slot, version.status, version.coverage) = (slot, :placed, coverage)
   if number == lineage.first_unplaced { lineage.pass_placed() }
   (slot, number > lineage.versions.start)
 }
@@ -120,9 +132,12 @@ pub inline fn Renamer.retire(edit self, buffer: Size, number: Size) -> ignorable
   edit version = lineage.versions.at(number)
   version.status = :retired
 
-  // A buffer's first slot has seldom been touched, and needs no real memory for as long as it
-  // isn't.
-  if number == 0 { pool.free.insert(0, version.slot) } else { pool.free.push(version.slot) }
+  // A buffer's first version is seldom drawn on, since nothing has overwritten it.
+  if number == 0 {
+    pool.free.add_untouched([version.slot])
+  } else {
+    pool.free.put(version.slot, version.coverage)
+  }
 
   if number == lineage.versions.start { lineage.forget_retired() }
   if number < lineage.first_unplaced { lineage.placed_in_order -= 1 }

@@ -20,7 +20,7 @@ test "a buffer that isn't in use is overwritten with no spare, and stays in the 
   var renamer = with_versions(1, 2, 3)
   for number in 1..=3 {
     renamer.retire(0, number - 1)
-    expect renamer.place(0, number) == (2, false) and renamer.spares(0) == 2
+    expect renamer.place(0, number) == (0, false) and renamer.spares(0) == 2
   }
 }
 
@@ -40,7 +40,7 @@ test "with no spare, an overwrite waits for the last reader" {
 test "a later overwrite may take a spare first, but never the memory that an earlier one needs" {
   var renamer = with_versions(1, 1, 3)
   renamer.retire(0, 0)
-  expect renamer.place(0, 3) == (1, true)
+  expect renamer.place(0, 3) == (0, true)
   expect not renamer.can_place(2) and renamer.can_place(1)
 }
 

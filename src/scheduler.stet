@@ -8,6 +8,7 @@ import ./line { Binding }
 import ./renamer { Renamer }
 import ./ring { Ring }
 import ./sequence { Access, Frames, Sequence, Use }
+import ./shelf { Coverage }
 import ./task_set { TaskSet }
 
 // A task is one step of one frame. Each frame ends with a task that shows it, whose step is one
@@ -133,7 +134,12 @@ pub inline fn Scheduler.task(self, id: Size) -> read Task { @tasks.at(id) }
 // Starts the task that one of the `next` methods has just returned, and calls `placed` with each of
 // its bindings. A task gets all of its memory at once, so that it never holds some and waits for
 // more.
-pub inline fn Scheduler.start(edit self, id: Size, placed: fn(Size, Placement)) {
+pub inline fn Scheduler.start(
+  edit self,
+  id: Size,
+  coverage: Coverage,
+  placed: fn(Size, Placement),
+) {
   edit task = @tasks.at(id)
   edit queue = @queues[Int(task.length)]
   if task.stage is :ready {
@@ -147,7 +153,7 @@ pub inline fn Scheduler.start(edit self, id: Size, placed: fn(Size, Placement)) 
   for at in first..end {
     Binding { buffer, version, access, .. } = @bindings.at(at)
     if access is :overwrite {
-      (slot, is_renamed) = @renamer.place(buffer, version)
+      (slot, is_renamed) = @renamer.place(buffer, version, coverage)
       @offer_idle_slot(buffer)
       placed(at, Placement { buffer, access, slot, is_renamed })
     } else {

@@ -11,7 +11,7 @@ data Started { task: Size, frame: Size, step: Size, placements: List<Placement>,
 fn Scheduler.started(edit self, next: Size?) -> Started? {
   id = try next
   var placements = List<Placement>()
-  @start(id, (_, placed) => placements.push(placed))
+  @start(id, Coverage.all[id % 3 % 2], (_, placed) => placements.push(placed))
   Task { frame, step, holds, .. } = @task(id)
   Started { task: id, frame, step, placements, holds }
 }
