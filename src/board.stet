@@ -137,7 +137,7 @@ inline fn Board.finish(edit self, task: Size, worker: u8?, edit job: Job) {
 inline fn Board.finish_pass(edit self, task: Size, worker: u8, edit job: Job) {
   @crew.finish_pass(worker)
   @coverages[job.step] = job.coverage
-  @timings.add(job.step, job.end - job.start)
+  @timings.add(job.step, job.end - job.start, @now)
   @scheduler.set_length(job.step, @timings.length(job.step))
   @finish(task, worker, edit job)
 }

@@ -1,29 +1,41 @@
 // Tells which passes are too brief to be worth spreading over the workers.
 //
 // When several workers run tiny passes, moving the scheduler's state and the pixels from one core's
-// cache to another's takes longer than the passes do. One worker by itself is faster.
+// cache to another's takes longer than the passes do, and one worker by itself is faster. Where
+// that ends depends on the effects and on the machine. So both ways are timed, in rounds, and the
+// slower gets a round only now and then, in case things have changed.
 
 import ./scheduler { Length }
 
 // Waking a worker takes about this long.
 pub const default_brief_limit = 50us
 
-// One worker is faster until the brief passes take this long on average.
-const break_even = 3us
+// A round ends when it has had this many brief passes, or they have taken this long.
+const round_passes = 1000
+const round_work = 4ms
 
-// That average is taken while they're on one worker, in trials of this many passes. After a trial
-// that's too slow they're spread for a spell, which doubles each time until it's the longest.
-const trial_passes = 256
-const longest_spell = 128 * trial_passes
+// The faster way has a spell of rounds, which doubles each time that it wins, up to this.
+const longest_spell = 64
+
+type Way = alone | spread
+
+// Some brief passes, and how long it took to get through them and whatever ran beside them.
+data Tally { passes: Size = 0, elapsed: Duration = 0s }
+
+fn Tally.seconds_each(self) -> F64 { @elapsed.float_seconds() / F64(@passes) }
+
+type Round { start: MonotonicTime? = none, passes: Size = 0, work: Duration = 0s }
 
 pub type Timings {
   brief_limit: Duration,
   // For each step, about four times what its passes have taken lately.
   totals: List<Duration>,
-  trial_count: Size = 0,
-  trial_time: Duration = 0s,
-  spell_left: Size = 0,
-  next_spell: Size = trial_passes,
+  way: Way = :alone,
+  round: Round = Round {},
+  // When none of the spell is left, `way` is the one that's on trial.
+  spell: Size = 1,
+  spell_left: Size = 1,
+  spell_tally: Tally = Tally {},
 }
 
 // A step is long until it has been timed.
@@ -36,27 +48,37 @@ pub fn Timings.length(self, step: Size) -> Length {
 }
 
 // Whether a pass of this step should keep other brief passes waiting for its worker.
-pub fn Timings.runs_alone(self, step: Size) -> Bool { @spell_left == 0 and @length(step) is :brief }
+pub fn Timings.runs_alone(self, step: Size) -> Bool { @way is :alone and @length(step) is :brief }
 
-pub inline fn Timings.add(edit self, step: Size, took: Duration) {
+pub inline fn Timings.add(edit self, step: Size, took: Duration, now: MonotonicTime) {
   edit total = @totals[step]
   total += took - total / 4
   if took >= @brief_limit { return }
-  if @spell_left > 0 {
-    @spell_left -= 1
-    return
-  }
 
-  @trial_count += 1
-  @trial_time += took
-  if @trial_time > break_even * trial_passes {
-    @spell_left = @next_spell
-    @begin_trial(next_spell: min(2 * @next_spell, longest_spell))
-  } else if @trial_count == trial_passes {
-    @begin_trial(next_spell: trial_passes)
+  start = @round.start else now - took
+  @round = Round { start, passes: @round.passes + 1, work: @round.work + took }
+  if @round.passes == round_passes or @round.work >= round_work {
+    @end_round(Tally { passes: @round.passes, elapsed: now - start })
+    @round = Round { start: now }
   }
 }
 
-fn Timings.begin_trial(edit self, next_spell: Size) {
-  (@trial_count, @trial_time, @next_spell) = (0, 0s, next_spell)
+fn Timings.end_round(edit self, round: Tally) {
+  if @spell_left > 0 {
+    @spell_tally.passes += round.passes
+    @spell_tally.elapsed += round.elapsed
+    @spell_left -= 1
+    if @spell_left == 0 {
+      @way = if @way is :alone { :spread } else { :alone }
+    }
+
+    return
+  }
+
+  (alone, spread) = if @way is :alone { (round, @spell_tally) } else { (@spell_tally, round) }
+
+  // Spreading keeps more cores busy, so it has to be clearly faster.
+  winner: Way = if spread.seconds_each() < 0.9 * alone.seconds_each() { :spread } else { :alone }
+  @spell = if winner == @way { 1 } else { min(2 * @spell, longest_spell) }
+  (@way, @spell_left, @spell_tally) = (winner, @spell, Tally {})
 }

@@ -1,31 +1,45 @@
-// Adds passes of one step, and returns how many of them would have run alone.
-fn Timings.run(edit self, passes: Size, took: Duration) -> Size {
+type Rig { timings: Timings, now: MonotonicTime }
+
+fn Rig.new(brief_limit: Duration = 50us) -> Rig {
+  Rig { timings: Timings.new(2, brief_limit), now: Clock.monotonic() }
+}
+
+// Adds passes of one step, which end `spread_gap` apart when they're spread. Returns how many of
+// them ran alone.
+fn Rig.run(edit self, passes: Size, took: Duration, spread_gap: Duration) -> Size {
   var alone = 0
   for _ in 0..passes {
-    alone += Int(@runs_alone(0))
-    @add(0, took)
+    runs_alone = @timings.runs_alone(0)
+    alone += Int(runs_alone)
+    @now += if runs_alone { took } else { spread_gap }
+    @timings.add(0, took, @now)
   }
 
   alone
 }
 
 test "a step is long until it's timed, and again as soon as it has been slow" {
-  var timings = Timings.new(2, 50us)
-  expect timings.run(100, 1us) == 99 and timings.length(1) is :long
-  expect timings.run(100, 1ms) == 1
-  expect timings.run(100, 1us) >= 85
+  var rig = Rig.new()
+  expect rig.run(100, 1us, 1us) == 99 and rig.timings.length(1) is :long
+  expect rig.run(100, 1ms, 1ms) == 1
+  expect rig.run(100, 1us, 1us) >= 85
 }
 
-test "passes that are brief, but not tiny, are spread nearly all of the time" {
-  var timings = Timings.new(1, 50us)
-  expect timings.run(100_000, each(4us, 10us, 49us)) < 2000
+test "brief passes run alone nearly all of the time, unless spreading them is faster" {
+  var rig = Rig.new()
+  expect rig.run(200_000, 1us, each(1us, 2us)) > 190_000
+}
+
+test "passes that are faster when they're spread are spread nearly all of the time" {
+  var rig = Rig.new()
+  expect rig.run(100_000, each(4us, 10us, 49us), 3us) < 8000
 
   // Once they're tiny again, the next trial finds out.
-  expect timings.run(50_000, 1us) >= 50_000 - longest_spell
-  expect timings.run(1000, 1us) == 1000
+  _ = rig.run((longest_spell + 1) * round_passes * 2, 1us, 3us)
+  expect rig.run(50_000, 1us, 3us) >= 48_000
 }
 
 test "with no limit, nothing is brief" {
-  var timings = Timings.new(1, 0s)
-  expect timings.run(100, 0s) == 0
+  var rig = Rig.new(0s)
+  expect rig.run(100, 0s, 0s) == 0
 }
