@@ -118,7 +118,11 @@ pub fn Board.finish_show(edit self, edit job: Job) {
   @wake_a_worker()
 }
 
-pub fn Board.last_frames(self) -> Recorded { @recording.last_frames() }
+// Call this once the workers have quit. It frees the pixels first, to make room for the trace.
+pub fn Board.last_frames(edit self) -> Recorded {
+  @slots.clear()
+  @recording.last_frames()
+}
 
 // Has each worker quit once its pass is finished.
 pub fn Board.close(edit self) {

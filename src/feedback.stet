@@ -2,7 +2,7 @@
 // work on an earlier frame. No number of spares or workers lets two frames of such a loop overlap.
 
 import graph
-import ./hazards { Dependency, Hazards }
+import ./hazards { Hazards }
 import ./recording { Record }
 import ./sequence { Sequence, Use }
 
@@ -38,19 +38,18 @@ pub fn find(sequence: Sequence, uses: [List<Use>], records: [Record]) -> List<Fe
 type Loop { steps: List<Size>, carriers: List<Size> = [], longest_chain: Duration = 0s }
 
 fn find_in_scene(sequence: Sequence, uses: [List<Use>], records: [Record]) -> List<Feedback> {
-  dependencies = dependencies_of(sequence, uses, records)
-  var loops = candidate_loops(sequence, records, dependencies)
+  var loops = candidate_loops(sequence, uses, records)
   var loop_of = List.filled(sequence.steps.size + 1, 0)
   for at, candidate in loops {
     for step in candidate.steps { loop_of[step] = at }
   }
 
   // When each task would have ended, if it had waited for nothing but its own loop.
-  var ends = List<Duration>()
+  var ends = List<Duration>(), hazards = Hazards.new(sequence.buffers.size)
   for at, record in records {
     home = loop_of[record.step]
     var start = 0s
-    for dependency in dependencies[at] {
+    for dependency in hazards.add(at, uses[record.step], oldest: 0) {
       earlier = records[dependency.task]
       if loop_of[earlier.step] != home { continue }
       start = max(start, ends[dependency.task])
@@ -72,30 +71,15 @@ fn find_in_scene(sequence: Sequence, uses: [List<Use>], records: [Record]) -> Li
   })
 }
 
-// Returns what each record depends on, whether or not it happened to wait. A task is a position in
-// `records`.
-fn dependencies_of(
-  sequence: Sequence,
-  uses: [List<Use>],
-  records: [Record],
-) -> List<List<Dependency>> {
-  var hazards = Hazards.new(sequence.buffers.size), dependencies = List<List<Dependency>>()
+// Groups the steps that depend on each other, whether or not they happened to wait. A step that's
+// in no loop is in a group of its own.
+fn candidate_loops(sequence: Sequence, uses: [List<Use>], records: [Record]) -> List<Loop> {
+  // To `hazards`, a task is a position in `records`.
+  var edges = Set<(Size, Size)>(), hazards = Hazards.new(sequence.buffers.size)
   for at, record in records {
-    dependencies.push(hazards.add(at, uses[record.step], oldest: 0))
-  }
-
-  dependencies
-}
-
-// Groups the steps that depend on each other. A step that's in no loop is in a group of its own.
-fn candidate_loops(
-  sequence: Sequence,
-  records: [Record],
-  dependencies: [List<Dependency>],
-) -> List<Loop> {
-  var edges = Set<(Size, Size)>()
-  for at, record in records {
-    for dependency in dependencies[at] { edges.add((records[dependency.task].step, record.step)) }
+    for dependency in hazards.add(at, uses[record.step], oldest: 0) {
+      edges.add((records[dependency.task].step, record.step))
+    }
   }
 
   steps = List<Size>.filled_by(sequence.steps.size + 1, step => step)

@@ -68,23 +68,26 @@ pub fn play<S: Copy + Owned, E: Copy>(
   scheduler = plan(sequence, screen, options, options.frames_in_flight else workers + 2)
   bells = Bells { workers: List.filled_by(workers, _ => Notify.new()), presenter: Notify.new() }
   memory_bytes = scheduler.renamer.slot_bytes.sum()
-
   recording = Recording.new(options.traced_frames)
 
-  with Shared = Board.new(sequence, scheduler, recording, bells, brief_limit) {
-    origin = Clock.monotonic()
-
+  origin = Clock.monotonic()
+  (last_state, recorded) = with Shared =
+      Board.new(sequence, scheduler, recording, bells, brief_limit) {
     // Core 0 is the caller's thread. It gets no worker, so a long pass can't make a frame late. If
     // `present` fails, that cancels the workers.
-    (_, last_state) = tasks.all(
+    (_, shown) = tasks.all(
       () => cores.each(workers + 1, core => if core > 0 {
         work(sequence, u8(core - 1), bells.workers[core - 1])
       }),
       () => present(options.interval, bells.presenter, state, show),
     )
 
-    trace = Trace.of(sequence, screen, Shared.last_frames(), origin, workers, memory_bytes)
-    Played { state: last_state, trace }
+    (shown, Shared.last_frames())
+  }
+
+  Played {
+    state: last_state,
+    trace: Trace.of(sequence, screen, recorded, origin, workers, memory_bytes),
   }
 }
 

@@ -48,6 +48,9 @@ internal fn Trace.of(
   events.reserve_exact(recorded.records.size)
   for record in recorded.records {
     var renamed = List<Text>()
+    renamed.reserve_exact(
+      recorded.is_renamed[binding..binding + uses[record.step].size].count(flag => flag)
+    )
     for use in uses[record.step] {
       if recorded.is_renamed[binding] { renamed.push(sequence.buffers[use.buffer].name) }
       binding += 1
