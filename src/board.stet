@@ -1,9 +1,9 @@
 // The state that the threads share, under one lock: the scheduler, and the memory behind its slots.
-// Pixels are only ever moved or shared here, so nobody holds the lock for long.
+// Pixels are never drawn or copied here, so nobody holds the lock for long.
 
 import tasks { Notify }
 import ./crew { Crew, Rest }
-import ./picture { Picture, Shape, Sheet, pixel_bytes }
+import ./picture { Picture, Shape, Sheet }
 import ./recording { Record, Recorded, Recording }
 import ./scheduler { Scheduler }
 import ./sequence { Sequence }
@@ -11,6 +11,9 @@ import ./shelf { Coverage }
 import ./timings { Timings }
 
 pub type Memory = Frozen<Sheet>
+
+// A slot gets its memory when a task first needs it, and lends it to each task that writes.
+type Slot = unused | held(Memory) | lent
 
 // The memory that a pass writes to, and the slot that it goes back to.
 pub data Loan { slot: Size, memory: Memory }
@@ -40,8 +43,7 @@ pub data Bells { workers: List<Notify>, presenter: Notify }
 pub type Board {
   scheduler: Scheduler,
   shapes: List<Shape>,
-  // A slot is empty while a task is writing to it.
-  slots: List<Memory?>,
+  slots: List<Slot>,
   recording: Recording,
   bells: Bells,
   timings: Timings,
@@ -62,8 +64,7 @@ pub fn Board.new(
   bells: Bells,
   brief_limit: Duration,
 ) -> Board {
-  slots =
-    scheduler.renamer.slot_bytes.map(bytes => some(Frozen.of(Sheet.black(bytes / pixel_bytes))))
+  slots = scheduler.renamer.slot_bytes.map(_ => Slot.unused)
   Board {
     scheduler,
     shapes: sequence.buffers.map(buffer => buffer.shape),
@@ -131,7 +132,7 @@ pub fn Board.close(edit self) {
 }
 
 inline fn Board.finish(edit self, task: Size, worker: u8?, edit job: Job) {
-  while job.loans.pop() is some(loan) { @slots[loan.slot] = take loan.memory }
+  while job.loans.pop() is some(loan) { @slots[loan.slot] = :held(take loan.memory) }
   holds = @scheduler.task(task).holds
   Job { frame, step, start, end, .. } = job
   @recording.add(task, Record { frame, step, worker, start, end, holds })
@@ -168,11 +169,14 @@ inline fn Board.lend(edit self, id: Size, edit job: Job) {
   (job.task, job.frame, job.step) = (id, task.frame, task.step)
   @scheduler.start(id, @coverages[job.step], (binding, placed) => {
     if placed.is_renamed { @recording.note_renamed(binding) }
+    shape = @shapes[placed.buffer]
+    edit slot = @slots[placed.slot]
+    if slot is :unused { slot = :held(Frozen.of(Sheet.black(shape.area()))) }
     if placed.access is :read {
-      memory = @slots[placed.slot] else panic("no task is given a slot that another is writing to")
-      job.inputs.push(Picture.of(@shapes[placed.buffer], memory))
+      :held(memory) = slot else panic("no task is given a slot that another is writing to")
+      job.inputs.push(Picture.of(shape, memory))
     } else {
-      memory = @slots[placed.slot].take() else panic("no slot has two writers at once")
+      :held(memory) = replace(edit slot, :lent) else panic("no slot has two writers at once")
       job.loans.push(Loan { slot: placed.slot, memory })
     }
   })

@@ -1,5 +1,5 @@
-// Divides the memory budget among the buffers. It's done once, before the first frame, so no
-// pixels are allocated or freed while frames are flowing.
+// Divides the memory budget among the buffers. It's done once, before the first frame, so the
+// number of copies of each size never changes while frames are flowing.
 
 import ./picture { pixel_bytes }
 import ./sequence { Sequence }
@@ -33,7 +33,7 @@ pub fn demands(sequence: Sequence, frames_in_flight: Size) -> List<Demand> {
   found
 }
 
-// How many copies of a buffer to allocate. Those beyond its own are spares.
+// How many copies of a buffer there may be. Those beyond its own are spares.
 pub data Share { demand: Demand, copies: Size }
 
 pub fn divide(budget: Size, demands: [Demand]) -> List<Share> fails TooSmall {

@@ -37,7 +37,6 @@ pub type Sheet {
   marks: List<Marks>,
 }
 
-// The system gives a long list of zeros no real memory until it's written to.
 pub fn Sheet.black(area: Size) -> Sheet {
   Sheet { pixels: List.filled(area, Pixel(0)), width: area, marks: [Marks {}] }
 }

@@ -41,9 +41,12 @@ type Lineage {
   idle: Size,
   // Buffers with the same number of bytes share a pool.
   pool: Size,
+  // Whether the last task that will ever use it has been added.
+  is_over: Bool = false,
 }
 
-// The free slots are the spares, and those that the pool's buffers keep idle.
+// The free slots are the spares, those that the pool's buffers keep idle, and those of buffers that
+// are over.
 type Pool { free: Shelf = Shelf.new(), spares: Size = 0 }
 
 pub type Renamer {
@@ -125,20 +128,28 @@ pub inline fn Renamer.place(
   (slot, number > lineage.versions.start)
 }
 
+// Says that no more tasks will use a buffer.
+pub fn Renamer.end_buffer(edit self, buffer: Size) {
+  @lineages[buffer].is_over = true
+  if @line(buffer, @newest(buffer)).is_empty() { @note_unused(buffer) }
+}
+
+// Call this when the newest version has no users left. If its buffer is over, others can have its
+// memory. That doesn't add a spare, so it only saves allocating a slot that they could have had.
+pub inline fn Renamer.note_unused(edit self, buffer: Size) {
+  lineage = @lineages[buffer]
+  if not lineage.is_over { return }
+  number = lineage.versions.end - 1
+  @pools[lineage.pool].shelve(number, lineage.versions.at(number))
+}
+
 // Frees the slot of a version that isn't the newest, and whose users have all finished.
 pub inline fn Renamer.retire(edit self, buffer: Size, number: Size) -> ignorable Freed {
   edit lineage = @lineages[buffer]
   edit pool = @pools[lineage.pool]
   edit version = lineage.versions.at(number)
   version.status = :retired
-
-  // A buffer's first version is seldom drawn on, since nothing has overwritten it.
-  if number == 0 {
-    pool.free.add_untouched([version.slot])
-  } else {
-    pool.free.put(version.slot, version.coverage)
-  }
-
+  pool.shelve(number, version)
   if number == lineage.versions.start { lineage.forget_retired() }
   if number < lineage.first_unplaced { lineage.placed_in_order -= 1 }
   if lineage.idle + lineage.placed_in_order < lineage.own {
@@ -147,6 +158,15 @@ pub inline fn Renamer.retire(edit self, buffer: Size, number: Size) -> ignorable
   } else {
     pool.spares += 1
     :spare
+  }
+}
+
+// A buffer's first version is seldom drawn on, since nothing has overwritten it.
+inline fn Pool.shelve(edit self, number: Size, version: Version) {
+  if number == 0 {
+    @free.add_untouched([version.slot])
+  } else {
+    @free.put(version.slot, version.coverage)
   }
 }
 

@@ -58,6 +58,8 @@ type Queue {
 
 pub data Limits { frames: Size?, frames_in_flight: Size } where frames_in_flight >= 1
 
+data Ending { buffer: Size, frame: Int }
+
 // The steps that each frame has, up to but not including `end`.
 type Scene { steps: List<u32> = [], end: Int = 0 }
 
@@ -67,6 +69,8 @@ pub type Scheduler {
   during: List<Frames>,
   lengths: List<Length>,
   show_step: u32,
+  // The buffers that some frame has no more use for, and that frame, with the soonest last.
+  endings: List<Ending>,
   limits: Limits,
   pub readonly renamer: Renamer,
   scene: Scene = Scene {},
@@ -89,6 +93,7 @@ pub fn Scheduler.new(
   var scheduler = Scheduler {
     uses: sequence.uses_by_step(screen),
     during: sequence.steps.map(step => step.during) + [Frames {}],
+    endings: endings_of(sequence, screen),
     show_step: u32(sequence.steps.size),
     limits,
     renamer,
@@ -183,7 +188,12 @@ pub inline fn Scheduler.finish(edit self, id: Size) {
       if later.unmet == 0 { make_ready(edit later, binding.task, @lengths, edit @queues) }
     })
 
-    if line.is_empty() and version < @renamer.newest(buffer) { @retire(buffer, version) }
+    if not line.is_empty() { continue }
+    if version < @renamer.newest(buffer) {
+      @retire(buffer, version)
+    } else {
+      @renamer.note_unused(buffer)
+    }
   }
 
   if @is_show(step) { @frames_shown += 1 }
@@ -319,8 +329,34 @@ pub inline fn Scheduler.begin_frames(edit self) {
 fn Scheduler.begin_frame(edit self) {
   frame = @frames_begun
   if frame >= @scene.end { @scene = scene_at(@during, frame) }
+  while @endings.last() is some(ending) and ending.frame <= frame {
+    @renamer.end_buffer(ending.buffer)
+    @endings.pop()
+  }
+
   for at in 0..@scene.steps.size { @add_task(frame, @scene.steps[at]) }
   @frames_begun += 1
+}
+
+fn endings_of(sequence: Sequence, screen: Size) -> List<Ending> {
+  var ends = List<Int?>.filled(sequence.buffers.size, 0)
+  ends[screen] = none
+  for step in sequence.steps {
+    for Use { buffer, .. } in step.uses {
+      ends[buffer] = if (ends[buffer], step.during.end) is (some(a), some(b)) {
+        max(a, b)
+      } else {
+        none
+      }
+    }
+  }
+
+  var endings = List<Ending>()
+  for buffer, end in ends {
+    if end is some(frame) { endings.push(Ending { buffer, frame }) }
+  }
+
+  endings.sorted_by(ending => -ending.frame)
 }
 
 fn scene_at(during: [Frames], frame: Size) -> Scene {

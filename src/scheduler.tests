@@ -268,3 +268,16 @@ test "a worker that wants only a long pass leaves the brief ones" {
   _ = rig.scheduler.started(2)
   expect rig.scheduler.next_long_pass() is none and rig.scheduler.next_pass() == 1
 }
+
+test "the memory of a buffer whose scene is over is used again, but isn't a spare" {
+  early = Sketch { roles: [:ignore, :overwrite, :ignore, :ignore], timing: :first_only }
+  late = Sketch { roles: [:ignore, :ignore, :overwrite, :ignore], timing: :from_third }
+  var rig = Rig.new([early, late], :a, 0, 2)
+  while not rig.scheduler.is_done() {
+    rig.start_all()
+    expect rig.running.count(task => task.step == 1) <= 1
+    rig.finish(0)
+  }
+
+  expect rig.finished.has((0, 0)) and not rig.memory.has((0, 0))
+}

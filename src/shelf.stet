@@ -9,7 +9,7 @@ pub type Coverage = sparse | full
 pub type Shelf {
   sparse: List<u32> = [],
   full: List<u32> = [],
-  // These need no real memory for as long as they stay here.
+  // These take no memory for as long as they stay here.
   untouched: List<u32> = [],
 }
 

@@ -30,7 +30,7 @@ pub data Trace {
   // The loops that keep frames from overlapping, with the slowest first.
   feedback: List<Feedback>,
   workers: Size,
-  // What was allocated for buffers and spares.
+  // What was set aside for buffers and spares. Any that was never needed wasn't allocated.
   memory_bytes: Size,
 }
 
