@@ -24,6 +24,10 @@ pub fn Shape.area(self) -> Size { @width * @height }
 // A word of marks has a bit for each of this many rows.
 const rows_per_word = 64
 
+// Both are in pixels.
+const cache_line = 16
+const look_ahead = 48 * cache_line
+
 // The rows that a pass may have drawn on, and those that still hold some earlier picture. Any other
 // row is black.
 data Marks { drawn: u64 = 0, stale: u64 = 0 }
@@ -61,7 +65,7 @@ fn Sheet.clear_rows(edit self, word: Size, rows: u64) {
     first = left.trailing_zeros()
     count = (~(left >> first)).trailing_zeros()
     top = word * rows_per_word + first
-    @pixels[top * @width..(top + count) * @width].fill(0)
+    clear(edit @pixels[top * @width..], count * @width, ahead: look_ahead)
     left &= ~lowest_bits(first + count)
   }
 }
@@ -71,6 +75,21 @@ fn Sheet.clear_stale(edit self) {
     stale = replace(edit @marks[word].stale, 0)
     if stale != 0 { @clear_rows(word, stale) }
   }
+}
+
+// Clears the first `count` pixels. Clearing mostly waits for memory, so as it goes, it fetches the
+// pixels that are `ahead` further on.
+simd fn clear(edit pixels: [Pixel], count: Size, ahead: Size) {
+  require count <= pixels.size
+
+  whole_lines = count - count % cache_line
+  for at in 0..whole_lines by cache_line {
+    pixels.prefetch(at + ahead)
+    edit line = pixels[at..at + cache_line]
+    for x in 0..cache_line { line[x] = 0 }
+  }
+
+  pixels[whole_lines..count].fill(0)
 }
 
 fn lowest_bits(count: Int) -> u64 {
@@ -140,7 +159,11 @@ pub fn Canvas.row(edit self, y: Int) -> edit [Pixel] {
   edit marks = @sheet.marks[y / rows_per_word]
   is_stale = (marks.stale & bit) != 0
   marks = Marks { drawn: marks.drawn | bit, stale: marks.stale & ~bit }
-  if is_stale { @sheet.pixels[start..end].fill(0) }
+  if is_stale {
+    is_next_stale = (marks.stale & (bit <<% 1)) != 0
+    clear(edit @sheet.pixels[start..], @width, ahead: if is_next_stale { @width } else { 0 })
+  }
+
   @sheet.pixels[start..end]
 }
 

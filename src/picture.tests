@@ -42,6 +42,7 @@ table Format | width: Size | height: Size {
   column     | 1           | 192
   tall       | 2           | 96
   one_word   | 3           | 64
+  ragged     | 24          | 8
   wide       | 64          | 3
   line       | 192         | 1
 }
