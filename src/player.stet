@@ -73,13 +73,21 @@ pub fn play<S: Copy + Owned, E: Copy>(
   origin = Clock.monotonic()
   (last_state, recorded) = with Shared =
       Board.new(sequence, scheduler, recording, bells, brief_limit) {
-    // Core 0 is the caller's thread. It gets no worker, so a long pass can't make a frame late. If
-    // `present` fails, that cancels the workers.
+    // Core 0 is the caller's thread. It gets no worker, so a long pass can't make a frame late.
     (_, shown) = tasks.all(
       () => cores.each(workers + 1, core => if core > 0 {
         work(sequence, u8(core - 1), bells.workers[core - 1])
       }),
-      () => present(options.interval, bells.presenter, state, show),
+      () => {
+        // A failure cancels the workers, but a busy one wouldn't notice until it next had to wait.
+        final_state = present(options.interval, bells.presenter, state, show) catch e {
+          Shared.close()
+          fail e
+        }
+
+        Shared.close()
+        final_state
+      },
     )
 
     (shown, Shared.last_frames())
@@ -162,7 +170,6 @@ fn present<S: Copy + Owned, E: Copy>(
     _ = tasks.yield_now()
   }
 
-  Shared.close()
   state
 }
 
