@@ -28,6 +28,9 @@ const rows_per_word = 64
 const cache_line = 16
 const look_ahead = 48 * cache_line
 
+// Rows that are shorter than this are cleared a word of marks at a time.
+const narrow_width = cache_line
+
 // The rows that a pass may have drawn on, and those that still hold some earlier picture. Any other
 // row is black.
 data Marks { drawn: u64 = 0, stale: u64 = 0 }
@@ -157,11 +160,16 @@ pub fn Canvas.row(edit self, y: Int) -> edit [Pixel] {
   end = start + @width
   bit = u64(1) << (y % rows_per_word)
   edit marks = @sheet.marks[y / rows_per_word]
-  is_stale = (marks.stale & bit) != 0
-  marks = Marks { drawn: marks.drawn | bit, stale: marks.stale & ~bit }
-  if is_stale {
-    is_next_stale = (marks.stale & (bit <<% 1)) != 0
-    clear(edit @sheet.pixels[start..], @width, ahead: if is_next_stale { @width } else { 0 })
+  stale = marks.stale
+  marks = Marks { drawn: marks.drawn | bit, stale: stale & ~bit }
+  if (stale & bit) != 0 {
+    if @width < narrow_width {
+      marks.stale = 0
+      @sheet.clear_rows(y / rows_per_word, stale)
+    } else {
+      is_next_stale = (stale & (bit <<% 1)) != 0
+      clear(edit @sheet.pixels[start..], @width, ahead: if is_next_stale { @width } else { 0 })
+    }
   }
 
   @sheet.pixels[start..end]

@@ -362,9 +362,12 @@ fn endings_of(sequence: Sequence, screen: Size) -> List<Ending> {
 fn scene_at(during: [Frames], frame: Size) -> Scene {
   var scene = Scene { end: Int.max_value() }
   for step, frames in during {
-    if frames.has(frame) { scene.steps.push(u32(step)) }
-    if frames.start > frame { scene.end = min(scene.end, frames.start) }
-    if frames.end is some(end) and end > frame { scene.end = min(scene.end, end) }
+    if frames.start > frame {
+      scene.end = min(scene.end, frames.start)
+    } else if frames.has(frame) {
+      scene.steps.push(u32(step))
+      scene.end = min(scene.end, frames.end else scene.end)
+    }
   }
 
   scene
