@@ -183,7 +183,7 @@ pub fn Canvas.pixels(edit self) -> edit [Pixel] {
 
 // Returns the finished picture, in which whatever an overwriting pass didn't draw is black.
 internal fn Canvas.into_sheet(take self) -> Sheet {
-  tested claim result.pixels.size == (old self).sheet.pixels.size
+  claim result.pixels.size == (old self).sheet.pixels.size
   tested claim every at in 0..result.pixels.size {
     result.pixels[at] == (old self).sheet.shown_at(at)
   }
@@ -193,7 +193,7 @@ internal fn Canvas.into_sheet(take self) -> Sheet {
 }
 
 fn Canvas.open_all_rows(edit self) {
-  tested claim @sheet.pixels.size == old @sheet.pixels.size
+  claim @sheet.pixels.size == old @sheet.pixels.size
   tested claim every at in 0..@sheet.pixels.size {
     @sheet.pixels[at] == (old self).sheet.shown_at(at)
   }

@@ -68,9 +68,8 @@ fn main() -> u8 {
       :go_on
     })
 
-    Console.print(
-      "{spares} spares: {(Clock.monotonic() - start) / (pass_count * frame_count)} a pass"
-    )
+    nanoseconds = (Clock.monotonic() - start).micros() * 1000 / (pass_count * frame_count)
+    Console.print("{spares} spares: {nanoseconds} ns a pass")
     if played.state != expected { return 1 }
   }
 
