@@ -16,9 +16,11 @@
 
 ## Other rules
 - A frame is shown once all of its passes have finished, even those that the screen doesn't depend on.
-- When there's a choice, the pass that was written first runs first.
+- When there's a choice, the pass that was written first runs first. While one worker is running the brief passes, the others choose only among the long ones, and a brief pass counts as waiting for a worker.
+- A pass is brief if its last few runs averaged under 50 µs. One that hasn't run yet is long.
+- In the trace, a pass's time includes the scheduling just before it.
 - After a late frame, the interval counts from that frame. No frames are dropped or hurried to catch up.
-- Spares are planned before the first frame. Buffers take turns at the budget, the largest first, and none gets more than the frames in flight could use.
+- Spares are planned before the first frame. Buffers take turns at the budget, the largest first, and none gets more than the frames in flight could use. The trace's `memory_bytes` is that plan, even if some of it was never allocated.
 - A picture that the caller keeps stays as it was. The runtime copies that memory before drawing in it again, outside the budget.
 - After `:stop`, a failure or a cancel, passes that are under way finish, and their frames aren't shown. Only `:stop` returns a trace.
 - A pass can't list a buffer twice among its writes, or both read and update one. Names of buffers are unique, as are names of passes, and `(show)` is taken.

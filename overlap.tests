@@ -94,6 +94,23 @@ test "a pass that swaps its canvases doesn't mix up their buffers" {
   expect play(sequence, options, List<List<Pixel>>(), keep_pixels).state == [[7, 7], [7, 7]]
 }
 
+fn add_inputs(_frame: Int, inputs: [Picture], edit outputs: [Canvas]) {
+  outputs[0].pixels().fill(inputs[0].pixels()[0] + inputs[1].pixels()[0] + 1)
+}
+
+test "a pass may read a buffer twice" {
+  var sequence = sequence_of([])
+  sequence.add_pass(Pass {
+    name: "twice",
+    effect: add_inputs,
+    reads: ["d", "d"],
+    overwrites: ["d"],
+  })
+
+  options = Options { ..roomy, screen: "d", frames: 3 }
+  expect play(sequence, options, List<List<Pixel>>(), keep_pixels).state == [[1, 1], [3, 3], [7, 7]]
+}
+
 test "show can stop an endless sequence" {
   played = simulate(only: [], () => {
     play(sequence_of(with_feedback), Options { ..roomy, frames: none }, 0, (edit count, frame) => {

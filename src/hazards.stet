@@ -1,4 +1,5 @@
 // Works out which earlier tasks a task must wait for, from the buffers that each one uses.
+// The trace uses this to find feedback. The scheduler gets the same order from its lines.
 //
 // A task is one pass of one frame, and tasks are numbered in the order they were written. An
 // overwrite waits for no task here. It only needs some memory to draw in, which is the renamer's
