@@ -1,7 +1,9 @@
 import sim
 import tasks
 import ./src/player
-import ./src/sketches { Name, Sketch, Sketches, frames_in_order, least_bytes, sequence_of }
+import ./src/sketches {
+  Demo, Name, Sketch, Sketches, buffer_name, frames_in_order, least_bytes, sequence_of,
+}
 
 type Spare = Size where it <= 100
 type Few = Size where 1 <= it <= 4
@@ -50,6 +52,35 @@ test "any sequence gives the frames of its passes in order" (
   options = Options { screen: screen.name, budget_bytes, frames: 5, workers, frames_in_flight }
   expect frames_played(sketches, options) == frames_in_order(sketches, screen, 5)
   expect frames_spread(sketches, options) == frames_in_order(sketches, screen, 5)
+}
+
+fn frames_of(
+  demo: Demo,
+  spare: Size,
+  workers: Few,
+  in_flight: Few,
+  brief_limit: Duration,
+) -> List<List<Pixel>> {
+  options = Options {
+    screen: buffer_name(demo.screen),
+    budget_bytes: demo.least_bytes() + spare,
+    frames: demo.frames,
+    workers,
+    frames_in_flight: in_flight,
+  }
+
+  player.play(demo.sequence(), options, List<List<Pixel>>(), keep_pixels, brief_limit).state
+}
+
+test "a long demo with many scenes gives the frames of its passes in order" (
+  seed: u32,
+  spare: u16,
+  workers: Few,
+  in_flight: Few,
+) {
+  demo = Demo.random(seed)
+  expect frames_of(demo, each(0, spare % 2000), workers, in_flight, each(0s, 50us))
+    == demo.frames_in_order()
 }
 
 test "however the threads take turns, with few spares or none, the frames are the same" {

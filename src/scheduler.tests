@@ -1,7 +1,7 @@
 import random
 import ./budget
 import ./plain_scheduler as plain
-import ./sketches { Name, Role, Sketch, Sketches, least_bytes, sequence_of }
+import ./sketches { Demo, Name, Role, Sketch, Sketches }
 
 // A frame and a step. It also stands for the pixels which that task wrote.
 type Turn = (Int, Int)
@@ -16,71 +16,81 @@ fn Scheduler.started(edit self, next: Size?) -> Started? {
   Started { task: id, frame, step, placements, holds }
 }
 
-const frame_count = 5
 const black: Turn = (-1, -1)
 
 // Stands in for the workers and the memory. It checks each task against the order it was written
 // in, and each choice against the plain scheduler's.
 type Rig {
-  sketches: List<Sketch>,
-  screen: Name,
+  demo: Demo,
+  // Every task, in the order it was written.
+  turns: List<Turn>,
   frames_in_flight: Size,
   scheduler: Scheduler,
   plain: plain.Scheduler,
   memory: List<Turn>,
   running: List<Started> = [],
-  started: List<Turn> = [],
-  finished: List<Turn> = [],
+  started: Set<Turn> = Set(),
+  finished: Set<Turn> = Set(),
   shown: Size = 0,
 }
 
 fn Rig.new(sketches: [Sketch], screen: Name, spare_bytes: Size, frames_in_flight: Size) -> Rig {
-  sequence = sequence_of(sketches)
-  bytes = least_bytes(sketches) + spare_bytes
+  Rig.of(Demo.of(sketches, screen), spare_bytes, frames_in_flight)
+}
+
+fn Rig.of(demo: Demo, spare_bytes: Size, frames_in_flight: Size) -> Rig {
+  Demo { screen, frames, .. } = demo
+  sequence = demo.sequence()
+  bytes = demo.least_bytes() + spare_bytes
   shares = budget.divide(bytes, budget.demands(sequence, frames_in_flight))
-  scheduler =
-    Scheduler.new(sequence, Int(screen), shares, Limits { frames: frame_count, frames_in_flight })
+  scheduler = Scheduler.new(sequence, screen, shares, Limits { frames, frames_in_flight })
   expect scheduler.renamer.slot_bytes.sum() <= bytes
   memory = List.filled(scheduler.renamer.slot_bytes.size, black)
-  limits = plain.Limits { frames: frame_count, frames_in_flight }
+  limits = plain.Limits { frames, frames_in_flight }
   Rig {
-    sketches,
-    screen,
+    demo,
+    turns: turns_of(demo),
     frames_in_flight,
     scheduler,
-    plain: plain.Scheduler.new(sequence, Int(screen), shares, limits),
+    plain: plain.Scheduler.new(sequence, screen, shares, limits),
     memory,
   }
 }
 
-// Every task, in the order it was written.
-fn Rig.turns(self) -> List<Turn> {
+fn turns_of(demo: Demo) -> List<Turn> {
   var turns = List<Turn>()
-  for frame in 0..frame_count {
-    for step, sketch in @sketches {
-      if sketch.runs_in(frame) { turns.push((frame, step)) }
+  for frame in 0..demo.frames {
+    for step, part in demo.parts {
+      if part.runs_in(frame) { turns.push((frame, step)) }
     }
 
-    turns.push((frame, @sketches.size))
+    turns.push((frame, demo.parts.size))
   }
 
   turns
 }
 
+fn Rig.show_step(self) -> Size { @demo.parts.size }
+
 fn Rig.role(self, turn: Turn, buffer: Int) -> Role {
-  if @sketches.get(turn.1) is some(sketch) { return sketch.roles[buffer] }
-  if buffer == Int(@screen) { :read } else { :ignore }
+  if @demo.parts.get(turn.1) is some(part) { return part.roles[buffer] }
+  if buffer == @demo.screen { :read } else { :ignore }
+}
+
+fn Rig.turns_before(self, turn: Turn) -> [Turn] {
+  @turns[..@turns.partition_point(other => other < turn)]
 }
 
 fn Rig.last_writer(self, before: Turn, buffer: Int) -> Turn {
-  @turns().last_where(turn => turn < before and @role(turn, buffer) is not :ignore | :read)
-    else black
+  @turns_before(before).last_where(turn => @role(turn, buffer) is not :ignore | :read) else black
 }
 
 fn Rig.begin(edit self, take task: Started) {
   turn = (Int(task.frame), Int(task.step))
   expect not @started.has(turn) and task.frame < @shown + @frames_in_flight
+  expect @has_pixels(turn)
   for at, placed in task.placements {
+    expect @scheduler.renamer.slot_bytes[placed.slot] == 4 * @demo.shapes[placed.buffer].area()
     if placed.is_renamed { expect @role(turn, placed.buffer).overwrites }
     if placed.access is not :overwrite {
       expect @memory[placed.slot] == @last_writer(turn, placed.buffer)
@@ -92,7 +102,7 @@ fn Rig.begin(edit self, take task: Started) {
     }
   }
 
-  @started.push(turn)
+  @started.add(turn)
   @running.push(task)
 }
 
@@ -122,7 +132,7 @@ fn Rig.start_pass(edit self) -> Bool {
 }
 
 fn Rig.start_show(edit self) -> Bool {
-  if @running.any(task => task.step == @sketches.size) {
+  if @running.any(task => task.step == @show_step()) {
     expect @scheduler.next_show() is none
     return false
   }
@@ -142,8 +152,8 @@ fn Rig.finish(edit self, at: Int) {
     if placed.access is not :read { @memory[placed.slot] = turn }
   }
 
-  if task.step == @sketches.size { @shown += 1 }
-  @finished.push(turn)
+  if task.step == @show_step() { @shown += 1 }
+  @finished.add(turn)
   @scheduler.finish(task.task)
   @scheduler.begin_frames()
   @plain.finish(task.task)
@@ -158,7 +168,7 @@ fn Rig.play_at_random(edit self, workers: Size, seed: u32) {
   var rng = random.new(seed)
   while not @scheduler.is_done() {
     // Lengths make no difference to a worker that will take any pass.
-    @scheduler.set_length(rng.below(@sketches.size + 1), Length.all[rng.below(2)])
+    @scheduler.set_length(rng.below(@show_step() + 1), Length.all[rng.below(2)])
     if rng.below(3) > 0 and @running.size < workers and @start_pass() { continue }
     if rng.below(3) == 0 and @start_show() { continue }
     if @running.is_empty() {
@@ -169,22 +179,36 @@ fn Rig.play_at_random(edit self, workers: Size, seed: u32) {
     }
   }
 
-  expect @finished.sorted() == @turns()
+  expect @finished.keys().sorted() == @turns
 }
 
 // Whether nothing that a pass reads or updates is still to be written, and nothing that it updates
 // is still to be read.
 fn Rig.has_pixels(self, turn: Turn) -> Bool {
-  for buffer in 0..4 {
+  for buffer in 0..@demo.shapes.size {
     role = @role(turn, buffer)
     if not role.reads and not role.updates { continue }
     writer = @last_writer(turn, buffer)
     if writer != black and not @finished.has(writer) { return false }
-    readers = @turns().filter(other => writer < other < turn and @role(other, buffer).reads)
+    readers = @turns_before(turn).filter(other => writer < other and @role(other, buffer).reads)
     if role.updates and not readers.all(reader => @finished.has(reader)) { return false }
   }
 
   true
+}
+
+// Starts all that it can, and expects that to be every pass that has its pixels.
+fn Rig.play_eagerly(edit self, seed: u32) {
+  var rng = random.new(seed)
+  while not @scheduler.is_done() {
+    @start_all()
+    for turn in @turns {
+      if turn.1 == @show_step() or turn.0 >= @shown + @frames_in_flight { continue }
+      if not @started.has(turn) { expect not @has_pixels(turn) }
+    }
+
+    @finish(rng.below(@running.size))
+  }
 }
 
 type Spare = Size where it <= 100
@@ -221,23 +245,33 @@ test "with spares enough, a pass waits only for its pixels" (
   in_flight: InFlight,
   seed: u32,
 ) {
-  var rig = Rig.new(sketches, screen, 1 << 20, in_flight), rng = random.new(seed)
-  while not rig.scheduler.is_done() {
-    rig.start_all()
-    for turn in rig.turns() {
-      if turn.1 == sketches.size or turn.0 >= rig.shown + in_flight { continue }
-      expect rig.started.has(turn) == rig.has_pixels(turn)
-    }
+  var rig = Rig.new(sketches, screen, 1 << 20, in_flight)
+  rig.play_eagerly(seed)
+}
 
-    rig.finish(rng.below(rig.running.size))
-  }
+test "long demos with many scenes find the right pixels and finish, in any order" (
+  seed: u32,
+  spare: u16,
+  in_flight: InFlight,
+  workers: Workers,
+) {
+  var rig = Rig.of(Demo.random(seed), each(0, spare % 2000), 2 * in_flight - seed % 2)
+  rig.play_at_random(2 * workers, seed)
+}
+
+test "in a long demo with spares enough, a pass waits only for its pixels" (
+  seed: u32,
+  in_flight: InFlight,
+) {
+  var rig = Rig.of(Demo.random(seed), 1 << 30, in_flight)
+  rig.play_eagerly(seed)
 }
 
 test "each spare lets one more frame be drawn at once" {
   spares = each(0..4)
   var rig = Rig.new([Sketch { roles: [:overwrite, :ignore, :ignore, :ignore] }], :a, spares * 24, 4)
   rig.start_all()
-  expect rig.started == List.filled_by(spares + 1, frame => (frame, 0))
+  expect rig.started.keys() == List.filled_by(spares + 1, frame => (frame, 0))
 }
 
 test "a pass that has no spare doesn't hold up a later one that needs none" {
@@ -245,7 +279,7 @@ test "a pass that has no spare doesn't hold up a later one that needs none" {
   other = Sketch { roles: [:ignore, :update, :ignore, :ignore] }
   var rig = Rig.new([draw, draw, other], :a, 0, 1)
   rig.start_all()
-  expect rig.started == [(0, 0), (0, 2)]
+  expect rig.started.keys() == [(0, 0), (0, 2)]
 }
 
 test "a pass gets all the spares that it needs, or none" {
@@ -254,7 +288,7 @@ test "a pass gets all the spares that it needs, or none" {
   one = Sketch { roles: [:ignore, :overwrite, :ignore, :ignore] }
   var rig = Rig.new([reader, both, one], :a, 24, 1)
   rig.start_all()
-  expect rig.started == [(0, 0), (0, 2)]
+  expect rig.started.keys() == [(0, 0), (0, 2)]
 }
 
 test "a worker that wants only a long pass leaves the brief ones" {
@@ -280,4 +314,16 @@ test "the memory of a buffer whose scene is over is used again, but isn't a spar
   }
 
   expect rig.finished.has((0, 0)) and not rig.memory.has((0, 0))
+}
+
+test "a scene that begins late and then ends hands its memory to the next, and not before" {
+  once = Sketch { roles: [:ignore, :overwrite, :ignore, :ignore] }
+  copier = Sketch { roles: [:update, :read, :ignore, :ignore] }
+  next = Sketch { roles: [:ignore, :ignore, :overwrite, :ignore] }
+  var demo = Demo.of([once, copier, next], frames: 8)
+  demo.parts[0].during = Frames { start: 2, end: 3 }
+  demo.parts[1].during = Frames { start: 2, end: 5 }
+  demo.parts[2].during = Frames { start: each(3, 5), end: 7 }
+  var rig = Rig.of(demo, each(0, 24), each(1, 3, 8))
+  rig.play_at_random(3, u32(each(0..10)))
 }

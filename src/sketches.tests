@@ -1,6 +1,7 @@
-// Generates small sequences for tests, and has the plain way of running one.
+// Generates sequences for tests, and has the plain way of running one.
 
-import ./picture { Canvas, Picture, Pixel }
+import random
+import ./picture { Canvas, Picture, Pixel, Shape }
 import ./sequence { Frames, Pass, Sequence }
 
 // With so few buffers, passes often clash. Three have the same area, and so share their spares.
@@ -26,10 +27,6 @@ pub data Sketch { roles: [Role; 4], timing: Timing = :always }
 
 pub type Sketches = List<Sketch> where it.size <= 6
 
-pub fn Sketch.names(self, has: fn(Role) -> Bool) -> List<Name> {
-  Name.all.filter(name => has(@roles[Int(name)]))
-}
-
 pub fn Sketch.runs_in(self, frame: Int) -> Bool {
   match @timing {
     :always => true
@@ -38,21 +35,86 @@ pub fn Sketch.runs_in(self, frame: Int) -> Bool {
   }
 }
 
-pub fn sequence_of(sketches: [Sketch]) -> Sequence {
+// Any number of buffers and passes. Sketches are the small ones, which shrink well.
+pub data Demo { shapes: List<Shape>, parts: List<Part>, screen: Size, frames: Size }
+
+// A pass, with a role for each buffer.
+pub data Part { roles: List<Role>, during: Frames }
+
+pub fn Demo.of(sketches: [Sketch], screen: Name = :a, frames: Size = 5) -> Demo {
+  shapes = Name.all.map(name => Shape { width: name.width, height: name.height })
+  parts = sketches.map(sketch => Part {
+    roles: copy sketch.roles[..],
+    during: match sketch.timing {
+      :always => Frames {}
+      :first_only => Frames { end: 1 }
+      :from_third => Frames { start: 2 }
+    },
+  })
+
+  Demo { shapes, parts, screen: Int(screen), frames }
+}
+
+// The first three share their spares, and have narrow rows, wide rows and two words of marks.
+const shapes_to_draw = [(2, 66), (33, 4), (12, 11), (2, 3), (3, 2), (1, 1)]
+
+// Returns up to 40 passes over up to 16 buffers, in scenes that begin and end at any frame. Most
+// buffers belong to one scene, so that their memory goes to others when it's over.
+pub fn Demo.random(seed: u32) -> Demo {
+  var rng = random.new(seed)
+  frames = 4 + rng.below(9)
+  var scenes: List<Frames> = [Frames {}]
+  for _ in 0..1 + rng.below(4) {
+    start = rng.below(frames + 1) - 1
+    scenes.push(Frames { start, end: if rng.below(5) == 0 { none } else { start + rng.below(5) } })
+  }
+
+  homes = List.filled_by(1 + rng.below(16), _ => rng.below(scenes.size))
+  shapes = homes.map(_ => {
+    (width, height) = shapes_to_draw[rng.below(shapes_to_draw.size)]
+    Shape { width, height }
+  })
+
+  parts = List.filled_by(rng.below(41), _ => {
+    scene = rng.below(scenes.size)
+    var roles = List.filled(shapes.size, Role.ignore)
+    for _ in 0..1 + rng.below(8) {
+      buffer = rng.below(shapes.size)
+      if homes[buffer] == scene or homes[buffer] == 0 or rng.below(20) == 0 {
+        roles[buffer] = Role.all[rng.below(Role.all.size)]
+      }
+    }
+
+    Part { roles, during: scenes[scene] }
+  })
+
+  Demo { shapes, parts, screen: rng.below(shapes.size), frames }
+}
+
+pub fn buffer_name(buffer: Int) -> Text { "{Char(u8('a' + buffer))}" }
+
+pub fn Part.buffers(self, has: fn(Role) -> Bool) -> List<Int> {
+  List.filled_by(@roles.size, buffer => buffer).filter(buffer => has(@roles[buffer]))
+}
+
+pub fn Part.runs_in(self, frame: Int) -> Bool {
+  @during.start <= frame < (@during.end else Int.max_value())
+}
+
+pub fn Demo.sequence(self) -> Sequence {
   var sequence = Sequence.new()
-  for name in Name.all { sequence.add_buffer(name.name, name.width, name.height) }
-  for at, sketch in sketches {
+  for at, shape in @shapes {
+    sequence.add_buffer(buffer_name(at), shape.width, shape.height)
+  }
+
+  for at, part in @parts {
     sequence.add_pass(Pass {
       name: "pass {at}",
       effect: scribble(_, _, _, at),
-      reads: sketch.names(role => role.reads).map(name => "{name}"),
-      overwrites: sketch.names(role => role.overwrites).map(name => "{name}"),
-      updates: sketch.names(role => role.updates).map(name => "{name}"),
-      during: match sketch.timing {
-        :always => Frames {}
-        :first_only => Frames { end: 1 }
-        :from_third => Frames { start: 2 }
-      },
+      reads: part.buffers(role => role.reads).map(buffer_name),
+      overwrites: part.buffers(role => role.overwrites).map(buffer_name),
+      updates: part.buffers(role => role.updates).map(buffer_name),
+      during: part.during,
     })
   }
 
@@ -60,36 +122,48 @@ pub fn sequence_of(sketches: [Sketch]) -> Sequence {
 }
 
 // The smallest budget, as the README words it.
-pub fn least_bytes(sketches: [Sketch]) -> Size {
-  Name.all.sum(name => {
-    copies = if sketches.any(sketch => sketch.roles[Int(name)] is :zoom) { 2 } else { 1 }
-    copies * 4 * name.width * name.height
-  })
+pub fn Demo.least_bytes(self) -> Size {
+  var bytes = 0
+  for at, shape in @shapes {
+    copies = if @parts.any(part => part.roles[at] is :zoom) { 2 } else { 1 }
+    bytes += copies * 4 * shape.width * shape.height
+  }
+
+  bytes
 }
 
 // Runs the passes one after another, with one list for each buffer, and returns each frame.
-pub fn frames_in_order(sketches: [Sketch], screen: Name, frames: Size) -> List<List<Pixel>> {
-  var buffers = Name.all.map(name => List.filled(name.width * name.height, Pixel(0)))
+pub fn Demo.frames_in_order(self) -> List<List<Pixel>> {
+  var buffers = @shapes.map(shape => List.filled(shape.width * shape.height, Pixel(0)))
   var shown = List<List<Pixel>>()
-  for frame in 0..frames {
-    for at, sketch in sketches {
-      if not sketch.runs_in(frame) { continue }
+  for frame in 0..@frames {
+    for at, part in @parts {
+      if not part.runs_in(frame) { continue }
       var digest = mix(u32(frame), u32(at))
-      for name in sketch.names(role => role.reads) { digest = mix_all(digest, buffers[Int(name)]) }
+      for buffer in part.buffers(role => role.reads) { digest = mix_all(digest, buffers[buffer]) }
 
-      overwritten = sketch.names(role => role.overwrites)
-      for name in overwritten { buffers[Int(name)].fill(0) }
-      for name in overwritten + sketch.names(role => role.updates) {
+      overwritten = part.buffers(role => role.overwrites)
+      for buffer in overwritten { buffers[buffer].fill(0) }
+      for buffer in overwritten + part.buffers(role => role.updates) {
+        Shape { width, height } = @shapes[buffer]
         digest = mix(digest, 1)
-        y = Int(digest) % name.height
-        scribble_row(edit buffers[Int(name)][y * name.width..(y + 1) * name.width], digest)
+        y = Int(digest) % height
+        scribble_row(edit buffers[buffer][y * width..(y + 1) * width], digest)
       }
     }
 
-    shown.push(buffers[Int(screen)])
+    shown.push(buffers[@screen])
   }
 
   shown
+}
+
+pub fn sequence_of(sketches: [Sketch]) -> Sequence { Demo.of(sketches).sequence() }
+
+pub fn least_bytes(sketches: [Sketch]) -> Size { Demo.of(sketches).least_bytes() }
+
+pub fn frames_in_order(sketches: [Sketch], screen: Name, frames: Size) -> List<List<Pixel>> {
+  Demo.of(sketches, screen, frames).frames_in_order()
 }
 
 // Depends on every pixel that it's given, and draws just one row of each output, so that a stale
