@@ -1,3 +1,4 @@
+import random
 import sim
 import tasks
 import ./src/player
@@ -95,6 +96,30 @@ test "however the threads take turns, with few spares or none, the frames are th
   })
 
   expect shown == frames_in_order(with_feedback, :a, 6)
+}
+
+// Time passes whenever it's read, by a step that's usually brief and now and then long.
+locked type UnevenClock { rng: random.Rng, time: MonotonicTime }
+
+UnevenClock is Clock {
+  fn monotonic(edit self) -> MonotonicTime {
+    @time += 1us * @rng.below(if @rng.below(8) == 0 { 1500 } else { 20 })
+    @time
+  }
+
+  forward now, monotonic_micros
+}
+
+test "however the threads take turns and whatever the passes take, the demo plays to its end" (
+  seed: u32,
+  workers: Few,
+  in_flight: Few,
+) {
+  demo = Demo.of(with_feedback, frames: 8)
+  with Clock = UnevenClock { rng: random.new(seed), time: Clock.monotonic() } {
+    shown = simulate(only: [], () => frames_of(demo, 24 * (seed % 3), workers, in_flight, 50us))
+    expect shown == demo.frames_in_order()
+  }
 }
 
 test "the defaults play too, as do no frames and no passes" {

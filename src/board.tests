@@ -1,7 +1,8 @@
+import random
 import ./budget
 import ./crew
 import ./scheduler { Limits }
-import ./sketches { Sketch, sequence_of }
+import ./sketches { Demo, Sketch, sequence_of }
 
 const writer = Sketch { roles: [:overwrite, :ignore, :ignore, :ignore] }
 const reader = Sketch { roles: [:read, :ignore, :ignore, :ignore] }
@@ -77,4 +78,166 @@ test "the watch ends when there have been no brief passes for a while" {
   while rig.call(0) is :run {}
   rig.now += crew.watch_interval
   expect rig.call(3) is :rest(:wait)
+}
+
+// What a thread is doing. One that's `coming` is on its way to the lock, with or without a job.
+type Doing = coming(MonotonicTime) | watching(MonotonicTime) | asleep
+
+fn Doing.due(self) -> MonotonicTime? {
+  match self {
+    :coming(time) | :watching(time) => time
+    :asleep => none
+  }
+}
+
+// Plays a demo as the threads would, on a clock that gives each pass any time that the test likes.
+// A thread that sleeps goes on only if its bell rings. The last thread is the presenter.
+type Studio {
+  board: Board,
+  bells: List<Notify>,
+  threads: List<Doing>,
+  jobs: List<Job>,
+  now: MonotonicTime,
+  // How long a thread takes to get to the lock once its bell rings.
+  wake_time: Duration,
+  // When each frame was shown.
+  shown: List<MonotonicTime> = [],
+  // Whether brief passes were ever run alone, and ever spread.
+  ways: Set<Bool> = Set(),
+}
+
+fn Studio.new(
+  demo: Demo,
+  spare: Size,
+  workers: Size,
+  in_flight: Size,
+  wake_time: Duration,
+) -> Studio {
+  sequence = demo.sequence()
+  shares = budget.divide(demo.least_bytes() + spare, budget.demands(sequence, in_flight))
+  limits = Limits { frames: demo.frames, frames_in_flight: in_flight }
+  scheduler = Scheduler.new(sequence, demo.screen, shares, limits)
+  all = List.filled_by(workers + 1, _ => Notify.new())
+  bells = Bells { workers: all[..workers], presenter: all[workers] }
+  now = Clock.monotonic()
+  Studio {
+    board: Board.new(sequence, scheduler, Recording.new(0), bells, 50us),
+    bells: all,
+    threads: List.filled(workers + 1, Doing.coming(now)),
+    jobs: List.filled(workers + 1, Job.new(now)),
+    now,
+    wake_time,
+  }
+}
+
+fn Studio.presenter(self) -> Size { @threads.size - 1 }
+
+// `time_of` is given a task's frame and step.
+fn Studio.play(edit self, time_of: fn(Size, Size) -> Duration) {
+  while not @board.scheduler.is_done() {
+    thread =
+      @threads.find_min_by(doing => doing.due() else @now + 1000h) else panic("it has threads")
+    @now = @threads[thread].due() else panic("every thread is asleep, with frames still to show")
+    var order: Order? = none
+    for rung in rung_by(copy @bells, () => order = @call(thread)) {
+      if @threads[rung] is not :coming(_) { @threads[rung] = :coming(@now + @wake_time) }
+    }
+
+    @threads[thread] = match order {
+      some(:run) => :coming(@now + time_of(@jobs[thread].frame, @jobs[thread].step))
+      some(:rest(:watch)) => :watching(@now + crew.watch_interval)
+      else => :asleep
+    }
+
+    @expect_nothing_is_left_waiting()
+  }
+}
+
+fn Studio.call(edit self, thread: Size) -> Order? {
+  is_presenter = thread == @presenter()
+  edit job = @jobs[thread]
+  job.inputs.clear()
+  job.end = @now
+  if not is_presenter {
+    order = @board.next_pass(u8(thread), edit job)
+    if order is :run and @board.timings.length(job.step) is :brief {
+      @ways.add(@board.timings.runs_alone(job.step))
+    }
+
+    return order
+  }
+
+  if job.task is not none {
+    expect job.frame == @shown.size
+    @shown.push(@now)
+    @board.finish_show(edit job)
+  }
+
+  @board.next_show(edit job)
+}
+
+// Returns the bells that ring during `act`.
+fn rung_by(bells: [Notify], act: fn()) -> List<Size> {
+  last = bells.last() else {
+    act()
+    return []
+  }
+
+  last.watch(watch => {
+    var rung = rung_by(bells[..bells.size - 1], act)
+    if watch.was_woken() { rung.push(bells.size - 1) }
+    rung
+  })
+}
+
+// A frame that's ready has its presenter awake. If a worker is resting, a long pass that could run
+// has one on its way, and any other work has at least one that will look in by itself.
+fn Studio.expect_nothing_is_left_waiting(self) {
+  if @board.scheduler.next_show() is not none { expect @threads[@presenter()] is :coming(_) }
+  workers = @threads[..@presenter()]
+  if workers.all(doing => doing is :coming(_)) { return }
+  for worker, doing in workers {
+    if doing is :coming(_) and @jobs[worker].task is none { return }
+  }
+
+  var scheduler = copy @board.scheduler
+  expect scheduler.next_long_pass() is none
+  scheduler.begin_frames()
+  if scheduler.next_pass() is not none { expect workers.any(doing => doing is :watching(_)) }
+}
+
+// These fall on each side of the limit for a brief pass, and of the time between a watcher's looks.
+const pass_times: List<Duration> = [0s, 3us, 30us, 49us, 50us, 51us, 200us, 999us, 1ms, 7ms]
+
+type Few = Size where 1 <= it <= 5
+
+test "whatever the passes take, no wake-up is lost and no work is left to a sleeping thread" (
+  seed: u32,
+  spare: u8,
+  workers: Few,
+  in_flight: Few,
+) {
+  var rng = random.new(seed)
+  demo = Demo.random(seed)
+  usual = List.filled_by(demo.parts.size + 1, _ => pass_times[rng.below(1 + seed % 10)])
+  wake_time = pass_times[rng.below(pass_times.size)]
+  var studio = Studio.new(demo, each(0, 8 * Int(spare)), workers, in_flight, wake_time)
+  studio.play((_, step) => {
+    if rng.below(10) == 0 { pass_times[rng.below(pass_times.size)] } else { usual[step] }
+  })
+
+  expect studio.shown.size == demo.frames
+}
+
+test "no wake-up is lost as brief passes switch between running alone and spreading" (
+  seed: u32,
+  workers: Few,
+  in_flight: Few,
+) {
+  // That's enough for several rounds of each way.
+  var rng = random.new(seed)
+  demo = Demo.of([writer, reader, reader, reader, reader], frames: 80)
+  var studio = Studio.new(demo, 24 * (seed % 3), workers, in_flight, 1us * rng.below(100))
+  studio.play((_, _) => 1us * if rng.below(50) == 0 { rng.below(2000) } else { 35 + rng.below(15) })
+  expect studio.shown.size == 80 and studio.ways.size == 2
 }
