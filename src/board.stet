@@ -88,6 +88,7 @@ pub fn Board.next_pass(edit self, worker: u8, edit job: Job) -> Order {
     @crew.end_rest(worker)
   }
 
+  @crew.relieve_late_runner(@now)
   has_runner = @crew.has_runner(@now)
   if not has_runner { @scheduler.begin_frames() }
   @announce_show()
@@ -142,7 +143,9 @@ inline fn Board.finish(edit self, task: Size, worker: u8?, edit job: Job) {
 inline fn Board.finish_pass(edit self, task: Size, worker: u8, edit job: Job) {
   @crew.finish_pass(worker)
   @coverages[job.step] = job.coverage
-  @timings.add(job.step, job.end - job.start, @now)
+  took = job.end - job.start
+  if @timings.is_surprise(job.step, took) { @crew.note_surprise(took, @now) }
+  @timings.add(job.step, took, @now)
   @scheduler.set_length(job.step, @timings.length(job.step))
   @finish(task, worker, edit job)
 }

@@ -63,14 +63,25 @@ test "brief passes stay on one worker, and wake no other" {
   expect rig.call(0) is :run and rig.call(0) is :run and rig.board.crew.sleepers == [1, 2]
 }
 
-test "if a brief pass turns out to be long, the watcher takes over, and has another watch" {
+test "if a brief pass turns out to be long, the watcher takes over, and wakes another" {
   var rig = with_a_runner()
   rig.now += crew.watch_interval
   expect rig.call(3) is :run and rig.jobs[3].step == 2 and rig.board.crew.sleepers == [1]
-  expect rig.call(2) is :rest(:watch)
-
-  rig.now += crew.watch_interval
   expect rig.call(2) is :run and rig.jobs[2].step == 3
+}
+
+test "after a surprise, brief passes are spread for as long as it took, and no longer" {
+  var rig = Rig.new([writer, reader, reader, reader, reader], 2)
+  while rig.call(0) is :run {}
+  rig.show()
+  expect rig.call(0) is :run
+  rig.now += 60us
+  expect rig.call(0) is :run and rig.call(1) is :run
+
+  rig.now += 40us
+  expect rig.call(1) is :run and not rig.board.crew.has_runner(rig.now)
+  rig.now += 20us
+  expect rig.call(1) is :run and rig.board.crew.has_runner(rig.now)
 }
 
 test "the watch ends when there have been no brief passes for a while" {
@@ -240,4 +251,25 @@ test "no wake-up is lost as brief passes switch between running alone and spread
   var studio = Studio.new(demo, 24 * (seed % 3), workers, in_flight, 1us * rng.below(100))
   studio.play((_, _) => 1us * if rng.below(50) == 0 { rng.below(2000) } else { 35 + rng.below(15) })
   expect studio.shown.size == 80 and studio.ways.size == 2
+}
+
+// Returns how long a frame takes in which 40 passes that have been brief take `time_of` their step.
+fn surprising_frame(workers: Size, frame: Size, time_of: fn(Size) -> Duration) -> Duration {
+  demo = Demo.of(List.filled(40, reader), frames: frame + 1)
+  var studio = Studio.new(demo, 0, workers, 1, 50us)
+  studio.play((number, step) => if number == frame and step < 40 { time_of(step) } else { 1us })
+  studio.shown[frame] - studio.shown[frame - 1]
+}
+
+test "when brief passes turn slow, all of the workers share them within a watcher's look" {
+  (workers, slow) = (each(2, 4, 8), each(100us, 200us, 900us, 5ms))
+  took = surprising_frame(workers, each(3, 11), _ => slow)
+
+  // One worker finds out by finishing a pass, unless the watcher does first. Each wakes the next.
+  expect took <= min(slow, crew.watch_interval) + 50us * (workers + 1) + slow * (40 / workers)
+}
+
+test "slow passes are shared even if brief ones come between them" {
+  took = surprising_frame(4, 3, step => if step % 2 == 0 { 400us } else { 1us })
+  expect took <= 400us + 50us * 5 + 400us * 5
 }

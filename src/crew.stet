@@ -3,6 +3,9 @@
 // Brief passes run one at a time, and the worker that has one is the *runner*. It will be back at
 // once, so no other is woken for the brief passes behind it. But any pass may turn out to be long.
 // So one idle worker, the *watcher*, looks in regularly, and takes over from a runner that's late.
+//
+// A brief pass that turns out to be long is a *surprise*, and those behind it may well be too. So
+// for a while there's no runner, and every pass gets a worker of its own.
 
 pub const watch_interval = 1ms
 
@@ -14,6 +17,8 @@ pub type Crew {
   patience: Duration,
   runner: u8? = none,
   last_run: MonotonicTime = MonotonicTime.distant_past(),
+  // Until then, brief passes are spread.
+  wary_until: MonotonicTime = MonotonicTime.distant_past(),
   watcher: u8? = none,
   pub readonly sleepers: List<u8> = [],
   // One worker is woken at a time, and it wakes the next if there's more to do.
@@ -27,7 +32,18 @@ pub inline fn Crew.has_runner(self, now: MonotonicTime) -> Bool {
 }
 
 pub inline fn Crew.start_brief_pass(edit self, worker: u8, now: MonotonicTime) {
-  (@runner, @last_run) = (worker, now)
+  if now >= @wary_until { (@runner, @last_run) = (worker, now) }
+}
+
+// Spreading lasts as long as the surprise did, so a rare one costs little, and a run of them keeps
+// it going. A runner's pass that isn't late yet goes on as any other would.
+pub fn Crew.note_surprise(edit self, took: Duration, now: MonotonicTime) {
+  @runner = none
+  @wary_until = max(@wary_until, now + min(took, watch_interval))
+}
+
+pub inline fn Crew.relieve_late_runner(edit self, now: MonotonicTime) {
+  if @runner is not none and not @has_runner(now) { @note_surprise(now - @last_run, now) }
 }
 
 pub inline fn Crew.finish_pass(edit self, worker: u8) {
