@@ -104,9 +104,9 @@ On the smallest budget there's only one screen, and most of the time goes to fil
 ## What's proved, and what's tested
 Proved:
 - The plan for the memory never exceeds the budget, gives each buffer the copies that it asks for as its minimum, and is refused only if those don't fit. Working out what each buffer asks for, and allocating no more than what's planned, are only tested.
+- A canvas for an overwrite starts out black whatever its memory held, and `row` and `pixels` show and change only what they should.
 
 Only tested:
-- A canvas for an overwrite starts out black whatever its memory held, and clearing its rows as they're reached never changes the picture. That's compared with a list that's cleared whole.
 - Frames equal those of a plain loop over the passes, and arrive in order. That's tried on generated sequences, in simulated orders of the threads, and on real threads with 1080p frames, with 1,000 passes and with the benchmark.
 - Only an overwritten buffer is renamed, nothing deadlocks on any budget, and with spares enough a pass waits only for its pixels. These are tried on generated sequences whose passes start and finish in random orders, and each choice is compared with a plain scheduler's. The top of src/renamer.stet says why it can't deadlock.
 - A brief pass that turns slow doesn't hold up the others, and a failure in your closure stops the workers.

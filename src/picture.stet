@@ -1,5 +1,7 @@
 // The two ways in which a pass sees a buffer: as a Picture to read, or as a Canvas to draw on.
 
+part proofs/picture
+
 // The runtime gives a pixel no meaning, except that 0 is called black.
 pub type Pixel = u32
 
@@ -35,16 +37,20 @@ const narrow_width = cache_line
 // row is black.
 data Marks { drawn: u64 = 0, stale: u64 = 0 }
 
+type Positive = Size where it >= 1
+
 // The memory for one picture. It knows which of its rows aren't black, so that only those have to
 // be cleared when it's overwritten.
 pub type Sheet {
   pixels: List<Pixel>,
   // The length of the rows that are marked. A spare may last have been a buffer of another shape.
-  width: Size,
+  width: Positive,
   marks: List<Marks>,
 }
 
-pub fn Sheet.black(area: Size) -> Sheet {
+pub fn Sheet.black(area: Positive) -> Sheet {
+  claim result.pixels.size == area and result.is_black() and result.is_at_rest()
+
   Sheet { pixels: List.filled(area, Pixel(0)), width: area, marks: [Marks {}] }
 }
 
@@ -55,7 +61,29 @@ pub fn Sheet.is_mostly_drawn(self) -> Bool {
 
 // Has the marks count rows of this shape.
 fn Sheet.reshape(edit self, shape: Shape) {
-  for word in 0..@marks.size { @clear_rows(word, @marks[word].drawn) }
+  claim @width == shape.width and @pixels.size == old @pixels.size
+  claim if (old self).is_at_rest() and @pixels.size == shape.area() {
+    @is_black() and @is_at_rest()
+  }
+
+  spec before = self
+  for word in 0..@marks.size {
+    invariant @width == before.width
+      and @marks == before.marks
+      and @pixels.size == before.pixels.size
+    invariant if before.is_at_rest() {
+      every at in 0..@pixels.size {
+        @pixels[at] == if at / @width / rows_per_word < word { 0 } else { before.pixels[at] }
+      }
+    }
+
+    @clear_rows(word, @marks[word].drawn)
+  }
+
+  prove every at in 0..shape.area() { at / shape.width < shape.height } by {
+    row_bounds(at, shape.width, 0, shape.height)
+  }
+
   @width = shape.width
   @marks.clear()
   @marks.grow_to(shape.height.ceil_div(rows_per_word), Marks {})
@@ -63,30 +91,108 @@ fn Sheet.reshape(edit self, shape: Shape) {
 
 // Clears each run of rows in one go.
 fn Sheet.clear_rows(edit self, word: Size, rows: u64) {
+  claim @width == old @width and @marks == old @marks and @pixels.size == old @pixels.size
+  claim every at in 0..@pixels.size {
+    @pixels[at] == if has_row(word, rows, at / @width) { 0 } else { (old @pixels)[at] }
+  }
+
+  spec before = self
   var left = rows
   while left != 0 {
+    invariant @width == before.width
+      and @marks == before.marks
+      and @pixels.size == before.pixels.size
+    invariant every k in 0..64 {
+      if has_bit(left, k) { has_bit(rows, k) }
+    }
+
+    invariant every at in 0..@pixels.size {
+      @pixels[at]
+        == if has_row(word, rows, at / @width) and not has_row(word, left, at / @width) {
+          0
+        } else {
+          before.pixels[at]
+        }
+    }
+
     first = left.trailing_zeros()
     count = (~(left >> first)).trailing_zeros()
     top = word * rows_per_word + first
+    prove every k in 0..64 {
+      has_bit(left, k)
+          == (first <= k < first + count or has_bit(left & ~lowest_bits(first + count), k))
+        and not (k < first + count and has_bit(left & ~lowest_bits(first + count), k))
+    } by {
+      first_run(left, first, count, k)
+    }
+
+    prove first + count <= 64 by { first_run(left, first, count, 0) }
+    spec earlier = @pixels
     clear(edit @pixels[top * @width..], count * @width, ahead: look_ahead)
+    prove every at in 0..@pixels.size {
+      @pixels[at] == if top <= at / @width < top + count { 0 } else { earlier[at] }
+    } by {
+      all_row_bounds(@pixels.size, @width, top, count)
+    }
+
     left &= ~lowest_bits(first + count)
   }
 }
 
 fn Sheet.clear_stale(edit self) {
+  claim @width == old @width and @pixels.size == old @pixels.size and @marks.size == old @marks.size
+  claim every word in 0..@marks.size { @marks[word] == Marks { drawn: (old @marks)[word].drawn } }
+  claim every at in 0..@pixels.size { @pixels[at] == (old self).shown_at(at) }
+
+  spec before = self
   for word in 0..@marks.size {
-    stale = replace(edit @marks[word].stale, 0)
-    if stale != 0 { @clear_rows(word, stale) }
+    invariant @width == before.width
+      and @pixels.size == before.pixels.size
+      and @marks.size == before.marks.size
+    invariant every other in 0..@marks.size {
+      @marks[other].drawn == before.marks[other].drawn
+        and @marks[other].stale == if other < word { 0 } else { before.marks[other].stale }
+    }
+
+    invariant every at in 0..@pixels.size { @shown_at(at) == before.shown_at(at) }
+
+    @clear_stale_word(word)
   }
+
+  proof zero_has_no_bits()
+  prove every at in 0..@pixels.size { not @is_stale(at) }
+}
+
+inline fn Sheet.clear_stale_word(edit self, word: Size) {
+  claim @width == old @width and @pixels.size == old @pixels.size
+  claim word < @marks.size
+    and @marks == (old @marks).with_item_at(word, Marks { drawn: (old @marks)[word].drawn })
+  claim every at in 0..@pixels.size { @shown_at(at) == (old self).shown_at(at) }
+
+  spec before = self
+  stale = replace(edit @marks[word].stale, 0)
+  proof zero_has_no_bits()
+  prove every at in 0..@pixels.size {
+    before.is_stale(at) == (@is_stale(at) or has_row(word, stale, at / @width))
+  }
+
+  if stale != 0 { @clear_rows(word, stale) }
 }
 
 // Clears the first `count` pixels. Clearing mostly waits for memory, so as it goes, it fetches the
 // pixels that are `ahead` further on.
 simd fn clear(edit pixels: [Pixel], count: Size, ahead: Size) {
   require count <= pixels.size
+  claim every at in 0..pixels.size {
+    pixels[at] == if at < count { 0 } else { (old pixels)[at] }
+  }
 
   whole_lines = count - count % cache_line
   for at in 0..whole_lines by cache_line {
+    invariant every other in 0..pixels.size {
+      pixels[other] == if other < at { 0 } else { (old pixels)[other] }
+    }
+
     pixels.prefetch(at + ahead)
     edit line = pixels[at..at + cache_line]
     for x in 0..cache_line { line[x] = 0 }
@@ -96,6 +202,8 @@ simd fn clear(edit pixels: [Pixel], count: Size, ahead: Size) {
 }
 
 fn lowest_bits(count: Int) -> u64 {
+  claim every k in 0..64 { has_bit(result, k) == (k < count) }
+
   if count >= rows_per_word { u64.max_value() } else { (u64(1) << count) - 1 }
 }
 
@@ -135,8 +243,9 @@ pub unique type Canvas {
 // Returns a canvas that's all black, whatever `sheet` holds.
 internal fn Canvas.blank(shape: Shape, slot: Size, take sheet: Sheet) -> Canvas {
   require sheet.pixels.size == shape.area()
-  tested claim if (old sheet).is_black_where_not_drawn() {
-    every at in 0..shape.area() { result.sheet.shown_at(at) == 0 }
+  claim result.width == shape.width and result.height == shape.height and result.slot == slot
+  claim if sheet.is_at_rest() {
+    result.is_valid() and every at in 0..shape.area() { result.sheet.shown_at(at) == 0 }
   }
 
   if sheet.width != shape.width { sheet.reshape(shape) }
@@ -147,6 +256,11 @@ internal fn Canvas.blank(shape: Shape, slot: Size, take sheet: Sheet) -> Canvas 
 // Returns a canvas that begins with the picture in `sheet`, which has this shape or is black.
 internal fn Canvas.over(shape: Shape, slot: Size, take sheet: Sheet) -> Canvas {
   require sheet.pixels.size == shape.area()
+  claim result.width == shape.width and result.height == shape.height and result.slot == slot
+  claim if sheet.is_at_rest() { result.is_valid() }
+  claim if sheet.is_at_rest() and (sheet.width == shape.width or sheet.is_black()) {
+    every at in 0..shape.area() { result.sheet.shown_at(at) == sheet.pixels[at] }
+  }
 
   if sheet.width != shape.width { sheet.reshape(shape) }
   Canvas { width: shape.width, height: shape.height, slot, sheet }
@@ -156,23 +270,8 @@ internal fn Canvas.over(shape: Shape, slot: Size, take sheet: Sheet) -> Canvas {
 pub fn Canvas.row(edit self, y: Int) -> edit [Pixel] {
   require 0 <= y < @height
 
-  start = y * @width
-  end = start + @width
-  bit = u64(1) << (y % rows_per_word)
-  edit marks = @sheet.marks[y / rows_per_word]
-  stale = marks.stale
-  marks = Marks { drawn: marks.drawn | bit, stale: stale & ~bit }
-  if (stale & bit) != 0 {
-    if @width < narrow_width {
-      marks.stale = 0
-      @sheet.clear_rows(y / rows_per_word, stale)
-    } else {
-      is_next_stale = (stale & (bit <<% 1)) != 0
-      clear(edit @sheet.pixels[start..], @width, ahead: if is_next_stale { @width } else { 0 })
-    }
-  }
-
-  @sheet.pixels[start..end]
+  @open_row(y)
+  @sheet.pixels[y * @width..(y + 1) * @width]
 }
 
 // All of the rows, from the top.
@@ -184,20 +283,51 @@ pub fn Canvas.pixels(edit self) -> edit [Pixel] {
 // Returns the finished picture, in which whatever an overwriting pass didn't draw is black.
 internal fn Canvas.into_sheet(take self) -> Sheet {
   claim result.pixels.size == (old self).sheet.pixels.size
-  tested claim every at in 0..result.pixels.size {
-    result.pixels[at] == (old self).sheet.shown_at(at)
-  }
+  claim every at in 0..result.pixels.size { result.pixels[at] == (old self).sheet.shown_at(at) }
+  claim if (old self).is_valid() { result.is_at_rest() and result.width == (old self).width }
 
   @sheet.clear_stale()
   take @sheet
 }
 
-fn Canvas.open_all_rows(edit self) {
-  claim @sheet.pixels.size == old @sheet.pixels.size
-  tested claim every at in 0..@sheet.pixels.size {
-    @sheet.pixels[at] == (old self).sheet.shown_at(at)
+inline fn Canvas.open_row(edit self, y: Size) {
+  claim @width == old @width and @height == old @height and @slot == old @slot
+  claim if (old self).is_valid() {
+    @is_valid()
+      and (every at in 0..@sheet.pixels.size {
+        @sheet.shown_at(at) == (old self).sheet.shown_at(at)
+      })
+      and every at in y * @width..(y + 1) * @width { @sheet.is_open(at) }
   }
 
+  spec before = self
+  bit = u64(1) << (y % rows_per_word)
+  edit marks = @sheet.marks[y / rows_per_word]
+  stale = marks.stale
+  proof one_bit(marks.drawn, y % rows_per_word)
+  proof one_bit(stale, y % rows_per_word)
+  proof if before.is_valid() {
+    all_row_bounds((y + 1) * @width + @sheet.pixels.size, @width, y, 1)
+  }
+
+  marks = Marks { drawn: marks.drawn | bit, stale: stale & ~bit }
+  if (stale & bit) == 0 { return }
+  if @width < narrow_width {
+    marks.stale = 0
+    @sheet.clear_rows(y / rows_per_word, stale)
+  } else {
+    is_next_stale = (stale & (bit <<% 1)) != 0
+    clear(edit @sheet.pixels[y * @width..], @width, ahead: if is_next_stale { @width } else { 0 })
+  }
+}
+
+fn Canvas.open_all_rows(edit self) {
+  claim @width == old @width and @height == old @height and @slot == old @slot and @is_whole
+  claim @sheet.pixels.size == old @sheet.pixels.size
+  claim every at in 0..@sheet.pixels.size { @sheet.pixels[at] == (old self).sheet.shown_at(at) }
+  claim if (old self).is_valid() { @is_valid() }
+
+  proof if @is_valid() { all_row_bounds(@sheet.pixels.size, @width, 0, @height) }
   @sheet.clear_stale()
   for word, edit marks in @sheet.marks { marks.drawn = lowest_bits(@height - word * rows_per_word) }
   @is_whole = true
@@ -205,16 +335,44 @@ fn Canvas.open_all_rows(edit self) {
 
 // The pixel that a pass would find at this place.
 spec fn Sheet.shown_at(self, at: Int) -> Int {
-  if @is_marked(at, marks => marks.stale) { 0 } else { @pixels[at] }
+  if @is_stale(at) { 0 } else { @pixels[at] }
 }
 
-// This holds of every sheet that isn't in a canvas.
-spec fn Sheet.is_black_where_not_drawn(self) -> Bool {
-  every at in 0..@pixels.size { @is_marked(at, marks => marks.drawn) or @pixels[at] == 0 }
+// This holds of every sheet that isn't in a canvas. It's black where it isn't marked as drawn.
+pub spec fn Sheet.is_at_rest(self) -> Bool {
+  @has_marks_for_all()
+    and (every word in 0..@marks.size { @marks[word].stale == 0 })
+    and every at in 0..@pixels.size { @is_drawn(at) or @pixels[at] == 0 }
 }
 
-spec fn Sheet.is_marked(self, at: Int, rows: fn(Marks) -> u64) -> Bool {
-  @width > 0
-    and @marks.get(at / @width / rows_per_word) is some(marks)
-    and ((rows(marks) >> (at / @width % rows_per_word)) & 1) == 1
+// This holds of every canvas.
+spec fn Canvas.is_valid(self) -> Bool {
+  @sheet.width == @width
+    and @sheet.pixels.size == @width * @height
+    and @sheet.has_marks_for_all()
+    and (every at in 0..@sheet.pixels.size { @sheet.is_drawn(at) or @sheet.shown_at(at) == 0 })
+    and if @is_whole {
+      every at in 0..@sheet.pixels.size { @sheet.is_open(at) }
+    }
+}
+
+spec fn Sheet.is_black(self) -> Bool {
+  every at in 0..@pixels.size { @pixels[at] == 0 }
+}
+
+spec fn Sheet.has_marks_for_all(self) -> Bool {
+  every at in 0..@pixels.size { at / @width / rows_per_word < @marks.size }
+}
+
+// Whether a pass may be handed this pixel.
+spec fn Sheet.is_open(self, at: Int) -> Bool { @is_drawn(at) and not @is_stale(at) }
+
+spec fn Sheet.is_drawn(self, at: Int) -> Bool {
+  @marks.get(at / @width / rows_per_word) is some(marks)
+    and has_bit(marks.drawn, at / @width % rows_per_word)
+}
+
+spec fn Sheet.is_stale(self, at: Int) -> Bool {
+  @marks.get(at / @width / rows_per_word) is some(marks)
+    and has_bit(marks.stale, at / @width % rows_per_word)
 }
