@@ -64,7 +64,7 @@ pub fn Board.new(
   bells: Bells,
   brief_limit: Duration,
 ) -> Board {
-  slots = scheduler.renamer.slot_bytes.map(_ => Slot.unused)
+  slots = scheduler.buffers.renamer.slot_bytes.map(_ => Slot.unused)
   Board {
     scheduler,
     shapes: sequence.buffers.map(buffer => buffer.shape),

@@ -15,7 +15,7 @@ pub data Binding {
 }
 
 // Those that are waiting are linked through their bindings, from `first` to `last`.
-pub type Line {
+type Line {
   first: Size = 0,
   last: Size = 0,
   waiting: u32 = 0,
@@ -23,39 +23,79 @@ pub type Line {
   is_writing: Bool = false,
 }
 
-pub fn Line.new() -> Line { Line {} }
+pub type Lines {
+  // They're numbered in the order they were written.
+  pub readonly bindings: Ring<Binding> = Ring.new(),
+  // For each buffer, a line for each version.
+  lines: List<Ring<Line>>,
+}
 
-// The line of a version that has only its writer so far.
-pub fn Line.of_writer() -> Line { Line { holders: 1, is_writing: true } }
+pub fn Lines.new(buffer_count: Size) -> Lines {
+  var versions = Ring<Line>.new()
+  versions.push(Line {})
+  Lines { lines: List.filled(buffer_count, versions) }
+}
+
+pub inline fn Lines.newest(self, buffer: Size) -> Size { @lines[buffer].end - 1 }
 
 // Nobody waits unless somebody has the turn.
-pub fn Line.is_empty(self) -> Bool { @holders == 0 }
+pub inline fn Lines.is_empty(self, buffer: Size, version: Size) -> Bool {
+  @lines[buffer].at(version).holders == 0
+}
 
-// Adds the newest of the bindings, and returns true if it has to wait.
-pub inline fn Line.join(edit self, edit bindings: Ring<Binding>, access: Access) -> Bool {
-  if @waiting == 0 and @has_room_for(access) {
-    @admit(access)
+// Adds an overwrite, which has the first turn at a new version.
+pub inline fn Lines.open(edit self, task: Size, buffer: u32) {
+  @bindings.push(Binding { task, version: @lines[buffer].end, buffer, access: :overwrite })
+  @lines[buffer].push(Line { holders: 1, is_writing: true })
+}
+
+// Adds a read or an update of the newest version, and returns true if it has to wait.
+pub inline fn Lines.join(edit self, task: Size, buffer: u32, access: Access) -> Bool {
+  (number, version) = (@bindings.end, @newest(buffer))
+  line = @lines[buffer].at(version)
+  (has_queue, last, has_room) = (line.waiting > 0, line.last, line.has_room_for(access))
+  @bindings.push(Binding { task, version, buffer, access })
+  if not has_queue and has_room {
+    @lines[buffer].change(version, (edit joined) => joined.admit(access))
     return false
   }
 
-  newest = bindings.end - 1
-  if @waiting == 0 { @first = newest } else { bindings.at(@last).next = newest }
-  @last = newest
-  @waiting += 1
+  if has_queue { @bindings.change(last, (edit ahead) => ahead.next = number) }
+  @lines[buffer].change(version, (edit joined) => {
+    if not has_queue { joined.first = number }
+    joined.last = number
+    joined.waiting += 1
+  })
+
   true
 }
 
-// Ends a holder's turn, and calls `admitted` with each binding whose turn that begins.
-pub inline fn Line.leave(edit self, bindings: Ring<Binding>, admitted: fn(Size, Binding)) {
-  @holders -= 1
-  while @waiting > 0 {
-    binding = bindings.at(@first)
-    if not @has_room_for(binding.access) { return }
-    @admit(binding.access)
-    admitted(@first, binding)
-    @first = binding.next
-    @waiting -= 1
-  }
+// Ends a binding's turn. Then call `admit_next` for its line, until that returns none.
+pub inline fn Lines.leave(edit self, number: Size) {
+  Binding { buffer, version, .. } = @bindings.at(number)
+  @lines[buffer].change(version, (edit line) => line.holders -= 1)
+}
+
+// Returns the next binding whose turn begins.
+pub inline fn Lines.admit_next(edit self, buffer: Size, version: Size) -> Size? {
+  line = @lines[buffer].at(version)
+  if line.waiting == 0 { return none }
+  number = line.first
+  Binding { access, next, .. } = @bindings.at(number)
+  if not line.has_room_for(access) { return none }
+  @lines[buffer].change(version, (edit moved) => {
+    moved.admit(access)
+    moved.first = next
+    moved.waiting -= 1
+  })
+
+  number
+}
+
+pub inline fn Lines.forget_bindings(edit self, before: Size) { @bindings.drop_before(before) }
+
+pub inline fn Lines.forget_versions(edit self, buffer: Size, before: Size) {
+  @lines[buffer].drop_before(before)
 }
 
 inline fn Line.has_room_for(self, access: Access) -> Bool {

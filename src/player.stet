@@ -67,7 +67,7 @@ pub fn play<S: Copy + Owned, E: Copy>(
   screen = sequence.find_buffer(options.screen) catch _ { fail :unknown_screen(options.screen) }
   scheduler = plan(sequence, screen, options, options.frames_in_flight else workers + 2)
   bells = Bells { workers: List.filled_by(workers, _ => Notify.new()), presenter: Notify.new() }
-  memory_bytes = scheduler.renamer.slot_bytes.sum()
+  memory_bytes = scheduler.buffers.renamer.slot_bytes.sum()
   recording = Recording.new(options.traced_frames)
 
   origin = Clock.monotonic()

@@ -34,12 +34,16 @@ pub fn Recording.new(frames_kept: Size) -> Recording { Recording { frames_kept }
 // Tasks finish out of order, so this may stand in for earlier ones until they do.
 pub inline fn Recording.add(edit self, task: Size, record: Record) {
   while @records.end < task { @records.push(record) }
-  if task == @records.end { @records.push(record) } else { @records.at(task) = record }
+  if task == @records.end {
+    @records.push(record)
+  } else {
+    @records.change(task, (edit stand_in) => stand_in = record)
+  }
 }
 
 pub inline fn Recording.note_renamed(edit self, binding: Size) {
   while @is_renamed.end <= binding { @is_renamed.push(false) }
-  @is_renamed.at(binding) = true
+  @is_renamed.change(binding, (edit flag) => flag = true)
 }
 
 // Call this once a frame has been shown, with the numbers of the next frame's first task and

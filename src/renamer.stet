@@ -13,16 +13,14 @@
 // many buffers can take turns in a little memory that stays in the cache.
 
 import ./budget { Share }
-import ./line { Line }
 import ./ring { Ring }
 import ./shelf { Coverage, Shelf }
 
-type Status = unplaced | placed | retired
+// The last version of a buffer that's over has `ended` once others may have its memory.
+type Status = unplaced | placed | retired | ended
 
-// The line is the scheduler's, and has the tasks that use this version.
 type Version {
   writer: Size,
-  line: Line,
   slot: u32 = 0,
   status: Status = :unplaced,
   coverage: Coverage = :sparse,
@@ -67,7 +65,7 @@ pub fn Renamer.new(shares: [Share]) -> Renamer {
     renamer.pools[pool].spares += copies - demand.own
 
     var versions = Ring<Version>.new()
-    versions.push(Version { writer: 0, line: Line.new(), slot: slots[0], status: :placed })
+    versions.push(Version { writer: 0, slot: slots[0], status: :placed })
     renamer.lineages.push(Lineage { versions, own: demand.own, idle: demand.own - 1, pool })
   }
 
@@ -80,11 +78,8 @@ pub fn Renamer.pool_of(self, buffer: Size) -> Size { @lineages[buffer].pool }
 
 pub fn Renamer.spares(self, pool: Size) -> Size { @pools[pool].spares }
 
-pub fn Renamer.newest(self, buffer: Size) -> Size { @lineages[buffer].versions.end - 1 }
-
-pub inline fn Renamer.line(self, buffer: Size, number: Size) -> edit Line {
-  @lineages[buffer].versions.at(number).line
-}
+// Returns a buffer's oldest version that's still wanted.
+pub inline fn Renamer.oldest(self, buffer: Size) -> Size { @lineages[buffer].versions.start }
 
 pub inline fn Renamer.slot(self, buffer: Size, number: Size) -> u32 {
   version = @lineages[buffer].versions.at(number)
@@ -94,7 +89,7 @@ pub inline fn Renamer.slot(self, buffer: Size, number: Size) -> u32 {
 
 // Writers have to be added in the order they were written.
 pub inline fn Renamer.add_version(edit self, buffer: Size, writer: Size) {
-  @lineages[buffer].versions.push(Version { writer, line: Line.of_writer() })
+  @lineages[buffer].versions.push(Version { writer })
 }
 
 pub inline fn Renamer.needs_spare(self, buffer: Size, number: Size) -> Bool {
@@ -122,34 +117,34 @@ pub inline fn Renamer.place(
   edit pool = @pools[lineage.pool]
   if needs_spare { pool.spares -= 1 } else { lineage.idle -= 1 }
   slot = pool.free.pick(coverage)
-  edit version = lineage.versions.at(number)
-  (version.slot, version.status, version.coverage) = (slot, :placed, coverage)
+  lineage.versions.change(number, (edit version) => {
+    (version.slot, version.status, version.coverage) = (slot, :placed, coverage)
+  })
+
   if number == lineage.first_unplaced { lineage.pass_placed() }
   (slot, number > lineage.versions.start)
 }
 
 // Says that no more tasks will use a buffer.
-pub fn Renamer.end_buffer(edit self, buffer: Size) {
-  @lineages[buffer].is_over = true
-  if @line(buffer, @newest(buffer)).is_empty() { @note_unused(buffer) }
-}
+pub fn Renamer.end_buffer(edit self, buffer: Size) { @lineages[buffer].is_over = true }
 
 // Call this when the newest version has no users left. If its buffer is over, others can have its
 // memory. That doesn't add a spare, so it only saves allocating a slot that they could have had.
 pub inline fn Renamer.note_unused(edit self, buffer: Size) {
-  lineage = @lineages[buffer]
+  edit lineage = @lineages[buffer]
   if not lineage.is_over { return }
   number = lineage.versions.end - 1
+  if lineage.versions.at(number).status is :ended { return }
   @pools[lineage.pool].shelve(number, lineage.versions.at(number))
+  lineage.versions.change(number, (edit version) => version.status = :ended)
 }
 
 // Frees the slot of a version that isn't the newest, and whose users have all finished.
 pub inline fn Renamer.retire(edit self, buffer: Size, number: Size) -> ignorable Freed {
   edit lineage = @lineages[buffer]
   edit pool = @pools[lineage.pool]
-  edit version = lineage.versions.at(number)
-  version.status = :retired
-  pool.shelve(number, version)
+  pool.shelve(number, lineage.versions.at(number))
+  lineage.versions.change(number, (edit version) => version.status = :retired)
   if number == lineage.versions.start { lineage.forget_retired() }
   if number < lineage.first_unplaced { lineage.placed_in_order -= 1 }
   if lineage.idle + lineage.placed_in_order < lineage.own {
@@ -177,7 +172,7 @@ inline fn Lineage.pass_placed(edit self) {
   while @first_unplaced < @versions.end {
     status = @versions.at(@first_unplaced).status
     if status is :unplaced { return }
-    @placed_in_order += Int(status is :placed)
+    @placed_in_order += Int(status is not :retired)
     @first_unplaced += 1
   }
 }

@@ -12,10 +12,16 @@ pub fn Ring.new() -> Ring<T> { Ring {} }
 
 pub fn Ring.is_empty(self) -> Bool { @start == @end }
 
-pub inline fn Ring.at(self, number: Size) -> edit T {
+pub inline fn Ring.at(self, number: Size) -> read T {
   require @start <= number < @end
 
   @items[number & (@items.size - 1)]
+}
+
+pub inline fn Ring.change(edit self, number: Size, change: fn(edit T)) {
+  require @start <= number < @end
+
+  change(edit @items[number & (@items.size - 1)])
 }
 
 pub inline fn Ring.push(edit self, take item: T) {

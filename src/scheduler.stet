@@ -4,10 +4,10 @@
 // A task costs about the same however many are in flight, and nothing is allocated for it.
 
 import ./budget { Share }
+import ./buffers { Buffers, Placement }
 import ./line { Binding }
-import ./renamer { Renamer }
 import ./ring { Ring }
-import ./sequence { Access, Frames, Sequence, Use }
+import ./sequence { Frames, Sequence, Use }
 import ./shelf { Coverage }
 import ./task_set { TaskSet }
 
@@ -40,9 +40,6 @@ pub data Holds { awaited: Hold? = none, lacked_spare: u32? = none }
 // `use` says which of the later task's uses is of a buffer that the two have in common.
 pub data Hold { frames_back: u32, step: u32, use: u32 }
 
-// Where a binding's pixels are. It's renamed if an earlier version of the buffer is still in use.
-pub data Placement { buffer: Size, access: Access, slot: Size, is_renamed: Bool }
-
 // How long a step's passes are expected to take.
 pub type Length = long | brief
 
@@ -72,11 +69,10 @@ pub type Scheduler {
   // The buffers that some frame has no more use for, and that frame, with the soonest last.
   endings: List<Ending>,
   limits: Limits,
-  pub readonly renamer: Renamer,
+  pub readonly buffers: Buffers,
   scene: Scene = Scene {},
   // The tasks of the frames in flight, from the oldest that hasn't finished.
   tasks: Ring<Task> = Ring.new(),
-  bindings: Ring<Binding> = Ring.new(),
   queues: [Queue; 2],
   frames_begun: Size = 0,
   frames_shown: Size = 0,
@@ -88,15 +84,15 @@ pub fn Scheduler.new(
   shares: [Share],
   limits: Limits,
 ) -> Scheduler {
-  renamer = Renamer.new(shares)
-  queue = Queue { starved: List.filled(renamer.pool_count(), TaskSet.new()) }
+  buffers = Buffers.new(shares)
+  queue = Queue { starved: List.filled(buffers.renamer.pool_count(), TaskSet.new()) }
   var scheduler = Scheduler {
     uses: sequence.uses_by_step(screen),
     during: sequence.steps.map(step => step.during) + [Frames {}],
     endings: endings_of(sequence, screen),
     show_step: u32(sequence.steps.size),
     limits,
-    renamer,
+    buffers,
     lengths: List.filled(sequence.steps.size + 1, Length.long),
     queues: [queue, queue],
   }
@@ -145,72 +141,72 @@ pub inline fn Scheduler.start(
   coverage: Coverage,
   placed: fn(Size, Placement),
 ) {
-  edit task = @tasks.at(id)
+  task = @tasks.at(id)
   edit queue = @queues[Int(task.length)]
   if task.stage is :ready {
     queue.ready.remove(id)
   } else if task.stage is :starved {
-    queue.starved[@renamer.pool_of(task.starved_buffer())].remove(id)
+    queue.starved[@buffers.renamer.pool_of(task.starved_buffer())].remove(id)
+  } else if @next_show() != id {
+    panic("a task starts only when it's ready")
   }
 
-  task.stage = :running
   (first, end) = (task.first_binding, task.end_binding())
-  for at in first..end {
-    Binding { buffer, version, access, .. } = @bindings.at(at)
-    if access is :overwrite {
-      (slot, is_renamed) = @renamer.place(buffer, version, coverage)
-      @offer_idle_slot(buffer)
-      placed(at, Placement { buffer, access, slot, is_renamed })
-    } else {
-      placed(at, Placement {
-        buffer,
-        access,
-        slot: @renamer.slot(buffer, version),
-        is_renamed: false,
-      })
-    }
-  }
+  @tasks.change(id, (edit started) => started.stage = :running)
+  for at in first..end { placed(at, @start_binding(at, coverage)) }
 }
 
 pub inline fn Scheduler.finish(edit self, id: Size) {
-  edit task = @tasks.at(id)
-  task.stage = :finished
+  task = @tasks.at(id)
+  if task.stage is not :running { panic("a task finishes once, after it has started") }
   (frame, step, first, end) = (task.frame, task.step, task.first_binding, task.end_binding())
-  for at in first..end {
-    Binding { buffer, version, .. } = @bindings.at(at)
-    edit line = @renamer.line(buffer, version)
-    line.leave(@bindings, (number, binding) => {
-      edit later = @tasks.at(binding.task)
-
-      // Showing waits for every earlier task, so it's never made ready.
-      if later.step == @show_step { return }
-      later.end_wait(frame, step, number)
-      if later.unmet == 0 { make_ready(edit later, binding.task, @lengths, edit @queues) }
-    })
-
-    if not line.is_empty() { continue }
-    if version < @renamer.newest(buffer) {
-      @retire(buffer, version)
-    } else {
-      @renamer.note_unused(buffer)
-    }
-  }
-
+  @tasks.change(id, (edit finished) => finished.stage = :finished)
+  for at in first..end { @finish_binding(at, frame, step) }
   if @is_show(step) { @frames_shown += 1 }
   if id == @tasks.start { @forget_finished() }
 }
 
+inline fn Scheduler.start_binding(edit self, number: Size, coverage: Coverage) -> Placement {
+  placement = @buffers.start(number, coverage)
+  if placement.access is :overwrite { @offer_idle_slot(placement.buffer) }
+  placement
+}
+
+inline fn Scheduler.finish_binding(edit self, number: Size, frame: Size, step: u32) {
+  Binding { buffer, version, .. } = @buffers.binding(number)
+  @buffers.leave(number)
+  loop {
+    match @buffers.move_on(buffer, version) {
+      :admitted(later) => @end_wait(later, frame, step)
+      :settled(some(:idle)) => return @offer_idle_slot(buffer)
+      :settled(some(:spare)) => return @offer_spare(buffer)
+      :settled(none) => return
+    }
+  }
+}
+
 fn Scheduler.is_show(self, step: u32) -> Bool { step == @show_step }
 
+// A binding's turn has come, since a task of this frame and step has finished.
+inline fn Scheduler.end_wait(edit self, binding: Size, frame: Size, step: u32) {
+  id = @buffers.binding(binding).task
+  @tasks.change(id, (edit task) => {
+    // Showing waits for every earlier task, so it's never made ready.
+    if task.step == @show_step { return }
+    task.holds.awaited = task.hold_by(frame, step, binding)
+    task.unmet -= 1
+    if task.unmet == 0 { make_ready(edit task, id, @lengths, edit @queues) }
+  })
+}
+
 // Of several buffers that two tasks have in common, the trace names the later task's last.
-inline fn Task.end_wait(edit self, frame: Size, step: u32, binding: Size) {
+inline fn Task.hold_by(self, frame: Size, step: u32, binding: Size) -> Hold {
   var hold = Hold { frames_back: u32(@frame - frame), step, use: u32(binding - @first_binding) }
   if @holds.awaited is some(last) and last.frames_back == hold.frames_back and last.step == step {
     hold.use = max(hold.use, last.use)
   }
 
-  @holds.awaited = hold
-  @unmet -= 1
+  hold
 }
 
 fn Task.starved_buffer(self) -> u32 { @holds.lacked_spare else panic("the task is starved") }
@@ -224,25 +220,24 @@ inline fn Scheduler.forget_finished(edit self) {
   while not @tasks.is_empty() {
     oldest = @tasks.at(@tasks.start)
     if oldest.stage is not :finished { return }
-    @bindings.drop_before(oldest.end_binding())
+    @buffers.forget_bindings(oldest.end_binding())
     @tasks.drop_before(@tasks.start + 1)
   }
 }
 
-inline fn Scheduler.retire(edit self, buffer: Size, version: Size) {
-  if @renamer.retire(buffer, version) is :idle { return @offer_idle_slot(buffer) }
-  pool = @renamer.pool_of(buffer)
+inline fn Scheduler.offer_spare(edit self, buffer: Size) {
+  pool = @buffers.renamer.pool_of(buffer)
   for edit queue in @queues {
     if not queue.starved[pool].is_empty() { queue.stocked.push_unique(pool) }
   }
 }
 
 inline fn Scheduler.offer_idle_slot(edit self, buffer: Size) {
-  heir = @renamer.heir(buffer) else return
-  edit task = @tasks.at(heir)
+  heir = @buffers.renamer.heir(buffer) else return
+  task = @tasks.at(heir)
   if task.stage is not :starved { return }
-  @queues[Int(task.length)].starved[@renamer.pool_of(task.starved_buffer())].remove(heir)
-  make_ready(edit task, heir, @lengths, edit @queues)
+  @queues[Int(task.length)].starved[@buffers.renamer.pool_of(task.starved_buffer())].remove(heir)
+  @tasks.change(heir, (edit fed) => make_ready(edit fed, heir, @lengths, edit @queues))
 }
 
 fn Scheduler.search(edit self, only_long: Bool) -> Size? {
@@ -256,8 +251,8 @@ fn Scheduler.search(edit self, only_long: Bool) -> Size? {
 
     id = next else return found
     if found is some(fed) and fed < id { return found }
-    buffer = @shortage(id) else return id
-    @starve(id, buffer)
+    binding = @shortage(id) else return id
+    @starve(id, binding)
   }
 }
 
@@ -268,7 +263,7 @@ inline fn Scheduler.first_fed(edit self, length: Length) -> Size? {
   for at in reverse 0..@queues[queue].stocked.size {
     pool = @queues[queue].stocked[at]
     var next = @queues[queue].starved[pool].first()
-    if next is none or @renamer.spares(pool) == 0 {
+    if next is none or @buffers.renamer.spares(pool) == 0 {
       @queues[queue].stocked.swap_remove(at)
       continue
     }
@@ -289,24 +284,26 @@ inline fn earlier(a: Size?, b: Size?) -> Size? {
   min(one, b else one)
 }
 
-fn Scheduler.starve(edit self, id: Size, buffer: u32) {
-  pool = @renamer.pool_of(buffer)
-  edit task = @tasks.at(id)
-  (task.stage, task.holds.lacked_spare) = (:starved, buffer)
-  edit queue = @queues[Int(task.length)]
+fn Scheduler.starve(edit self, id: Size, binding: Size) {
+  buffer = @buffers.binding(binding).buffer
+  pool = @buffers.renamer.pool_of(buffer)
+  Task { stage, length, .. } = @tasks.at(id)
+  if stage is not :ready { panic("a queue's ready set has only tasks that are ready") }
+  @tasks.change(id, (edit task) => (task.stage, task.holds.lacked_spare) = (:starved, buffer))
+  edit queue = @queues[Int(length)]
   queue.ready.remove(id)
   queue.starved[pool].add(id)
-  if @renamer.spares(pool) > 0 { queue.stocked.push_unique(pool) }
+  if @buffers.renamer.spares(pool) > 0 { queue.stocked.push_unique(pool) }
 }
 
-// Returns a buffer that a task overwrites, if there's no memory for it yet.
-inline fn Scheduler.shortage(self, id: Size) -> u32? {
+// Returns a binding by which a task overwrites a buffer, if there's no memory for it yet.
+inline fn Scheduler.shortage(self, id: Size) -> Size? {
   task = @tasks.at(id)
   for at in task.first_binding..task.end_binding() {
     pool = @pool_needed(at) else continue
     var taken = 0
     for earlier in task.first_binding..at { taken += Int(@pool_needed(earlier) == pool) }
-    if taken >= @renamer.spares(pool) { return @bindings.at(at).buffer }
+    if taken >= @buffers.renamer.spares(pool) { return at }
   }
 
   none
@@ -314,9 +311,9 @@ inline fn Scheduler.shortage(self, id: Size) -> u32? {
 
 // Returns none if the binding needs no spare.
 inline fn Scheduler.pool_needed(self, binding: Size) -> Size? {
-  Binding { buffer, version, access, .. } = @bindings.at(binding)
-  if access is not :overwrite or not @renamer.needs_spare(buffer, version) { return none }
-  @renamer.pool_of(buffer)
+  Binding { buffer, version, access, .. } = @buffers.binding(binding)
+  if access is not :overwrite or not @buffers.renamer.needs_spare(buffer, version) { return none }
+  @buffers.renamer.pool_of(buffer)
 }
 
 // Adds the tasks of each frame whose turn has come. Call it at some time after a frame is shown.
@@ -330,7 +327,7 @@ fn Scheduler.begin_frame(edit self) {
   frame = @frames_begun
   if frame >= @scene.end { @scene = scene_at(@during, frame) }
   while @endings.last() is some(ending) and ending.frame <= frame {
-    @renamer.end_buffer(ending.buffer)
+    @buffers.end_buffer(ending.buffer)
     @endings.pop()
   }
 
@@ -374,25 +371,25 @@ fn scene_at(during: [Frames], frame: Size) -> Scene {
 }
 
 inline fn Scheduler.add_task(edit self, frame: Size, step: u32) {
-  (id, first_binding, binding_count) = (@tasks.end, @bindings.end, @uses[step].size)
-  @tasks.push(Task { frame, first_binding, step, binding_count: u32(binding_count), unmet: 0 })
+  (id, first_binding) = (@tasks.end, @buffers.lines.bindings.end)
+  unmet = @bind(id, step)
+  @tasks.push(Task { frame, first_binding, step, binding_count: u32(@uses[step].size), unmet })
+  if unmet > 0 or @is_show(step) { return }
+  @tasks.change(id, (edit task) => make_ready(edit task, id, @lengths, edit @queues))
+}
+
+// Adds a new task's bindings, and returns how many have to wait.
+inline fn Scheduler.bind(edit self, id: Size, step: u32) -> u32 {
   var unmet: u32 = 0
-  for at in 0..binding_count {
+  for at in 0..@uses[step].size {
     Use { buffer, access } = @uses[step][at]
-    newest = @renamer.newest(buffer)
-    version = newest + Int(access is :overwrite)
-    @bindings.push(Binding { task: id, version, buffer: u32(buffer), access })
-    edit line = @renamer.line(buffer, newest)
-    if access is :overwrite {
-      is_unused = line.is_empty()
-      @renamer.add_version(buffer, id)
-      if is_unused { @retire(buffer, newest) }
-    } else {
-      unmet += u32(line.join(edit @bindings, access))
+    if access is not :overwrite {
+      unmet += u32(@buffers.join(id, u32(buffer), access))
+    } else if @buffers.overwrite(id, u32(buffer)) is some(:spare) {
+      // A slot that's kept idle needs no offer, since it can only be for this task.
+      @offer_spare(buffer)
     }
   }
 
-  edit task = @tasks.at(id)
-  task.unmet = unmet
-  if unmet == 0 and step != @show_step { make_ready(edit task, id, @lengths, edit @queues) }
+  unmet
 }

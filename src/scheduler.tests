@@ -44,8 +44,8 @@ fn Rig.of(demo: Demo, spare_bytes: Size, frames_in_flight: Size) -> Rig {
   bytes = demo.least_bytes() + spare_bytes
   shares = budget.divide(bytes, budget.demands(sequence, frames_in_flight))
   scheduler = Scheduler.new(sequence, screen, shares, Limits { frames, frames_in_flight })
-  expect scheduler.renamer.slot_bytes.sum() <= bytes
-  memory = List.filled(scheduler.renamer.slot_bytes.size, black)
+  expect scheduler.buffers.renamer.slot_bytes.sum() <= bytes
+  memory = List.filled(scheduler.buffers.renamer.slot_bytes.size, black)
   limits = plain.Limits { frames, frames_in_flight }
   Rig {
     demo,
@@ -90,7 +90,8 @@ fn Rig.begin(edit self, take task: Started) {
   expect not @started.has(turn) and task.frame < @shown + @frames_in_flight
   expect @has_pixels(turn)
   for at, placed in task.placements {
-    expect @scheduler.renamer.slot_bytes[placed.slot] == 4 * @demo.shapes[placed.buffer].area()
+    expect @scheduler.buffers.renamer.slot_bytes[placed.slot]
+      == 4 * @demo.shapes[placed.buffer].area()
     if placed.is_renamed { expect @role(turn, placed.buffer).overwrites }
     if placed.access is not :overwrite {
       expect @memory[placed.slot] == @last_writer(turn, placed.buffer)
