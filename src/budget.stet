@@ -72,6 +72,6 @@ pub fn divide(budget: Size, demands: [Demand]) -> List<Share> fails TooSmall {
   }
 }
 
-spec fn total_bytes(shares: [Share]) -> Int {
+pub spec fn total_bytes(shares: [Share]) -> Int {
   shares.sum(share => share.copies * share.demand.bytes)
 }

@@ -13,18 +13,51 @@ pub type Shelf {
   untouched: List<u32> = [],
 }
 
-pub fn Shelf.new() -> Shelf { Shelf {} }
+pub fn Shelf.new() -> Shelf {
+  claim result.size() == 0 and every slot: u32 { result.count_of(slot) == 0 }
 
-pub fn Shelf.add_untouched(edit self, slots: [u32]) { @untouched.extend(slots) }
+  Shelf {}
+}
 
-pub inline fn Shelf.put(edit self, slot: u32, coverage: Coverage) { @stack(coverage).push(slot) }
+pub fn Shelf.add_untouched(edit self, slot: u32) {
+  claim @has_one_more_than(old self, slot)
 
-// The shelf mustn't be empty.
+  @untouched.push(slot)
+}
+
+pub inline fn Shelf.put(edit self, slot: u32, coverage: Coverage) {
+  claim @has_one_more_than(old self, slot)
+
+  @stack(coverage).push(slot)
+}
+
 pub inline fn Shelf.pick(edit self, coverage: Coverage) -> u32 {
+  proved require @size() > 0
+  claim (old self).has_one_more_than(self, result)
+  claim never panics
+
   if @stack(coverage).pop() is some(slot) { return slot }
   @untouched.pop() else @sparse.pop() else @full.pop() else panic("a slot is free")
 }
 
 inline fn Shelf.stack(self, coverage: Coverage) -> edit List<u32> {
   if coverage is :full { @full } else { @sparse }
+}
+
+pub spec fn Shelf.size(self) -> Int { @sparse.size + @full.size + @untouched.size }
+
+pub spec fn Shelf.count_of(self, slot: u32) -> Int {
+  opaque
+
+  claim result >= 0
+
+  @sparse.count_of(slot) + @full.count_of(slot) + @untouched.count_of(slot)
+}
+
+pub spec fn Shelf.has_one_more_than(self, other: Shelf, slot: u32) -> Bool {
+  @size() == other.size() + 1
+    and @count_of(slot) == other.count_of(slot) + 1
+    and every any_slot: u32 {
+      any_slot == slot or @count_of(any_slot) == other.count_of(any_slot)
+    }
 }
