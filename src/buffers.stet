@@ -1,9 +1,14 @@
 // Gives each use of a buffer its turn and its memory. It joins the lines, which say when a version
 // may be used, with the renamer, which says where it is.
+//
+// The claims on `start` are why frames are as if their passes had run in order, and
+// `oldest_can_run` is why there's no deadlock.
 
-import ./budget { Share }
-import ./line { Binding, Lines }
-import ./renamer { Freed, Renamer }
+part proofs/buffers
+
+import ./budget { Share, total_bytes }
+import ./line { Binding, Lines, Seat, Turn, are_done, waits_for_a_reason, with_turn }
+import ./renamer { Freed, Renamer, Version, slot_is_waiting, slots_differ }
 import ./sequence { Access }
 import ./shelf { Coverage }
 
@@ -13,24 +18,151 @@ pub data Placement { buffer: Size, access: Access, slot: Size, is_renamed: Bool 
 // What happens next in a line that a binding has left. One that has settled may have freed a slot.
 pub type Move = admitted(Size) | settled(Freed?)
 
-pub type Buffers { pub readonly lines: Lines, pub readonly renamer: Renamer }
+pub type Buffers {
+  pub readonly lines: Lines,
+  pub readonly renamer: Renamer,
+  // For each slot, the last binding that was given it to write to. With none, it's still black.
+  last_writes: ProofOnly<List<Size?>>,
+  // For each buffer, the overwrite that began each version after the first.
+  makers: ProofOnly<List<List<Size>>>,
+}
+  claim @lines.buffer_count() == @renamer.lineages.size and @makers.size == @renamer.lineages.size
+  claim @last_writes.size == @renamer.slot_bytes.size
+  claim every buffer in 0..@makers.size {
+    @lines.version_count(buffer) == @renamer.versions(buffer).size
+      and @makers[buffer].size == @renamer.versions(buffer).size
+  }
+  // A version has no slot until its overwrite starts.
+  claim every buffer in 0..@makers.size {
+    every number, version in @renamer.versions(buffer) {
+      if number == 0 {
+        version.status is not :unplaced
+      } else {
+        @lines.seats.get(@makers[buffer][number]) is some(seat)
+          and seat.is_in(buffer, number)
+          and seat.access is :overwrite
+          and seat.task == version.writer
+          and seat.turn is not :waiting
+          and (version.status is :unplaced) == (seat.turn is :admitted)
+      }
+    }
+  }
+  claim every number, seat in @lines.seats {
+    if seat.access is :overwrite {
+      seat.version >= 1 and @makers[seat.buffer][seat.version] == number
+    }
+  }
+  // It keeps that slot for as long as anything may use it.
+  claim every seat in @lines.seats {
+    seat.turn is :done or @version_of(seat).status is :unplaced | :placed
+  }
+  claim every buffer in 0..@makers.size {
+    every number, version in @renamer.versions(buffer) {
+      if number == @makers[buffer].size - 1 {
+        version.status is not :retired
+          and (version.status is not :ended or @renamer.is_over(buffer))
+      }
+    }
+  }
+  claim if @lines.moving is some(line) {
+    @renamer.versions(line.0).get(line.1) is some(version) and version.status is :placed
+  }
+  // It keeps it no longer than that.
+  claim every buffer in 0..@makers.size {
+    every number in 0..@makers[buffer].size - 1 {
+      @renamer.versions(buffer)[number].status is :retired
+        or @lines.is_moving(buffer, number)
+        or not are_done(@lines.seats, buffer, number)
+    }
+  }
+  // A version's slot has what the last of its own writers put there.
+  claim every buffer in 0..@makers.size {
+    every number, version in @renamer.versions(buffer) {
+      if version.status is :placed {
+        if @last_write(version.slot) is some(last) {
+          @lines.seats.get(last) is some(seat) and seat.is_in(buffer, number) and has_written(seat)
+        } else {
+          number == 0
+        }
+      }
+    }
+  }
+  claim every number, seat in @lines.seats {
+    if has_written(seat) and @version_of(seat).status is :placed {
+      @last_write(@version_of(seat).slot) is some(last) and last >= number
+    }
+  }
+  claim every later in 0..@lines.seats.size {
+    every earlier in 0..later {
+      @may_follow(
+        @lines.seats[earlier],
+        @lines.seats[later].task,
+        @lines.seats[later].buffer,
+        @lines.seats[later].access,
+      )
+    }
+  }
 
 pub fn Buffers.new(shares: [Share]) -> Buffers {
-  Buffers { lines: Lines.new(shares.size), renamer: Renamer.new(shares) }
+  proved require every share in shares { 1 <= share.demand.own <= share.copies }
+  claim result.lines.seats.is_empty() and result.lines.moving is none
+  claim result.renamer.slot_bytes.sum() == total_bytes(shares)
+  claim result.renamer.demands.size == shares.size
+  claim every buffer, share in shares {
+    result.renamer.demands[buffer] == share.demand and not result.renamer.is_over(buffer)
+  }
+
+  renamer = Renamer.new(shares)
+  Buffers {
+    lines: Lines.new(shares.size),
+    last_writes: proof_only(renamer.slot_bytes.map(_ => never_written())),
+    makers: proof_only(shares.map(_ => [Size(0)])),
+    renamer,
+  }
 }
 
-pub inline fn Buffers.binding(self, number: Size) -> read Binding { @lines.bindings.at(number) }
+pub inline fn Buffers.binding(self, number: Size) -> read Binding {
+  claim number < @lines.seats.size and @lines.seats[number].describes(result)
+
+  @lines.bindings.at(number)
+}
+
+// Returns the task that a buffer is keeping an idle slot for.
+pub inline fn Buffers.heir(self, buffer: Size) -> Size? {
+  claim every seat in @lines.seats {
+    if seat.buffer == buffer and seat.access is :overwrite and not @needs_spare(seat) {
+      result == seat.task
+    }
+  }
+
+  @renamer.heir(buffer)
+}
 
 // Adds a read or an update, and returns true if it has to wait.
 pub inline fn Buffers.join(edit self, task: Size, buffer: u32, access: Access) -> Bool {
+  proved require access is not :overwrite and @may_add(task, buffer, access)
+  claim @lines.moving is none and identical(@renamer, old @renamer)
+  claim @has_added(old self, task, buffer, access)
+  claim @lines.seats[old @lines.seats.size].turn
+    == if result { Turn.waiting } else { Turn.admitted }
+
   @lines.join(task, buffer, access)
 }
 
 // Adds an overwrite, which never waits for a turn. If the version that it replaces is unused, that
 // one's slot is freed.
 pub inline fn Buffers.overwrite(edit self, task: Size, buffer: u32) -> Freed? {
+  proved require @may_add(task, buffer, :overwrite)
+  claim @lines.moving is none and @has_plan_of(old self)
+  claim @has_added(old self, task, buffer, :overwrite)
+  claim @lines.seats[old @lines.seats.size].turn is :admitted
+  claim every seat in old @lines.seats {
+    if (old self).needs_spare(seat) { @needs_spare(seat) }
+  }
+
   replaced = @lines.newest(buffer)
   is_unused = @lines.is_empty(buffer, replaced)
+  @makers = proof_only(@makers.with_item_at(buffer, @makers[buffer] + [@lines.bindings.end]))
   @lines.open(task, buffer)
   @renamer.add_version(buffer, task)
   if not is_unused { return none }
@@ -41,20 +173,85 @@ pub inline fn Buffers.overwrite(edit self, task: Size, buffer: u32) -> Freed? {
 
 // Returns the memory for a binding whose task is starting.
 pub inline fn Buffers.start(edit self, number: Size, coverage: Coverage) -> Placement {
+  proved require number < @lines.seats.size and @lines.seats[number].turn is :admitted
+  proved require @lines.moving is none
+  spec seat = (old @lines.seats)[number]
+
+  // A read or an update finds what the write before it left, in the order they were written.
+  claim if seat.access is not :overwrite {
+    is_previous_write(old @lines.seats, number, (old self).last_write(result.slot))
+  }
+
+  // Only readers have a slot at the same time.
+  claim every other in old @lines.seats {
+    if other.turn is :started and @version_of(other).slot == result.slot {
+      other.access is :read and seat.access is :read
+    }
+  }
+
+  // Only an overwrite is renamed.
+  claim if result.is_renamed { seat.access is :overwrite }
+  claim result.buffer == seat.buffer and result.access == seat.access
+  claim result.slot == @version_of(seat).slot and result.slot < @renamer.slot_bytes.size
+  claim @renamer.slot_bytes[result.slot] == @renamer.demands[seat.buffer].bytes
+  claim @last_writes
+    == if seat.access is :read {
+      old @last_writes
+    } else {
+      (old @last_writes).with_item_at(result.slot, some(number))
+    }
+
+  claim @lines.seats == with_turn(old @lines.seats, number, :started)
+  claim @lines.moving is none and @has_plan_of(old self)
+  claim every buffer in 0..@renamer.lineages.size {
+    (buffer == seat.buffer and seat.access is :overwrite)
+      or @idle_for(buffer) == (old self).idle_for(buffer)
+  }
+
   Binding { buffer, version, access, .. } = @binding(number)
+  proof if access is not :overwrite { finds_previous_write(self, number) }
   (slot, is_renamed) = if access is :overwrite {
     @renamer.place(buffer, version, coverage)
   } else {
     (@renamer.slot(buffer, version), false)
   }
 
+  proof slots_differ(@renamer, buffer, version)
+  @lines.start(number)
+  @last_writes = proof_only(
+    if access is :read { @last_writes } else { @last_writes.with_item_at(slot, some(number)) }
+  )
   Placement { buffer, access, slot, is_renamed }
 }
 
 // Ends a binding's turn. Then call `move_on` for its line, until that has settled.
-pub inline fn Buffers.leave(edit self, number: Size) { @lines.leave(number) }
+pub inline fn Buffers.leave(edit self, number: Size) {
+  proved require number < @lines.seats.size and @lines.seats[number].turn is :started
+  proved require @lines.moving is none
+  claim @lines.seats == with_turn(old @lines.seats, number, :done)
+    and identical(@renamer, old @renamer)
+  claim @lines.is_moving(@lines.seats[number].buffer, @lines.seats[number].version)
+
+  proof has_memory(self, number)
+  @lines.leave(number)
+}
 
 pub inline fn Buffers.move_on(edit self, buffer: Size, version: Size) -> Move {
+  proved require @lines.is_moving(buffer, version)
+  claim @has_plan_of(old self)
+  claim if result is :admitted(number) {
+    (old @lines).is_waiting(number, buffer, version)
+      and @lines.seats == with_turn(old @lines.seats, number, :admitted)
+      and @lines.is_moving(buffer, version)
+  } else {
+    @lines.seats == old @lines.seats and @lines.moving is none
+  }
+
+  claim every other in 0..@renamer.lineages.size {
+    (other == buffer and result is :settled(some(:idle)))
+      or @idle_for(other) == (old self).idle_for(other)
+  }
+
   if @lines.admit_next(buffer, version) is some(number) { return :admitted(number) }
   if not @lines.is_empty(buffer, version) { return :settled(none) }
   if version == @lines.newest(buffer) {
@@ -69,8 +266,106 @@ pub inline fn Buffers.move_on(edit self, buffer: Size, version: Size) -> Move {
 
 // Says that no more tasks will use a buffer.
 pub fn Buffers.end_buffer(edit self, buffer: Size) {
+  proved require @lines.moving is none
+  claim identical(@lines, old @lines)
+  claim @renamer.demands == old @renamer.demands and @renamer.slot_bytes == old @renamer.slot_bytes
+  claim every other in 0..@renamer.lineages.size {
+    @idle_for(other) == (old self).idle_for(other)
+      and (other == buffer or @renamer.is_over(other) == (old @renamer).is_over(other))
+  }
+
   @renamer.end_buffer(buffer)
   if @lines.is_empty(buffer, @lines.newest(buffer)) { @renamer.note_unused(buffer) }
 }
 
-pub inline fn Buffers.forget_bindings(edit self, before: Size) { @lines.forget_bindings(before) }
+pub inline fn Buffers.forget_bindings(edit self, before: Size) {
+  claim @lines.seats == old @lines.seats and @lines.moving == old @lines.moving
+  claim identical(@renamer, old @renamer)
+
+  @lines.forget_bindings(before)
+}
+
+// Whether `found` is the last binding before this one that writes to its buffer, and is done. It's
+// none if there's no such binding.
+spec fn is_previous_write(seats: [Seat], number: Int, found: Size?) -> Bool {
+  require 0 <= number < seats.size
+
+  buffer = seats[number].buffer
+  last = found else return every earlier in 0..number { not writes_to(seats[earlier], buffer) }
+  last < number
+    and writes_to(seats[last], buffer)
+    and seats[last].turn is :done
+    and every between in last + 1..number { not writes_to(seats[between], buffer) }
+}
+
+spec fn writes_to(seat: Seat, buffer: Int) -> Bool {
+  seat.buffer == buffer and seat.access is not :read
+}
+
+spec fn has_written(seat: Seat) -> Bool {
+  seat.access is not :read and seat.turn is :started | :done
+}
+
+spec fn never_written() -> Size? { none }
+
+spec fn Buffers.last_write(self, slot: Int) -> Size? {
+  if 0 <= slot < @last_writes.size { @last_writes[slot] } else { none }
+}
+
+spec fn Buffers.version_of(self, seat: Seat) -> Version {
+  @renamer.versions(seat.buffer).get(seat.version) else Version { writer: 0 }
+}
+
+pub spec fn Buffers.idle_for(self, buffer: Int) -> Int? {
+  if 0 <= buffer < @renamer.lineages.size { @renamer.lineages[buffer].idle_for() } else { none }
+}
+
+pub spec fn Buffers.needs_spare(self, seat: Seat) -> Bool { @idle_for(seat.buffer) != seat.version }
+
+pub spec fn Buffers.may_add(self, task: Int, buffer: Int, access: Access) -> Bool {
+  @lines.moving is none
+    and not @renamer.is_over(buffer)
+    and every seat in @lines.seats { @may_follow(seat, task, buffer, access) }
+}
+
+// Tasks are added in order. One that has read a buffer may read it again, or overwrite it if the
+// buffer has two slots of its own, and no task uses a buffer twice in any other way.
+pub spec fn Buffers.may_follow(
+  self,
+  earlier: Seat,
+  task: Int,
+  buffer: Int,
+  access: Access,
+) -> Bool {
+  earlier.task <= task
+    and if earlier.task == task and earlier.buffer == buffer {
+      earlier.access is :read
+        and (access is :read
+          or (access is :overwrite
+            and @renamer.demands.get(buffer) is some(demand)
+            and demand.own >= 2))
+    }
+}
+
+pub spec fn Buffers.has_added(
+  self,
+  before: Buffers,
+  task: Int,
+  buffer: Int,
+  access: Access,
+) -> Bool {
+  count = before.lines.seats.size
+  @lines.seats.size == count + 1
+    and @lines.seats == before.lines.seats + [@lines.seats[count]]
+    and @lines.seats[count].task == task
+    and @lines.seats[count].buffer == buffer
+    and @lines.seats[count].access == access
+}
+
+pub spec fn Buffers.has_plan_of(self, other: Buffers) -> Bool {
+  @renamer.demands == other.renamer.demands
+    and @renamer.slot_bytes == other.renamer.slot_bytes
+    and every buffer in 0..@renamer.demands.size {
+      @renamer.is_over(buffer) == other.renamer.is_over(buffer)
+    }
+}

@@ -326,7 +326,7 @@ pub spec fn Seat.waits_for(self, buffer: Int, version: Int) -> Bool {
   @is_in(buffer, version) and @turn is :waiting
 }
 
-spec fn Seat.describes(self, binding: Binding) -> Bool {
+pub spec fn Seat.describes(self, binding: Binding) -> Bool {
   @task == binding.task and @is_in(binding.buffer, binding.version) and @access == binding.access
 }
 

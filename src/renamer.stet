@@ -61,7 +61,7 @@ pub type Renamer {
   claim every buffer, lineage in @lineages {
     lineage.pool < @pools.size
       and @pools[lineage.pool].bytes == @demands[buffer].bytes
-      and lineage.own == @demands[buffer].own
+      and 1 <= lineage.own == @demands[buffer].own
   }
   claim every lineage in @lineages { lineage.holds_its_own() }
   // A version's slot is of its size, and nothing else has it.

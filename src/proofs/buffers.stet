@@ -1,0 +1,103 @@
+part of buffers
+
+// A task that nothing unfinished comes before has all of its turns, and needs no spare.
+pub proof fn oldest_can_run(buffers: Buffers, number: Int) {
+  spec seats = buffers.lines.seats
+
+  require buffers.lines.moving is none, 0 <= number < seats.size
+  require seats[number].turn is :waiting | :admitted
+  require every seat in seats {
+    if seat.task < seats[number].task { seat.turn is :done }
+  }
+
+  claim seats[number].turn is :admitted
+  claim if seats[number].access is :overwrite { not buffers.needs_spare(seats[number]) }
+
+  if seats[number].turn is :waiting { waits_for_a_reason(buffers.lines, number) }
+  if seats[number].access is :overwrite {
+    spec buffer = seats[number].buffer
+    spec version = seats[number].version
+    spec versions = buffers.renamer.versions(buffer)
+    prove every earlier in 0..version {
+      versions[earlier].status is :retired
+        or (earlier == version - 1
+          and buffers.renamer.demands[buffer].own >= 2
+          and versions[earlier].status is not :unplaced)
+    } by {
+      earlier_version_is_gone(buffers, number, earlier)
+    }
+
+    slot_is_waiting(buffers.renamer, buffer, version)
+  }
+}
+
+// Only the overwrite's own task can still be using an earlier version, by reading the last one.
+proof fn earlier_version_is_gone(buffers: Buffers, number: Int, earlier: Int) {
+  spec seats = buffers.lines.seats
+
+  require buffers.lines.moving is none, 0 <= number < seats.size, seats[number].access is :overwrite
+  require every seat in seats {
+    if seat.task < seats[number].task { seat.turn is :done }
+  }
+
+  require 0 <= earlier < seats[number].version
+
+  spec buffer = seats[number].buffer
+  spec status = buffers.renamer.versions(buffer)[earlier].status
+  claim status is :retired
+    or (earlier == seats[number].version - 1
+      and buffers.renamer.demands[buffer].own >= 2
+      and status is not :unplaced)
+
+  if earlier > 0 {
+    prove buffers.makers[buffer][earlier] < number
+    prove seats[buffers.makers[buffer][earlier]].turn is :done
+  }
+
+  spec next = buffers.makers[buffer][earlier + 1]
+  prove next <= number
+  prove every at, seat in seats {
+    if seat.is_in(buffer, earlier) and seat.turn is not :done {
+      at < next
+        and seat.task == seats[number].task
+        and next == number
+        and buffers.renamer.demands[buffer].own >= 2
+    }
+  }
+}
+
+// A binding that has its turn is behind the overwrite that began its version.
+proof fn has_memory(buffers: Buffers, number: Int) {
+  require 0 <= number < buffers.lines.seats.size
+
+  spec seat = buffers.lines.seats[number]
+
+  require seat.turn is :started or (seat.turn is :admitted and seat.access is not :overwrite)
+
+  claim buffers.version_of(seat).status is :placed
+
+  if seat.version > 0 { prove buffers.makers[seat.buffer][seat.version] <= number }
+}
+
+proof fn finds_previous_write(buffers: Buffers, number: Int) {
+  spec seats = buffers.lines.seats
+
+  require 0 <= number < seats.size,
+    seats[number].turn is :admitted,
+    seats[number].access is not :overwrite
+
+  spec seat = seats[number]
+  spec found = buffers.last_write(buffers.version_of(seat).slot)
+  claim buffers.version_of(seat).status is :placed and is_previous_write(seats, number, found)
+
+  has_memory(buffers, number)
+  prove if found is some(last) {
+    last < number and seats[last].shares_line(seat) and seats[last].turn is :done
+  }
+
+  prove every earlier in 0..number {
+    if writes_to(seats[earlier], seat.buffer) { found is some(last) and earlier <= last }
+  } by {
+    cases seats[earlier].version == seat.version
+  }
+}
