@@ -2,7 +2,7 @@
 // number of copies of each size never changes while frames are flowing.
 
 import ./picture { pixel_bytes }
-import ./sequence { Sequence }
+import ./sequence { Access, Sequence, Use }
 
 // What one buffer asks for. It can't do without its `own` copies, and could use up to `most`.
 pub data Demand { bytes: Size, own: Size, most: i128 }
@@ -11,26 +11,56 @@ pub data Demand { bytes: Size, own: Size, most: i128 }
 pub data TooSmall { needed: i128 }
 
 pub fn demands(sequence: Sequence, frames_in_flight: Size) -> List<Demand> {
+  claim result.size == sequence.buffers.size
+  claim every buffer, demand in result {
+    demand.bytes == 4 * sequence.buffers[buffer].shape.area()
+      and demand.own == if sequence.steps.any(step => zooms(step.uses, buffer)) { 2 } else { 1 }
+  }
+
   var found = sequence.buffers.map(buffer => Demand {
     bytes: buffer.shape.area() * pixel_bytes,
     own: 1,
     most: 1,
   })
 
-  for step in sequence.steps {
-    for use in step.uses {
-      if use.access is not :overwrite { continue }
-      edit demand = found[use.buffer]
-      demand.most += frames_in_flight
-
-      // A pass that reads what it overwrites needs both copies at once.
-      if step.uses.any(other => other.buffer == use.buffer and other.access is :read) {
-        demand.own = 2
-      }
+  for done, step in sequence.steps {
+    invariant found.size == sequence.buffers.size
+    invariant every buffer, demand in found {
+      demand.bytes == 4 * sequence.buffers[buffer].shape.area()
+        and demand.own
+          == if sequence.steps[..done].any(earlier => zooms(earlier.uses, buffer)) { 2 } else { 1 }
     }
+
+    add_demands(edit found, step.uses, frames_in_flight)
   }
 
   found
+}
+
+fn add_demands(edit found: [Demand], uses: [Use], frames_in_flight: Size) {
+  claim every buffer, demand in found {
+    demand.bytes == (old found)[buffer].bytes
+      and demand.own == if zooms(uses, buffer) { 2 } else { (old found)[buffer].own }
+  }
+
+  for done, use in uses {
+    invariant every buffer, demand in found {
+      demand.bytes == (old found)[buffer].bytes
+        and demand.own
+          == if has_use(uses[..done], buffer, :overwrite) and has_use(uses, buffer, :read) {
+            2
+          } else {
+            (old found)[buffer].own
+          }
+    }
+
+    if use.access is not :overwrite { continue }
+    edit demand = found[use.buffer]
+    demand.most += frames_in_flight
+
+    // A pass that reads what it overwrites needs both copies at once.
+    if uses.any(other => other.buffer == use.buffer and other.access is :read) { demand.own = 2 }
+  }
 }
 
 // How many copies of a buffer there may be. Those beyond its own are spares.
@@ -74,4 +104,13 @@ pub fn divide(budget: Size, demands: [Demand]) -> List<Share> fails TooSmall {
 
 pub spec fn total_bytes(shares: [Share]) -> Int {
   shares.sum(share => share.copies * share.demand.bytes)
+}
+
+// Whether a step both reads and overwrites a buffer.
+pub spec fn zooms(uses: [Use], buffer: Int) -> Bool {
+  has_use(uses, buffer, :read) and has_use(uses, buffer, :overwrite)
+}
+
+spec fn has_use(uses: [Use], buffer: Int, access: Access) -> Bool {
+  any use in uses { use.buffer == buffer and use.access == access }
 }

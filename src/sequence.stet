@@ -65,6 +65,7 @@ pub type Sequence {
   internal readonly buffers: List<Buffer> = [],
   internal readonly steps: List<Step> = [],
 }
+  claim every step in @steps { are_allowed(step.uses) }
 
 pub fn Sequence.new() -> Sequence { Sequence {} }
 
@@ -86,6 +87,10 @@ pub fn Sequence.add_pass(edit self, pass: Pass) fails Mistake uses nothing {
 
   written = pass.overwrites + pass.updates
   for at, name in written {
+    invariant every later in 0..at {
+      every earlier in 0..later { written[earlier] != written[later] }
+    }
+
     if written[..at].has(name) { fail :written_twice(name) }
   }
 
@@ -97,10 +102,20 @@ pub fn Sequence.add_pass(edit self, pass: Pass) fails Mistake uses nothing {
   uses = @look_up(pass.reads, :read)
     + @look_up(pass.overwrites, :overwrite)
     + @look_up(pass.updates, :update)
+  prove every at, use in uses {
+    use.buffer < @buffers.size
+      and @buffers[use.buffer].name
+        == if at < pass.reads.size { pass.reads[at] } else { written[at - pass.reads.size] }
+      and (use.access is :read) == (at < pass.reads.size)
+      and (use.access is :update) == (at >= pass.reads.size + pass.overwrites.size)
+  }
+
   @steps.push(Step { name: pass.name, effect: pass.effect, uses, during: pass.during })
 }
 
 internal fn Sequence.find_buffer(self, name: Str) -> Size fails Mistake {
+  claim if succeeds { result < @buffers.size and @buffers[result].name == name }
+
   @buffers.find_where(buffer => buffer.name == name) else fail :unknown_buffer(name)
 }
 
@@ -111,9 +126,30 @@ internal fn Sequence.step_name(self, step: Size) -> Text {
 
 // Returns what each step uses, and then what the showing of a frame does.
 internal fn Sequence.uses_by_step(self, screen: Size) -> List<List<Use>> {
+  claim result.size == @steps.size + 1
+    and result[@steps.size] == [Use { buffer: screen, access: :read }]
+  claim every at, step in @steps { result[at] == step.uses }
+
   @steps.map(step => copy step.uses) + [[Use { buffer: screen, access: :read }]]
 }
 
 fn Sequence.look_up(self, names: [Text], access: Access) -> List<Use> fails Mistake {
+  claim if succeeds {
+    result.size == names.size and every at, use in result {
+      use.access == access and use.buffer < @buffers.size and @buffers[use.buffer].name == names[at]
+    }
+  }
+
   names.map(name => Use { buffer: @find_buffer(name), access })
+}
+
+// A step uses a buffer twice only by reading it, and then reading or overwriting it.
+pub spec fn are_allowed(uses: [Use]) -> Bool {
+  every later in 0..uses.size {
+    every earlier in 0..later {
+      if uses[earlier].buffer == uses[later].buffer {
+        uses[earlier].access is :read and uses[later].access is not :update
+      }
+    }
+  }
 }
