@@ -7,7 +7,8 @@ import ./budget { Share }
 import ./buffers { Buffers, Placement }
 import ./line { Binding }
 import ./ring { Ring }
-import ./sequence { Frames, Sequence, Use }
+import ./script { Script }
+import ./sequence { Sequence, Use }
 import ./shelf { Coverage }
 import ./task_set { TaskSet }
 
@@ -55,22 +56,12 @@ type Queue {
 
 pub data Limits { frames: Size?, frames_in_flight: Size } where frames_in_flight >= 1
 
-data Ending { buffer: Size, frame: Int }
-
-// The steps that each frame has, up to but not including `end`.
-type Scene { steps: List<u32> = [], end: Int = 0 }
-
 pub type Scheduler {
-  // These have an item for each step, and one for showing.
-  uses: List<List<Use>>,
-  during: List<Frames>,
+  script: Script,
+  // There's one for each step, and one for showing.
   lengths: List<Length>,
-  show_step: u32,
-  // The buffers that some frame has no more use for, and that frame, with the soonest last.
-  endings: List<Ending>,
   limits: Limits,
   pub readonly buffers: Buffers,
-  scene: Scene = Scene {},
   // The tasks of the frames in flight, from the oldest that hasn't finished.
   tasks: Ring<Task> = Ring.new(),
   queues: [Queue; 2],
@@ -87,10 +78,7 @@ pub fn Scheduler.new(
   buffers = Buffers.new(shares)
   queue = Queue { starved: List.filled(buffers.renamer.pool_count(), TaskSet.new()) }
   var scheduler = Scheduler {
-    uses: sequence.uses_by_step(screen),
-    during: sequence.steps.map(step => step.during) + [Frames {}],
-    endings: endings_of(sequence, screen),
-    show_step: u32(sequence.steps.size),
+    script: Script.new(sequence, screen),
     limits,
     buffers,
     lengths: List.filled(sequence.steps.size + 1, Length.long),
@@ -185,14 +173,14 @@ inline fn Scheduler.finish_binding(edit self, number: Size, frame: Size, step: u
   }
 }
 
-fn Scheduler.is_show(self, step: u32) -> Bool { step == @show_step }
+fn Scheduler.is_show(self, step: u32) -> Bool { step == @script.show_step }
 
 // A binding's turn has come, since a task of this frame and step has finished.
 inline fn Scheduler.end_wait(edit self, binding: Size, frame: Size, step: u32) {
   id = @buffers.binding(binding).task
   @tasks.change(id, (edit task) => {
     // Showing waits for every earlier task, so it's never made ready.
-    if task.step == @show_step { return }
+    if task.step == @script.show_step { return }
     task.holds.awaited = task.hold_by(frame, step, binding)
     task.unmet -= 1
     if task.unmet == 0 { make_ready(edit task, id, @lengths, edit @queues) }
@@ -325,55 +313,23 @@ pub inline fn Scheduler.begin_frames(edit self) {
 
 fn Scheduler.begin_frame(edit self) {
   frame = @frames_begun
-  if frame >= @scene.end { @scene = scene_at(@during, frame) }
-  while @endings.last() is some(ending) and ending.frame <= frame {
-    @buffers.end_buffer(ending.buffer)
-    @endings.pop()
-  }
-
-  for at in 0..@scene.steps.size { @add_task(frame, @scene.steps[at]) }
+  while @script.next_unused(frame) is some(buffer) { @buffers.end_buffer(buffer) }
+  @script.go_to(frame)
+  for at in 0..@script.scene.steps.size { @add_task(frame, @script.scene.steps[at]) }
   @frames_begun += 1
-}
-
-fn endings_of(sequence: Sequence, screen: Size) -> List<Ending> {
-  var ends = List<Int?>.filled(sequence.buffers.size, 0)
-  ends[screen] = none
-  for step in sequence.steps {
-    for Use { buffer, .. } in step.uses {
-      ends[buffer] = if (ends[buffer], step.during.end) is (some(a), some(b)) {
-        max(a, b)
-      } else {
-        none
-      }
-    }
-  }
-
-  var endings = List<Ending>()
-  for buffer, end in ends {
-    if end is some(frame) { endings.push(Ending { buffer, frame }) }
-  }
-
-  endings.sorted_by(ending => -ending.frame)
-}
-
-fn scene_at(during: [Frames], frame: Size) -> Scene {
-  var scene = Scene { end: Int.max_value() }
-  for step, frames in during {
-    if frames.start > frame {
-      scene.end = min(scene.end, frames.start)
-    } else if frames.has(frame) {
-      scene.steps.push(u32(step))
-      scene.end = min(scene.end, frames.end else scene.end)
-    }
-  }
-
-  scene
 }
 
 inline fn Scheduler.add_task(edit self, frame: Size, step: u32) {
   (id, first_binding) = (@tasks.end, @buffers.lines.bindings.end)
   unmet = @bind(id, step)
-  @tasks.push(Task { frame, first_binding, step, binding_count: u32(@uses[step].size), unmet })
+  @tasks.push(Task {
+    frame,
+    first_binding,
+    step,
+    binding_count: u32(@script.uses[step].size),
+    unmet,
+  })
+
   if unmet > 0 or @is_show(step) { return }
   @tasks.change(id, (edit task) => make_ready(edit task, id, @lengths, edit @queues))
 }
@@ -381,8 +337,8 @@ inline fn Scheduler.add_task(edit self, frame: Size, step: u32) {
 // Adds a new task's bindings, and returns how many have to wait.
 inline fn Scheduler.bind(edit self, id: Size, step: u32) -> u32 {
   var unmet: u32 = 0
-  for at in 0..@uses[step].size {
-    Use { buffer, access } = @uses[step][at]
+  for at in 0..@script.uses[step].size {
+    Use { buffer, access } = @script.uses[step][at]
     if access is not :overwrite {
       unmet += u32(@buffers.join(id, u32(buffer), access))
     } else if @buffers.overwrite(id, u32(buffer)) is some(:spare) {

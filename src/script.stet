@@ -1,0 +1,165 @@
+// What the scheduler needs of a sequence: the steps that each frame has, what they use, and when
+// each buffer is last used. Each frame ends with a step that shows it.
+
+import ./sequence { Frames, Sequence, Use }
+
+data Ending { buffer: Size, frame: Int }
+
+// The steps of each frame from `start` up to, but not including, `end`.
+pub data Scene { steps: List<u32>, start: Int, end: Int }
+
+pub type Script {
+  // These have an item for each step, and one for showing.
+  pub readonly uses: List<List<Use>>,
+  pub readonly during: List<Frames>,
+  pub readonly show_step: u32,
+  pub readonly scene: Scene,
+  // The buffers that some frame has no more use for, and that frame, with the soonest last.
+  endings: List<Ending>,
+}
+  claim @uses.size == @show_step + 1
+    and @during.size == @uses.size
+    and @during[@show_step] == Frames {}
+  claim is_scene_of(@during, @scene)
+  claim every ending in @endings { is_unused(@uses, @during, ending.buffer, ending.frame) }
+
+pub fn Script.new(sequence: Sequence, screen: Size) -> Script {
+  claim result.show_step == sequence.steps.size
+  claim result.uses[result.show_step] == [Use { buffer: screen, access: :read }]
+  claim every at, step in sequence.steps {
+    result.uses[at] == step.uses and result.during[at] == step.during
+  }
+
+  uses = sequence.uses_by_step(screen)
+  during = sequence.steps.map(step => step.during) + [Frames {}]
+  Script {
+    scene: scene_at(during, 0),
+    endings: endings_of(uses, during, sequence.buffers.size),
+    show_step: u32(sequence.steps.size),
+    uses,
+    during,
+  }
+}
+
+// Has `scene` be the one that this frame is in.
+pub inline fn Script.go_to(edit self, frame: Size) {
+  claim @uses == old @uses and @during == old @during
+  claim every at in 0..@scene.steps.size {
+    is_next(@during, frame, step_before(@scene.steps, at), @scene.steps[at])
+  }
+
+  claim step_before(@scene.steps, @scene.steps.size) == @show_step
+
+  if not (@scene.start <= frame < @scene.end) { @scene = scene_at(@during, frame) }
+}
+
+// Returns a buffer that neither this frame nor any later one uses. Each is returned once.
+pub inline fn Script.next_unused(edit self, frame: Size) -> Size? {
+  claim @uses == old @uses and @during == old @during
+  claim if result is some(buffer) { is_unused(@uses, @during, buffer, frame) }
+
+  Ending { buffer, frame: end } = try @endings.last()
+  if end > frame { return none }
+  @endings.pop()
+  buffer
+}
+
+fn endings_of(uses: [List<Use>], during: [Frames], buffer_count: Size) -> List<Ending> {
+  proved require uses.size == during.size
+  claim every ending in result { is_unused(uses, during, ending.buffer, ending.frame) }
+
+  var ends = List<Int?>.filled(buffer_count, 0)
+  for step, frames in during {
+    invariant every buffer, end in ends {
+      if end is some(frame) { is_unused(uses[..step], during, buffer, frame) }
+    }
+
+    for done, use in uses[step] {
+      invariant every buffer, end in ends {
+        if end is some(frame) {
+          is_unused(uses[..step], during, buffer, frame)
+            and every at in 0..done { uses[step][at].buffer != buffer or has_ended(frames, frame) }
+        }
+      }
+
+      edit end = ends[use.buffer]
+      end = if (end, frames.end) is (some(a), some(b)) { max(a, b) } else { none }
+    }
+  }
+
+  var endings = List<Ending>()
+  for buffer, end in ends {
+    invariant every ending in endings { is_unused(uses, during, ending.buffer, ending.frame) }
+
+    if end is some(frame) { endings.push(Ending { buffer, frame }) }
+  }
+
+  endings.sorted_by(ending => -ending.frame)
+}
+
+fn scene_at(during: [Frames], frame: Size) -> Scene {
+  proved require during.size > 0 and during[during.size - 1] == Frames {}
+  claim is_scene_of(during, result) and result.start <= frame < result.end
+
+  var scene = Scene { steps: [], start: frame, end: Int.max_value() }
+  for step, frames in during {
+    invariant scene.start == frame and frame < scene.end
+    invariant every earlier in 0..step { is_steady(during[earlier], scene) }
+    invariant every at in 0..scene.steps.size {
+      is_next(during, frame, step_before(scene.steps, at), scene.steps[at])
+    }
+
+    invariant step_before(scene.steps, scene.steps.size) < step
+    invariant every later in step_before(scene.steps, scene.steps.size) + 1..step {
+      not runs_in(during[later], frame)
+    }
+
+    if frames.start > frame {
+      scene.end = min(scene.end, frames.start)
+    } else if frames.has(frame) {
+      scene.steps.push(u32(step))
+      scene.end = min(scene.end, frames.end else scene.end)
+    }
+  }
+
+  scene
+}
+
+// Whether `step` is the first of a frame's steps that comes after `before`, which may be -1.
+pub spec fn is_next(during: [Frames], frame: Int, before: Int, step: Int) -> Bool {
+  -1 <= before < step < during.size
+    and runs_in(during[step], frame)
+    and every between in before + 1..step { not runs_in(during[between], frame) }
+}
+
+// Whether no step uses a buffer in this frame or after it.
+pub spec fn is_unused(uses: [[Use]], during: [Frames], buffer: Int, frame: Int) -> Bool {
+  uses.size <= during.size and every step in 0..uses.size {
+    every use in uses[step] { use.buffer != buffer or has_ended(during[step], frame) }
+  }
+}
+
+pub spec fn step_before(steps: [u32], at: Int) -> Int {
+  if 0 < at <= steps.size { steps[at - 1] } else { -1 }
+}
+
+spec fn runs_in(frames: Frames, frame: Int) -> Bool {
+  frames.start <= frame and not has_ended(frames, frame)
+}
+
+spec fn has_ended(frames: Frames, frame: Int) -> Bool { frames.end is some(end) and end <= frame }
+
+spec fn is_scene_of(during: [Frames], scene: Scene) -> Bool {
+  (every frames in during { is_steady(frames, scene) })
+    and (every at in 0..scene.steps.size {
+      is_next(during, scene.start, step_before(scene.steps, at), scene.steps[at])
+    })
+    and step_before(scene.steps, scene.steps.size) == during.size - 1
+}
+
+// Whether a step runs in all of a scene's frames, or in none.
+spec fn is_steady(frames: Frames, scene: Scene) -> Bool {
+  frames.start >= scene.end
+    or has_ended(frames, scene.start)
+    or (frames.start <= scene.start and not has_ended(frames, scene.end - 1))
+}
