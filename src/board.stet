@@ -56,6 +56,7 @@ pub type Board {
   now: MonotonicTime = MonotonicTime.distant_past(),
   is_closed: Bool = false,
 }
+  claim @scheduler.is_at_rest()
 
 pub fn Board.new(
   sequence: Sequence,
@@ -64,6 +65,8 @@ pub fn Board.new(
   bells: Bells,
   brief_limit: Duration,
 ) -> Board {
+  proved require scheduler.is_at_rest()
+
   slots = scheduler.buffers.renamer.slot_bytes.map(_ => Slot.unused)
   Board {
     scheduler,
@@ -102,6 +105,9 @@ pub fn Board.next_pass(edit self, worker: u8, edit job: Job) -> Order {
 
 // Returns none if the presenter should wait for its bell.
 pub fn Board.next_show(edit self, edit job: Job) -> Order? {
+  // Frames are shown in order, and each once, since showing one is what adds to the count.
+  claim if result is some(:run) { job.frame == old @scheduler.frames_shown }
+
   if @scheduler.is_done() { return :quit }
   @lend(try @scheduler.next_show(), edit job)
   :run
@@ -168,6 +174,8 @@ inline fn Board.wake_a_worker(edit self) {
 }
 
 inline fn Board.lend(edit self, id: Size, edit job: Job) {
+  claim job.frame == (old @scheduler).task(id).frame
+
   task = @scheduler.task(id)
   (job.task, job.frame, job.step) = (id, task.frame, task.step)
   @scheduler.start(id, @coverages[job.step], (binding, placed) => {

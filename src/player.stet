@@ -101,6 +101,10 @@ pub fn play<S: Copy + Owned, E: Copy>(
 
 fn plan(sequence: Sequence, screen: Size, options: Options, frames_in_flight: Size) -> Scheduler
     fails PlayError {
+  claim if succeeds {
+    result.is_at_rest() and result.buffers.renamer.slot_bytes.sum() <= options.budget_bytes
+  }
+
   demands = budget.demands(sequence, frames_in_flight)
   shares = budget.divide(options.budget_bytes, demands) catch e { fail :budget_too_small(e.needed) }
   Scheduler.new(sequence, screen, shares, Limits { frames: options.frames, frames_in_flight })

@@ -3,12 +3,14 @@
 //
 // A task costs about the same however many are in flight, and nothing is allocated for it.
 
-import ./budget { Share }
-import ./buffers { Buffers, Placement }
-import ./line { Binding }
+part proofs/scheduler
+
+import ./budget { Demand, Share, total_bytes, zooms }
+import ./buffers { Buffers, Placement, oldest_can_run }
+import ./line { Binding, Seat }
 import ./ring { Ring }
-import ./script { Script }
-import ./sequence { Sequence, Use }
+import ./script { Script, is_next, is_unused, step_before }
+import ./sequence { Sequence, Use, are_allowed }
 import ./shelf { Coverage }
 import ./task_set { TaskSet }
 
@@ -28,6 +30,8 @@ pub data Task {
   stage: Stage = :waiting,
   // The queue that it's in, while it's ready or starved.
   length: Length = :long,
+  // While it's starved, the binding that it has no spare for.
+  lacking: ProofOnly<Size> = proof_only(0),
 }
 
 pub fn Task.end_binding(self) -> Size { @first_binding + @binding_count }
@@ -66,8 +70,54 @@ pub type Scheduler {
   tasks: Ring<Task> = Ring.new(),
   queues: [Queue; 2],
   frames_begun: Size = 0,
-  frames_shown: Size = 0,
+  pub readonly frames_shown: Size = 0,
+  // While a task is being started or finished, these of its bindings have yet to catch up.
+  behind_from: ProofOnly<Size> = proof_only(0),
+  behind_to: ProofOnly<Size> = proof_only(0),
 }
+  // The tasks are the steps of frame 0, then those of frame 1 and so on, with none left out.
+  claim every id, task in @tasks.all {
+    task.frame == frame_after(@tasks.all, id, @script.show_step)
+      and is_next(
+        @script.during,
+        task.frame,
+        step_ahead_of(@tasks.all, id, @script.show_step),
+        task.step,
+      )
+  }
+  claim @frames_begun == frame_after(@tasks.all, @tasks.end, @script.show_step)
+  claim @frames_shown == frame_after(@tasks.all, @tasks.start, @script.show_step)
+  claim if @limits.frames is some(frames) { @frames_begun <= frames }
+  // A frame isn't shown until every task before it has finished.
+  claim every id, task in @tasks.all {
+    (id >= @tasks.start or task.stage is :finished)
+      and if task.step == @script.show_step {
+        task.stage is :waiting or (id <= @tasks.start and task.stage is :running | :finished)
+      }
+  }
+  // A task's bindings are the uses of its step.
+  claim every id, task in @tasks.all {
+    task.binding_count == @script.uses[task.step].size
+      and task.first_binding + task.binding_count <= @seats().size
+      and every at in task.first_binding..task.first_binding + task.binding_count {
+        @seats()[at].task == id
+      }
+  }
+  claim every at, seat in @seats() {
+    @tasks.all.get(seat.task) is some(task)
+      and @script.uses[task.step].get(at - task.first_binding)
+        == Use { buffer: seat.buffer, access: seat.access }
+  }
+  // It starts only once they all have their turns, and they keep those until it finishes.
+  claim every at, seat in @seats() {
+    is_in_step(@tasks.all[seat.task].stage, seat, is_behind: @behind_from <= at < @behind_to)
+  }
+  claim every uses in @script.uses { have_room(uses, @buffers.renamer.demands) }
+  claim every buffer in 0..@buffers.renamer.demands.size {
+    if @buffers.renamer.is_over(buffer) {
+      is_unused(@script.uses, @script.during, buffer, @frames_begun)
+    }
+  }
 
 pub fn Scheduler.new(
   sequence: Sequence,
@@ -75,10 +125,24 @@ pub fn Scheduler.new(
   shares: [Share],
   limits: Limits,
 ) -> Scheduler {
+  proved require shares.size == sequence.buffers.size
+  proved require every share in shares { 1 <= share.demand.own <= share.copies }
+  proved require every buffer, share in shares {
+    if sequence.steps.any(step => zooms(step.uses, buffer)) { share.demand.own >= 2 }
+  }
+
+  claim result.is_at_rest() and result.frames_shown == 0
+  claim result.buffers.renamer.slot_bytes.sum() == total_bytes(shares)
+
   buffers = Buffers.new(shares)
+  script = Script.new(sequence, screen)
+  prove every at, step in sequence.steps { have_room(step.uses, buffers.renamer.demands) } by {
+    room_for_step(sequence, at, shares, buffers.renamer.demands)
+  }
+
   queue = Queue { starved: List.filled(buffers.renamer.pool_count(), TaskSet.new()) }
   var scheduler = Scheduler {
-    script: Script.new(sequence, screen),
+    script,
     limits,
     buffers,
     lengths: List.filled(sequence.steps.size + 1, Length.long),
@@ -92,19 +156,38 @@ pub fn Scheduler.new(
 pub fn Scheduler.is_done(self) -> Bool { @limits.frames == @frames_shown }
 
 // Each step is long until this says otherwise. It doesn't apply to passes that are ready already.
-pub fn Scheduler.set_length(edit self, step: Size, length: Length) { @lengths[step] = length }
+pub fn Scheduler.set_length(edit self, step: Size, length: Length) {
+  claim identical(self, Scheduler { ..old self, lengths: @lengths })
+
+  @lengths[step] = length
+}
 
 // Returns the oldest pass that can run. Favoring the oldest keeps frames coming out steadily.
 //
 // Call this only for a worker that's free, since it notes which passes that worker would have run
 // if there had been a spare.
 pub inline fn Scheduler.next_pass(edit self) -> Size? {
+  proved require @is_at_rest()
+  claim @is_at_rest() and @is_like(old self)
+
+  // There's no deadlock: the oldest task is running, or is returned here, or is the next to show.
+  claim if (old self).has_tasks() {
+    (old self).is_running(old @tasks.start)
+      or result == old @tasks.start
+      or (old self).next_show() == old @tasks.start
+  }
+
+  proof if @has_tasks() { oldest_is_free(self) }
+
   // The oldest task of all never lacks memory.
   if not @tasks.is_empty() and @tasks.at(@tasks.start).stage is :ready { return @tasks.start }
   @search(only_long: false)
 }
 
 pub inline fn Scheduler.next_long_pass(edit self) -> Size? {
+  proved require @is_at_rest()
+  claim @is_at_rest() and @is_like(old self)
+
   queue = @queues[Int(Length.long)]
   if queue.ready.is_empty() and queue.stocked.is_empty() { return none }
   @search(only_long: true)
@@ -112,6 +195,14 @@ pub inline fn Scheduler.next_long_pass(edit self) -> Size? {
 
 // A frame is shown once everything before it has finished, which includes showing the last frame.
 pub inline fn Scheduler.next_show(self) -> Size? {
+  claim if @has_tasks()
+      and @tasks.all[@tasks.start].step == @script.show_step
+      and @tasks.all[@tasks.start].stage is :waiting {
+    result == @tasks.start and @tasks.all[@tasks.start].frame == @frames_shown
+  } else {
+    result is none
+  }
+
   if @tasks.is_empty() { return none }
   oldest = @tasks.at(@tasks.start)
   if @is_show(oldest.step) and oldest.stage is :waiting { @tasks.start } else { none }
@@ -129,6 +220,10 @@ pub inline fn Scheduler.start(
   coverage: Coverage,
   placed: fn(Size, Placement),
 ) {
+  proved require @is_at_rest()
+  claim @is_at_rest() and @frames_shown == old @frames_shown
+
+  proof if @next_show() == id { oldest_is_free(self) }
   task = @tasks.at(id)
   edit queue = @queues[Int(task.length)]
   if task.stage is :ready {
@@ -141,33 +236,76 @@ pub inline fn Scheduler.start(
 
   (first, end) = (task.first_binding, task.end_binding())
   @tasks.change(id, (edit started) => started.stage = :running)
-  for at in first..end { placed(at, @start_binding(at, coverage)) }
+  @behind_from = proof_only(first)
+  @behind_to = proof_only(end)
+  prove @is_sound() and @has_whole_frames() and @has_unfinished_oldest()
+  spec before = self
+  for at in first..end {
+    invariant @is_sound() and @is_like(before) and @behind_from == at and @behind_to == end
+    invariant @buffers.lines.moving is none
+
+    placed(at, @start_binding(at, coverage))
+  }
 }
 
 pub inline fn Scheduler.finish(edit self, id: Size) {
+  proved require @is_at_rest()
+  claim @is_at_rest()
+  claim @frames_shown == old @frames_shown + Int((old @tasks.all)[id].step == old @script.show_step)
+
   task = @tasks.at(id)
   if task.stage is not :running { panic("a task finishes once, after it has started") }
   (frame, step, first, end) = (task.frame, task.step, task.first_binding, task.end_binding())
   @tasks.change(id, (edit finished) => finished.stage = :finished)
-  for at in first..end { @finish_binding(at, frame, step) }
-  if @is_show(step) { @frames_shown += 1 }
+  @behind_from = proof_only(first)
+  @behind_to = proof_only(end)
+  prove @is_sound() and @has_whole_frames()
+  spec before = self
+  for at in first..end {
+    invariant @is_sound() and @is_like(before) and @behind_from == at and @behind_to == end
+    invariant @buffers.lines.moving is none
+
+    @finish_binding(at, frame, step)
+  }
+
   if id == @tasks.start { @forget_finished() }
 }
 
 inline fn Scheduler.start_binding(edit self, number: Size, coverage: Coverage) -> Placement {
+  proved require @is_sound()
+    and @buffers.lines.moving is none
+    and number == @behind_from
+    and number < @behind_to
+  proved require number < @seats().size and @seats()[number].turn is :admitted
+  claim @is_sound() and @is_like(old self) and @buffers.lines.moving is none
+  claim @behind_from == number + 1 and @behind_to == old @behind_to
+
   placement = @buffers.start(number, coverage)
+  @behind_from = proof_only(number + 1)
   if placement.access is :overwrite { @offer_idle_slot(placement.buffer) }
   placement
 }
 
 inline fn Scheduler.finish_binding(edit self, number: Size, frame: Size, step: u32) {
+  proved require @is_sound()
+    and @buffers.lines.moving is none
+    and number == @behind_from
+    and number < @behind_to
+  proved require number < @seats().size and @seats()[number].turn is :started
+  claim @is_sound() and @is_like(old self) and @buffers.lines.moving is none
+  claim @behind_from == number + 1 and @behind_to == old @behind_to
+
   Binding { buffer, version, .. } = @buffers.binding(number)
   @buffers.leave(number)
+  @behind_from = proof_only(number + 1)
   loop {
+    invariant @is_sound() and @is_like(old self) and @buffers.lines.is_moving(buffer, version)
+    invariant @behind_from == number + 1 and @behind_to == old @behind_to
+
     match @buffers.move_on(buffer, version) {
       :admitted(later) => @end_wait(later, frame, step)
       :settled(some(:idle)) => return @offer_idle_slot(buffer)
-      :settled(some(:spare)) => return @offer_spare(buffer)
+      :settled(some(:spare)) => return offer_spare(edit @queues, @buffers.renamer.pool_of(buffer))
       :settled(none) => return
     }
   }
@@ -177,6 +315,10 @@ fn Scheduler.is_show(self, step: u32) -> Bool { step == @script.show_step }
 
 // A binding's turn has come, since a task of this frame and step has finished.
 inline fn Scheduler.end_wait(edit self, binding: Size, frame: Size, step: u32) {
+  proved require binding < @seats().size and @seats()[binding].turn is :admitted
+  proved require @counts_waits(but_one_of: @seats()[binding].task) and @starves_for_a_reason(-1)
+  claim @is_sound() and @is_like(old self) and @has_bindings_of(old self)
+
   id = @buffers.binding(binding).task
   @tasks.change(id, (edit task) => {
     // Showing waits for every earlier task, so it's never made ready.
@@ -205,23 +347,40 @@ inline fn make_ready(edit task: Task, id: Size, lengths: [Length], edit queues: 
 }
 
 inline fn Scheduler.forget_finished(edit self) {
+  proved require @is_sound() and @is_caught_up() and @has_whole_frames() and @has_tasks()
+  proved require @tasks.all[@tasks.start].stage is :finished
+  spec is_show = (old @tasks.all)[old @tasks.start].step == old @script.show_step
+  claim @is_at_rest() and @frames_shown == old @frames_shown + Int(is_show)
+
   while not @tasks.is_empty() {
+    invariant @is_sound() and @is_caught_up() and @has_whole_frames()
+    invariant @tasks.all == old @tasks.all and @tasks.start >= old @tasks.start
+    invariant @script.show_step == old @script.show_step
+    invariant every id in old @tasks.start + 1..@tasks.end {
+      if @tasks.all[id].step == @script.show_step { @tasks.all[id].stage is :waiting }
+    }
+
+    invariant @frames_shown == old @frames_shown + Int(is_show and @tasks.start > old @tasks.start)
+
     oldest = @tasks.at(@tasks.start)
     if oldest.stage is not :finished { return }
+    if @is_show(oldest.step) { @frames_shown += 1 }
     @buffers.forget_bindings(oldest.end_binding())
     @tasks.drop_before(@tasks.start + 1)
   }
 }
 
-inline fn Scheduler.offer_spare(edit self, buffer: Size) {
-  pool = @buffers.renamer.pool_of(buffer)
-  for edit queue in @queues {
+inline fn offer_spare(edit queues: [Queue; 2], pool: Size) {
+  for edit queue in queues {
     if not queue.starved[pool].is_empty() { queue.stocked.push_unique(pool) }
   }
 }
 
 inline fn Scheduler.offer_idle_slot(edit self, buffer: Size) {
-  heir = @buffers.renamer.heir(buffer) else return
+  proved require @counts_waits(-1) and @starves_for_a_reason(but_for: buffer)
+  claim @is_sound() and @is_like(old self) and @has_bindings_of(old self)
+
+  heir = @buffers.heir(buffer) else return
   task = @tasks.at(heir)
   if task.stage is not :starved { return }
   @queues[Int(task.length)].starved[@buffers.renamer.pool_of(task.starved_buffer())].remove(heir)
@@ -229,9 +388,14 @@ inline fn Scheduler.offer_idle_slot(edit self, buffer: Size) {
 }
 
 fn Scheduler.search(edit self, only_long: Bool) -> Size? {
+  proved require @is_at_rest()
+  claim @is_at_rest() and @is_like(old self)
+
   var found = @first_fed(:long)
   if not only_long { found = earlier(found, @first_fed(:brief)) }
   loop {
+    invariant @is_at_rest() and @is_like(old self)
+
     var next = @queues[Int(Length.long)].ready.first()
     if not only_long {
       next = earlier(next, @queues[Int(Length.brief)].ready.first())
@@ -246,6 +410,8 @@ fn Scheduler.search(edit self, only_long: Bool) -> Size? {
 
 // Returns the oldest starved pass that there are now spares for.
 inline fn Scheduler.first_fed(edit self, length: Length) -> Size? {
+  claim identical(self, Scheduler { ..old self, queues: @queues })
+
   var found: Size? = none
   queue = Int(length)
   for at in reverse 0..@queues[queue].stocked.size {
@@ -273,11 +439,20 @@ inline fn earlier(a: Size?, b: Size?) -> Size? {
 }
 
 fn Scheduler.starve(edit self, id: Size, binding: Size) {
+  proved require @is_at_rest()
+  proved require @lacks_spare(id, binding)
+  claim @is_at_rest() and @is_like(old self)
+
   buffer = @buffers.binding(binding).buffer
   pool = @buffers.renamer.pool_of(buffer)
   Task { stage, length, .. } = @tasks.at(id)
   if stage is not :ready { panic("a queue's ready set has only tasks that are ready") }
-  @tasks.change(id, (edit task) => (task.stage, task.holds.lacked_spare) = (:starved, buffer))
+  lacking: ProofOnly<Size> = proof_only(binding)
+  @tasks.change(id, (edit task) => {
+    (task.stage, task.holds.lacked_spare) = (:starved, buffer)
+    task.lacking = lacking
+  })
+
   edit queue = @queues[Int(length)]
   queue.ready.remove(id)
   queue.starved[pool].add(id)
@@ -286,6 +461,8 @@ fn Scheduler.starve(edit self, id: Size, binding: Size) {
 
 // Returns a binding by which a task overwrites a buffer, if there's no memory for it yet.
 inline fn Scheduler.shortage(self, id: Size) -> Size? {
+  claim if result is some(binding) { @lacks_spare(id, binding) }
+
   task = @tasks.at(id)
   for at in task.first_binding..task.end_binding() {
     pool = @pool_needed(at) else continue
@@ -299,6 +476,10 @@ inline fn Scheduler.shortage(self, id: Size) -> Size? {
 
 // Returns none if the binding needs no spare.
 inline fn Scheduler.pool_needed(self, binding: Size) -> Size? {
+  claim binding < @seats().size
+  claim (result is not none)
+    == (@seats()[binding].access is :overwrite and @buffers.needs_spare(@seats()[binding]))
+
   Binding { buffer, version, access, .. } = @buffers.binding(binding)
   if access is not :overwrite or not @buffers.renamer.needs_spare(buffer, version) { return none }
   @buffers.renamer.pool_of(buffer)
@@ -306,44 +487,110 @@ inline fn Scheduler.pool_needed(self, binding: Size) -> Size? {
 
 // Adds the tasks of each frame whose turn has come. Call it at some time after a frame is shown.
 pub inline fn Scheduler.begin_frames(edit self) {
+  proved require @is_at_rest()
+  claim @is_at_rest() and @has_shown_as(old self)
+  claim @has_tasks() or @is_done()
+
   horizon = @frames_shown + @limits.frames_in_flight
   end = if @limits.frames is some(frames) { min(frames, horizon) } else { horizon }
-  while @frames_begun < end { @begin_frame() }
+  while @frames_begun < end {
+    invariant @is_at_rest() and @has_shown_as(old self)
+
+    @begin_frame()
+  }
 }
 
 fn Scheduler.begin_frame(edit self) {
+  proved require @is_at_rest() and @limits.frames != @frames_begun
+  claim @is_at_rest() and @has_shown_as(old self)
+
   frame = @frames_begun
-  while @script.next_unused(frame) is some(buffer) { @buffers.end_buffer(buffer) }
+  while @script.next_unused(frame) is some(buffer) {
+    invariant @is_at_rest() and @has_shown_as(old self) and @frames_begun == frame
+
+    @buffers.end_buffer(buffer)
+  }
+
   @script.go_to(frame)
-  for at in 0..@script.scene.steps.size { @add_task(frame, @script.scene.steps[at]) }
-  @frames_begun += 1
+  spec script = @script
+  for at in 0..@script.scene.steps.size {
+    invariant @is_sound()
+      and @is_caught_up()
+      and @has_unfinished_oldest()
+      and @has_shown_as(old self)
+    invariant identical(@script, script)
+    invariant if at < script.scene.steps.size {
+      @frames_begun == frame
+        and step_ahead_of(@tasks.all, @tasks.end, script.show_step)
+          == step_before(script.scene.steps, at)
+    } else {
+      @has_whole_frames()
+    }
+
+    @add_task(@script.scene.steps[at])
+  }
 }
 
-inline fn Scheduler.add_task(edit self, frame: Size, step: u32) {
+inline fn Scheduler.add_task(edit self, step: u32) {
+  proved require @is_sound()
+    and @is_caught_up()
+    and @has_unfinished_oldest()
+    and @limits.frames != @frames_begun
+  proved require is_next(
+    @script.during,
+    @frames_begun,
+    step_ahead_of(@tasks.all, @tasks.end, @script.show_step),
+    step,
+  )
+  claim @is_sound() and @is_caught_up() and @has_unfinished_oldest() and @has_shown_as(old self)
+  claim identical(@script, old @script)
+    and @tasks.end == old @tasks.end + 1
+    and @tasks.all[old @tasks.end].step == step
+  claim @frames_begun == old @frames_begun + Int(step == @script.show_step)
+
   (id, first_binding) = (@tasks.end, @buffers.lines.bindings.end)
-  unmet = @bind(id, step)
-  @tasks.push(Task {
-    frame,
+  is_show = @is_show(step)
+  uses = @script.uses[step]
+  unmet = bind(edit @buffers, id, uses, edit @queues)
+  var task = Task {
+    frame: @frames_begun,
     first_binding,
     step,
-    binding_count: u32(@script.uses[step].size),
+    binding_count: u32(uses.size),
     unmet,
-  })
+  }
 
-  if unmet > 0 or @is_show(step) { return }
-  @tasks.change(id, (edit task) => make_ready(edit task, id, @lengths, edit @queues))
+  if unmet == 0 and not is_show { make_ready(edit task, id, @lengths, edit @queues) }
+  @tasks.push(task)
+  if is_show { @frames_begun += 1 }
 }
 
 // Adds a new task's bindings, and returns how many have to wait.
-inline fn Scheduler.bind(edit self, id: Size, step: u32) -> u32 {
+inline fn bind(edit buffers: Buffers, id: Size, uses: [Use], edit queues: [Queue; 2]) -> u32 {
+  proved require buffers.lines.moving is none and have_room(uses, buffers.renamer.demands)
+  proved require every seat in buffers.lines.seats { seat.task < id }
+  proved require every use in uses { not buffers.renamer.is_over(use.buffer) }
+  claim has_bound(buffers, old buffers, id, uses)
+  claim result == waits_of(buffers.lines.seats, id)
+  claim every other in 0..id {
+    waits_of(buffers.lines.seats, other) == waits_of(old buffers.lines.seats, other)
+  }
+
+  proof count_range(buffers.lines.seats, seat => seat.task == id and seat.turn is :waiting)
   var unmet: u32 = 0
-  for at in 0..@script.uses[step].size {
-    Use { buffer, access } = @script.uses[step][at]
+  for done, use in uses {
+    invariant has_bound(buffers, old buffers, id, uses[..done])
+    invariant unmet == waits_of(buffers.lines.seats, id)
+    invariant every other in 0..id {
+      waits_of(buffers.lines.seats, other) == waits_of(old buffers.lines.seats, other)
+    }
+
+    Use { buffer, access } = use
     if access is not :overwrite {
-      unmet += u32(@buffers.join(id, u32(buffer), access))
-    } else if @buffers.overwrite(id, u32(buffer)) is some(:spare) {
+      unmet += u32(buffers.join(id, u32(buffer), access))
+    } else if buffers.overwrite(id, u32(buffer)) is some(:spare) {
       // A slot that's kept idle needs no offer, since it can only be for this task.
-      @offer_spare(buffer)
+      offer_spare(edit queues, buffers.renamer.pool_of(buffer))
     }
   }
 

@@ -66,6 +66,9 @@ pub type Sequence {
   internal readonly steps: List<Step> = [],
 }
   claim every step in @steps { are_allowed(step.uses) }
+  claim every step in @steps {
+    every use in step.uses { use.buffer < @buffers.size }
+  }
 
 pub fn Sequence.new() -> Sequence { Sequence {} }
 

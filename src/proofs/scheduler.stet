@@ -1,0 +1,190 @@
+// The terms that the scheduler's claims use, and their lemmas.
+
+part of scheduler
+
+// This holds between one call of the scheduler and the next.
+pub spec fn Scheduler.is_at_rest(self) -> Bool {
+  @is_sound() and @is_caught_up() and @has_whole_frames() and @has_unfinished_oldest()
+}
+
+spec fn Scheduler.is_sound(self) -> Bool { @counts_waits(-1) and @starves_for_a_reason(-1) }
+
+// A pass is waiting just if one of its bindings is. One task may not yet know of its latest turn.
+spec fn Scheduler.counts_waits(self, but_one_of: Int) -> Bool {
+  every id, task in @tasks.all {
+    task.step == @script.show_step
+      or (task.unmet == waits_of(@seats(), id) + Int(id == but_one_of)
+        and (task.stage is :waiting) == (task.unmet > 0))
+  }
+}
+
+// A starved pass still needs a spare. One buffer's idle slot may not yet have been offered.
+spec fn Scheduler.starves_for_a_reason(self, but_for: Int) -> Bool {
+  every id, task in @tasks.all {
+    if task.stage is :starved {
+      @seats().get(task.lacking) is some(seat)
+        and seat.task == id
+        and seat.access is :overwrite
+        and (seat.buffer == but_for or @buffers.needs_spare(seat))
+    }
+  }
+}
+
+spec fn Scheduler.lacks_spare(self, id: Int, binding: Int) -> Bool {
+  @seats().get(binding) is some(seat)
+    and seat.task == id
+    and seat.access is :overwrite
+    and @buffers.needs_spare(seat)
+}
+
+spec fn Scheduler.is_caught_up(self) -> Bool {
+  @behind_from >= @behind_to and @buffers.lines.moving is none
+}
+
+spec fn Scheduler.has_whole_frames(self) -> Bool {
+  step_ahead_of(@tasks.all, @tasks.end, @script.show_step) == -1
+}
+
+spec fn Scheduler.has_unfinished_oldest(self) -> Bool {
+  not @has_tasks() or @tasks.all[@tasks.start].stage is not :finished
+}
+
+spec fn Scheduler.has_tasks(self) -> Bool { @tasks.start < @tasks.end }
+
+spec fn Scheduler.is_running(self, id: Int) -> Bool {
+  @tasks.all.get(id) is some(task) and task.stage is :running
+}
+
+spec fn Scheduler.seats(self) -> [Seat] { @buffers.lines.seats }
+
+// Whether it has the same tasks, of which the same ones have started and finished.
+pub spec fn Scheduler.is_like(self, other: Scheduler) -> Bool {
+  @has_shown_as(other)
+    and @tasks.start == other.tasks.start
+    and @tasks.all.size == other.tasks.all.size
+    and every id, task in @tasks.all {
+      task.step == other.tasks.all[id].step
+        and task.first_binding == other.tasks.all[id].first_binding
+        and (task.stage is :running) == (other.tasks.all[id].stage is :running)
+        and (task.stage is :finished) == (other.tasks.all[id].stage is :finished)
+    }
+}
+
+pub spec fn Scheduler.has_shown_as(self, other: Scheduler) -> Bool {
+  @frames_shown == other.frames_shown
+    and @limits == other.limits
+    and @script.uses == other.script.uses
+    and @buffers.renamer.slot_bytes == other.buffers.renamer.slot_bytes
+}
+
+spec fn Scheduler.has_bindings_of(self, other: Scheduler) -> Bool {
+  identical(@buffers, other.buffers)
+    and @behind_from == other.behind_from
+    and @behind_to == other.behind_to
+}
+
+// The frame that comes after the first `count` tasks.
+spec fn frame_after(tasks: [Task], count: Int, show_step: Int) -> Int {
+  last = tasks.get(count - 1) else return 0
+  last.frame + Int(last.step == show_step)
+}
+
+// The step before a task's in its frame, or -1 if it's the first.
+spec fn step_ahead_of(tasks: [Task], id: Int, show_step: Int) -> Int {
+  if tasks.get(id - 1) is some(last) and last.step != show_step { last.step } else { -1 }
+}
+
+spec fn is_in_step(stage: Stage, seat: Seat, is_behind: Bool) -> Bool {
+  match stage {
+    :waiting => not is_behind and seat.turn is :waiting | :admitted
+    :ready | :starved => not is_behind and seat.turn is :admitted
+    :running => if is_behind { seat.turn is :admitted } else { seat.turn is :started }
+    :finished => if is_behind { seat.turn is :started } else { seat.turn is :done }
+  }
+}
+
+spec fn waits_of(seats: [Seat], id: Int) -> Int {
+  seats.count(seat => seat.task == id and seat.turn is :waiting)
+}
+
+// A step uses a buffer twice only by reading it, and then reading it again or overwriting it. For
+// that, the buffer has two slots of its own.
+spec fn have_room(uses: [Use], demands: [Demand]) -> Bool {
+  are_allowed(uses) and every later in 0..uses.size {
+    every earlier in 0..later {
+      if uses[earlier].buffer == uses[later].buffer and uses[later].access is :overwrite {
+        demands.get(uses[later].buffer) is some(demand) and demand.own >= 2
+      }
+    }
+  }
+}
+
+// Whether all that has changed is that a task has been given bindings for these uses.
+spec fn has_bound(buffers: Buffers, before: Buffers, id: Int, uses: [Use]) -> Bool {
+  seats = buffers.lines.seats
+  first = before.lines.seats.size
+  buffers.lines.moving is none
+    and buffers.has_plan_of(before)
+    and seats.size == first + uses.size
+    and (every at in 0..first {
+      seats[at] == before.lines.seats[at]
+        and (buffers.needs_spare(seats[at]) or not before.needs_spare(seats[at]))
+    })
+    and every at in first..seats.size {
+      seats[at].task == id
+        and seats[at].buffer == uses[at - first].buffer
+        and seats[at].access == uses[at - first].access
+        and seats[at].turn is :waiting | :admitted
+    }
+}
+
+proof fn room_for_step(sequence: Sequence, at: Int, shares: [Share], demands: [Demand]) {
+  require 0 <= at < sequence.steps.size,
+    demands.size == shares.size,
+    shares.size == sequence.buffers.size
+  require every buffer, share in shares { demands[buffer] == share.demand }
+  require every buffer, share in shares {
+    if sequence.steps.any(step => zooms(step.uses, buffer)) { share.demand.own >= 2 }
+  }
+
+  spec uses = sequence.steps[at].uses
+  claim have_room(uses, demands)
+
+  prove every later in 0..uses.size {
+    every earlier in 0..later {
+      if uses[earlier].buffer == uses[later].buffer and uses[later].access is :overwrite {
+        zooms(uses, uses[later].buffer)
+      }
+    }
+  }
+}
+
+// Unless the oldest task is running, it has all of its turns and needs no spare. So it's ready, or
+// else it shows a frame.
+proof fn oldest_is_free(scheduler: Scheduler) {
+  require scheduler.is_at_rest(), scheduler.has_tasks()
+
+  spec id = scheduler.tasks.start
+  spec task = scheduler.tasks.all[id]
+  spec seats = scheduler.seats()
+  claim task.stage is :running or every at, seat in seats {
+    if seat.task == id { seat.turn is :admitted and not scheduler.lacks_spare(id, at) }
+  }
+
+  claim task.stage is :running | :ready
+    or (task.stage is :waiting and task.step == scheduler.script.show_step)
+
+  if task.stage is not :running {
+    prove every seat in seats {
+      if seat.task < id { seat.turn is :done }
+    }
+
+    prove every at, seat in seats {
+      if seat.task == id { seat.turn is :admitted and not scheduler.lacks_spare(id, at) }
+    } by {
+      oldest_can_run(scheduler.buffers, at)
+    }
+
+    count_range(seats, seat => seat.task == id and seat.turn is :waiting)
+  }
+}
