@@ -3,17 +3,13 @@
 
 import tasks { Notify }
 import ./crew { Crew, Rest }
-import ./picture { Picture, Shape, Sheet }
+import ./picture { Picture, Shape }
 import ./recording { Record, Recorded, Recording }
 import ./scheduler { Scheduler }
 import ./sequence { Sequence }
 import ./shelf { Coverage }
+import ./slots { Memory, Slots }
 import ./timings { Timings }
-
-pub type Memory = Frozen<Sheet>
-
-// A slot gets its memory when a task first needs it, and lends it to each task that writes.
-type Slot = unused | held(Memory) | lent
 
 // The memory that a pass writes to, and the slot that it goes back to.
 pub data Loan { slot: Size, memory: Memory }
@@ -43,7 +39,7 @@ pub data Bells { workers: List<Notify>, presenter: Notify }
 pub type Board {
   scheduler: Scheduler,
   shapes: List<Shape>,
-  slots: List<Slot>,
+  slots: Slots,
   recording: Recording,
   bells: Bells,
   timings: Timings,
@@ -57,6 +53,7 @@ pub type Board {
   is_closed: Bool = false,
 }
   claim @scheduler.is_at_rest()
+  claim every method { @slots.planned_bytes() == old @slots.planned_bytes() }
 
 pub fn Board.new(
   sequence: Sequence,
@@ -66,8 +63,9 @@ pub fn Board.new(
   brief_limit: Duration,
 ) -> Board {
   proved require scheduler.is_at_rest()
+  claim result.slots.planned_bytes() == scheduler.buffers.renamer.slot_bytes.sum()
 
-  slots = scheduler.buffers.renamer.slot_bytes.map(_ => Slot.unused)
+  slots = Slots.new(scheduler.buffers.renamer.slot_bytes)
   Board {
     scheduler,
     shapes: sequence.buffers.map(buffer => buffer.shape),
@@ -128,7 +126,7 @@ pub fn Board.finish_show(edit self, edit job: Job) {
 
 // Call this once the workers have quit. It frees the pixels first, to make room for the trace.
 pub fn Board.last_frames(edit self) -> Recorded {
-  @slots.clear()
+  @slots.free()
   @recording.last_frames()
 }
 
@@ -139,7 +137,7 @@ pub fn Board.close(edit self) {
 }
 
 inline fn Board.finish(edit self, task: Size, worker: u8?, edit job: Job) {
-  while job.loans.pop() is some(loan) { @slots[loan.slot] = :held(take loan.memory) }
+  while job.loans.pop() is some(loan) { @slots.give_back(loan.slot, take loan.memory) }
   holds = @scheduler.task(task).holds
   Job { frame, step, start, end, .. } = job
   @recording.add(task, Record { frame, step, worker, start, end, holds })
@@ -180,15 +178,10 @@ inline fn Board.lend(edit self, id: Size, edit job: Job) {
   (job.task, job.frame, job.step) = (id, task.frame, task.step)
   @scheduler.start(id, @coverages[job.step], (binding, placed) => {
     if placed.is_renamed { @recording.note_renamed(binding) }
-    shape = @shapes[placed.buffer]
-    edit slot = @slots[placed.slot]
-    if slot is :unused { slot = :held(Frozen.of(Sheet.black(shape.area()))) }
     if placed.access is :read {
-      :held(memory) = slot else panic("no task is given a slot that another is writing to")
-      job.inputs.push(Picture.of(shape, memory))
+      job.inputs.push(Picture.of(@shapes[placed.buffer], @slots.share(placed.slot)))
     } else {
-      :held(memory) = replace(edit slot, :lent) else panic("no slot has two writers at once")
-      job.loans.push(Loan { slot: placed.slot, memory })
+      job.loans.push(Loan { slot: placed.slot, memory: @slots.lend(placed.slot) })
     }
   })
 

@@ -333,6 +333,8 @@ fn Canvas.open_all_rows(edit self) {
   @is_whole = true
 }
 
+pub spec fn Sheet.bytes(self) -> Int { 4 * @pixels.size }
+
 // The pixel that a pass would find at this place.
 spec fn Sheet.shown_at(self, at: Int) -> Int {
   if @is_stale(at) { 0 } else { @pixels[at] }

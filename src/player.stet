@@ -5,10 +5,11 @@ import tasks { Notify }
 import ./board { Bells, Board, Job, Loan }
 import ./budget
 import ./crew
-import ./picture { Canvas, Picture }
+import ./picture { Canvas, Picture, Sheet }
 import ./recording { Recording }
 import ./scheduler { Limits, Scheduler }
 import ./sequence { Sequence, Use }
+import ./slots { Slots }
 import ./timings
 import ./trace { Trace }
 
@@ -63,6 +64,11 @@ pub fn play<S: Copy + Owned, E: Copy>(
   show: concurrent fn(edit S, Frame) -> Flow fails E,
   brief_limit: Duration = timings.default_brief_limit,
 ) -> Played<S> fails PlayError | E {
+  // Only the slots make sheets, and their plan is within the budget.
+  claim never uses Sheet.black except [Slots.allocate, show]
+  claim before Slots.new(slot_bytes) { slot_bytes.sum() <= options.budget_bytes }
+  claim Slots.new.calls.size <= 1
+
   workers = options.workers else min(cores.count(), max_workers)
   screen = sequence.find_buffer(options.screen) catch _ { fail :unknown_screen(options.screen) }
   scheduler = plan(sequence, screen, options, options.frames_in_flight else workers + 2)
