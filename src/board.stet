@@ -81,6 +81,15 @@ pub fn Board.new(
 // Takes back the worker's finished pass, if it has one, and puts its next one in `job`. `job.end`
 // has to be the time now, which saves reading the clock again as the next pass starts.
 pub fn Board.next_pass(edit self, worker: u8, edit job: Job) -> Order {
+  // A worker rests only if another thread will be back: one that's running the oldest task or a
+  // brief pass, or the presenter, who has been told of a frame.
+  claim if result is :rest(_) {
+    @scheduler.is_done()
+      or @scheduler.oldest_is(:running)
+      or @crew.runner is not none
+      or (@scheduler.next_show() is not none and @is_show_announced)
+  }
+
   if @is_closed { return :quit }
   @now = max(@now, job.end)
   if job.task.take() is some(task) {
@@ -112,6 +121,11 @@ pub fn Board.next_show(edit self, edit job: Job) -> Order? {
 }
 
 pub fn Board.finish_show(edit self, edit job: Job) {
+  // Unless a runner will be back, the next frames have begun, and if the oldest task is a pass that
+  // can start, a resting worker has been summoned.
+  claim @crew.runner is not none or @scheduler.is_done() or @scheduler.has_tasks()
+  claim @crew.runner is not none or not (@scheduler.oldest_is(:ready) and @crew.can_summon())
+
   task = job.task.take() else panic("a frame is being shown")
   end_binding = @scheduler.task(task).end_binding()
   @now = max(@now, job.end)
@@ -165,6 +179,9 @@ inline fn Board.announce_show(edit self) {
 }
 
 inline fn Board.wake_a_worker(edit self) {
+  claim @scheduler.is_like(old @scheduler) and @crew.runner == old @crew.runner
+  claim @crew.runner is not none or not (@scheduler.oldest_is(:ready) and @crew.can_summon())
+
   if not @crew.can_summon() { return }
   if @crew.needs_watcher(@now) or @find_pass(@crew.has_runner(@now)) is not none {
     @bells.workers[@crew.summon()].wake_all()

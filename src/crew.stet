@@ -15,7 +15,7 @@ pub type Rest = wait | watch
 pub type Crew {
   // A runner is late once its pass has taken this long.
   patience: Duration,
-  runner: u8? = none,
+  pub readonly runner: u8? = none,
   last_run: MonotonicTime = MonotonicTime.distant_past(),
   // Until then, brief passes are spread.
   wary_until: MonotonicTime = MonotonicTime.distant_past(),

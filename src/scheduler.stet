@@ -171,11 +171,11 @@ pub inline fn Scheduler.next_pass(edit self) -> Size? {
   claim @is_at_rest() and @is_like(old self)
 
   // There's no deadlock: the oldest task is running, or is returned here, or is the next to show.
-  claim if (old self).has_tasks() {
-    (old self).is_running(old @tasks.start)
-      or result == old @tasks.start
-      or (old self).next_show() == old @tasks.start
+  claim if @has_tasks() {
+    @oldest_is(:running) or result == @tasks.start or @next_show() == @tasks.start
   }
+
+  claim if @oldest_is(:ready) { result == @tasks.start }
 
   proof if @has_tasks() { oldest_is_free(self) }
 

@@ -49,10 +49,10 @@ spec fn Scheduler.has_unfinished_oldest(self) -> Bool {
   not @has_tasks() or @tasks.all[@tasks.start].stage is not :finished
 }
 
-spec fn Scheduler.has_tasks(self) -> Bool { @tasks.start < @tasks.end }
+pub spec fn Scheduler.has_tasks(self) -> Bool { @tasks.start < @tasks.end }
 
-spec fn Scheduler.is_running(self, id: Int) -> Bool {
-  @tasks.all.get(id) is some(task) and task.stage is :running
+pub spec fn Scheduler.oldest_is(self, stage: Stage) -> Bool {
+  @has_tasks() and @tasks.all[@tasks.start].stage == stage
 }
 
 spec fn Scheduler.seats(self) -> [Seat] { @buffers.lines.seats }
@@ -161,7 +161,7 @@ proof fn room_for_step(sequence: Sequence, at: Int, shares: [Share], demands: [D
 
 // Unless the oldest task is running, it has all of its turns and needs no spare. So it's ready, or
 // else it shows a frame.
-proof fn oldest_is_free(scheduler: Scheduler) {
+pub proof fn oldest_is_free(scheduler: Scheduler) {
   require scheduler.is_at_rest(), scheduler.has_tasks()
 
   spec id = scheduler.tasks.start
