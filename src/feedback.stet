@@ -22,6 +22,8 @@ pub fn find(sequence: Sequence, uses: [List<Use>], records: [Record]) -> List<Fe
   // Each scene is taken by itself, since two scenes' waits could make a loop that neither has.
   var cuts = List<Int>()
   for step in sequence.steps {
+    // A step with no frames changes no scene.
+    if not step.during.has(step.during.start) { continue }
     cuts.push(step.during.start)
     if step.during.end is some(end) { cuts.push(end) }
   }

@@ -1,21 +1,24 @@
 import ./scheduler { Holds }
-import ./sketches { Name, Role, Sketch, Sketches, Timing, sequence_of }
+import ./sequence { Frames }
+import ./sketches { Demo, Role, Sketch, Sketches, Timing }
 
-// Analyzes ten frames that show buffer a, in which step n takes n + 1 milliseconds.
-fn feedback_in(sketches: [Sketch]) -> List<Feedback> {
-  sequence = sequence_of(sketches)
+// Analyzes a demo in which step n takes n + 1 milliseconds.
+fn feedback_of(demo: Demo) -> List<Feedback> {
+  sequence = demo.sequence()
   start = Clock.monotonic()
   var records = List<Record>()
-  for frame in 0..10 {
-    for step in 0..=sketches.size {
-      if sketches.get(step) is some(sketch) and not sketch.runs_in(frame) { continue }
+  for frame in 0..demo.frames {
+    for step in 0..=demo.parts.size {
+      if demo.parts.get(step) is some(part) and not part.runs_in(frame) { continue }
       end = start + 1ms * (step + 1)
       records.push(Record { frame, step: u32(step), worker: 0, start, end, holds: Holds {} })
     }
   }
 
-  find(sequence, sequence.uses_by_step(0), records)
+  find(sequence, sequence.uses_by_step(demo.screen), records)
 }
+
+fn feedback_in(sketches: [Sketch]) -> List<Feedback> { feedback_of(Demo.of(sketches, frames: 10)) }
 
 fn described(sketches: [Sketch]) -> List<Text> {
   feedback_in(sketches).map(found => {
@@ -73,18 +76,18 @@ test "a loop is blamed only for the frames that have it" {
 }
 
 // Whether one task has to wait for an earlier one, however many spares there are.
-fn must_wait(roles: [[Role; 4]], earlier: Int, later: Int) -> Bool {
-  Name.all.any(name => {
-    (before, after) = (roles[earlier][Int(name)], roles[later][Int(name)])
-    is_hidden = roles[earlier + 1..later].any(between => between[Int(name)].overwrites)
+fn must_wait(roles: [List<Role>], earlier: Int, later: Int) -> Bool {
+  any buffer in 0..roles[later].size {
+    (before, after) = (roles[earlier][buffer], roles[later][buffer])
+    is_hidden = roles[earlier + 1..later].any(between => between[buffer].overwrites)
     writes = before.overwrites or before.updates
     not is_hidden and ((writes and after.reads) or (before is not :ignore and after.updates))
-  })
+  }
 }
 
 test "the passes that are blamed are just those that wait for themselves" (drawn: Sketches) {
   sketches = drawn.map(sketch => Sketch { ..sketch, timing: :always })
-  one_frame = sketches.map(sketch => sketch.roles) + [pass(:read, :ignore).roles]
+  one_frame = (sketches + [pass(:read, :ignore)]).map(sketch => copy sketch.roles[..])
   roles = List.filled_by(one_frame.size * 10, task => one_frame[task % one_frame.size])
   blamed = feedback_in(sketches).flat_map(found => found.passes)
   for step in 0..sketches.size {
@@ -95,4 +98,54 @@ test "the passes that are blamed are just those that wait for themselves" (drawn
 
     expect blamed.has("pass {step}") == waiting[1..].any(task => task % one_frame.size == step)
   }
+}
+
+// Returns the steps that, by way of others, wait for themselves if this frame is played on and on.
+fn looping_steps(demo: Demo, frame: Int) -> List<Int> {
+  steps = demo.steps_in(frame)
+  show =
+    List.filled_by(demo.shapes.size, at => if at == demo.screen { Role.read } else { Role.ignore })
+  one_frame = steps.map(step => copy demo.parts[step].roles) + [show]
+  (roles, count) = (one_frame + one_frame, one_frame.size)
+  followers = List.filled_by(count, at => {
+    List.filled_by(count, gap => at + 1 + gap).filter(later => must_wait(roles, at, later))
+  })
+
+  var looping = List<Int>()
+  for at, step in steps {
+    var reached = Set<Int>(), pending = copy followers[at]
+    while pending.pop() is some(task) {
+      if reached.has(task % count) { continue }
+      reached.add(task % count)
+      pending.extend(followers[task % count])
+    }
+
+    if reached.has(at) { looping.push(step) }
+  }
+
+  looping
+}
+
+fn Demo.steps_in(self, frame: Int) -> List<Int> {
+  List.filled_by(@parts.size, step => step).filter(step => @parts[step].runs_in(frame))
+}
+
+test "each scene of a long demo blames just its own loops, if it has two frames" (seed: u32) {
+  demo = Demo.random(seed)
+  found = feedback_of(demo)
+  frames = List.filled_by(demo.frames, frame => frame)
+  for scene in frames.chunks_by(frame => demo.steps_in(frame)) {
+    (first, last) = (scene[0], scene[scene.size - 1])
+    loops = found.filter(feedback => first <= feedback.first_frame <= last)
+    expect loops.all(feedback => feedback.first_frame == first and feedback.last_frame == last)
+    expected = if first == last { [] } else { looping_steps(demo, first) }
+    expect loops.flat_map(feedback => feedback.passes).filter(name => name != "(show)").sorted()
+      == expected.map(step => "pass {step}").sorted()
+  }
+}
+
+test "a pass that never runs doesn't cut a scene in two" {
+  var demo = Demo.of([pass(:zoom, :ignore), pass(:ignore, :overwrite)], frames: 2)
+  demo.parts[1].during = Frames { start: 1, end: each(0, 1) }
+  expect feedback_of(demo) is [Feedback { first_frame: 0, last_frame: 1, passes: ["pass 0"], .. }]
 }
