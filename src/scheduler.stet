@@ -118,6 +118,11 @@ pub type Scheduler {
       is_unused(@script.uses, @script.during, buffer, @frames_begun)
     }
   }
+  claim every method {
+    @script.uses == old @script.uses
+      and @script.during == old @script.during
+      and @limits == old @limits
+  }
 
 pub fn Scheduler.new(
   sequence: Sequence,
@@ -131,7 +136,8 @@ pub fn Scheduler.new(
     if sequence.steps.any(step => zooms(step.uses, buffer)) { share.demand.own >= 2 }
   }
 
-  claim result.is_at_rest() and result.frames_shown == 0
+  claim result.is_at_rest() and result.frames_shown == 0 and result.limits == limits
+  claim result.script.is_for(sequence, screen)
   claim result.buffers.renamer.slot_bytes.sum() == total_bytes(shares)
 
   buffers = Buffers.new(shares)

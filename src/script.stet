@@ -24,11 +24,7 @@ pub type Script {
   claim every ending in @endings { is_unused(@uses, @during, ending.buffer, ending.frame) }
 
 pub fn Script.new(sequence: Sequence, screen: Size) -> Script {
-  claim result.show_step == sequence.steps.size
-  claim result.uses[result.show_step] == [Use { buffer: screen, access: :read }]
-  claim every at, step in sequence.steps {
-    result.uses[at] == step.uses and result.during[at] == step.during
-  }
+  claim result.is_for(sequence, screen)
 
   uses = sequence.uses_by_step(screen)
   during = sequence.steps.map(step => step.during) + [Frames {}]
@@ -123,6 +119,12 @@ fn scene_at(during: [Frames], frame: Size) -> Scene {
   }
 
   scene
+}
+
+pub spec fn Script.is_for(self, sequence: Sequence, screen: Size) -> Bool {
+  @show_step == sequence.steps.size
+    and @uses[@show_step] == [Use { buffer: screen, access: :read }]
+    and every at, step in sequence.steps { @uses[at] == step.uses and @during[at] == step.during }
 }
 
 // Whether `step` is the first of a frame's steps that comes after `before`, which may be -1.

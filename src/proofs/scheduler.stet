@@ -74,6 +74,7 @@ pub spec fn Scheduler.has_shown_as(self, other: Scheduler) -> Bool {
   @frames_shown == other.frames_shown
     and @limits == other.limits
     and @script.uses == other.script.uses
+    and @script.during == other.script.during
     and @buffers.renamer.slot_bytes == other.buffers.renamer.slot_bytes
 }
 
