@@ -24,7 +24,6 @@ pub fn demands(sequence: Sequence, frames_in_flight: Size) -> List<Demand> {
   })
 
   for done, step in sequence.steps {
-    invariant found.size == sequence.buffers.size
     invariant every buffer, demand in found {
       demand.bytes == 4 * sequence.buffers[buffer].shape.area()
         and demand.own

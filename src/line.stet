@@ -54,6 +54,7 @@ pub type Lines {
       }
     }
   }
+  // The bindings and the lines agree with the seats.
   claim every buffer in 0..@lines.size { @lines[buffer].end >= 1 }
   claim @seats.size == @bindings.end
   claim every number in 0..@seats.size { @seats[number].describes(@bindings.all[number]) }
@@ -355,10 +356,7 @@ pub proof fn waits_for_a_reason(lines: Lines, number: Int) {
       and seats[earlier].turn is not :done
   }
 
-  count_range(seats, other => other.holds(seat.buffer, seat.version))
-  count_range(seats, other => other.waits_for(seat.buffer, seat.version))
   prove lines.is_waiting(lines.line_of(seat).first, seat.buffer, seat.version)
-  prove lines.line_of(seat).holders > 0
 }
 
 proof fn empty_line(lines: Lines, buffer: Int, version: Int) {
@@ -366,10 +364,4 @@ proof fn empty_line(lines: Lines, buffer: Int, version: Int) {
     0 <= buffer < lines.lines.size,
     0 <= version < lines.lines[buffer].end
   claim (lines.line(buffer, version).holders == 0) == are_done(lines.seats, buffer, version)
-
-  count_range(lines.seats, seat => seat.holds(buffer, version))
-  count_range(lines.seats, seat => seat.waits_for(buffer, version))
-  prove if lines.line(buffer, version).waiting > 0 { lines.line(buffer, version).holders > 0 } by {
-    prove lines.is_waiting(lines.line(buffer, version).first, buffer, version)
-  }
 }

@@ -68,9 +68,6 @@ fn Sheet.reshape(edit self, shape: Shape) {
 
   spec before = self
   for word in 0..@marks.size {
-    invariant @width == before.width
-      and @marks == before.marks
-      and @pixels.size == before.pixels.size
     invariant if before.is_at_rest() {
       every at in 0..@pixels.size {
         @pixels[at] == if at / @width / rows_per_word < word { 0 } else { before.pixels[at] }
@@ -78,10 +75,6 @@ fn Sheet.reshape(edit self, shape: Shape) {
     }
 
     @clear_rows(word, @marks[word].drawn)
-  }
-
-  prove every at in 0..shape.area() { at / shape.width < shape.height } by {
-    row_bounds(at, shape.width, 0, shape.height)
   }
 
   @width = shape.width
@@ -96,23 +89,12 @@ fn Sheet.clear_rows(edit self, word: Size, rows: u64) {
     @pixels[at] == if has_row(word, rows, at / @width) { 0 } else { (old @pixels)[at] }
   }
 
-  spec before = self
   var left = rows
   while left != 0 {
-    invariant @width == before.width
-      and @marks == before.marks
-      and @pixels.size == before.pixels.size
-    invariant every k in 0..64 {
-      if has_bit(left, k) { has_bit(rows, k) }
-    }
-
+    // The rows that are no longer left are black, and no other has changed.
     invariant every at in 0..@pixels.size {
-      @pixels[at]
-        == if has_row(word, rows, at / @width) and not has_row(word, left, at / @width) {
-          0
-        } else {
-          before.pixels[at]
-        }
+      is_cleared = has_row(word, rows, at / @width) and not has_row(word, left, at / @width)
+      @pixels[at] == if is_cleared { 0 } else { (old @pixels)[at] }
     }
 
     first = left.trailing_zeros()
@@ -131,8 +113,6 @@ fn Sheet.clear_rows(edit self, word: Size, rows: u64) {
     clear(edit @pixels[top * @width..], count * @width, ahead: look_ahead)
     prove every at in 0..@pixels.size {
       @pixels[at] == if top <= at / @width < top + count { 0 } else { earlier[at] }
-    } by {
-      all_row_bounds(@pixels.size, @width, top, count)
     }
 
     left &= ~lowest_bits(first + count)
@@ -146,20 +126,11 @@ fn Sheet.clear_stale(edit self) {
 
   spec before = self
   for word in 0..@marks.size {
-    invariant @width == before.width
-      and @pixels.size == before.pixels.size
-      and @marks.size == before.marks.size
-    invariant every other in 0..@marks.size {
-      @marks[other].drawn == before.marks[other].drawn
-        and @marks[other].stale == if other < word { 0 } else { before.marks[other].stale }
-    }
-
     invariant every at in 0..@pixels.size { @shown_at(at) == before.shown_at(at) }
 
     @clear_stale_word(word)
   }
 
-  proof zero_has_no_bits()
   prove every at in 0..@pixels.size { not @is_stale(at) }
 }
 
@@ -169,13 +140,7 @@ inline fn Sheet.clear_stale_word(edit self, word: Size) {
     and @marks == (old @marks).with_item_at(word, Marks { drawn: (old @marks)[word].drawn })
   claim every at in 0..@pixels.size { @shown_at(at) == (old self).shown_at(at) }
 
-  spec before = self
   stale = replace(edit @marks[word].stale, 0)
-  proof zero_has_no_bits()
-  prove every at in 0..@pixels.size {
-    before.is_stale(at) == (@is_stale(at) or has_row(word, stale, at / @width))
-  }
-
   if stale != 0 { @clear_rows(word, stale) }
 }
 
@@ -305,7 +270,6 @@ inline fn Canvas.open_row(edit self, y: Size) {
   edit marks = @sheet.marks[y / rows_per_word]
   stale = marks.stale
   proof one_bit(marks.drawn, y % rows_per_word)
-  proof one_bit(stale, y % rows_per_word)
   proof if before.is_valid() {
     all_row_bounds((y + 1) * @width + @sheet.pixels.size, @width, y, 1)
   }
@@ -327,7 +291,6 @@ fn Canvas.open_all_rows(edit self) {
   claim every at in 0..@sheet.pixels.size { @sheet.pixels[at] == (old self).sheet.shown_at(at) }
   claim if (old self).is_valid() { @is_valid() }
 
-  proof if @is_valid() { all_row_bounds(@sheet.pixels.size, @width, 0, @height) }
   @sheet.clear_stale()
   for word, edit marks in @sheet.marks { marks.drawn = lowest_bits(@height - word * rows_per_word) }
   @is_whole = true

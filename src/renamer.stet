@@ -102,7 +102,6 @@ pub fn Renamer.new(shares: [Share]) -> Renamer {
   for at, share in shares {
     invariant renamer.slot_bytes.sum() == total_bytes(shares[..at]) and renamer.lineages.size == at
     invariant every buffer in 0..at { renamer.demands[buffer] == shares[buffer].demand }
-    invariant every lineage in renamer.lineages { lineage.is_new() }
     invariant every bytes, pool in pool_of_size {
       pool < renamer.pools.size and renamer.pools[pool].bytes == bytes
     }
@@ -122,7 +121,6 @@ fn Renamer.add_pool(edit self, bytes: Size) {
   claim @pools.size == old @pools.size + 1 and @pools[@pools.size - 1].bytes == bytes
   claim every pool in 0..old @pools.size { @pools[pool].bytes == (old @pools)[pool].bytes }
 
-  prove @lineages.sum(lineage => lineage.idle_in(@pools.size)) == 0
   @pools.push(Pool { bytes })
 }
 
@@ -145,14 +143,7 @@ fn Renamer.add_buffer(edit self, share: Share, pool: Size) {
   @owners = proof_only(@owners + [Owner.held(@lineages.size, 0)])
   spec before = self
   for added in 0..copies - 1 {
-    invariant identical(@lineages, before.lineages) and @demands == before.demands
-    invariant slot < @owners.size
-      and @owners[slot] == before.owners[slot]
-      and @slot_bytes[slot] == demand.bytes
     invariant @slot_bytes.sum() == before.slot_bytes.sum() + added * demand.bytes
-    invariant @pools.size == before.pools.size
-      and @pools[pool].spares == before.pools[pool].spares + added
-    invariant every other in 0..@pools.size { @pools[other].bytes == before.pools[other].bytes }
 
     @add_spare(pool)
   }
@@ -357,8 +348,6 @@ inline fn Lineage.pass_placed(edit self) {
   @placed_in_order += 1
   @first_unplaced += 1
   while @first_unplaced < @versions.end {
-    invariant @is_counted_so_far() and @placed_in_order > old @placed_in_order
-
     status = @versions.at(@first_unplaced).status
     if status is :unplaced { return }
     @placed_in_order += Int(status is not :retired)
@@ -440,9 +429,6 @@ pub proof fn slot_is_waiting(renamer: Renamer, buffer: Int, number: Int) {
   require renamer.demands[buffer].own >= if versions[number - 1].status is :retired { 1 } else { 2 }
 
   claim renamer.lineages[buffer].idle_for() == number
-
-  prove renamer.lineages[buffer].first_unplaced == number
-  count_range(versions[..number - 1], version => version.status is not :retired)
 }
 
 pub proof fn slots_differ(renamer: Renamer, buffer: Int, number: Int) {

@@ -76,6 +76,7 @@ spec fn place_of(number: Int, size: Int) -> Int {
   if 0 <= number < 1 << 62 and 0 < size < 1 << 62 { number & (size - 1) } else { 0 }
 }
 
+// No two items of a ring have the same place.
 proof fn places_differ(start: Int, end: Int, number: Int, size: Int) {
   require 0 <= start <= number < end < 1 << 62, end - start <= size, is_power_of_two(size)
   claim every other in start..end {
@@ -96,13 +97,5 @@ proof fn doubling(start: Int, end: Int, size: Int) {
   claim every number in start..end {
     place_of(number, 2 * size) == place_of(number, size)
       or place_of(number, 2 * size) == place_of(number, size) + size
-  } by {
-    doubled_place(number, size)
   }
-}
-
-proof fn doubled_place(number: Int, size: Int) {
-  require 0 <= number < 1 << 62, is_power_of_two(size), size < 1 << 60
-  claim (number & (2 * size - 1)) == (number & (size - 1))
-    or (number & (2 * size - 1)) == (number & (size - 1)) + size by bits
 }

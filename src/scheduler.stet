@@ -142,10 +142,6 @@ pub fn Scheduler.new(
 
   buffers = Buffers.new(shares)
   script = Script.new(sequence, screen)
-  prove every at, step in sequence.steps { have_room(step.uses, buffers.renamer.demands) } by {
-    room_for_step(sequence, at, shares, buffers.renamer.demands)
-  }
-
   queue = Queue { starved: List.filled(buffers.renamer.pool_count(), TaskSet.new()) }
   var scheduler = Scheduler {
     script,
@@ -306,7 +302,6 @@ inline fn Scheduler.finish_binding(edit self, number: Size, frame: Size, step: u
   @behind_from = proof_only(number + 1)
   loop {
     invariant @is_sound() and @is_like(old self) and @buffers.lines.is_moving(buffer, version)
-    invariant @behind_from == number + 1 and @behind_to == old @behind_to
 
     match @buffers.move_on(buffer, version) {
       :admitted(later) => @end_wait(later, frame, step)
@@ -359,13 +354,6 @@ inline fn Scheduler.forget_finished(edit self) {
   claim @is_at_rest() and @frames_shown == old @frames_shown + Int(is_show)
 
   while not @tasks.is_empty() {
-    invariant @is_sound() and @is_caught_up() and @has_whole_frames()
-    invariant @tasks.all == old @tasks.all and @tasks.start >= old @tasks.start
-    invariant @script.show_step == old @script.show_step
-    invariant every id in old @tasks.start + 1..@tasks.end {
-      if @tasks.all[id].step == @script.show_step { @tasks.all[id].stage is :waiting }
-    }
-
     invariant @frames_shown == old @frames_shown + Int(is_show and @tasks.start > old @tasks.start)
 
     oldest = @tasks.at(@tasks.start)
@@ -499,11 +487,7 @@ pub inline fn Scheduler.begin_frames(edit self) {
 
   horizon = @frames_shown + @limits.frames_in_flight
   end = if @limits.frames is some(frames) { min(frames, horizon) } else { horizon }
-  while @frames_begun < end {
-    invariant @is_at_rest() and @has_shown_as(old self)
-
-    @begin_frame()
-  }
+  while @frames_begun < end { @begin_frame() }
 }
 
 fn Scheduler.begin_frame(edit self) {
@@ -520,11 +504,6 @@ fn Scheduler.begin_frame(edit self) {
   @script.go_to(frame)
   spec script = @script
   for at in 0..@script.scene.steps.size {
-    invariant @is_sound()
-      and @is_caught_up()
-      and @has_unfinished_oldest()
-      and @has_shown_as(old self)
-    invariant identical(@script, script)
     invariant if at < script.scene.steps.size {
       @frames_begun == frame
         and step_ahead_of(@tasks.all, @tasks.end, script.show_step)
@@ -582,7 +561,6 @@ inline fn bind(edit buffers: Buffers, id: Size, uses: [Use], edit queues: [Queue
     waits_of(buffers.lines.seats, other) == waits_of(old buffers.lines.seats, other)
   }
 
-  proof count_range(buffers.lines.seats, seat => seat.task == id and seat.turn is :waiting)
   var unmet: u32 = 0
   for done, use in uses {
     invariant has_bound(buffers, old buffers, id, uses[..done])

@@ -70,14 +70,7 @@ fn endings_of(uses: [List<Use>], during: [Frames], buffer_count: Size) -> List<E
       if end is some(frame) { is_unused(uses[..step], during, buffer, frame) }
     }
 
-    for done, use in uses[step] {
-      invariant every buffer, end in ends {
-        if end is some(frame) {
-          is_unused(uses[..step], during, buffer, frame)
-            and every at in 0..done { uses[step][at].buffer != buffer or has_ended(frames, frame) }
-        }
-      }
-
+    for use in uses[step] {
       edit end = ends[use.buffer]
       end = if (end, frames.end) is (some(a), some(b)) { max(a, b) } else { none }
     }
@@ -85,8 +78,6 @@ fn endings_of(uses: [List<Use>], during: [Frames], buffer_count: Size) -> List<E
 
   var endings = List<Ending>()
   for buffer, end in ends {
-    invariant every ending in endings { is_unused(uses, during, ending.buffer, ending.frame) }
-
     if end is some(frame) { endings.push(Ending { buffer, frame }) }
   }
 
@@ -99,12 +90,6 @@ fn scene_at(during: [Frames], frame: Size) -> Scene {
 
   var scene = Scene { steps: [], start: frame, end: Int.max_value() }
   for step, frames in during {
-    invariant scene.start == frame and frame < scene.end
-    invariant every earlier in 0..step { is_steady(during[earlier], scene) }
-    invariant every at in 0..scene.steps.size {
-      is_next(during, frame, step_before(scene.steps, at), scene.steps[at])
-    }
-
     invariant step_before(scene.steps, scene.steps.size) < step
     invariant every later in step_before(scene.steps, scene.steps.size) + 1..step {
       not runs_in(during[later], frame)

@@ -1,3 +1,5 @@
+// Why a binding finds the right pixels, and why the oldest task never has to wait.
+
 part of buffers
 
 // A task that nothing unfinished comes before has all of its turns, and needs no spare.
@@ -75,8 +77,6 @@ proof fn has_memory(buffers: Buffers, number: Int) {
   require seat.turn is :started or (seat.turn is :admitted and seat.access is not :overwrite)
 
   claim buffers.version_of(seat).status is :placed
-
-  if seat.version > 0 { prove buffers.makers[seat.buffer][seat.version] <= number }
 }
 
 proof fn finds_previous_write(buffers: Buffers, number: Int) {
@@ -90,14 +90,16 @@ proof fn finds_previous_write(buffers: Buffers, number: Int) {
   spec found = buffers.last_write(buffers.version_of(seat).slot)
   claim buffers.version_of(seat).status is :placed and is_previous_write(seats, number, found)
 
-  has_memory(buffers, number)
+  // The slot's last write is to this version, and had its turn before this binding did.
   prove if found is some(last) {
     last < number and seats[last].shares_line(seat) and seats[last].turn is :done
   }
 
+  // Any other write before this binding was to an earlier version, or was done before that one.
   prove every earlier in 0..number {
     if writes_to(seats[earlier], seat.buffer) { found is some(last) and earlier <= last }
   } by {
+    has_memory(buffers, number)
     cases seats[earlier].version == seat.version
   }
 }

@@ -47,20 +47,14 @@ spec fn has_row(word: Int, rows: u64, y: Int) -> Bool {
   y / rows_per_word == word and has_bit(rows, y % rows_per_word)
 }
 
-proof fn row_bounds(at: Int, width: Int, top: Int, count: Int) {
-  require at >= 0, width > 0, top >= 0, count >= 0
-  claim (top * width <= at < top * width + count * width) == (top <= at / width < top + count)
-}
-
 proof fn all_row_bounds(size: Int, width: Int, top: Int, count: Int) {
   require width > 0, top >= 0, count >= 0
   claim every at in 0..size {
     (top * width <= at < top * width + count * width) == (top <= at / width < top + count)
-  } by {
-    row_bounds(at, width, top, count)
   }
 }
 
+// `first` and `count` are the lowest run of set bits, as `clear_rows` finds it.
 proof fn first_run(rows: u64, first: Int, count: Int, k: Int) {
   require rows != 0, 0 <= k < 64, 0 <= first < 64, 0 <= count <= 64
   require first == rows.trailing_zeros(), count == (~(rows >> first)).trailing_zeros()

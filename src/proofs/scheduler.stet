@@ -139,27 +139,6 @@ spec fn has_bound(buffers: Buffers, before: Buffers, id: Int, uses: [Use]) -> Bo
     }
 }
 
-proof fn room_for_step(sequence: Sequence, at: Int, shares: [Share], demands: [Demand]) {
-  require 0 <= at < sequence.steps.size,
-    demands.size == shares.size,
-    shares.size == sequence.buffers.size
-  require every buffer, share in shares { demands[buffer] == share.demand }
-  require every buffer, share in shares {
-    if sequence.steps.any(step => zooms(step.uses, buffer)) { share.demand.own >= 2 }
-  }
-
-  spec uses = sequence.steps[at].uses
-  claim have_room(uses, demands)
-
-  prove every later in 0..uses.size {
-    every earlier in 0..later {
-      if uses[earlier].buffer == uses[later].buffer and uses[later].access is :overwrite {
-        zooms(uses, uses[later].buffer)
-      }
-    }
-  }
-}
-
 // Unless the oldest task is running, it has all of its turns and needs no spare. So it's ready, or
 // else it shows a frame.
 pub proof fn oldest_is_free(scheduler: Scheduler) {
@@ -176,16 +155,10 @@ pub proof fn oldest_is_free(scheduler: Scheduler) {
     or (task.stage is :waiting and task.step == scheduler.script.show_step)
 
   if task.stage is not :running {
-    prove every seat in seats {
-      if seat.task < id { seat.turn is :done }
-    }
-
     prove every at, seat in seats {
       if seat.task == id { seat.turn is :admitted and not scheduler.lacks_spare(id, at) }
     } by {
       oldest_can_run(scheduler.buffers, at)
     }
-
-    count_range(seats, seat => seat.task == id and seat.turn is :waiting)
   }
 }
