@@ -71,9 +71,12 @@ test "if a brief pass turns out to be long, the watcher takes over, and wakes an
 }
 
 test "after a surprise, brief passes are spread for as long as it took, and no longer" {
-  var rig = Rig.new([writer, reader, reader, reader, reader], 2)
-  while rig.call(0) is :run {}
-  rig.show()
+  var rig = Rig.new([writer, reader, reader, reader, reader], 7)
+  for _ in 0..6 {
+    while rig.call(0) is :run {}
+    rig.show()
+  }
+
   expect rig.call(0) is :run
   rig.now += 60us
   expect rig.call(0) is :run and rig.call(1) is :run

@@ -50,9 +50,10 @@ pub fn Timings.length(self, step: Size) -> Length {
 // Whether a pass of this step should keep other brief passes waiting for its worker.
 pub fn Timings.runs_alone(self, step: Size) -> Bool { @way is :alone and @length(step) is :brief }
 
-// Whether a pass was expected to be brief, and wasn't.
+// Whether a pass was expected to be brief, and took far longer. One that's always near the limit
+// will often pass it, which says nothing about those behind it.
 pub inline fn Timings.is_surprise(self, step: Size, took: Duration) -> Bool {
-  took >= @brief_limit and @length(step) is :brief
+  took >= max(@brief_limit, @totals[step]) and @length(step) is :brief
 }
 
 pub inline fn Timings.add(edit self, step: Size, took: Duration, now: MonotonicTime) {

@@ -43,3 +43,13 @@ test "with no limit, nothing is brief" {
   var rig = Rig.new(0s)
   expect rig.run(100, 0s, 0s) == 0
 }
+
+test "a surprise is a brief step's pass that's over the limit, and four times its usual" {
+  var rig = Rig.new()
+  _ = rig.run(100, 1us, 1us)
+  expect rig.timings.is_surprise(0, 50us) and not rig.timings.is_surprise(0, 49us)
+  expect not rig.timings.is_surprise(1, 1s)
+
+  _ = rig.run(100, 40us, 40us)
+  expect rig.timings.is_surprise(0, 170us) and not rig.timings.is_surprise(0, 150us)
+}
