@@ -18,6 +18,7 @@
 - A frame is shown once all of its passes have finished, even those that the screen doesn't depend on.
 - When there's a choice, the pass that was written first runs first. While one worker is running the brief passes, the others choose only among the long ones, and a brief pass counts as waiting for a worker.
 - A pass is brief if its last few runs averaged under 50 µs. One that hasn't run yet is long.
+- If a brief pass takes over 50 µs and four times its usual, or another worker finds it still running after 50 µs, brief passes are spread for as long as it has taken, up to 1 ms.
 - In the trace, a pass's time includes the scheduling just before it.
 - After a late frame, the interval counts from that frame. No frames are dropped or hurried to catch up.
 - Spares are planned before the first frame. Buffers take turns at the budget, the largest first, and none gets more than the frames in flight could use. The trace's `memory_bytes` is that plan, even if some of it was never allocated.

@@ -61,7 +61,7 @@ fn main() {
 
 The smallest budget is four bytes for each pixel of each buffer, and twice that for a buffer that one pass both reads and overwrites. `play` refuses less, and says what it needs. The rest becomes spares, which buffers with the same number of pixels share. Each is allocated when it's first needed.
 
-Passes that take less than 50 µs run one after another on one worker, unless spreading them turns out to be faster. If one of them is suddenly slow, another worker takes over the rest within about 2 ms.
+Passes that take less than 50 µs run one after another on one worker, unless spreading them turns out to be faster. If one of them is suddenly slow, the rest are spread over all the workers as soon as it ends, or within about 2 ms if it's still running.
 
 ## The trace
 `played.trace.summary()` gives the pace of the frames, each pass's time, how often it was renamed or had no spare, and each *feedback loop*. That's a group of passes that wait for their own work on an earlier frame, so that no spare can make them overlap. If a loop needs nearly the whole frame, it's what limits your frame rate:
@@ -101,15 +101,26 @@ It plays 10,800 frames at 1280 by 720, each of 163 cheap passes. These are the m
 
 On the smallest budget there's only one screen, and most of the time goes to filling it.
 
+bench/surprise.stet times 40 passes that cost nothing until a frame in which each takes 200 µs. Four workers finish such a frame in about 2.2 ms, and the slowest of 50 in about 4 ms.
+
 ## What's proved, and what's tested
+The proofs cover any sequence and budget, and any order in which passes start and finish. They're about calls that return, so they don't rule out a panic. They stop at the lock: the threads in src/player.stet, which carry out what the scheduler says, are only tested.
+
 Proved:
-- The plan for the memory never exceeds the budget, gives each buffer the copies that it asks for as its minimum, and is refused only if those don't fit. Working out what each buffer asks for, and allocating no more than what's planned, are only tested.
-- A canvas for an overwrite starts out black whatever its memory held, and `row` and `pixels` show and change only what they should.
+- **The same pixels.** Each frame has just the passes whose `during` includes it. A pass that reads or updates a buffer, or the showing of a frame, is given the memory that the previous write of that buffer went to, in the order they were written. That write has finished, and no other has been given the memory since. If there's no previous write, the memory has never been given to a writer. Only readers have the same memory at the same time. Handing that memory to the effect, in the right order, is only tested. (`Buffers.start`, and the claims on `Scheduler`.)
+- **Frames in order.** The frame that's handed out to be shown is always the next by number, and every pass before it has finished. (`Scheduler.next_show`, `Board.next_show`.)
+- **Renaming only for an overwrite.** A read or an update is never renamed, and an overwrite's canvas is all black, whatever picture its memory held. That an overwrite is the one to get the black canvas is only tested.
+- **Clearing never shows.** `row` and `pixels` return the canvas's picture, writing there changes only those pixels, and the finished picture is the one that the pass saw. Whatever it wrote, the memory that it hands back is black wherever it isn't marked as drawn, which is what the next canvas relies on. (src/picture.stet, src/proofs/picture.stet.)
+- **No deadlock in the scheduler.** Until the last frame is shown, there's a task or a frame to begin. The oldest task is running, or else has its pixels, needs no spare and is offered. A worker rests only if the demo is over, or the oldest task is running, or a worker is running brief passes, or the presenter has been told of a frame. That the threads then wake and come back is only tested. (`Scheduler.next_pass`, `oldest_is_free`, `Board.next_pass`.)
+- **The budget.** A budget is refused only if it's below the smallest, as that's given above. The plan never exceeds it, and nor do all the black buffers that are ever allocated, taken together. That the runtime never copies one, unless you keep a picture, is only tested, by the peak memory of a real run. (`budget.divide`, `Slots`, `player.play`.)
+
+Checked on every call, with a panic if it's wrong:
+- A pass that's taken from a queue really is ready, and unless it's the oldest, there really are spares for it.
+- Indexes and sizes, such as a row's number.
 
 Only tested:
-- Frames equal those of a plain loop over the passes, and arrive in order. That's tried on generated sequences, in simulated orders of the threads, and on real threads with 1080p frames, with 1,000 passes and with the benchmark.
-- Only an overwritten buffer is renamed, nothing deadlocks on any budget, and with spares enough a pass waits only for its pixels. These are tried on generated sequences whose passes start and finish in random orders, and each choice is compared with a plain scheduler's. The top of src/renamer.stet says why it can't deadlock.
-- A brief pass that turns slow doesn't hold up the others, and a failure in your closure stops the workers.
-- The trace blames exactly the passes that wait for themselves, and frames keep to the interval.
-
-Indexes and sizes, such as a row's number, are checked at run time.
+- Whole frames equal those of a plain loop over the passes, and reach your closure in order. That's tried on generated demos of up to 40 passes and 16 buffers, whose scenes begin and end at any frame, in simulated orders of the threads, and on real threads with 1080p frames, with 1,000 passes and with the benchmark.
+- With spares enough, a pass waits only for its pixels, and the oldest that can run goes first. Passes start and finish in random orders, and each choice is compared with a plain scheduler's.
+- No wake-up is lost. Generated demos are played on a test's own clock, with passes from 0 to 7 ms, and after every step no work may be left to a sleeping thread. The threads also run in simulated orders, under a clock that jumps.
+- When brief passes turn slow, all the workers share them. That's tested on such a clock for 40 passes, and on real threads for two.
+- A failure in your closure stops the workers, the trace blames exactly the passes that wait for themselves in each scene, and frames keep to the interval.
