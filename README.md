@@ -2,7 +2,7 @@
 A task runtime for demo effects. You write a frame as a plain sequence of passes over named pixel buffers, and say what each pass reads and writes. overlap works out which passes must wait, and runs the rest on worker threads, several frames at a time. A pass that would overwrite a buffer that's still in use gets a spare in its place, which is called *renaming*. You get the frames that running the passes in order would give, in order, within a memory budget.
 
 ## Using it
-Add the package to your program with `stet add PATH/TO/overlap demos/overlap`, and write `trusted` at the end of its line in package.stet. Stet asks that of any package that starts threads. This one uses only threads and the clock.
+Add the package to your program with `stet add PATH/TO/overlap demos/overlap`, and write `trusted` at the end of its line in package.stet. Stet asks that of any package that starts threads. This one uses only threads and the clock. Your program's first `stet prove` checks the scheduler's proofs again, which takes about half a minute.
 
 ```stet
 import demos/overlap { Canvas, Options, Pass, Picture, Pixel, Sequence }
@@ -112,7 +112,7 @@ Proved:
 - **Renaming only for an overwrite.** A read or an update is never renamed, and an overwrite's canvas is all black, whatever picture its memory held. That an overwrite is the one to get the black canvas is only tested.
 - **Clearing never shows.** `row` and `pixels` return the canvas's picture, writing there changes only those pixels, and the finished picture is the one that the pass saw. Whatever it wrote, the memory that it hands back is black wherever it isn't marked as drawn, which is what the next canvas relies on. (src/picture.stet, src/proofs/picture.stet.)
 - **No deadlock in the scheduler.** Until the last frame is shown, there's a task or a frame to begin. The oldest task is running, or else has its pixels, needs no spare and is offered. A worker rests only if the demo is over, or the oldest task is running, or a worker is running brief passes, or the presenter has been told of a frame. That the threads then wake and come back is only tested. (`Scheduler.next_pass`, `oldest_is_free`, `Board.next_pass`.)
-- **The budget.** A budget is refused only if it's below the smallest, as that's given above. The plan never exceeds it, and nor do all the black buffers that are ever allocated, taken together. That the runtime never copies one, unless you keep a picture, is only tested, by the peak memory of a real run. (`budget.divide`, `Slots`, `player.play`.)
+- **The budget.** A budget is refused only if it's below the smallest, as that's given above. The plan never exceeds it, and nor do all the black buffers that are ever allocated, taken together. That the runtime never copies one, unless you keep a picture, is only tested, by the peak memory of a real run. (`budget.demands`, `player.plan`, `player.play`, `Slots`.)
 
 Checked on every call, with a panic if it's wrong:
 - A pass that's taken from a queue really is ready, and unless it's the oldest, there really are spares for it.

@@ -107,6 +107,8 @@ pub fn play<S: Copy + Owned, E: Copy>(
 
 fn plan(sequence: Sequence, screen: Size, options: Options, frames_in_flight: Size) -> Scheduler
     fails PlayError {
+  spec least = budget.demands(sequence, frames_in_flight).sum(demand => demand.own * demand.bytes)
+  claim fails == (least > options.budget_bytes)
   claim if succeeds {
     result.is_at_rest() and result.buffers.renamer.slot_bytes.sum() <= options.budget_bytes
   }
