@@ -224,6 +224,8 @@ fn trace_of(sketches: [Sketch], options: Options) -> Trace {
   played.trace
 }
 
+fn draw_nothing(_frame: Int, _inputs: [Picture], edit _outputs: [Canvas]) {}
+
 const redraw: List<Sketch> = [Sketch { roles: [:overwrite, :ignore, :ignore, :ignore] }]
 
 test "the trace lists the passes of the last frames, in the order they were written" {
@@ -242,6 +244,39 @@ test "the trace says when a buffer was renamed, and when there was no spare" {
   waiting = trace_of(redraw, Options { ..roomy, budget_bytes: least_bytes(redraw) + 23 })
   expect waiting.events[2] is Event { frame: 1, renamed: [], lacked_spare: "a", .. }
   expect waiting.memory_bytes == least_bytes(redraw)
+}
+
+test "a texture that's loaded once leaves the spares to the screen" {
+  var sequence = Sequence.new()
+  sequence.add_buffer("texture", 4, 4)
+  sequence.add_buffer("a", 2, 2)
+  sequence.add_pass(Pass {
+    name: "load",
+    effect: draw_nothing,
+    overwrites: ["texture"],
+    during: Frames { end: 1 },
+  })
+
+  sequence.add_pass(Pass {
+    name: "draw",
+    effect: draw_nothing,
+    reads: ["texture"],
+    overwrites: ["a"],
+  })
+
+  // There's room for a second texture, or for four more screens.
+  options = Options { ..roomy, budget_bytes: 2 * 64 + 16 }
+  played = play(sequence, options, 0, (edit _, _) => {
+    _ = tasks.sleep(10ms)
+    :go_on
+  })
+
+  expect played.trace.events.all(event => event.lacked_spare is none)
+}
+
+test "no spares are planned for frames that will never be played" {
+  options = Options { ..roomy, budget_bytes: 100_000, frames: 3, frames_in_flight: 1 << 40 }
+  expect trace_of(redraw, options).memory_bytes == least_bytes(redraw) + 2 * 24
 }
 
 test "the trace says which pass another waited for" {
