@@ -279,6 +279,45 @@ test "no spares are planned for frames that will never be played" {
   expect trace_of(redraw, options).memory_bytes == least_bytes(redraw) + 2 * 24
 }
 
+// Returns the most pictures of a buffer that any `in_flight` frames in a row read or write. A
+// buffer that's zoomed always has room for the picture from before them.
+fn pictures_at_once(demo: Demo, buffer: Size, in_flight: Size) -> Size {
+  is_zoomed = demo.parts.any(part => part.roles[buffer] is :zoom)
+  var most = if is_zoomed { 2 } else { 1 }
+  for first in 0..demo.frames {
+    var newest = 0, used = Set<Int>()
+    if is_zoomed { used.add(newest) }
+    for frame in first..min(first + in_flight, demo.frames) {
+      for part in demo.parts.filter(part => part.runs_in(frame)) {
+        if part.roles[buffer].overwrites { newest += 1 }
+        if part.roles[buffer] is not :ignore { used.add(newest) }
+      }
+
+      if buffer == demo.screen { used.add(newest) }
+    }
+
+    most = max(most, used.size)
+  }
+
+  most
+}
+
+test "however large the budget, each buffer gets just what its frames in flight could use" (
+  seed: u32,
+  in_flight: Few,
+) {
+  demo = Demo.random(seed)
+  frames_in_flight = in_flight * each(1, 4)
+  var usable = 0
+  for buffer, shape in demo.shapes {
+    usable += 4 * shape.width * shape.height * pictures_at_once(demo, buffer, frames_in_flight)
+  }
+
+  screen = buffer_name(demo.screen)
+  options = Options { screen, budget_bytes: 1 << 40, frames: demo.frames, frames_in_flight }
+  expect play(demo.sequence(), options, 0, (edit _, _) => :go_on).trace.memory_bytes == usable
+}
+
 test "the trace says which pass another waited for" {
   trail: List<Sketch> = [Sketch { roles: [:update, :ignore, :ignore, :ignore] }]
   expect trace_of(trail, roomy).events[2].awaited
