@@ -12,8 +12,9 @@ type Rig { board: Board, jobs: List<Job>, now: MonotonicTime }
 
 fn Rig.new(sketches: [Sketch], frames: Size) -> Rig {
   sequence = sequence_of(sketches)
-  shares = budget.divide(1000, budget.demands(sequence, 1))
-  scheduler = Scheduler.new(sequence, 0, shares, Limits { frames, frames_in_flight: 1 })
+  limits = Limits { frames, frames_in_flight: 1 }
+  shares = budget.divide(1000, budget.demands(sequence, 0, limits))
+  scheduler = Scheduler.new(sequence, 0, shares, limits)
   bells = Bells { workers: List.filled_by(4, _ => Notify.new()), presenter: Notify.new() }
   now = Clock.monotonic()
   board = Board.new(sequence, scheduler, Recording.new(0), bells, 50us)
@@ -128,8 +129,8 @@ fn Studio.new(
   wake_time: Duration,
 ) -> Studio {
   sequence = demo.sequence()
-  shares = budget.divide(demo.least_bytes() + spare, budget.demands(sequence, in_flight))
   limits = Limits { frames: demo.frames, frames_in_flight: in_flight }
+  shares = budget.divide(demo.least_bytes() + spare, budget.demands(sequence, demo.screen, limits))
   scheduler = Scheduler.new(sequence, demo.screen, shares, limits)
   all = List.filled_by(workers + 1, _ => Notify.new())
   bells = Bells { workers: all[..workers], presenter: all[workers] }

@@ -2,7 +2,9 @@
 // number of copies of each size never changes while frames are flowing.
 
 import ./picture { pixel_bytes }
+import ./scheduler { Limits }
 import ./sequence { Access, Sequence, Use }
+import ./usage
 
 // What one buffer asks for. It can't do without its `own` copies, and could use up to `most`.
 pub data Demand { bytes: Size, own: Size, most: i128 }
@@ -10,7 +12,7 @@ pub data Demand { bytes: Size, own: Size, most: i128 }
 // `needed` is the smallest budget that would do.
 pub data TooSmall { needed: i128 }
 
-pub fn demands(sequence: Sequence, frames_in_flight: Size) -> List<Demand> {
+pub fn demands(sequence: Sequence, screen: Size, limits: Limits) -> List<Demand> {
   claim result.size == sequence.buffers.size
   claim every buffer, demand in result {
     demand.bytes == 4 * sequence.buffers[buffer].shape.area()
@@ -30,13 +32,20 @@ pub fn demands(sequence: Sequence, frames_in_flight: Size) -> List<Demand> {
           == if sequence.steps[..done].any(earlier => zooms(earlier.uses, buffer)) { 2 } else { 1 }
     }
 
-    add_demands(edit found, step.uses, frames_in_flight)
+    note_zooms(edit found, step.uses)
+  }
+
+  // A second slot of a buffer's own can be idle while later versions of it need spares.
+  usages = usage.of_buffers(sequence, screen, limits.frames)
+  for buffer, edit demand in found {
+    pictures = usages[buffer].most_pictures(limits.frames_in_flight, keeps_old: demand.own > 1)
+    demand.most = max(i128(demand.own), pictures)
   }
 
   found
 }
 
-fn add_demands(edit found: [Demand], uses: [Use], frames_in_flight: Size) {
+fn note_zooms(edit found: [Demand], uses: [Use]) {
   claim every buffer, demand in found {
     demand.bytes == (old found)[buffer].bytes
       and demand.own == if zooms(uses, buffer) { 2 } else { (old found)[buffer].own }
@@ -54,11 +63,11 @@ fn add_demands(edit found: [Demand], uses: [Use], frames_in_flight: Size) {
     }
 
     if use.access is not :overwrite { continue }
-    edit demand = found[use.buffer]
-    demand.most += frames_in_flight
 
     // A pass that reads what it overwrites needs both copies at once.
-    if uses.any(other => other.buffer == use.buffer and other.access is :read) { demand.own = 2 }
+    if uses.any(other => other.buffer == use.buffer and other.access is :read) {
+      found[use.buffer].own = 2
+    }
   }
 }
 

@@ -1,5 +1,5 @@
 import ./picture { Canvas, Picture }
-import ./sequence { Pass }
+import ./sequence { Frames, Pass }
 
 fn draw_nothing(_frame: Int, _inputs: [Picture], edit _outputs: [Canvas]) {}
 
@@ -15,11 +15,22 @@ test "only an overwritten buffer asks for spares, and a zoomer needs two copies"
     overwrites: ["scratch", "zoomed"],
   })
 
-  expect demands(sequence, 3) == [
+  expect demands(sequence, 0, Limits { frames: none, frames_in_flight: 3 }) == [
     Demand { bytes: 40, own: 1, most: 1 },
-    Demand { bytes: 40, own: 1, most: 7 },
+    Demand { bytes: 40, own: 1, most: 6 },
     Demand { bytes: 40, own: 2, most: 4 },
   ]
+}
+
+test "a pass's frames may be as far off as an Int allows" {
+  var sequence = Sequence.new()
+  sequence.add_buffer("screen", 1, 1)
+  (low, high) = (Int.min_value(), Int.max_value())
+  pass = Pass { name: "always", effect: draw_nothing, overwrites: ["screen"] }
+  sequence.add_pass(Pass { ..pass, during: Frames { start: low, end: high } })
+  sequence.add_pass(Pass { ..pass, name: "never", during: Frames { start: high, end: low } })
+  frames_in_flight = each(1, 5, Size.largest())
+  expect demands(sequence, 0, Limits { frames: none, frames_in_flight })[0].most == frames_in_flight
 }
 
 const small_and_large = [

@@ -71,7 +71,9 @@ pub fn play<S: Copy + Owned, E: Copy>(
 
   workers = options.workers else min(cores.count(), max_workers)
   screen = sequence.find_buffer(options.screen) catch _ { fail :unknown_screen(options.screen) }
-  scheduler = plan(sequence, screen, options, options.frames_in_flight else workers + 2)
+  frames_in_flight = options.frames_in_flight else workers + 2
+  limits = Limits { frames: options.frames, frames_in_flight }
+  scheduler = plan(sequence, screen, limits, options.budget_bytes)
   bells = Bells { workers: List.filled_by(workers, _ => Notify.new()), presenter: Notify.new() }
   memory_bytes = scheduler.buffers.renamer.slot_bytes.sum()
   recording = Recording.new(options.traced_frames)
@@ -105,17 +107,17 @@ pub fn play<S: Copy + Owned, E: Copy>(
   }
 }
 
-fn plan(sequence: Sequence, screen: Size, options: Options, frames_in_flight: Size) -> Scheduler
+fn plan(sequence: Sequence, screen: Size, limits: Limits, budget_bytes: Size) -> Scheduler
     fails PlayError {
-  spec least = budget.demands(sequence, frames_in_flight).sum(demand => demand.own * demand.bytes)
-  claim fails == (least > options.budget_bytes)
+  spec least = budget.demands(sequence, screen, limits).sum(demand => demand.own * demand.bytes)
+  claim fails == (least > budget_bytes)
   claim if succeeds {
-    result.is_at_rest() and result.buffers.renamer.slot_bytes.sum() <= options.budget_bytes
+    result.is_at_rest() and result.buffers.renamer.slot_bytes.sum() <= budget_bytes
   }
 
-  demands = budget.demands(sequence, frames_in_flight)
-  shares = budget.divide(options.budget_bytes, demands) catch e { fail :budget_too_small(e.needed) }
-  Scheduler.new(sequence, screen, shares, Limits { frames: options.frames, frames_in_flight })
+  demands = budget.demands(sequence, screen, limits)
+  shares = budget.divide(budget_bytes, demands) catch e { fail :budget_too_small(e.needed) }
+  Scheduler.new(sequence, screen, shares, limits)
 }
 
 fn work(sequence: Sequence, worker: u8, bell: Notify) {

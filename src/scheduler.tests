@@ -43,17 +43,17 @@ fn Rig.of(demo: Demo, spare_bytes: Size, frames_in_flight: Size) -> Rig {
   Demo { screen, frames, .. } = demo
   sequence = demo.sequence()
   bytes = demo.least_bytes() + spare_bytes
-  shares = budget.divide(bytes, budget.demands(sequence, frames_in_flight))
-  scheduler = Scheduler.new(sequence, screen, shares, Limits { frames, frames_in_flight })
+  limits = Limits { frames, frames_in_flight }
+  shares = budget.divide(bytes, budget.demands(sequence, screen, limits))
+  scheduler = Scheduler.new(sequence, screen, shares, limits)
   expect scheduler.buffers.renamer.slot_bytes.sum() <= bytes
   memory = List.filled(scheduler.buffers.renamer.slot_bytes.size, black)
-  limits = plain.Limits { frames, frames_in_flight }
   Rig {
     demo,
     turns: turns_of(demo),
     frames_in_flight,
     scheduler,
-    plain: plain.Scheduler.new(sequence, screen, shares, limits),
+    plain: plain.Scheduler.new(sequence, screen, shares, plain.Limits { frames, frames_in_flight }),
     memory,
   }
 }

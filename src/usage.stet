@@ -1,0 +1,75 @@
+// Counts the pictures of a buffer that the frames in flight can have at once. That's how many
+// copies of it are worth having, and a texture that's loaded once has only one.
+
+import ./sequence { Access, Frames, Sequence }
+
+// One step's use of a buffer, in each frame from `start` up to, but not including, `end`.
+data Visit { start: Size, end: Size, access: Access }
+
+// A run of frames that all use a buffer in the same way.
+data Stretch { start: Size, end: Size, overwrites: Size = 0, first_use: Access? = none }
+
+// The stretches in which a buffer is used, in order.
+pub type Usage { stretches: List<Stretch> }
+
+// Returns each buffer's usage in the frames that will be played.
+pub fn of_buffers(sequence: Sequence, screen: Size, frames: Size?) -> List<Usage> {
+  last = frames else Size.largest()
+  during = sequence.steps.map(step => step.during) + [Frames {}]
+  var visits = List.filled(sequence.buffers.size, List<Visit>())
+  for step, uses in sequence.uses_by_step(screen) {
+    start = during[step].start.clamp(0, last)
+    end = (during[step].end else last).clamp(start, last)
+    for use in uses {
+      visits[use.buffer].push(Visit { start, end, access: use.access })
+    }
+  }
+
+  visits.map(of_one => Usage.of(of_one))
+}
+
+// Takes the visits in the order they were written.
+fn Usage.of(visits: [Visit]) -> Usage {
+  var cuts = visits.flat_map(visit => [visit.start, visit.end]).sorted()
+  cuts.dedup()
+  var stretches = List<Stretch>()
+  for at in 1..cuts.size {
+    stretches.push(Stretch { start: cuts[at - 1], end: cuts[at] })
+  }
+
+  for visit in visits {
+    from = cuts.partition_point(cut => cut < visit.start)
+    for at in from..cuts.partition_point(cut => cut < visit.end) {
+      edit stretch = stretches[at]
+      stretch.overwrites += Int(visit.access is :overwrite)
+      stretch.first_use = stretch.first_use else visit.access
+    }
+  }
+
+  Usage { stretches: stretches.filter(stretch => stretch.first_use is not none) }
+}
+
+// With `keeps_old`, the picture from before the frames in flight counts even if they don't use it.
+pub fn Usage.most_pictures(self, frames_in_flight: Size, keeps_old: Bool) -> i128 {
+  var most = i128(0)
+  for stretch in @stretches {
+    // As the frames slide along, the count can only peak where one of their ends meets a stretch's.
+    for first in [stretch.start, stretch.end - 1, stretch.end - frames_in_flight] {
+      most = max(most, @pictures_in(first, first + frames_in_flight, keeps_old))
+    }
+  }
+
+  most
+}
+
+// The buffer has to be used in one of these frames.
+fn Usage.pictures_in(self, start: Int, end: Int, keeps_old: Bool) -> i128 {
+  from = @stretches.partition_point(stretch => stretch.end <= start)
+  stretches = @stretches[from..@stretches.partition_point(stretch => stretch.start < end)]
+  var count = i128(Int(keeps_old or stretches[0].first_use != :overwrite))
+  for stretch in stretches {
+    count += i128(stretch.overwrites) * i128(min(stretch.end, end) - max(stretch.start, start))
+  }
+
+  count
+}
