@@ -55,6 +55,13 @@ test "a buffer that's updated in place draws its readers into the loop" {
   expect described([pass(:update, :ignore)]) == ["pass 0, (show) by a: 3ms"]
 }
 
+test "a loop through showing has the passes that only showing waits for" {
+  expect described([pass(:update, :overwrite), pass(:ignore, :read, :overwrite)])
+    == ["pass 0, pass 1, (show) by a: 6ms"]
+  expect described([pass(:update, :ignore), pass(:overwrite, :ignore)])
+    == ["pass 0, (show) by a: 4ms"]
+}
+
 test "separate loops are listed with the slowest first" {
   expect described([pass(:ignore, :zoom), pass(:ignore, :read, :zoom)])
     == ["pass 1 by c: 2ms", "pass 0 by b: 1ms"]
