@@ -1,6 +1,7 @@
-import ./scheduler { Holds }
+import ./budget
+import ./scheduler { Holds, Limits, Scheduler }
 import ./sequence { Frames }
-import ./sketches { Demo, Role, Sketch, Sketches, Timing }
+import ./sketches { Demo, Name, Role, Sketch, Sketches, Timing }
 
 // Analyzes a demo in which step n takes n + 1 milliseconds.
 fn feedback_of(demo: Demo) -> List<Feedback> {
@@ -155,4 +156,33 @@ test "a pass that never runs doesn't cut a scene in two" {
   var demo = Demo.of([pass(:zoom, :ignore), pass(:ignore, :overwrite)], frames: 2)
   demo.parts[1].during = Frames { start: 1, end: each(0, 1) }
   expect feedback_of(demo) is [Feedback { first_frame: 0, last_frame: 1, passes: ["pass 0"], .. }]
+}
+
+// Whether the real scheduler, with every spare that it could want, keeps a later pass of this step
+// from starting for as long as the one in `frame` runs.
+fn holds_itself_up(demo: Demo, step: Size, frame: Size) -> Bool {
+  sequence = demo.sequence()
+  limits = Limits { frames: demo.frames, frames_in_flight: demo.frames }
+  shares = budget.divide(1 << 40, budget.demands(sequence, demo.screen, limits))
+  var scheduler = Scheduler.new(sequence, demo.screen, shares, limits), started = 0
+  while (scheduler.next_show() else scheduler.next_pass()) is some(id) {
+    task = scheduler.task(id)
+    is_held = task.step == step and task.frame == frame
+    started += Int(task.step == step)
+    scheduler.start(id, :sparse, (_, _) => {})
+    if not is_held { scheduler.finish(id) }
+  }
+
+  started < List.filled_by(demo.frames, at => at).count(at => demo.parts[step].runs_in(at))
+}
+
+test "the passes that are blamed are just those that the scheduler holds up for themselves" (
+  drawn: Sketches,
+  screen: Name,
+) {
+  demo = Demo.of(drawn.map(sketch => Sketch { ..sketch, timing: :always }), screen, frames: 10)
+  blamed = feedback_of(demo).flat_map(found => found.passes)
+  for step in 0..demo.parts.size {
+    expect blamed.has("pass {step}") == holds_itself_up(demo, step, 0)
+  }
 }
