@@ -50,7 +50,9 @@ fn find_in_scene(sequence: Sequence, uses: [List<Use>], records: [Record]) -> Li
   var ends = List<Duration>(), hazards = Hazards.new(sequence.buffers.size)
   for at, record in records {
     home = loop_of[record.step]
-    var start = 0s
+
+    // Showing waits for every earlier task.
+    var start = if record.step == sequence.steps.size { loops[home].longest_chain } else { 0s }
     for dependency in hazards.add(at, uses[record.step], oldest: 0) {
       earlier = records[dependency.task]
       if loop_of[earlier.step] != home { continue }
@@ -76,9 +78,12 @@ fn find_in_scene(sequence: Sequence, uses: [List<Use>], records: [Record]) -> Li
 // Groups the steps that depend on each other, whether or not they happened to wait. A step that's
 // in no loop is in a group of its own.
 fn candidate_loops(sequence: Sequence, uses: [List<Use>], records: [Record]) -> List<Loop> {
+  show_step = sequence.steps.size
+
   // To `hazards`, a task is a position in `records`.
   var edges = Set<(Size, Size)>(), hazards = Hazards.new(sequence.buffers.size)
   for at, record in records {
+    edges.add((record.step, show_step))
     for dependency in hazards.add(at, uses[record.step], oldest: 0) {
       edges.add((records[dependency.task].step, record.step))
     }

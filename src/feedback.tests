@@ -83,7 +83,8 @@ test "a loop is blamed only for the frames that have it" {
     is [Feedback { first_frame: 0, last_frame: 1, passes: ["pass 1"], .. }]
 }
 
-// Whether one task has to wait for an earlier one, however many spares there are.
+// Whether one task has to wait for an earlier one's pixels, however many spares there are. Showing
+// a frame waits for all of its passes too.
 fn must_wait(roles: [List<Role>], earlier: Int, later: Int) -> Bool {
   any buffer in 0..roles[later].size {
     (before, after) = (roles[earlier][buffer], roles[later][buffer])
@@ -101,7 +102,8 @@ test "the passes that are blamed are just those that wait for themselves" (drawn
   for step in 0..sketches.size {
     var waiting: List<Int> = [step]
     for task in step + 1..roles.size {
-      if waiting.any(earlier => must_wait(roles, earlier, task)) { waiting.push(task) }
+      is_show = task % one_frame.size == sketches.size
+      if is_show or waiting.any(earlier => must_wait(roles, earlier, task)) { waiting.push(task) }
     }
 
     expect blamed.has("pass {step}") == waiting[1..].any(task => task % one_frame.size == step)
@@ -116,7 +118,9 @@ fn looping_steps(demo: Demo, frame: Int) -> List<Int> {
   one_frame = steps.map(step => copy demo.parts[step].roles) + [show]
   (roles, count) = (one_frame + one_frame, one_frame.size)
   followers = List.filled_by(count, at => {
-    List.filled_by(count, gap => at + 1 + gap).filter(later => must_wait(roles, at, later))
+    List
+      .filled_by(count, gap => at + 1 + gap)
+      .filter(later => later == count - 1 or must_wait(roles, at, later))
   })
 
   var looping = List<Int>()
