@@ -1,7 +1,7 @@
 import ./budget
 import ./scheduler { Holds, Limits, Scheduler }
 import ./sequence { Frames }
-import ./sketches { Demo, Name, Role, Sketch, Sketches, Timing }
+import ./sketches { Demo, Name, Part, Role, Sketch, Sketches, Timing }
 
 // Analyzes a demo in which step n takes n + 1 milliseconds.
 fn feedback_of(demo: Demo) -> List<Feedback> {
@@ -160,6 +160,27 @@ test "a pass that never runs doesn't cut a scene in two" {
   var demo = Demo.of([pass(:zoom, :ignore), pass(:ignore, :overwrite)], frames: 2)
   demo.parts[1].during = Frames { start: 1, end: each(0, 1) }
   expect feedback_of(demo) is [Feedback { first_frame: 0, last_frame: 1, passes: ["pass 0"], .. }]
+}
+
+// Adds a pass for each frame, which runs in no other.
+fn Demo.add_captions(edit self, roles: List<Role>) {
+  for start in 0..@frames {
+    @parts.push(Part { roles, during: Frames { start, end: start + 1 } })
+  }
+}
+
+test "a zoomer is blamed even if each frame has a caption of its own" {
+  var demo = Demo.of([pass(:ignore, :zoom), pass(:overwrite, :read)], frames: 6)
+  demo.add_captions([:update, :ignore, :ignore, :ignore])
+  expect feedback_of(demo) == [
+    Feedback {
+      first_frame: 0,
+      last_frame: 5,
+      passes: ["pass 0"],
+      buffers: ["b"],
+      time_per_frame: 1ms,
+    },
+  ]
 }
 
 // Whether the real scheduler, with every spare that it could want, keeps a later pass of this step
