@@ -211,3 +211,27 @@ test "the passes that are blamed are just those that the scheduler holds up for 
     expect blamed.has("pass {step}") == holds_itself_up(demo, step, 0)
   }
 }
+
+// Returns the passes that the scheduler holds up for themselves, if only these frames are played.
+fn held_up_in(whole: Demo, first: Size, last: Size) -> List<Int> {
+  var demo = Demo { ..whole, frames: last + 1 }
+  for edit part in demo.parts { part.during.start = max(part.during.start, first) }
+  List.filled_by(demo.parts.size, step => step).filter(step => {
+    any frame in first..last {
+      demo.parts[step].runs_in(frame) and holds_itself_up(demo, step, frame)
+    }
+  })
+}
+
+test "where every frame has other passes, those that wait for themselves are blamed" (seed: u32) {
+  var demo = Demo.random(seed)
+  demo.frames = min(demo.frames, 6)
+  demo.add_captions(demo.parts.first()?.roles else List.filled(demo.shapes.size, Role.ignore))
+  expect blamed_in(feedback_of(demo)) == names_of(held_up_in(demo, 0, demo.frames - 1))
+}
+
+fn blamed_in(loops: [Feedback]) -> List<Text> {
+  loops.flat_map(feedback => feedback.passes).filter(name => name != "(show)").sorted()
+}
+
+fn names_of(steps: [Int]) -> List<Text> { steps.map(step => "pass {step}").sorted() }
