@@ -26,4 +26,4 @@
 - After `:stop`, a failure or a cancel, passes that are under way finish, and their frames aren't shown. Only `:stop` returns a trace.
 - A pass can't list a buffer twice among its writes, or both read and update one. Names of buffers are unique, as are names of passes, and `(show)` is taken.
 - The trace counts showing a frame as a pass that reads the screen and waits for the whole frame. So if a frame's first write to the screen is an update, showing is in a loop with that pass, and with all that wait for it.
-- A feedback loop is reported for each scene in which it's seen, where a scene is a run of frames with the same passes. That takes at least two traced frames.
+- A feedback loop is reported for each scene in which it's seen, where a scene is a run of frames with the same passes. Scenes of one traced frame that follow each other count as one scene, in which a pass is blamed only if it waited for itself. So a pass that runs just once is never blamed.

@@ -4,7 +4,7 @@
 import graph
 import ./hazards { Hazards }
 import ./recording { Record }
-import ./sequence { Sequence, Use }
+import ./sequence { Frames, Sequence, Use }
 
 pub data Feedback {
   // It was seen from the first of these frames to the last.
@@ -19,8 +19,10 @@ pub data Feedback {
 
 // Takes records in the order that their tasks were written, and returns the slowest loop first.
 pub fn find(sequence: Sequence, uses: [List<Use>], records: [Record]) -> List<Feedback> {
+  [first, ..] = records else return []
+
   // Each scene is taken by itself, since two scenes' waits could make a loop that neither has.
-  var cuts = List<Int>()
+  var cuts: List<Int> = [first.frame, records[records.size - 1].frame + 1]
   for step in sequence.steps {
     // A step with no frames changes no scene.
     if not step.during.has(step.during.start) { continue }
@@ -30,16 +32,29 @@ pub fn find(sequence: Sequence, uses: [List<Use>], records: [Record]) -> List<Fe
 
   cuts.sort()
   var found = List<Feedback>()
-  for scene in records.chunks_by(record => cuts.partition_point(cut => cut <= record.frame)) {
-    found.append(find_in_scene(sequence, uses, scene))
+  for scene in records.chunks_by(record => scene_of(cuts, record.frame)) {
+    is_montage = scene_of(cuts, scene[0].frame) is none
+    found.append(find_in_scene(sequence, uses, scene, is_montage))
   }
 
   found.sorted_by(feedback => -feedback.time_per_frame.micros())
 }
 
+// Returns none if the frame is a scene by itself. No loop shows in one frame, so a run of those is
+// taken as one scene, a *montage*.
+fn scene_of(cuts: [Int], frame: Size) -> Size? {
+  at = cuts.partition_point(cut => cut <= frame)
+  if cuts[at] - cuts[at - 1] > 1 { at } else { none }
+}
+
 type Loop { steps: List<Size>, carriers: List<Size> = [], longest_chain: Duration = 0s }
 
-fn find_in_scene(sequence: Sequence, uses: [List<Use>], records: [Record]) -> List<Feedback> {
+fn find_in_scene(
+  sequence: Sequence,
+  uses: [List<Use>],
+  records: [Record],
+  is_montage: Bool,
+) -> List<Feedback> {
   var loops = candidate_loops(sequence, uses, records)
   var loop_of = List.filled(sequence.steps.size + 1, 0)
   for at, candidate in loops {
@@ -64,15 +79,42 @@ fn find_in_scene(sequence: Sequence, uses: [List<Use>], records: [Record]) -> Li
     loops[home].longest_chain = max(loops[home].longest_chain, ends[at])
   }
 
+  loops.retain(found => not found.carriers.is_empty())
+
+  // A montage's waits may join up in a loop that no run of its frames really has.
+  if is_montage {
+    for edit found in loops {
+      found.steps.retain(step => waits_for_itself(sequence, uses, records, step))
+    }
+  }
+
   first_frame = records[0].frame
   last_frame = records[records.size - 1].frame
-  loops.filter(found => not found.carriers.is_empty()).map(found => Feedback {
+  loops.filter(found => not found.steps.is_empty()).map(found => Feedback {
     first_frame,
     last_frame,
     passes: found.steps.sorted().map(step => sequence.step_name(step)),
     buffers: found.carriers.sorted().map(buffer => sequence.buffers[buffer].name),
     time_per_frame: found.longest_chain / (last_frame - first_frame + 1),
   })
+}
+
+// Whether one of a step's tasks has to wait, by way of any others, for an earlier one of its own.
+fn waits_for_itself(sequence: Sequence, uses: [List<Use>], records: [Record], step: Size) -> Bool {
+  during = sequence.steps.get(step)?.during else Frames {}
+  from = records.partition_point(record => record.frame < during.start)
+  var is_behind = List<Bool>(), has_run = false, hazards = Hazards.new(sequence.buffers.size)
+  for at, record in records[from..] {
+    if not during.has(record.frame) { break }
+    dependencies = hazards.add(at, uses[record.step], oldest: 0)
+    waits = dependencies.any(dependency => is_behind[dependency.task])
+      or (has_run and record.step == sequence.steps.size)
+    if waits and record.step == step { return true }
+    has_run = has_run or record.step == step
+    is_behind.push(waits or record.step == step)
+  }
+
+  false
 }
 
 // Groups the steps that depend on each other, whether or not they happened to wait. A step that's

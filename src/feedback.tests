@@ -142,17 +142,22 @@ fn Demo.steps_in(self, frame: Int) -> List<Int> {
   List.filled_by(@parts.size, step => step).filter(step => @parts[step].runs_in(frame))
 }
 
-test "each scene of a long demo blames just its own loops, if it has two frames" (seed: u32) {
+test "each scene of a long demo blames just its own loops, as does each montage" (seed: u32) {
   demo = Demo.random(seed)
   found = feedback_of(demo)
   frames = List.filled_by(demo.frames, frame => frame)
-  for scene in frames.chunks_by(frame => demo.steps_in(frame)) {
-    (first, last) = (scene[0], scene[scene.size - 1])
+  scenes = frames.chunks_by(frame => demo.steps_in(frame)).map(scene => copy scene)
+  for run in scenes.chunks_by(scene => if scene.size == 1 { -1 } else { scene[0] }) {
+    (first, last) = (run[0][0], run[0][0] + run.sum(scene => scene.size) - 1)
     loops = found.filter(feedback => first <= feedback.first_frame <= last)
     expect loops.all(feedback => feedback.first_frame == first and feedback.last_frame == last)
-    expected = if first == last { [] } else { looping_steps(demo, first) }
-    expect loops.flat_map(feedback => feedback.passes).filter(name => name != "(show)").sorted()
-      == expected.map(step => "pass {step}").sorted()
+    expected = if run[0].size == 1 {
+      held_up_in(demo, first, last)
+    } else {
+      looping_steps(demo, first)
+    }
+
+    expect blamed_in(loops) == names_of(expected)
   }
 }
 
