@@ -47,5 +47,7 @@ fn is_quick_when_starved(widths: [Int]) -> Bool {
 }
 
 fn main() -> u8 {
-  if is_quick_when_starved([1, 1]) { 0 } else { 1 }
+  // Buffers of one width share their spares, and the widest are given them first.
+  kinds: List<List<Int>> = [[1, 1], [2, 1], [1, 1, 1], [4, 2, 1], [3, 1, 1], [3, 3, 1]]
+  u8(kinds.count(widths => not is_quick_when_starved(widths)))
 }
