@@ -8,6 +8,7 @@ part proofs/scheduler
 import ./budget { Demand, Share, total_bytes, zooms }
 import ./buffers { Buffers, Placement, oldest_can_run }
 import ./line { Binding, Seat }
+import ./renamer { Renamer }
 import ./ring { Ring }
 import ./script { Script, is_next, is_unused, step_before }
 import ./sequence { Sequence, Use, are_allowed }
@@ -30,13 +31,15 @@ pub data Task {
   stage: Stage = :waiting,
   // The queue that it's in, while it's ready or starved.
   length: Length = :long,
+  // While it's starved, how many spares it found in the pool that had too few.
+  spares_found: u32 = 0,
   // While it's starved, the binding that it has no spare for.
   lacking: ProofOnly<Size> = proof_only(0),
 }
 
 pub fn Task.end_binding(self) -> Size { @first_binding + @binding_count }
 
-// A starved task is in the set of the pool that `holds.lacked_spare` belongs to.
+// A starved task is in a set of the pool that `holds.lacked_spare` belongs to.
 pub type Stage = waiting | ready | starved | running | finished
 
 // What held a pass back: the last task that it waited for, and a buffer that it had no spare for.
@@ -49,13 +52,20 @@ pub data Hold { frames_back: u32, step: u32, use: u32 }
 pub type Length = long | brief
 
 // The passes of one length that wait for no other task and haven't started. One that's found to
-// lack a spare is moved from `ready` to its pool's `starved` set, so that it isn't looked at again
-// and again.
+// lack a spare is moved to a `starved` set, and isn't looked at again until that pool has more.
 type Queue {
   ready: TaskSet = TaskSet.new(),
-  starved: List<TaskSet>,
-  // Each pool that has both a spare and a starved pass is among these.
+  // For each pool, a set for each number of spares that was found to be too few.
+  starved: List<List<TaskSet>>,
+  // Each pool that has more spares than one of its starved passes found is among these.
   stocked: List<Size> = [],
+}
+
+// The task has to be ready or starved.
+inline fn Queue.remove(edit self, id: Size, task: Task, renamer: Renamer) {
+  if task.stage is :ready { return @ready.remove(id) }
+  buffer = task.holds.lacked_spare else panic("the task is starved")
+  @starved[renamer.pool_of(buffer)][task.spares_found].remove(id)
 }
 
 pub data Limits { frames: Size?, frames_in_flight: Size } where frames_in_flight >= 1
@@ -142,7 +152,7 @@ pub fn Scheduler.new(
 
   buffers = Buffers.new(shares)
   script = Script.new(sequence, screen)
-  queue = Queue { starved: List.filled(buffers.renamer.pool_count(), TaskSet.new()) }
+  queue = Queue { starved: List.filled(buffers.renamer.pool_count(), List<TaskSet>()) }
   var scheduler = Scheduler {
     script,
     limits,
@@ -227,11 +237,8 @@ pub inline fn Scheduler.start(
 
   proof if @next_show() == id { oldest_is_free(self) }
   task = @tasks.at(id)
-  edit queue = @queues[Int(task.length)]
-  if task.stage is :ready {
-    queue.ready.remove(id)
-  } else if task.stage is :starved {
-    queue.starved[@buffers.renamer.pool_of(task.starved_buffer())].remove(id)
+  if task.stage is :ready | :starved {
+    @queues[Int(task.length)].remove(id, task, @buffers.renamer)
   } else if @next_show() != id {
     panic("a task starts only when it's ready")
   }
@@ -340,8 +347,6 @@ inline fn Task.hold_by(self, frame: Size, step: u32, binding: Size) -> Hold {
   hold
 }
 
-fn Task.starved_buffer(self) -> u32 { @holds.lacked_spare else panic("the task is starved") }
-
 inline fn make_ready(edit task: Task, id: Size, lengths: [Length], edit queues: [Queue; 2]) {
   (task.stage, task.length) = (:ready, lengths[task.step])
   queues[Int(task.length)].ready.add(id)
@@ -366,7 +371,7 @@ inline fn Scheduler.forget_finished(edit self) {
 
 inline fn offer_spare(edit queues: [Queue; 2], pool: Size) {
   for edit queue in queues {
-    if not queue.starved[pool].is_empty() { queue.stocked.push_unique(pool) }
+    if queue.starved[pool].any(set => not set.is_empty()) { queue.stocked.push_unique(pool) }
   }
 }
 
@@ -377,7 +382,7 @@ inline fn Scheduler.offer_idle_slot(edit self, buffer: Size) {
   heir = @buffers.heir(buffer) else return
   task = @tasks.at(heir)
   if task.stage is not :starved { return }
-  @queues[Int(task.length)].starved[@buffers.renamer.pool_of(task.starved_buffer())].remove(heir)
+  @queues[Int(task.length)].remove(heir, task, @buffers.renamer)
   @tasks.change(heir, (edit fed) => make_ready(edit fed, heir, @lengths, edit @queues))
 }
 
@@ -385,43 +390,33 @@ fn Scheduler.search(edit self, only_long: Bool) -> Size? {
   proved require @is_at_rest()
   claim @is_at_rest() and @is_like(old self)
 
-  var found = @first_fed(:long)
-  if not only_long { found = earlier(found, @first_fed(:brief)) }
   loop {
     invariant @is_at_rest() and @is_like(old self)
 
-    var next = @queues[Int(Length.long)].ready.first()
-    if not only_long {
-      next = earlier(next, @queues[Int(Length.brief)].ready.first())
-    }
-
-    id = next else return found
-    if found is some(fed) and fed < id { return found }
+    var next = @first_candidate(:long)
+    if not only_long { next = earlier(next, @first_candidate(:brief)) }
+    id = try next
     binding = @shortage(id) else return id
     @starve(id, binding)
   }
 }
 
-// Returns the oldest starved pass that there are now spares for.
-inline fn Scheduler.first_fed(edit self, length: Length) -> Size? {
+// Returns the oldest pass that's ready, or whose pool has more spares than when it was starved.
+inline fn Scheduler.first_candidate(edit self, length: Length) -> Size? {
   claim identical(self, Scheduler { ..old self, queues: @queues })
 
-  var found: Size? = none
-  queue = Int(length)
-  for at in reverse 0..@queues[queue].stocked.size {
-    pool = @queues[queue].stocked[at]
-    var next = @queues[queue].starved[pool].first()
-    if next is none or @buffers.renamer.spares(pool) == 0 {
-      @queues[queue].stocked.swap_remove(at)
-      continue
+  edit queue = @queues[Int(length)]
+  var found = queue.ready.first()
+  for at in reverse 0..queue.stocked.size {
+    pool = queue.stocked[at]
+    edit sets = queue.starved[pool]
+    var fed: Size? = none
+    for spares in 0..min(@buffers.renamer.spares(pool), sets.size) {
+      fed = earlier(fed, sets[spares].first())
     }
 
-    // Only a pass with several overwrites can still be short.
-    while next is some(id) and @shortage(id) is not none {
-      next = @queues[queue].starved[pool].first_after(id)
-    }
-
-    found = earlier(found, next)
+    if fed is none { queue.stocked.swap_remove(at) }
+    found = earlier(found, fed)
   }
 
   found
@@ -439,18 +434,19 @@ fn Scheduler.starve(edit self, id: Size, binding: Size) {
 
   buffer = @buffers.binding(binding).buffer
   pool = @buffers.renamer.pool_of(buffer)
+  spares = u32(@buffers.renamer.spares(pool))
   Task { stage, length, .. } = @tasks.at(id)
-  if stage is not :ready { panic("a queue's ready set has only tasks that are ready") }
+  if stage is not :ready | :starved { panic("a queue has only tasks that are ready or starved") }
+  @queues[Int(length)].remove(id, @tasks.at(id), @buffers.renamer)
   lacking: ProofOnly<Size> = proof_only(binding)
   @tasks.change(id, (edit task) => {
-    (task.stage, task.holds.lacked_spare) = (:starved, buffer)
+    (task.stage, task.holds.lacked_spare, task.spares_found) = (:starved, buffer, spares)
     task.lacking = lacking
   })
 
-  edit queue = @queues[Int(length)]
-  queue.ready.remove(id)
-  queue.starved[pool].add(id)
-  if @buffers.renamer.spares(pool) > 0 { queue.stocked.push_unique(pool) }
+  edit sets = @queues[Int(length)].starved[pool]
+  while sets.size <= spares { sets.push(TaskSet.new()) }
+  sets[spares].add(id)
 }
 
 // Returns a binding by which a task overwrites a buffer, if there's no memory for it yet.

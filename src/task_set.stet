@@ -42,19 +42,6 @@ pub inline fn TaskSet.first(edit self) -> Size? {
   @low * word_bits + @word(@low).trailing_zeros()
 }
 
-pub fn TaskSet.first_after(self, task: Size) -> Size? {
-  if @count == 0 { return none }
-  from = max(task + 1, @low * word_bits)
-  var wanted = ~(bit_of(from) - 1)
-  for word in from / word_bits..=@high {
-    bits = @word(word) & wanted
-    if bits != 0 { return word * word_bits + bits.trailing_zeros() }
-    wanted = u64.max_value()
-  }
-
-  none
-}
-
 inline fn TaskSet.word(self, word: Size) -> edit u64 { @words[word & (@words.size - 1)] }
 
 fn TaskSet.reach(edit self, word: Size) {

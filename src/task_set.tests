@@ -21,9 +21,13 @@ test "a set of tasks agrees with a sorted list" (steps: List<Step>) {
     }
 
     expect set.is_empty() == plain.is_empty()
-    for task in plain + [0, base] {
-      expect set.first_after(task) == plain.first_where(other => other > task)
+    var rest = copy set
+    for task in plain {
+      expect rest.first() == task
+      rest.remove(task)
     }
+
+    expect rest.first() is none
   }
 }
 
