@@ -209,6 +209,41 @@ test "frames keep to the interval, and a late one isn't followed by a burst" {
   expect played.state == [0ms, 20ms, 40ms, 110ms, 130ms, 150ms]
 }
 
+// Time jumps ahead once, as it does for a thread that the system has kept waiting.
+locked type StallingClock { from: MonotonicTime, stall: Duration }
+
+StallingClock is Clock {
+  fn monotonic(self) -> MonotonicTime {
+    now = Clock.monotonic()
+    if now >= @from { now + @stall } else { now }
+  }
+
+  forward now, monotonic_micros
+}
+
+// Returns when frames are shown at an interval of 20 ms, if there's a stall at `from`.
+fn times_with_stall(from: Duration, stall: Duration) -> List<Duration> {
+  sim.set_max_delay(0ms)
+  start = Clock.monotonic()
+  with Clock = StallingClock { from: start + from, stall } {
+    options = Options { ..roomy, interval: 20ms }
+    played = play(sequence_of(with_feedback), options, List<Duration>(), (edit times, _) => {
+      times.push(Clock.monotonic() - start)
+      :go_on
+    })
+
+    played.state
+  }
+}
+
+test "a frame that's late because its thread overslept isn't followed by a hurried one" {
+  expect times_with_stall(50ms, 19ms) == [0ms, 20ms, 40ms, 79ms, 99ms, 119ms]
+}
+
+test "the little by which any sleep overruns doesn't add up" {
+  expect times_with_stall(50ms, 1ms) == [0ms, 20ms, 40ms, 61ms, 80ms, 100ms]
+}
+
 test "a deadline ends the wait for a frame's turn" {
   options = Options { ..roomy, interval: 1h }
   expect tasks.limit_waits(1s, () => frames_played(with_feedback, options)) fails :canceled
