@@ -244,6 +244,18 @@ test "the little by which any sleep overruns doesn't add up" {
   expect times_with_stall(50ms, 1ms) == [0ms, 20ms, 40ms, 61ms, 80ms, 100ms]
 }
 
+test "whenever a stall comes and however long it is, no frame is over 2 ms early" (
+  from: u8,
+  stall: u16,
+) {
+  times = times_with_stall(500us * from, 1us * stall)
+  expect every later in 0..times.size {
+    every earlier in 0..later {
+      times[later] - times[earlier] >= 20ms * (later - earlier) - 2ms
+    }
+  }
+}
+
 test "a deadline ends the wait for a frame's turn" {
   options = Options { ..roomy, interval: 1h }
   expect tasks.limit_waits(1s, () => frames_played(with_feedback, options)) fails :canceled
