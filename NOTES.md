@@ -20,7 +20,7 @@
 - A pass is brief if its last few runs averaged under 50 µs. One that hasn't run yet is long.
 - If a brief pass takes over 50 µs and four times its usual, or another worker finds it still running after 50 µs, brief passes are spread for as long as it has taken, up to 1 ms.
 - In the trace, a pass's time includes the scheduling just before it.
-- After a late frame, the interval counts from that frame. No frames are dropped or hurried to catch up.
+- After a late frame, the interval counts from that frame. No frames are dropped or hurried to catch up. One that was ready in time is late only if the caller's thread overslept by more than 2 ms.
 - Spares are planned before the first frame. Buffers take turns at the budget, the largest first, and none gets more copies than the frames in flight can have pictures of it, going by each pass's `during` and by `frames`. So a texture that's loaded once gets no spare. The trace's `memory_bytes` is that plan, even if some of it was never allocated.
 - A picture that the caller keeps stays as it was. The runtime copies that memory before drawing in it again, outside the budget.
 - After `:stop`, a failure or a cancel, passes that are under way finish, and their frames aren't shown. Only `:stop` returns a trace.

@@ -16,6 +16,9 @@ import ./trace { Trace }
 // The caller's thread is one of the 256 that a program can have.
 const max_workers = 255
 
+// A sleep may last a millisecond longer than it was asked to, and then the thread has to wake.
+const usual_oversleep = 2ms
+
 pub type Workers = Size where 1 <= it <= max_workers
 pub type FramesInFlight = Size where it >= 1
 
@@ -187,11 +190,12 @@ fn present<S: Copy + Owned, E: Copy>(
   state
 }
 
-// Returns the time from which the next interval counts. For a frame that was early that's `due`, so
-// that oversleeping doesn't add up. For a late one it's now, so that no burst of frames follows.
+// Returns the time from which the next interval counts. For a frame that's on time that's `due`, so
+// that oversleeping doesn't add up. For a late one it's now, so that the next isn't hurried.
 fn wait_for_turn(due: MonotonicTime) -> MonotonicTime fails PlayError {
   now = Clock.monotonic()
   if now >= due { return now }
   if tasks.sleep(due - now) is not :woke { fail :canceled }
-  due
+  woke = Clock.monotonic()
+  if woke - due <= usual_oversleep { due } else { woke }
 }
