@@ -1,7 +1,9 @@
 // Plays demos whose time once grew with the square of their size. Each is timed against one that
 // has as many passes, so that the machine's speed doesn't matter.
 
-import overlap { Canvas, Options, Pass, Picture, Sequence }
+import overlap { Canvas, Frames, Options, Pass, Picture, Sequence }
+
+const scene_count = 10_000
 
 fn draw_nothing(_frame: Int, _inputs: [Picture], edit _outputs: [Canvas]) {}
 
@@ -46,8 +48,29 @@ fn is_quick_when_starved(widths: [Int]) -> Bool {
   true
 }
 
+// Each scene has a zoomer of its own. It's played with every frame traced, against none.
+fn is_quick_to_trace(scene_frames: Int) -> Bool {
+  var sequence = Sequence.new()
+  sequence.add_buffer("echo", 1, 1)
+  for scene in 0..scene_count {
+    sequence.add_pass(Pass {
+      name: "{scene}",
+      effect: draw_nothing,
+      reads: ["echo"],
+      overwrites: ["echo"],
+      during: Frames { start: scene * scene_frames, end: (scene + 1) * scene_frames },
+    })
+  }
+
+  frames = scene_count * scene_frames
+  options = Options { screen: "echo", budget_bytes: 100, frames, traced_frames: 0 }
+  took = time_of(sequence, Options { ..options, traced_frames: frames })
+  is_in_proportion("Scenes of {scene_frames}", took, time_of(sequence, options))
+}
+
 fn main() -> u8 {
   // Buffers of one width share their spares, and the widest are given them first.
   kinds: List<List<Int>> = [[1, 1], [2, 1], [1, 1, 1], [4, 2, 1], [3, 1, 1], [3, 3, 1]]
-  u8(kinds.count(widths => not is_quick_when_starved(widths)))
+  slow = kinds.count(widths => not is_quick_when_starved(widths))
+  u8(slow + [1, 2, 3].count(frames => not is_quick_to_trace(frames)))
 }
