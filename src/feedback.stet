@@ -56,7 +56,7 @@ fn find_in_scene(
   is_montage: Bool,
 ) -> List<Feedback> {
   var loops = candidate_loops(sequence, uses, records)
-  var loop_of = List.filled(sequence.steps.size + 1, 0)
+  var loop_of = Map<Size, Size>()
   for at, candidate in loops {
     for step in candidate.steps { loop_of[step] = at }
   }
@@ -117,20 +117,22 @@ fn waits_for_itself(sequence: Sequence, uses: [List<Use>], records: [Record], st
   false
 }
 
-// Groups the steps that depend on each other, whether or not they happened to wait. A step that's
-// in no loop is in a group of its own.
+// Groups the scene's steps that depend on each other, whether or not they happened to wait. A step
+// that's in no loop is in a group of its own.
 fn candidate_loops(sequence: Sequence, uses: [List<Use>], records: [Record]) -> List<Loop> {
   show_step = sequence.steps.size
 
   // To `hazards`, a task is a position in `records`.
-  var edges = Set<(Size, Size)>(), hazards = Hazards.new(sequence.buffers.size)
+  var steps = Set<Size>(), edges = Set<(Size, Size)>()
+  var hazards = Hazards.new(sequence.buffers.size)
   for at, record in records {
+    steps.add(record.step)
     edges.add((record.step, show_step))
     for dependency in hazards.add(at, uses[record.step], oldest: 0) {
       edges.add((records[dependency.task].step, record.step))
     }
   }
 
-  steps = List<Size>.filled_by(sequence.steps.size + 1, step => step)
-  graph.strongly_connected_components(steps, edges.keys()).map(group => Loop { steps: group })
+  graph.strongly_connected_components(steps.keys(), edges.keys())
+    .map(group => Loop { steps: group })
 }
