@@ -72,6 +72,11 @@ pub fn play<S: Copy + Owned, E: Copy>(
   claim before Slots.new(slot_bytes) { slot_bytes.sum() <= options.budget_bytes }
   claim Slots.new.calls.size <= 1
 
+  // What's planned is the screen and the frames that the caller asked for.
+  claim before plan(_, shown, bounds, _) {
+    sequence.buffers.get(shown)?.name == options.screen and bounds.frames == options.frames
+  }
+
   workers = options.workers else min(cores.count(), max_workers)
   screen = sequence.find_buffer(options.screen) catch _ { fail :unknown_screen(options.screen) }
   frames_in_flight = options.frames_in_flight else workers + 2
@@ -114,6 +119,7 @@ fn plan(sequence: Sequence, screen: Size, limits: Limits, budget_bytes: Size) ->
     fails PlayError {
   spec least = budget.demands(sequence, screen, limits).sum(demand => demand.own * demand.bytes)
   claim fails == (least > budget_bytes)
+  claim if succeeds { result.is_for(sequence, screen, limits) }
   claim if succeeds {
     result.is_at_rest() and result.buffers.renamer.slot_bytes.sum() <= budget_bytes
   }

@@ -146,8 +146,8 @@ pub fn Scheduler.new(
     if sequence.steps.any(step => zooms(step.uses, buffer)) { share.demand.own >= 2 }
   }
 
-  claim result.is_at_rest() and result.frames_shown == 0 and result.limits == limits
-  claim result.script.is_for(sequence, screen)
+  claim result.is_at_rest() and result.frames_shown == 0
+  claim result.is_for(sequence, screen, limits)
   claim result.buffers.renamer.slot_bytes.sum() == total_bytes(shares)
 
   buffers = Buffers.new(shares)

@@ -83,6 +83,16 @@ pub fn Sequence.add_buffer(edit self, name: Str, width: Int, height: Int) fails 
 
 // Adds a pass after those that are already there.
 pub fn Sequence.add_pass(edit self, pass: Pass) fails Mistake uses nothing {
+  spec count = old @steps.size
+  claim @steps.size == count + Int(succeeds) and @buffers == old @buffers
+  claim every at, step in old @steps {
+    @steps[at].uses == step.uses and @steps[at].during == step.during
+  }
+
+  claim if succeeds {
+    @steps[count].during == pass.during and @are_uses_of(@steps[count].uses, pass)
+  }
+
   // The trace tells passes apart by their names.
   if pass.name == show_name or @steps.any(step => step.name == pass.name) {
     fail :pass_exists(pass.name)
@@ -105,14 +115,7 @@ pub fn Sequence.add_pass(edit self, pass: Pass) fails Mistake uses nothing {
   uses = @look_up(pass.reads, :read)
     + @look_up(pass.overwrites, :overwrite)
     + @look_up(pass.updates, :update)
-  prove every at, use in uses {
-    use.buffer < @buffers.size
-      and @buffers[use.buffer].name
-        == if at < pass.reads.size { pass.reads[at] } else { written[at - pass.reads.size] }
-      and (use.access is :read) == (at < pass.reads.size)
-      and (use.access is :update) == (at >= pass.reads.size + pass.overwrites.size)
-  }
-
+  prove @are_uses_of(uses, pass)
   @steps.push(Step { name: pass.name, effect: pass.effect, uses, during: pass.during })
 }
 
@@ -144,6 +147,18 @@ fn Sequence.look_up(self, names: [Text], access: Access) -> List<Use> fails Mist
   }
 
   names.map(name => Use { buffer: @find_buffer(name), access })
+}
+
+// Whether these are a pass's reads, then its overwrites and then its updates.
+spec fn Sequence.are_uses_of(self, uses: [Use], pass: Pass) -> Bool {
+  written = pass.overwrites + pass.updates
+  uses.size == pass.reads.size + written.size and every at, use in uses {
+    use.buffer < @buffers.size
+      and @buffers[use.buffer].name
+        == if at < pass.reads.size { pass.reads[at] } else { written[at - pass.reads.size] }
+      and (use.access is :read) == (at < pass.reads.size)
+      and (use.access is :update) == (at >= pass.reads.size + pass.overwrites.size)
+  }
 }
 
 // A step uses a buffer twice only by reading it, and then reading or overwriting it.

@@ -7,6 +7,10 @@ pub spec fn Scheduler.is_at_rest(self) -> Bool {
   @is_sound() and @is_caught_up() and @has_whole_frames() and @has_unfinished_oldest()
 }
 
+pub spec fn Scheduler.is_for(self, sequence: Sequence, screen: Size, limits: Limits) -> Bool {
+  @script.is_for(sequence, screen) and @limits == limits
+}
+
 spec fn Scheduler.is_sound(self) -> Bool { @counts_waits(-1) and @starves_for_a_reason(-1) }
 
 // A pass is waiting just if one of its bindings is. One task may not yet know of its latest turn.
