@@ -90,6 +90,13 @@ pub fn Board.next_pass(edit self, worker: u8, edit job: Job) -> Order {
       or (@scheduler.next_show() is not none and @is_show_announced)
   }
 
+  // For that to be so, a worker is the runner only while it has a pass, and none quits early.
+  claim @crew.runner is none
+    or @crew.runner == old @crew.runner
+    or (@crew.runner == worker and result is :run)
+  claim if result is :rest(_) and old job.task is not none { @crew.runner != worker }
+  claim (result is :quit) == old @is_closed
+
   if @is_closed { return :quit }
   @now = max(@now, job.end)
   if job.task.take() is some(task) {
@@ -114,6 +121,10 @@ pub fn Board.next_pass(edit self, worker: u8, edit job: Job) -> Order {
 pub fn Board.next_show(edit self, edit job: Job) -> Order? {
   // Frames are shown in order, and each once, since showing one is what adds to the count.
   claim if result is some(:run) { job.frame == old @scheduler.frames_shown }
+
+  // None is left out, either by quitting early or by waiting when it's ready.
+  claim (result is some(:quit)) == (old @scheduler).is_done()
+  claim if result is none { (old @scheduler).next_show() is none }
 
   if @scheduler.is_done() { return :quit }
   @lend(try @scheduler.next_show(), edit job)
