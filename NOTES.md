@@ -2,8 +2,10 @@
 
 ## Open questions
 - **What if a pass says that it overwrites a buffer, and then leaves pixels out?** SPEC.md doesn't say. Here an overwritten buffer always starts black, so the pass does replace all of it, and an old frame can't show through.
-- **What does the memory budget cover?** Here, the pixels of all buffers and spares. The runtime's bookkeeping, the trace, and whatever an effect allocates or the caller keeps are outside it.
+- **What does the memory budget cover?** Here, the pixels of all buffers and spares. The runtime's bookkeeping, the trace, and whatever an effect allocates or the caller keeps are outside it. A caller that keeps the last picture adds a whole screen. Bookkeeping is about 250 bytes for each pass in flight, and nothing limits `frames_in_flight`, so 100,000 frames of 100 passes take 2.4 GB. The alternative is to count it, or to begin frames only as workers need them.
 - **May a pass read the buffer that it overwrites,** as a zoomer does? Here it may. That can't run without a second copy, so the smallest budget counts such a buffer twice.
+- **Should scenes share the budget?** Here one plan covers the whole demo, so buffers keep their part of it outside their scenes, and their spares go only to buffers of the same size. The alternative is a plan for each scene, which would need less memory, but would free and allocate while frames flow.
+- **Is it feedback if each frame has a zoomer of its own,** which reads what the last frame's wrote? Here it isn't, since no pass waits for itself, so the trace names no loop though those frames can't overlap. Each event's `awaited` still shows the chain. The alternative is to name such chains too.
 
 ## Rules that must always hold
 1. Every frame is the same, pixel for pixel, as if its passes had run one after another.
@@ -26,4 +28,4 @@
 - After `:stop`, a failure or a cancel, passes that are under way finish, and their frames aren't shown. Only `:stop` returns a trace.
 - A pass can't list a buffer twice among its writes, or both read and update one. Names of buffers are unique, as are names of passes, and `(show)` is taken.
 - The trace counts showing a frame as a pass that reads the screen and waits for the whole frame. So if a frame's first write to the screen is an update, showing is in a loop with that pass, and with all that wait for it.
-- A feedback loop is reported for each scene in which it's seen, where a scene is a run of frames with the same passes. Scenes of one traced frame that follow each other count as one scene, in which a pass is blamed only if it waited for itself. So a pass that runs just once is never blamed.
+- A feedback loop is reported for each scene in which it's seen, where a scene is a run of frames with the same passes. Scenes of one traced frame that follow each other count as one scene, in which a pass is blamed only if it waited for itself. So a pass that runs just once is never blamed, and a trace of one frame has no loops.

@@ -55,7 +55,7 @@ fn main() {
 | `budget_bytes` | The most memory for buffers and spares | |
 | `frames` | How many frames to play | until `:stop` |
 | `workers` | How many passes may run at once, from 1 to 255 | one for each core |
-| `frames_in_flight` | How many frames may be begun and not yet shown | `workers` + 2 |
+| `frames_in_flight` | How many frames are begun and not yet shown. Each takes a little memory outside the budget | `workers` + 2 |
 | `interval` | The time between frames. Without one, overlapped frames can arrive in bunches | `0s` |
 | `traced_frames` | How many of the last frames the trace covers | 120 |
 
@@ -64,7 +64,7 @@ The smallest budget is four bytes for each pixel of each buffer, and twice that 
 Passes that take less than 50 µs run one after another on one worker, unless spreading them turns out to be faster. If one of them is suddenly slow, the rest are spread over all the workers as soon as it ends, or within about 2 ms if it's still running.
 
 ## The trace
-`played.trace.summary()` gives the pace of the frames, each pass's time, how often it was renamed or had no spare, and each *feedback loop*. That's a group of passes that wait for their own work on an earlier frame, so that no spare can make them overlap. If a loop needs nearly the whole frame, it's what limits your frame rate:
+`played.trace.summary()` gives the pace of the frames, each pass's time, how often it was renamed or had no spare, and each *feedback loop*. That's a group of passes that wait for their own work on an earlier frame, so that no spare can make them overlap. Showing a frame waits for all of its passes, and can be part of a loop. If a loop needs nearly the whole frame, it's what limits your frame rate:
 
     Feedback through echo in frames 0 to 119 (zoom) needs 16.59 ms of each 16.73 ms frame.
 
@@ -107,11 +107,11 @@ bench/surprise.stet times 40 passes that cost nothing until a frame in which eac
 The proofs cover any sequence and budget, and any order in which passes start and finish. They're about calls that return, so they don't rule out a panic. They stop at the lock: the threads in src/player.stet, which carry out what the scheduler says, are only tested.
 
 Proved:
-- **The same pixels.** Each frame has just the passes whose `during` includes it. A pass that reads or updates a buffer, or the showing of a frame, is given the memory that the previous write of that buffer went to, in the order they were written. That write has finished, and no other has been given the memory since. If there's no previous write, the memory has never been given to a writer. Only readers have the same memory at the same time. Handing that memory to the effect, in the right order, is only tested. (`Buffers.start`, and the claims on `Scheduler`.)
-- **Frames in order.** The frame that's handed out to be shown is always the next by number, and every pass before it has finished. (`Scheduler.next_show`, `Board.next_show`.)
+- **The same pixels.** Each frame has just the passes whose `during` includes it, using the buffers that they name, and then shows the screen that was asked for. A pass that reads or updates a buffer, or the showing of a frame, is given the memory that the previous write of that buffer went to, in the order they were written. That write has finished, and no other has been given the memory since. If there's no previous write, the memory has never been given to a writer. Only readers have the same memory at the same time. Handing that memory to the effect, in the right order, is only tested. (`Sequence.add_pass`, `player.plan`, `Buffers.start`, and the claims on `Scheduler`.)
+- **Frames in order.** The frame that's handed out to be shown is always the next by number, and every pass before it has finished. One that's ready is handed out, and the presenter is told to quit only after the last. (`Scheduler.next_show`, `Board.next_show`.)
 - **Renaming only for an overwrite.** A read or an update is never renamed, and an overwrite's canvas is all black, whatever picture its memory held. That an overwrite is the one to get the black canvas is only tested.
-- **Clearing never shows.** `row` and `pixels` return the canvas's picture, writing there changes only those pixels, and the finished picture is the one that the pass saw. Whatever it wrote, the memory that it hands back is black wherever it isn't marked as drawn, which is what the next canvas relies on. (src/picture.stet, src/proofs/picture.stet.)
-- **No deadlock in the scheduler.** Until the last frame is shown, there's a task or a frame to begin. The oldest task is running, or else has its pixels, needs no spare and is offered. A worker rests only if the demo is over, or the oldest task is running, or a worker is running brief passes, or the presenter has been told of a frame. That the threads then wake and come back is only tested. (`Scheduler.next_pass`, `oldest_is_free`, `Board.next_pass`.)
+- **Clearing never shows.** `row` and `pixels` return the canvas's picture, writing there changes only those pixels, and the finished picture is the one that the pass saw. Whatever it wrote, the memory that it hands back is black wherever it isn't marked as drawn, which is what the next canvas relies on. That's proved of each of those calls, given memory that's in that state. That nothing else changes it between them is only tested, as is reading a `Picture`. (src/picture.stet, src/proofs/picture.stet.)
+- **No deadlock in the scheduler.** Until the last frame is shown, there's a task or a frame to begin. The oldest task is running, or else has its pixels, needs no spare and is offered. A worker rests only if the demo is over, or the oldest task is running, or a worker is running brief passes, or a frame is ready and is marked as announced to the presenter, and it's told to quit only once playing has ended. That the bells ring, and the threads then wake and come back, is only tested. (`Scheduler.next_pass`, `oldest_is_free`, `Board.next_pass`.)
 - **The budget.** A budget is refused only if it's below the smallest, as that's given above. The plan never exceeds it, and nor do all the black buffers that are ever allocated, taken together. That the runtime never copies one, unless you keep a picture, is only tested, by the peak memory of a real run. (`budget.demands`, `player.plan`, `player.play`, `Slots`.)
 
 Checked on every call, with a panic if it's wrong:
@@ -121,6 +121,9 @@ Checked on every call, with a panic if it's wrong:
 Only tested:
 - Whole frames equal those of a plain loop over the passes, and reach your closure in order. That's tried on generated demos of up to 40 passes and 16 buffers, whose scenes begin and end at any frame, in simulated orders of the threads, and on real threads with 1080p frames, with 1,000 passes and with the benchmark.
 - With spares enough, a pass waits only for its pixels, and the oldest that can run goes first. Passes start and finish in random orders, and each choice is compared with a plain scheduler's.
+- No buffer is planned more or fewer copies than its frames in flight could use, if the budget has room. The proofs would allow a plan with no spares at all.
 - No wake-up is lost. Generated demos are played on a test's own clock, with passes from 0 to 7 ms, and after every step no work may be left to a sleeping thread. The threads also run in simulated orders, under a clock that jumps.
 - When brief passes turn slow, all the workers share them. That's tested on such a clock for 40 passes, and on real threads for two.
-- A failure in your closure stops the workers, the trace blames exactly the passes that wait for themselves in each scene, and frames keep to the interval.
+- The trace blames exactly the passes that wait for themselves in each scene. That's compared with a model, and with what the scheduler does while a pass is left running.
+- A failure in your closure stops the workers, and frames keep to the interval, even after a stall.
+- Passes that have too few spares, and traces of 10,000 scenes, take time in proportion to their number.

@@ -35,7 +35,7 @@ pub fn demands(sequence: Sequence, screen: Size, limits: Limits) -> List<Demand>
     note_zooms(edit found, step.uses)
   }
 
-  // A second slot of a buffer's own can be idle while later versions of it need spares.
+  // A zoomed buffer keeps room for its old picture even in frames that don't zoom it.
   usages = usage.of_buffers(sequence, screen, limits.frames)
   for buffer, edit demand in found {
     pictures = usages[buffer].most_pictures(limits.frames_in_flight, keeps_old: demand.own > 1)
