@@ -126,6 +126,7 @@ fn Sheet.clear_stale(edit self) {
 
   spec before = self
   for word in 0..@marks.size {
+    // The picture stays the same, and once no row is stale, the pixels are that picture.
     invariant every at in 0..@pixels.size { @shown_at(at) == before.shown_at(at) }
 
     @clear_stale_word(word)

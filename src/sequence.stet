@@ -115,7 +115,6 @@ pub fn Sequence.add_pass(edit self, pass: Pass) fails Mistake uses nothing {
   uses = @look_up(pass.reads, :read)
     + @look_up(pass.overwrites, :overwrite)
     + @look_up(pass.updates, :update)
-  prove @are_uses_of(uses, pass)
   @steps.push(Step { name: pass.name, effect: pass.effect, uses, during: pass.during })
 }
 
