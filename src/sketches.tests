@@ -55,6 +55,17 @@ pub fn Demo.of(sketches: [Sketch], screen: Name = :a, frames: Size = 5) -> Demo 
   Demo { shapes, parts, screen: Int(screen), frames }
 }
 
+// Returns a demo with a frame for each role, in which one pass gives buffer b that role.
+pub fn Demo.one_frame_each(roles: [Role]) -> Demo {
+  var demo = Demo.of([], frames: roles.size)
+  for start, role in roles {
+    during = Frames { start, end: start + 1 }
+    demo.parts.push(Part { roles: [:ignore, role, :ignore, :ignore], during })
+  }
+
+  demo
+}
+
 // The first three share their spares, and have narrow rows, wide rows and two words of marks.
 const shapes_to_draw = [(2, 66), (33, 4), (12, 11), (2, 3), (3, 2), (1, 1)]
 
@@ -119,6 +130,35 @@ pub fn Demo.sequence(self) -> Sequence {
   }
 
   sequence
+}
+
+// What the passes of these frames do with a buffer, in order, if they list it.
+fn Demo.roles_in(self, buffer: Int, start: Int, end: Int) -> List<Role> {
+  var roles = List<Role>()
+  for frame in start..min(end, @frames) {
+    for part in @parts {
+      if part.runs_in(frame) and part.roles[buffer] is not :ignore {
+        roles.push(part.roles[buffer])
+      }
+    }
+  }
+
+  roles
+}
+
+// How many times a buffer counts in a frame, as the README words it.
+pub fn Demo.count_of(self, buffer: Int, frame: Int) -> Int {
+  if frame >= @frames { return 0 }
+  roles = @roles_in(buffer, frame, frame + 1)
+  if roles.has(:zoom) { return 2 }
+  is_carried = @roles_in(buffer, 0, frame).any(role => role.overwrites or role.updates)
+    and @roles_in(buffer, frame + 1, @frames).first() is some(next)
+    and (next.reads or next.updates)
+  Int(buffer == @screen or not roles.is_empty() or is_carried)
+}
+
+pub fn Demo.counted_in(self, frame: Int) -> List<Int> {
+  List.filled_by(@shapes.size, buffer => buffer).filter(buffer => @count_of(buffer, frame) > 0)
 }
 
 // The smallest budget, as the README words it.
