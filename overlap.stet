@@ -4,6 +4,7 @@
 pub module
 
 import ./src/feedback
+import ./src/needs
 import ./src/picture
 import ./src/player
 import ./src/sequence
@@ -26,6 +27,7 @@ pub type Frame = player.Frame
 pub type Flow = player.Flow
 pub type Played<S> = player.Played<S>
 pub type PlayError = player.PlayError
+pub type SmallestBudget = needs.SmallestBudget
 
 pub type Trace = trace.Trace
 pub type Event = trace.Event
@@ -46,4 +48,11 @@ pub fn play<S: Copy + Owned, E: Copy>(
   show: concurrent fn(edit S, Frame) -> Flow fails E,
 ) -> Played<S> fails PlayError | E uses tasks, Clock {
   player.play(sequence, options, state, show)
+}
+
+// Says what `play` would need to show this many frames of `screen`, or with none, to go on forever.
+// It plays nothing, and fails only if there's no such buffer.
+pub fn smallest_budget(sequence: Sequence, screen: Str, frames: Size? = none) -> SmallestBudget
+    fails PlayError uses nothing {
+  needs.smallest_budget(sequence, player.find_screen(sequence, screen), frames)
 }

@@ -386,3 +386,11 @@ test "options that can't be met are refused" {
     budget_bytes: 103,
   }) fails :budget_too_small(104)
 }
+
+test "a program can ask for the smallest budget, unless its screen is unknown" {
+  sequence = sequence_of(with_feedback)
+  expect smallest_budget(sequence, "a")
+    == SmallestBudget { bytes: 104, frame: 0, buffers: ["a", "b", "c", "d"] }
+  expect smallest_budget(sequence, "a", 0) == SmallestBudget { bytes: 0, frame: none, buffers: [] }
+  expect smallest_budget(sequence, "x", each(0, 6)) fails :unknown_screen("x")
+}

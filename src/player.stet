@@ -78,7 +78,7 @@ pub fn play<S: Copy + Owned, E: Copy>(
   }
 
   workers = options.workers else min(cores.count(), max_workers)
-  screen = sequence.find_buffer(options.screen) catch _ { fail :unknown_screen(options.screen) }
+  screen = find_screen(sequence, options.screen)
   frames_in_flight = options.frames_in_flight else workers + 2
   limits = Limits { frames: options.frames, frames_in_flight }
   scheduler = plan(sequence, screen, limits, options.budget_bytes)
@@ -113,6 +113,10 @@ pub fn play<S: Copy + Owned, E: Copy>(
     state: last_state,
     trace: Trace.of(sequence, screen, recorded, origin, workers, memory_bytes),
   }
+}
+
+pub fn find_screen(sequence: Sequence, name: Str) -> Size fails PlayError {
+  sequence.find_buffer(name) catch _ { fail :unknown_screen(name) }
 }
 
 fn plan(sequence: Sequence, screen: Size, limits: Limits, budget_bytes: Size) -> Scheduler

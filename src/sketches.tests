@@ -161,6 +161,10 @@ pub fn Demo.counted_in(self, frame: Int) -> List<Int> {
   List.filled_by(@shapes.size, buffer => buffer).filter(buffer => @count_of(buffer, frame) > 0)
 }
 
+pub fn Demo.bytes_in(self, frame: Int) -> Int {
+  @counted_in(frame).sum(buffer => @count_of(buffer, frame) * 4 * @shapes[buffer].area())
+}
+
 // The smallest budget, as the README words it.
 pub fn Demo.least_bytes(self) -> Size {
   var bytes = 0
