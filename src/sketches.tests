@@ -165,6 +165,29 @@ pub fn Demo.bytes_in(self, frame: Int) -> Int {
   @counted_in(frame).sum(buffer => @count_of(buffer, frame) * 4 * @shapes[buffer].area())
 }
 
+// Returns the most pictures of a buffer that any `in_flight` frames in a row read or write, from
+// `start` up to `end`. A buffer that's zoomed there has room for the picture from before them.
+pub fn Demo.pictures_at_once(self, buffer: Size, in_flight: Size, start: Int, end: Int) -> Size {
+  is_zoomed = @roles_in(buffer, start, end).has(:zoom)
+  var most = 0
+  for first in start..end {
+    var newest = 0, used = Set<Int>()
+    if is_zoomed { used.add(newest) }
+    for frame in first..min(first + in_flight, end) {
+      for role in @roles_in(buffer, frame, frame + 1) {
+        if role.overwrites { newest += 1 }
+        used.add(newest)
+      }
+
+      if buffer == @screen { used.add(newest) }
+    }
+
+    most = max(most, used.size)
+  }
+
+  most
+}
+
 // The smallest budget, as the README words it.
 pub fn Demo.least_bytes(self) -> Size {
   var bytes = 0

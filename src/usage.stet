@@ -1,16 +1,29 @@
 // Counts the pictures of a buffer that the frames in flight can have at once. That's how many
 // copies of it are worth having, and a texture that's loaded once has only one.
 
+import ./lives { Lives, Span }
 import ./sequence { Access, Frames, Sequence }
 
 // One step's use of a buffer, in each frame from `start` up to, but not including, `end`.
-data Visit { start: Size, end: Size, access: Access }
+data Visit { start: Int, end: Int, access: Access }
 
 // A run of frames that all use a buffer in the same way.
-data Stretch { start: Size, end: Size, overwrites: Size = 0, first_use: Access? = none }
+data Stretch { start: Int, end: Int, overwrites: Size = 0, first_use: Access? = none }
 
 // The stretches in which a buffer is used, in order.
 pub type Usage { stretches: List<Stretch> }
+
+pub fn of_lives(lives: Lives) -> List<Usage> {
+  var visits = List.filled(lives.all.size, List<Visit>())
+  for step, uses in lives.uses {
+    Span { start, end } = lives.spans[step]
+    for use in uses {
+      visits[use.buffer].push(Visit { start, end, access: use.access })
+    }
+  }
+
+  visits.map(of_one => Usage.of(of_one))
+}
 
 // Returns each buffer's usage in the frames that will be played.
 pub fn of_buffers(sequence: Sequence, screen: Size, frames: Size?) -> List<Usage> {
@@ -62,10 +75,31 @@ pub fn Usage.most_pictures(self, frames_in_flight: Size, keeps_old: Bool) -> i12
   most
 }
 
+// Looks only at these frames. The buffer has to be used in the last of them, and in the same way in
+// all but the first `frames_in_flight - 1`.
+pub fn Usage.most_pictures_in(self, frames: Span, frames_in_flight: Size, keeps_old: Bool) -> i128 {
+  count = min(frames_in_flight, frames.end - frames.start)
+  last = frames.end - count
+  var most = @pictures_in(last, frames.end, keeps_old)
+
+  // As the frames slide along, the count can only peak where the first is at one end of a stretch.
+  for stretch in @stretches_in(frames.start, last) {
+    for first in [max(stretch.start, frames.start), min(stretch.end - 1, last)] {
+      most = max(most, @pictures_in(first, first + count, keeps_old))
+    }
+  }
+
+  most
+}
+
+fn Usage.stretches_in(self, start: Int, end: Int) -> [Stretch] {
+  from = @stretches.partition_point(stretch => stretch.end <= start)
+  @stretches[from..@stretches.partition_point(stretch => stretch.start < end)]
+}
+
 // The buffer has to be used in one of these frames.
 fn Usage.pictures_in(self, start: Int, end: Int, keeps_old: Bool) -> i128 {
-  from = @stretches.partition_point(stretch => stretch.end <= start)
-  stretches = @stretches[from..@stretches.partition_point(stretch => stretch.start < end)]
+  stretches = @stretches_in(start, end)
   var count = i128(Int(keeps_old or stretches[0].first_use != :overwrite))
   for stretch in stretches {
     count += i128(stretch.overwrites) * i128(min(stretch.end, end) - max(stretch.start, start))
