@@ -27,7 +27,7 @@ None.
 - In each scene, what's left of the budget is spares for that scene's buffers. They take turns at it, the largest first, and none gets more copies than the scene's frames in flight can have pictures of it. So a texture that's loaded once gets no spare. Any room that's still left goes in the same way to frames that are in flight across the cut, so that short scenes overlap too.
 - A scene gets its memory and its spares all at once, when its first frame's turn comes or as soon after as they fit, and scenes get theirs in order. What it has in common with the scenes in flight is shared. It gives up the rest when its last frame has been shown.
 - Until its scene has its memory, a pass runs only if it needs no spare and its buffers already have their own memory. Otherwise the trace lists it as having had no spare. Such a wait is never feedback.
-- Getting memory for a buffer that had none isn't a renaming. A buffer has none after a frame in which it doesn't count.
+- Getting memory for a buffer that had none isn't a renaming. A buffer has none after a frame in which it doesn't count, so an update then doesn't wait for the passes that read it black before.
 - The trace's `memory_bytes` is the most that was set aside at any one time, even if some of it was never allocated.
 - A picture that the caller keeps stays as it was. The runtime copies that memory before drawing in it again, outside the budget.
 - After `:stop`, a failure or a cancel, passes that are under way finish, and their frames aren't shown. Only `:stop` returns a trace.

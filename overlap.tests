@@ -49,7 +49,7 @@ test "any sequence gives the frames of its passes in order" (
   workers: Few,
   frames_in_flight: Few,
 ) {
-  budget_bytes = least_bytes(sketches) + spare
+  budget_bytes = Demo.of(sketches, screen).least_bytes() + spare
   options = Options { screen: screen.name, budget_bytes, frames: 5, workers, frames_in_flight }
   expect frames_played(sketches, options) == frames_in_order(sketches, screen, 5)
   expect frames_spread(sketches, options) == frames_in_order(sketches, screen, 5)
@@ -326,43 +326,35 @@ test "no spares are planned for frames that will never be played" {
   expect trace_of(redraw, options).memory_bytes == least_bytes(redraw) + 2 * 24
 }
 
-// Returns the most pictures of a buffer that any `in_flight` frames in a row read or write. A
-// buffer that's zoomed always has room for the picture from before them.
-fn pictures_at_once(demo: Demo, buffer: Size, in_flight: Size) -> Size {
-  is_zoomed = demo.parts.any(part => part.roles[buffer] is :zoom)
-  var most = if is_zoomed { 2 } else { 1 }
-  for first in 0..demo.frames {
-    var newest = 0, used = Set<Int>()
-    if is_zoomed { used.add(newest) }
-    for frame in first..min(first + in_flight, demo.frames) {
-      for part in demo.parts.filter(part => part.runs_in(frame)) {
-        if part.roles[buffer].overwrites { newest += 1 }
-        if part.roles[buffer] is not :ignore { used.add(newest) }
-      }
-
-      if buffer == demo.screen { used.add(newest) }
-    }
-
-    most = max(most, used.size)
-  }
-
-  most
+// What the scene of this frame could use by itself, with what's carried through it.
+fn usable_bytes(demo: Demo, frame: Int, in_flight: Size) -> Int {
+  (start, end) = demo.scene_around(frame)
+  demo.counted_in(frame).sum(buffer => {
+    4 * demo.shapes[buffer].area() * max(1, demo.pictures_at_once(buffer, in_flight, start, end))
+  })
 }
 
-test "however large the budget, each buffer gets just what its frames in flight could use" (
+test "however large the budget, just what the scenes in flight could use is set aside" (
   seed: u32,
   in_flight: Few,
 ) {
-  demo = Demo.random(seed)
-  frames_in_flight = in_flight * each(1, 4)
-  var usable = 0
-  for buffer, shape in demo.shapes {
-    usable += 4 * shape.width * shape.height * pictures_at_once(demo, buffer, frames_in_flight)
+  var demo = Demo.random(seed)
+  if each(false, true) {
+    for edit part in demo.parts { part.during = Frames {} }
   }
 
+  frames_in_flight = in_flight * each(1, 4)
+  usable = List.filled_by(demo.frames, frame => usable_bytes(demo, frame, frames_in_flight))
+  together = List.filled_by(demo.frames, first => {
+    frames = List.filled_by(min(frames_in_flight, demo.frames - first), at => first + at)
+    Set.of(frames.map(frame => demo.scene_around(frame).0)).keys().sum(start => usable[start])
+  })
+
+  // The two bounds are the same if only one scene is ever in flight.
   screen = buffer_name(demo.screen)
   options = Options { screen, budget_bytes: 1 << 40, frames: demo.frames, frames_in_flight }
-  expect play(demo.sequence(), options, 0, (edit _, _) => :go_on).trace.memory_bytes == usable
+  trace = play(demo.sequence(), options, 0, (edit _, _) => :go_on).trace
+  expect (usable.max() else 0) <= trace.memory_bytes <= (together.max() else 0)
 }
 
 test "the trace says which pass another waited for" {
@@ -384,7 +376,7 @@ test "options that can't be met are refused" {
   expect frames_played(with_feedback, Options {
     ..roomy,
     budget_bytes: 103,
-  }) fails :budget_too_small(104)
+  }) fails :budget_too_small(104, 0)
 }
 
 test "a program can ask for the smallest budget, unless its screen is unknown" {

@@ -53,7 +53,6 @@ pub type Board {
   is_closed: Bool = false,
 }
   claim @scheduler.is_at_rest()
-  claim every method { @slots.planned_bytes() == old @slots.planned_bytes() }
 
 pub fn Board.new(
   sequence: Sequence,
@@ -66,9 +65,10 @@ pub fn Board.new(
   claim result.slots.planned_bytes() == scheduler.buffers.renamer.slot_bytes.sum()
 
   slots = Slots.new(scheduler.buffers.renamer.slot_bytes)
+  shapes = scheduler.leases.lives.all.map(life => sequence.buffers[life.buffer].shape)
   Board {
     scheduler,
-    shapes: sequence.buffers.map(buffer => buffer.shape),
+    shapes,
     slots,
     recording,
     bells,
@@ -141,6 +141,8 @@ pub fn Board.finish_show(edit self, edit job: Job) {
   end_binding = @scheduler.task(task).end_binding()
   @now = max(@now, job.end)
   @finish(task, none, edit job)
+  renamer = @scheduler.buffers.renamer
+  @slots.resize(renamer.resized, renamer.slot_bytes)
   @recording.end_frame(task + 1, end_binding)
   @is_show_announced = false
 
@@ -154,6 +156,9 @@ pub fn Board.last_frames(edit self) -> Recorded {
   @slots.free()
   @recording.last_frames()
 }
+
+// The most memory that has been set aside at any one time.
+pub fn Board.most_bytes(self) -> Size { @scheduler.buffers.renamer.most_bytes() }
 
 // Has each worker quit once its pass is finished.
 pub fn Board.close(edit self) {

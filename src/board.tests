@@ -1,5 +1,4 @@
 import random
-import ./budget
 import ./crew
 import ./scheduler { Limits }
 import ./sketches { Demo, Sketch, sequence_of }
@@ -13,8 +12,7 @@ type Rig { board: Board, jobs: List<Job>, now: MonotonicTime }
 fn Rig.new(sketches: [Sketch], frames: Size) -> Rig {
   sequence = sequence_of(sketches)
   limits = Limits { frames, frames_in_flight: 1 }
-  shares = budget.divide(1000, budget.demands(sequence, 0, limits))
-  scheduler = Scheduler.new(sequence, 0, shares, limits)
+  scheduler = Scheduler.new(sequence, 0, limits, 1000)
   bells = Bells { workers: List.filled_by(4, _ => Notify.new()), presenter: Notify.new() }
   now = Clock.monotonic()
   board = Board.new(sequence, scheduler, Recording.new(0), bells, 50us)
@@ -130,8 +128,7 @@ fn Studio.new(
 ) -> Studio {
   sequence = demo.sequence()
   limits = Limits { frames: demo.frames, frames_in_flight: in_flight }
-  shares = budget.divide(demo.least_bytes() + spare, budget.demands(sequence, demo.screen, limits))
-  scheduler = Scheduler.new(sequence, demo.screen, shares, limits)
+  scheduler = Scheduler.new(sequence, demo.screen, limits, demo.least_bytes() + spare)
   all = List.filled_by(workers + 1, _ => Notify.new())
   bells = Bells { workers: all[..workers], presenter: all[workers] }
   now = Clock.monotonic()

@@ -6,7 +6,6 @@
 
 part proofs/buffers
 
-import ./budget { Share, total_bytes }
 import ./line { Binding, Lines, Seat, Turn, are_done, waits_for_a_reason, with_turn }
 import ./renamer { Freed, Renamer, Version, slot_is_waiting, slots_differ }
 import ./sequence { Access }
@@ -38,7 +37,8 @@ pub type Buffers {
       if number == 0 {
         version.status is not :unplaced
       } else {
-        @lines.seats.get(@makers[buffer][number]) is some(seat)
+        version.status is not :absent
+          and @lines.seats.get(@makers[buffer][number]) is some(seat)
           and seat.is_in(buffer, number)
           and seat.access is :overwrite
           and seat.task == version.writer
@@ -54,7 +54,7 @@ pub type Buffers {
   }
   // It keeps that slot for as long as anything may use it.
   claim every seat in @lines.seats {
-    seat.turn is :done or @version_of(seat).status is :unplaced | :placed
+    seat.turn is :done or @version_of(seat).status is :absent | :unplaced | :placed
   }
   claim every buffer in 0..@makers.size {
     every number, version in @renamer.versions(buffer) {
@@ -94,7 +94,7 @@ pub type Buffers {
   }
   claim every later in 0..@lines.seats.size {
     every earlier in 0..later {
-      @may_follow(
+      may_follow(
         @lines.seats[earlier],
         @lines.seats[later].task,
         @lines.seats[later].buffer,
@@ -103,23 +103,34 @@ pub type Buffers {
     }
   }
 
-pub fn Buffers.new(shares: [Share]) -> Buffers {
-  proved require every share in shares { 1 <= share.demand.own <= share.copies }
+// Takes each buffer's bytes. None has any memory until it's granted some.
+pub fn Buffers.new(sizes: [Size], budget: Size) -> Buffers {
   claim result.lines.seats.is_empty() and result.lines.moving is none
-  claim result.renamer.slot_bytes.sum() == total_bytes(shares)
-  claim result.renamer.demands.size == shares.size
-  claim every buffer, share in shares {
-    result.renamer.demands[buffer] == share.demand and not result.renamer.is_over(buffer)
-  }
+  claim result.renamer.budget == budget and result.renamer.sizes == sizes
+  claim every lineage in result.renamer.lineages { lineage.is_new() }
 
-  renamer = Renamer.new(shares)
   Buffers {
-    lines: Lines.new(shares.size),
-    last_writes: proof_only(renamer.slot_bytes.map(_ => never_written())),
-    makers: proof_only(shares.map(_ => [Size(0)])),
-    renamer,
+    lines: Lines.new(sizes.size),
+    renamer: Renamer.new(sizes, budget),
+    last_writes: proof_only([]),
+    makers: proof_only(sizes.map(_ => [Size(0)])),
   }
 }
+
+pub fn Buffers.grant(edit self, buffer: Size, own: Size, copies: Size, starts_black: Bool) {
+  @renamer.grant(buffer, own, copies, starts_black)
+  @last_writes = proof_only(
+    @last_writes + range_list(@last_writes.size, @renamer.slot_bytes.size).map(_ => never_written())
+  )
+}
+
+pub fn Buffers.lapse(edit self, buffer: Size, own: Size, copies: Size) {
+  @renamer.lapse(buffer, own, copies)
+}
+
+pub fn Buffers.pay_debts(edit self) { @renamer.pay_debts() }
+
+pub fn Buffers.forget_resized(edit self) { @renamer.forget_resized() }
 
 pub inline fn Buffers.binding(self, number: Size) -> read Binding {
   claim number < @lines.seats.size and @lines.seats[number].describes(result)
@@ -193,7 +204,7 @@ pub inline fn Buffers.start(edit self, number: Size, coverage: Coverage) -> Plac
   claim if result.is_renamed { seat.access is :overwrite }
   claim result.buffer == seat.buffer and result.access == seat.access
   claim result.slot == @version_of(seat).slot and result.slot < @renamer.slot_bytes.size
-  claim @renamer.slot_bytes[result.slot] == @renamer.demands[seat.buffer].bytes
+  claim @renamer.slot_bytes[result.slot] == @renamer.sizes[seat.buffer]
   claim @last_writes
     == if seat.access is :read {
       old @last_writes
@@ -253,9 +264,7 @@ pub inline fn Buffers.move_on(edit self, buffer: Size, version: Size) -> Move {
   }
 
   if @lines.admit_next(buffer, version) is some(number) { return :admitted(number) }
-  if not @lines.is_empty(buffer, version) { return :settled(none) }
-  if version == @lines.newest(buffer) {
-    @renamer.note_unused(buffer)
+  if not @lines.is_empty(buffer, version) or version == @lines.newest(buffer) {
     return :settled(none)
   }
 
@@ -264,19 +273,8 @@ pub inline fn Buffers.move_on(edit self, buffer: Size, version: Size) -> Move {
   :settled(freed)
 }
 
-// Says that no more tasks will use a buffer.
-pub fn Buffers.end_buffer(edit self, buffer: Size) {
-  proved require @lines.moving is none
-  claim identical(@lines, old @lines)
-  claim @renamer.demands == old @renamer.demands and @renamer.slot_bytes == old @renamer.slot_bytes
-  claim every other in 0..@renamer.lineages.size {
-    @idle_for(other) == (old self).idle_for(other)
-      and (other == buffer or @renamer.is_over(other) == (old @renamer).is_over(other))
-  }
-
-  @renamer.end_buffer(buffer)
-  if @lines.is_empty(buffer, @lines.newest(buffer)) { @renamer.note_unused(buffer) }
-}
+// Says that no more tasks will use a buffer, once all that did have finished.
+pub fn Buffers.end_buffer(edit self, buffer: Size) { @renamer.end_buffer(buffer) }
 
 pub inline fn Buffers.forget_bindings(edit self, before: Size) {
   claim @lines.seats == old @lines.seats and @lines.moving == old @lines.moving
@@ -325,25 +323,15 @@ pub spec fn Buffers.needs_spare(self, seat: Seat) -> Bool { @idle_for(seat.buffe
 pub spec fn Buffers.may_add(self, task: Int, buffer: Int, access: Access) -> Bool {
   @lines.moving is none
     and not @renamer.is_over(buffer)
-    and every seat in @lines.seats { @may_follow(seat, task, buffer, access) }
+    and every seat in @lines.seats { may_follow(seat, task, buffer, access) }
 }
 
-// Tasks are added in order. One that has read a buffer may read it again, or overwrite it if the
-// buffer has two slots of its own, and no task uses a buffer twice in any other way.
-pub spec fn Buffers.may_follow(
-  self,
-  earlier: Seat,
-  task: Int,
-  buffer: Int,
-  access: Access,
-) -> Bool {
+// Tasks are added in order. One that has read a buffer may read it again or overwrite it, and no
+// task uses a buffer twice in any other way.
+pub spec fn may_follow(earlier: Seat, task: Int, buffer: Int, access: Access) -> Bool {
   earlier.task <= task
     and if earlier.task == task and earlier.buffer == buffer {
-      earlier.access is :read
-        and (access is :read
-          or (access is :overwrite
-            and @renamer.demands.get(buffer) is some(demand)
-            and demand.own >= 2))
+      earlier.access is :read and access is not :update
     }
 }
 
@@ -363,9 +351,8 @@ pub spec fn Buffers.has_added(
 }
 
 pub spec fn Buffers.has_plan_of(self, other: Buffers) -> Bool {
-  @renamer.demands == other.renamer.demands
-    and @renamer.slot_bytes == other.renamer.slot_bytes
-    and every buffer in 0..@renamer.demands.size {
-      @renamer.is_over(buffer) == other.renamer.is_over(buffer)
-    }
+  @renamer.has_plan_of(other.renamer) and every buffer in 0..@renamer.sizes.size {
+    @renamer.is_over(buffer) == other.renamer.is_over(buffer)
+      and @renamer.own(buffer) == other.renamer.own(buffer)
+  }
 }

@@ -1,4 +1,3 @@
-import ./budget
 import ./scheduler { Holds, Limits, Scheduler }
 import ./sequence { Frames }
 import ./sketches { Demo, Name, Part, Role, Sketch, Sketches, Timing }
@@ -193,8 +192,7 @@ test "a zoomer is blamed even if each frame has a caption of its own" {
 fn holds_itself_up(demo: Demo, step: Size, frame: Size) -> Bool {
   sequence = demo.sequence()
   limits = Limits { frames: demo.frames, frames_in_flight: demo.frames }
-  shares = budget.divide(1 << 40, budget.demands(sequence, demo.screen, limits))
-  var scheduler = Scheduler.new(sequence, demo.screen, shares, limits), started = 0
+  var scheduler = Scheduler.new(sequence, demo.screen, limits, 1 << 40), started = 0
   while (scheduler.next_show() else scheduler.next_pass()) is some(id) {
     task = scheduler.task(id)
     is_held = task.step == step and task.frame == frame

@@ -43,19 +43,21 @@ pub type Leases {
   pub readonly opened: Int = 0,
 }
 
-// The budget mustn't be below any of the needs.
-pub fn Leases.new(
-  take lives: Lives,
-  needs: [Need],
-  budget: Size,
-  frames_in_flight: Size,
-) -> Leases {
+// `needed` is the smallest budget that would do, and `frame` is the first that needs it.
+pub data Refusal { needed: i128, frame: Int }
+
+pub fn Leases.new(take lives: Lives, budget: Size, frames_in_flight: Size) -> Leases fails Refusal {
+  scenes = needs.of_scenes(lives)
+  if needs.greatest(scenes) is some(need) and need.bytes > budget {
+    fail Refusal { needed: need.bytes, frame: need.span.start }
+  }
+
   var leases = Leases {
     budget,
     frames_in_flight,
     usages: usage.of_lives(lives),
     leases: List.filled(lives.all.size, Lease {}),
-    unplanned: needs.reversed(),
+    unplanned: scenes.reversed(),
     lives,
   }
 
@@ -63,8 +65,8 @@ pub fn Leases.new(
   leases
 }
 
-// Opens the next scene and returns what it gains, unless that's more than `room`. Call it once the
-// scene's first frame may be in flight.
+// Opens the next scene and returns what each buffer that it lists gains, unless that's more than
+// `room`. Call it once the scene's first frame may be in flight.
 pub fn Leases.open_next(edit self, shown: Size, room: Size) -> List<Change>? {
   scene = try @next
   frames = Span { start: shown, end: scene.span.end }
@@ -77,9 +79,7 @@ pub fn Leases.open_next(edit self, shown: Size, room: Size) -> List<Change>? {
     copies = shares[at].copies
     edit lease = @leases[portion.buffer]
     lease.renew(portion, copies, useful[at], scene.span)
-    if copies > 0 {
-      changes.push(Change { buffer: portion.buffer, own: lease.own, copies })
-    }
+    changes.push(Change { buffer: portion.buffer, own: lease.own, copies })
   }
 
   @opened = scene.span.end
@@ -164,14 +164,14 @@ fn Leases.listed(self) -> Map<Size, Int> {
 }
 
 fn Leases.demand(self, buffer: Size, scene: Span, is_zoomed: Bool) -> Demand {
-  most = @usages[buffer].most_pictures_in(scene, @frames_in_flight, keeps_old: is_zoomed)
+  most = @usages[buffer].most_pictures(scene, @frames_in_flight, keeps_old: is_zoomed)
   Demand { bytes: @lives.all[buffer].bytes, own: 1 + Int(is_zoomed), most }
 }
 
 // Frames that are in flight across the cut may have a use for more spares than the scene alone has.
 fn Leases.useful_spares(self, portion: Portion, frames: Span) -> i128 {
   usage = @usages[portion.buffer]
-  usage.most_pictures_in(frames, @frames_in_flight, keeps_old: portion.own > 1) - portion.own
+  usage.most_pictures(frames, @frames_in_flight, keeps_old: portion.own > 1) - portion.own
 }
 
 // Says how many more copies a buffer must get for a scene to open, and how many it could use.

@@ -6,7 +6,7 @@ type Ledger { leases: Leases, in_flight: Size, room: Size, copies: List<Int>, sh
 
 fn Ledger.new(demo: Demo, budget: Size, in_flight: Size) -> Ledger {
   lives = Lives.of(demo.sequence(), demo.screen, demo.frames)
-  leases = Leases.new(lives, needs.of_scenes(lives), budget, in_flight)
+  leases = Leases.new(lives, budget, in_flight)
   var ledger = Ledger { leases, in_flight, room: budget, copies: List.filled(demo.shapes.size, 0) }
   ledger.open_scenes()
   ledger
@@ -30,23 +30,9 @@ fn Ledger.add(edit self, change: Change, sign: Int) {
   @room -= sign * change.copies * life.bytes
 }
 
-fn least_of(demo: Demo) -> Size {
-  List.filled_by(demo.frames, frame => demo.bytes_in(frame)).max() else 0
-}
-
-fn scene_around(demo: Demo, frame: Int) -> (Int, Int) {
-  alike = List
-    .filled_by(demo.frames, other => other)
-    .filter(other => demo.parts.all(part => part.runs_in(other) == part.runs_in(frame)))
-  var start = frame, end = frame
-  while alike.has(start - 1) { start -= 1 }
-  while alike.has(end) { end += 1 }
-  (start, end)
-}
-
 // The copies that each buffer would have in a frame, if its scene were all that there was to plan.
 fn copies_alone(demo: Demo, frame: Int, bytes: Size, in_flight: Size) -> List<Int> {
-  (start, end) = scene_around(demo, frame)
+  (start, end) = demo.scene_around(frame)
   demands = List.filled_by(demo.shapes.size, buffer => Demand {
     bytes: 4 * demo.shapes[buffer].area(),
     own: demo.count_of(buffer, frame),
@@ -64,13 +50,13 @@ test "each scene has what it would alone, and once it's the only one in flight, 
   in_flight: InFlight,
 ) {
   demo = Demo.random(seed)
-  bytes = least_of(demo) + each(0, Int(spare) % 4000, 1 << 40)
+  bytes = demo.least_bytes() + each(0, Int(spare) % 4000, 1 << 40)
   var ledger = Ledger.new(demo, bytes, in_flight)
   for frame in 0..demo.frames {
     expect ledger.leases.opened > frame
     alone = copies_alone(demo, frame, bytes, in_flight)
     expect every buffer, copies in alone { ledger.copies[buffer] >= copies }
-    if ledger.leases.opened == scene_around(demo, frame).1 { expect ledger.copies == alone }
+    if ledger.leases.opened == demo.scene_around(frame).1 { expect ledger.copies == alone }
     ledger.show()
   }
 
@@ -85,7 +71,7 @@ test "a scene opens in its turn if there's room for it and the others in flight,
   var bytes = 0
   for first in 0..demo.frames {
     frames = List.filled_by(min(in_flight, demo.frames - first), at => first + at)
-    scenes = Set.of(frames.map(frame => scene_around(demo, frame).0)).keys()
+    scenes = Set.of(frames.map(frame => demo.scene_around(frame).0)).keys()
     bytes = max(bytes, scenes.sum(start => {
       copies = copies_alone(demo, start, 1 << 40, in_flight)
       demo.counted_in(start).sum(buffer => copies[buffer] * 4 * demo.shapes[buffer].area())
@@ -117,4 +103,27 @@ test "a second copy lasts only as long as its zoomer" {
   expect ledger.leases.lasts_into(1, 0) and not ledger.leases.lasts_into(1, 1)
   ledger.show()
   expect ledger.copies[1] == 1 and ledger.leases.lasts_into(1, 1)
+}
+
+// Returns how many copies each buffer of the first scene has of its own, and how many in all.
+fn portions_of(demo: Demo, in_flight: Size) -> List<(Int, Int)> {
+  leases = Leases.new(Lives.of(demo.sequence(), 0, none), Size.largest(), in_flight)
+  portions = leases.next?.portions else []
+  portions.map(portion => (Int(portion.own), Int(portion.own + portion.spares)))
+}
+
+test "only an overwritten buffer gets spares, and a zoomer needs two copies" {
+  first = Sketch { roles: [:update, :overwrite, :ignore, :ignore] }
+  second = Sketch { roles: [:ignore, :overwrite, :zoom, :ignore] }
+  expect portions_of(Demo.of([first, second]), 3) == [(1, 1), (1, 6), (2, 4)]
+}
+
+test "a pass's frames may be as far off as an Int allows" {
+  (low, high) = (Int.min_value(), Int.max_value())
+  var demo = Demo.of([draw, draw])
+  demo.parts[0].during = Frames { start: low, end: high }
+  demo.parts[1].during = Frames { start: high, end: low }
+  in_flight = each(1, 5, Size.largest())
+  leases = Leases.new(Lives.of(demo.sequence(), 0, none), 24, in_flight)
+  expect leases.demand(0, leases.lives.spans[0], is_zoomed: false).most == in_flight
 }

@@ -1,50 +1,74 @@
-// The plain version of the renamer, for the plain scheduler. It keeps each free slot in a list of
-// its buffer's or its pool's, and searches a buffer's versions whenever it needs to know something.
+// The plain version of the renamer, for the plain scheduler. It searches a buffer's versions
+// whenever it needs to know something, and only counts the memory, so its slots have no numbers.
 
-import ./budget { Share }
+import ./leases { Change }
+import ./lives { Life }
 import ./sequence { Access, Use }
 
 // A use of a buffer, and the version that it means.
 pub data Binding { buffer: Size, access: Access, version: Size }
 
-// Where a binding's pixels are. It's renamed if an earlier version of the buffer is still in use.
-pub data Placement { buffer: Size, access: Access, slot: Size, is_renamed: Bool }
+// A binding is renamed if an earlier version of the buffer is still in use.
+pub data Placement { buffer: Size, access: Access, is_renamed: Bool }
 
-type Version { number: Size, slot: Size?, users: Size }
+type Version { number: Size, has_slot: Bool, users: Size }
 
 type Lineage {
   // The versions that are still wanted, oldest first. The newest is always among them.
   versions: List<Version>,
-  own: Size,
-  idle: List<Size>,
-  // Buffers with the same number of bytes share a pool of spares.
-  pool: Size,
+  life: Life,
+  own: Size = 0,
+  idle: Size = 0,
 }
 
 pub type Renamer {
-  lineages: List<Lineage> = [],
-  pools: List<List<Size>> = [],
-  pub readonly slot_bytes: List<Size> = [],
+  lineages: List<Lineage>,
+  // Buffers with the same number of bytes share their spares, and their debts.
+  spares: Map<Int, Int>,
+  debts: Map<Int, Int>,
+  pub readonly room: Size,
 }
 
-pub fn Renamer.new(shares: [Share]) -> Renamer {
-  var renamer = Renamer {}, pool_of_size = Map<Int, Size>()
-  for Share { demand, copies } in shares {
-    pool = pool_of_size.get_or_insert(demand.bytes, renamer.pools.size)
-    renamer.pools.grow_to(pool_of_size.size, [])
+pub fn Renamer.new(lives: [Life], budget: Size) -> Renamer {
+  first = Version { number: 0, has_slot: false, users: 0 }
+  zeros = Map.of(lives, life => (Int(life.bytes), 0))
+  lineages = lives.map(life => Lineage { versions: [first], life })
+  Renamer { lineages, spares: zeros, debts: zeros, room: budget }
+}
 
-    slots = List<Size>.filled_by(copies, at => renamer.slot_bytes.size + at)
-    renamer.slot_bytes.grow_by(copies, demand.bytes)
-    renamer.pools[pool].extend(slots[demand.own..])
-    renamer.lineages.push(Lineage {
-      versions: [Version { number: 0, slot: slots[0], users: 0 }],
-      own: demand.own,
-      idle: copy slots[1..demand.own],
-      pool,
-    })
+pub fn Renamer.grant(edit self, change: Change) {
+  edit lineage = @lineages[change.buffer]
+  @room -= change.copies * lineage.life.bytes
+  @spares[lineage.life.bytes] += change.copies
+  if lineage.own == 0 and lineage.life.starts_black {
+    lineage.versions[0].has_slot = true
+    @spares[lineage.life.bytes] -= 1
   }
 
-  renamer
+  @set_own(change.buffer, change.own)
+}
+
+pub fn Renamer.lapse(edit self, change: Change) {
+  @set_own(change.buffer, change.own)
+  edit lineage = @lineages[change.buffer]
+  @debts[lineage.life.bytes] += change.copies
+  if change.own == 0 { @spares[lineage.life.bytes] += lineage.versions.size }
+}
+
+pub fn Renamer.pay_debts(edit self) {
+  for bytes, edit debt in @debts {
+    paid = min(debt, @spares[bytes])
+    debt -= paid
+    @spares[bytes] -= paid
+    @room += paid * bytes
+  }
+}
+
+fn Renamer.set_own(edit self, buffer: Size, own: Size) {
+  edit lineage = @lineages[buffer]
+  @spares[lineage.life.bytes] += lineage.idle
+  (lineage.own, lineage.idle) = (own, max(own - lineage.placed_in_order(), 0))
+  @spares[lineage.life.bytes] -= lineage.idle
 }
 
 // Binds the next task's uses to versions. Tasks have to be bound in the order they were written.
@@ -55,7 +79,7 @@ pub fn Renamer.bind(edit self, uses: [Use]) -> List<Binding> {
     newest = versions.size - 1
     if access is :overwrite {
       version = versions[newest].number + 1
-      versions.push(Version { number: version, slot: none, users: 1 })
+      versions.push(Version { number: version, has_slot: false, users: 1 })
       bindings.push(Binding { buffer, access, version })
       @retire_if_unwanted(buffer, newest)
     } else {
@@ -71,10 +95,12 @@ pub fn Renamer.bind(edit self, uses: [Use]) -> List<Binding> {
 pub fn Renamer.shortage(self, bindings: [Binding]) -> Size? {
   for at, binding in bindings {
     if not @needs_spare(binding) { continue }
-    pool = @lineages[binding.buffer].pool
-    taken =
-      bindings[..at].count(other => @lineages[other.buffer].pool == pool and @needs_spare(other))
-    if taken >= @pools[pool].size { return binding.buffer }
+    bytes = @lineages[binding.buffer].life.bytes
+    taken = bindings[..at].count(other => {
+      @lineages[other.buffer].life.bytes == bytes and @needs_spare(other)
+    })
+
+    if taken >= @spares[bytes] { return binding.buffer }
   }
 
   none
@@ -90,16 +116,12 @@ pub fn Renamer.place(edit self, bindings: [Binding]) -> List<Placement> {
     edit lineage = @lineages[buffer]
     at = lineage.position(version)
     if access is :overwrite {
-      // The slot that was freed last is the likeliest to be in a cache.
-      lineage.versions[at].slot = if needs_spare {
-        @pools[lineage.pool].pop()
-      } else {
-        lineage.idle.pop()
-      }
+      lineage.versions[at].has_slot = true
+      if needs_spare { @spares[lineage.life.bytes] -= 1 } else { lineage.idle -= 1 }
     }
 
-    slot = lineage.versions[at].slot else panic("a task starts only once it has its memory")
-    placements.push(Placement { buffer, access, slot, is_renamed: access is :overwrite and at > 0 })
+    expect lineage.versions[at].has_slot
+    placements.push(Placement { buffer, access, is_renamed: access is :overwrite and at > 0 })
   }
 
   placements
@@ -115,21 +137,23 @@ pub fn Renamer.release(edit self, bindings: [Binding]) {
   }
 }
 
-fn Renamer.needs_spare(self, binding: Binding) -> Bool {
+pub fn Renamer.has_memory(self, buffer: Size) -> Bool { @lineages[buffer].own > 0 }
+
+pub fn Renamer.needs_spare(self, binding: Binding) -> Bool {
   if binding.access is not :overwrite { return false }
   lineage = @lineages[binding.buffer]
-  lineage.idle.is_empty() or lineage.versions[lineage.placed_in_order()].number != binding.version
+  lineage.idle == 0 or lineage.versions[lineage.first_unplaced()].number != binding.version
 }
 
 fn Renamer.retire_if_unwanted(edit self, buffer: Size, at: Size) {
   edit lineage = @lineages[buffer]
   if lineage.versions[at].users > 0 or at == lineage.versions.size - 1 { return }
 
-  slot = lineage.versions.remove(at).slot else panic("a version's writer has finished")
-  if lineage.idle.size + lineage.placed_in_order() < lineage.own {
-    lineage.idle.push(slot)
+  if not lineage.versions.remove(at).has_slot { return }
+  if lineage.idle + lineage.placed_in_order() < lineage.own {
+    lineage.idle += 1
   } else {
-    @pools[lineage.pool].push(slot)
+    @spares[lineage.life.bytes] += 1
   }
 }
 
@@ -137,7 +161,11 @@ fn Lineage.position(self, version: Size) -> Size {
   @versions.partition_point(earlier => earlier.number < version)
 }
 
-// Counts the versions before the first that has no slot.
+// Finds the first version whose writer hasn't started.
+fn Lineage.first_unplaced(self) -> Size {
+  @versions.find_where(version => version.number > 0 and not version.has_slot) else @versions.size
+}
+
 fn Lineage.placed_in_order(self) -> Size {
-  @versions.find_where(version => version.slot is none) else @versions.size
+  @versions[..@first_unplaced()].count(version => version.has_slot)
 }

@@ -1,10 +1,11 @@
 // The plain version of the scheduler, which tests compare the fast one with. Each task lists those
 // that depend on it, and every ready pass is looked at in each search.
 
-import ./budget { Share }
 import ./hazards { Dependency, Hazards }
+import ./leases { Leases }
+import ./lives { Lives }
 import ./plain_renamer { Binding, Placement, Renamer }
-import ./sequence { Sequence, Step, Use }
+import ./sequence { Sequence, Step }
 
 // A task is one step of one frame. Each frame ends with a task that shows it, whose step is one
 // past the sequence's last.
@@ -30,7 +31,7 @@ pub data Limits { frames: Size?, frames_in_flight: Size } where frames_in_flight
 
 pub type Scheduler {
   steps: List<Step>,
-  show_uses: List<Use>,
+  leases: Leases,
   limits: Limits,
   hazards: Hazards,
   pub readonly renamer: Renamer,
@@ -43,20 +44,17 @@ pub type Scheduler {
   frames_shown: Size = 0,
 }
 
-pub fn Scheduler.new(
-  sequence: Sequence,
-  screen: Size,
-  shares: [Share],
-  limits: Limits,
-) -> Scheduler {
+pub fn Scheduler.new(sequence: Sequence, screen: Size, limits: Limits, budget: Size) -> Scheduler {
+  lives = Lives.of(sequence, screen, limits.frames)
   var scheduler = Scheduler {
     steps: sequence.steps,
-    show_uses: [Use { buffer: screen, access: :read }],
+    leases: Leases.new(lives, budget, limits.frames_in_flight),
     limits,
-    hazards: Hazards.new(sequence.buffers.size),
-    renamer: Renamer.new(shares),
+    hazards: Hazards.new(lives.all.size),
+    renamer: Renamer.new(lives.all, budget),
   }
 
+  scheduler.open_scenes()
   scheduler.begin_frames()
   scheduler
 }
@@ -88,7 +86,6 @@ pub fn Scheduler.finish(edit self, id: Size) {
   task.is_finished = true
   @renamer.release(task.bindings)
   (frame, step) = (task.frame, task.step)
-  if step == @steps.size { @frames_shown += 1 }
 
   for dependent in replace(edit task.dependents, []) {
     edit later = @window[dependent.task - @oldest]
@@ -106,17 +103,33 @@ pub fn Scheduler.finish(edit self, id: Size) {
     @oldest += 1
   }
 
+  if step == @steps.size {
+    @frames_shown += 1
+    for change in @leases.expire(@frames_shown) { @renamer.lapse(change) }
+    @renamer.pay_debts()
+    @open_scenes()
+  }
+
   @begin_frames()
 }
 
 fn Scheduler.first_runnable(edit self) -> Size? {
   for at, id in @ready {
-    edit task = @window[id - @oldest]
-    buffer = @renamer.shortage(task.bindings) else return at
-    task.holds.lacked_spare = buffer
+    buffer = @shortage(@window[id - @oldest]) else return at
+    @window[id - @oldest].holds.lacked_spare = buffer
   }
 
   none
+}
+
+// Until its scene is open, a task can use only the memory that its buffers will keep in any case.
+fn Scheduler.shortage(self, task: Task) -> Size? {
+  if task.frame < @leases.opened { return @renamer.shortage(task.bindings) }
+  task.bindings.first_where(binding => {
+    not @renamer.has_memory(binding.buffer)
+      or @renamer.needs_spare(binding)
+      or (binding.access is :overwrite and not @leases.lasts_into(binding.buffer, task.frame))
+  })?.buffer
 }
 
 fn Scheduler.start(edit self, id: Size) -> Started {
@@ -127,6 +140,14 @@ fn Scheduler.start(edit self, id: Size) -> Started {
     step: task.step,
     placements: @renamer.place(task.bindings),
     holds: task.holds,
+  }
+}
+
+fn Scheduler.open_scenes(edit self) {
+  while @leases.opened < @frames_shown + @limits.frames_in_flight {
+    for change in @leases.open_next(@frames_shown, @renamer.room) else return {
+      @renamer.grant(change)
+    }
   }
 }
 
@@ -147,7 +168,7 @@ fn Scheduler.begin_frames(edit self) {
 fn Scheduler.add_task(edit self, frame: Size, step: Size) {
   id = @oldest + @window.size
   is_show = step == @steps.size
-  uses = if is_show { @show_uses[..] } else { @steps[step].uses[..] }
+  uses = @leases.lives.uses[step]
   var task = Task { frame, step, bindings: @renamer.bind(uses) }
   dependencies = @hazards.add(id, uses, @oldest)
 

@@ -3,7 +3,6 @@
 import cores
 import tasks { Notify }
 import ./board { Bells, Board, Job, Loan }
-import ./budget
 import ./crew
 import ./picture { Canvas, Picture, Sheet }
 import ./recording { Recording }
@@ -45,19 +44,24 @@ pub type Flow = go_on | stop
 
 pub data Played<S> { state: S, trace: Trace }
 
-pub type PlayError = unknown_screen(buffer: Text) | budget_too_small(needed_bytes: i128) | canceled
+pub type PlayError =
+  | unknown_screen(buffer: Text)
+  // These are the smallest budget, and the first frame that needs it.
+  | budget_too_small(needed_bytes: i128, frame: Int)
+  | canceled
 
 PlayError is Shown {
   fn text(self) -> Text {
     match self {
       :unknown_screen(buffer) => "there's no buffer named {buffer} to show"
-      :budget_too_small(needed) => "budget_bytes has to be at least {needed}, to hold the buffers"
+      :budget_too_small(needed, frame) =>
+        "budget_bytes has to be at least {needed}, to hold the buffers of frame {frame}"
       :canceled => "playing was canceled, or passed its deadline"
     }
   }
 }
 
-locked port Shared = Board { next_pass, next_show, finish_show, close, last_frames }
+locked port Shared = Board { next_pass, next_show, finish_show, close, last_frames, most_bytes }
 
 // Tests can set `brief_limit` to 0s, since on their clock every pass would be brief.
 pub fn play<S: Copy + Owned, E: Copy>(
@@ -83,11 +87,11 @@ pub fn play<S: Copy + Owned, E: Copy>(
   limits = Limits { frames: options.frames, frames_in_flight }
   scheduler = plan(sequence, screen, limits, options.budget_bytes)
   bells = Bells { workers: List.filled_by(workers, _ => Notify.new()), presenter: Notify.new() }
-  memory_bytes = scheduler.buffers.renamer.slot_bytes.sum()
+  lives = copy scheduler.leases.lives
   recording = Recording.new(options.traced_frames)
 
   origin = Clock.monotonic()
-  (last_state, recorded) = with Shared =
+  (last_state, recorded, memory_bytes) = with Shared =
       Board.new(sequence, scheduler, recording, bells, brief_limit) {
     // Core 0 is the caller's thread. It gets no worker, so a long pass can't make a frame late.
     (_, shown) = tasks.all(
@@ -106,12 +110,12 @@ pub fn play<S: Copy + Owned, E: Copy>(
       },
     )
 
-    (shown, Shared.last_frames())
+    (shown, Shared.last_frames(), Shared.most_bytes())
   }
 
   Played {
     state: last_state,
-    trace: Trace.of(sequence, screen, recorded, origin, workers, memory_bytes),
+    trace: Trace.of(sequence, screen, lives, recorded, origin, workers, memory_bytes),
   }
 }
 
@@ -121,16 +125,14 @@ pub fn find_screen(sequence: Sequence, name: Str) -> Size fails PlayError {
 
 fn plan(sequence: Sequence, screen: Size, limits: Limits, budget_bytes: Size) -> Scheduler
     fails PlayError {
-  spec least = budget.demands(sequence, screen, limits).sum(demand => demand.own * demand.bytes)
-  claim fails == (least > budget_bytes)
   claim if succeeds { result.is_for(sequence, screen, limits) }
   claim if succeeds {
-    result.is_at_rest() and result.buffers.renamer.slot_bytes.sum() <= budget_bytes
+    result.is_at_rest() and result.buffers.renamer.budget == budget_bytes
   }
 
-  demands = budget.demands(sequence, screen, limits)
-  shares = budget.divide(budget_bytes, demands) catch e { fail :budget_too_small(e.needed) }
-  Scheduler.new(sequence, screen, shares, limits)
+  Scheduler.new(sequence, screen, limits, budget_bytes) catch e {
+    fail :budget_too_small(e.needed, e.frame)
+  }
 }
 
 fn work(sequence: Sequence, worker: u8, bell: Notify) {

@@ -11,13 +11,16 @@
 //
 // Idle slots and spares are only counted. All the free slots of one size are on one shelf, so that
 // many buffers can take turns in a little memory that stays in the cache.
+//
+// A buffer has no slots until it's granted some. When they lapse, their pool owes as many to the
+// budget, and pays with whichever of its slots are next free.
 
-import ./budget { Demand, Share, total_bytes }
 import ./ring { Ring }
 import ./shelf { Coverage, Shelf }
 
-// The last version of a buffer that's over has `ended` once others may have its memory.
-pub type Status = unplaced | placed | retired | ended
+// A buffer's first version has no writer, and is `absent` unless it's granted a black slot. The
+// last version of a buffer that's over has `ended` once others may have its memory.
+pub type Status = absent | unplaced | placed | retired | ended
 
 pub data Version {
   writer: Size,
@@ -33,35 +36,44 @@ pub type Lineage {
   // From the oldest that's still wanted. The newest is always wanted.
   pub readonly versions: Ring<Version>,
   first_unplaced: Size = 1,
-  // How many of the versions before that one are still wanted.
-  placed_in_order: Size = 1,
-  own: Size,
-  idle: Size,
+  // How many of the versions before that one have slots.
+  placed_in_order: Size = 0,
+  pub readonly own: Size = 0,
+  idle: Size = 0,
   // Buffers with the same number of bytes share a pool.
   pool: Size,
   // Whether the last task that will ever use it has been added.
   pub readonly is_over: Bool = false,
 }
 
-// The free slots are the spares, those that the pool's buffers keep idle, and those of buffers that
-// are over.
-type Pool { bytes: Size, free: Shelf = Shelf.new(), spares: Size = 0 }
+// The free slots are the spares, and those that the pool's buffers keep idle. A vacant slot has
+// been given up, and only its number is kept.
+type Pool { bytes: Size, free: Shelf = Shelf.new(), spares: Size = 0, vacant: Shelf = Shelf.new() }
 
 // What proofs know of a slot: the pool whose shelf it's on, or the buffer and version that has it.
-pub type Owner = shelved(pool: Size) | held(buffer: Size, version: Size)
+pub type Owner = shelved(pool: Size) | vacant(pool: Size) | held(buffer: Size, version: Size)
 
 pub type Renamer {
   pub readonly lineages: List<Lineage> = [],
   pools: List<Pool> = [],
+  // What's set aside for each slot, which is 0 if it's vacant.
   pub readonly slot_bytes: List<Size> = [],
-  pub readonly demands: ProofOnly<List<Demand>> = proof_only([]),
+  // The slots that have been added, vacated or filled since `forget_resized`.
+  pub readonly resized: List<u32> = [],
+  // A pool is listed once for each slot that it owes.
+  debts: List<Size> = [],
+  pub readonly budget: Size,
+  // What's left of the budget, and the least that has ever been.
+  pub readonly room: Size,
+  least_room: Size,
+  // Each buffer's bytes.
+  pub readonly sizes: ProofOnly<List<Size>> = proof_only([]),
   owners: ProofOnly<List<Owner>> = proof_only([]),
 }
-  claim @owners.size == @slot_bytes.size and @demands.size == @lineages.size
+  claim @slot_bytes.sum() + @room == @budget
+  claim @owners.size == @slot_bytes.size and @sizes.size == @lineages.size
   claim every buffer, lineage in @lineages {
-    lineage.pool < @pools.size
-      and @pools[lineage.pool].bytes == @demands[buffer].bytes
-      and 1 <= lineage.own == @demands[buffer].own
+    lineage.pool < @pools.size and @pools[lineage.pool].bytes == @sizes[buffer]
   }
   claim every lineage in @lineages { lineage.holds_its_own() }
   // A version's slot is of its size, and nothing else has it.
@@ -72,7 +84,7 @@ pub type Renamer {
           and @owners[version.slot] is :held(holder, held)
           and holder == buffer
           and held == number
-          and @slot_bytes[version.slot] == @demands[buffer].bytes
+          and @slot_bytes[version.slot] == @sizes[buffer]
       }
     }
   }
@@ -87,87 +99,135 @@ pub type Renamer {
       }
     }
   }
+  claim every number, pool in @pools {
+    every slot: u32 {
+      if pool.vacant.count_of(slot) > 0 {
+        pool.vacant.count_of(slot) == 1
+          and slot < @owners.size
+          and @owners[slot] is :vacant(home)
+          and home == number
+          and @slot_bytes[slot] == 0
+      }
+    }
+  }
   // Each slot that's counted as spare or idle is really on the shelf.
   claim every number, pool in @pools {
     pool.free.size() >= pool.spares + @lineages.sum(lineage => lineage.idle_in(number))
   }
 
-pub fn Renamer.new(shares: [Share]) -> Renamer {
-  proved require every share in shares { 1 <= share.demand.own <= share.copies }
-  claim result.slot_bytes.sum() == total_bytes(shares) and result.lineages.size == shares.size
-  claim every buffer, share in shares { result.demands[buffer] == share.demand }
+// Takes each buffer's bytes.
+pub fn Renamer.new(sizes: [Size], budget: Size) -> Renamer {
+  claim result.budget == budget and result.sizes == sizes and result.slot_bytes.is_empty()
   claim every lineage in result.lineages { lineage.is_new() }
 
-  var renamer = Renamer {}, pool_of_size = Map<Int, Size>()
-  for at, share in shares {
-    invariant renamer.slot_bytes.sum() == total_bytes(shares[..at]) and renamer.lineages.size == at
-    invariant every buffer in 0..at { renamer.demands[buffer] == shares[buffer].demand }
-    invariant every bytes, pool in pool_of_size {
-      pool < renamer.pools.size and renamer.pools[pool].bytes == bytes
+  var renamer = Renamer { budget, room: budget, least_room: budget }
+  var pool_of_size = Map<Int, Size>()
+  for at, bytes in sizes {
+    invariant renamer.sizes == sizes[..at]
+    invariant every size, pool in pool_of_size {
+      pool < renamer.pools.size and renamer.pools[pool].bytes == size
     }
 
-    pool = pool_of_size.get_or_insert(share.demand.bytes, renamer.pools.size)
-    if pool == renamer.pools.size { renamer.add_pool(share.demand.bytes) }
-    renamer.add_buffer(share, pool)
+    pool = pool_of_size.get_or_insert(bytes, renamer.pools.size)
+    if pool == renamer.pools.size { renamer.add_pool(bytes) }
+    renamer.add_buffer(pool)
   }
 
   renamer
 }
 
 fn Renamer.add_pool(edit self, bytes: Size) {
-  claim identical(@lineages, old @lineages)
-    and @slot_bytes == old @slot_bytes
-    and @demands == old @demands
+  claim identical(self, Renamer { ..old self, pools: @pools })
   claim @pools.size == old @pools.size + 1 and @pools[@pools.size - 1].bytes == bytes
   claim every pool in 0..old @pools.size { @pools[pool].bytes == (old @pools)[pool].bytes }
 
   @pools.push(Pool { bytes })
 }
 
-// A buffer's first version has the first of its slots, and the rest go on the shelf.
-fn Renamer.add_buffer(edit self, share: Share, pool: Size) {
-  proved require 1 <= share.demand.own <= share.copies
-  proved require pool < @pools.size and @pools[pool].bytes == share.demand.bytes
-  claim @slot_bytes.sum() == old @slot_bytes.sum() + share.copies * share.demand.bytes
-  claim @demands == old @demands + [share.demand] and @lineages[@lineages.size - 1].is_new()
-  claim every buffer in 0..old @lineages.size {
-    identical(@lineages[buffer], (old @lineages)[buffer])
-  }
-
-  claim @pools.size == old @pools.size
-  claim every other in 0..@pools.size { @pools[other].bytes == (old @pools)[other].bytes }
-
-  Share { demand, copies } = share
-  slot = u32(@slot_bytes.size)
-  @slot_bytes.push(demand.bytes)
-  @owners = proof_only(@owners + [Owner.held(@lineages.size, 0)])
-  spec before = self
-  for added in 0..copies - 1 {
-    invariant @slot_bytes.sum() == before.slot_bytes.sum() + added * demand.bytes
-
-    @add_spare(pool)
-  }
-
+fn Renamer.add_buffer(edit self, pool: Size) {
   var versions = Ring<Version>.new()
-  versions.push(Version { writer: 0, slot, status: :placed })
-  @demands = proof_only(@demands + [demand])
-  @pools[pool].spares -= demand.own - 1
-  @lineages.push(Lineage { versions, own: demand.own, idle: demand.own - 1, pool })
+  versions.push(Version { writer: 0, status: :absent })
+  @sizes = proof_only(@sizes + [@pools[pool].bytes])
+  @lineages.push(Lineage { versions, pool })
 }
 
-fn Renamer.add_spare(edit self, pool: Size) {
-  claim identical(@lineages, old @lineages) and @demands == old @demands
-  claim pool < @pools.size and @pools.size == old @pools.size
-  claim @slot_bytes == old @slot_bytes + [@pools[pool].bytes]
-    and @owners == old @owners + [Owner.shelved(pool)]
-  claim @pools[pool].spares == (old @pools)[pool].spares + 1
-  claim every other in 0..@pools.size { @pools[other].bytes == (old @pools)[other].bytes }
-
-  @pools[pool].free.add_untouched(u32(@slot_bytes.size))
-  @pools[pool].spares += 1
-  @slot_bytes.push(@pools[pool].bytes)
-  @owners = proof_only(@owners + [Owner.shelved(pool)])
+// Sets aside this many more slots of a buffer's size. It keeps enough of them to have `own`, and
+// the rest are spares. With `starts_black`, its first version gets one that has never been used.
+pub fn Renamer.grant(edit self, buffer: Size, own: Size, copies: Size, starts_black: Bool) {
+  versions = @lineages[buffer].versions
+  needs_black = starts_black and copies > 0 and versions.at(versions.start).status is :absent
+  if needs_black { @add_black(buffer) }
+  for _ in Int(needs_black)..copies { @add_spare(@lineages[buffer].pool) }
+  @set_own(buffer, own)
+  @least_room = min(@least_room, @room)
 }
+
+fn Renamer.add_black(edit self, buffer: Size) {
+  edit lineage = @lineages[buffer]
+  (slot, bytes) = (u32(@slot_bytes.size), @pools[lineage.pool].bytes)
+  @slot_bytes.push(bytes)
+  @room -= bytes
+  @resized.push(slot)
+  @owners = proof_only(@owners + [Owner.held(buffer, 0)])
+  lineage.versions.change(0, (edit first) => (first.slot, first.status) = (slot, :placed))
+  lineage.placed_in_order += 1
+}
+
+// A slot that's vacated and filled at one cut keeps its memory, so the last to be vacated is first.
+fn Renamer.add_spare(edit self, number: Size) {
+  edit pool = @pools[number]
+  var slot = u32(@slot_bytes.size)
+  if pool.vacant.is_empty() {
+    @slot_bytes.push(pool.bytes)
+    @owners = proof_only(@owners + [Owner.shelved(number)])
+  } else {
+    slot = pool.vacant.pick_any()
+    @slot_bytes[slot] = pool.bytes
+    @owners = proof_only(@owners.with_item_at(slot, Owner.shelved(number)))
+  }
+
+  @room -= pool.bytes
+  @resized.push(slot)
+  pool.free.add_untouched(slot)
+  pool.spares += 1
+}
+
+// Makes spares idle, or idle slots spare, so that a buffer holds this many.
+fn Renamer.set_own(edit self, buffer: Size, own: Size) {
+  edit lineage = @lineages[buffer]
+  idle = max(own - lineage.placed_in_order, 0)
+  @pools[lineage.pool].spares += lineage.idle - idle
+  (lineage.own, lineage.idle) = (own, idle)
+}
+
+// Leaves a buffer with `own` slots, and has its pool owe `copies` more.
+pub fn Renamer.lapse(edit self, buffer: Size, own: Size, copies: Size) {
+  @set_own(buffer, own)
+  @debts.grow_by(copies, @lineages[buffer].pool)
+}
+
+// Gives up each slot that's owed, if its pool has a spare. The others stay owed.
+pub fn Renamer.pay_debts(edit self) {
+  for at in reverse 0..@debts.size {
+    if @pools[@debts[at]].spares > 0 { @vacate(@debts.swap_remove(at)) }
+  }
+}
+
+fn Renamer.vacate(edit self, number: Size) {
+  edit pool = @pools[number]
+  slot = pool.free.pick_any()
+  pool.spares -= 1
+  pool.vacant.add_untouched(slot)
+  @owners = proof_only(@owners.with_item_at(slot, Owner.vacant(number)))
+  @slot_bytes[slot] = 0
+  @room += pool.bytes
+  @resized.push(slot)
+}
+
+pub fn Renamer.forget_resized(edit self) { @resized.clear() }
+
+// The most that has been set aside at any one time.
+pub fn Renamer.most_bytes(self) -> Size { @budget - @least_room }
 
 pub fn Renamer.pool_count(self) -> Size { @pools.size }
 
@@ -247,52 +307,41 @@ pub inline fn Renamer.place(
   (slot, number > lineage.versions.start)
 }
 
-// Says that no more tasks will use a buffer.
+// Says that no more tasks will use a buffer, and makes a spare of its last version's slot.
 pub fn Renamer.end_buffer(edit self, buffer: Size) {
-  claim @differs_only_in(old self, buffer) and @versions(buffer) == (old self).versions(buffer)
-  claim @is_over(buffer) and @lineages[buffer].idle_for() == (old @lineages)[buffer].idle_for()
-
-  @lineages[buffer].is_over = true
-}
-
-// Call this when the newest version has no users left. If its buffer is over, others can have its
-// memory. That doesn't add a spare, so it only saves allocating a slot that they could have had.
-pub inline fn Renamer.note_unused(edit self, buffer: Size) {
-  spec before = (old self).versions(buffer)
-  claim @differs_only_in(old self, buffer) and @is_over(buffer) == (old self).is_over(buffer)
-  claim @lineages[buffer].idle_for() == (old @lineages)[buffer].idle_for()
-  claim @versions(buffer)
-    == if @is_over(buffer) and before[before.size - 1].status is :placed {
-      with_status(before, before.size - 1, :ended)
-    } else {
-      before
-    }
-
   edit lineage = @lineages[buffer]
-  if not lineage.is_over { return }
+  lineage.is_over = true
   number = lineage.versions.end - 1
   last = lineage.versions.at(number)
   if last.status is not :placed { return }
   @owners = proof_only(@owners.with_item_at(last.slot, Owner.shelved(lineage.pool)))
   @pools[lineage.pool].shelve(number, last)
+  @pools[lineage.pool].spares += 1
   lineage.set_status(number, :ended)
 }
 
-// Frees the slot of a version that isn't the newest, and whose users have all finished.
-pub inline fn Renamer.retire(edit self, buffer: Size, number: Size) -> ignorable Freed {
-  proved require number < @versions(buffer).size and @versions(buffer)[number].status is :placed
+// Frees the slot of a version that isn't the newest, and whose users have all finished. One that's
+// absent has none.
+pub inline fn Renamer.retire(edit self, buffer: Size, number: Size) -> ignorable Freed? {
+  proved require number < @versions(buffer).size
+    and @versions(buffer)[number].status is :placed | :absent
   claim @differs_only_in(old self, buffer) and @is_over(buffer) == (old self).is_over(buffer)
   claim @versions(buffer) == with_status((old self).versions(buffer), number, :retired)
   claim @lineages[buffer].idle_for() == (old @lineages)[buffer].idle_for()
-    or (result is :idle and @lineages[buffer].idle_for() is some(heir) and heir > number)
+    or (result is some(:idle) and @lineages[buffer].idle_for() is some(heir) and heir > number)
 
   edit lineage = @lineages[buffer]
   edit pool = @pools[lineage.pool]
   version = lineage.versions.at(number)
-  @owners = proof_only(@owners.with_item_at(version.slot, Owner.shelved(lineage.pool)))
-  pool.shelve(number, version)
+  has_slot = version.status is :placed
+  if has_slot {
+    @owners = proof_only(@owners.with_item_at(version.slot, Owner.shelved(lineage.pool)))
+    pool.shelve(number, version)
+  }
+
   lineage.set_status(number, :retired)
   if number == lineage.versions.start { lineage.forget_retired() }
+  if not has_slot { return none }
   if lineage.idle + lineage.placed_in_order < lineage.own {
     lineage.idle += 1
     :idle
@@ -315,23 +364,24 @@ inline fn Pool.shelve(edit self, number: Size, version: Version) {
   }
 }
 
-// Changes a version that has a slot.
+// Ends or retires a version.
 inline fn Lineage.set_status(edit self, number: Size, status: Status) {
   proved require @is_counted()
     and number < @versions.end
-    and @versions.all[number].status is :placed
-  proved require status is not :unplaced
+    and @versions.all[number].status is :placed | :absent
+  proved require status is :retired | :ended
   claim @versions.all == with_status(old @versions.all, number, status) and @is_counted()
   claim @placed_in_order
-    == old @placed_in_order - Int(status is :retired and number < @first_unplaced)
+    == old @placed_in_order
+      - Int((old @versions.all)[number].status is :placed and number < @first_unplaced)
   claim identical(self, Lineage {
     ..old self,
     versions: @versions,
     placed_in_order: @placed_in_order,
   })
 
+  if @versions.at(number).status is :placed and number < @first_unplaced { @placed_in_order -= 1 }
   @versions.change(number, (edit version) => version.status = status)
-  if status is :retired and number < @first_unplaced { @placed_in_order -= 1 }
 }
 
 // The first version with no slot has just been given one.
@@ -350,7 +400,7 @@ inline fn Lineage.pass_placed(edit self) {
   while @first_unplaced < @versions.end {
     status = @versions.at(@first_unplaced).status
     if status is :unplaced { return }
-    @placed_in_order += Int(status is not :retired)
+    @placed_in_order += Int(status is :placed)
     @first_unplaced += 1
   }
 }
@@ -373,11 +423,22 @@ pub spec fn Renamer.is_over(self, buffer: Int) -> Bool {
   0 <= buffer < @lineages.size and @lineages[buffer].is_over
 }
 
+pub spec fn Renamer.own(self, buffer: Int) -> Int {
+  if 0 <= buffer < @lineages.size { @lineages[buffer].own } else { 0 }
+}
+
+pub spec fn Renamer.has_plan_of(self, other: Renamer) -> Bool {
+  @slot_bytes == other.slot_bytes
+    and @resized == other.resized
+    and @sizes == other.sizes
+    and @budget == other.budget
+}
+
 pub spec fn Renamer.differs_only_in(self, other: Renamer, buffer: Int) -> Bool {
   0 <= buffer < @lineages.size
     and @lineages.size == other.lineages.size
-    and @slot_bytes == other.slot_bytes
-    and @demands == other.demands
+    and @own(buffer) == other.own(buffer)
+    and @has_plan_of(other)
     and every at in 0..@lineages.size {
       at == buffer or identical(@lineages[at], other.lineages[at])
     }
@@ -389,7 +450,7 @@ pub spec fn Lineage.idle_for(self) -> Int? {
 }
 
 pub spec fn Lineage.is_new(self) -> Bool {
-  @versions.all.size == 1 and @versions.all[0].status is :placed and not @is_over
+  @versions.all.size == 1 and @versions.all[0].status is :absent and not @is_over and @own == 0
 }
 
 spec fn Lineage.idle_in(self, pool: Int) -> Int {
@@ -409,7 +470,7 @@ spec fn Lineage.is_counted_so_far(self) -> Bool {
   1 <= @first_unplaced <= @versions.all.size
     and (every number in 0..@first_unplaced { @versions.all[number].status is not :unplaced })
     and @placed_in_order
-      == @versions.all[..@first_unplaced].count(version => version.status is not :retired)
+      == @versions.all[..@first_unplaced].count(version => version.status is :placed)
 }
 
 pub spec fn with_status(versions: [Version], number: Int, status: Status) -> [Version] {
@@ -426,7 +487,7 @@ pub proof fn slot_is_waiting(renamer: Renamer, buffer: Int, number: Int) {
   require 1 <= number < versions.size, versions[number].status is :unplaced
   require every earlier in 0..number - 1 { versions[earlier].status is :retired }
   require versions[number - 1].status is not :unplaced
-  require renamer.demands[buffer].own >= if versions[number - 1].status is :retired { 1 } else { 2 }
+  require renamer.own(buffer) >= if versions[number - 1].status is :retired { 1 } else { 2 }
 
   claim renamer.lineages[buffer].idle_for() == number
 }
@@ -436,7 +497,7 @@ pub proof fn slots_differ(renamer: Renamer, buffer: Int, number: Int) {
     renamer.versions(buffer)[number].status is :placed
 
   spec slot = renamer.versions(buffer)[number].slot
-  claim slot < renamer.slot_bytes.size and renamer.slot_bytes[slot] == renamer.demands[buffer].bytes
+  claim slot < renamer.slot_bytes.size and renamer.slot_bytes[slot] == renamer.sizes[buffer]
   claim every other in 0..renamer.lineages.size {
     every at, version in renamer.versions(other) {
       if version.status is :placed and version.slot == slot { other == buffer and at == number }

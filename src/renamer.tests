@@ -1,13 +1,19 @@
-import ./budget { Demand }
+data Share { bytes: Size, own: Size, spares: Size }
 
-fn share(bytes: Size, own: Size, spares: Size) -> Share {
-  Share { demand: Demand { bytes, own, most: 9 }, copies: own + spares }
+fn share(bytes: Size, own: Size, spares: Size) -> Share { Share { bytes, own, spares } }
+
+// Each buffer starts black, and the budget has no room to spare.
+fn granted(shares: [Share]) -> Renamer {
+  budget = shares.sum(one => one.bytes * (one.own + one.spares))
+  var renamer = Renamer.new(shares.map(one => one.bytes), budget)
+  for buffer, one in shares { renamer.grant(buffer, one.own, one.own + one.spares, true) }
+  renamer
 }
 
 // Returns a renamer for one buffer, with versions 1 to `newest` still to be written. Each writer's
 // number is its version's.
 fn with_versions(own: Size, spares: Size, newest: Size) -> Renamer {
-  var renamer = Renamer.new([share(4, own, spares)])
+  var renamer = granted([share(4, own, spares)])
   for writer in 1..=newest { renamer.add_version(0, writer) }
   renamer
 }
@@ -62,7 +68,7 @@ test "a pass that reads what it overwrites needs no spare" {
 }
 
 test "buffers of one size share their spares" {
-  var renamer = Renamer.new([share(4, 1, 1), share(4, 1, 0), share(8, 1, 0)])
+  var renamer = granted([share(4, 1, 1), share(4, 1, 0), share(8, 1, 0)])
   for buffer in 0..3 { renamer.add_version(buffer, buffer) }
   expect renamer.can_place(1, buffer: 1) and not renamer.can_place(1, buffer: 2)
   _ = renamer.place(1, 1)
@@ -70,7 +76,7 @@ test "buffers of one size share their spares" {
 }
 
 test "buffers that are never in use together take turns in one slot" {
-  var renamer = Renamer.new(List.filled(3, share(4, 1, 0))), slots = Set<u32>()
+  var renamer = granted(List.filled(3, share(4, 1, 0))), slots = Set<u32>()
   for buffer in 0..3 {
     for writer in 0..2 { renamer.add_version(buffer, writer) }
     renamer.retire(buffer, 0)
@@ -83,4 +89,27 @@ test "buffers that are never in use together take turns in one slot" {
   }
 
   expect slots.size == 1
+}
+
+test "a slot that's owed is given up only once it's free" {
+  var renamer = with_versions(1, 1, 1)
+  _ = renamer.place(0, 1)
+  renamer.lapse(0, own: 1, copies: 1)
+  renamer.pay_debts()
+  expect renamer.room == 0
+  renamer.retire(0, 0)
+  renamer.pay_debts()
+  expect renamer.room == 4 and renamer.slot_bytes == [0, 4] and renamer.most_bytes() == 8
+}
+
+test "a buffer's slot goes to a later one of its size, unless that one has to start black" {
+  (bytes, starts_black) = (each(4, 8), each(false, true))
+  var renamer = Renamer.new([8, bytes], 8)
+  renamer.grant(0, own: 1, copies: 1, starts_black: true)
+  renamer.lapse(0, own: 0, copies: 1)
+  renamer.end_buffer(0)
+  renamer.pay_debts()
+  renamer.grant(1, own: 1, copies: 1, starts_black: starts_black)
+  expect renamer.slot_bytes[..]
+    == if bytes == 8 and not starts_black { [8][..] } else { [0, bytes][..] }
 }

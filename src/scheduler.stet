@@ -2,15 +2,18 @@
 // tasks in any order.
 //
 // A task costs about the same however many are in flight, and nothing is allocated for it.
+//
+// Here, and in the buffers, each life of a buffer is a buffer of its own.
 
-part proofs/scheduler
+part cuts, proofs/scheduler
 
-import ./budget { Demand, Share, total_bytes, zooms }
 import ./buffers { Buffers, Placement, oldest_can_run }
+import ./leases { Change, Leases, Refusal }
 import ./line { Binding, Seat }
+import ./lives { Life, Lives }
 import ./renamer { Renamer }
 import ./ring { Ring }
-import ./script { Script, is_next, is_unused, step_before }
+import ./script { Script, is_next, step_before }
 import ./sequence { Sequence, Use, are_allowed }
 import ./shelf { Coverage }
 import ./task_set { TaskSet }
@@ -39,8 +42,9 @@ pub data Task {
 
 pub fn Task.end_binding(self) -> Size { @first_binding + @binding_count }
 
-// A starved task is in a set of the pool that `holds.lacked_spare` belongs to.
-pub type Stage = waiting | ready | starved | running | finished
+// A starved task is in a set of the pool that `holds.lacked_spare` belongs to. An early one lacks
+// memory too, but is in no set, since it can't take a spare until its scene is open.
+pub type Stage = waiting | ready | starved | early | running | finished
 
 // What held a pass back: the last task that it waited for, and a buffer that it had no spare for.
 pub data Holds { awaited: Hold? = none, lacked_spare: u32? = none }
@@ -61,9 +65,10 @@ type Queue {
   stocked: List<Size> = [],
 }
 
-// The task has to be ready or starved.
+// The task has to be ready, starved or early.
 inline fn Queue.remove(edit self, id: Size, task: Task, renamer: Renamer) {
   if task.stage is :ready { return @ready.remove(id) }
+  if task.stage is :early { return }
   buffer = task.holds.lacked_spare else panic("the task is starved")
   @starved[renamer.pool_of(buffer)][task.spares_found].remove(id)
 }
@@ -75,10 +80,13 @@ pub type Scheduler {
   // There's one for each step, and one for showing.
   lengths: List<Length>,
   limits: Limits,
+  pub readonly leases: Leases,
   pub readonly buffers: Buffers,
   // The tasks of the frames in flight, from the oldest that hasn't finished.
   tasks: Ring<Task> = Ring.new(),
   queues: [Queue; 2],
+  // The scene of each task before this one is open.
+  early_from: Size = 0,
   frames_begun: Size = 0,
   pub readonly frames_shown: Size = 0,
   // While a task is being started or finished, these of its bindings have yet to catch up.
@@ -122,45 +130,33 @@ pub type Scheduler {
   claim every at, seat in @seats() {
     is_in_step(@tasks.all[seat.task].stage, seat, is_behind: @behind_from <= at < @behind_to)
   }
-  claim every uses in @script.uses { have_room(uses, @buffers.renamer.demands) }
-  claim every buffer in 0..@buffers.renamer.demands.size {
-    if @buffers.renamer.is_over(buffer) {
-      is_unused(@script.uses, @script.during, buffer, @frames_begun)
-    }
-  }
   claim every method {
     @script.uses == old @script.uses
       and @script.during == old @script.during
       and @limits == old @limits
   }
 
-pub fn Scheduler.new(
-  sequence: Sequence,
-  screen: Size,
-  shares: [Share],
-  limits: Limits,
-) -> Scheduler {
-  proved require shares.size == sequence.buffers.size
-  proved require every share in shares { 1 <= share.demand.own <= share.copies }
-  proved require every buffer, share in shares {
-    if sequence.steps.any(step => zooms(step.uses, buffer)) { share.demand.own >= 2 }
+pub fn Scheduler.new(sequence: Sequence, screen: Size, limits: Limits, budget: Size) -> Scheduler
+    fails Refusal {
+  claim if succeeds { result.is_at_rest() and result.frames_shown == 0 }
+  claim if succeeds {
+    result.is_for(sequence, screen, limits) and result.buffers.renamer.budget == budget
   }
 
-  claim result.is_at_rest() and result.frames_shown == 0
-  claim result.is_for(sequence, screen, limits)
-  claim result.buffers.renamer.slot_bytes.sum() == total_bytes(shares)
-
-  buffers = Buffers.new(shares)
-  script = Script.new(sequence, screen)
+  leases = Leases.new(Lives.of(sequence, screen, limits.frames), budget, limits.frames_in_flight)
+  buffers = Buffers.new(leases.lives.all.map(life => life.bytes), budget)
+  script = Script.new(sequence, leases.lives)
   queue = Queue { starved: List.filled(buffers.renamer.pool_count(), List<TaskSet>()) }
   var scheduler = Scheduler {
     script,
     limits,
+    leases,
     buffers,
     lengths: List.filled(sequence.steps.size + 1, Length.long),
     queues: [queue, queue],
   }
 
+  scheduler.open_scenes()
   scheduler.begin_frames()
   scheduler
 }
@@ -278,6 +274,7 @@ pub inline fn Scheduler.finish(edit self, id: Size) {
   }
 
   if id == @tasks.start { @forget_finished() }
+  if @is_show(step) { @pass_memory_on() }
 }
 
 inline fn Scheduler.start_binding(edit self, number: Size, coverage: Coverage) -> Placement {
@@ -381,7 +378,7 @@ inline fn Scheduler.offer_idle_slot(edit self, buffer: Size) {
 
   heir = @buffers.heir(buffer) else return
   task = @tasks.at(heir)
-  if task.stage is not :starved { return }
+  if task.stage is not :starved | :early { return }
   @queues[Int(task.length)].remove(heir, task, @buffers.renamer)
   @tasks.change(heir, (edit fed) => make_ready(edit fed, heir, @lengths, edit @queues))
 }
@@ -396,8 +393,11 @@ fn Scheduler.search(edit self, only_long: Bool) -> Size? {
     var next = @first_candidate(:long)
     if not only_long { next = earlier(next, @first_candidate(:brief)) }
     id = try next
-    binding = @shortage(id) else return id
-    @starve(id, binding)
+    if @tasks.at(id).frame >= @leases.opened {
+      @hold_back(id, @shortage_before_opening(id) else return id)
+    } else {
+      @starve(id, @shortage(id) else return id)
+    }
   }
 }
 
@@ -481,9 +481,14 @@ pub inline fn Scheduler.begin_frames(edit self) {
   claim @is_at_rest() and @has_shown_as(old self)
   claim @has_tasks() or @is_done()
 
-  horizon = @frames_shown + @limits.frames_in_flight
-  end = if @limits.frames is some(frames) { min(frames, horizon) } else { horizon }
+  end = @horizon()
   while @frames_begun < end { @begin_frame() }
+}
+
+// The first frame whose turn hasn't come.
+inline fn Scheduler.horizon(self) -> Int {
+  end = @frames_shown + @limits.frames_in_flight
+  if @limits.frames is some(frames) { min(frames, end) } else { end }
 }
 
 fn Scheduler.begin_frame(edit self) {
@@ -491,12 +496,6 @@ fn Scheduler.begin_frame(edit self) {
   claim @is_at_rest() and @has_shown_as(old self)
 
   frame = @frames_begun
-  while @script.next_unused(frame) is some(buffer) {
-    invariant @is_at_rest() and @has_shown_as(old self) and @frames_begun == frame
-
-    @buffers.end_buffer(buffer)
-  }
-
   @script.go_to(frame)
   spec script = @script
   for at in 0..@script.scene.steps.size {
@@ -548,7 +547,7 @@ inline fn Scheduler.add_task(edit self, step: u32) {
 
 // Adds a new task's bindings, and returns how many have to wait.
 inline fn bind(edit buffers: Buffers, id: Size, uses: [Use], edit queues: [Queue; 2]) -> u32 {
-  proved require buffers.lines.moving is none and have_room(uses, buffers.renamer.demands)
+  proved require buffers.lines.moving is none and are_allowed(uses)
   proved require every seat in buffers.lines.seats { seat.task < id }
   proved require every use in uses { not buffers.renamer.is_over(use.buffer) }
   claim has_bound(buffers, old buffers, id, uses)

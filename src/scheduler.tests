@@ -1,5 +1,4 @@
 import random
-import ./budget
 import ./plain_scheduler as plain
 import ./sequence { Frames }
 import ./sketches { Demo, Name, Role, Sketch, Sketches }
@@ -18,6 +17,7 @@ fn Scheduler.started(edit self, next: Size?) -> Started? {
 }
 
 const black: Turn = (-1, -1)
+const lost: Turn = (-2, -2)
 
 // Stands in for the workers and the memory. It checks each task against the order it was written
 // in, and each choice against the plain scheduler's.
@@ -26,6 +26,7 @@ type Rig {
   // Every task, in the order it was written.
   turns: List<Turn>,
   frames_in_flight: Size,
+  budget: Size,
   scheduler: Scheduler,
   plain: plain.Scheduler,
   memory: List<Turn>,
@@ -44,16 +45,15 @@ fn Rig.of(demo: Demo, spare_bytes: Size, frames_in_flight: Size) -> Rig {
   sequence = demo.sequence()
   bytes = demo.least_bytes() + spare_bytes
   limits = Limits { frames, frames_in_flight }
-  shares = budget.divide(bytes, budget.demands(sequence, screen, limits))
-  scheduler = Scheduler.new(sequence, screen, shares, limits)
-  expect scheduler.buffers.renamer.slot_bytes.sum() <= bytes
+  scheduler = Scheduler.new(sequence, screen, limits, bytes)
   memory = List.filled(scheduler.buffers.renamer.slot_bytes.size, black)
   Rig {
     demo,
     turns: turns_of(demo),
     frames_in_flight,
+    budget: bytes,
     scheduler,
-    plain: plain.Scheduler.new(sequence, screen, shares, plain.Limits { frames, frames_in_flight }),
+    plain: plain.Scheduler.new(sequence, screen, plain.Limits { frames, frames_in_flight }, bytes),
     memory,
   }
 }
@@ -91,12 +91,10 @@ fn Rig.begin(edit self, take task: Started) {
   expect not @started.has(turn) and task.frame < @shown + @frames_in_flight
   expect @has_pixels(turn)
   for at, placed in task.placements {
-    expect @scheduler.buffers.renamer.slot_bytes[placed.slot]
-      == 4 * @demo.shapes[placed.buffer].area()
-    if placed.is_renamed { expect @role(turn, placed.buffer).overwrites }
-    if placed.access is not :overwrite {
-      expect @memory[placed.slot] == @last_writer(turn, placed.buffer)
-    }
+    buffer = @scheduler.leases.lives.all[placed.buffer].buffer
+    expect @scheduler.buffers.renamer.slot_bytes[placed.slot] == 4 * @demo.shapes[buffer].area()
+    if placed.is_renamed { expect @role(turn, buffer).overwrites }
+    if placed.access is not :overwrite { expect @memory[placed.slot] == @last_writer(turn, buffer) }
 
     // Only readers share memory.
     for other in @running.flat_map(other => other.placements) + task.placements[..at] {
@@ -159,6 +157,20 @@ fn Rig.finish(edit self, at: Int) {
   @scheduler.finish(task.task)
   @scheduler.begin_frames()
   @plain.finish(task.task)
+  @follow_plan()
+}
+
+// A slot that's given up loses its pixels, so no running task may have it.
+fn Rig.follow_plan(edit self) {
+  renamer = @scheduler.buffers.renamer
+  expect renamer.slot_bytes.sum() <= renamer.most_bytes() <= @budget
+  expect renamer.room == @plain.renamer.room
+  @memory.grow_to(renamer.slot_bytes.size, black)
+  for slot, bytes in renamer.slot_bytes {
+    if bytes > 0 { continue }
+    @memory[slot] = lost
+    expect @running.all(task => task.placements.all(placed => placed.slot != slot))
+  }
 }
 
 fn Rig.start_all(edit self) {
@@ -192,8 +204,16 @@ fn Rig.has_pixels(self, turn: Turn) -> Bool {
     if not role.reads and not role.updates { continue }
     writer = @last_writer(turn, buffer)
     if writer != black and not @finished.has(writer) { return false }
-    readers = @turns_before(turn).filter(other => writer < other and @role(other, buffer).reads)
-    if role.updates and not readers.all(reader => @finished.has(reader)) { return false }
+    if not role.updates { continue }
+
+    // Those who read it black, before a frame in which it didn't count, had other memory.
+    var first = turn.0
+    while first > 0 and (writer != black or @demo.count_of(buffer, first - 1) > 0) { first -= 1 }
+    readers = @turns_before(turn).filter(other => {
+      writer < other and other.0 >= first and @role(other, buffer).reads
+    })
+
+    if not readers.all(reader => @finished.has(reader)) { return false }
   }
 
   true

@@ -1,9 +1,8 @@
-// What the scheduler needs of a sequence: the steps that each frame has, what they use, and when
-// each buffer is last used. Each frame ends with a step that shows it.
+// What the scheduler needs of a sequence: the steps that each frame has, and what they use. Each
+// frame ends with a step that shows it.
 
+import ./lives { Lives }
 import ./sequence { Frames, Sequence, Use }
-
-data Ending { buffer: Size, frame: Int }
 
 // The steps of each frame from `start` up to, but not including, `end`.
 pub data Scene { steps: List<u32>, start: Int, end: Int }
@@ -14,25 +13,21 @@ pub type Script {
   pub readonly during: List<Frames>,
   pub readonly show_step: u32,
   pub readonly scene: Scene,
-  // The buffers that some frame has no more use for, and that frame, with the soonest last.
-  endings: List<Ending>,
 }
   claim @uses.size == @show_step + 1
     and @during.size == @uses.size
     and @during[@show_step] == Frames {}
   claim is_scene_of(@during, @scene)
-  claim every ending in @endings { is_unused(@uses, @during, ending.buffer, ending.frame) }
 
-pub fn Script.new(sequence: Sequence, screen: Size) -> Script {
-  claim result.is_for(sequence, screen)
+pub fn Script.new(sequence: Sequence, lives: Lives) -> Script {
+  proved require lives.uses.size == sequence.steps.size + 1
+  claim result.is_for(sequence) and result.uses == lives.uses
 
-  uses = sequence.uses_by_step(screen)
   during = sequence.steps.map(step => step.during) + [Frames {}]
   Script {
     scene: scene_at(during, 0),
-    endings: endings_of(uses, during, sequence.buffers.size),
     show_step: u32(sequence.steps.size),
-    uses,
+    uses: lives.uses,
     during,
   }
 }
@@ -47,41 +42,6 @@ pub inline fn Script.go_to(edit self, frame: Size) {
   claim step_before(@scene.steps, @scene.steps.size) == @show_step
 
   if not (@scene.start <= frame < @scene.end) { @scene = scene_at(@during, frame) }
-}
-
-// Returns a buffer that neither this frame nor any later one uses. Each is returned once.
-pub inline fn Script.next_unused(edit self, frame: Size) -> Size? {
-  claim @uses == old @uses and @during == old @during
-  claim if result is some(buffer) { is_unused(@uses, @during, buffer, frame) }
-
-  Ending { buffer, frame: end } = try @endings.last()
-  if end > frame { return none }
-  @endings.pop()
-  buffer
-}
-
-fn endings_of(uses: [List<Use>], during: [Frames], buffer_count: Size) -> List<Ending> {
-  proved require uses.size == during.size
-  claim every ending in result { is_unused(uses, during, ending.buffer, ending.frame) }
-
-  var ends = List<Int?>.filled(buffer_count, 0)
-  for step, frames in during {
-    invariant every buffer, end in ends {
-      if end is some(frame) { is_unused(uses[..step], during, buffer, frame) }
-    }
-
-    for use in uses[step] {
-      edit end = ends[use.buffer]
-      end = if (end, frames.end) is (some(a), some(b)) { max(a, b) } else { none }
-    }
-  }
-
-  var endings = List<Ending>()
-  for buffer, end in ends {
-    if end is some(frame) { endings.push(Ending { buffer, frame }) }
-  }
-
-  endings.sorted_by(ending => -ending.frame)
 }
 
 fn scene_at(during: [Frames], frame: Size) -> Scene {
@@ -106,10 +66,9 @@ fn scene_at(during: [Frames], frame: Size) -> Scene {
   scene
 }
 
-pub spec fn Script.is_for(self, sequence: Sequence, screen: Size) -> Bool {
+pub spec fn Script.is_for(self, sequence: Sequence) -> Bool {
   @show_step == sequence.steps.size
-    and @uses[@show_step] == [Use { buffer: screen, access: :read }]
-    and every at, step in sequence.steps { @uses[at] == step.uses and @during[at] == step.during }
+    and every at, step in sequence.steps { @during[at] == step.during }
 }
 
 // Whether `step` is the first of a frame's steps that comes after `before`, which may be -1.
@@ -117,13 +76,6 @@ pub spec fn is_next(during: [Frames], frame: Int, before: Int, step: Int) -> Boo
   -1 <= before < step < during.size
     and runs_in(during[step], frame)
     and every between in before + 1..step { not runs_in(during[between], frame) }
-}
-
-// Whether no step uses a buffer in this frame or after it.
-pub spec fn is_unused(uses: [[Use]], during: [Frames], buffer: Int, frame: Int) -> Bool {
-  uses.size <= during.size and every step in 0..uses.size {
-    every use in uses[step] { use.buffer != buffer or has_ended(during[step], frame) }
-  }
 }
 
 pub spec fn step_before(steps: [u32], at: Int) -> Int {

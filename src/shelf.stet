@@ -9,7 +9,7 @@ pub type Coverage = sparse | full
 pub type Shelf {
   sparse: List<u32> = [],
   full: List<u32> = [],
-  // These take no memory for as long as they stay here.
+  // No pass has had these since they were granted, so most take no memory while they stay here.
   untouched: List<u32> = [],
 }
 
@@ -17,6 +17,10 @@ pub fn Shelf.new() -> Shelf {
   claim result.size() == 0 and every slot: u32 { result.count_of(slot) == 0 }
 
   Shelf {}
+}
+
+pub fn Shelf.is_empty(self) -> Bool {
+  @sparse.is_empty() and @full.is_empty() and @untouched.is_empty()
 }
 
 pub fn Shelf.add_untouched(edit self, slot: u32) {
@@ -37,6 +41,14 @@ pub inline fn Shelf.pick(edit self, coverage: Coverage) -> u32 {
   claim never panics
 
   if @stack(coverage).pop() is some(slot) { return slot }
+  @pick_any()
+}
+
+pub inline fn Shelf.pick_any(edit self) -> u32 {
+  proved require @size() > 0
+  claim (old self).has_one_more_than(self, result)
+  claim never panics
+
   @untouched.pop() else @sparse.pop() else @full.pop() else panic("a slot is free")
 }
 

@@ -165,6 +165,17 @@ pub fn Demo.bytes_in(self, frame: Int) -> Int {
   @counted_in(frame).sum(buffer => @count_of(buffer, frame) * 4 * @shapes[buffer].area())
 }
 
+// Returns where the run of frames with this one's passes starts and ends.
+pub fn Demo.scene_around(self, frame: Int) -> (Int, Int) {
+  alike = List
+    .filled_by(@frames, other => other)
+    .filter(other => @parts.all(part => part.runs_in(other) == part.runs_in(frame)))
+  var start = frame, end = frame
+  while alike.has(start - 1) { start -= 1 }
+  while alike.has(end) { end += 1 }
+  (start, end)
+}
+
 // Returns the most pictures of a buffer that any `in_flight` frames in a row read or write, from
 // `start` up to `end`. A buffer that's zoomed there has room for the picture from before them.
 pub fn Demo.pictures_at_once(self, buffer: Size, in_flight: Size, start: Int, end: Int) -> Size {
@@ -190,13 +201,7 @@ pub fn Demo.pictures_at_once(self, buffer: Size, in_flight: Size, start: Int, en
 
 // The smallest budget, as the README words it.
 pub fn Demo.least_bytes(self) -> Size {
-  var bytes = 0
-  for at, shape in @shapes {
-    copies = if @parts.any(part => part.roles[at] is :zoom) { 2 } else { 1 }
-    bytes += copies * 4 * shape.width * shape.height
-  }
-
-  bytes
+  List.filled_by(@frames, frame => @bytes_in(frame)).max() else 0
 }
 
 // Runs the passes one after another, with one list for each buffer, and returns each frame.

@@ -15,7 +15,6 @@ pub type Slots {
   allocated: ProofOnly<List<Int>> = proof_only([]),
 }
   claim @allocated.sum() <= @slots.sum(slot => if slot.state is :unused { 0 } else { slot.bytes })
-  claim every method { @planned_bytes() == (old self).planned_bytes() }
 
 pub fn Slots.new(plan: [Size]) -> Slots {
   claim result.planned_bytes() == plan.sum()
@@ -41,6 +40,16 @@ pub inline fn Slots.lend(edit self, slot: Size) -> Memory {
 
 pub inline fn Slots.give_back(edit self, slot: Size, take memory: Memory) {
   @slots[slot].state = :held(memory)
+}
+
+// Follows a plan that's changed for just these slots. One whose size is different frees its memory.
+pub fn Slots.resize(edit self, changed: [u32], plan: [Size]) {
+  @slots.grow_to(plan.size, Slot { bytes: 0 })
+  for slot in changed {
+    if @slots[slot].bytes == plan[slot] { continue }
+    if @slots[slot].state is :lent { panic("a slot is given up only while it's free") }
+    @slots[slot] = Slot { bytes: plan[slot] }
+  }
 }
 
 // Frees the pixels for good.

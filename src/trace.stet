@@ -3,6 +3,7 @@
 part summary, timeline
 
 import ./feedback { Feedback }
+import ./lives { Lives }
 import ./recording { Record, Recorded }
 import ./sequence { Sequence, Use }
 
@@ -20,7 +21,8 @@ pub data Event {
   // The buffers for which it was given other memory, since theirs was still in use.
   renamed: List<Text>,
   awaited: Awaited?,
-  // A buffer for which it had no spare, at a time when a worker was free to run it.
+  // A buffer for which it had no spare, or no memory yet, at a time when a worker was free to run
+  // it.
   lacked_spare: Text?,
 }
 
@@ -30,13 +32,15 @@ pub data Trace {
   // The loops that keep frames from overlapping, with the slowest first.
   feedback: List<Feedback>,
   workers: Size,
-  // What was set aside for buffers and spares. Any that was never needed wasn't allocated.
+  // The most that was set aside for buffers and spares at any one time. Any that was never needed
+  // wasn't allocated.
   memory_bytes: Size,
 }
 
 internal fn Trace.of(
   sequence: Sequence,
   screen: Size,
+  lives: Lives,
   recorded: Recorded,
   origin: MonotonicTime,
   workers: Size,
@@ -56,7 +60,7 @@ internal fn Trace.of(
       binding += 1
     }
 
-    events.push(event_of(sequence, uses[record.step], record, renamed, origin))
+    events.push(event_of(sequence, lives, uses[record.step], record, renamed, origin))
   }
 
   Trace { events, feedback: loops, workers, memory_bytes }
@@ -64,6 +68,7 @@ internal fn Trace.of(
 
 fn event_of(
   sequence: Sequence,
+  lives: Lives,
   uses: [Use],
   record: Record,
   take renamed: List<Text>,
@@ -81,6 +86,8 @@ fn event_of(
       frame: record.frame - hold.frames_back,
       buffer: sequence.buffers[uses[hold.use].buffer].name,
     }),
-    lacked_spare: record.holds.lacked_spare.map(buffer => sequence.buffers[buffer].name),
+    lacked_spare: record.holds.lacked_spare.map(
+      life => sequence.buffers[lives.all[life].buffer].name
+    ),
   }
 }

@@ -2,7 +2,7 @@
 // copies of it are worth having, and a texture that's loaded once has only one.
 
 import ./lives { Lives, Span }
-import ./sequence { Access, Frames, Sequence }
+import ./sequence { Access }
 
 // One step's use of a buffer, in each frame from `start` up to, but not including, `end`.
 data Visit { start: Int, end: Int, access: Access }
@@ -17,22 +17,6 @@ pub fn of_lives(lives: Lives) -> List<Usage> {
   var visits = List.filled(lives.all.size, List<Visit>())
   for step, uses in lives.uses {
     Span { start, end } = lives.spans[step]
-    for use in uses {
-      visits[use.buffer].push(Visit { start, end, access: use.access })
-    }
-  }
-
-  visits.map(of_one => Usage.of(of_one))
-}
-
-// Returns each buffer's usage in the frames that will be played.
-pub fn of_buffers(sequence: Sequence, screen: Size, frames: Size?) -> List<Usage> {
-  last = frames else Size.largest()
-  during = sequence.steps.map(step => step.during) + [Frames {}]
-  var visits = List.filled(sequence.buffers.size, List<Visit>())
-  for step, uses in sequence.uses_by_step(screen) {
-    start = during[step].start.clamp(0, last)
-    end = (during[step].end else last).clamp(start, last)
     for use in uses {
       visits[use.buffer].push(Visit { start, end, access: use.access })
     }
@@ -63,21 +47,10 @@ fn Usage.of(visits: [Visit]) -> Usage {
 }
 
 // With `keeps_old`, the picture from before the frames in flight counts even if they don't use it.
-pub fn Usage.most_pictures(self, frames_in_flight: Size, keeps_old: Bool) -> i128 {
-  var most = i128(0)
-  for stretch in @stretches {
-    // As the frames slide along, the count can only peak where one of their ends meets a stretch's.
-    for first in [stretch.start, stretch.end - 1, stretch.end - frames_in_flight] {
-      most = max(most, @pictures_in(first, first + frames_in_flight, keeps_old))
-    }
-  }
-
-  most
-}
-
-// Looks only at these frames. The buffer has to be used in the last of them, and in the same way in
-// all but the first `frames_in_flight - 1`.
-pub fn Usage.most_pictures_in(self, frames: Span, frames_in_flight: Size, keeps_old: Bool) -> i128 {
+//
+// It looks only at these frames. The buffer has to be used in the last of them, and in the same way
+// in all but the first `frames_in_flight - 1`.
+pub fn Usage.most_pictures(self, frames: Span, frames_in_flight: Size, keeps_old: Bool) -> i128 {
   count = min(frames_in_flight, frames.end - frames.start)
   last = frames.end - count
   var most = @pictures_in(last, frames.end, keeps_old)

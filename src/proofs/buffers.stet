@@ -23,7 +23,7 @@ pub proof fn oldest_can_run(buffers: Buffers, number: Int) {
     prove every earlier in 0..version {
       versions[earlier].status is :retired
         or (earlier == version - 1
-          and buffers.renamer.demands[buffer].own >= 2
+          and buffers.renamer.own(buffer) >= 2
           and versions[earlier].status is not :unplaced)
     } by {
       earlier_version_is_gone(buffers, number, earlier)
@@ -48,7 +48,7 @@ proof fn earlier_version_is_gone(buffers: Buffers, number: Int, earlier: Int) {
   spec status = buffers.renamer.versions(buffer)[earlier].status
   claim status is :retired
     or (earlier == seats[number].version - 1
-      and buffers.renamer.demands[buffer].own >= 2
+      and buffers.renamer.own(buffer) >= 2
       and status is not :unplaced)
 
   if earlier > 0 {
@@ -63,7 +63,7 @@ proof fn earlier_version_is_gone(buffers: Buffers, number: Int, earlier: Int) {
       at < next
         and seat.task == seats[number].task
         and next == number
-        and buffers.renamer.demands[buffer].own >= 2
+        and buffers.renamer.own(buffer) >= 2
     }
   }
 }

@@ -8,7 +8,7 @@ pub spec fn Scheduler.is_at_rest(self) -> Bool {
 }
 
 pub spec fn Scheduler.is_for(self, sequence: Sequence, screen: Size, limits: Limits) -> Bool {
-  @script.is_for(sequence, screen) and @limits == limits
+  @script.is_for(sequence) and @limits == limits
 }
 
 spec fn Scheduler.is_sound(self) -> Bool { @counts_waits(-1) and @starves_for_a_reason(-1) }
@@ -102,7 +102,7 @@ spec fn step_ahead_of(tasks: [Task], id: Int, show_step: Int) -> Int {
 spec fn is_in_step(stage: Stage, seat: Seat, is_behind: Bool) -> Bool {
   match stage {
     :waiting => not is_behind and seat.turn is :waiting | :admitted
-    :ready | :starved => not is_behind and seat.turn is :admitted
+    :ready | :starved | :early => not is_behind and seat.turn is :admitted
     :running => if is_behind { seat.turn is :admitted } else { seat.turn is :started }
     :finished => if is_behind { seat.turn is :started } else { seat.turn is :done }
   }
@@ -110,18 +110,6 @@ spec fn is_in_step(stage: Stage, seat: Seat, is_behind: Bool) -> Bool {
 
 spec fn waits_of(seats: [Seat], id: Int) -> Int {
   seats.count(seat => seat.task == id and seat.turn is :waiting)
-}
-
-// A step uses a buffer twice only by reading it, and then reading it again or overwriting it. For
-// that, the buffer has two slots of its own.
-spec fn have_room(uses: [Use], demands: [Demand]) -> Bool {
-  are_allowed(uses) and every later in 0..uses.size {
-    every earlier in 0..later {
-      if uses[earlier].buffer == uses[later].buffer and uses[later].access is :overwrite {
-        demands.get(uses[later].buffer) is some(demand) and demand.own >= 2
-      }
-    }
-  }
 }
 
 // Whether all that has changed is that a task has been given bindings for these uses.
