@@ -3,8 +3,9 @@
 
 import graph
 import ./hazards { Hazards }
+import ./lives { Lives }
 import ./recording { Record }
-import ./sequence { Frames, Sequence, Use }
+import ./sequence { Frames, Sequence }
 
 pub data Feedback {
   // It was seen from the first of these frames to the last.
@@ -18,7 +19,7 @@ pub data Feedback {
 }
 
 // Takes records in the order that their tasks were written, and returns the slowest loop first.
-pub fn find(sequence: Sequence, uses: [List<Use>], records: [Record]) -> List<Feedback> {
+pub fn find(sequence: Sequence, lives: Lives, records: [Record]) -> List<Feedback> {
   [first, ..] = records else return []
 
   // Each scene is taken by itself, since two scenes' waits could make a loop that neither has.
@@ -34,7 +35,7 @@ pub fn find(sequence: Sequence, uses: [List<Use>], records: [Record]) -> List<Fe
   var found = List<Feedback>()
   for scene in records.chunks_by(record => scene_of(cuts, record.frame)) {
     is_montage = scene_of(cuts, scene[0].frame) is none
-    found.append(find_in_scene(sequence, uses, scene, is_montage))
+    found.append(find_in_scene(sequence, lives, scene, is_montage))
   }
 
   found.sorted_by(feedback => -feedback.time_per_frame.micros())
@@ -51,28 +52,30 @@ type Loop { steps: List<Size>, carriers: List<Size> = [], longest_chain: Duratio
 
 fn find_in_scene(
   sequence: Sequence,
-  uses: [List<Use>],
+  lives: Lives,
   records: [Record],
   is_montage: Bool,
 ) -> List<Feedback> {
-  var loops = candidate_loops(sequence, uses, records)
+  var loops = candidate_loops(sequence, lives, records)
   var loop_of = Map<Size, Size>()
   for at, candidate in loops {
     for step in candidate.steps { loop_of[step] = at }
   }
 
   // When each task would have ended, if it had waited for nothing but its own loop.
-  var ends = List<Duration>(), hazards = Hazards.new(sequence.buffers.size)
+  var ends = List<Duration>(), hazards = Hazards.new(lives.all.size)
   for at, record in records {
     home = loop_of[record.step]
 
     // Showing waits for every earlier task.
     var start = if record.step == sequence.steps.size { loops[home].longest_chain } else { 0s }
-    for dependency in hazards.add(at, uses[record.step], oldest: 0) {
+    for dependency in hazards.add(at, lives.uses[record.step], oldest: 0) {
       earlier = records[dependency.task]
       if loop_of[earlier.step] != home { continue }
       start = max(start, ends[dependency.task])
-      if earlier.frame < record.frame { loops[home].carriers.push_unique(dependency.buffer) }
+      if earlier.frame < record.frame {
+        loops[home].carriers.push_unique(lives.all[dependency.buffer].buffer)
+      }
     }
 
     ends.push(start + (record.end - record.start))
@@ -84,7 +87,7 @@ fn find_in_scene(
   // A montage's waits may join up in a loop that no run of its frames really has.
   if is_montage {
     for edit found in loops {
-      found.steps.retain(step => waits_for_itself(sequence, uses, records, step))
+      found.steps.retain(step => waits_for_itself(sequence, lives, records, step))
     }
   }
 
@@ -100,13 +103,13 @@ fn find_in_scene(
 }
 
 // Whether one of a step's tasks has to wait, by way of any others, for an earlier one of its own.
-fn waits_for_itself(sequence: Sequence, uses: [List<Use>], records: [Record], step: Size) -> Bool {
+fn waits_for_itself(sequence: Sequence, lives: Lives, records: [Record], step: Size) -> Bool {
   during = sequence.steps.get(step)?.during else Frames {}
   from = records.partition_point(record => record.frame < during.start)
-  var is_behind = List<Bool>(), has_run = false, hazards = Hazards.new(sequence.buffers.size)
+  var is_behind = List<Bool>(), has_run = false, hazards = Hazards.new(lives.all.size)
   for at, record in records[from..] {
     if not during.has(record.frame) { break }
-    dependencies = hazards.add(at, uses[record.step], oldest: 0)
+    dependencies = hazards.add(at, lives.uses[record.step], oldest: 0)
     waits = dependencies.any(dependency => is_behind[dependency.task])
       or (has_run and record.step == sequence.steps.size)
     if waits and record.step == step { return true }
@@ -119,16 +122,16 @@ fn waits_for_itself(sequence: Sequence, uses: [List<Use>], records: [Record], st
 
 // Groups the scene's steps that depend on each other, whether or not they happened to wait. A step
 // that's in no loop is in a group of its own.
-fn candidate_loops(sequence: Sequence, uses: [List<Use>], records: [Record]) -> List<Loop> {
+fn candidate_loops(sequence: Sequence, lives: Lives, records: [Record]) -> List<Loop> {
   show_step = sequence.steps.size
 
   // To `hazards`, a task is a position in `records`.
   var steps = Set<Size>(), edges = Set<(Size, Size)>()
-  var hazards = Hazards.new(sequence.buffers.size)
+  var hazards = Hazards.new(lives.all.size)
   for at, record in records {
     steps.add(record.step)
     edges.add((record.step, show_step))
-    for dependency in hazards.add(at, uses[record.step], oldest: 0) {
+    for dependency in hazards.add(at, lives.uses[record.step], oldest: 0) {
       edges.add((records[dependency.task].step, record.step))
     }
   }

@@ -15,7 +15,7 @@ fn feedback_of(demo: Demo) -> List<Feedback> {
     }
   }
 
-  find(sequence, sequence.uses_by_step(demo.screen), records)
+  find(sequence, Lives.of(sequence, demo.screen, demo.frames), records)
 }
 
 fn feedback_in(sketches: [Sketch]) -> List<Feedback> { feedback_of(Demo.of(sketches, frames: 10)) }
@@ -238,3 +238,15 @@ fn blamed_in(loops: [Feedback]) -> List<Text> {
 }
 
 fn names_of(steps: [Int]) -> List<Text> { steps.map(step => "pass {step}").sorted() }
+
+test "a buffer that's read black, and updated only after a gap, ties no frames together" {
+  // The second pass feeds one that reads c in frame 0, and is fed by one that updates c in frame 2.
+  var demo = Demo.of([], frames: 3)
+  demo.parts = [
+    Part { roles: [:ignore, :ignore, :update, :overwrite], during: Frames { start: 2 } },
+    Part { roles: [:ignore, :overwrite, :ignore, :read], during: Frames {} },
+    Part { roles: [:ignore, :read, :read, :ignore], during: Frames { end: 1 } },
+  ]
+
+  expect held_up_in(demo, 0, 2).is_empty() and feedback_of(demo).is_empty()
+}

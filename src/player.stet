@@ -115,7 +115,7 @@ pub fn play<S: Copy + Owned, E: Copy>(
 
   Played {
     state: last_state,
-    trace: Trace.of(sequence, screen, lives, recorded, origin, workers, memory_bytes),
+    trace: Trace.of(sequence, lives, recorded, origin, workers, memory_bytes),
   }
 }
 

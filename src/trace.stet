@@ -5,7 +5,7 @@ part summary, timeline
 import ./feedback { Feedback }
 import ./lives { Lives }
 import ./recording { Record, Recorded }
-import ./sequence { Sequence, Use }
+import ./sequence { Sequence }
 
 // The earlier pass that a pass had to wait for longest, and the buffer that they both use.
 pub data Awaited { pass: Text, frame: Size, buffer: Text }
@@ -39,15 +39,14 @@ pub data Trace {
 
 internal fn Trace.of(
   sequence: Sequence,
-  screen: Size,
   lives: Lives,
   recorded: Recorded,
   origin: MonotonicTime,
   workers: Size,
   memory_bytes: Size,
 ) -> Trace {
-  uses = sequence.uses_by_step(screen)
-  loops = feedback.find(sequence, uses, recorded.records)
+  uses = lives.uses
+  loops = feedback.find(sequence, lives, recorded.records)
   var events = List<Event>(), binding = 0
   events.reserve_exact(recorded.records.size)
   for record in recorded.records {
@@ -56,11 +55,11 @@ internal fn Trace.of(
       recorded.is_renamed[binding..binding + uses[record.step].size].count(flag => flag)
     )
     for use in uses[record.step] {
-      if recorded.is_renamed[binding] { renamed.push(sequence.buffers[use.buffer].name) }
+      if recorded.is_renamed[binding] { renamed.push(name_of(sequence, lives, use.buffer)) }
       binding += 1
     }
 
-    events.push(event_of(sequence, lives, uses[record.step], record, renamed, origin))
+    events.push(event_of(sequence, lives, record, renamed, origin))
   }
 
   Trace { events, feedback: loops, workers, memory_bytes }
@@ -69,7 +68,6 @@ internal fn Trace.of(
 fn event_of(
   sequence: Sequence,
   lives: Lives,
-  uses: [Use],
   record: Record,
   take renamed: List<Text>,
   origin: MonotonicTime,
@@ -84,10 +82,12 @@ fn event_of(
     awaited: record.holds.awaited.map(hold => Awaited {
       pass: sequence.step_name(hold.step),
       frame: record.frame - hold.frames_back,
-      buffer: sequence.buffers[uses[hold.use].buffer].name,
+      buffer: name_of(sequence, lives, lives.uses[record.step][hold.use].buffer),
     }),
-    lacked_spare: record.holds.lacked_spare.map(
-      life => sequence.buffers[lives.all[life].buffer].name
-    ),
+    lacked_spare: record.holds.lacked_spare.map(life => name_of(sequence, lives, life)),
   }
+}
+
+fn name_of(sequence: Sequence, lives: Lives, life: Size) -> Text {
+  sequence.buffers[lives.all[life].buffer].name
 }
