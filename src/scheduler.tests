@@ -349,3 +349,31 @@ test "a scene that begins late and then ends hands its memory to the next, and n
   var rig = Rig.of(demo, each(0, 24), each(1, 3, 8))
   rig.play_at_random(3, u32(each(0..10)))
 }
+
+// Frame 0 draws b, which is still running, and frame 1 draws c. Both of them write d.
+fn at_a_cut(spare_bytes: Size) -> Rig {
+  draw_b = Sketch { roles: [:ignore, :overwrite, :ignore, :ignore], timing: :first_only }
+  draw_c = Sketch { roles: [:ignore, :ignore, :overwrite, :ignore] }
+  write_d = Sketch { roles: [:ignore, :ignore, :ignore, each(Role.update, :overwrite, :zoom)] }
+  var demo = Demo.of([draw_b, draw_c, write_d], frames: 2)
+  demo.parts[1].during = Frames { start: 1 }
+  var rig = Rig.of(demo, spare_bytes, 2)
+  rig.start_all()
+  rig.finish(1)
+  rig.start_all()
+  rig
+}
+
+test "with room for both scenes, a pass starts while the scene before is still running" {
+  expect at_a_cut(24).running.map(task => (task.frame, task.step)) == [(0, 0), (1, 1), (1, 2)]
+}
+
+test "without, it waits until that scene is shown, but a pass that has its memory doesn't" {
+  var rig = at_a_cut(0)
+  expect rig.running.map(task => (task.frame, task.step)) == [(0, 0), (1, 2)]
+  rig.finish(0)
+  rig.start_all()
+  expect not rig.started.has((1, 1))
+  rig.finish(1)
+  expect rig.start_pass() and rig.running[1].holds.lacked_spare == 2
+}

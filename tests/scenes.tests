@@ -1,0 +1,212 @@
+// Demos whose scenes share the budget. test/scenes.stet plays the large ones on real threads.
+
+import overlap { Canvas, Frames, Options, Pass, Picture, Pixel, Played, Sequence, SmallestBudget }
+import tasks
+import ../src/picture { Shape }
+import ../src/sketches { Demo, Part, Role }
+
+// Buffer a is a screen of 10 by 10, and b, c and so on have these sides.
+fn demo_with(sides: List<(Size, Size)>, frames: Size) -> Demo {
+  shapes = sides.map(((width, height)) => Shape { width, height })
+  Demo { shapes: [Shape { width: 10, height: 10 }] + shapes, parts: [], screen: 0, frames }
+}
+
+const screen = 0
+const b = 1
+const c = 2
+
+fn add(edit demo: Demo, uses: List<(Int, Role)>, start: Int, end: Int?) {
+  var roles = List.filled(demo.shapes.size, Role.ignore)
+  for (buffer, role) in uses { roles[buffer] = role }
+  demo.parts.push(Part { roles, during: Frames { start, end } })
+}
+
+fn display(edit demo: Demo, buffer: Int, start: Int, end: Int?) {
+  add(edit demo, [(buffer, :read), (screen, :overwrite)], start, end)
+}
+
+fn draw(edit demo: Demo, buffer: Int, start: Int, end: Int?) {
+  add(edit demo, [(buffer, :overwrite)], start, end)
+  display(edit demo, buffer, start, end)
+}
+
+// Showing is slow, so the workers get as far ahead as they can.
+fn play(sequence: Sequence, frames: Size, budget_bytes: Size) -> Played<List<List<Pixel>>> {
+  options = Options { screen: "a", budget_bytes, frames, workers: 4 }
+  overlap.play(sequence, options, List<List<Pixel>>(), (edit shown, frame) => {
+    shown.push(frame.picture.pixels())
+    _ = tasks.sleep(10ms)
+    :go_on
+  })
+}
+
+fn expect_smallest(demo: Demo, bytes: Size, frame: Int, buffers: List<Text>) {
+  sequence = demo.sequence()
+  expect overlap.smallest_budget(sequence, "a", demo.frames)
+    == SmallestBudget { bytes, frame, buffers }
+  expect play(sequence, demo.frames, bytes - 1) fails :budget_too_small(needed, at)
+    and needed == bytes
+    and at == frame
+
+  played = play(sequence, demo.frames, bytes)
+  expect played.state == demo.frames_in_order() and played.trace.memory_bytes == bytes
+}
+
+fn one_buffer_then_two() -> Demo {
+  var demo = demo_with([(100, 100), (60, 100), (50, 100)], frames: 20)
+  draw(edit demo, 1, 0, 10)
+  draw(edit demo, 2, 10, 20)
+  draw(edit demo, 3, 10, 20)
+  demo
+}
+
+test "a scene's memory passes to buffers of other sizes" {
+  expect_smallest(one_buffer_then_two(), 44_400, 10, ["a", "c", "d"])
+}
+
+test "a pass that waits for an earlier scene's memory had no spare, and isn't renamed" {
+  is_roomy = each(false, true)
+  trace =
+    play(one_buffer_then_two().sequence(), 20, if is_roomy { 1_000_000 } else { 44_400 }).trace
+  pass = trace.events.first_where(event => event.pass == "pass 2") else panic("it ran")
+  show = trace.events.last_where(event => event.frame == 9) else panic("it was shown")
+  expect pass.frame == 10 and pass.renamed.is_empty() and trace.feedback.is_empty()
+  if is_roomy {
+    expect pass.lacked_spare is none and pass.start < show.start
+  } else {
+    expect pass.lacked_spare == "c" and pass.start >= show.end
+  }
+}
+
+// Buffer b is a logo, and c is a fire.
+fn logo_and_fire(frames: Size, is_redrawn: Bool) -> Demo {
+  var demo = demo_with([(20, 20), (30, 30)], frames)
+  add(edit demo, [(b, :overwrite)], 0, 1)
+  draw(edit demo, c, 10, 20)
+  if is_redrawn { draw(edit demo, b, 20, 30) } else { display(edit demo, b, 20, 30) }
+  demo
+}
+
+test "a picture is carried only to frames that are asked for, and that don't redraw it" {
+  expect_smallest(logo_and_fire(30, false), 5600, 10, ["a", "b", "c"])
+  expect overlap.smallest_budget(logo_and_fire(30, false).sequence(), "a")
+    == SmallestBudget { bytes: 5600, frame: 10, buffers: ["a", "b", "c"] }
+  expect_smallest(logo_and_fire(20, false), 4000, 10, ["a", "c"])
+  expect_smallest(logo_and_fire(30, true), 4000, 10, ["a", "c"])
+  expect_smallest(logo_and_fire(10, false), 2000, 0, ["a", "b"])
+}
+
+test "no frames need no memory" {
+  sequence = logo_and_fire(0, false).sequence()
+  expect overlap.smallest_budget(sequence, "a", 0)
+    == SmallestBudget { bytes: 0, frame: none, buffers: [] }
+  expect play(sequence, 0, 0).trace.memory_bytes == 0
+}
+
+// Buffer b is an echo, and c is a fire.
+fn echo_and_fire(fire_width: Size) -> Demo {
+  var demo = demo_with([(20, 20), (fire_width, 30)], frames: 30)
+  add(edit demo, [(b, :zoom)], 0, 10)
+  draw(edit demo, c, 10, 20)
+  add(edit demo, [(b, :update)], 20, 30)
+  display(edit demo, b, 20, 30)
+  demo
+}
+
+test "a zoomed buffer counts twice only while it's zoomed, and is then carried" {
+  expect_smallest(echo_and_fire(10), 3600, 0, ["a", "b"])
+  expect_smallest(echo_and_fire(30), 5600, 10, ["a", "b", "c"])
+}
+
+test "however the threads take turns at a cut, the frames are the same" {
+  var demo = demo_with([(2, 2), (3, 1), (1, 3)], frames: 6)
+  add(edit demo, [(b, :zoom)], 0, 2)
+  draw(edit demo, 2, 1, 3)
+  display(edit demo, 3, 3, 4)
+  display(edit demo, b, 4, 6)
+  bytes = demo.least_bytes() + each(0, 12, 420)
+  expect simulate(only: [], () => play(demo.sequence(), 6, bytes).state) == demo.frames_in_order()
+}
+
+const white: Pixel = 0xffffff
+
+fn whiten(_frame: Int, _inputs: [Picture], edit outputs: [Canvas]) {
+  outputs[0].pixels().fill(white)
+}
+
+fn add_one(_frame: Int, _inputs: [Picture], edit outputs: [Canvas]) {
+  for edit pixel in outputs[0].pixels() { pixel += 1 }
+}
+
+// Shows the input's least pixel and its greatest.
+fn show_range(_frame: Int, inputs: [Picture], edit outputs: [Canvas]) {
+  edit row = outputs[0].row(0)
+  (row[0], row[1]) = (inputs[0].pixels().min() else 9, inputs[0].pixels().max() else 9)
+}
+
+test "a buffer that nothing has written is black, whatever its memory held" {
+  var sequence = demo_with([(20, 20), (20, 20), (20, 20), (1000, 1000)], frames: 15).sequence()
+  sequence.add_pass(Pass {
+    name: "whiten",
+    effect: whiten,
+    overwrites: ["b"],
+    during: Frames { end: 5 },
+  })
+
+  sequence.add_pass(Pass {
+    name: "add",
+    effect: add_one,
+    updates: ["d"],
+    during: Frames { start: 10, end: 15 },
+  })
+
+  for scene, name in ["b", "c", "d"] {
+    during = Frames { start: 5 * scene, end: 5 * scene + 5 }
+    sequence.add_pass(Pass { name, effect: show_range, reads: [name], overwrites: ["a"], during })
+  }
+
+  expect overlap.smallest_budget(sequence, "a", 15)
+    == SmallestBudget { bytes: 2000, frame: 0, buffers: ["a", "b"] }
+  expect play(sequence, 15, 1999) fails :budget_too_small(2000, 0)
+
+  played = play(sequence, 15, each(2000, 3600, 100_000))
+  expected: List<Pixel> = [white, white, white, white, white, 0, 0, 0, 0, 0, 1, 2, 3, 4, 5]
+  expect played.state.map(pixels => (pixels[0], pixels[1])) == expected.map(pixel => (pixel, pixel))
+  expect not played.trace.events.any(event => event.renamed.has("d"))
+}
+
+test "a scene that's far off counts, and the demo plays until it's stopped" {
+  far = 1_000_000_000_000
+  var demo = demo_with([(100, 100)], frames: 12)
+  add(edit demo, [(screen, :overwrite)], 0, none)
+  draw(edit demo, b, far, none)
+  expect overlap.smallest_budget(demo.sequence(), "a")
+    == SmallestBudget { bytes: 40_400, frame: far, buffers: ["a", "b"] }
+
+  options = Options { screen: "a", budget_bytes: 40_400, workers: 4 }
+  expect overlap.play(
+    demo.sequence(),
+    Options { ..options, budget_bytes: 40_399 },
+    0,
+    (edit _, _) => :stop,
+  ) fails :budget_too_small(40_400, 1_000_000_000_000)
+
+  played = overlap.play(demo.sequence(), options, List<List<Pixel>>(), (edit shown, frame) => {
+    shown.push(frame.picture.pixels())
+    if shown.size == 12 { :stop } else { :go_on }
+  })
+
+  expect played.state == demo.frames_in_order()
+}
+
+test "a picture that show keeps stays as it was when its memory passes on" {
+  var demo = demo_with([(10, 10), (10, 10), (15, 20)], frames: 9)
+  for scene in 0..3 { draw(edit demo, 1 + scene, 3 * scene, 3 * scene + 3) }
+  options = Options { screen: "a", budget_bytes: 1600, frames: 9, workers: 4 }
+  played = overlap.play(demo.sequence(), options, List<Picture>(), (edit kept, frame) => {
+    kept.push(frame.picture)
+    :go_on
+  })
+
+  expect played.state.map(picture => copy picture.pixels()) == demo.frames_in_order()
+}
