@@ -12,13 +12,12 @@ import ./usage { Usage }
 // A buffer gains or loses this many `copies`. It then has `own` that are its own, and not spares.
 pub data Change { buffer: Size, own: Size, copies: Size }
 
-// Each time here is a number of frames shown. The first copy is kept for the buffer's whole life.
-type Lease {
-  own: Size = 0,
-  second_until: Int = 0,
-  // There's one for each spare, with the soonest last.
-  spares_until: List<Int> = [],
-}
+// A buffer keeps this many spares until this many frames have been shown.
+data Term { spares: Size, until: Int }
+
+// The first copy is kept for the buffer's whole life. Each term is longer and smaller than the
+// last.
+type Lease { own: Size = 0, second_until: Int = 0, terms: Deque<Term> = Deque() }
 
 // What a scene would have of a buffer that it lists, if it played by itself.
 data Portion { buffer: Size, own: Size, second_until: Int, spares: Size }
@@ -177,7 +176,7 @@ fn Leases.useful_spares(self, portion: Portion, frames: Span) -> i128 {
 // Says how many more copies a buffer must get for a scene to open, and how many it could use.
 fn Leases.shortfall(self, portion: Portion, useful_spares: i128) -> Demand {
   lease = @leases[portion.buffer]
-  (own, held) = (max(portion.own - lease.own, 0), lease.spares_until.size)
+  (own, held) = (max(portion.own - lease.own, 0), lease.spares())
   Demand {
     bytes: @lives.all[portion.buffer].bytes,
     own: own + max(portion.spares - held, 0),
@@ -185,21 +184,27 @@ fn Leases.shortfall(self, portion: Portion, useful_spares: i128) -> Demand {
   }
 }
 
+fn Lease.spares(self) -> Size { @terms.first()?.spares else 0 }
+
 // Spares beyond the scene's portion are kept only while earlier frames may be in flight with it.
 fn Lease.renew(edit self, portion: Portion, copies: Size, useful_spares: i128, scene: Span) {
   own = max(@own, portion.own)
-  @spares_until.grow_by(copies - (own - @own), 0)
+  spares = @spares() + copies - (own - @own)
   (@own, @second_until) = (own, max(@second_until, portion.second_until))
-  for at, edit until in @spares_until {
-    if at < useful_spares { until = scene.start }
-    if at < portion.spares { until = scene.end }
-  }
+  @add(Term { spares: Size(min(useful_spares, spares)), until: scene.start })
+  @add(Term { spares: portion.spares, until: scene.end })
+}
+
+// No earlier term may be longer.
+fn Lease.add(edit self, term: Term) {
+  while @terms.last() is some(last) and last.spares <= term.spares { @terms.pop_back() }
+  @terms.push_back(term)
 }
 
 // Returns how many copies are given up.
 fn Lease.expire(edit self, own: Size, shown: Size) -> Size {
-  before = @own + @spares_until.size
+  before = @own + @spares()
   @own = own
-  @spares_until.truncate(@spares_until.partition_point(until => until > shown))
-  before - (@own + @spares_until.size)
+  while @terms.first() is some(term) and term.until <= shown { @terms.pop_front() }
+  before - (@own + @spares())
 }
