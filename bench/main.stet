@@ -28,8 +28,6 @@ table Format | width: Int | height: Int {
   large      | 320        | 200
 }
 
-fn Format.bytes(self) -> Int { 4 * @width * @height }
-
 fn format_of(layer: Int) -> Format {
   if layer % 2 == 0 { :small } else { :large }
 }
@@ -116,12 +114,6 @@ fn add_layer(edit demo: Sequence, settings: Settings, scene: Int, layer: Int) {
   })
 }
 
-// The smoke counts twice, since one pass both reads and overwrites it.
-fn smallest_budget(settings: Settings) -> Int {
-  pairs = layer_count / 2 * if settings.own_layers { scene_count } else { 1 }
-  4 * 1280 * 720 + 2 * Format.large.bytes() + (pairs + 1) * Format.all.sum(Format.bytes)
-}
-
 fn checksum(frame: Frame, settings: Settings) -> u32 {
   picture = frame.picture
   pixels = if settings.every_pixel {
@@ -137,15 +129,17 @@ fn checksum(frame: Frame, settings: Settings) -> u32 {
 
 fn main() -> u8 {
   settings = cli.read<Settings>("bench") catch e { return cli.report(e) }
+  demo = build_sequence(settings)
+  smallest = overlap.smallest_budget(demo, "screen", settings.frames)
   options = Options {
     screen: "screen",
-    budget_bytes: settings.budgets * smallest_budget(settings),
+    budget_bytes: settings.budgets * Size(smallest.bytes),
     frames: settings.frames,
     workers: settings.workers,
   }
 
   start = Clock.monotonic()
-  played = overlap.play(build_sequence(settings), options, u64(0), (edit sum, frame) => {
+  played = overlap.play(demo, options, u64(0), (edit sum, frame) => {
     sum = (sum *% 0x100_0000_01b3) ^ u64(checksum(frame, settings))
     :go_on
   })
