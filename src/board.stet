@@ -5,10 +5,10 @@ import tasks { Notify }
 import ./crew { Crew, Rest }
 import ./picture { Picture, Shape }
 import ./recording { Record, Recorded, Recording }
-import ./scheduler { Scheduler }
+import ./scheduler { Scheduler, Task }
 import ./sequence { Sequence }
 import ./shelf { Coverage }
-import ./slots { Memory, Slots }
+import ./slots { Memory, Slots, stays_within_plan }
 import ./timings { Timings }
 
 // The memory that a pass writes to, and the slot that it goes back to.
@@ -53,6 +53,11 @@ pub type Board {
   is_closed: Bool = false,
 }
   claim @scheduler.is_at_rest()
+  // The slots follow the renamer's plan, which is within the budget.
+  claim @slots.plan() == @scheduler.buffers.renamer.slot_bytes
+  claim every method {
+    @scheduler.buffers.renamer.budget == old @scheduler.buffers.renamer.budget
+  }
 
 pub fn Board.new(
   sequence: Sequence,
@@ -62,7 +67,7 @@ pub fn Board.new(
   brief_limit: Duration,
 ) -> Board {
   proved require scheduler.is_at_rest()
-  claim result.slots.planned_bytes() == scheduler.buffers.renamer.slot_bytes.sum()
+  claim result.scheduler.buffers.renamer.budget == scheduler.buffers.renamer.budget
 
   slots = Slots.new(scheduler.buffers.renamer.slot_bytes)
   shapes = scheduler.leases.lives.all.map(life => sequence.buffers[life.buffer].shape)
@@ -141,8 +146,6 @@ pub fn Board.finish_show(edit self, edit job: Job) {
   end_binding = @scheduler.task(task).end_binding()
   @now = max(@now, job.end)
   @finish(task, none, edit job)
-  renamer = @scheduler.buffers.renamer
-  @slots.resize(renamer.resized, renamer.slot_bytes)
   @recording.end_frame(task + 1, end_binding)
   @is_show_announced = false
 
@@ -168,10 +171,14 @@ pub fn Board.close(edit self) {
 
 inline fn Board.finish(edit self, task: Size, worker: u8?, edit job: Job) {
   while job.loans.pop() is some(loan) { @slots.give_back(loan.slot, take loan.memory) }
-  holds = @scheduler.task(task).holds
-  Job { frame, step, start, end, .. } = job
+  Task { step, holds, .. } = @scheduler.task(task)
+  Job { frame, start, end, .. } = job
   @recording.add(task, Record { frame, step, worker, start, end, holds })
   @scheduler.finish(task)
+  if @scheduler.is_show(step) {
+    renamer = @scheduler.buffers.renamer
+    @slots.resize(renamer.resized, renamer.slot_bytes)
+  }
 }
 
 inline fn Board.finish_pass(edit self, task: Size, worker: u8, edit job: Job) {
@@ -219,4 +226,11 @@ inline fn Board.lend(edit self, id: Size, edit job: Job) {
   })
 
   job.loans.reverse()
+}
+
+// The sheets that the slots have never take more than the budget.
+pub proof fn stays_within_budget(board: Board) {
+  claim board.slots.allocated_bytes() <= board.scheduler.buffers.renamer.budget
+
+  stays_within_plan(board.slots)
 }

@@ -54,7 +54,11 @@ pub type Buffers {
   }
   // It keeps that slot for as long as anything may use it.
   claim every seat in @lines.seats {
-    seat.turn is :done or @version_of(seat).status is :absent | :unplaced | :placed
+    if @version_of(seat).status is :absent {
+      seat.turn is :waiting | :admitted
+    } else {
+      seat.turn is :done or @version_of(seat).status is :unplaced | :placed
+    }
   }
   claim every buffer in 0..@makers.size {
     every number, version in @renamer.versions(buffer) {
@@ -118,19 +122,40 @@ pub fn Buffers.new(sizes: [Size], budget: Size) -> Buffers {
 }
 
 pub fn Buffers.grant(edit self, buffer: Size, own: Size, copies: Size, starts_black: Bool) {
+  proved require buffer < @renamer.sizes.size and copies * @renamer.sizes[buffer] <= @renamer.room
+  claim @has_only_replanned(old self, buffer)
+    and @renamer.is_over(buffer) == (old @renamer).is_over(buffer)
+  claim @renamer.room == old @renamer.room - copies * @renamer.sizes[buffer]
+  claim @renamer.own(buffer) == max(own, (old @renamer).own(buffer))
+
   @renamer.grant(buffer, own, copies, starts_black)
-  @last_writes = proof_only(
-    @last_writes + range_list(@last_writes.size, @renamer.slot_bytes.size).map(_ => never_written())
-  )
+  @last_writes =
+    proof_only(@last_writes + @renamer.slot_bytes[@last_writes.size..].map(_ => never_written()))
 }
 
+// A buffer that's left with no slots is over. No task may be using it, and none will.
 pub fn Buffers.lapse(edit self, buffer: Size, own: Size, copies: Size) {
+  proved require @lines.moving is none
+  proved require own > 0
+    or every seat in @lines.seats { seat.buffer != buffer or seat.turn is :done }
+  claim @has_only_replanned(old self, buffer) and @renamer.own(buffer) == own
+  claim own == 0 or @renamer.is_over(buffer) == (old @renamer).is_over(buffer)
+
   @renamer.lapse(buffer, own, copies)
+  if own == 0 { @renamer.end_buffer(buffer) }
 }
 
-pub fn Buffers.pay_debts(edit self) { @renamer.pay_debts() }
+pub fn Buffers.pay_debts(edit self) {
+  claim @has_only_resized(old self) and @renamer.follows(old @renamer)
 
-pub fn Buffers.forget_resized(edit self) { @renamer.forget_resized() }
+  @renamer.pay_debts()
+}
+
+pub fn Buffers.forget_resized(edit self) {
+  claim @has_only_resized(old self) and @renamer.earlier_bytes == old @renamer.slot_bytes
+
+  @renamer.forget_resized()
+}
 
 pub inline fn Buffers.binding(self, number: Size) -> read Binding {
   claim number < @lines.seats.size and @lines.seats[number].describes(result)
@@ -220,7 +245,10 @@ pub inline fn Buffers.start(edit self, number: Size, coverage: Coverage) -> Plac
   }
 
   Binding { buffer, version, access, .. } = @binding(number)
-  proof if access is not :overwrite { finds_previous_write(self, number) }
+  proof if access is not :overwrite and @version_of(@lines.seats[number]).status is :placed {
+    finds_previous_write(self, number)
+  }
+
   (slot, is_renamed) = if access is :overwrite {
     @renamer.place(buffer, version, coverage)
   } else {
@@ -272,9 +300,6 @@ pub inline fn Buffers.move_on(edit self, buffer: Size, version: Size) -> Move {
   @lines.forget_versions(buffer, @renamer.oldest(buffer))
   :settled(freed)
 }
-
-// Says that no more tasks will use a buffer, once all that did have finished.
-pub fn Buffers.end_buffer(edit self, buffer: Size) { @renamer.end_buffer(buffer) }
 
 pub inline fn Buffers.forget_bindings(edit self, before: Size) {
   claim @lines.seats == old @lines.seats and @lines.moving == old @lines.moving
@@ -348,6 +373,29 @@ pub spec fn Buffers.has_added(
     and @lines.seats[count].task == task
     and @lines.seats[count].buffer == buffer
     and @lines.seats[count].access == access
+}
+
+pub spec fn Buffers.has_only_replanned(self, other: Buffers, buffer: Int) -> Bool {
+  identical(@lines, other.lines)
+    and @renamer.follows(other.renamer)
+    and @renamer.has_lineages_of(other.renamer, but: buffer)
+}
+
+pub spec fn Buffers.has_only_resized(self, other: Buffers) -> Bool {
+  identical(@lines, other.lines)
+    and identical(@renamer.lineages, other.renamer.lineages)
+    and @renamer.budget == other.renamer.budget
+    and @renamer.sizes == other.renamer.sizes
+}
+
+// Whether a buffer has one slot of its own for an overwrite, or two if its task reads it first.
+pub spec fn Buffers.has_room_for(self, number: Int) -> Bool {
+  seat = @lines.seats.get(number) else return false
+  @renamer.own(seat.buffer) >= 1 and every earlier in 0..number {
+    if @lines.seats[earlier].task == seat.task and @lines.seats[earlier].buffer == seat.buffer {
+      @renamer.own(seat.buffer) >= 2
+    }
+  }
 }
 
 pub spec fn Buffers.has_plan_of(self, other: Buffers) -> Bool {

@@ -8,11 +8,17 @@ part of scheduler
 
 // A frame has just been shown.
 fn Scheduler.pass_memory_on(edit self) {
+  proved require @is_settled() and @is_granted()
+  claim @is_at_rest() and @has_tasks_of(old self)
+  claim @buffers.renamer.earlier_bytes == old @buffers.renamer.slot_bytes
+
   @buffers.forget_resized()
-  for Change { buffer, own, copies } in @leases.expire(@frames_shown) {
-    @buffers.lapse(buffer, own, copies)
-    if own == 0 { @buffers.end_buffer(buffer) }
-    @offer_memory(buffer)
+  changes = @leases.expire(@frames_shown)
+  spec before = self
+  for change in changes {
+    invariant @is_settled() and @is_granted() and @has_only_replanned(before)
+
+    @lapse(change)
   }
 
   @buffers.pay_debts()
@@ -21,10 +27,16 @@ fn Scheduler.pass_memory_on(edit self) {
 
 // Opens each scene whose first frame may be in flight, for as long as there's room.
 fn Scheduler.open_scenes(edit self) {
+  proved require @is_settled() and @is_granted()
+  claim @is_at_rest() and @has_tasks_of(old self) and @buffers.renamer.follows(old @buffers.renamer)
+
   while @leases.opened < @horizon() {
-    grants = @leases.open_next(@frames_shown, @buffers.renamer.room) else break
-    for change in grants { @grant(change) }
+    invariant @is_settled() and @is_granted() and @has_tasks_of(old self)
+    invariant @buffers.renamer.follows(old @buffers.renamer)
+
+    @grant_all(@leases.open_next(@frames_shown, @buffers.renamer.room) else break)
     @early_from = @release_early(@leases.opened)
+    @released_until = proof_only(@leases.opened)
   }
 
   if @leases.opened <= @frames_shown and not @is_done() {
@@ -32,7 +44,41 @@ fn Scheduler.open_scenes(edit self) {
   }
 }
 
+fn Scheduler.lapse(edit self, change: Change) {
+  proved require @is_settled()
+    and @is_granted()
+    and @leases.has_lost(@leases, [change], @frames_shown)
+  claim @is_settled() and @is_granted() and @has_only_replanned(old self)
+
+  proof frames_in_order(self)
+  @buffers.lapse(change.buffer, change.own, change.copies)
+  @offer_memory(change.buffer)
+}
+
+fn Scheduler.grant_all(edit self, changes: [Change]) {
+  proved require @is_settled() and @is_granted_but(changes)
+  proved require @leases.bytes_of(changes) <= @buffers.renamer.room
+  claim @is_settled() and @is_granted_but([]) and @has_only_replanned(old self)
+
+  for done, change in changes {
+    invariant @is_settled() and @is_granted_but(changes[done..]) and @has_only_replanned(old self)
+    invariant (old @leases).bytes_of(changes[done..]) <= @buffers.renamer.room
+
+    @grant(change)
+  }
+}
+
 fn Scheduler.grant(edit self, change: Change) {
+  proved require @is_settled()
+    and change.copies * @leases.size_of(change.buffer) <= @buffers.renamer.room
+  claim @is_settled() and @has_only_replanned(old self)
+  claim @buffers.renamer.room
+    == old @buffers.renamer.room - change.copies * @leases.size_of(change.buffer)
+  claim @buffers.renamer.own(change.buffer) >= change.own
+    and every buffer in 0..@leases.lives.all.size {
+      @buffers.renamer.own(buffer) >= (old @buffers.renamer).own(buffer)
+    }
+
   Change { buffer, own, copies } = change
   Life { span, starts_black, .. } = @leases.lives.all[buffer]
   is_new = @buffers.renamer.lineages[buffer].own == 0
@@ -44,14 +90,33 @@ fn Scheduler.grant(edit self, change: Change) {
 }
 
 fn Scheduler.offer_memory(edit self, buffer: Size) {
+  proved require @counts_waits(-1) and @starves_for_a_reason(but_for: buffer)
+  claim @is_sound() and @is_like(old self) and @has_bindings_of(old self)
+
   @offer_idle_slot(buffer)
   offer_spare(edit @queues, @buffers.renamer.pool_of(buffer))
 }
 
 // Has the early tasks before this frame be looked at again, and returns where that frame's begin.
 fn Scheduler.release_early(edit self, frame: Int) -> Size {
+  proved require @is_sound()
+  claim @is_sound() and @is_like(old self) and @has_bindings_of(old self) and result <= @tasks.end
+  claim every id, task in @tasks.all {
+    if id < result {
+      task.stage is not :early and (task.frame < max(frame, @released_until) or id < @tasks.start)
+    } else {
+      task.frame >= frame
+    }
+  }
+
   var id = max(@early_from, @tasks.start)
   while id < @tasks.end and @tasks.at(id).frame < frame {
+    invariant @is_sound() and @is_like(old self) and @has_bindings_of(old self) and id <= @tasks.end
+    invariant every earlier in 0..id {
+      @tasks.all[earlier].stage is not :early
+        and (@tasks.all[earlier].frame < max(frame, @released_until) or earlier < @tasks.start)
+    }
+
     @tasks.change(id, (edit task) => {
       if task.stage is :early { make_ready(edit task, id, @lengths, edit @queues) }
     })
@@ -59,6 +124,7 @@ fn Scheduler.release_early(edit self, frame: Int) -> Size {
     id += 1
   }
 
+  proof frames_in_order(self)
   id
 }
 
@@ -80,6 +146,9 @@ fn Scheduler.shortage_before_opening(self, id: Size) -> Size? {
 }
 
 fn Scheduler.hold_back(edit self, id: Size, binding: Size) {
+  proved require @is_at_rest() and id < @tasks.end and @tasks.all[id].frame >= @leases.opened
+  claim @is_at_rest() and @is_like(old self)
+
   buffer = @buffers.binding(binding).buffer
   Task { stage, length, .. } = @tasks.at(id)
   if stage is not :ready { panic("a task isn't starved before its scene is open") }

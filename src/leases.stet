@@ -4,9 +4,12 @@
 // that the scenes before it have already is only kept for longer. Every lease ends with a frame
 // that counts it, so once all earlier frames have been shown, the next scene has room.
 
-import ./budget { Demand }
+part proofs/leases
+
+import ./budget { Demand, total_bytes }
 import ./lives { Lives, Span }
-import ./needs { Need, is_zoom }
+import ./needs { Need, is_zoom, zooms }
+import ./sequence { Use }
 import ./usage { Usage }
 
 // A buffer gains or loses this many `copies`. It then has `own` that are its own, and not spares.
@@ -41,11 +44,21 @@ pub type Leases {
   // The first frame whose scene isn't open.
   pub readonly opened: Int = 0,
 }
+  claim @leases.size == @lives.all.size and @arrived <= @lives.arrivals.size and @opened >= 0
+  claim every step in @lives.arrivals[..@arrived] { @is_playing_or_over(step) }
+  claim if @next is some(scene) { scene.span.start == @opened and is_plan_for(scene, @lives) }
+  claim every method { identical(@lives, old @lives) }
 
 // `needed` is the smallest budget that would do, and `frame` is the first that needs it.
 pub data Refusal { needed: i128, frame: Int }
 
 pub fn Leases.new(take lives: Lives, budget: Size, frames_in_flight: Size) -> Leases fails Refusal {
+  claim fails == needs.exceed(lives, budget)
+  claim if succeeds { identical(result.lives, lives) and result.opened == 0 }
+  claim if succeeds {
+    every buffer in 0..lives.all.size { result.own(buffer) == 0 }
+  }
+
   scenes = needs.of_scenes(lives)
   if needs.greatest(scenes) is some(need) and need.bytes > budget {
     fail Refusal { needed: need.bytes, frame: need.span.start }
@@ -67,21 +80,35 @@ pub fn Leases.new(take lives: Lives, budget: Size, frames_in_flight: Size) -> Le
 // Opens the next scene and returns what each buffer that it lists gains, unless that's more than
 // `room`. Call it once the scene's first frame may be in flight.
 pub fn Leases.open_next(edit self, shown: Size, room: Size) -> List<Change>? {
+  claim if (old self).serves(shown) { @serves(shown) }
+  claim if result is some(changes) {
+    @opened >= old @opened and @bytes_of(changes) <= room and @has_gained(old self, changes)
+  } else {
+    identical(self, old self)
+  }
+
   scene = try @next
   frames = Span { start: shown, end: scene.span.end }
   useful = scene.portions.map(portion => @useful_spares(portion, frames))
   demands = List.filled_by(useful.size, at => @shortfall(scene.portions[at], useful[at]))
   shares = budget.divide(room, demands) catch _ { return none }
 
+  prove every at, share in shares {
+    share.demand == demands[at] and share.demand.bytes == @size_of(scene.portions[at].buffer)
+  }
+
   var changes = List<Change>()
   for at, portion in scene.portions {
+    invariant @bytes_of(changes) == total_bytes(shares[..at]) and @has_gained(old self, changes)
+    invariant @keeps_more_than(old self) and every done in 0..at { @holds(scene.portions[done]) }
+
     copies = shares[at].copies
     edit lease = @leases[portion.buffer]
     lease.renew(portion, copies, useful[at], scene.span)
     changes.push(Change { buffer: portion.buffer, own: lease.own, copies })
   }
 
-  @opened = scene.span.end
+  (@opened, @next) = (scene.span.end, none)
   @open.push_back(scene)
   @plan_next()
   changes
@@ -89,6 +116,9 @@ pub fn Leases.open_next(edit self, shown: Size, room: Size) -> List<Change>? {
 
 // Returns what buffers lose now that this many frames have been shown. Call it after each frame.
 pub fn Leases.expire(edit self, shown: Size) -> List<Change> {
+  claim if (old self).serves(shown) { @serves(shown) }
+  claim @opened == old @opened and @has_lost(old self, result, shown)
+
   if not (@open.first() is some(oldest) and oldest.span.end == shown) { return [] }
   Scene { portions: ended, .. } = @open.pop_front() else panic("a scene is open")
 
@@ -96,6 +126,10 @@ pub fn Leases.expire(edit self, shown: Size) -> List<Change> {
   var portions = ended, changes = List<Change>()
   if @open.first() is some(scene) { portions.extend(scene.portions) }
   for Portion { buffer, .. } in portions {
+    invariant if (old self).serves(shown) { @serves(shown) }
+    invariant @has_lost(old self, changes, shown)
+
+    if @leases[buffer].own == 0 { continue }
     own = min(@leases[buffer].own, @own_in(buffer, shown))
     copies = @leases[buffer].expire(own, shown)
     if copies > 0 { changes.push(Change { buffer, own, copies }) }
@@ -116,15 +150,25 @@ fn Leases.own_in(self, buffer: Size, frame: Int) -> Size {
   if frame < @leases[buffer].second_until { 2 } else { 1 }
 }
 
-// Deals what's left of the budget in the next scene, as if no other scene were playing.
 fn Leases.plan_next(edit self) {
-  Need { span, bytes } = @unplanned.pop() else {
-    @next = none
-    return
+  claim identical(@leases, old @leases) and @opened == old @opened
+
+  Need { span: needed, bytes } = @unplanned.pop() else return
+  span = Span { ..needed, start: @opened }
+  @go_to(span)
+  @next = Scene { span, portions: @deal(@listed(), span, bytes) }
+}
+
+// Deals what's left of the budget in a scene that needs these bytes, as if no other were playing.
+fn Leases.deal(self, listed: Map<Size, Int>, span: Span, bytes: i128) -> List<Portion> {
+  claim every buffer, until in listed {
+    any portion in result {
+      portion.buffer == buffer
+        and portion.second_until == until
+        and portion.own == if until > span.start { 2 } else { 1 }
+    }
   }
 
-  @go_to(span.start)
-  listed = @listed()
   buffers = listed.keys().sorted_by(buffer => @lives.all[buffer].buffer)
   demands = buffers.map(buffer => @demand(buffer, span, is_zoomed: listed[buffer] > span.start))
   carried = Int(bytes) - demands.sum(demand => demand.own * demand.bytes)
@@ -136,33 +180,61 @@ fn Leases.plan_next(edit self) {
     spares: shares[at].copies - demands[at].own,
   })
 
-  @next = Scene { span, portions }
+  prove every at, buffer in buffers {
+    portions[at].buffer == buffer
+      and portions[at].second_until == listed[buffer]
+      and portions[at].own == if listed[buffer] > span.start { 2 } else { 1 }
+  }
+
+  prove every buffer, _ in listed { buffers.has(buffer) }
+  portions
 }
 
-// Has `playing` be the steps of this frame.
-fn Leases.go_to(edit self, frame: Int) {
-  while @lives.arrivals.get(@arrived) is some(step) and @lives.spans[step].start <= frame {
-    @playing.push(step)
+// Has `playing` be the steps of the next scene.
+fn Leases.go_to(edit self, scene: Span) {
+  proved require scene.start == @opened
+  claim identical(self, Leases { ..old self, arrived: @arrived, playing: @playing })
+  claim every step, span in @lives.spans {
+    if span.overlaps(scene) { @playing.has(step) }
+  }
+
+  while @lives.arrivals.get(@arrived) is some(step) and @lives.spans[step].start < scene.end {
+    if not @lives.spans[step].is_empty() { @playing.push(step) }
     @arrived += 1
   }
 
-  @playing.retain(step => @lives.spans[step].end > frame)
+  @playing.retain(step => @lives.spans[step].end > scene.start)
 }
 
 // Returns the buffers that the playing steps list, each with the frame until which they zoom it.
 fn Leases.listed(self) -> Map<Size, Int> {
+  claim every step in @playing { is_listed(@lives, step, result) }
+
   var listed = Map<Size, Int>()
-  for step in @playing {
-    for use in @lives.uses[step] {
-      edit until = listed.get_or_insert(use.buffer, 0)
-      if is_zoom(use, @lives.uses[step]) { until = max(until, @lives.spans[step].end) }
-    }
+  for done, step in @playing {
+    invariant every earlier in @playing[..done] { is_listed(@lives, earlier, listed) }
+
+    note_uses(@lives.uses[step], @lives.spans[step].end, edit listed)
   }
 
   listed
 }
 
+fn note_uses(uses: [Use], end: Int, edit listed: Map<Size, Int>) {
+  claim has_risen(listed, old listed) and every use in uses { is_noted(use, uses, end, listed) }
+
+  for done, use in uses {
+    invariant has_risen(listed, old listed)
+    invariant every earlier in uses[..done] { is_noted(earlier, uses, end, listed) }
+
+    edit until = listed.get_or_insert(use.buffer, 0)
+    if is_zoom(use, uses) { until = max(until, end) }
+  }
+}
+
 fn Leases.demand(self, buffer: Size, scene: Span, is_zoomed: Bool) -> Demand {
+  claim result.own == 1 + Int(is_zoomed)
+
   most = @usages[buffer].most_pictures(scene, @frames_in_flight, keeps_old: is_zoomed)
   Demand { bytes: @lives.all[buffer].bytes, own: 1 + Int(is_zoomed), most }
 }
@@ -188,6 +260,9 @@ fn Lease.spares(self) -> Size { @terms.first()?.spares else 0 }
 
 // Spares beyond the scene's portion are kept only while earlier frames may be in flight with it.
 fn Lease.renew(edit self, portion: Portion, copies: Size, useful_spares: i128, scene: Span) {
+  claim @own == max(old @own, portion.own)
+  claim @second_until == max(old @second_until, portion.second_until)
+
   own = max(@own, portion.own)
   spares = @spares() + copies - (own - @own)
   (@own, @second_until) = (own, max(@second_until, portion.second_until))

@@ -3,17 +3,27 @@
 // No picture passes from one life to the next, since a later one begins with an overwrite, or
 // before anything has written the buffer. So the scheduler takes each life for a buffer of its own.
 
+part proofs/lives
+
 import ./picture { pixel_bytes }
-import ./sequence { Frames, Sequence, Use }
+import ./sequence { Frames, Sequence, Use, are_allowed }
 
 // The frames from `start` up to, but not including, `end`. All of them are to be played.
 pub data Span { start: Int, end: Int } where 0 <= start <= end
 
 pub fn Span.is_empty(self) -> Bool { @start == @end }
 
-// `buffer` is a position in `Sequence.buffers`. A life that `starts_black` begins with a read or an
-// update.
-pub data Life { buffer: Size, bytes: Size, span: Span, starts_black: Bool }
+pub data Life {
+  // A position in `Sequence.buffers`.
+  buffer: Size,
+  bytes: Size,
+  span: Span = Span { start: 0, end: 0 },
+  // The step that uses it first, and whether that reads or updates it.
+  opener: Size = 0,
+  starts_black: Bool = false,
+  // Whether the buffer is written in this life or an earlier one.
+  is_written: Bool = false,
+}
 
 pub type Lives {
   // A buffer's first life has the buffer's own position, and is empty if no frame uses it.
@@ -24,59 +34,133 @@ pub type Lives {
   // The steps, in the order in which they first run.
   pub readonly arrivals: List<Size>,
 }
+  claim @uses.size == @spans.size and are_in_order(@arrivals, @spans)
+  claim every step, uses in @uses { are_allowed(uses) and are_within(uses, @spans[step], @all) }
 
 // With no number of frames, there's no last one.
 pub fn Lives.of(sequence: Sequence, screen: Size, frames: Size?) -> Lives {
-  during = sequence.steps.map(step => step.during) + [Frames {}]
-  spans = during.map(of_step => span_of(of_step, frames else Int.max_value()))
-  arrivals = List<Size>.filled_by(spans.size, step => step).sorted_by(step => spans[step].start)
+  require screen < sequence.buffers.size
+  claim result.is_for(sequence, screen, frames)
+  claim result.loses_no_picture()
 
-  var splitter = Splitter.new(sequence), uses = sequence.uses_by_step(screen)
-  for step in arrivals {
-    if spans[step].is_empty() { continue }
-    for edit use in uses[step] { use.buffer = splitter.add(use, spans[step]) }
+  during = sequence.steps.map(step => step.during) + [Frames {}]
+  spans = during.map(of_step => span_of(of_step, frames))
+  arrivals = in_order(spans)
+  listed = sequence.uses_by_step(screen)
+  var splitter = Splitter.new(sequence), uses = copy listed
+  spec first = splitter.lives
+  for done, step in arrivals {
+    invariant uses.size == listed.size and have_grown(splitter.lives, first)
+    invariant splitter.latest.size == sequence.buffers.size
+    invariant every at, other in arrivals {
+      are_lives_of(uses[other], listed[other], splitter.lives)
+        and if at < done { are_placed(uses[other], other, spans[other], splitter.lives) }
+    }
+
+    invariant every number, life in splitter.lives {
+      life.span.is_empty()
+        or any at in 0..done { arrivals[at] == life.opener }
+          and has_opener(life, number, uses, spans)
+    }
+
+    if not spans[step].is_empty() {
+      uses[step] = splitter.add_step(step, listed[step], spans[step])
+    }
   }
 
-  Lives { all: take splitter.lives, uses, spans, arrivals }
+  Lives { all: splitter.lives, uses, spans, arrivals }
 }
 
-fn span_of(during: Frames, last: Int) -> Span {
+pub fn span_of(during: Frames, frames: Size?) -> Span {
+  last = frames else Int.max_value()
   start = during.start.clamp(0, last)
   Span { start, end: (during.end else last).clamp(start, last) }
 }
 
-// For each buffer, it has the latest life so far, and whether any use so far is a write.
-type Splitter { lives: List<Life>, latest: List<Size>, is_written: List<Bool> }
+fn in_order(spans: [Span]) -> List<Size> {
+  claim are_in_order(result, spans)
+
+  List<Size>.filled_by(spans.size, step => step).sorted_by(step => spans[step].start)
+}
+
+// For each buffer, `latest` has its last life so far.
+type Splitter { lives: List<Life>, latest: List<Size> }
+  claim every buffer, life in @latest { life < @lives.size and @lives[life].buffer == buffer }
+  claim every number, life in @lives {
+    life.buffer < @latest.size
+      and number <= @latest[life.buffer]
+      and life.bytes == @lives[@latest[life.buffer]].bytes
+  }
+  claim are_apart(@lives)
 
 fn Splitter.new(sequence: Sequence) -> Splitter {
+  claim result.lives.size == sequence.buffers.size and result.latest.size == result.lives.size
+  claim every buffer, life in result.lives {
+    life == Life { buffer, bytes: 4 * sequence.buffers[buffer].shape.area() }
+  }
+
   count = sequence.buffers.size
   Splitter {
     lives: List.filled_by(count, buffer => Life {
       buffer,
       bytes: sequence.buffers[buffer].shape.area() * pixel_bytes,
-      span: Span { start: 0, end: 0 },
-      starts_black: false,
     }),
     latest: List.filled_by(count, buffer => buffer),
-    is_written: List.filled(count, false),
   }
 }
 
-// Returns the life that a use belongs to. Uses have to be added in the order that they first run.
-fn Splitter.add(edit self, use: Use, span: Span) -> Size {
+// Returns a step's uses, by life. Steps have to be added in the order in which they first run.
+fn Splitter.add_step(edit self, step: Size, listed: [Use], span: Span) -> List<Use> {
+  proved require not span.is_empty()
+    and are_allowed(listed)
+    and have_begun(@lives, step + 1, span.start)
+  proved require every life in @lives { life.span.is_empty() or life.opener != step }
+  claim have_grown(@lives, old @lives) and @latest.size == old @latest.size
+  claim are_lives_of(result, listed, @lives) and are_placed(result, step, span, @lives)
+  claim are_opened_by(@lives, old @lives, step, span, result)
+
+  var uses = List<Use>()
+  for done, use in listed {
+    invariant have_grown(@lives, old @lives) and @latest.size == old @latest.size
+    invariant are_lives_of(uses, listed[..done], @lives) and are_placed(uses, step, span, @lives)
+    invariant are_opened_by(@lives, old @lives, step, span, uses)
+
+    uses.push(Use { ..use, buffer: @add(step, use, span) })
+  }
+
+  uses
+}
+
+// Returns the life that a use belongs to.
+fn Splitter.add(edit self, step: Size, use: Use, span: Span) -> Size {
+  proved require not span.is_empty() and have_begun(@lives, step + 1, span.start)
+  claim have_grown(@lives, old @lives) and @latest.size == old @latest.size
+  claim result < @lives.size and @lives[result].buffer == use.buffer
+  claim @lives[result].span.covers(span) and (use.access is :read or @lives[result].is_written)
+  claim every number, life in @lives {
+    life.span.is_empty()
+      or has_life(old @lives, number)
+      or (number == result
+        and life.opener == step
+        and life.span.start == span.start
+        and life.starts_black == (use.access is not :overwrite))
+  }
+
   Use { buffer, access } = use
-  latest = @lives[@latest[buffer]]
-  is_carried = @is_written[buffer] and access is not :overwrite
-  begun = Life { ..latest, span, starts_black: access is not :overwrite }
+  number = @latest[buffer]
+  latest = @lives[number]
+  is_carried = latest.is_written and access is not :overwrite
+  is_written = latest.is_written or access is not :read
+  begun = Life { ..latest, span, opener: step, starts_black: access is not :overwrite, is_written }
   if latest.span.is_empty() {
-    @lives[@latest[buffer]] = begun
+    @lives[number] = begun
   } else if span.start <= latest.span.end or is_carried {
-    @lives[@latest[buffer]].span = Span { ..latest.span, end: max(latest.span.end, span.end) }
+    longer = Span { ..latest.span, end: max(latest.span.end, span.end) }
+    @lives[number] = Life { ..latest, span: longer, is_written }
   } else {
     @latest[buffer] = @lives.size
     @lives.push(begun)
   }
 
-  if access is not :read { @is_written[buffer] = true }
   @latest[buffer]
 }

@@ -51,14 +51,25 @@ fn count_in(edit rises: Map<Int, i128>, span: Span, bytes: Size) {
 
 // Whether this use overwrites a buffer that its step also reads. That takes two copies at once.
 pub fn is_zoom(use: Use, uses: [Use]) -> Bool {
+  claim result == zooms(use, uses)
+
   use.access is :overwrite
     and uses.any(other => other.buffer == use.buffer and other.access is :read)
 }
 
+// Whether some scene needs more than this. It's for claims.
+pub fn exceed(lives: Lives, budget: Size) -> Bool {
+  of_scenes(lives).any(need => need.bytes > budget)
+}
+
 // Returns the first of the scenes that need the most.
 pub fn greatest(needs: [Need]) -> Need? {
+  claim is_greatest(result, needs)
+
   var found: Need? = none
-  for need in needs {
+  for done, need in needs {
+    invariant is_greatest(found, needs[..done])
+
     if not (found is some(most) and most.bytes >= need.bytes) { found = need }
   }
 
@@ -73,4 +84,16 @@ pub fn smallest_budget(sequence: Sequence, screen: Size, frames: Size?) -> Small
   counted = lives.all.filter(life => life.span.start <= frame < life.span.end)
   buffers = counted.map(life => life.buffer).sorted().map(buffer => sequence.buffers[buffer].name)
   SmallestBudget { bytes: need.bytes, frame, buffers }
+}
+
+pub spec fn zooms(use: Use, uses: [Use]) -> Bool {
+  use.access is :overwrite
+    and any other in uses { other.buffer == use.buffer and other.access is :read }
+}
+
+spec fn is_greatest(found: Need?, needs: [Need]) -> Bool {
+  most = found else return needs.is_empty()
+  (every need in needs { need.bytes <= most.bytes }) and any at in 0..needs.size {
+    needs[at] == most and every earlier in 0..at { needs[earlier].bytes < most.bytes }
+  }
 }

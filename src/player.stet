@@ -4,6 +4,8 @@ import cores
 import tasks { Notify }
 import ./board { Bells, Board, Job, Loan }
 import ./crew
+import ./lives { Lives }
+import ./needs
 import ./picture { Canvas, Picture, Sheet }
 import ./recording { Recording }
 import ./scheduler { Limits, Scheduler }
@@ -74,6 +76,10 @@ pub fn play<S: Copy + Owned, E: Copy>(
   // Only the slots make sheets, and their plan is within the budget.
   claim never uses Sheet.black except [Slots.allocate, show]
   claim before Slots.new(slot_bytes) { slot_bytes.sum() <= options.budget_bytes }
+  claim before Board.new(_, planned, _, _, _) {
+    planned.buffers.renamer.budget == options.budget_bytes
+  }
+
   claim Slots.new.calls.size <= 1
 
   // What's planned is the screen and the frames that the caller asked for.
@@ -125,6 +131,7 @@ pub fn find_screen(sequence: Sequence, name: Str) -> Size fails PlayError {
 
 fn plan(sequence: Sequence, screen: Size, limits: Limits, budget_bytes: Size) -> Scheduler
     fails PlayError {
+  claim fails == needs.exceed(Lives.of(sequence, screen, limits.frames), budget_bytes)
   claim if succeeds { result.is_for(sequence, screen, limits) }
   claim if succeeds {
     result.is_at_rest() and result.buffers.renamer.budget == budget_bytes

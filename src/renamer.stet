@@ -17,6 +17,7 @@
 
 import ./ring { Ring }
 import ./shelf { Coverage, Shelf }
+import ./slots { differs_only_at }
 
 // A buffer's first version has no writer, and is `absent` unless it's granted a black slot. The
 // last version of a buffer that's over has `ended` once others may have its memory.
@@ -69,7 +70,10 @@ pub type Renamer {
   // Each buffer's bytes.
   pub readonly sizes: ProofOnly<List<Size>> = proof_only([]),
   owners: ProofOnly<List<Owner>> = proof_only([]),
+  // What `slot_bytes` was at `forget_resized`.
+  pub readonly earlier_bytes: ProofOnly<List<Size>> = proof_only([]),
 }
+  claim differs_only_at(@slot_bytes, @earlier_bytes, @resized)
   claim @slot_bytes.sum() + @room == @budget
   claim @owners.size == @slot_bytes.size and @sizes.size == @lineages.size
   claim every buffer, lineage in @lineages {
@@ -145,6 +149,17 @@ fn Renamer.add_pool(edit self, bytes: Size) {
 }
 
 fn Renamer.add_buffer(edit self, pool: Size) {
+  proved require pool < @pools.size
+  claim identical(self, Renamer { ..old self, lineages: @lineages, sizes: @sizes })
+  claim @sizes == old @sizes + [@pools[pool].bytes]
+  claim every buffer, lineage in @lineages {
+    if buffer < old @lineages.size {
+      identical(lineage, (old @lineages)[buffer])
+    } else {
+      lineage.is_new()
+    }
+  }
+
   var versions = Ring<Version>.new()
   versions.push(Version { writer: 0, status: :absent })
   @sizes = proof_only(@sizes + [@pools[pool].bytes])
@@ -154,15 +169,46 @@ fn Renamer.add_buffer(edit self, pool: Size) {
 // Sets aside this many more slots of a buffer's size. It keeps enough of them to have `own`, and
 // the rest are spares. With `starts_black`, its first version gets one that has never been used.
 pub fn Renamer.grant(edit self, buffer: Size, own: Size, copies: Size, starts_black: Bool) {
+  proved require buffer < @sizes.size and copies * @sizes[buffer] <= @room
+  spec first = (old self).versions(buffer)[0]
+  claim @follows(old self) and @has_lineages_of(old self, but: buffer)
+  claim @room == old @room - copies * @sizes[buffer]
+    and @is_over(buffer) == (old self).is_over(buffer)
+  claim @own(buffer) == max(own, (old self).own(buffer))
+  claim @versions(buffer) == (old self).versions(buffer)
+    or (first.status is :absent
+      and old @slot_bytes.size < @slot_bytes.size
+      and @versions(buffer) == (old self).versions(buffer)
+        .with_item_at(0, Version { ..first, slot: u32(old @slot_bytes.size), status: :placed }))
+
   versions = @lineages[buffer].versions
-  needs_black = starts_black and copies > 0 and versions.at(versions.start).status is :absent
+  needs_black =
+    starts_black and copies > 0 and versions.start == 0 and versions.at(0).status is :absent
   if needs_black { @add_black(buffer) }
-  for _ in Int(needs_black)..copies { @add_spare(@lineages[buffer].pool) }
-  @set_own(buffer, own)
+  spec before = self
+  for added in Int(needs_black)..copies {
+    invariant @follows(before) and identical(@lineages, before.lineages)
+    invariant @room == old @room - added * @sizes[buffer]
+
+    @add_spare(@lineages[buffer].pool)
+  }
+
+  @set_own(buffer, max(own, @lineages[buffer].own))
   @least_room = min(@least_room, @room)
 }
 
 fn Renamer.add_black(edit self, buffer: Size) {
+  proved require buffer < @sizes.size and @sizes[buffer] <= @room
+  proved require @versions(buffer)[0].status is :absent
+  claim @follows(old self) and @has_lineages_of(old self, but: buffer)
+  claim @room == old @room - @sizes[buffer] and @slot_bytes.size == old @slot_bytes.size + 1
+  claim @is_over(buffer) == (old self).is_over(buffer) and @own(buffer) == (old self).own(buffer)
+  claim @versions(buffer) == (old self).versions(buffer).with_item_at(0, Version {
+    ..(old self).versions(buffer)[0],
+    slot: u32(old @slot_bytes.size),
+    status: :placed,
+  })
+
   edit lineage = @lineages[buffer]
   (slot, bytes) = (u32(@slot_bytes.size), @pools[lineage.pool].bytes)
   @slot_bytes.push(bytes)
@@ -175,6 +221,10 @@ fn Renamer.add_black(edit self, buffer: Size) {
 
 // A slot that's vacated and filled at one cut keeps its memory, so the last to be vacated is first.
 fn Renamer.add_spare(edit self, number: Size) {
+  proved require number < @pools.size and @pools[number].bytes <= @room
+  claim @follows(old self) and identical(@lineages, old @lineages)
+  claim @room == old @room - (old @pools)[number].bytes
+
   edit pool = @pools[number]
   var slot = u32(@slot_bytes.size)
   if pool.vacant.is_empty() {
@@ -194,6 +244,10 @@ fn Renamer.add_spare(edit self, number: Size) {
 
 // Makes spares idle, or idle slots spare, so that a buffer holds this many.
 fn Renamer.set_own(edit self, buffer: Size, own: Size) {
+  claim @has_plan_of(old self) and @has_lineages_of(old self, but: buffer)
+  claim @versions(buffer) == (old self).versions(buffer)
+  claim @own(buffer) == own and @is_over(buffer) == (old self).is_over(buffer)
+
   edit lineage = @lineages[buffer]
   idle = max(own - lineage.placed_in_order, 0)
   @pools[lineage.pool].spares += lineage.idle - idle
@@ -202,18 +256,31 @@ fn Renamer.set_own(edit self, buffer: Size, own: Size) {
 
 // Leaves a buffer with `own` slots, and has its pool owe `copies` more.
 pub fn Renamer.lapse(edit self, buffer: Size, own: Size, copies: Size) {
+  claim @has_plan_of(old self) and @has_lineages_of(old self, but: buffer)
+  claim @versions(buffer) == (old self).versions(buffer)
+  claim @own(buffer) == own and @is_over(buffer) == (old self).is_over(buffer)
+
   @set_own(buffer, own)
   @debts.grow_by(copies, @lineages[buffer].pool)
 }
 
 // Gives up each slot that's owed, if its pool has a spare. The others stay owed.
 pub fn Renamer.pay_debts(edit self) {
+  claim @follows(old self) and identical(@lineages, old @lineages)
+  claim @slot_bytes.size == old @slot_bytes.size
+
   for at in reverse 0..@debts.size {
+    invariant @follows(old self) and identical(@lineages, old @lineages)
+
     if @pools[@debts[at]].spares > 0 { @vacate(@debts.swap_remove(at)) }
   }
 }
 
 fn Renamer.vacate(edit self, number: Size) {
+  proved require number < @pools.size and @pools[number].spares > 0
+  claim @follows(old self) and identical(@lineages, old @lineages)
+  claim @slot_bytes.size == old @slot_bytes.size
+
   edit pool = @pools[number]
   slot = pool.free.pick_any()
   pool.spares -= 1
@@ -224,7 +291,12 @@ fn Renamer.vacate(edit self, number: Size) {
   @resized.push(slot)
 }
 
-pub fn Renamer.forget_resized(edit self) { @resized.clear() }
+pub fn Renamer.forget_resized(edit self) {
+  claim identical(self, Renamer { ..old self, resized: [], earlier_bytes: proof_only(@slot_bytes) })
+
+  @resized.clear()
+  @earlier_bytes = proof_only(@slot_bytes)
+}
 
 // The most that has been set aside at any one time.
 pub fn Renamer.most_bytes(self) -> Size { @budget - @least_room }
@@ -309,6 +381,17 @@ pub inline fn Renamer.place(
 
 // Says that no more tasks will use a buffer, and makes a spare of its last version's slot.
 pub fn Renamer.end_buffer(edit self, buffer: Size) {
+  proved require @own(buffer) == 0
+  spec before = (old self).versions(buffer)
+  claim @differs_only_in(old self, buffer) and @is_over(buffer)
+  claim @lineages[buffer].idle_for() == (old @lineages)[buffer].idle_for()
+  claim @versions(buffer)
+    == if before[before.size - 1].status is :placed {
+      with_status(before, before.size - 1, :ended)
+    } else {
+      before
+    }
+
   edit lineage = @lineages[buffer]
   lineage.is_over = true
   number = lineage.versions.end - 1
@@ -428,20 +511,25 @@ pub spec fn Renamer.own(self, buffer: Int) -> Int {
 }
 
 pub spec fn Renamer.has_plan_of(self, other: Renamer) -> Bool {
-  @slot_bytes == other.slot_bytes
-    and @resized == other.resized
+  @follows(other) and @slot_bytes == other.slot_bytes and @room == other.room
+}
+
+// Whether it's for the same budget and buffers, and has at least the same slots, of any sizes.
+pub spec fn Renamer.follows(self, other: Renamer) -> Bool {
+  @budget == other.budget
     and @sizes == other.sizes
-    and @budget == other.budget
+    and @earlier_bytes == other.earlier_bytes
+    and @slot_bytes.size >= other.slot_bytes.size
+}
+
+pub spec fn Renamer.has_lineages_of(self, other: Renamer, but: Int) -> Bool {
+  0 <= but < @lineages.size
+    and @lineages.size == other.lineages.size
+    and every at in 0..@lineages.size { at == but or identical(@lineages[at], other.lineages[at]) }
 }
 
 pub spec fn Renamer.differs_only_in(self, other: Renamer, buffer: Int) -> Bool {
-  0 <= buffer < @lineages.size
-    and @lineages.size == other.lineages.size
-    and @own(buffer) == other.own(buffer)
-    and @has_plan_of(other)
-    and every at in 0..@lineages.size {
-      at == buffer or identical(@lineages[at], other.lineages[at])
-    }
+  @has_lineages_of(other, but: buffer) and @has_plan_of(other) and @own(buffer) == other.own(buffer)
 }
 
 // The version that can be placed with no spare, if any can. It may not have been added yet.

@@ -8,9 +8,10 @@
 part cuts, proofs/scheduler
 
 import ./buffers { Buffers, Placement, oldest_can_run }
-import ./leases { Change, Leases, Refusal }
+import ./leases { Change, Leases, Refusal, is_raised }
 import ./line { Binding, Seat }
-import ./lives { Life, Lives }
+import ./lives { Life, Lives, span_of }
+import ./needs { zooms }
 import ./renamer { Renamer }
 import ./ring { Ring }
 import ./script { Script, is_next, step_before }
@@ -87,6 +88,8 @@ pub type Scheduler {
   queues: [Queue; 2],
   // The scene of each task before this one is open.
   early_from: Size = 0,
+  // No task of a frame before this one is early.
+  released_until: ProofOnly<Int> = proof_only(0),
   frames_begun: Size = 0,
   pub readonly frames_shown: Size = 0,
   // While a task is being started or finished, these of its bindings have yet to catch up.
@@ -130,14 +133,36 @@ pub type Scheduler {
   claim every at, seat in @seats() {
     is_in_step(@tasks.all[seat.task].stage, seat, is_behind: @behind_from <= at < @behind_to)
   }
+  // The script, the leases and the buffers are for the same lives.
+  claim @script.uses == @leases.lives.uses
+  claim every step, during in @script.during {
+    @leases.lives.spans[step] == span_of(during, @limits.frames)
+  }
+  claim @buffers.renamer.sizes.size == @leases.lives.all.size
+  claim every buffer, bytes in @buffers.renamer.sizes { bytes == @leases.size_of(buffer) }
+  claim every task in @tasks.all { @leases.lives.spans[task.step].has(task.frame) }
+  // A buffer has its own copies for each open scene that's still to be shown, and keeps its picture
+  // until its life is over.
+  claim @leases.serves(@frames_shown)
+  claim every buffer, life in @leases.lives.all {
+    if @buffers.renamer.is_over(buffer) { life.span.end <= @frames_shown }
+  }
+  claim @released_until <= @leases.opened and @early_from <= @tasks.end
+  claim every id, task in @tasks.all {
+    (task.stage is not :early or task.frame >= @released_until)
+      and (id >= @early_from or task.frame < @released_until or id < @tasks.start)
+  }
   claim every method {
     @script.uses == old @script.uses
       and @script.during == old @script.during
       and @limits == old @limits
+      and identical(@leases.lives, old @leases.lives)
+      and @buffers.renamer.budget == old @buffers.renamer.budget
   }
 
 pub fn Scheduler.new(sequence: Sequence, screen: Size, limits: Limits, budget: Size) -> Scheduler
     fails Refusal {
+  claim fails == needs.exceed(Lives.of(sequence, screen, limits.frames), budget)
   claim if succeeds { result.is_at_rest() and result.frames_shown == 0 }
   claim if succeeds {
     result.is_for(sequence, screen, limits) and result.buffers.renamer.budget == budget
@@ -229,7 +254,7 @@ pub inline fn Scheduler.start(
   placed: fn(Size, Placement),
 ) {
   proved require @is_at_rest()
-  claim @is_at_rest() and @frames_shown == old @frames_shown
+  claim @is_at_rest() and @has_shown_as(old self)
 
   proof if @next_show() == id { oldest_is_free(self) }
   task = @tasks.at(id)
@@ -256,7 +281,10 @@ pub inline fn Scheduler.start(
 pub inline fn Scheduler.finish(edit self, id: Size) {
   proved require @is_at_rest()
   claim @is_at_rest()
-  claim @frames_shown == old @frames_shown + Int((old @tasks.all)[id].step == old @script.show_step)
+  spec is_show = (old @tasks.all)[id].step == old @script.show_step
+  claim @frames_shown == old @frames_shown + Int(is_show)
+  claim old @buffers.renamer.slot_bytes
+    == if is_show { @buffers.renamer.earlier_bytes } else { @buffers.renamer.slot_bytes }
 
   task = @tasks.at(id)
   if task.stage is not :running { panic("a task finishes once, after it has started") }
@@ -316,7 +344,7 @@ inline fn Scheduler.finish_binding(edit self, number: Size, frame: Size, step: u
   }
 }
 
-fn Scheduler.is_show(self, step: u32) -> Bool { step == @script.show_step }
+pub fn Scheduler.is_show(self, step: u32) -> Bool { step == @script.show_step }
 
 // A binding's turn has come, since a task of this frame and step has finished.
 inline fn Scheduler.end_wait(edit self, binding: Size, frame: Size, step: u32) {
@@ -353,7 +381,8 @@ inline fn Scheduler.forget_finished(edit self) {
   proved require @is_sound() and @is_caught_up() and @has_whole_frames() and @has_tasks()
   proved require @tasks.all[@tasks.start].stage is :finished
   spec is_show = (old @tasks.all)[old @tasks.start].step == old @script.show_step
-  claim @is_at_rest() and @frames_shown == old @frames_shown + Int(is_show)
+  claim @is_settled() and @has_memory_of(old self)
+  claim @frames_shown == old @frames_shown + Int(is_show)
 
   while not @tasks.is_empty() {
     invariant @frames_shown == old @frames_shown + Int(is_show and @tasks.start > old @tasks.start)
@@ -528,6 +557,7 @@ inline fn Scheduler.add_task(edit self, step: u32) {
     and @tasks.all[old @tasks.end].step == step
   claim @frames_begun == old @frames_begun + Int(step == @script.show_step)
 
+  proof frames_in_order(self)
   (id, first_binding) = (@tasks.end, @buffers.lines.bindings.end)
   is_show = @is_show(step)
   uses = @script.uses[step]

@@ -11,15 +11,19 @@ type State = unused | held(Memory) | lent
 
 pub type Slots {
   slots: List<Slot>,
-  // The bytes of each sheet that has ever been made.
-  allocated: ProofOnly<List<Int>> = proof_only([]),
+  // For each slot, the bytes of the sheets that have been made for it since it got its size.
+  allocated: ProofOnly<List<Int>>,
 }
-  claim @allocated.sum() <= @slots.sum(slot => if slot.state is :unused { 0 } else { slot.bytes })
+  claim @allocated.size == @slots.size
+  claim every at, slot in @slots {
+    0 <= @allocated[at] <= if slot.state is :unused { 0 } else { slot.bytes }
+  }
+  claim every method except [resize] { @plan() == (old self).plan() }
 
 pub fn Slots.new(plan: [Size]) -> Slots {
-  claim result.planned_bytes() == plan.sum()
+  claim result.plan() == plan
 
-  Slots { slots: plan.map(bytes => Slot { bytes }) }
+  Slots { slots: plan.map(bytes => Slot { bytes }), allocated: proof_only(plan.map(_ => 0)) }
 }
 
 // Returns a slot's memory for a task to read.
@@ -44,11 +48,21 @@ pub inline fn Slots.give_back(edit self, slot: Size, take memory: Memory) {
 
 // Follows a plan that's changed for just these slots. One whose size is different frees its memory.
 pub fn Slots.resize(edit self, changed: [u32], plan: [Size]) {
+  proved require differs_only_at(plan, @plan(), changed)
+  claim @plan() == plan
+
+  @allocated = proof_only(@allocated + plan[@slots.size..].map(_ => 0))
   @slots.grow_to(plan.size, Slot { bytes: 0 })
-  for slot in changed {
+  for done, slot in changed {
+    invariant @slots.size == plan.size
+    invariant every at in 0..plan.size {
+      @slots[at].bytes == plan[at] or any later in done..changed.size { changed[later] == at }
+    }
+
     if @slots[slot].bytes == plan[slot] { continue }
     if @slots[slot].state is :lent { panic("a slot is given up only while it's free") }
     @slots[slot] = Slot { bytes: plan[slot] }
+    @allocated = proof_only(@allocated.with_item_at(slot, 0))
   }
 }
 
@@ -63,13 +77,20 @@ fn Slots.allocate(edit self, slot: Size) {
   claim Sheet.black.calls.size == 1
 
   sheet = Sheet.black(@slots[slot].bytes / pixel_bytes)
-  @allocated = proof_only(@allocated + [sheet.bytes()])
+  @allocated = proof_only(@allocated.with_item_at(slot, @allocated[slot] + sheet.bytes()))
   @slots[slot].state = :held(Frozen.of(sheet))
 }
 
-pub spec fn Slots.planned_bytes(self) -> Int { @slots.sum(slot => slot.bytes) }
+pub spec fn Slots.plan(self) -> [Size] { @slots.map(slot => slot.bytes) }
 
-// All the sheets that have ever been made fit in the plan together.
-pub proof fn stays_within_plan(slots: Slots) {
-  claim slots.allocated.sum() <= slots.planned_bytes()
+pub spec fn Slots.allocated_bytes(self) -> Int { @allocated.sum() }
+
+// Whether a plan has all of an earlier one's slots, and any that's new or different is listed.
+pub spec fn differs_only_at(plan: [Size], earlier: [Size], changed: [u32]) -> Bool {
+  earlier.size <= plan.size and every at in 0..plan.size {
+    (at < earlier.size and plan[at] == earlier[at]) or any slot in changed { slot == at }
+  }
 }
+
+// All the sheets that have been made, and not dropped by `resize`, fit in the plan together.
+pub proof fn stays_within_plan(slots: Slots) { claim slots.allocated_bytes() <= slots.plan().sum() }

@@ -8,6 +8,7 @@ pub proof fn oldest_can_run(buffers: Buffers, number: Int) {
 
   require buffers.lines.moving is none, 0 <= number < seats.size
   require seats[number].turn is :waiting | :admitted
+  require seats[number].access is not :overwrite or buffers.has_room_for(number)
   require every seat in seats {
     if seat.task < seats[number].task { seat.turn is :done }
   }
@@ -42,7 +43,7 @@ proof fn earlier_version_is_gone(buffers: Buffers, number: Int, earlier: Int) {
     if seat.task < seats[number].task { seat.turn is :done }
   }
 
-  require 0 <= earlier < seats[number].version
+  require 0 <= earlier < seats[number].version, buffers.has_room_for(number)
 
   spec buffer = seats[number].buffer
   spec status = buffers.renamer.versions(buffer)[earlier].status
@@ -76,7 +77,7 @@ proof fn has_memory(buffers: Buffers, number: Int) {
 
   require seat.turn is :started or (seat.turn is :admitted and seat.access is not :overwrite)
 
-  claim buffers.version_of(seat).status is :placed
+  claim buffers.version_of(seat).status is :placed | :absent
 }
 
 proof fn finds_previous_write(buffers: Buffers, number: Int) {
@@ -84,11 +85,12 @@ proof fn finds_previous_write(buffers: Buffers, number: Int) {
 
   require 0 <= number < seats.size,
     seats[number].turn is :admitted,
-    seats[number].access is not :overwrite
+    seats[number].access is not :overwrite,
+    buffers.version_of(seats[number]).status is :placed
 
   spec seat = seats[number]
   spec found = buffers.last_write(buffers.version_of(seat).slot)
-  claim buffers.version_of(seat).status is :placed and is_previous_write(seats, number, found)
+  claim is_previous_write(seats, number, found)
 
   // The slot's last write is to this version, and had its turn before this binding did.
   prove if found is some(last) {

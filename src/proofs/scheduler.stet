@@ -4,11 +4,30 @@ part of scheduler
 
 // This holds between one call of the scheduler and the next.
 pub spec fn Scheduler.is_at_rest(self) -> Bool {
+  @is_settled() and @is_granted() and (@frames_shown < @leases.opened or @is_done())
+}
+
+spec fn Scheduler.is_settled(self) -> Bool {
   @is_sound() and @is_caught_up() and @has_whole_frames() and @has_unfinished_oldest()
 }
 
+// The buffers have the copies that the leases give them, and no task of an open scene is early.
+spec fn Scheduler.is_granted(self) -> Bool {
+  @released_until == @leases.opened and @is_granted_but([])
+}
+
+spec fn Scheduler.is_granted_but(self, changes: [Change]) -> Bool {
+  every buffer in 0..@leases.lives.all.size {
+    @buffers.renamer.own(buffer) >= @leases.own(buffer)
+      or is_raised(changes, buffer, @leases.own(buffer))
+  }
+}
+
 pub spec fn Scheduler.is_for(self, sequence: Sequence, screen: Size, limits: Limits) -> Bool {
-  @script.is_for(sequence) and @limits == limits
+  @script.is_for(sequence)
+    and @leases.lives.is_for(sequence, screen, limits.frames)
+    and @leases.lives.loses_no_picture()
+    and @limits == limits
 }
 
 spec fn Scheduler.is_sound(self) -> Bool { @counts_waits(-1) and @starves_for_a_reason(-1) }
@@ -63,7 +82,11 @@ spec fn Scheduler.seats(self) -> [Seat] { @buffers.lines.seats }
 
 // Whether it has the same tasks, of which the same ones have started and finished.
 pub spec fn Scheduler.is_like(self, other: Scheduler) -> Bool {
-  @has_shown_as(other)
+  @has_shown_as(other) and @has_tasks_of(other)
+}
+
+spec fn Scheduler.has_tasks_of(self, other: Scheduler) -> Bool {
+  @frames_shown == other.frames_shown
     and @tasks.start == other.tasks.start
     and @tasks.all.size == other.tasks.all.size
     and every id, task in @tasks.all {
@@ -75,11 +98,24 @@ pub spec fn Scheduler.is_like(self, other: Scheduler) -> Bool {
 }
 
 pub spec fn Scheduler.has_shown_as(self, other: Scheduler) -> Bool {
-  @frames_shown == other.frames_shown
-    and @limits == other.limits
+  @frames_shown == other.frames_shown and @has_memory_of(other)
+}
+
+spec fn Scheduler.has_memory_of(self, other: Scheduler) -> Bool {
+  @limits == other.limits
     and @script.uses == other.script.uses
     and @script.during == other.script.during
-    and @buffers.renamer.slot_bytes == other.buffers.renamer.slot_bytes
+    and identical(@leases, other.leases)
+    and @released_until == other.released_until
+    and @buffers.has_plan_of(other.buffers)
+}
+
+// Whether just the buffers' copies may be different, and which tasks are waiting for those.
+spec fn Scheduler.has_only_replanned(self, other: Scheduler) -> Bool {
+  @has_tasks_of(other)
+    and identical(@leases, other.leases)
+    and @released_until == other.released_until
+    and @buffers.renamer.follows(other.buffers.renamer)
 }
 
 spec fn Scheduler.has_bindings_of(self, other: Scheduler) -> Bool {
@@ -146,11 +182,48 @@ pub proof fn oldest_is_free(scheduler: Scheduler) {
   claim task.stage is :running | :ready
     or (task.stage is :waiting and task.step == scheduler.script.show_step)
 
+  frames_in_order(scheduler)
   if task.stage is not :running {
     prove every at, seat in seats {
       if seat.task == id { seat.turn is :admitted and not scheduler.lacks_spare(id, at) }
     } by {
+      has_its_copies(scheduler, at)
       oldest_can_run(scheduler.buffers, at)
+    }
+  }
+}
+
+// No task is of an earlier frame than one before it.
+proof fn frames_in_order(scheduler: Scheduler) {
+  spec tasks = scheduler.tasks.all
+  claim every later in 0..=tasks.size {
+    every earlier in 0..later {
+      tasks[earlier].frame + Int(tasks[earlier].step == scheduler.script.show_step)
+        <= frame_after(tasks, later, scheduler.script.show_step)
+    }
+  }
+}
+
+// A task of the oldest frame has the copies that it can't do without.
+proof fn has_its_copies(scheduler: Scheduler, number: Int) {
+  require scheduler.is_granted(), scheduler.frames_shown < scheduler.leases.opened
+  require 0 <= number < scheduler.seats().size
+
+  spec seat = scheduler.seats()[number]
+  spec task = scheduler.tasks.all[seat.task]
+
+  require task.frame == scheduler.frames_shown
+
+  claim seat.access is not :overwrite or scheduler.buffers.has_room_for(number)
+
+  spec uses = scheduler.script.uses[task.step]
+  prove uses[number - task.first_binding].buffer == seat.buffer
+  prove every earlier in 0..number {
+    if seat.access is :overwrite
+        and scheduler.seats()[earlier].task == seat.task
+        and scheduler.seats()[earlier].buffer == seat.buffer {
+      uses[earlier - task.first_binding].access is :read
+        and zooms(uses[number - task.first_binding], uses)
     }
   }
 }

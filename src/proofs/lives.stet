@@ -1,0 +1,142 @@
+// The terms that the claims about lives use.
+
+part of lives
+
+// Whether each step has its own frames, and uses lives of just the buffers that it lists.
+pub spec fn Lives.is_for(self, sequence: Sequence, screen: Size, frames: Size?) -> Bool {
+  show = sequence.steps.size
+  @uses.size == show + 1
+    and @spans[show] == span_of(Frames {}, frames)
+    and are_lives_of(@uses[show], [Use { buffer: screen, access: :read }], @all)
+    and (every at, step in sequence.steps {
+      @spans[at] == span_of(step.during, frames) and are_lives_of(@uses[at], step.uses, @all)
+    })
+    and every life in @all {
+      sequence.buffers.get(life.buffer) is some(buffer) and life.bytes == 4 * buffer.shape.area()
+    }
+}
+
+// Whether each read or update has its previous write in its own life, if it has one at all. For
+// that, a life that comes after a write begins with a step that overwrites it and doesn't read it.
+pub spec fn Lives.loses_no_picture(self) -> Bool {
+  are_apart(@all)
+    and (every step, uses in @uses { are_placed(uses, step, @spans[step], @all) })
+    and every number, life in @all {
+      life.span.is_empty() or has_opener(life, number, @uses, @spans)
+    }
+}
+
+// Whether a buffer's lives follow each other, and none starts black after one that was written.
+spec fn are_apart(lives: [Life]) -> Bool {
+  every later in 0..lives.size {
+    every earlier in 0..later {
+      if lives[earlier].buffer == lives[later].buffer {
+        lives[earlier].span.start < lives[earlier].span.end < lives[later].span.start
+          and not lives[later].span.is_empty()
+          and if lives[earlier].is_written {
+            lives[later].is_written and not lives[later].starts_black
+          }
+      }
+    }
+  }
+}
+
+// Whether a step that runs has each use in a life that covers its frames, and that it doesn't read
+// or update before the life's opener has overwritten it, unless it starts black.
+spec fn are_placed(uses: [Use], step: Int, span: Span, lives: [Life]) -> Bool {
+  span.is_empty() or every use in uses {
+    lives.get(use.buffer) is some(life)
+      and life.span.covers(span)
+      and (use.access is :read or life.is_written)
+      and (use.access is :overwrite
+        or life.starts_black
+        or life.span.start < span.start
+        or life.opener < step)
+  }
+}
+
+spec fn has_opener(life: Life, number: Int, uses: [[Use]], spans: [Span]) -> Bool {
+  life.opener < uses.size
+    and life.opener < spans.size
+    and spans[life.opener].start == life.span.start
+    and not spans[life.opener].is_empty()
+    and opens(uses[life.opener], life, number)
+}
+
+spec fn opens(uses: [Use], life: Life, number: Int) -> Bool {
+  any use in uses {
+    use.buffer == number and life.starts_black == (use.access is not :overwrite)
+  }
+}
+
+pub spec fn are_within(uses: [Use], span: Span, lives: [Life]) -> Bool {
+  every use in uses {
+    use.buffer < lives.size and (span.is_empty() or lives[use.buffer].span.covers(span))
+  }
+}
+
+spec fn are_lives_of(uses: [Use], listed: [Use], lives: [Life]) -> Bool {
+  uses.size == listed.size and every at, use in uses {
+    use.buffer < lives.size
+      and lives[use.buffer].buffer == listed[at].buffer
+      and use.access == listed[at].access
+  }
+}
+
+// Whether these are all the steps, by their first frames and then as they were written.
+pub spec fn are_in_order(steps: [Size], spans: [Span]) -> Bool {
+  (every step in steps { step < spans.size })
+    and (every step in 0..spans.size {
+      any other in steps { other == step }
+    })
+    and every later in 0..steps.size {
+      every earlier in 0..later {
+        spans[steps[earlier]].start < spans[steps[later]].start
+          or (spans[steps[earlier]].start == spans[steps[later]].start
+            and steps[earlier] < steps[later])
+      }
+    }
+}
+
+pub spec fn Span.covers(self, other: Span) -> Bool { @start <= other.start and other.end <= @end }
+
+pub spec fn Span.has(self, frame: Int) -> Bool { @start <= frame < @end }
+
+pub spec fn Span.overlaps(self, other: Span) -> Bool {
+  @start < @end and @start < other.end and other.start < @end
+}
+
+spec fn has_life(lives: [Life], number: Int) -> Bool {
+  0 <= number < lives.size and not lives[number].span.is_empty()
+}
+
+// Whether each life that has frames began before this step of this frame.
+spec fn have_begun(lives: [Life], step: Int, frame: Int) -> Bool {
+  every life in lives {
+    life.span.is_empty()
+      or life.span.start < frame
+      or (life.span.start == frame and life.opener < step)
+  }
+}
+
+spec fn have_grown(lives: [Life], before: [Life]) -> Bool {
+  lives.size >= before.size and every number, was in before {
+    lives[number].buffer == was.buffer
+      and lives[number].bytes == was.bytes
+      and (was.span.is_empty()
+        or (lives[number].span.start == was.span.start
+          and lives[number].span.end >= was.span.end
+          and lives[number].opener == was.opener
+          and lives[number].starts_black == was.starts_black
+          and (lives[number].is_written or not was.is_written)))
+  }
+}
+
+// Whether this step is the opener of each life that's new.
+spec fn are_opened_by(lives: [Life], before: [Life], step: Int, span: Span, uses: [Use]) -> Bool {
+  every number, life in lives {
+    life.span.is_empty()
+      or has_life(before, number)
+      or (life.opener == step and life.span.start == span.start and opens(uses, life, number))
+  }
+}
