@@ -53,7 +53,11 @@ pub type Leases {
 pub data Refusal { needed: i128, frame: Int }
 
 pub fn Leases.new(take lives: Lives, budget: Size, frames_in_flight: Size) -> Leases fails Refusal {
-  claim fails == needs.exceed(lives, budget)
+  claim if succeeds { not needs.exceed(lives, budget) }
+  claim if fails Refusal { needed, frame } {
+    needed > budget and needs.is_peak(lives, frame, needed)
+  }
+
   claim if succeeds { identical(result.lives, lives) and result.opened == 0 }
   claim if succeeds {
     every buffer in 0..lives.all.size { result.own(buffer) == 0 }

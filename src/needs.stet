@@ -1,7 +1,9 @@
 // Works out the memory that each scene can't do without, and so the smallest budget.
 
+part proofs/needs
+
 import ./lives { Lives, Span }
-import ./sequence { Sequence, Use }
+import ./sequence { Sequence, Use, are_allowed }
 
 // A scene's frames, and what each of them counts.
 pub data Need { span: Span, bytes: i128 }
@@ -14,39 +16,148 @@ pub data SmallestBudget {
   buffers: List<Text>,
 }
 
+// From this frame on, this many more bytes count.
+data Rise { frame: Int, bytes: Int }
+
 // Returns a need for each scene, in order.
 pub fn of_scenes(lives: Lives) -> List<Need> {
-  // How much more each scene's first frame counts than the frame before it.
-  var rises = Map<Int, i128>()
-  for span in lives.spans { count_in(edit rises, span, 0) }
-  for life in lives.all { count_in(edit rises, life.span, life.bytes) }
+  claim are_needs_of(result, lives)
 
-  // Several passes that zoom a buffer in one frame need only one second copy.
-  var doubled_until = List.filled(lives.all.size, 0)
-  for step in lives.arrivals {
-    Span { start, end } = lives.spans[step]
-    for use in lives.uses[step] {
-      edit until = doubled_until[use.buffer]
-      if end <= until or not is_zoom(use, lives.uses[step]) or start == end { continue }
-      count_in(edit rises, Span { start: max(start, until), end }, lives.all[use.buffer].bytes)
-      until = end
-    }
+  // Every step makes a cut where it starts and ends, even if the count stays the same.
+  var rises = List<Rise>()
+  for done, span in lives.spans {
+    invariant every frame: Int { level(rises, frame) == 0 }
+    invariant every earlier in lives.spans[..done] { is_cut(rises, earlier) }
+
+    count_in(edit rises, span, 0)
   }
 
-  cuts = rises.keys().sorted()
+  zoomed = zoomed_spans(lives)
+  for number, life in lives.all {
+    invariant every frame: Int { level(rises, frame) == bytes_in(lives, frame, number) }
+    invariant every span in lives.spans { is_cut(rises, span) }
+
+    count_in(edit rises, life.span, life.bytes)
+    count_once_in(edit rises, zoomed[number], life.bytes)
+  }
+
+  spec unsorted = rises
+  sorted = rises.sorted_by(rise => rise.frame)
+  prove every frame: Int { level(sorted, frame) == level(unsorted, frame) }
+  prove every span in lives.spans { is_cut(sorted, span) }
+  add_up(sorted)
+}
+
+// Returns the frames of each step that zooms each life, with the earliest first.
+fn zoomed_spans(lives: Lives) -> List<List<Span>> {
+  claim result.size == lives.all.size
+  claim every life, spans in result {
+    start_in_order(spans)
+      and every frame: Int { has_frame(spans, frame) == is_zoomed(lives, life, frame) }
+  }
+
+  var zoomed = List.filled(lives.all.size, List<Span>())
+  for done, step in lives.arrivals {
+    invariant zoomed.size == lives.all.size
+    invariant every life, spans in zoomed { are_zooms(spans, lives, life, done) }
+
+    add_zooms(edit zoomed, lives.uses[step], lives.spans[step])
+  }
+
+  zoomed
+}
+
+fn add_zooms(edit zoomed: [List<Span>], uses: [Use], span: Span) {
+  proved require are_allowed(uses)
+  claim every life, spans in zoomed {
+    spans
+      == if zooms_among(uses, uses, life) {
+        (old zoomed)[life] + [span]
+      } else {
+        (old zoomed)[life]
+      }
+  }
+
+  for done, use in uses {
+    invariant every life, spans in zoomed {
+      spans
+        == if zooms_among(uses[..done], uses, life) {
+          (old zoomed)[life] + [span]
+        } else {
+          (old zoomed)[life]
+        }
+    }
+
+    if is_zoom(use, uses) { zoomed[use.buffer].push(span) }
+  }
+}
+
+fn count_in(edit rises: List<Rise>, span: Span, bytes: Size) {
+  claim every frame: Int {
+    level(rises, frame) == level(old rises, frame) + if span.has(frame) { bytes } else { 0 }
+  }
+
+  claim is_cut(rises, span) and extends(rises, old rises)
+
+  if span.is_empty() { return }
+  rises.push(Rise { frame: span.start, bytes })
+  rises.push(Rise { frame: span.end, bytes: -bytes })
+}
+
+// Several passes that zoom a buffer in one frame need only one second copy.
+fn count_once_in(edit rises: List<Rise>, spans: [Span], bytes: Size) {
+  proved require start_in_order(spans)
+  claim every frame: Int {
+    level(rises, frame) == level(old rises, frame) + if has_frame(spans, frame) { bytes } else { 0 }
+  }
+
+  claim extends(rises, old rises)
+
+  var until = 0
+  for done, span in spans {
+    invariant extends(rises, old rises) and every frame: Int {
+      level(rises, frame)
+        == level(old rises, frame) + if has_frame(spans[..done], frame) { bytes } else { 0 }
+    }
+
+    invariant every earlier in spans[..done] { earlier.end <= until }
+    invariant until == 0 or any at in 0..done { spans[at].end == until }
+
+    if span.end <= until { continue }
+    count_in(edit rises, Span { ..span, start: max(span.start, until) }, bytes)
+    until = span.end
+  }
+}
+
+fn add_up(rises: [Rise]) -> List<Need> {
+  proved require every later in 0..rises.size {
+    every earlier in 0..later { rises[earlier].frame <= rises[later].frame }
+  }
+
+  claim every need in result { is_level(need, rises) }
+  claim if rises.is_empty() {
+    result.is_empty()
+  } else {
+    follow_on(result, rises[0].frame, rises[rises.size - 1].frame)
+  }
+
+  if rises.is_empty() { return [] }
   var needs = List<Need>(), bytes = i128(0)
-  for at in 1..cuts.size {
-    bytes += rises[cuts[at - 1]]
-    needs.push(Need { span: Span { start: cuts[at - 1], end: cuts[at] }, bytes })
+  for at in 1..rises.size {
+    invariant bytes == rises[..at - 1].sum(rise => rise.bytes)
+    invariant every need in needs { is_level(need, rises) }
+    invariant follow_on(needs, rises[0].frame, rises[at - 1].frame)
+
+    bytes += rises[at - 1].bytes
+    span = Span { start: rises[at - 1].frame, end: rises[at].frame }
+    prove every frame in span.start..span.end { level(rises, frame) == bytes } by {
+      level_between(rises, at, frame)
+    }
+
+    if not span.is_empty() { needs.push(Need { span, bytes }) }
   }
 
   needs
-}
-
-fn count_in(edit rises: Map<Int, i128>, span: Span, bytes: Size) {
-  if span.is_empty() { return }
-  rises.get_or_insert(span.start, 0) += bytes
-  rises.get_or_insert(span.end, 0) -= bytes
 }
 
 // Whether this use overwrites a buffer that its step also reads. That takes two copies at once.
@@ -55,11 +166,6 @@ pub fn is_zoom(use: Use, uses: [Use]) -> Bool {
 
   use.access is :overwrite
     and uses.any(other => other.buffer == use.buffer and other.access is :read)
-}
-
-// Whether some scene needs more than this. It's for claims.
-pub fn exceed(lives: Lives, budget: Size) -> Bool {
-  of_scenes(lives).any(need => need.bytes > budget)
 }
 
 // Returns the first of the scenes that need the most.
@@ -77,6 +183,12 @@ pub fn greatest(needs: [Need]) -> Need? {
 }
 
 pub fn smallest_budget(sequence: Sequence, screen: Size, frames: Size?) -> SmallestBudget {
+  claim if result.frame is some(frame) {
+    is_peak(Lives.of(sequence, screen, frames), frame, result.bytes)
+  } else {
+    frames == 0 and result.bytes == 0
+  }
+
   lives = Lives.of(sequence, screen, frames)
   need = greatest(of_scenes(lives))
     else return SmallestBudget { bytes: 0, frame: none, buffers: [] }
@@ -84,16 +196,4 @@ pub fn smallest_budget(sequence: Sequence, screen: Size, frames: Size?) -> Small
   counted = lives.all.filter(life => life.span.start <= frame < life.span.end)
   buffers = counted.map(life => life.buffer).sorted().map(buffer => sequence.buffers[buffer].name)
   SmallestBudget { bytes: need.bytes, frame, buffers }
-}
-
-pub spec fn zooms(use: Use, uses: [Use]) -> Bool {
-  use.access is :overwrite
-    and any other in uses { other.buffer == use.buffer and other.access is :read }
-}
-
-spec fn is_greatest(found: Need?, needs: [Need]) -> Bool {
-  most = found else return needs.is_empty()
-  (every need in needs { need.bytes <= most.bytes }) and any at in 0..needs.size {
-    needs[at] == most and every earlier in 0..at { needs[earlier].bytes < most.bytes }
-  }
 }

@@ -131,7 +131,15 @@ pub fn find_screen(sequence: Sequence, name: Str) -> Size fails PlayError {
 
 fn plan(sequence: Sequence, screen: Size, limits: Limits, budget_bytes: Size) -> Scheduler
     fails PlayError {
-  claim fails == needs.exceed(Lives.of(sequence, screen, limits.frames), budget_bytes)
+  spec lives = Lives.of(sequence, screen, limits.frames)
+  claim if succeeds {
+    not needs.exceed(lives, budget_bytes)
+  } else {
+    fails :budget_too_small(needed, frame)
+      and needed > budget_bytes
+      and needs.is_peak(lives, frame, needed)
+  }
+
   claim if succeeds { result.is_for(sequence, screen, limits) }
   claim if succeeds {
     result.is_at_rest() and result.buffers.renamer.budget == budget_bytes

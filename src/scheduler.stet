@@ -162,7 +162,14 @@ pub type Scheduler {
 
 pub fn Scheduler.new(sequence: Sequence, screen: Size, limits: Limits, budget: Size) -> Scheduler
     fails Refusal {
-  claim fails == needs.exceed(Lives.of(sequence, screen, limits.frames), budget)
+  claim if succeeds {
+    not needs.exceed(Lives.of(sequence, screen, limits.frames), budget)
+  }
+
+  claim if fails Refusal { needed, frame } {
+    needed > budget and needs.is_peak(Lives.of(sequence, screen, limits.frames), frame, needed)
+  }
+
   claim if succeeds { result.is_at_rest() and result.frames_shown == 0 }
   claim if succeeds {
     result.is_for(sequence, screen, limits) and result.buffers.renamer.budget == budget
