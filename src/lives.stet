@@ -21,7 +21,6 @@ pub data Life {
   // The step that uses it first, and whether that reads or updates it.
   opener: Size = 0,
   starts_black: Bool = false,
-  // Whether the buffer is written in this life or an earlier one.
   is_written: Bool = false,
 }
 
@@ -41,7 +40,7 @@ pub type Lives {
 pub fn Lives.of(sequence: Sequence, screen: Size, frames: Size?) -> Lives {
   require screen < sequence.buffers.size
   claim result.is_for(sequence, screen, frames)
-  claim result.loses_no_picture()
+  claim result.loses_no_picture() and result.keep_nothing_idle()
 
   during = sequence.steps.map(step => step.during) + [Frames {}]
   spans = during.map(of_step => span_of(of_step, frames))
@@ -63,8 +62,28 @@ pub fn Lives.of(sequence: Sequence, screen: Size, frames: Size?) -> Lives {
           and has_opener(life, number, uses, spans)
     }
 
+    invariant every number, life in splitter.lives {
+      is_accounted_for(life, number, arrivals[..done], uses, spans)
+    }
+
+    spec lives_before = splitter.lives
+    spec uses_before = uses
     if not spans[step].is_empty() {
       uses[step] = splitter.add_step(step, listed[step], spans[step])
+    }
+
+    prove every number, life in splitter.lives {
+      is_accounted_for(life, number, arrivals[..done + 1], uses, spans)
+    } by {
+      account_for_step(
+        splitter.lives,
+        lives_before,
+        number,
+        arrivals[..done + 1],
+        uses,
+        uses_before,
+        spans,
+      )
     }
   }
 
@@ -118,12 +137,14 @@ fn Splitter.add_step(edit self, step: Size, listed: [Use], span: Span) -> List<U
   claim have_grown(@lives, old @lives) and @latest.size == old @latest.size
   claim are_lives_of(result, listed, @lives) and are_placed(result, step, span, @lives)
   claim are_opened_by(@lives, old @lives, step, span, result)
+  claim have_grown_for(@lives, old @lives, span, result)
 
   var uses = List<Use>()
   for done, use in listed {
     invariant have_grown(@lives, old @lives) and @latest.size == old @latest.size
     invariant are_lives_of(uses, listed[..done], @lives) and are_placed(uses, step, span, @lives)
     invariant are_opened_by(@lives, old @lives, step, span, uses)
+    invariant have_grown_for(@lives, old @lives, span, uses)
 
     uses.push(Use { ..use, buffer: @add(step, use, span) })
   }
@@ -135,6 +156,7 @@ fn Splitter.add_step(edit self, step: Size, listed: [Use], span: Span) -> List<U
 fn Splitter.add(edit self, step: Size, use: Use, span: Span) -> Size {
   proved require not span.is_empty() and have_begun(@lives, step + 1, span.start)
   claim have_grown(@lives, old @lives) and @latest.size == old @latest.size
+  claim have_grown_for(@lives, old @lives, span, [Use { ..use, buffer: result }])
   claim result < @lives.size and @lives[result].buffer == use.buffer
   claim @lives[result].span.covers(span) and (use.access is :read or @lives[result].is_written)
   claim every number, life in @lives {
@@ -150,13 +172,13 @@ fn Splitter.add(edit self, step: Size, use: Use, span: Span) -> Size {
   number = @latest[buffer]
   latest = @lives[number]
   is_carried = latest.is_written and access is not :overwrite
-  is_written = latest.is_written or access is not :read
+  is_written = access is not :read
   begun = Life { ..latest, span, opener: step, starts_black: access is not :overwrite, is_written }
   if latest.span.is_empty() {
     @lives[number] = begun
   } else if span.start <= latest.span.end or is_carried {
     longer = Span { ..latest.span, end: max(latest.span.end, span.end) }
-    @lives[number] = Life { ..latest, span: longer, is_written }
+    @lives[number] = Life { ..latest, span: longer, is_written: latest.is_written or is_written }
   } else {
     @latest[buffer] = @lives.size
     @lives.push(begun)

@@ -26,6 +26,64 @@ pub spec fn Lives.loses_no_picture(self) -> Bool {
     }
 }
 
+// Whether a life has a frame only if a step lists it there, or it's carried through there.
+pub spec fn Lives.keep_nothing_idle(self) -> Bool {
+  every number, life in @all { is_accounted_for(life, number, @arrivals, @uses, @spans) }
+}
+
+// It looks only at these steps, which are in the order in which they first run.
+spec fn is_accounted_for(
+  life: Life,
+  number: Int,
+  steps: [Size],
+  uses: [[Use]],
+  spans: [Span],
+) -> Bool {
+  (not life.is_written or any step in steps { does(step, uses, spans, number, :write) })
+    and every frame in life.span.start..life.span.end {
+      (any step in steps {
+        does(step, uses, spans, number, :list) and spans[step].has(frame)
+      }) or any next in 0..steps.size { is_carried_to(next, number, frame, steps, uses, spans) }
+    }
+}
+
+// Whether a life was written before this frame, and its next use is a read or an update by this
+// step.
+spec fn is_carried_to(
+  next: Int,
+  life: Int,
+  frame: Int,
+  steps: [Size],
+  uses: [[Use]],
+  spans: [Span],
+) -> Bool {
+  0 <= next < steps.size
+    and does(steps[next], uses, spans, life, :need)
+    and frame < spans[steps[next]].start
+    and (any at in 0..next { does(steps[at], uses, spans, life, :write) })
+    and every at in 0..next {
+      if does(steps[at], uses, spans, life, :list) { spans[steps[at]].end <= frame }
+    }
+}
+
+// To need a life is to read or update it.
+type Deed = list | write | need
+
+spec fn does(step: Size, uses: [[Use]], spans: [Span], life: Int, deed: Deed) -> Bool {
+  step < uses.size
+    and step < spans.size
+    and not spans[step].is_empty()
+    and has_use(uses[step], life, deed)
+}
+
+spec fn has_use(uses: [Use], life: Int, deed: Deed) -> Bool {
+  any use in uses {
+    use.buffer == life
+      and not (deed is :write and use.access is :read)
+      and not (deed is :need and use.access is :overwrite)
+  }
+}
+
 // Whether a buffer's lives follow each other, and none starts black after one that was written.
 spec fn are_apart(lives: [Life]) -> Bool {
   every later in 0..lives.size {
@@ -138,5 +196,83 @@ spec fn are_opened_by(lives: [Life], before: [Life], step: Int, span: Span, uses
     life.span.is_empty()
       or has_life(before, number)
       or (life.opener == step and life.span.start == span.start and opens(uses, life, number))
+  }
+}
+
+// Whether each life has gained only the frames of a step that uses it, or those that it's carried
+// through to that step.
+spec fn have_grown_for(lives: [Life], before: [Life], span: Span, uses: [Use]) -> Bool {
+  every number, life in lives {
+    was = before.get(number) else Life { buffer: 0, bytes: 0 }
+    (not life.is_written or was.is_written or has_use(uses, number, :write))
+      and every frame in life.span.start..life.span.end {
+        was.span.has(frame)
+          or (span.has(frame) and has_use(uses, number, :list))
+          or (was.is_written
+            and not was.span.is_empty()
+            and was.span.end <= frame < span.start
+            and has_use(uses, number, :need))
+      }
+  }
+}
+
+// A life is still accounted for once the last of these steps has been added.
+proof fn account_for_step(
+  lives: [Life],
+  before: [Life],
+  number: Int,
+  steps: [Size],
+  uses: [[Use]],
+  uses_before: [[Use]],
+  spans: [Span],
+) {
+  require 0 <= number < lives.size,
+    steps.size > 0,
+    uses.size == spans.size,
+    uses_before.size == spans.size
+
+  spec last = steps.size - 1
+  spec step = steps[last]
+  spec was = before.get(number) else Life { buffer: 0, bytes: 0 }
+
+  require step < spans.size
+  require every at in 0..last {
+    steps[at] < spans.size
+      and uses[steps[at]] == uses_before[steps[at]]
+      and are_placed(uses_before[steps[at]], steps[at], spans[steps[at]], before)
+  }
+
+  require is_accounted_for(was, number, steps[..last], uses_before, spans)
+  require if spans[step].is_empty() {
+    lives == before
+  } else {
+    have_grown_for(lives, before, spans[step], uses[step])
+  }
+
+  claim is_accounted_for(lives[number], number, steps, uses, spans)
+
+  prove every at in 0..last {
+    every deed: Deed {
+      does(steps[at], uses, spans, number, deed)
+        == does(steps[at], uses_before, spans, number, deed)
+    }
+  }
+
+  prove every frame in lives[number].span.start..lives[number].span.end {
+    (any other in steps {
+      does(other, uses, spans, number, :list) and spans[other].has(frame)
+    }) or any next in 0..steps.size { is_carried_to(next, number, frame, steps, uses, spans) }
+  } by {
+    if was.span.has(frame) {
+      prove every next in 0..last {
+        if is_carried_to(next, number, frame, steps[..last], uses_before, spans) {
+          is_carried_to(next, number, frame, steps, uses, spans)
+        }
+      }
+    } else if spans[step].has(frame) {
+      prove does(step, uses, spans, number, :list)
+    } else {
+      prove is_carried_to(last, number, frame, steps, uses, spans)
+    }
   }
 }
