@@ -326,14 +326,6 @@ test "no spares are planned for frames that will never be played" {
   expect trace_of(redraw, options).memory_bytes == least_bytes(redraw) + 2 * 24
 }
 
-// What the scene of this frame could use by itself, with what's carried through it.
-fn usable_bytes(demo: Demo, frame: Int, in_flight: Size) -> Int {
-  (start, end) = demo.scene_around(frame)
-  demo.counted_in(frame).sum(buffer => {
-    4 * demo.shapes[buffer].area() * max(1, demo.pictures_at_once(buffer, in_flight, start, end))
-  })
-}
-
 test "however large the budget, just what the scenes in flight could use is set aside" (
   seed: u32,
   in_flight: Few,
@@ -344,17 +336,13 @@ test "however large the budget, just what the scenes in flight could use is set 
   }
 
   frames_in_flight = in_flight * each(1, 4)
-  usable = List.filled_by(demo.frames, frame => usable_bytes(demo, frame, frames_in_flight))
-  together = List.filled_by(demo.frames, first => {
-    frames = List.filled_by(min(frames_in_flight, demo.frames - first), at => first + at)
-    Set.of(frames.map(frame => demo.scene_around(frame).0)).keys().sum(start => usable[start])
-  })
+  alone = List.filled_by(demo.frames, frame => demo.usable_bytes(frame, frames_in_flight))
 
   // The two bounds are the same if only one scene is ever in flight.
   screen = buffer_name(demo.screen)
   options = Options { screen, budget_bytes: 1 << 40, frames: demo.frames, frames_in_flight }
   trace = play(demo.sequence(), options, 0, (edit _, _) => :go_on).trace
-  expect (usable.max() else 0) <= trace.memory_bytes <= (together.max() else 0)
+  expect (alone.max() else 0) <= trace.memory_bytes <= demo.roomy_bytes(frames_in_flight)
 }
 
 test "the trace says which pass another waited for" {

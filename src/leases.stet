@@ -15,12 +15,9 @@ import ./usage { Usage }
 // A buffer gains or loses this many `copies`. It then has `own` that are its own, and not spares.
 pub data Change { buffer: Size, own: Size, copies: Size }
 
-// A buffer keeps this many spares until this many frames have been shown.
-data Term { spares: Size, until: Int }
-
-// The first copy is kept for the buffer's whole life. Each term is longer and smaller than the
-// last.
-type Lease { own: Size = 0, second_until: Int = 0, terms: Deque<Term> = Deque() }
+// The first copy is kept for the buffer's whole life, and the second until `second_until` frames
+// have been shown. The last open scene that lists the buffer ends at `listed_until`.
+type Lease { own: Size = 0, second_until: Int = 0, spares: Size = 0, listed_until: Int = 0 }
 
 // What a scene would have of a buffer that it lists, if it played by itself.
 data Portion { buffer: Size, own: Size, second_until: Int, spares: Size }
@@ -93,8 +90,7 @@ pub fn Leases.open_next(edit self, shown: Size, room: Size) -> List<Change>? {
 
   scene = try @next
   frames = Span { start: shown, end: scene.span.end }
-  useful = scene.portions.map(portion => @useful_spares(portion, frames))
-  demands = List.filled_by(useful.size, at => @shortfall(scene.portions[at], useful[at]))
+  demands = scene.portions.map(portion => @shortfall(portion, frames))
   shares = budget.divide(room, demands) catch _ { return none }
 
   prove every at, share in shares {
@@ -108,7 +104,7 @@ pub fn Leases.open_next(edit self, shown: Size, room: Size) -> List<Change>? {
 
     copies = shares[at].copies
     edit lease = @leases[portion.buffer]
-    lease.renew(portion, copies, useful[at], scene.span)
+    lease.renew(portion, copies, scene.span.end)
     changes.push(Change { buffer: portion.buffer, own: lease.own, copies })
   }
 
@@ -124,18 +120,18 @@ pub fn Leases.expire(edit self, shown: Size) -> List<Change> {
   claim @opened == old @opened and @has_lost(old self, result, shown)
 
   if not (@open.first() is some(oldest) and oldest.span.end == shown) { return [] }
-  Scene { portions: ended, .. } = @open.pop_front() else panic("a scene is open")
-
-  // The scene after the one that has ended may have had extra spares for the cut.
-  var portions = ended, changes = List<Change>()
-  if @open.first() is some(scene) { portions.extend(scene.portions) }
+  Scene { portions, .. } = @open.pop_front() else panic("a scene is open")
+  var changes = List<Change>()
   for Portion { buffer, .. } in portions {
     invariant if (old self).serves(shown) { @serves(shown) }
     invariant @has_lost(old self, changes, shown)
 
-    if @leases[buffer].own == 0 { continue }
+    if @leases[buffer].own == 0 { panic("a buffer has memory until its last scene is shown") }
     own = min(@leases[buffer].own, @own_in(buffer, shown))
-    copies = @leases[buffer].expire(own, shown)
+    spares = @spares_to_keep(buffer, shown)
+    edit lease = @leases[buffer]
+    copies = lease.own - own + lease.spares - spares
+    (lease.own, lease.spares) = (own, spares)
     if copies > 0 { changes.push(Change { buffer, own, copies }) }
   }
 
@@ -146,6 +142,14 @@ pub fn Leases.expire(edit self, shown: Size) -> List<Change> {
 // didn't, a pass of that frame could keep it from the scenes before.
 pub fn Leases.lasts_into(self, buffer: Size, frame: Size) -> Bool {
   1 <= @leases[buffer].own <= @own_in(buffer, frame)
+}
+
+// A buffer keeps those of its spares that the open scenes could still use.
+fn Leases.spares_to_keep(self, buffer: Size, shown: Size) -> Size {
+  Lease { spares, listed_until, .. } = @leases[buffer]
+  if listed_until <= shown { return 0 }
+  frames = Span { start: shown, end: listed_until }
+  Size(min(spares, @usages[buffer].most_spares(frames, @frames_in_flight)))
 }
 
 // The frame mustn't be before the buffer's life.
@@ -239,51 +243,28 @@ fn note_uses(uses: [Use], end: Int, edit listed: Map<Size, Int>) {
 fn Leases.demand(self, buffer: Size, scene: Span, is_zoomed: Bool) -> Demand {
   claim result.own == 1 + Int(is_zoomed)
 
-  most = @usages[buffer].most_pictures(scene, @frames_in_flight, keeps_old: is_zoomed)
-  Demand { bytes: @lives.all[buffer].bytes, own: 1 + Int(is_zoomed), most }
+  own = 1 + Int(is_zoomed)
+  spares = @usages[buffer].most_spares(scene, @frames_in_flight)
+  Demand { bytes: @lives.all[buffer].bytes, own, most: own + spares }
 }
 
-// Frames that are in flight across the cut may have a use for more spares than the scene alone has.
-fn Leases.useful_spares(self, portion: Portion, frames: Span) -> i128 {
-  usage = @usages[portion.buffer]
-  usage.most_pictures(frames, @frames_in_flight, keeps_old: portion.own > 1) - portion.own
-}
-
-// Says how many more copies a buffer must get for a scene to open, and how many it could use.
-fn Leases.shortfall(self, portion: Portion, useful_spares: i128) -> Demand {
+// Says how many more copies a buffer must get for a scene to open, and how many it could use in
+// these frames. Those that are in flight across the cut may have a use for more than the scene
+// alone.
+fn Leases.shortfall(self, portion: Portion, frames: Span) -> Demand {
   lease = @leases[portion.buffer]
-  (own, held) = (max(portion.own - lease.own, 0), lease.spares())
+  own = max(portion.own - lease.own, 0)
+  useful = @usages[portion.buffer].most_spares(frames, @frames_in_flight)
   Demand {
     bytes: @lives.all[portion.buffer].bytes,
-    own: own + max(portion.spares - held, 0),
-    most: own + max(useful_spares - held, 0),
+    own: own + max(portion.spares - lease.spares, 0),
+    most: own + max(useful - lease.spares, 0),
   }
 }
 
-fn Lease.spares(self) -> Size { @terms.first()?.spares else 0 }
-
-// Spares beyond the scene's portion are kept only while earlier frames may be in flight with it.
-fn Lease.renew(edit self, portion: Portion, copies: Size, useful_spares: i128, scene: Span) {
-  claim @own == max(old @own, portion.own)
-  claim @second_until == max(old @second_until, portion.second_until)
-
+// The copies that it doesn't need as its own are spares.
+fn Lease.renew(edit self, portion: Portion, copies: Size, scene_end: Int) {
   own = max(@own, portion.own)
-  spares = @spares() + copies - (own - @own)
-  (@own, @second_until) = (own, max(@second_until, portion.second_until))
-  @add(Term { spares: Size(min(useful_spares, spares)), until: scene.start })
-  @add(Term { spares: portion.spares, until: scene.end })
-}
-
-// No earlier term may be longer.
-fn Lease.add(edit self, term: Term) {
-  while @terms.last() is some(last) and last.spares <= term.spares { @terms.pop_back() }
-  @terms.push_back(term)
-}
-
-// Returns how many copies are given up.
-fn Lease.expire(edit self, own: Size, shown: Size) -> Size {
-  before = @own + @spares()
-  @own = own
-  while @terms.first() is some(term) and term.until <= shown { @terms.pop_front() }
-  before - (@own + @spares())
+  @spares += copies - (own - @own)
+  (@own, @second_until, @listed_until) = (own, max(@second_until, portion.second_until), scene_end)
 }

@@ -49,7 +49,7 @@ test "each scene has what it would alone, and once it's the only one in flight, 
   spare: u16,
   in_flight: InFlight,
 ) {
-  demo = Demo.random(seed)
+  demo = each(Demo.random(seed), Demo.choppy(seed))
   bytes = demo.least_bytes() + each(0, Int(spare) % 4000, 1 << 40)
   var ledger = Ledger.new(demo, bytes, in_flight)
   for frame in 0..demo.frames {
@@ -67,19 +67,11 @@ test "a scene opens in its turn if there's room for it and the others in flight,
   seed: u32,
   in_flight: InFlight,
 ) {
-  demo = Demo.random(seed)
-  var bytes = 0
-  for first in 0..demo.frames {
-    frames = List.filled_by(min(in_flight, demo.frames - first), at => first + at)
-    scenes = Set.of(frames.map(frame => demo.scene_around(frame).0)).keys()
-    bytes = max(bytes, scenes.sum(start => {
-      copies = copies_alone(demo, start, 1 << 40, in_flight)
-      demo.counted_in(start).sum(buffer => copies[buffer] * 4 * demo.shapes[buffer].area())
-    }))
-  }
-
-  var ledger = Ledger.new(demo, bytes, in_flight)
+  demo = each(Demo.random(seed), Demo.choppy(seed))
+  (roomy, unneeded) = (demo.roomy_bytes(in_flight), each(0, 1 << 20))
+  var ledger = Ledger.new(demo, roomy + unneeded, in_flight)
   for frame in 0..demo.frames {
+    expect ledger.room >= unneeded
     expect ledger.leases.opened >= min(frame + in_flight, demo.frames)
     ledger.show()
   }
@@ -126,4 +118,17 @@ test "a pass's frames may be as far off as an Int allows" {
   in_flight = each(1, 5, Size.largest())
   leases = Leases.new(Lives.of(demo.sequence(), 0, none), 24, in_flight)
   expect leases.demand(0, leases.lives.spans[0], is_zoomed: false).most == in_flight
+}
+
+test "a zoomer's second copy isn't counted again among the spares for the cut after it" {
+  expect Ledger.new(Demo.one_frame_each([:zoom, :overwrite]), 1000, 2).copies[1] == 3
+}
+
+test "spares for a cut are given up with the scene that had a use for them" {
+  var demo = Demo.one_frame_each([:overwrite, :read, :read])
+  demo.parts.append(List.filled(3, demo.parts[0]))
+  var ledger = Ledger.new(demo, 1000, 3)
+  expect ledger.copies[1] == 4
+  ledger.show()
+  expect ledger.copies[1] == 1
 }

@@ -24,7 +24,7 @@ test "a buffer that no frame uses has an empty life" {
 }
 
 test "a buffer has one life in each frame in which it counts, and none in any other" (seed: u32) {
-  demo = Demo.random(seed)
+  demo = each(Demo.random(seed), Demo.choppy(seed))
   lives = Lives.of(demo.sequence(), demo.screen, demo.frames)
   for frame in 0..demo.frames + 2 {
     alive = lives.all.filter(life => life.span.start <= frame < life.span.end)

@@ -17,7 +17,9 @@ test "the smallest budget is the most that any frame counts" (sketches: Sketches
   expect_counts(Demo.of(sketches, screen, each(0..5)))
 }
 
-test "so it is in a long demo with many scenes" (seed: u32) { expect_counts(Demo.random(seed)) }
+test "so it is in a long demo with many scenes" (seed: u32) {
+  expect_counts(each(Demo.random(seed), Demo.choppy(seed)))
+}
 
 test "a pass's frames may be as far off as an Int allows" {
   (low, high) = (Int.min_value(), Int.max_value())

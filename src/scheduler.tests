@@ -377,3 +377,22 @@ test "without, it waits until that scene is shown, but a pass that has its memor
   rig.finish(1)
   expect rig.start_pass() and rig.running[1].holds.lacked_spare == 2
 }
+
+test "with a cut at most frames, any budget from the smallest up plays to the end" (
+  seed: u32,
+  spare: Spare,
+  in_flight: InFlight,
+  workers: Workers,
+) {
+  var rig = Rig.of(Demo.choppy(seed), each(0, spare), 2 * in_flight - seed % 2)
+  rig.play_at_random(2 * workers, seed)
+}
+
+test "with just room for the scenes in flight and their spares, a pass waits only for its pixels" (
+  seed: u32,
+  in_flight: InFlight,
+) {
+  demo = each(Demo.random(seed), Demo.choppy(seed))
+  var rig = Rig.of(demo, demo.roomy_bytes(in_flight) - demo.least_bytes(), in_flight)
+  rig.play_eagerly(seed)
+}

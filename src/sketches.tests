@@ -102,6 +102,23 @@ pub fn Demo.random(seed: u32) -> Demo {
   Demo { shapes, parts, screen: rng.below(shapes.size), frames }
 }
 
+// Returns a demo with a cut at most frames, whose few buffers are often dropped and taken up again.
+pub fn Demo.choppy(seed: u32) -> Demo {
+  var rng = random.new(seed)
+  shapes = List.filled_by(2 + rng.below(5), _ => Shape { width: 1 + rng.below(3), height: 2 })
+  parts = List.filled_by(rng.below(20), _ => {
+    var roles = List.filled(shapes.size, Role.ignore)
+    for _ in 0..1 + rng.below(3) {
+      roles[rng.below(shapes.size)] = Role.all[rng.below(Role.all.size)]
+    }
+
+    start = rng.below(16)
+    Part { roles, during: Frames { start, end: start + 1 + rng.below(1 + rng.below(8)) } }
+  })
+
+  Demo { shapes, parts, screen: 0, frames: 16 }
+}
+
 pub fn buffer_name(buffer: Int) -> Text { "{Char(u8('a' + buffer))}" }
 
 pub fn Part.buffers(self, has: fn(Role) -> Bool) -> List<Int> {
@@ -197,6 +214,25 @@ pub fn Demo.pictures_at_once(self, buffer: Size, in_flight: Size, start: Int, en
   }
 
   most
+}
+
+// What the scene of this frame could use by itself, with what's carried through it.
+pub fn Demo.usable_bytes(self, frame: Int, in_flight: Size) -> Size {
+  (start, end) = @scene_around(frame)
+  @counted_in(frame).sum(buffer => {
+    4 * @shapes[buffer].area() * max(1, @pictures_at_once(buffer, in_flight, start, end))
+  })
+}
+
+// A budget with room for all the scenes that are ever in flight together, each with its spares.
+pub fn Demo.roomy_bytes(self, in_flight: Size) -> Size {
+  starts = List.filled_by(@frames, frame => @scene_around(frame).0)
+  usable = starts.map(start => @usable_bytes(start, in_flight))
+  together = List.filled_by(@frames, first => {
+    Set.of(starts[first..].first_items(in_flight)).keys().sum(start => usable[start])
+  })
+
+  together.max() else 0
 }
 
 // The smallest budget, as the README words it.

@@ -2,13 +2,20 @@
 // copies of it are worth having, and a texture that's loaded once has only one.
 
 import ./lives { Lives, Span }
+import ./needs { is_zoom }
 import ./sequence { Access }
 
 // One step's use of a buffer, in each frame from `start` up to, but not including, `end`.
-data Visit { start: Int, end: Int, access: Access }
+data Visit { start: Int, end: Int, access: Access, is_zoom: Bool }
 
 // A run of frames that all use a buffer in the same way.
-data Stretch { start: Int, end: Int, overwrites: Size = 0, first_use: Access? = none }
+data Stretch {
+  start: Int,
+  end: Int,
+  overwrites: Size = 0,
+  first_use: Access? = none,
+  is_zoomed: Bool = false,
+}
 
 // The stretches in which a buffer is used, in order.
 pub type Usage { stretches: List<Stretch> }
@@ -18,7 +25,7 @@ pub fn of_lives(lives: Lives) -> List<Usage> {
   for step, uses in lives.uses {
     Span { start, end } = lives.spans[step]
     for use in uses {
-      visits[use.buffer].push(Visit { start, end, access: use.access })
+      visits[use.buffer].push(Visit { start, end, access: use.access, is_zoom: is_zoom(use, uses) })
     }
   }
 
@@ -39,6 +46,7 @@ fn Usage.of(visits: [Visit]) -> Usage {
     for at in from..cuts.partition_point(cut => cut < visit.end) {
       edit stretch = stretches[at]
       stretch.overwrites += Int(visit.access is :overwrite)
+      stretch.is_zoomed = stretch.is_zoomed or visit.is_zoom
       stretch.first_use = stretch.first_use else visit.access
     }
   }
@@ -46,19 +54,17 @@ fn Usage.of(visits: [Visit]) -> Usage {
   Usage { stretches: stretches.filter(stretch => stretch.first_use is not none) }
 }
 
-// With `keeps_old`, the picture from before the frames in flight counts even if they don't use it.
-//
-// It looks only at these frames. The buffer has to be used in the last of them, and in the same way
-// in all but the first `frames_in_flight - 1`.
-pub fn Usage.most_pictures(self, frames: Span, frames_in_flight: Size, keeps_old: Bool) -> i128 {
+// Looks only at these frames. The buffer has to be used in the last of them, and in the same way in
+// all but the first `frames_in_flight - 1`.
+pub fn Usage.most_spares(self, frames: Span, frames_in_flight: Size) -> i128 {
   count = min(frames_in_flight, frames.end - frames.start)
   last = frames.end - count
-  var most = @pictures_in(last, frames.end, keeps_old)
+  var most = @spares_in(last, frames.end)
 
   // As the frames slide along, the count can only peak where the first is at one end of a stretch.
   for stretch in @stretches_in(frames.start, last) {
     for first in [max(stretch.start, frames.start), min(stretch.end - 1, last)] {
-      most = max(most, @pictures_in(first, first + count, keeps_old))
+      most = max(most, @spares_in(first, first + count))
     }
   }
 
@@ -70,10 +76,13 @@ fn Usage.stretches_in(self, start: Int, end: Int) -> [Stretch] {
   @stretches[from..@stretches.partition_point(stretch => stretch.start < end)]
 }
 
-// The buffer has to be used in one of these frames.
-fn Usage.pictures_in(self, start: Int, end: Int, keeps_old: Bool) -> i128 {
+// Counts the pictures beyond the buffer's own copies. It has to be used in one of these frames.
+fn Usage.spares_in(self, start: Int, end: Int) -> i128 {
   stretches = @stretches_in(start, end)
-  var count = i128(Int(keeps_old or stretches[0].first_use != :overwrite))
+
+  // A zoomed buffer has two copies of its own, and keeps one for the picture from before.
+  has_old = stretches[0].first_use != :overwrite and not stretches.any(stretch => stretch.is_zoomed)
+  var count = i128(Int(has_old) - 1)
   for stretch in stretches {
     count += i128(stretch.overwrites) * i128(min(stretch.end, end) - max(stretch.start, start))
   }
