@@ -14,12 +14,7 @@ fn Scheduler.pass_memory_on(edit self) {
 
   @buffers.forget_resized()
   changes = @leases.expire(@frames_shown)
-  spec before = self
-  for change in changes {
-    invariant @is_settled() and @is_granted() and @has_only_replanned(before)
-
-    @lapse(change)
-  }
+  for change in changes { @lapse(change) }
 
   @buffers.pay_debts()
   @open_scenes()
@@ -32,7 +27,6 @@ fn Scheduler.open_scenes(edit self) {
 
   while @leases.opened < @horizon() {
     invariant @is_settled() and @is_granted() and @has_tasks_of(old self)
-    invariant @buffers.renamer.follows(old @buffers.renamer)
 
     @grant_all(@leases.open_next(@frames_shown, @buffers.renamer.room) else break)
     @early_from = @release_early(@leases.opened)

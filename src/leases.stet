@@ -123,9 +123,6 @@ pub fn Leases.expire(edit self, shown: Size) -> List<Change> {
   Scene { portions, .. } = @open.pop_front() else panic("a scene is open")
   var changes = List<Change>()
   for Portion { buffer, .. } in portions {
-    invariant if (old self).serves(shown) { @serves(shown) }
-    invariant @has_lost(old self, changes, shown)
-
     if @leases[buffer].own == 0 { panic("a buffer has memory until its last scene is shown") }
     own = min(@leases[buffer].own, @own_in(buffer, shown))
     spares = @spares_to_keep(buffer, shown)
@@ -188,13 +185,6 @@ fn Leases.deal(self, listed: Map<Size, Int>, span: Span, bytes: i128) -> List<Po
     spares: shares[at].copies - demands[at].own,
   })
 
-  prove every at, buffer in buffers {
-    portions[at].buffer == buffer
-      and portions[at].second_until == listed[buffer]
-      and portions[at].own == if listed[buffer] > span.start { 2 } else { 1 }
-  }
-
-  prove every buffer, _ in listed { buffers.has(buffer) }
   portions
 }
 
@@ -219,9 +209,7 @@ fn Leases.listed(self) -> Map<Size, Int> {
   claim every step in @playing { is_listed(@lives, step, result) }
 
   var listed = Map<Size, Int>()
-  for done, step in @playing {
-    invariant every earlier in @playing[..done] { is_listed(@lives, earlier, listed) }
-
+  for step in @playing {
     note_uses(@lives.uses[step], @lives.spans[step].end, edit listed)
   }
 

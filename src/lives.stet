@@ -140,11 +140,8 @@ fn Splitter.add_step(edit self, step: Size, listed: [Use], span: Span) -> List<U
   claim have_grown_for(@lives, old @lives, span, result)
 
   var uses = List<Use>()
-  for done, use in listed {
-    invariant have_grown(@lives, old @lives) and @latest.size == old @latest.size
-    invariant are_lives_of(uses, listed[..done], @lives) and are_placed(uses, step, span, @lives)
+  for use in listed {
     invariant are_opened_by(@lives, old @lives, step, span, uses)
-    invariant have_grown_for(@lives, old @lives, span, uses)
 
     uses.push(Use { ..use, buffer: @add(step, use, span) })
   }

@@ -35,7 +35,6 @@ pub fn of_scenes(lives: Lives) -> List<Need> {
   zoomed = zoomed_spans(lives)
   for number, life in lives.all {
     invariant every frame: Int { level(rises, frame) == bytes_in(lives, frame, number) }
-    invariant every span in lives.spans { is_cut(rises, span) }
 
     count_in(edit rises, life.span, life.bytes)
     count_once_in(edit rises, zoomed[number], life.bytes)
@@ -44,7 +43,6 @@ pub fn of_scenes(lives: Lives) -> List<Need> {
   spec unsorted = rises
   sorted = rises.sorted_by(rise => rise.frame)
   prove every frame: Int { level(sorted, frame) == level(unsorted, frame) }
-  prove every span in lives.spans { is_cut(sorted, span) }
   add_up(sorted)
 }
 
@@ -58,7 +56,6 @@ fn zoomed_spans(lives: Lives) -> List<List<Span>> {
 
   var zoomed = List.filled(lives.all.size, List<Span>())
   for done, step in lives.arrivals {
-    invariant zoomed.size == lives.all.size
     invariant every life, spans in zoomed { are_zooms(spans, lives, life, done) }
 
     add_zooms(edit zoomed, lives.uses[step], lives.spans[step])
@@ -78,16 +75,7 @@ fn add_zooms(edit zoomed: [List<Span>], uses: [Use], span: Span) {
       }
   }
 
-  for done, use in uses {
-    invariant every life, spans in zoomed {
-      spans
-        == if zooms_among(uses[..done], uses, life) {
-          (old zoomed)[life] + [span]
-        } else {
-          (old zoomed)[life]
-        }
-    }
-
+  for use in uses {
     if is_zoom(use, uses) { zoomed[use.buffer].push(span) }
   }
 }
@@ -115,11 +103,6 @@ fn count_once_in(edit rises: List<Rise>, spans: [Span], bytes: Size) {
 
   var until = 0
   for done, span in spans {
-    invariant extends(rises, old rises) and every frame: Int {
-      level(rises, frame)
-        == level(old rises, frame) + if has_frame(spans[..done], frame) { bytes } else { 0 }
-    }
-
     invariant every earlier in spans[..done] { earlier.end <= until }
     invariant until == 0 or any at in 0..done { spans[at].end == until }
 
@@ -145,8 +128,6 @@ fn add_up(rises: [Rise]) -> List<Need> {
   var needs = List<Need>(), bytes = i128(0)
   for at in 1..rises.size {
     invariant bytes == rises[..at - 1].sum(rise => rise.bytes)
-    invariant every need in needs { is_level(need, rises) }
-    invariant follow_on(needs, rises[0].frame, rises[at - 1].frame)
 
     bytes += rises[at - 1].bytes
     span = Span { start: rises[at - 1].frame, end: rises[at].frame }
@@ -173,9 +154,7 @@ pub fn greatest(needs: [Need]) -> Need? {
   claim is_greatest(result, needs)
 
   var found: Need? = none
-  for done, need in needs {
-    invariant is_greatest(found, needs[..done])
-
+  for need in needs {
     if not (found is some(most) and most.bytes >= need.bytes) { found = need }
   }
 

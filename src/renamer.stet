@@ -185,9 +185,7 @@ pub fn Renamer.grant(edit self, buffer: Size, own: Size, copies: Size, starts_bl
   needs_black =
     starts_black and copies > 0 and versions.start == 0 and versions.at(0).status is :absent
   if needs_black { @add_black(buffer) }
-  spec before = self
   for added in Int(needs_black)..copies {
-    invariant @follows(before) and identical(@lineages, before.lineages)
     invariant @room == old @room - added * @sizes[buffer]
 
     @add_spare(@lineages[buffer].pool)
@@ -270,8 +268,6 @@ pub fn Renamer.pay_debts(edit self) {
   claim @slot_bytes.size == old @slot_bytes.size
 
   for at in reverse 0..@debts.size {
-    invariant @follows(old self) and identical(@lineages, old @lineages)
-
     if @pools[@debts[at]].spares > 0 { @vacate(@debts.swap_remove(at)) }
   }
 }

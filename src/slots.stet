@@ -54,7 +54,6 @@ pub fn Slots.resize(edit self, changed: [u32], plan: [Size]) {
   @allocated = proof_only(@allocated + plan[@slots.size..].map(_ => 0))
   @slots.grow_to(plan.size, Slot { bytes: 0 })
   for done, slot in changed {
-    invariant @slots.size == plan.size
     invariant every at in 0..plan.size {
       @slots[at].bytes == plan[at] or any later in done..changed.size { changed[later] == at }
     }

@@ -251,13 +251,7 @@ proof fn account_for_step(
 
   claim is_accounted_for(lives[number], number, steps, uses, spans)
 
-  prove every at in 0..last {
-    every deed: Deed {
-      does(steps[at], uses, spans, number, deed)
-        == does(steps[at], uses_before, spans, number, deed)
-    }
-  }
-
+  // A frame was the life's already, or is one of the step's, or lies in the gap before the step.
   prove every frame in lives[number].span.start..lives[number].span.end {
     (any other in steps {
       does(other, uses, spans, number, :list) and spans[other].has(frame)

@@ -182,7 +182,6 @@ pub proof fn oldest_is_free(scheduler: Scheduler) {
   claim task.stage is :running | :ready
     or (task.stage is :waiting and task.step == scheduler.script.show_step)
 
-  frames_in_order(scheduler)
   if task.stage is not :running {
     prove every at, seat in seats {
       if seat.task == id { seat.turn is :admitted and not scheduler.lacks_spare(id, at) }
@@ -215,15 +214,4 @@ proof fn has_its_copies(scheduler: Scheduler, number: Int) {
   require task.frame == scheduler.frames_shown
 
   claim seat.access is not :overwrite or scheduler.buffers.has_room_for(number)
-
-  spec uses = scheduler.script.uses[task.step]
-  prove uses[number - task.first_binding].buffer == seat.buffer
-  prove every earlier in 0..number {
-    if seat.access is :overwrite
-        and scheduler.seats()[earlier].task == seat.task
-        and scheduler.seats()[earlier].buffer == seat.buffer {
-      uses[earlier - task.first_binding].access is :read
-        and zooms(uses[number - task.first_binding], uses)
-    }
-  }
 }
