@@ -1,7 +1,7 @@
 # Notes
 
 ## Open questions
-None.
+- **Is memory released if Stet's allocator keeps it?** Here it is: the runtime drops what a scene gives up. In a program with threads, the allocator keeps some freed blocks and reuses them for smaller ones, so a demo whose sizes change a lot at each cut can peak well above its budget (README.md has figures). The alternative is one block for all pixels, which a picture that the caller keeps would pin whole.
 
 ## Rules that must always hold
 1. Every frame is the same, pixel for pixel, as if its passes had run one after another. So a picture that a later frame needs is never lost, and no scene sees another's leftovers.
@@ -25,8 +25,8 @@ None.
 - In the trace, a pass's time includes the scheduling just before it.
 - After a late frame, the interval counts from that frame. No frames are dropped or hurried to catch up. One that was ready in time is late only if the caller's thread overslept by more than 2 ms.
 - In each scene, what's left of the budget is spares for that scene's buffers. They take turns at it, the largest first, and none gets more copies than the scene's frames in flight can have pictures of it. So a texture that's loaded once gets no spare. Any room that's still left goes in the same way to frames that are in flight across the cut, so that short scenes overlap too.
-- A scene gets its memory and its spares all at once, when its first frame's turn comes or as soon after as they fit, and scenes get theirs in order. What it has in common with the scenes in flight is shared. It gives up the rest when its last frame has been shown.
-- Until its scene has its memory, a pass runs only if it needs no spare and its buffers already have their own memory. Otherwise the trace lists it as having had no spare. Such a wait is never feedback.
+- A scene gets its memory and its spares all at once, when its first frame's turn comes or as soon after as they fit, and scenes get theirs in order. What it has in common with the scenes in flight is shared. When its last frame has been shown, it gives up what they can't use.
+- Until its scene has its memory, a pass runs only if it needs no spare, and its buffers already have memory of their own that they keep until its frame. Otherwise the trace lists it as having had no spare. Such a wait is never feedback.
 - Getting memory for a buffer that had none isn't a renaming. A buffer has none after a frame in which it doesn't count, so an update then doesn't wait for the passes that read it black before.
 - The trace's `memory_bytes` is the most that was set aside at any one time, even if some of it was never allocated.
 - A picture that the caller keeps stays as it was. The runtime copies that memory before drawing in it again, outside the budget.

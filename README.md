@@ -41,7 +41,7 @@ fn main() {
 |-|-|-|
 | `reads` | its picture, in `inputs` | the last pass that wrote it |
 | `overwrites` | a black canvas, in `outputs` | a spare, or for the buffer to be free |
-| `updates` | a canvas with its picture, in `outputs` after the overwrites | the last pass that wrote it, and those that have read it since |
+| `updates` | a canvas with its picture, in `outputs` after the overwrites | the last pass that wrote it, and those that have read that picture since |
 
 - Buffers start black, and keep their pixels from frame to frame. A pixel is a u32, and 0 is black.
 - A pass may read a buffer and overwrite it too, as a zoomer or a blur does. It then reads the old picture.
@@ -59,16 +59,50 @@ fn main() {
 | `interval` | The time between frames. Without one, overlapped frames can arrive in bunches | `0s` |
 | `traced_frames` | How many of the last frames the trace covers | 120 |
 
-The smallest budget is four bytes for each pixel of each buffer, and twice that for a buffer that one pass both reads and overwrites. `play` refuses less, and says what it needs. The rest becomes spares, which buffers with the same number of pixels share. Each is allocated when it's first needed.
-
 Passes that take less than 50 µs run one after another on one worker, unless spreading them turns out to be faster. If one of them is suddenly slow, the rest are spread over all the workers as soon as it ends, or within about 2 ms if it's still running.
+
+## The budget
+A *scene* is a run of frames with the same passes. Scenes share the budget, whatever their buffers' sizes, so the smallest budget is the most that any one frame counts, at four bytes a pixel. A buffer counts in a frame if:
+- it's the screen, or one of that frame's passes lists it; or
+- it's *carried*: an earlier frame wrote it, and its next use is a read or an update.
+
+It counts twice if one pass both reads and overwrites it. Only the frames that you ask for are looked at, or all of them if you give no number. `play` refuses less, and says what it needs and in which frame. You can also ask first, which starts no threads and allocates no pixels:
+
+```stet
+import demos/overlap { Canvas, Frames, Pass, Picture, Sequence }
+
+fn flash(_frame: Int, _inputs: [Picture], edit outputs: [Canvas]) { outputs[0].pixels().fill(255) }
+
+fn main() {
+  var demo = Sequence.new()
+  demo.add_buffer("screen", 10, 10)
+  demo.add_buffer("logo", 20, 20)
+  demo.add_buffer("fire", 30, 30)
+  for scene, name in ["logo", "fire"] {
+    during = Frames { start: 10 * scene, end: 10 * scene + 10 }
+    demo.add_pass(Pass { name, effect: flash, overwrites: [name], during })
+  }
+
+  // This prints "4000 bytes in frame 10, for screen and fire." With no frames, `frame` is none.
+  least = overlap.smallest_budget(demo, "screen", frames: 20)
+  if least.frame is some(frame) {
+    Console.print("{least.bytes} bytes in frame {frame}, for {least.buffers.join(" and ")}.")
+  }
+}
+```
+
+To play on just that much, pass `budget_bytes: Size(least.bytes)`.
+
+In each scene, the rest of the budget becomes spares for that scene's buffers, which those with the same number of pixels share. Each is allocated when it's first needed. If there's room for two scenes and their spares, frames overlap across the cut between them. If not, the later scene's passes wait for memory, at most until the earlier frames have been shown.
+
+What a scene gives up goes to a buffer of the same size, or is freed. Stet's allocator may keep some of what's freed, and hand out a larger block than was asked for. Twelve 1080p scenes of three buffers each take 35 MB on a budget of 33 MB. But where each scene's sizes were far from the last one's, the process took up to 55 MB more than that budget, and up to 115 MB more than one of 500 MB.
 
 ## The trace
 `played.trace.summary()` gives the pace of the frames, each pass's time, how often it was renamed or had no spare, and each *feedback loop*. That's a group of passes that wait for their own work on an earlier frame, so that no spare can make them overlap. Showing a frame waits for all of its passes, and can be part of a loop. If a loop needs nearly the whole frame, it's what limits your frame rate:
 
     Feedback through echo in frames 0 to 119 (zoom) needs 16.59 ms of each 16.73 ms frame.
 
-`timeline_svg()` draws the passes in a lane for each worker. `events`, `feedback` and `pace()` have the same facts as data.
+`timeline_svg()` draws the passes in a lane for each worker. `events`, `feedback` and `pace()` have the same facts as data. A pass that waited for an earlier scene's memory is listed as having had no spare, and `memory_bytes` is the most that was set aside at any one time.
 
 ## The demo
     stet build demo/main.stet -o tmp/demo
@@ -107,23 +141,26 @@ bench/surprise.stet times 40 passes that cost nothing until a frame in which eac
 The proofs cover any sequence and budget, and any order in which passes start and finish. They're about calls that return, so they don't rule out a panic. They stop at the lock: the threads in src/player.stet, which carry out what the scheduler says, are only tested.
 
 Proved:
-- **The same pixels.** Each frame has just the passes whose `during` includes it, using the buffers that they name, and then shows the screen that was asked for. A pass that reads or updates a buffer, or the showing of a frame, is given the memory that the previous write of that buffer went to, in the order they were written. That write has finished, and no other has been given the memory since. If there's no previous write, the memory has never been given to a writer. Only readers have the same memory at the same time. Handing that memory to the effect, in the right order, is only tested. (`Sequence.add_pass`, `player.plan`, `Buffers.start`, and the claims on `Scheduler`.)
+- **The same pixels.** Each frame has just the passes whose `during` includes it, using the buffers that they name, and then shows the screen that was asked for. The scheduler takes each *life* of a buffer, which is a run of frames in which it counts, for a buffer of its own. A life that comes after a write begins with an overwrite, so no picture is lost between lives. Within one, a pass that reads or updates it, or the showing of a frame, is given the memory that the previous write went to, in the order they were written. That write has finished, and no other has been given the memory since. If there's no previous write, the memory has never been given to a writer. Only readers have the same memory at the same time. Handing that memory to the effect, in the right order, is only tested. (`Sequence.add_pass`, `player.plan`, `Lives.of`, `Buffers.start`, and the claims on `Scheduler`.)
 - **Frames in order.** The frame that's handed out to be shown is always the next by number, and every pass before it has finished. One that's ready is handed out, and the presenter is told to quit only after the last. (`Scheduler.next_show`, `Board.next_show`.)
 - **Renaming only for an overwrite.** A read or an update is never renamed, and an overwrite's canvas is all black, whatever picture its memory held. That an overwrite is the one to get the black canvas is only tested.
 - **Clearing never shows.** `row` and `pixels` return the canvas's picture, writing there changes only those pixels, and the finished picture is the one that the pass saw. Whatever it wrote, the memory that it hands back is black wherever it isn't marked as drawn, which is what the next canvas relies on. That's proved of each of those calls, given memory that's in that state. That nothing else changes it between them is only tested, as is reading a `Picture`. (src/picture.stet, src/proofs/picture.stet.)
-- **No deadlock in the scheduler.** Until the last frame is shown, there's a task or a frame to begin. The oldest task is running, or else has its pixels, needs no spare and is offered. A worker rests only if the demo is over, or the oldest task is running, or a worker is running brief passes, or a frame is ready and is marked as announced to the presenter, and it's told to quit only once playing has ended. That the bells ring, and the threads then wake and come back, is only tested. (`Scheduler.next_pass`, `oldest_is_free`, `Board.next_pass`.)
-- **The budget.** A budget is refused only if it's below the smallest, as that's given above. The plan never exceeds it, and nor do all the black buffers that are ever allocated, taken together. That the runtime never copies one, unless you keep a picture, is only tested, by the peak memory of a real run. (`budget.demands`, `player.plan`, `player.play`, `Slots`.)
+- **No deadlock in the scheduler.** Until the last frame is shown, there's a task or a frame to begin. The oldest task is running, or else has its pixels, needs no spare and is offered. At a cut, that relies on the first check below. A worker rests only if the demo is over, or the oldest task is running, or a worker is running brief passes, or a frame is ready and is marked as announced to the presenter, and it's told to quit only once playing has ended. That the bells ring, and the threads then wake and come back, is only tested. (`Scheduler.next_pass`, `oldest_is_free`, `Board.next_pass`.)
+- **The smallest budget.** A buffer's lives have just the frames in which it's listed or carried. A budget is refused just if some frame counts more, and the refusal and `smallest_budget` give the most that a frame counts, and the first such frame. The list of that frame's buffers is only tested. (`Lives.of`, `needs.smallest_budget`, `player.plan`.)
+- **The budget holds.** What's set aside never exceeds it, even during a cut, and nor do the black buffers that have been allocated and not dropped. That dropping one frees it, and that the runtime never copies one unless you keep a picture, is only tested, by the peak memory of real runs. (`Renamer`, `Slots`, `board.stays_within_budget`, `player.play`.)
 
 Checked on every call, with a panic if it's wrong:
+- Once the frames before a scene have been shown, there's room for it. So that any budget from the smallest up plays to the end is tested, and not proved.
+- A buffer that's read before it's written has been given its memory, and memory that's given up isn't being drawn on.
 - A pass that's taken from a queue really is ready, and unless it's the oldest, there really are spares for it.
 - Indexes and sizes, such as a row's number.
 
 Only tested:
 - Whole frames equal those of a plain loop over the passes, and reach your closure in order. That's tried on generated demos of up to 40 passes and 16 buffers, whose scenes begin and end at any frame, in simulated orders of the threads, and on real threads with 1080p frames, with 1,000 passes and with the benchmark.
 - With spares enough, a pass waits only for its pixels, and the oldest that can run goes first. Passes start and finish in random orders, and each choice is compared with a plain scheduler's.
-- No buffer is planned more or fewer copies than its frames in flight could use, if the budget has room. The proofs would allow a plan with no spares at all.
+- Each scene has the spares that it would have by itself, and no more is set aside than the scenes in flight could use. If the budget has room for that, a pass waits only for its pixels, across cuts too. The proofs would allow a plan with no spares at all.
 - No wake-up is lost. Generated demos are played on a test's own clock, with passes from 0 to 7 ms, and after every step no work may be left to a sleeping thread. The threads also run in simulated orders, under a clock that jumps.
 - When brief passes turn slow, all the workers share them. That's tested on such a clock for 40 passes, and on real threads for two.
 - The trace blames exactly the passes that wait for themselves in each scene. That's compared with a model, and with what the scheduler does while a pass is left running.
 - A failure in your closure stops the workers, and frames keep to the interval, even after a stall.
-- Passes that have too few spares, and traces of 10,000 scenes, take time in proportion to their number.
+- Passes that have too few spares, and traces of 10,000 scenes, take time in proportion to their number. Asking about 10,000 scenes and playing them takes under a second.
