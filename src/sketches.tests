@@ -66,6 +66,27 @@ pub fn Demo.one_frame_each(roles: [Role]) -> Demo {
   demo
 }
 
+// Returns a demo with no passes. Buffer a is a screen of 10 by 10, and the rest have these sides.
+pub fn Demo.with_buffers(sides: List<(Size, Size)>, frames: Size) -> Demo {
+  shapes = sides.map(((width, height)) => Shape { width, height })
+  Demo { shapes: [Shape { width: 10, height: 10 }] + shapes, parts: [], screen: 0, frames }
+}
+
+pub fn Demo.add(edit self, uses: List<(Int, Role)>, start: Int, end: Int?) {
+  var roles = List.filled(@shapes.size, Role.ignore)
+  for (buffer, role) in uses { roles[buffer] = role }
+  @parts.push(Part { roles, during: Frames { start, end } })
+}
+
+pub fn Demo.display(edit self, buffer: Int, start: Int, end: Int?) {
+  @add([(buffer, :read), (@screen, :overwrite)], start, end)
+}
+
+pub fn Demo.draw(edit self, buffer: Int, start: Int, end: Int?) {
+  @add([(buffer, :overwrite)], start, end)
+  @display(buffer, start, end)
+}
+
 // The first three share their spares, and have narrow rows, wide rows and two words of marks.
 const shapes_to_draw = [(2, 66), (33, 4), (12, 11), (2, 3), (3, 2), (1, 1)]
 

@@ -2,33 +2,11 @@
 
 import overlap { Canvas, Frames, Options, Pass, Picture, Pixel, Played, Sequence, SmallestBudget }
 import tasks
-import ../src/picture { Shape }
-import ../src/sketches { Demo, Part, Role }
-
-// Buffer a is a screen of 10 by 10, and b, c and so on have these sides.
-fn demo_with(sides: List<(Size, Size)>, frames: Size) -> Demo {
-  shapes = sides.map(((width, height)) => Shape { width, height })
-  Demo { shapes: [Shape { width: 10, height: 10 }] + shapes, parts: [], screen: 0, frames }
-}
+import ../src/sketches { Demo }
 
 const screen = 0
 const b = 1
 const c = 2
-
-fn add(edit demo: Demo, uses: List<(Int, Role)>, start: Int, end: Int?) {
-  var roles = List.filled(demo.shapes.size, Role.ignore)
-  for (buffer, role) in uses { roles[buffer] = role }
-  demo.parts.push(Part { roles, during: Frames { start, end } })
-}
-
-fn display(edit demo: Demo, buffer: Int, start: Int, end: Int?) {
-  add(edit demo, [(buffer, :read), (screen, :overwrite)], start, end)
-}
-
-fn draw(edit demo: Demo, buffer: Int, start: Int, end: Int?) {
-  add(edit demo, [(buffer, :overwrite)], start, end)
-  display(edit demo, buffer, start, end)
-}
 
 // Showing is slow, so the workers get as far ahead as they can.
 fn play(sequence: Sequence, frames: Size, budget_bytes: Size) -> Played<List<List<Pixel>>> {
@@ -53,10 +31,10 @@ fn expect_smallest(demo: Demo, bytes: Size, frame: Int, buffers: List<Text>) {
 }
 
 fn one_buffer_then_two() -> Demo {
-  var demo = demo_with([(100, 100), (60, 100), (50, 100)], frames: 20)
-  draw(edit demo, 1, 0, 10)
-  draw(edit demo, 2, 10, 20)
-  draw(edit demo, 3, 10, 20)
+  var demo = Demo.with_buffers([(100, 100), (60, 100), (50, 100)], frames: 20)
+  demo.draw(1, 0, 10)
+  demo.draw(2, 10, 20)
+  demo.draw(3, 10, 20)
   demo
 }
 
@@ -80,10 +58,10 @@ test "a pass that waits for an earlier scene's memory had no spare, and isn't re
 
 // Buffer b is a logo, and c is a fire.
 fn logo_and_fire(frames: Size, is_redrawn: Bool) -> Demo {
-  var demo = demo_with([(20, 20), (30, 30)], frames)
-  add(edit demo, [(b, :overwrite)], 0, 1)
-  draw(edit demo, c, 10, 20)
-  if is_redrawn { draw(edit demo, b, 20, 30) } else { display(edit demo, b, 20, 30) }
+  var demo = Demo.with_buffers([(20, 20), (30, 30)], frames)
+  demo.add([(b, :overwrite)], 0, 1)
+  demo.draw(c, 10, 20)
+  if is_redrawn { demo.draw(b, 20, 30) } else { demo.display(b, 20, 30) }
   demo
 }
 
@@ -105,11 +83,11 @@ test "no frames need no memory" {
 
 // Buffer b is an echo, and c is a fire.
 fn echo_and_fire(fire_width: Size) -> Demo {
-  var demo = demo_with([(20, 20), (fire_width, 30)], frames: 30)
-  add(edit demo, [(b, :zoom)], 0, 10)
-  draw(edit demo, c, 10, 20)
-  add(edit demo, [(b, :update)], 20, 30)
-  display(edit demo, b, 20, 30)
+  var demo = Demo.with_buffers([(20, 20), (fire_width, 30)], frames: 30)
+  demo.add([(b, :zoom)], 0, 10)
+  demo.draw(c, 10, 20)
+  demo.add([(b, :update)], 20, 30)
+  demo.display(b, 20, 30)
   demo
 }
 
@@ -119,11 +97,11 @@ test "a zoomed buffer counts twice only while it's zoomed, and is then carried" 
 }
 
 test "however the threads take turns at a cut, the frames are the same" {
-  var demo = demo_with([(2, 2), (3, 1), (1, 3)], frames: 6)
-  add(edit demo, [(b, :zoom)], 0, 2)
-  draw(edit demo, 2, 1, 3)
-  display(edit demo, 3, 3, 4)
-  display(edit demo, b, 4, 6)
+  var demo = Demo.with_buffers([(2, 2), (3, 1), (1, 3)], frames: 6)
+  demo.add([(b, :zoom)], 0, 2)
+  demo.draw(2, 1, 3)
+  demo.display(3, 3, 4)
+  demo.display(b, 4, 6)
   bytes = demo.least_bytes() + each(0, 12, 420)
   expect simulate(only: [], () => play(demo.sequence(), 6, bytes).state) == demo.frames_in_order()
 }
@@ -145,7 +123,8 @@ fn show_range(_frame: Int, inputs: [Picture], edit outputs: [Canvas]) {
 }
 
 test "a buffer that nothing has written is black, whatever its memory held" {
-  var sequence = demo_with([(20, 20), (20, 20), (20, 20), (1000, 1000)], frames: 15).sequence()
+  var sequence =
+    Demo.with_buffers([(20, 20), (20, 20), (20, 20), (1000, 1000)], frames: 15).sequence()
   sequence.add_pass(Pass {
     name: "whiten",
     effect: whiten,
@@ -177,9 +156,9 @@ test "a buffer that nothing has written is black, whatever its memory held" {
 
 test "a scene that's far off counts, and the demo plays until it's stopped" {
   far = 1_000_000_000_000
-  var demo = demo_with([(100, 100)], frames: 12)
-  add(edit demo, [(screen, :overwrite)], 0, none)
-  draw(edit demo, b, far, none)
+  var demo = Demo.with_buffers([(100, 100)], frames: 12)
+  demo.add([(screen, :overwrite)], 0, none)
+  demo.draw(b, far, none)
   expect overlap.smallest_budget(demo.sequence(), "a")
     == SmallestBudget { bytes: 40_400, frame: far, buffers: ["a", "b"] }
 
@@ -200,8 +179,8 @@ test "a scene that's far off counts, and the demo plays until it's stopped" {
 }
 
 test "a picture that show keeps stays as it was when its memory passes on" {
-  var demo = demo_with([(10, 10), (10, 10), (15, 20)], frames: 9)
-  for scene in 0..3 { draw(edit demo, 1 + scene, 3 * scene, 3 * scene + 3) }
+  var demo = Demo.with_buffers([(10, 10), (10, 10), (15, 20)], frames: 9)
+  for scene in 0..3 { demo.draw(1 + scene, 3 * scene, 3 * scene + 3) }
   options = Options { screen: "a", budget_bytes: 1600, frames: 9, workers: 4 }
   played = overlap.play(demo.sequence(), options, List<Picture>(), (edit kept, frame) => {
     kept.push(frame.picture)
