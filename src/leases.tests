@@ -77,6 +77,34 @@ test "a scene opens in its turn if there's room for it and the others in flight,
   }
 }
 
+test "a scene never waits for a buffer or a spare that fits beside what the earlier frames can use" (
+  seed: u32,
+  spare: u16,
+  in_flight: InFlight,
+) {
+  demo = each(Demo.random(seed), Demo.choppy(seed))
+  bytes = demo.least_bytes() + Int(spare) % each(200, 8000)
+  var ledger = Ledger.new(demo, bytes, in_flight)
+  for frame in 0..demo.frames {
+    opened = ledger.leases.opened
+    if opened < min(frame + in_flight, demo.frames) {
+      expect demo.bytes_of(buffer => demo.copies_at_cut(buffer, frame, opened)) > bytes
+    } else {
+      cut = max(frame, demo.scene_around(opened - 1).0)
+      alone = copies_alone(demo, cut, bytes, in_flight)
+      taken = demo.bytes_of(buffer => {
+        max(demo.copies_at_cut(buffer, frame, cut), min(ledger.copies[buffer], alone[buffer]))
+      })
+
+      for buffer, copies in alone {
+        expect ledger.copies[buffer] >= copies or taken + 4 * demo.shapes[buffer].area() > bytes
+      }
+    }
+
+    ledger.show()
+  }
+}
+
 const draw = Sketch { roles: [:overwrite, :ignore, :ignore, :ignore] }
 
 test "scenes of one frame that draw the same buffer keep its spares from each to the next" {

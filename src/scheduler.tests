@@ -158,6 +158,15 @@ fn Rig.finish(edit self, at: Int) {
   @scheduler.begin_frames()
   @plain.finish(task.task)
   @follow_plan()
+  @expect_no_needless_wait()
+}
+
+// A scene whose turn has come waits only if it doesn't fit beside what the earlier frames can use.
+fn Rig.expect_no_needless_wait(self) {
+  cut = @scheduler.leases.opened
+  if cut < min(@shown + @frames_in_flight, @demo.frames) {
+    expect @demo.bytes_of(buffer => @demo.copies_at_cut(buffer, @shown, cut)) > @budget
+  }
 }
 
 // A slot that's given up loses its pixels, so no running task may have it.

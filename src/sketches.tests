@@ -237,6 +237,30 @@ pub fn Demo.pictures_at_once(self, buffer: Size, in_flight: Size, start: Int, en
   most
 }
 
+// The most copies of a buffer that the frames from `start` up to `cut` may keep from a later scene,
+// together with any more that the frame at `cut` counts.
+pub fn Demo.copies_at_cut(self, buffer: Size, start: Int, cut: Int) -> Int {
+  var copies = 0, pictures = 0, counted = 0
+  for frame in start..cut {
+    if @count_of(buffer, frame) == 0 {
+      (copies, pictures, counted) = (copies + max(pictures, counted), 0, 0)
+    }
+
+    counted = max(counted, @count_of(buffer, frame))
+    for role in @roles_in(buffer, frame, frame + 1) {
+      pictures = max(pictures, Int(role is not :overwrite)) + Int(role.overwrites)
+    }
+
+    pictures = max(pictures, Int(buffer == @screen))
+  }
+
+  copies + max(pictures, counted) + max(@count_of(buffer, cut) - counted, 0)
+}
+
+pub fn Demo.bytes_of(self, copies: fn(Size) -> Int) -> Int {
+  List.filled_by(@shapes.size, buffer => copies(buffer) * 4 * @shapes[buffer].area()).sum()
+}
+
 // What the scene of this frame could use by itself, with what's carried through it.
 pub fn Demo.usable_bytes(self, frame: Int, in_flight: Size) -> Size {
   (start, end) = @scene_around(frame)
