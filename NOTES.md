@@ -1,7 +1,7 @@
 # Notes
 
 ## Open questions
-- **Is memory released if Stet's allocator keeps it?** Here it is: the runtime drops what a scene gives up. In a program with threads, the allocator keeps some freed blocks and reuses them for smaller ones, so a demo whose sizes change a lot at each cut can peak well above its budget (README.md has figures). The alternative is one block for all pixels, which a picture that the caller keeps would pin whole.
+None.
 
 ## Rules that must always hold
 1. Every frame is the same, pixel for pixel, as if its passes had run one after another. So a picture that a later frame needs is never lost, and no scene sees another's leftovers.
@@ -11,10 +11,11 @@
 5. Buffers and spares never take more memory than the budget, even during a cut.
 6. A pass waits only for the pixels that it needs, a spare, a worker, or its frame's turn to begin.
 7. The trace names each feedback effect that keeps frames from overlapping, and blames no other pass.
+8. At a cut, a scene never waits for memory that the earlier frames can no longer use.
 
 ## Other rules
 - An overwrite starts black, and a pass may read what it overwrites.
-- The budget covers only pixels, and frames in flight get no limit.
+- The budget covers only pixels, and frames in flight get no limit. Memory that the runtime has dropped counts as released, even if the allocator keeps it.
 - A scene is a run of frames with the same passes, and a cut is where one ends and the next begins.
 - A buffer counts in a frame if it's the screen, if one of that frame's passes lists it, or if it's carried: an earlier frame wrote it, and its next use is a read or an update. It counts twice if one pass both reads and overwrites it. Only the frames that are asked for are looked at.
 - The smallest budget is the most that any one frame counts. Less is refused before any frame, with that figure and the first frame that needs it. A program can ask for both, and for that frame's buffers, without playing.
@@ -25,8 +26,11 @@
 - In the trace, a pass's time includes the scheduling just before it.
 - After a late frame, the interval counts from that frame. No frames are dropped or hurried to catch up. One that was ready in time is late only if the caller's thread overslept by more than 2 ms.
 - In each scene, what's left of the budget is spares for that scene's buffers. They take turns at it, the largest first, and none gets more copies than the scene's frames in flight can have pictures of it. So a texture that's loaded once gets no spare. Any room that's still left goes in the same way to frames that are in flight across the cut, so that short scenes overlap too.
-- A scene gets its memory and its spares all at once, when its first frame's turn comes or as soon after as they fit, and scenes get theirs in order. What it has in common with the scenes in flight is shared. When its last frame has been shown, it gives up what they can't use.
-- Until its scene has its memory, a pass runs only if it needs no spare, and its buffers already have memory of their own that they keep until its frame. Otherwise the trace lists it as having had no spare. Such a wait is never feedback.
+- From when its first frame has its turn, a scene that lacks room takes it from the earlier frames. They keep what they count, and no more copies of a buffer than they can have pictures of it. A frame keeps its share until it has been shown.
+- A scene gets the buffers that it counts as soon as they fit, and then its spares, in turns, as each fits. What it has in common with the scenes in flight is shared, but an earlier zoomer's second copy isn't one of its spares. When its last frame has been shown, it gives up what they can't use.
+- Scenes get their memory in order, so the spares that one can still use come before the next one's buffers.
+- Buffers of one size share their spares across a cut too. One that's in use when it's given up is passed on as soon as it's free.
+- Until its scene has the buffers that it counts, a pass runs only if it needs no spare, and its buffers already have memory of their own that they keep until its frame. Otherwise the trace lists it as having had no spare. Such a wait is never feedback.
 - Getting memory for a buffer that had none isn't a renaming. A buffer has none after a frame in which it doesn't count, so an update then doesn't wait for the passes that read it black before.
 - The trace's `memory_bytes` is the most that was set aside at any one time, even if some of it was never allocated.
 - A picture that the caller keeps stays as it was. The runtime copies that memory before drawing in it again, outside the budget.

@@ -144,12 +144,12 @@ fn play_slow_frame_before_cut() {
   add_chain(edit sequence, ["A"], Frames { end: 10 }, fill_slowly(_, _, _, 9))
   add_chain(edit sequence, ["B"], Frames { start: 10, end: 20 }, fill)
   add_chain(edit sequence, ["C"], Frames { start: 10, end: 20 }, fill)
-  for budget_bytes in [1_000_000, 44_400] {
+  for budget_bytes in [1_000_000, 84_400, 84_399, 44_400] {
     trace = play(sequence, 20, budget_bytes, factor: 2)
     a = trace.events.last_where(event => event.pass == "A") else panic("A ran")
     b = trace.events.first_where(event => event.pass == "B") else panic("B ran")
-    has_waited = budget_bytes == 44_400
-    check((b.start >= a.end) == has_waited and (b.lacked_spare == "B") == has_waited, "the cut")
+    check((b.start >= a.end) == (budget_bytes < 84_400), "the cut")
+    check((b.lacked_spare == "B") == (budget_bytes < 1_000_000), "the wait at the cut")
     check(b.renamed.is_empty() and trace.feedback.is_empty(), "the cut's trace")
   }
 }

@@ -174,8 +174,7 @@ inline fn Board.finish(edit self, task: Size, worker: u8?, edit job: Job) {
   Task { step, holds, .. } = @scheduler.task(task)
   Job { frame, start, end, .. } = job
   @recording.add(task, Record { frame, step, worker, start, end, holds })
-  @scheduler.finish(task)
-  if @scheduler.is_show(step) {
+  if @scheduler.finish(task) {
     renamer = @scheduler.buffers.renamer
     @slots.resize(renamer.resized, renamer.slot_bytes)
   }

@@ -133,6 +133,12 @@ pub fn Buffers.grant(edit self, buffer: Size, own: Size, copies: Size, starts_bl
     proof_only(@last_writes + @renamer.slot_bytes[@last_writes.size..].map(_ => never_written()))
 }
 
+pub fn Buffers.grant_spare(edit self, buffer: Size) {
+  @renamer.grant_spare(buffer)
+  @last_writes =
+    proof_only(@last_writes + @renamer.slot_bytes[@last_writes.size..].map(_ => never_written()))
+}
+
 // A buffer that's left with no slots is over. No task may be using it, and none will.
 pub fn Buffers.lapse(edit self, buffer: Size, own: Size, copies: Size) {
   proved require @lines.moving is none

@@ -6,35 +6,50 @@
 
 part of scheduler
 
-// A frame has just been shown.
+// A frame has just been shown, or a slot that's owed has come free.
 fn Scheduler.pass_memory_on(edit self) {
   proved require @is_settled() and @is_granted()
   claim @is_at_rest() and @has_tasks_of(old self)
   claim @buffers.renamer.earlier_bytes == old @buffers.renamer.slot_bytes
 
   @buffers.forget_resized()
-  changes = @leases.expire(@frames_shown)
-  for change in changes { @lapse(change) }
+  if @leases.shown < @frames_shown {
+    for change in @leases.end_frame() { @lapse(change) }
+  }
 
   @buffers.pay_debts()
-  @open_scenes()
+  @supply_scenes()
 }
 
-// Opens each scene whose first frame may be in flight, for as long as there's room.
-fn Scheduler.open_scenes(edit self) {
+// Gives memory to each scene whose first frame may be in flight, for as long as there's room.
+fn Scheduler.supply_scenes(edit self) {
   proved require @is_settled() and @is_granted()
   claim @is_at_rest() and @has_tasks_of(old self) and @buffers.renamer.follows(old @buffers.renamer)
 
-  while @leases.opened < @horizon() {
+  while @leases.supplied < @horizon() {
     invariant @is_settled() and @is_granted() and @has_tasks_of(old self)
 
-    @grant_all(@leases.open_next(@frames_shown, @buffers.renamer.room) else break)
-    @early_from = @release_early(@leases.opened)
-    @released_until = proof_only(@leases.opened)
+    for change in @leases.reclaim(@buffers.renamer.room) { @lapse(change) }
+    @buffers.pay_debts()
+    if @leases.supplied == @leases.opened {
+      @grant_all(@leases.open_next(@buffers.renamer.room) else break)
+      @early_from = @release_early(@leases.opened)
+      @released_until = proof_only(@leases.opened)
+    } else {
+      @deal_spares()
+      @grant_all(@leases.deal_rest(@buffers.renamer.room) else break)
+    }
   }
 
   if @leases.opened <= @frames_shown and not @is_done() {
     panic("a scene has room once the frames before it have been shown")
+  }
+}
+
+fn Scheduler.deal_spares(edit self) {
+  while @leases.deal_spare(buffer => @buffers.renamer.has_room_for(buffer)) is some(buffer) {
+    @buffers.grant_spare(buffer)
+    offer_spare(edit @queues, @buffers.renamer.pool_of(buffer))
   }
 }
 

@@ -1,12 +1,16 @@
 // Decides how many copies of each buffer are set aside, and until when. Here a buffer is a life.
 //
-// Scenes are *opened* in order, each when there's room for all that it would have by itself. A copy
-// that the scenes before it have already is only kept for longer. Every lease ends with a frame
-// that counts it, so once all earlier frames have been shown, the next scene has room.
+// Scenes get their memory in order. One is *opened* when there's room for the copies that it can't
+// do without. Its spares follow one at a time, and it's *supplied* once it has all that it would
+// have by itself. Only then is the next opened. A copy that the scenes before it have already is
+// only kept for longer.
+//
+// While a scene lacks room, the frames before it keep only the copies that they can have pictures
+// in. Every lease ends with a frame that counts it, so once they've all been shown, it has room.
 
 part proofs/leases
 
-import ./budget { Demand, total_bytes }
+import ./budget { Demand }
 import ./lives { Lives, Span }
 import ./needs { Need, is_zoom, zooms }
 import ./sequence { Use }
@@ -16,13 +20,22 @@ import ./usage { Usage }
 pub data Change { buffer: Size, own: Size, copies: Size }
 
 // The first copy is kept for the buffer's whole life, and the second until `second_until` frames
-// have been shown. The last open scene that lists the buffer ends at `listed_until`.
-type Lease { own: Size = 0, second_until: Int = 0, spares: Size = 0, listed_until: Int = 0 }
+// have been shown. The last open scene that lists the buffer ends at `listed_until`, and is `due`
+// some spares of it.
+type Lease {
+  own: Size = 0,
+  second_until: Int = 0,
+  spares: Size = 0,
+  listed_until: Int = 0,
+  due: Size = 0,
+}
 
 // What a scene would have of a buffer that it lists, if it played by itself.
 data Portion { buffer: Size, own: Size, second_until: Int, spares: Size }
 
 data Scene { span: Span, portions: List<Portion> }
+
+fn Scene.buffers(self) -> List<Size> { @portions.map(portion => portion.buffer) }
 
 pub type Leases {
   pub readonly lives: Lives,
@@ -38,8 +51,14 @@ pub type Leases {
   // The next scene to open, and those that are open and not yet shown.
   next: Scene? = none,
   open: Deque<Scene> = Deque(),
-  // The first frame whose scene isn't open.
+  // The first frame that hasn't been shown, whose scene isn't supplied, and whose scene isn't open.
+  pub readonly shown: Size = 0,
+  pub readonly supplied: Int = 0,
   pub readonly opened: Int = 0,
+  // The buffers of the last open scene that lack spares, in the order of their turns.
+  turns: Deque<Size> = Deque(),
+  // The buffers that may have come to have more copies than pictures since the last `reclaim`.
+  unchecked: Set<Size> = Set(),
 }
   claim @leases.size == @lives.all.size and @arrived <= @lives.arrivals.size and @opened >= 0
   claim every step in @lives.arrivals[..@arrived] { @is_playing_or_over(step) }
@@ -79,9 +98,9 @@ pub fn Leases.new(take lives: Lives, budget: Size, frames_in_flight: Size) -> Le
 }
 
 // Opens the next scene and returns what each buffer that it lists gains, unless that's more than
-// `room`. Call it once the scene's first frame may be in flight.
-pub fn Leases.open_next(edit self, shown: Size, room: Size) -> List<Change>? {
-  claim if (old self).serves(shown) { @serves(shown) }
+// `room`. Call it once the scene's first frame may be in flight, and the one before is supplied.
+pub fn Leases.open_next(edit self, room: Size) -> List<Change>? {
+  claim if (old self).serves(@shown) { @serves(@shown) }
   claim if result is some(changes) {
     @opened >= old @opened and @bytes_of(changes) <= room and @has_gained(old self, changes)
   } else {
@@ -89,47 +108,105 @@ pub fn Leases.open_next(edit self, shown: Size, room: Size) -> List<Change>? {
   }
 
   scene = try @next
-  frames = Span { start: shown, end: scene.span.end }
-  demands = scene.portions.map(portion => @shortfall(portion, frames))
-  shares = budget.divide(room, demands) catch _ { return none }
-
-  prove every at, share in shares {
-    share.demand == demands[at] and share.demand.bytes == @size_of(scene.portions[at].buffer)
-  }
-
+  if @bytes_to_open(scene) > room { return none }
   var changes = List<Change>()
   for at, portion in scene.portions {
-    invariant @bytes_of(changes) == total_bytes(shares[..at]) and @has_gained(old self, changes)
+    invariant @has_gained(old self, changes)
     invariant @keeps_more_than(old self) and every done in 0..at { @holds(scene.portions[done]) }
 
-    copies = shares[at].copies
     edit lease = @leases[portion.buffer]
-    lease.renew(portion, copies, scene.span.end)
+    copies = lease.shortfall(portion)
+    lease.renew(portion, scene.span.end)
     changes.push(Change { buffer: portion.buffer, own: lease.own, copies })
   }
 
+  lacking = scene.buffers().filter(buffer => @spares_lacking(buffer) > 0)
+  @turns = Deque.of(lacking.sorted_by(buffer => -@lives.all[buffer].bytes))
+  @unchecked.extend(scene.buffers())
   (@opened, @next) = (scene.span.end, none)
   @open.push_back(scene)
   @plan_next()
   changes
 }
 
-// Returns what buffers lose now that this many frames have been shown. Call it after each frame.
-pub fn Leases.expire(edit self, shown: Size) -> List<Change> {
-  claim if (old self).serves(shown) { @serves(shown) }
-  claim @opened == old @opened and @has_lost(old self, result, shown)
+// Gives a spare to the next buffer that lacks one and `has_room` for it, and returns that buffer.
+pub fn Leases.deal_spare(edit self, has_room: pure fn(Size) -> Bool) -> Size? {
+  for _ in 0..@turns.size {
+    buffer = @turns.pop_front() else panic("each buffer has one turn")
+    if @spares_lacking(buffer) == 0 { continue }
+    @turns.push_back(buffer)
+    if has_room(buffer) {
+      @leases[buffer].spares += 1
+      return buffer
+    }
+  }
 
-  if not (@open.first() is some(oldest) and oldest.span.end == shown) { return [] }
-  Scene { portions, .. } = @open.pop_front() else panic("a scene is open")
+  none
+}
+
+// Returns none while the last open scene lacks a spare. Otherwise that scene is supplied, and the
+// rest of the room goes to the frames in flight across its cut, which may have a use for more.
+pub fn Leases.deal_rest(edit self, room: Size) -> List<Change>? {
+  if @turns.any(buffer => @spares_lacking(buffer) > 0) { return none }
+  buffers = @open.last()?.buffers() else panic("a scene is open")
+  demands = buffers.map(buffer => Demand {
+    bytes: @lives.all[buffer].bytes,
+    own: 0,
+    most: @useful_spares(buffer, @shown) - @leases[buffer].spares,
+  })
+
+  shares = budget.divide(room, demands) catch _ { panic("each can do with none") }
   var changes = List<Change>()
-  for Portion { buffer, .. } in portions {
-    if @leases[buffer].own == 0 { panic("a buffer has memory until its last scene is shown") }
-    own = min(@leases[buffer].own, @own_in(buffer, shown))
-    spares = @spares_to_keep(buffer, shown)
+  for at, buffer in buffers {
+    copies = shares[at].copies
     edit lease = @leases[buffer]
-    copies = lease.own - own + lease.spares - spares
-    (lease.own, lease.spares) = (own, spares)
-    if copies > 0 { changes.push(Change { buffer, own, copies }) }
+    lease.spares += copies
+    if copies > 0 { changes.push(Change { buffer, own: lease.own, copies }) }
+  }
+
+  @unchecked.extend(buffers)
+  @supplied = @opened
+  changes
+}
+
+// Returns what buffers lose now that one more frame has been shown.
+pub fn Leases.end_frame(edit self) -> List<Change> {
+  claim if (old self).serves(@shown) { @serves(@shown) }
+  claim @opened == old @opened and @has_lost(old self, result, @shown)
+
+  shown = @shown + 1
+  end = @open[0].span.end
+  if end < shown + @frames_in_flight { @unchecked.extend(@open[0].buffers()) }
+  if @supplied < @opened { @unchecked.extend(@open[@open.size - 1].buffers()) }
+  var changes = List<Change>()
+  if end == shown {
+    Scene { portions, .. } = @open.pop_front() else panic("a scene is open")
+    for Portion { buffer, .. } in portions {
+      if @leases[buffer].own == 0 { panic("a buffer has memory until its last scene is shown") }
+      (own, spares) = (@own_in(buffer, shown), @useful_spares(buffer, shown))
+      @leases[buffer].limit(buffer, own, spares, edit changes)
+    }
+  }
+
+  (@shown, @supplied) = (shown, max(@supplied, shown))
+  changes
+}
+
+// If the first scene that isn't supplied lacks more than `room`, takes back the spares in which the
+// frames before it can have no pictures. Call it once that scene's first frame may be in flight.
+pub fn Leases.reclaim(edit self, room: Size) -> List<Change> {
+  if @unchecked.is_empty() or @bytes_lacking() <= room { return [] }
+  is_next_waiting = @next is not none and @opened < @shown + @frames_in_flight
+  var changes = List<Change>()
+  for buffer in replace(edit @unchecked, Set()) {
+    // An open scene may itself be among the frames before one that's waiting.
+    if is_next_waiting {
+      @leases[buffer].due = Size(min(@leases[buffer].due, @spares_before(buffer, @opened)))
+    }
+
+    spares = max(@spares_before(buffer, @supplied), @spares_due(buffer))
+    edit lease = @leases[buffer]
+    lease.limit(buffer, lease.own, spares, edit changes)
   }
 
   changes
@@ -141,12 +218,37 @@ pub fn Leases.lasts_into(self, buffer: Size, frame: Size) -> Bool {
   1 <= @leases[buffer].own <= @own_in(buffer, frame)
 }
 
-// A buffer keeps those of its spares that the open scenes could still use.
-fn Leases.spares_to_keep(self, buffer: Size, shown: Size) -> Size {
-  Lease { spares, listed_until, .. } = @leases[buffer]
-  if listed_until <= shown { return 0 }
-  frames = Span { start: shown, end: listed_until }
-  Size(min(spares, @usages[buffer].most_spares(frames, @frames_in_flight)))
+// What the first scene that isn't supplied needs for its spares if it's open, or else to open.
+fn Leases.bytes_lacking(self) -> Int {
+  if @supplied == @opened { return @bytes_to_open(@next else return 0) }
+  @turns.map(buffer => @spares_lacking(buffer) * @lives.all[buffer].bytes).sum()
+}
+
+fn Leases.bytes_to_open(self, scene: Scene) -> Int {
+  scene.portions.sum(portion => {
+    @leases[portion.buffer].shortfall(portion) * @lives.all[portion.buffer].bytes
+  })
+}
+
+// A scene that's supplied is due nothing more.
+fn Leases.spares_due(self, buffer: Size) -> Size {
+  if @leases[buffer].listed_until > @supplied { @leases[buffer].due } else { 0 }
+}
+
+fn Leases.spares_lacking(self, buffer: Size) -> Size {
+  max(@spares_due(buffer) - @leases[buffer].spares, 0)
+}
+
+// How many pictures beyond a buffer's own copies there are in the unshown frames before this one.
+fn Leases.spares_before(self, buffer: Size, frame: Int) -> i128 {
+  max(@usages[buffer].pictures_in(Span { start: @shown, end: frame }) - @leases[buffer].own, 0)
+}
+
+// The most spares of a buffer that the open scenes would be dealt, from this frame on.
+fn Leases.useful_spares(self, buffer: Size, frame: Size) -> i128 {
+  end = @leases[buffer].listed_until
+  if end <= frame { return 0 }
+  @usages[buffer].most_spares(Span { start: frame, end }, @frames_in_flight)
 }
 
 // The frame mustn't be before the buffer's life.
@@ -236,23 +338,18 @@ fn Leases.demand(self, buffer: Size, scene: Span, is_zoomed: Bool) -> Demand {
   Demand { bytes: @lives.all[buffer].bytes, own, most: own + spares }
 }
 
-// Says how many more copies a buffer must get for a scene to open, and how many it could use in
-// these frames. Those that are in flight across the cut may have a use for more than the scene
-// alone.
-fn Leases.shortfall(self, portion: Portion, frames: Span) -> Demand {
-  lease = @leases[portion.buffer]
-  own = max(portion.own - lease.own, 0)
-  useful = @usages[portion.buffer].most_spares(frames, @frames_in_flight)
-  Demand {
-    bytes: @lives.all[portion.buffer].bytes,
-    own: own + max(portion.spares - lease.spares, 0),
-    most: own + max(useful - lease.spares, 0),
-  }
+// How many more copies of its own it needs for a scene to open.
+fn Lease.shortfall(self, portion: Portion) -> Size { max(portion.own - @own, 0) }
+
+fn Lease.renew(edit self, portion: Portion, scene_end: Int) {
+  (@own, @second_until) = (max(@own, portion.own), max(@second_until, portion.second_until))
+  (@listed_until, @due) = (scene_end, portion.spares)
 }
 
-// The copies that it doesn't need as its own are spares.
-fn Lease.renew(edit self, portion: Portion, copies: Size, scene_end: Int) {
-  own = max(@own, portion.own)
-  @spares += copies - (own - @own)
-  (@own, @second_until, @listed_until) = (own, max(@second_until, portion.second_until), scene_end)
+// Keeps no more than these copies, and notes any that it loses.
+fn Lease.limit(edit self, buffer: Size, own: Size, spares: i128, edit changes: List<Change>) {
+  before = @own + @spares
+  (@own, @spares) = (min(@own, own), Size(min(@spares, spares)))
+  copies = before - @own - @spares
+  if copies > 0 { changes.push(Change { buffer, own: @own, copies }) }
 }

@@ -2,25 +2,32 @@ import ./sequence { Frames }
 import ./sketches { Demo, Role, Sketch }
 
 // Shows a demo's frames in turn, and keeps count of each buffer's copies.
-type Ledger { leases: Leases, in_flight: Size, room: Size, copies: List<Int>, shown: Size = 0 }
+type Ledger { leases: Leases, in_flight: Size, room: Size, copies: List<Int> }
 
 fn Ledger.new(demo: Demo, budget: Size, in_flight: Size) -> Ledger {
   lives = Lives.of(demo.sequence(), demo.screen, demo.frames)
   leases = Leases.new(lives, budget, in_flight)
   var ledger = Ledger { leases, in_flight, room: budget, copies: List.filled(demo.shapes.size, 0) }
-  ledger.open_scenes()
+  ledger.supply_scenes()
   ledger
 }
 
 fn Ledger.show(edit self) {
-  @shown += 1
-  for change in @leases.expire(@shown) { @add(change, -1) }
-  @open_scenes()
+  for change in @leases.end_frame() { @add(change, -1) }
+  @supply_scenes()
 }
 
-fn Ledger.open_scenes(edit self) {
-  while @leases.opened < @shown + @in_flight {
-    for change in @leases.open_next(@shown, @room) else return { @add(change, 1) }
+fn Ledger.supply_scenes(edit self) {
+  sizes = @leases.lives.all.map(life => life.bytes)
+  while @leases.supplied < @leases.shown + @in_flight {
+    for change in @leases.reclaim(@room) { @add(change, -1) }
+    while @leases.deal_spare(buffer => sizes[buffer] <= @room) is some(buffer) {
+      @add(Change { buffer, own: 0, copies: 1 }, 1)
+    }
+
+    is_open = @leases.supplied < @leases.opened
+    changes = if is_open { @leases.deal_rest(@room) } else { @leases.open_next(@room) }
+    for change in changes else return { @add(change, 1) }
   }
 }
 
@@ -28,6 +35,14 @@ fn Ledger.add(edit self, change: Change, sign: Int) {
   life = @leases.lives.all[change.buffer]
   @copies[life.buffer] += sign * change.copies
   @room -= sign * change.copies * life.bytes
+}
+
+fn Ledger.spares_in(self, buffer: Size, frame: Int) -> Int {
+  life = @leases.lives.all.find_where(life => {
+    life.buffer == buffer and life.span.start <= frame < life.span.end
+  })
+
+  @leases.leases[life else return 0].spares
 }
 
 // The copies that each buffer would have in a frame, if its scene were all that there was to plan.
@@ -44,19 +59,26 @@ fn copies_alone(demo: Demo, frame: Int, bytes: Size, in_flight: Size) -> List<In
 
 type InFlight = Size where 1 <= it <= 6
 
-test "each scene has what it would alone, and once it's the only one in flight, just that" (
+test "each scene has what it would alone, except for what its last frames can't use at a cut" (
   seed: u32,
   spare: u16,
   in_flight: InFlight,
 ) {
   demo = each(Demo.random(seed), Demo.choppy(seed))
   bytes = demo.least_bytes() + each(0, Int(spare) % 4000, 1 << 40)
+  roomy = demo.roomy_bytes(in_flight)
   var ledger = Ledger.new(demo, bytes, in_flight)
   for frame in 0..demo.frames {
     expect ledger.leases.opened > frame
     alone = copies_alone(demo, frame, bytes, in_flight)
-    expect every buffer, copies in alone { ledger.copies[buffer] >= copies }
-    if ledger.leases.opened == demo.scene_around(frame).1 { expect ledger.copies == alone }
+    end = demo.scene_around(frame).1
+    is_at_cut = end < min(frame + in_flight, demo.frames) and bytes < roomy
+    for buffer, copies in alone {
+      kept = if is_at_cut { min(copies, demo.copies_kept(buffer, frame, end)) } else { copies }
+      expect ledger.copies[buffer] >= kept
+      if ledger.leases.opened == end { expect ledger.copies[buffer] == kept }
+    }
+
     ledger.show()
   }
 
@@ -72,7 +94,7 @@ test "a scene opens in its turn if there's room for it and the others in flight,
   var ledger = Ledger.new(demo, roomy + unneeded, in_flight)
   for frame in 0..demo.frames {
     expect ledger.room >= unneeded
-    expect ledger.leases.opened >= min(frame + in_flight, demo.frames)
+    expect ledger.leases.supplied >= min(frame + in_flight, demo.frames)
     ledger.show()
   }
 }
@@ -92,12 +114,13 @@ test "a scene never waits for a buffer or a spare that fits beside what the earl
     } else {
       cut = max(frame, demo.scene_around(opened - 1).0)
       alone = copies_alone(demo, cut, bytes, in_flight)
+      due = List.filled_by(alone.size, buffer => alone[buffer] - demo.count_of(buffer, cut))
       taken = demo.bytes_of(buffer => {
-        max(demo.copies_at_cut(buffer, frame, cut), min(ledger.copies[buffer], alone[buffer]))
+        demo.copies_at_cut(buffer, frame, cut, min(ledger.spares_in(buffer, cut), due[buffer]))
       })
 
-      for buffer, copies in alone {
-        expect ledger.copies[buffer] >= copies or taken + 4 * demo.shapes[buffer].area() > bytes
+      for buffer, shape in demo.shapes {
+        expect ledger.spares_in(buffer, cut) >= due[buffer] or taken + 4 * shape.area() > bytes
       }
     }
 
@@ -159,4 +182,43 @@ test "spares for a cut are given up with the scene that had a use for them" {
   expect ledger.copies[1] == 4
   ledger.show()
   expect ledger.copies[1] == 1
+}
+
+// Returns the copies of each buffer but the screen, after each of these numbers of frames.
+fn copies_after(demo: Demo, budget: Size, counts: [Int]) -> List<List<Int>> {
+  var ledger = Ledger.new(demo, budget, 6)
+  counts.map(count => {
+    while ledger.leases.shown < count { ledger.show() }
+    copy ledger.copies[1..]
+  })
+}
+
+test "buffers go on taking turns at their spares as each frame makes room for one" {
+  var demo = Demo.with_buffers([(100, 100), (99, 100), (100, 100)], frames: 20)
+  demo.add([(1, :overwrite)], 0, 10)
+  demo.add([(2, :overwrite), (3, :overwrite)], 10, 20)
+  expect copies_after(demo, 240_400, [4, 5, 6, 7, 8, 9, 10])
+    == [[6, 0, 0], [5, 0, 0], [4, 1, 1], [3, 1, 2], [2, 2, 2], [1, 2, 3], [0, 3, 3]]
+}
+
+test "a last frame that draws a buffer and then blurs it keeps just two copies" {
+  var demo = Demo.with_buffers([(100, 100), (90, 100)], frames: 20)
+  for role in [Role.overwrite, :zoom] { demo.add([(1, role)], 0, 10) }
+  demo.add([(2, :overwrite)], 10, 20)
+  expect copies_after(demo, 120_400, [8, 9, 10]) == [[3, 0], [2, 1], [0, 3]]
+}
+
+test "a scene's spares come before the next scene's buffers" {
+  var demo = Demo.with_buffers([(100, 100), (100, 100), (10, 100)], frames: 20)
+  demo.add([(1, :overwrite)], 0, 10)
+  demo.add([(2, :overwrite)], 10, 12)
+  demo.add([(3, :overwrite)], 12, 20)
+  expect copies_after(demo, 84_400, [9, 10, 11]) == [[1, 1, 0], [0, 2, 1], [0, 1, 6]]
+}
+
+test "a zoomer's second copy isn't one of the next scene's spares" {
+  var demo = Demo.with_buffers([(100, 100)], frames: 20)
+  demo.add([(1, :zoom)], 0, 10)
+  demo.add([(1, :overwrite)], 10, 20)
+  expect copies_after(demo, 280_400, [9, 10]) == [[7], [6]]
 }

@@ -48,6 +48,21 @@ pub fn Renamer.grant(edit self, change: Change) {
   @set_own(change.buffer, change.own)
 }
 
+pub fn Renamer.has_room_for(self, buffer: Size) -> Bool {
+  bytes = @lineages[buffer].life.bytes
+  @debts[bytes] > 0 or bytes <= @room
+}
+
+pub fn Renamer.grant_spare(edit self, buffer: Size) {
+  bytes = @lineages[buffer].life.bytes
+  if @debts[bytes] > 0 {
+    @debts[bytes] -= 1
+  } else {
+    @room -= bytes
+    @spares[bytes] += 1
+  }
+}
+
 pub fn Renamer.lapse(edit self, change: Change) {
   @set_own(change.buffer, change.own)
   edit lineage = @lineages[change.buffer]

@@ -54,7 +54,7 @@ pub fn Scheduler.new(sequence: Sequence, screen: Size, limits: Limits, budget: S
     renamer: Renamer.new(lives.all, budget),
   }
 
-  scheduler.open_scenes()
+  scheduler.supply_scenes()
   scheduler.begin_frames()
   scheduler
 }
@@ -105,11 +105,11 @@ pub fn Scheduler.finish(edit self, id: Size) {
 
   if step == @steps.size {
     @frames_shown += 1
-    for change in @leases.expire(@frames_shown) { @renamer.lapse(change) }
-    @renamer.pay_debts()
-    @open_scenes()
+    for change in @leases.end_frame() { @renamer.lapse(change) }
   }
 
+  @renamer.pay_debts()
+  @supply_scenes()
   @begin_frames()
 }
 
@@ -143,17 +143,28 @@ fn Scheduler.start(edit self, id: Size) -> Started {
   }
 }
 
-fn Scheduler.open_scenes(edit self) {
-  while @leases.opened < @frames_shown + @limits.frames_in_flight {
-    for change in @leases.open_next(@frames_shown, @renamer.room) else return {
-      @renamer.grant(change)
+fn Scheduler.supply_scenes(edit self) {
+  while @leases.supplied < @horizon() {
+    for change in @leases.reclaim(@renamer.room) { @renamer.lapse(change) }
+    @renamer.pay_debts()
+    while @leases.deal_spare(buffer => @renamer.has_room_for(buffer)) is some(buffer) {
+      @renamer.grant_spare(buffer)
     }
+
+    room = @renamer.room
+    is_open = @leases.supplied < @leases.opened
+    changes = if is_open { @leases.deal_rest(room) } else { @leases.open_next(room) }
+    for change in changes else return { @renamer.grant(change) }
   }
 }
 
+fn Scheduler.horizon(self) -> Int {
+  end = @frames_shown + @limits.frames_in_flight
+  if @limits.frames is some(frames) { min(frames, end) } else { end }
+}
+
 fn Scheduler.begin_frames(edit self) {
-  horizon = @frames_shown + @limits.frames_in_flight
-  end = if @limits.frames is some(frames) { min(frames, horizon) } else { horizon }
+  end = @horizon()
   for frame in @frames_begun..end {
     for step in 0..@steps.size {
       if @steps[step].during.has(frame) { @add_task(frame, step) }

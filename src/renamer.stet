@@ -49,7 +49,13 @@ pub type Lineage {
 
 // The free slots are the spares, and those that the pool's buffers keep idle. A vacant slot has
 // been given up, and only its number is kept.
-type Pool { bytes: Size, free: Shelf = Shelf.new(), spares: Size = 0, vacant: Shelf = Shelf.new() }
+type Pool {
+  bytes: Size,
+  free: Shelf = Shelf.new(),
+  spares: Size = 0,
+  owed: Size = 0,
+  vacant: Shelf = Shelf.new(),
+}
 
 // What proofs know of a slot: the pool whose shelf it's on, or the buffer and version that has it.
 pub type Owner = shelved(pool: Size) | vacant(pool: Size) | held(buffer: Size, version: Size)
@@ -61,8 +67,8 @@ pub type Renamer {
   pub readonly slot_bytes: List<Size> = [],
   // The slots that have been added, vacated or filled since `forget_resized`.
   pub readonly resized: List<u32> = [],
-  // A pool is listed once for each slot that it owes.
-  debts: List<Size> = [],
+  // Each pool that owes slots is among these.
+  debtors: List<Size> = [],
   pub readonly budget: Size,
   // What's left of the budget, and the least that has ever been.
   pub readonly room: Size,
@@ -195,6 +201,20 @@ pub fn Renamer.grant(edit self, buffer: Size, own: Size, copies: Size, starts_bl
   @least_room = min(@least_room, @room)
 }
 
+// A spare takes no room if its pool owes a slot, since it can just keep that one.
+pub fn Renamer.has_room_for(self, buffer: Size) -> Bool {
+  pool = @pools[@pool_of(buffer)]
+  pool.owed > 0 or pool.bytes <= @room
+}
+
+pub fn Renamer.grant_spare(edit self, buffer: Size) {
+  proved require buffer < @sizes.size and @has_room_for(buffer)
+
+  number = @pool_of(buffer)
+  if @pools[number].owed > 0 { @pools[number].owed -= 1 } else { @add_spare(number) }
+  @least_room = min(@least_room, @room)
+}
+
 fn Renamer.add_black(edit self, buffer: Size) {
   proved require buffer < @sizes.size and @sizes[buffer] <= @room
   proved require @versions(buffer)[0].status is :absent
@@ -259,7 +279,13 @@ pub fn Renamer.lapse(edit self, buffer: Size, own: Size, copies: Size) {
   claim @own(buffer) == own and @is_over(buffer) == (old self).is_over(buffer)
 
   @set_own(buffer, own)
-  @debts.grow_by(copies, @lineages[buffer].pool)
+  number = @lineages[buffer].pool
+  if @pools[number].owed == 0 { @debtors.push(number) }
+  @pools[number].owed += copies
+}
+
+pub inline fn Renamer.can_pay_debt(self) -> Bool {
+  @debtors.any(number => @pools[number].spares > 0)
 }
 
 // Gives up each slot that's owed, if its pool has a spare. The others stay owed.
@@ -267,9 +293,12 @@ pub fn Renamer.pay_debts(edit self) {
   claim @follows(old self) and identical(@lineages, old @lineages)
   claim @slot_bytes.size == old @slot_bytes.size
 
-  for at in reverse 0..@debts.size {
-    if @pools[@debts[at]].spares > 0 { @vacate(@debts.swap_remove(at)) }
+  for at in 0..@debtors.size {
+    number = @debtors[at]
+    while @pools[number].owed > 0 and @pools[number].spares > 0 { @vacate(number) }
   }
+
+  @debtors.retain(number => @pools[number].owed > 0)
 }
 
 fn Renamer.vacate(edit self, number: Size) {
@@ -280,6 +309,7 @@ fn Renamer.vacate(edit self, number: Size) {
   edit pool = @pools[number]
   slot = pool.free.pick_any()
   pool.spares -= 1
+  pool.owed -= 1
   pool.vacant.add_untouched(slot)
   @owners = proof_only(@owners.with_item_at(slot, Owner.vacant(number)))
   @slot_bytes[slot] = 0

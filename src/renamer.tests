@@ -96,8 +96,9 @@ test "a slot that's owed is given up only once it's free" {
   _ = renamer.place(0, 1)
   renamer.lapse(0, own: 1, copies: 1)
   renamer.pay_debts()
-  expect renamer.room == 0
+  expect renamer.room == 0 and not renamer.can_pay_debt()
   renamer.retire(0, 0)
+  expect renamer.can_pay_debt()
   renamer.pay_debts()
   expect renamer.room == 4 and renamer.slot_bytes == [0, 4] and renamer.most_bytes() == 8
 }
@@ -112,4 +113,14 @@ test "a buffer's slot goes to a later one of its size, unless that one has to st
   renamer.grant(1, own: 1, copies: 1, starts_black: starts_black)
   expect renamer.slot_bytes[..]
     == if bytes == 8 and not starts_black { [8][..] } else { [0, bytes][..] }
+}
+
+test "a pool that owes a slot can keep it as a spare, with no room" {
+  var renamer = with_versions(1, 1, 1)
+  expect not renamer.has_room_for(0)
+  renamer.lapse(0, own: 1, copies: 1)
+  expect renamer.has_room_for(0)
+  renamer.grant_spare(0)
+  renamer.pay_debts()
+  expect renamer.slot_bytes == [4, 4] and not renamer.has_room_for(0)
 }

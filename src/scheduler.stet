@@ -188,7 +188,7 @@ pub fn Scheduler.new(sequence: Sequence, screen: Size, limits: Limits, budget: S
     queues: [queue, queue],
   }
 
-  scheduler.open_scenes()
+  scheduler.supply_scenes()
   scheduler.begin_frames()
   scheduler
 }
@@ -285,13 +285,14 @@ pub inline fn Scheduler.start(
   }
 }
 
-pub inline fn Scheduler.finish(edit self, id: Size) {
+// Returns whether memory was passed on, which may have resized some slots.
+pub inline fn Scheduler.finish(edit self, id: Size) -> ignorable Bool {
   proved require @is_at_rest()
   claim @is_at_rest()
   spec is_show = (old @tasks.all)[id].step == old @script.show_step
   claim @frames_shown == old @frames_shown + Int(is_show)
   claim old @buffers.renamer.slot_bytes
-    == if is_show { @buffers.renamer.earlier_bytes } else { @buffers.renamer.slot_bytes }
+    == if result { @buffers.renamer.earlier_bytes } else { @buffers.renamer.slot_bytes }
 
   task = @tasks.at(id)
   if task.stage is not :running { panic("a task finishes once, after it has started") }
@@ -309,7 +310,9 @@ pub inline fn Scheduler.finish(edit self, id: Size) {
   }
 
   if id == @tasks.start { @forget_finished() }
-  if @is_show(step) { @pass_memory_on() }
+  if not @is_show(step) and not @buffers.renamer.can_pay_debt() { return false }
+  @pass_memory_on()
+  true
 }
 
 inline fn Scheduler.start_binding(edit self, number: Size, coverage: Coverage) -> Placement {
@@ -351,7 +354,7 @@ inline fn Scheduler.finish_binding(edit self, number: Size, frame: Size, step: u
   }
 }
 
-pub fn Scheduler.is_show(self, step: u32) -> Bool { step == @script.show_step }
+fn Scheduler.is_show(self, step: u32) -> Bool { step == @script.show_step }
 
 // A binding's turn has come, since a task of this frame and step has finished.
 inline fn Scheduler.end_wait(edit self, binding: Size, frame: Size, step: u32) {

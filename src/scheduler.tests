@@ -405,3 +405,25 @@ test "with just room for the scenes in flight and their spares, a pass waits onl
   var rig = Rig.of(demo, demo.roomy_bytes(in_flight) - demo.least_bytes(), in_flight)
   rig.play_eagerly(seed)
 }
+
+fn Rig.finish_turn(edit self, turn: Turn) {
+  at = @running.find_where(task => (Int(task.frame), Int(task.step)) == turn)
+  @finish(at else panic("it's running"))
+  @start_all()
+}
+
+test "a spare that a later scene has borrowed is passed on as soon as it's free" {
+  // By itself, the later scene would have three copies each of c and d. Only c is as large as b.
+  var demo = Demo.with_buffers([(20, 10), (20, 10), (19, 10)], frames: 8)
+  demo.add([(1, :overwrite)], 0, 4)
+  for buffer in [2, 3] { demo.add([(buffer, :overwrite)], 4, 8) }
+  var rig = Rig.of(demo, 400 + 6 * 800 - demo.least_bytes(), 8)
+  rig.start_all()
+  for step in [0, 3] {
+    for frame in 0..4 { rig.finish_turn((frame, step)) }
+  }
+
+  expect rig.started.has((7, 1)) and rig.started.has((5, 2)) and not rig.started.has((6, 2))
+  rig.finish_turn((5, 1))
+  expect rig.started.has((6, 2)) and rig.shown == 4
+}

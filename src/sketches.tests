@@ -238,8 +238,15 @@ pub fn Demo.pictures_at_once(self, buffer: Size, in_flight: Size, start: Int, en
 }
 
 // The most copies of a buffer that the frames from `start` up to `cut` may keep from a later scene,
-// together with any more that the frame at `cut` counts.
-pub fn Demo.copies_at_cut(self, buffer: Size, start: Int, cut: Int) -> Int {
+// together with any more that it takes for that scene to count `later`, and have these spares.
+pub fn Demo.copies_kept(
+  self,
+  buffer: Size,
+  start: Int,
+  cut: Int,
+  later: Int = 0,
+  spares: Int = 0,
+) -> Int {
   var copies = 0, pictures = 0, counted = 0
   for frame in start..cut {
     if @count_of(buffer, frame) == 0 {
@@ -254,7 +261,11 @@ pub fn Demo.copies_at_cut(self, buffer: Size, start: Int, cut: Int) -> Int {
     pictures = max(pictures, Int(buffer == @screen))
   }
 
-  copies + max(pictures, counted) + max(@count_of(buffer, cut) - counted, 0)
+  copies + max(pictures, counted + spares) + max(later - counted, 0)
+}
+
+pub fn Demo.copies_at_cut(self, buffer: Size, start: Int, cut: Int, spares: Int = 0) -> Int {
+  @copies_kept(buffer, start, cut, @count_of(buffer, cut), spares)
 }
 
 pub fn Demo.bytes_of(self, copies: fn(Size) -> Int) -> Int {

@@ -71,6 +71,14 @@ pub fn Usage.most_spares(self, frames: Span, frames_in_flight: Size) -> i128 {
   most
 }
 
+// Counts the pictures that these frames read or write.
+pub fn Usage.pictures_in(self, frames: Span) -> i128 {
+  if frames.is_empty() { return 0 }
+  stretches = @stretches_in(frames.start, frames.end)
+  has_old = stretches.first() is some(first) and first.first_use != :overwrite
+  Int(has_old) + overwrites_in(stretches, frames.start, frames.end)
+}
+
 fn Usage.stretches_in(self, start: Int, end: Int) -> [Stretch] {
   from = @stretches.partition_point(stretch => stretch.end <= start)
   @stretches[from..@stretches.partition_point(stretch => stretch.start < end)]
@@ -82,7 +90,11 @@ fn Usage.spares_in(self, start: Int, end: Int) -> i128 {
 
   // A zoomed buffer has two copies of its own, and keeps one for the picture from before.
   has_old = stretches[0].first_use != :overwrite and not stretches.any(stretch => stretch.is_zoomed)
-  var count = i128(Int(has_old) - 1)
+  Int(has_old) - 1 + overwrites_in(stretches, start, end)
+}
+
+fn overwrites_in(stretches: [Stretch], start: Int, end: Int) -> i128 {
+  var count = i128(0)
   for stretch in stretches {
     count += i128(stretch.overwrites) * i128(min(stretch.end, end) - max(stretch.start, start))
   }
