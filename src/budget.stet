@@ -14,7 +14,9 @@ pub fn divide(budget: Size, demands: [Demand]) -> List<Share> fails TooSmall {
   claim if succeeds { total_bytes(result) <= budget }
   claim if succeeds { result.map(share => share.demand) == demands }
   claim if succeeds {
-    every share in result { share.copies >= share.demand.own }
+    every share in result {
+      share.demand.own <= share.copies <= max(share.demand.own, share.demand.most)
+    }
   }
 
   var needed = i128(0)

@@ -134,6 +134,9 @@ pub fn Buffers.grant(edit self, buffer: Size, own: Size, copies: Size, starts_bl
 }
 
 pub fn Buffers.grant_spare(edit self, buffer: Size) {
+  proved require buffer < @renamer.sizes.size and @renamer.has_room_for(buffer)
+  claim @has_only_resized(old self) and @renamer.follows(old @renamer)
+
   @renamer.grant_spare(buffer)
   @last_writes =
     proof_only(@last_writes + @renamer.slot_bytes[@last_writes.size..].map(_ => never_written()))

@@ -8,29 +8,25 @@ part of scheduler
 
 // A frame has just been shown, or a slot that's owed has come free.
 fn Scheduler.pass_memory_on(edit self) {
-  proved require @is_settled() and @is_granted()
+  proved require @is_settled() and @is_granted() and 0 <= @frames_shown - @leases.shown <= 1
   claim @is_at_rest() and @has_tasks_of(old self)
   claim @buffers.renamer.earlier_bytes == old @buffers.renamer.slot_bytes
 
   @buffers.forget_resized()
-  if @leases.shown < @frames_shown {
-    for change in @leases.end_frame() { @lapse(change) }
-  }
-
-  @buffers.pay_debts()
+  @lapse_all(if @leases.shown < @frames_shown { @leases.end_frame() } else { [] })
   @supply_scenes()
 }
 
 // Gives memory to each scene whose first frame may be in flight, for as long as there's room.
 fn Scheduler.supply_scenes(edit self) {
-  proved require @is_settled() and @is_granted()
+  proved require @is_settled() and @is_granted() and @leases.shown == @frames_shown
   claim @is_at_rest() and @has_tasks_of(old self) and @buffers.renamer.follows(old @buffers.renamer)
 
   while @leases.supplied < @horizon() {
     invariant @is_settled() and @is_granted() and @has_tasks_of(old self)
+    invariant @leases.shown == @frames_shown and @buffers.renamer.follows(old @buffers.renamer)
 
-    for change in @leases.reclaim(@buffers.renamer.room) { @lapse(change) }
-    @buffers.pay_debts()
+    @lapse_all(@leases.reclaim(@buffers.renamer.room))
     if @leases.supplied == @leases.opened {
       @grant_all(@leases.open_next(@buffers.renamer.room) else break)
       @early_from = @release_early(@leases.opened)
@@ -47,16 +43,32 @@ fn Scheduler.supply_scenes(edit self) {
 }
 
 fn Scheduler.deal_spares(edit self) {
+  proved require @is_settled() and @is_granted()
+  claim @is_settled() and @is_granted() and @has_tasks_of(old self)
+  claim @leases.has_frames_of(old @leases) and @buffers.renamer.follows(old @buffers.renamer)
+
   while @leases.deal_spare(buffer => @buffers.renamer.has_room_for(buffer)) is some(buffer) {
     @buffers.grant_spare(buffer)
     offer_spare(edit @queues, @buffers.renamer.pool_of(buffer))
   }
 }
 
+fn Scheduler.lapse_all(edit self, changes: [Change]) {
+  proved require @is_settled()
+    and @is_granted()
+    and @leases.may_lapse(changes)
+    and @leases.shown == @frames_shown
+  claim @is_settled() and @is_granted() and @has_only_replanned(old self)
+
+  for change in changes { @lapse(change) }
+  @buffers.pay_debts()
+}
+
 fn Scheduler.lapse(edit self, change: Change) {
   proved require @is_settled()
     and @is_granted()
-    and @leases.has_lost(@leases, [change], @frames_shown)
+    and @leases.may_lapse([change])
+    and @leases.shown == @frames_shown
   claim @is_settled() and @is_granted() and @has_only_replanned(old self)
 
   proof frames_in_order(self)
@@ -65,13 +77,13 @@ fn Scheduler.lapse(edit self, change: Change) {
 }
 
 fn Scheduler.grant_all(edit self, changes: [Change]) {
-  proved require @is_settled() and @is_granted_but(changes)
-  proved require @leases.bytes_of(changes) <= @buffers.renamer.room
+  proved require @is_settled() and @is_granted_but(changes) and @leases.is_result_of(changes)
+  proved require bytes_of(@leases.lives, changes) <= @buffers.renamer.room
   claim @is_settled() and @is_granted_but([]) and @has_only_replanned(old self)
 
   for done, change in changes {
     invariant @is_settled() and @is_granted_but(changes[done..]) and @has_only_replanned(old self)
-    invariant (old @leases).bytes_of(changes[done..]) <= @buffers.renamer.room
+    invariant bytes_of(old @leases.lives, changes[done..]) <= @buffers.renamer.room
 
     @grant(change)
   }
@@ -79,10 +91,10 @@ fn Scheduler.grant_all(edit self, changes: [Change]) {
 
 fn Scheduler.grant(edit self, change: Change) {
   proved require @is_settled()
-    and change.copies * @leases.size_of(change.buffer) <= @buffers.renamer.room
+    and change.copies * size_of(@leases.lives, change.buffer) <= @buffers.renamer.room
   claim @is_settled() and @has_only_replanned(old self)
   claim @buffers.renamer.room
-    == old @buffers.renamer.room - change.copies * @leases.size_of(change.buffer)
+    == old @buffers.renamer.room - change.copies * size_of(@leases.lives, change.buffer)
   claim @buffers.renamer.own(change.buffer) >= change.own
     and every buffer in 0..@leases.lives.all.size {
       @buffers.renamer.own(buffer) >= (old @buffers.renamer).own(buffer)

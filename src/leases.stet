@@ -10,9 +10,9 @@
 
 part proofs/leases
 
-import ./budget { Demand }
-import ./lives { Lives, Span }
-import ./needs { Need, is_zoom, zooms }
+import ./budget { Demand, total_bytes }
+import ./lives { Life, Lives, Span }
+import ./needs { Need, is_scene, is_zoom, step_zooms, zooms }
 import ./sequence { Use }
 import ./usage { Usage }
 
@@ -31,7 +31,7 @@ type Lease {
 }
 
 // What a scene would have of a buffer that it lists, if it played by itself.
-data Portion { buffer: Size, own: Size, second_until: Int, spares: Size }
+data Portion { buffer: Size, own: Size, second_until: Int, spares: Size } where 1 <= own <= 2
 
 data Scene { span: Span, portions: List<Portion> }
 
@@ -62,7 +62,21 @@ pub type Leases {
 }
   claim @leases.size == @lives.all.size and @arrived <= @lives.arrivals.size and @opened >= 0
   claim every step in @lives.arrivals[..@arrived] { @is_playing_or_over(step) }
+  claim every step in @playing {
+    @lives.spans.get(step) is some(span) and span.start <= @opened
+  }
+  // The open scenes lead from the first frame that isn't shown to the next scene, and the rest from
+  // that one to the end.
+  claim @shown <= @supplied <= @opened and lead_from(@open, @shown, @opened)
+  claim every scene in @open { is_plan_for(scene, @lives) }
   claim if @next is some(scene) { scene.span.start == @opened and is_plan_for(scene, @lives) }
+  claim lead_back(@unplanned, @next?.span.end else @opened, @lives)
+  // A buffer has its own copies for each open scene that's still to be shown.
+  claim serve(@leases, @lives, @shown, @opened)
+  claim every buffer, lease in @leases { lease.is_right_for(@lives, buffer, @shown, @opened) }
+  claim every lease in @leases {
+    every scene in @open { not (scene.span.start < lease.listed_until < scene.span.end) }
+  }
   claim every method { identical(@lives, old @lives) }
 
 // `needed` is the smallest budget that would do, and `frame` is the first that needs it.
@@ -74,7 +88,10 @@ pub fn Leases.new(take lives: Lives, budget: Size, frames_in_flight: Size) -> Le
     needed > budget and needs.is_peak(lives, frame, needed)
   }
 
-  claim if succeeds { identical(result.lives, lives) and result.opened == 0 }
+  claim if succeeds {
+    identical(result.lives, lives) and result.opened == 0 and result.shown == 0
+  }
+
   claim if succeeds {
     every buffer in 0..lives.all.size { result.own(buffer) == 0 }
   }
@@ -84,6 +101,7 @@ pub fn Leases.new(take lives: Lives, budget: Size, frames_in_flight: Size) -> Le
     fail Refusal { needed: need.bytes, frame: need.span.start }
   }
 
+  prove lives.end() == 0 or needs.is_played(lives, lives.end() - 1)
   var leases = Leases {
     budget,
     frames_in_flight,
@@ -100,37 +118,44 @@ pub fn Leases.new(take lives: Lives, budget: Size, frames_in_flight: Size) -> Le
 // Opens the next scene and returns what each buffer that it lists gains, unless that's more than
 // `room`. Call it once the scene's first frame may be in flight, and the one before is supplied.
 pub fn Leases.open_next(edit self, room: Size) -> List<Change>? {
-  claim if (old self).serves(@shown) { @serves(@shown) }
   claim if result is some(changes) {
-    @opened >= old @opened and @bytes_of(changes) <= room and @has_gained(old self, changes)
+    @opened >= old @opened
+      and @shown == old @shown
+      and bytes_of(@lives, changes) <= room
+      and @has_gained(old self, changes)
   } else {
     identical(self, old self)
   }
 
   scene = try @next
   if @bytes_to_open(scene) > room { return none }
-  var changes = List<Change>()
-  for at, portion in scene.portions {
-    invariant @has_gained(old self, changes)
-    invariant @keeps_more_than(old self) and every done in 0..at { @holds(scene.portions[done]) }
-
-    edit lease = @leases[portion.buffer]
-    copies = lease.shortfall(portion)
-    lease.renew(portion, scene.span.end)
-    changes.push(Change { buffer: portion.buffer, own: lease.own, copies })
-  }
-
-  lacking = scene.buffers().filter(buffer => @spares_lacking(buffer) > 0)
-  @turns = Deque.of(lacking.sorted_by(buffer => -@lives.all[buffer].bytes))
-  @unchecked.extend(scene.buffers())
+  changes = renew_all(edit @leases, scene, proof_only(@lives))
+  buffers = scene.buffers()
   (@opened, @next) = (scene.span.end, none)
   @open.push_back(scene)
+  @line_up(buffers)
   @plan_next()
   changes
 }
 
+// Takes the buffers of the scene that has just opened. The largest has the first turn.
+fn Leases.line_up(edit self, buffers: [Size]) {
+  claim identical(self, Leases { ..old self, turns: @turns, unchecked: @unchecked })
+
+  lacking = buffers.filter(buffer => @spares_lacking(buffer) > 0)
+  @turns = Deque.of(lacking.sorted_by(buffer => -@lives.all[buffer].bytes))
+  @unchecked.extend(buffers)
+}
+
 // Gives a spare to the next buffer that lacks one and `has_room` for it, and returns that buffer.
 pub fn Leases.deal_spare(edit self, has_room: pure fn(Size) -> Bool) -> Size? {
+  claim @has_frames_of(old self) and every buffer in 0..@lives.all.size {
+    @own(buffer) == (old self).own(buffer)
+      and @copies(buffer) == (old self).copies(buffer) + Int(result == buffer)
+  }
+
+  claim if result is some(buffer) { buffer < @lives.all.size and has_room(buffer) }
+
   for _ in 0..@turns.size {
     buffer = @turns.pop_front() else panic("each buffer has one turn")
     if @spares_lacking(buffer) == 0 { continue }
@@ -147,17 +172,34 @@ pub fn Leases.deal_spare(edit self, has_room: pure fn(Size) -> Bool) -> Size? {
 // Returns none while the last open scene lacks a spare. Otherwise that scene is supplied, and the
 // rest of the room goes to the frames in flight across its cut, which may have a use for more.
 pub fn Leases.deal_rest(edit self, room: Size) -> List<Change>? {
+  proved require @supplied < @opened
+  claim if result is some(changes) {
+    @has_frames_of(old self)
+      and bytes_of(@lives, changes) <= room
+      and @has_gained(old self, changes)
+  } else {
+    identical(self, old self)
+  }
+
   if @turns.any(buffer => @spares_lacking(buffer) > 0) { return none }
   buffers = @open.last()?.buffers() else panic("a scene is open")
   demands = buffers.map(buffer => Demand {
     bytes: @lives.all[buffer].bytes,
     own: 0,
-    most: @useful_spares(buffer, @shown) - @leases[buffer].spares,
+    most: @leases[buffer].useful_spares(@usages[buffer], @shown, @frames_in_flight)
+      - @leases[buffer].spares,
   })
 
   shares = budget.divide(room, demands) catch _ { panic("each can do with none") }
+  prove every at, share in shares {
+    share.demand == demands[at] and share.demand.bytes == size_of(@lives, buffers[at])
+  }
+
   var changes = List<Change>()
   for at, buffer in buffers {
+    invariant bytes_of(@lives, changes) == total_bytes(shares[..at])
+      and @has_gained(old self, changes)
+
     copies = shares[at].copies
     edit lease = @leases[buffer]
     lease.spares += copies
@@ -171,20 +213,34 @@ pub fn Leases.deal_rest(edit self, room: Size) -> List<Change>? {
 
 // Returns what buffers lose now that one more frame has been shown.
 pub fn Leases.end_frame(edit self) -> List<Change> {
-  claim if (old self).serves(@shown) { @serves(@shown) }
-  claim @opened == old @opened and @has_lost(old self, result, @shown)
+  claim @opened == old @opened and @shown == old @shown + 1 and @has_lost(old self, result)
 
   shown = @shown + 1
   end = @open[0].span.end
   if end < shown + @frames_in_flight { @unchecked.extend(@open[0].buffers()) }
   if @supplied < @opened { @unchecked.extend(@open[@open.size - 1].buffers()) }
   var changes = List<Change>()
+  prove every buffer, lease in @leases {
+    lease.is_right_for(@lives, buffer, shown, @opened)
+      or (end == shown and has_portion(@open[0].portions, buffer))
+  } by {
+    lease_lasts(lease, @lives, buffer, @open[0], @shown, @opened)
+  }
+
   if end == shown {
     Scene { portions, .. } = @open.pop_front() else panic("a scene is open")
-    for Portion { buffer, .. } in portions {
-      if @leases[buffer].own == 0 { panic("a buffer has memory until its last scene is shown") }
-      (own, spares) = (@own_in(buffer, shown), @useful_spares(buffer, shown))
-      @leases[buffer].limit(buffer, own, spares, edit changes)
+    for done, Portion { buffer, .. } in portions {
+      invariant serve(@leases, @lives, shown, @opened) and differ_by(old @leases, @leases, changes)
+      invariant end_in(changes, @leases) and keep_pictures(changes, @lives, shown)
+      invariant every change in changes { has_portion(portions[..done], change.buffer) }
+      invariant every other, lease in @leases {
+        lease.is_right_for(@lives, other, shown, @opened)
+          or (lease == (old @leases)[other] and has_portion(portions[done..], other))
+      }
+
+      edit lease = @leases[buffer]
+      spares = lease.useful_spares(@usages[buffer], shown, @frames_in_flight)
+      lease.limit(buffer, lease.own_in(@lives.all[buffer], shown), spares, edit changes)
     }
   }
 
@@ -195,6 +251,8 @@ pub fn Leases.end_frame(edit self) -> List<Change> {
 // If the first scene that isn't supplied lacks more than `room`, takes back the spares in which the
 // frames before it can have no pictures. Call it once that scene's first frame may be in flight.
 pub fn Leases.reclaim(edit self, room: Size) -> List<Change> {
+  claim @has_frames_of(old self) and @has_lost(old self, result)
+
   if @unchecked.is_empty() or @bytes_lacking() <= room { return [] }
   is_next_waiting = @next is not none and @opened < @shown + @frames_in_flight
   var changes = List<Change>()
@@ -215,7 +273,7 @@ pub fn Leases.reclaim(edit self, room: Size) -> List<Change> {
 // Whether the copies that a buffer now has of its own all last into this frame of its life. If one
 // didn't, a pass of that frame could keep it from the scenes before.
 pub fn Leases.lasts_into(self, buffer: Size, frame: Size) -> Bool {
-  1 <= @leases[buffer].own <= @own_in(buffer, frame)
+  1 <= @leases[buffer].own <= @leases[buffer].own_in(@lives.all[buffer], frame)
 }
 
 // What the first scene that isn't supplied needs for its spares if it's open, or else to open.
@@ -225,6 +283,8 @@ fn Leases.bytes_lacking(self) -> Int {
 }
 
 fn Leases.bytes_to_open(self, scene: Scene) -> Int {
+  claim result == shortfall_of(scene.portions, @leases, @lives)
+
   scene.portions.sum(portion => {
     @leases[portion.buffer].shortfall(portion) * @lives.all[portion.buffer].bytes
   })
@@ -244,30 +304,32 @@ fn Leases.spares_before(self, buffer: Size, frame: Int) -> i128 {
   max(@usages[buffer].pictures_in(Span { start: @shown, end: frame }) - @leases[buffer].own, 0)
 }
 
-// The most spares of a buffer that the open scenes would be dealt, from this frame on.
-fn Leases.useful_spares(self, buffer: Size, frame: Size) -> i128 {
-  end = @leases[buffer].listed_until
-  if end <= frame { return 0 }
-  @usages[buffer].most_spares(Span { start: frame, end }, @frames_in_flight)
-}
-
-// The frame mustn't be before the buffer's life.
-fn Leases.own_in(self, buffer: Size, frame: Int) -> Size {
-  if frame >= @lives.all[buffer].span.end { return 0 }
-  if frame < @leases[buffer].second_until { 2 } else { 1 }
-}
-
 fn Leases.plan_next(edit self) {
-  claim identical(@leases, old @leases) and @opened == old @opened
+  proved require @next is none
+  claim identical(@leases, old @leases) and @has_frames_of(old self)
 
-  Need { span: needed, bytes } = @unplanned.pop() else return
-  span = Span { ..needed, start: @opened }
+  Need { span, bytes } = @unplanned.last() else return
   @go_to(span)
-  @next = Scene { span, portions: @deal(@listed(), span, bytes) }
+  @next = @plan(span, bytes)
+  @unplanned.pop()
+}
+
+fn Leases.plan(self, span: Span, bytes: i128) -> Scene {
+  proved require is_scene(span, @lives) and are_steps_of(@playing, span, @lives)
+  claim result.span == span and is_plan_for(result, @lives)
+
+  listed = @listed()
+  prove every step, during in @lives.spans {
+    if during.overlaps(span) { is_listed(@lives, step, listed) }
+  }
+
+  Scene { span, portions: @deal(listed, span, bytes) }
 }
 
 // Deals what's left of the budget in a scene that needs these bytes, as if no other were playing.
 fn Leases.deal(self, listed: Map<Size, Int>, span: Span, bytes: i128) -> List<Portion> {
+  proved require every buffer, until in listed { is_wanted(@lives, buffer, span, until) }
+  claim is_frugal(result, span, @lives)
   claim every buffer, until in listed {
     any portion in result {
       portion.buffer == buffer
@@ -292,11 +354,9 @@ fn Leases.deal(self, listed: Map<Size, Int>, span: Span, bytes: i128) -> List<Po
 
 // Has `playing` be the steps of the next scene.
 fn Leases.go_to(edit self, scene: Span) {
-  proved require scene.start == @opened
+  proved require scene.start == @opened and is_scene(scene, @lives)
   claim identical(self, Leases { ..old self, arrived: @arrived, playing: @playing })
-  claim every step, span in @lives.spans {
-    if span.overlaps(scene) { @playing.has(step) }
-  }
+  claim are_steps_of(@playing, scene, @lives)
 
   while @lives.arrivals.get(@arrived) is some(step) and @lives.spans[step].start < scene.end {
     if not @lives.spans[step].is_empty() { @playing.push(step) }
@@ -309,6 +369,11 @@ fn Leases.go_to(edit self, scene: Span) {
 // Returns the buffers that the playing steps list, each with the frame until which they zoom it.
 fn Leases.listed(self) -> Map<Size, Int> {
   claim every step in @playing { is_listed(@lives, step, result) }
+  claim every buffer, until in result {
+    any step in @playing {
+      is_note_of(@lives.uses[step], @lives.spans[step].end, buffer, until)
+    }
+  }
 
   var listed = Map<Size, Int>()
   for step in @playing {
@@ -320,6 +385,9 @@ fn Leases.listed(self) -> Map<Size, Int> {
 
 fn note_uses(uses: [Use], end: Int, edit listed: Map<Size, Int>) {
   claim has_risen(listed, old listed) and every use in uses { is_noted(use, uses, end, listed) }
+  claim every buffer, until in listed {
+    (old listed).get(buffer) == until or is_note_of(uses, end, buffer, until)
+  }
 
   for done, use in uses {
     invariant has_risen(listed, old listed)
@@ -336,6 +404,40 @@ fn Leases.demand(self, buffer: Size, scene: Span, is_zoomed: Bool) -> Demand {
   own = 1 + Int(is_zoomed)
   spares = @usages[buffer].most_spares(scene, @frames_in_flight)
   Demand { bytes: @lives.all[buffer].bytes, own, most: own + spares }
+}
+
+// The frame mustn't be before the life.
+fn Lease.own_in(self, life: Life, frame: Int) -> Size {
+  if frame >= life.span.end { return 0 }
+  if frame < @second_until { 2 } else { 1 }
+}
+
+// The most spares that the open scenes would be dealt, from this frame on.
+fn Lease.useful_spares(self, uses: Usage, frame: Size, frames_in_flight: Size) -> i128 {
+  if @listed_until <= frame { return 0 }
+  uses.most_spares(Span { start: frame, end: @listed_until }, frames_in_flight)
+}
+
+fn renew_all(edit leases: [Lease], scene: Scene, lives: ProofOnly<Lives>) -> List<Change> {
+  proved require scene.portions.all_distinct(portion => portion.buffer)
+  claim end_in(result, leases) and differ_by(leases, old leases, result)
+  claim bytes_of(lives, result) == shortfall_of(scene.portions, old leases, lives)
+  claim are_renewed(leases, old leases, scene.portions, scene.span.end)
+
+  var changes = List<Change>()
+  for done, portion in scene.portions {
+    invariant end_in(changes, leases) and differ_by(leases, old leases, changes)
+    invariant bytes_of(lives, changes) == shortfall_of(scene.portions[..done], old leases, lives)
+    invariant are_renewed(leases, old leases, scene.portions[..done], scene.span.end)
+    invariant every change in changes { has_portion(scene.portions[..done], change.buffer) }
+
+    edit lease = leases[portion.buffer]
+    copies = lease.shortfall(portion)
+    lease.renew(portion, scene.span.end)
+    changes.push(Change { buffer: portion.buffer, own: lease.own, copies })
+  }
+
+  changes
 }
 
 // How many more copies of its own it needs for a scene to open.

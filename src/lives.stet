@@ -35,6 +35,10 @@ pub type Lives {
 }
   claim @uses.size == @spans.size and are_in_order(@arrivals, @spans)
   claim every step, uses in @uses { are_allowed(uses) and are_within(uses, @spans[step], @all) }
+  claim @spans.last() is some(shown)
+    and shown.start == 0
+    and every span in @spans { shown.covers(span) }
+  claim every number, life in @all { life.span.is_empty() or @lists(number, life.span.end - 1) }
 
 // With no number of frames, there's no last one.
 pub fn Lives.of(sequence: Sequence, screen: Size, frames: Size?) -> Lives {
@@ -85,6 +89,12 @@ pub fn Lives.of(sequence: Sequence, screen: Size, frames: Size?) -> Lives {
         spans,
       )
     }
+  }
+
+  prove every number, life in splitter.lives {
+    life.span.is_empty() or is_listed_in(uses, spans, number, life.span.end - 1)
+  } by {
+    last_frame_is_listed(splitter.lives, number, arrivals, uses, spans)
   }
 
   Lives { all: splitter.lives, uses, spans, arrivals }

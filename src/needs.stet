@@ -17,17 +17,19 @@ pub data SmallestBudget {
 }
 
 // From this frame on, this many more bytes count.
-data Rise { frame: Int, bytes: Int }
+data Rise { frame: Int, bytes: Int } where frame >= 0
 
 // Returns a need for each scene, in order.
 pub fn of_scenes(lives: Lives) -> List<Need> {
-  claim are_needs_of(result, lives)
+  claim are_needs_of(result, lives) and are_joined(result, 0)
+  claim every need in result { is_scene(need.span, lives) }
 
   // Every step makes a cut where it starts and ends, even if the count stays the same.
   var rises = List<Rise>()
   for done, span in lives.spans {
     invariant every frame: Int { level(rises, frame) == 0 }
     invariant every earlier in lives.spans[..done] { is_cut(rises, earlier) }
+    invariant lives.end() > 0 or rises.is_empty()
 
     count_in(edit rises, span, 0)
   }
@@ -35,6 +37,7 @@ pub fn of_scenes(lives: Lives) -> List<Need> {
   zoomed = zoomed_spans(lives)
   for number, life in lives.all {
     invariant every frame: Int { level(rises, frame) == bytes_in(lives, frame, number) }
+    invariant lives.end() > 0 or rises.is_empty()
 
     count_in(edit rises, life.span, life.bytes)
     count_once_in(edit rises, zoomed[number], life.bytes)
@@ -43,6 +46,8 @@ pub fn of_scenes(lives: Lives) -> List<Need> {
   spec unsorted = rises
   sorted = rises.sorted_by(rise => rise.frame)
   prove every frame: Int { level(sorted, frame) == level(unsorted, frame) }
+  prove sorted.is_empty() or any rise in sorted { rise.frame == 0 }
+  prove sorted.is_empty() or sorted[0].frame == 0
   add_up(sorted)
 }
 
@@ -100,6 +105,7 @@ fn count_once_in(edit rises: List<Rise>, spans: [Span], bytes: Size) {
   }
 
   claim extends(rises, old rises)
+  claim rises == old rises or any span in spans { not span.is_empty() }
 
   var until = 0
   for done, span in spans {
@@ -117,11 +123,12 @@ fn add_up(rises: [Rise]) -> List<Need> {
     every earlier in 0..later { rises[earlier].frame <= rises[later].frame }
   }
 
-  claim every need in result { is_level(need, rises) }
+  claim every need in result { is_level(need, rises) and is_uncut(need.span, rises) }
   claim if rises.is_empty() {
     result.is_empty()
   } else {
     follow_on(result, rises[0].frame, rises[rises.size - 1].frame)
+      and are_joined(result, rises[0].frame)
   }
 
   if rises.is_empty() { return [] }

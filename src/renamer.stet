@@ -209,6 +209,7 @@ pub fn Renamer.has_room_for(self, buffer: Size) -> Bool {
 
 pub fn Renamer.grant_spare(edit self, buffer: Size) {
   proved require buffer < @sizes.size and @has_room_for(buffer)
+  claim @follows(old self) and identical(@lineages, old @lineages)
 
   number = @pool_of(buffer)
   if @pools[number].owed > 0 { @pools[number].owed -= 1 } else { @add_spare(number) }

@@ -8,7 +8,7 @@
 part cuts, proofs/scheduler
 
 import ./buffers { Buffers, Placement, oldest_can_run }
-import ./leases { Change, Leases, Refusal, is_raised }
+import ./leases { Change, Leases, Refusal, bytes_of, has_change, size_of }
 import ./line { Binding, Seat }
 import ./lives { Life, Lives, span_of }
 import ./needs { zooms }
@@ -139,11 +139,9 @@ pub type Scheduler {
     @leases.lives.spans[step] == span_of(during, @limits.frames)
   }
   claim @buffers.renamer.sizes.size == @leases.lives.all.size
-  claim every buffer, bytes in @buffers.renamer.sizes { bytes == @leases.size_of(buffer) }
+  claim every buffer, bytes in @buffers.renamer.sizes { bytes == size_of(@leases.lives, buffer) }
   claim every task in @tasks.all { @leases.lives.spans[task.step].has(task.frame) }
-  // A buffer has its own copies for each open scene that's still to be shown, and keeps its picture
-  // until its life is over.
-  claim @leases.serves(@frames_shown)
+  // A buffer keeps its picture until its life is over.
   claim every buffer, life in @leases.lives.all {
     if @buffers.renamer.is_over(buffer) { life.span.end <= @frames_shown }
   }

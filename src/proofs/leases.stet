@@ -2,66 +2,92 @@
 
 part of leases
 
-// Whether each step that runs in an open scene, from this frame on, has the copies that it can't do
-// without: one of each buffer that it lists, and two of one that it zooms.
-pub spec fn Leases.serves(self, frame: Int) -> Bool {
-  every step, span in @lives.spans {
-    if span.start < span.end and span.start < @opened and frame < span.end {
-      every use in @lives.uses[step] {
-        @own(use.buffer) >= 1
-          and if zooms(use, @lives.uses[step]) {
-            @own(use.buffer) >= 2 and @second_until(use.buffer) >= span.end
-          }
+pub spec fn Leases.own(self, buffer: Int) -> Int { @leases.get(buffer)?.own else 0 }
+
+pub spec fn Leases.copies(self, buffer: Int) -> Int { @leases.get(buffer)?.copies() else 0 }
+
+spec fn Lease.copies(self) -> Int { @own + @spares }
+
+pub spec fn size_of(lives: Lives, buffer: Int) -> Int {
+  if 0 <= buffer < lives.all.size { lives.all[buffer].bytes } else { 0 }
+}
+
+pub spec fn bytes_of(lives: Lives, changes: [Change]) -> Int {
+  changes.sum(change => change.copies * size_of(lives, change.buffer))
+}
+
+pub spec fn copies_in(changes: [Change], buffer: Int) -> Int {
+  changes.sum(change => if change.buffer == buffer { change.copies } else { 0 })
+}
+
+pub spec fn has_change(changes: [Change], buffer: Int) -> Bool {
+  any change in changes { change.buffer == buffer }
+}
+
+pub spec fn Leases.has_gained(self, before: Leases, changes: [Change]) -> Bool {
+  end_in(changes, @leases) and differ_by(@leases, before.leases, changes)
+}
+
+pub spec fn Leases.has_lost(self, before: Leases, changes: [Change]) -> Bool {
+  @may_lapse(changes) and differ_by(before.leases, @leases, changes)
+}
+
+pub spec fn Leases.is_result_of(self, changes: [Change]) -> Bool { end_in(changes, @leases) }
+
+pub spec fn Leases.may_lapse(self, changes: [Change]) -> Bool {
+  end_in(changes, @leases) and keep_pictures(changes, @lives, @shown)
+}
+
+// Whether each change says how many copies its buffer now has of its own.
+spec fn end_in(changes: [Change], leases: [Lease]) -> Bool {
+  every change in changes { leases.get(change.buffer)?.own == change.own }
+}
+
+// Whether the changes are just what one list of leases has more than another.
+spec fn differ_by(more: [Lease], fewer: [Lease], changes: [Change]) -> Bool {
+  more.size == fewer.size and every buffer in 0..more.size {
+    more[buffer].copies() == fewer[buffer].copies() + copies_in(changes, buffer)
+      and more[buffer].own >= fewer[buffer].own
+      and (more[buffer].own == fewer[buffer].own or has_change(changes, buffer))
+  }
+}
+
+// Whether no change takes a buffer's last copy before its life is over.
+spec fn keep_pictures(changes: [Change], lives: Lives, shown: Int) -> Bool {
+  every change in changes {
+    change.own > 0 or (lives.all.get(change.buffer) is some(life) and life.span.end <= shown)
+  }
+}
+
+// Whether each step that runs in an open scene, and is still to be shown, has the copies that it
+// can't do without: one of each buffer that it lists, and two of one that it zooms.
+spec fn serve(leases: [Lease], lives: Lives, shown: Int, opened: Int) -> Bool {
+  every step, span in lives.spans {
+    if span.start < span.end and span.start < opened and shown < span.end {
+      every use in lives.uses[step] {
+        leases.get(use.buffer) is some(lease)
+          and lease.own >= 1
+          and if zooms(use, lives.uses[step]) { lease.own >= 2 and lease.second_until >= span.end }
       }
     }
   }
 }
 
-pub spec fn Leases.own(self, buffer: Int) -> Int {
-  if 0 <= buffer < @leases.size { @leases[buffer].own } else { 0 }
-}
-
-spec fn Leases.second_until(self, buffer: Int) -> Int {
-  if 0 <= buffer < @leases.size { @leases[buffer].second_until } else { 0 }
-}
-
-pub spec fn Leases.size_of(self, buffer: Int) -> Int {
-  if 0 <= buffer < @lives.all.size { @lives.all[buffer].bytes } else { 0 }
-}
-
-pub spec fn Leases.bytes_of(self, changes: [Change]) -> Int {
-  changes.sum(change => change.copies * @size_of(change.buffer))
-}
-
-// Whether each buffer that has more copies of its own is among these changes.
-pub spec fn Leases.has_gained(self, before: Leases, changes: [Change]) -> Bool {
-  (every change in changes { change.buffer < @leases.size }) and every buffer in 0..@leases.size {
-    @own(buffer) <= before.own(buffer) or is_raised(changes, buffer, @own(buffer))
-  }
-}
-
-pub spec fn is_raised(changes: [Change], buffer: Int, own: Int) -> Bool {
-  any change in changes { change.buffer == buffer and change.own >= own }
-}
-
-// Whether no change takes more than its buffer has lost, or its last copy before its life is over.
-pub spec fn Leases.has_lost(self, before: Leases, changes: [Change], shown: Int) -> Bool {
-  (every buffer in 0..@leases.size { @own(buffer) <= before.own(buffer) })
-    and every change in changes {
-      change.buffer < @lives.all.size
-        and change.own >= @own(change.buffer)
-        and (change.own > 0 or @lives.all[change.buffer].span.end <= shown)
+// Whether just the leases that these portions name have been renewed.
+spec fn are_renewed(leases: [Lease], before: [Lease], portions: [Portion], scene_end: Int) -> Bool {
+  leases.size == before.size
+    and (every buffer, lease in leases { lease == before[buffer] or has_portion(portions, buffer) })
+    and every portion in portions {
+      leases.get(portion.buffer) is some(lease)
+        and lease.is_renewal(before[portion.buffer], portion, scene_end)
     }
 }
 
-spec fn Leases.keeps_more_than(self, other: Leases) -> Bool {
-  every buffer in 0..@leases.size {
-    @own(buffer) >= other.own(buffer) and @second_until(buffer) >= other.second_until(buffer)
-  }
-}
-
-spec fn Leases.holds(self, portion: Portion) -> Bool {
-  @own(portion.buffer) >= portion.own and @second_until(portion.buffer) >= portion.second_until
+spec fn Lease.is_renewal(self, before: Lease, portion: Portion, scene_end: Int) -> Bool {
+  @own == max(before.own, portion.own)
+    and @second_until == max(before.second_until, portion.second_until)
+    and @spares == before.spares
+    and @listed_until == scene_end
 }
 
 spec fn Leases.is_playing_or_over(self, step: Size) -> Bool {
@@ -69,21 +95,47 @@ spec fn Leases.is_playing_or_over(self, step: Size) -> Bool {
   span.start == span.end or span.end <= @opened or @playing.has(step)
 }
 
-// Whether a scene's portions are enough for each step that runs in it.
+// Whether the scenes follow each other up to `end`, and the first has the frame `start`.
+spec fn lead_from(scenes: Deque<Scene>, start: Int, end: Int) -> Bool {
+  if scenes.size == 0 { return start == end }
+  scenes[0].span.has(start) and every at in 0..scenes.size {
+    scenes[at].span.end <= end
+      and scenes[at].span.end == if at + 1 < scenes.size { scenes[at + 1].span.start } else { end }
+  }
+}
+
+// Whether these are the scenes from `start` on, with the soonest last.
+spec fn lead_back(scenes: [Need], start: Int, lives: Lives) -> Bool {
+  (scenes.first()?.span.end else start) >= lives.end() and every at, scene in scenes {
+    is_scene(scene.span, lives)
+      and scene.span.start == if at + 1 < scenes.size { scenes[at + 1].span.end } else { start }
+  }
+}
+
+// Whether a scene's portions are enough for each step that runs in it, and no more.
 spec fn is_plan_for(scene: Scene, lives: Lives) -> Bool {
-  every step, span in lives.spans {
-    if span.overlaps(scene.span) {
-      every use in lives.uses[step] {
-        any portion in scene.portions {
-          portion.buffer == use.buffer
-            and portion.own >= 1
-            and if zooms(use, lives.uses[step]) {
-              portion.own >= 2 and portion.second_until >= span.end
-            }
+  is_scene(scene.span, lives)
+    and is_frugal(scene.portions, scene.span, lives)
+    and every step, span in lives.spans {
+      if span.overlaps(scene.span) {
+        every use in lives.uses[step] {
+          any portion in scene.portions {
+            portion.buffer == use.buffer
+              and portion.own >= 1
+              and if zooms(use, lives.uses[step]) {
+                portion.own >= 2 and portion.second_until >= span.end
+              }
+          }
         }
       }
     }
-  }
+}
+
+spec fn are_steps_of(steps: [Size], scene: Span, lives: Lives) -> Bool {
+  (every step in steps { lives.spans.get(step) is some(span) and span.covers(scene) })
+    and every step, span in lives.spans {
+      if span.overlaps(scene) { steps.has(step) }
+    }
 }
 
 spec fn is_listed(lives: Lives, step: Size, listed: Map<Size, Int>) -> Bool {
@@ -96,6 +148,90 @@ spec fn is_noted(use: Use, uses: [Use], end: Int, listed: Map<Size, Int>) -> Boo
   listed.get(use.buffer) is some(until) and (until >= end or not zooms(use, uses))
 }
 
+spec fn is_note_of(uses: [Use], end: Int, buffer: Int, until: Int) -> Bool {
+  any use in uses {
+    use.buffer == buffer and (until == 0 or (until == end and zooms(use, uses)))
+  }
+}
+
 spec fn has_risen(listed: Map<Size, Int>, before: Map<Size, Int>) -> Bool {
   every buffer, earlier in before { listed.get(buffer) is some(until) and until >= earlier }
+}
+
+pub spec fn Leases.has_frames_of(self, other: Leases) -> Bool {
+  @shown == other.shown and @opened == other.opened
+}
+
+spec fn shortfall_of(portions: [Portion], leases: [Lease], lives: Lives) -> Int {
+  portions.sum(portion => portion.cost(leases, lives))
+}
+
+spec fn Portion.cost(self, leases: [Lease], lives: Lives) -> Int {
+  max(@own - (leases.get(@buffer)?.own else 0), 0) * size_of(lives, @buffer)
+}
+
+// Whether a buffer has memory for as long as an open scene lists it, and each copy only until a
+// frame that lists it has been shown.
+spec fn Lease.is_right_for(self, lives: Lives, buffer: Int, shown: Int, opened: Int) -> Bool {
+  life = lives.all.get(buffer) else return false
+  @own <= 2
+    and (@own == 0
+      or (life.span.start < life.span.end and life.span.start <= opened and shown < life.span.end))
+    and (if shown < @second_until {
+      is_zoomed_until(lives, buffer, opened, @second_until)
+    } else {
+      @own < 2
+    })
+    and if shown < @listed_until {
+      @own > 0 and @listed_until <= opened and lives.lists(buffer, @listed_until - 1)
+    } else {
+      @spares == 0
+    }
+}
+
+// Whether a step that has begun by the frame `from` zooms a buffer, and ends at `until`.
+spec fn is_zoomed_until(lives: Lives, buffer: Int, from: Int, until: Int) -> Bool {
+  any step in 0..lives.spans.size {
+    span = lives.spans[step]
+    span.start <= from
+      and span.start < span.end
+      and span.end == until
+      and step_zooms(lives, step, buffer)
+  }
+}
+
+// Whether a scene lists a buffer, and it's zoomed from then until this frame, unless that's 0.
+spec fn is_wanted(lives: Lives, buffer: Int, scene: Span, second_until: Int) -> Bool {
+  lives.all.get(buffer) is some(life)
+    and life.span.covers(scene)
+    and lives.lists(buffer, scene.end - 1)
+    and (second_until == 0 or is_zoomed_until(lives, buffer, scene.start, second_until))
+}
+
+// Whether a scene's portions are no more than it counts.
+spec fn is_frugal(portions: [Portion], scene: Span, lives: Lives) -> Bool {
+  portions.all_distinct(portion => portion.buffer) and every portion in portions {
+    is_wanted(lives, portion.buffer, scene, portion.second_until)
+      and portion.own == if portion.second_until > scene.start { 2 } else { 1 }
+  }
+}
+
+spec fn has_portion(portions: [Portion], buffer: Int) -> Bool {
+  any portion in portions { portion.buffer == buffer }
+}
+
+// A lease can only end with a scene that lists its buffer.
+proof fn lease_lasts(
+  lease: Lease,
+  lives: Lives,
+  buffer: Int,
+  scene: Scene,
+  frame: Int,
+  opened: Int,
+) {
+  require lease.is_right_for(lives, buffer, frame, opened)
+  require is_plan_for(scene, lives), scene.span.has(frame)
+  require not (scene.span.start < lease.listed_until < scene.span.end)
+  claim lease.is_right_for(lives, buffer, frame + 1, opened)
+    or (scene.span.end == frame + 1 and has_portion(scene.portions, buffer))
 }

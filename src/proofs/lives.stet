@@ -31,6 +31,20 @@ pub spec fn Lives.keep_nothing_idle(self) -> Bool {
   every number, life in @all { is_accounted_for(life, number, @arrivals, @uses, @spans) }
 }
 
+// The first frame that isn't played.
+pub spec fn Lives.end(self) -> Int { @spans.last()?.end else 0 }
+
+// Whether one of a frame's steps lists a life.
+pub spec fn Lives.lists(self, life: Int, frame: Int) -> Bool {
+  is_listed_in(@uses, @spans, life, frame)
+}
+
+spec fn is_listed_in(uses: [[Use]], spans: [Span], life: Int, frame: Int) -> Bool {
+  any step in 0..min(uses.size, spans.size) {
+    spans[step].has(frame) and has_use(uses[step], life, :list)
+  }
+}
+
 // It looks only at these steps, which are in the order in which they first run.
 spec fn is_accounted_for(
   life: Life,
@@ -268,5 +282,25 @@ proof fn account_for_step(
     } else {
       prove is_carried_to(last, number, frame, steps, uses, spans)
     }
+  }
+}
+
+// Nothing is carried out of a life's last frame.
+proof fn last_frame_is_listed(
+  lives: [Life],
+  number: Int,
+  steps: [Size],
+  uses: [[Use]],
+  spans: [Span],
+) {
+  require 0 <= number < lives.size, uses.size == spans.size
+  require is_accounted_for(lives[number], number, steps, uses, spans)
+  require every step, listed in uses { are_within(listed, spans[step], lives) }
+
+  spec span = lives[number].span
+  claim span.is_empty() or is_listed_in(uses, spans, number, span.end - 1)
+
+  prove every next in 0..steps.size {
+    not is_carried_to(next, number, span.end - 1, steps, uses, spans)
   }
 }

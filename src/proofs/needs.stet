@@ -6,14 +6,14 @@ part of needs
 pub spec fn counted(lives: Lives, frame: Int) -> Int { bytes_in(lives, frame, lives.all.size) }
 
 // What a frame counts of the first `count` lives.
-spec fn bytes_in(lives: Lives, frame: Int, count: Int) -> Int {
+pub spec fn bytes_in(lives: Lives, frame: Int, count: Int) -> Int {
   life = lives.all.get(count - 1) else return 0
   bytes_in(lives, frame, count - 1)
     + (if life.span.has(frame) { life.bytes } else { 0 })
     + if is_zoomed(lives, count - 1, frame) { life.bytes } else { 0 }
 }
 
-spec fn is_zoomed(lives: Lives, life: Int, frame: Int) -> Bool {
+pub spec fn is_zoomed(lives: Lives, life: Int, frame: Int) -> Bool {
   any step in 0..lives.spans.size {
     lives.spans[step].has(frame) and step_zooms(lives, step, life)
   }
@@ -71,6 +71,24 @@ spec fn are_in_turn(needs: [Need]) -> Bool {
   }
 }
 
+// Whether each starts where the one before ends.
+pub spec fn are_joined(needs: [Need], start: Int) -> Bool {
+  every at, need in needs {
+    need.span.start == if at == 0 { start } else { needs[at - 1].span.end }
+  }
+}
+
+// Whether each step runs in all of these frames, or in none.
+pub spec fn is_scene(frames: Span, lives: Lives) -> Bool {
+  frames.start < frames.end and every span in lives.spans {
+    if span.overlaps(frames) { span.covers(frames) }
+  }
+}
+
+spec fn is_uncut(span: Span, rises: [Rise]) -> Bool {
+  every rise in rises { rise.frame <= span.start or rise.frame >= span.end }
+}
+
 spec fn follow_on(needs: [Need], start: Int, end: Int) -> Bool {
   are_in_turn(needs)
     and (every need in needs { start <= need.span.start < need.span.end <= end })
@@ -120,7 +138,7 @@ spec fn are_zooms(spans: [Span], lives: Lives, life: Int, count: Int) -> Bool {
     }
 }
 
-spec fn step_zooms(lives: Lives, step: Int, life: Int) -> Bool {
+pub spec fn step_zooms(lives: Lives, step: Int, life: Int) -> Bool {
   lives.uses.get(step) is some(uses) and zooms_among(uses, uses, life)
 }
 

@@ -4,7 +4,10 @@ part of scheduler
 
 // This holds between one call of the scheduler and the next.
 pub spec fn Scheduler.is_at_rest(self) -> Bool {
-  @is_settled() and @is_granted() and (@frames_shown < @leases.opened or @is_done())
+  @is_settled()
+    and @is_granted()
+    and @leases.shown == @frames_shown
+    and (@frames_shown < @leases.opened or @is_done())
 }
 
 spec fn Scheduler.is_settled(self) -> Bool {
@@ -18,8 +21,7 @@ spec fn Scheduler.is_granted(self) -> Bool {
 
 spec fn Scheduler.is_granted_but(self, changes: [Change]) -> Bool {
   every buffer in 0..@leases.lives.all.size {
-    @buffers.renamer.own(buffer) >= @leases.own(buffer)
-      or is_raised(changes, buffer, @leases.own(buffer))
+    @buffers.renamer.own(buffer) >= @leases.own(buffer) or has_change(changes, buffer)
   }
 }
 
@@ -205,7 +207,7 @@ proof fn frames_in_order(scheduler: Scheduler) {
 
 // A task of the oldest frame has the copies that it can't do without.
 proof fn has_its_copies(scheduler: Scheduler, number: Int) {
-  require scheduler.is_granted(), scheduler.frames_shown < scheduler.leases.opened
+  require scheduler.is_at_rest(), scheduler.frames_shown < scheduler.leases.opened
   require 0 <= number < scheduler.seats().size
 
   spec seat = scheduler.seats()[number]
