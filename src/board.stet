@@ -211,6 +211,7 @@ inline fn Board.wake_a_worker(edit self) {
 }
 
 inline fn Board.lend(edit self, id: Size, edit job: Job) {
+  proved require @scheduler.may_start(id)
   claim job.frame == (old @scheduler).task(id).frame
 
   task = @scheduler.task(id)

@@ -127,6 +127,7 @@ pub fn Buffers.grant(edit self, buffer: Size, own: Size, copies: Size, starts_bl
     and @renamer.is_over(buffer) == (old @renamer).is_over(buffer)
   claim @renamer.room == old @renamer.room - copies * @renamer.sizes[buffer]
   claim @renamer.own(buffer) == max(own, (old @renamer).own(buffer))
+  claim if starts_black and copies > 0 { not @renamer.is_absent(buffer) }
 
   @renamer.grant(buffer, own, copies, starts_black)
   @last_writes =
@@ -188,6 +189,7 @@ pub inline fn Buffers.join(edit self, task: Size, buffer: u32, access: Access) -
   proved require access is not :overwrite and @may_add(task, buffer, access)
   claim @lines.moving is none and identical(@renamer, old @renamer)
   claim @has_added(old self, task, buffer, access)
+  claim (@lines.seats[old @lines.seats.size].version > 0) == @renamer.is_overwritten(buffer)
   claim @lines.seats[old @lines.seats.size].turn
     == if result { Turn.waiting } else { Turn.admitted }
 
@@ -199,7 +201,7 @@ pub inline fn Buffers.join(edit self, task: Size, buffer: u32, access: Access) -
 pub inline fn Buffers.overwrite(edit self, task: Size, buffer: u32) -> Freed? {
   proved require @may_add(task, buffer, :overwrite)
   claim @lines.moving is none and @has_plan_of(old self)
-  claim @has_added(old self, task, buffer, :overwrite)
+  claim @has_added(old self, task, buffer, :overwrite) and @renamer.is_overwritten(buffer)
   claim @lines.seats[old @lines.seats.size].turn is :admitted
   claim every seat in old @lines.seats {
     if (old self).needs_spare(seat) { @needs_spare(seat) }
@@ -220,6 +222,8 @@ pub inline fn Buffers.overwrite(edit self, task: Size, buffer: u32) -> Freed? {
 pub inline fn Buffers.start(edit self, number: Size, coverage: Coverage) -> Placement {
   proved require number < @lines.seats.size and @lines.seats[number].turn is :admitted
   proved require @lines.moving is none
+  proved require @lines.seats[number].version > 0
+    or not @renamer.is_absent(@lines.seats[number].buffer)
   spec seat = (old @lines.seats)[number]
 
   // A read or an update finds what the write before it left, in the order they were written.
@@ -254,9 +258,7 @@ pub inline fn Buffers.start(edit self, number: Size, coverage: Coverage) -> Plac
   }
 
   Binding { buffer, version, access, .. } = @binding(number)
-  proof if access is not :overwrite and @version_of(@lines.seats[number]).status is :placed {
-    finds_previous_write(self, number)
-  }
+  proof if access is not :overwrite { finds_previous_write(self, number) }
 
   (slot, is_renamed) = if access is :overwrite {
     @renamer.place(buffer, version, coverage)

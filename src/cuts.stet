@@ -79,11 +79,13 @@ fn Scheduler.lapse(edit self, change: Change) {
 fn Scheduler.grant_all(edit self, changes: [Change]) {
   proved require @is_settled() and @is_granted_but(changes) and @leases.is_result_of(changes)
   proved require bytes_of(@leases.lives, changes) <= @buffers.renamer.room
+  proved require every change in changes { @is_enough(change) }
   claim @is_settled() and @is_granted_but([]) and @has_only_replanned(old self)
 
   for done, change in changes {
     invariant @is_settled() and @is_granted_but(changes[done..]) and @has_only_replanned(old self)
     invariant bytes_of(old @leases.lives, changes[done..]) <= @buffers.renamer.room
+    invariant every later in changes { @is_enough(later) }
 
     @grant(change)
   }
@@ -92,6 +94,7 @@ fn Scheduler.grant_all(edit self, changes: [Change]) {
 fn Scheduler.grant(edit self, change: Change) {
   proved require @is_settled()
     and change.copies * size_of(@leases.lives, change.buffer) <= @buffers.renamer.room
+  proved require @is_enough(change)
   claim @is_settled() and @has_only_replanned(old self)
   claim @buffers.renamer.room
     == old @buffers.renamer.room - change.copies * size_of(@leases.lives, change.buffer)
@@ -152,6 +155,8 @@ fn Scheduler.release_early(edit self, frame: Int) -> Size {
 // Returns a binding that has to wait, of a task whose scene isn't open. It's one whose buffer has
 // no memory at all, if there is one.
 fn Scheduler.shortage_before_opening(self, id: Size) -> Size? {
+  claim result is not none or @may_start(id)
+
   task = @tasks.at(id)
   var found: Size? = none
   for at in task.first_binding..task.end_binding() {

@@ -420,13 +420,17 @@ fn Lease.useful_spares(self, uses: Usage, frame: Size, frames_in_flight: Size) -
 
 fn renew_all(edit leases: [Lease], scene: Scene, lives: ProofOnly<Lives>) -> List<Change> {
   proved require scene.portions.all_distinct(portion => portion.buffer)
-  claim end_in(result, leases) and differ_by(leases, old leases, result)
+  claim end_in(result, leases)
+    and differ_by(leases, old leases, result)
+    and are_enough(result, old leases)
   claim bytes_of(lives, result) == shortfall_of(scene.portions, old leases, lives)
   claim are_renewed(leases, old leases, scene.portions, scene.span.end)
 
   var changes = List<Change>()
   for done, portion in scene.portions {
-    invariant end_in(changes, leases) and differ_by(leases, old leases, changes)
+    invariant end_in(changes, leases)
+      and differ_by(leases, old leases, changes)
+      and are_enough(changes, old leases)
     invariant bytes_of(lives, changes) == shortfall_of(scene.portions[..done], old leases, lives)
     invariant are_renewed(leases, old leases, scene.portions[..done], scene.span.end)
     invariant every change in changes { has_portion(scene.portions[..done], change.buffer) }

@@ -38,6 +38,7 @@ pub type Lives {
   claim @spans.last() is some(shown)
     and shown.start == 0
     and every span in @spans { shown.covers(span) }
+  claim @loses_no_picture()
   claim every number, life in @all { life.span.is_empty() or @lists(number, life.span.end - 1) }
 
 // With no number of frames, there's no last one.

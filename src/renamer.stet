@@ -85,7 +85,7 @@ pub type Renamer {
   claim every buffer, lineage in @lineages {
     lineage.pool < @pools.size and @pools[lineage.pool].bytes == @sizes[buffer]
   }
-  claim every lineage in @lineages { lineage.holds_its_own() }
+  claim every lineage in @lineages { lineage.holds_its_own() and lineage.forgets_only_retired() }
   // A version's slot is of its size, and nothing else has it.
   claim every buffer, lineage in @lineages {
     every number, version in lineage.versions.all {
@@ -181,6 +181,7 @@ pub fn Renamer.grant(edit self, buffer: Size, own: Size, copies: Size, starts_bl
   claim @room == old @room - copies * @sizes[buffer]
     and @is_over(buffer) == (old self).is_over(buffer)
   claim @own(buffer) == max(own, (old self).own(buffer))
+  claim if starts_black and copies > 0 { not @is_absent(buffer) }
   claim @versions(buffer) == (old self).versions(buffer)
     or (first.status is :absent
       and old @slot_bytes.size < @slot_bytes.size
@@ -338,12 +339,10 @@ pub fn Renamer.spares(self, pool: Size) -> Size { @pools[pool].spares }
 pub inline fn Renamer.oldest(self, buffer: Size) -> Size { @lineages[buffer].versions.start }
 
 pub inline fn Renamer.slot(self, buffer: Size, number: Size) -> u32 {
-  claim buffer < @lineages.size and number < @versions(buffer).size
-  claim @versions(buffer)[number].status is :placed and result == @versions(buffer)[number].slot
+  proved require number < @versions(buffer).size and @versions(buffer)[number].status is :placed
+  claim result == @versions(buffer)[number].slot
 
-  version = @lineages[buffer].versions.at(number)
-  if version.status is not :placed { panic("a task starts only once it has its memory") }
-  version.slot
+  @lineages[buffer].versions.at(number).slot
 }
 
 // Writers have to be added in the order they were written.
@@ -481,6 +480,7 @@ inline fn Lineage.set_status(edit self, number: Size, status: Status) {
     and @versions.all[number].status is :placed | :absent
   proved require status is :retired | :ended
   claim @versions.all == with_status(old @versions.all, number, status) and @is_counted()
+  claim @versions.start == old @versions.start
   claim @placed_in_order
     == old @placed_in_order
       - Int((old @versions.all)[number].status is :placed and number < @first_unplaced)
@@ -517,6 +517,8 @@ inline fn Lineage.pass_placed(edit self) {
 
 // The oldest version has just been retired.
 inline fn Lineage.forget_retired(edit self) {
+  proved require @forgets_only_retired() and @versions.all.get(@versions.start)?.status == :retired
+  claim @forgets_only_retired()
   claim @versions.all == old @versions.all
     and identical(self, Lineage { ..old self, versions: @versions })
 
@@ -528,6 +530,13 @@ inline fn Lineage.forget_retired(edit self) {
 pub spec fn Renamer.versions(self, buffer: Int) -> [Version] {
   if 0 <= buffer < @lineages.size { @lineages[buffer].versions.all } else { [] }
 }
+
+// Whether there's no memory for a task that reads or updates a buffer before any overwrite.
+pub spec fn Renamer.is_absent(self, buffer: Int) -> Bool {
+  @versions(buffer).first()?.status == :absent
+}
+
+pub spec fn Renamer.is_overwritten(self, buffer: Int) -> Bool { @versions(buffer).size > 1 }
 
 pub spec fn Renamer.is_over(self, buffer: Int) -> Bool {
   0 <= buffer < @lineages.size and @lineages[buffer].is_over
@@ -541,12 +550,17 @@ pub spec fn Renamer.has_plan_of(self, other: Renamer) -> Bool {
   @follows(other) and @slot_bytes == other.slot_bytes and @room == other.room
 }
 
-// Whether it's for the same budget and buffers, and has at least the same slots, of any sizes.
+// Whether it's for the same budget and buffers, and has at least the same versions, and the same
+// slots, of any sizes.
 pub spec fn Renamer.follows(self, other: Renamer) -> Bool {
   @budget == other.budget
     and @sizes == other.sizes
     and @earlier_bytes == other.earlier_bytes
     and @slot_bytes.size >= other.slot_bytes.size
+    and every buffer in 0..@sizes.size {
+      (other.is_absent(buffer) or not @is_absent(buffer))
+        and (@is_overwritten(buffer) or not other.is_overwritten(buffer))
+    }
 }
 
 pub spec fn Renamer.has_lineages_of(self, other: Renamer, but: Int) -> Bool {
@@ -574,6 +588,10 @@ spec fn Lineage.idle_in(self, pool: Int) -> Int {
 
 // This is the rule at the top of the file.
 spec fn Lineage.holds_its_own(self) -> Bool { @is_counted() and @idle + @placed_in_order >= @own }
+
+spec fn Lineage.forgets_only_retired(self) -> Bool {
+  every number in 0..@versions.start { @versions.all[number].status is :retired }
+}
 
 spec fn Lineage.is_counted(self) -> Bool {
   @is_counted_so_far()

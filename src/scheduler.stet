@@ -145,6 +145,19 @@ pub type Scheduler {
   claim every buffer, life in @leases.lives.all {
     if @buffers.renamer.is_over(buffer) { life.span.end <= @frames_shown }
   }
+  // A buffer that's read or updated before any overwrite starts black, and so has a black slot from
+  // when it first has any.
+  claim every seat in @seats() { seat.version > 0 or @leases.lives.starts_black(seat.buffer) }
+  claim every buffer, life in @leases.lives.all {
+    if life.starts_black {
+      @buffers.renamer.own(buffer) == 0 or not @buffers.renamer.is_absent(buffer)
+    } else if life.opens_by(
+      @frames_begun,
+      step_ahead_of(@tasks.all, @tasks.end, @script.show_step),
+    ) {
+      @buffers.renamer.is_overwritten(buffer)
+    }
+  }
   claim @released_until <= @leases.opened and @early_from <= @tasks.end
   claim every id, task in @tasks.all {
     (task.stage is not :early or task.frame >= @released_until)
@@ -214,6 +227,7 @@ pub inline fn Scheduler.next_pass(edit self) -> Size? {
   }
 
   claim if @oldest_is(:ready) { result == @tasks.start }
+  claim if result is some(id) { @may_start(id) }
 
   proof if @has_tasks() { oldest_is_free(self) }
 
@@ -225,6 +239,7 @@ pub inline fn Scheduler.next_pass(edit self) -> Size? {
 pub inline fn Scheduler.next_long_pass(edit self) -> Size? {
   proved require @is_at_rest()
   claim @is_at_rest() and @is_like(old self)
+  claim if result is some(id) { @may_start(id) }
 
   queue = @queues[Int(Length.long)]
   if queue.ready.is_empty() and queue.stocked.is_empty() { return none }
@@ -258,7 +273,7 @@ pub inline fn Scheduler.start(
   coverage: Coverage,
   placed: fn(Size, Placement),
 ) {
-  proved require @is_at_rest()
+  proved require @is_at_rest() and @may_start(id)
   claim @is_at_rest() and @has_shown_as(old self)
 
   proof if @next_show() == id { oldest_is_free(self) }
@@ -270,6 +285,10 @@ pub inline fn Scheduler.start(
   }
 
   (first, end) = (task.first_binding, task.end_binding())
+  prove every at in first..end { @buffers.renamer.own(@seats()[at].buffer) > 0 } by {
+    frames_in_order(self)
+  }
+
   @tasks.change(id, (edit started) => started.stage = :running)
   @behind_from = proof_only(first)
   @behind_to = proof_only(end)
@@ -319,6 +338,7 @@ inline fn Scheduler.start_binding(edit self, number: Size, coverage: Coverage) -
     and number == @behind_from
     and number < @behind_to
   proved require number < @seats().size and @seats()[number].turn is :admitted
+  proved require @buffers.renamer.own(@seats()[number].buffer) > 0
   claim @is_sound() and @is_like(old self) and @buffers.lines.moving is none
   claim @behind_from == number + 1 and @behind_to == old @behind_to
 
@@ -423,6 +443,7 @@ inline fn Scheduler.offer_idle_slot(edit self, buffer: Size) {
 fn Scheduler.search(edit self, only_long: Bool) -> Size? {
   proved require @is_at_rest()
   claim @is_at_rest() and @is_like(old self)
+  claim if result is some(id) { @may_start(id) }
 
   loop {
     invariant @is_at_rest() and @is_like(old self)
@@ -588,7 +609,7 @@ inline fn bind(edit buffers: Buffers, id: Size, uses: [Use], edit queues: [Queue
   proved require buffers.lines.moving is none and are_allowed(uses)
   proved require every seat in buffers.lines.seats { seat.task < id }
   proved require every use in uses { not buffers.renamer.is_over(use.buffer) }
-  claim has_bound(buffers, old buffers, id, uses)
+  claim has_bound(buffers, old buffers, id, uses) and has_overwritten(buffers, uses)
   claim result == waits_of(buffers.lines.seats, id)
   claim every other in 0..id {
     waits_of(buffers.lines.seats, other) == waits_of(old buffers.lines.seats, other)
@@ -597,6 +618,7 @@ inline fn bind(edit buffers: Buffers, id: Size, uses: [Use], edit queues: [Queue
   var unmet: u32 = 0
   for done, use in uses {
     invariant has_bound(buffers, old buffers, id, uses[..done])
+      and has_overwritten(buffers, uses[..done])
     invariant unmet == waits_of(buffers.lines.seats, id)
     invariant every other in 0..id {
       waits_of(buffers.lines.seats, other) == waits_of(old buffers.lines.seats, other)

@@ -25,7 +25,9 @@ pub spec fn has_change(changes: [Change], buffer: Int) -> Bool {
 }
 
 pub spec fn Leases.has_gained(self, before: Leases, changes: [Change]) -> Bool {
-  end_in(changes, @leases) and differ_by(@leases, before.leases, changes)
+  end_in(changes, @leases)
+    and differ_by(@leases, before.leases, changes)
+    and are_enough(changes, before.leases)
 }
 
 pub spec fn Leases.has_lost(self, before: Leases, changes: [Change]) -> Bool {
@@ -49,6 +51,12 @@ spec fn differ_by(more: [Lease], fewer: [Lease], changes: [Change]) -> Bool {
     more[buffer].copies() == fewer[buffer].copies() + copies_in(changes, buffer)
       and more[buffer].own >= fewer[buffer].own
       and (more[buffer].own == fewer[buffer].own or has_change(changes, buffer))
+  }
+}
+
+spec fn are_enough(gains: [Change], before: [Lease]) -> Bool {
+  every gain in gains {
+    (before.get(gain.buffer)?.own else 0) + gain.copies >= gain.own
   }
 }
 

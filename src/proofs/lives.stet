@@ -34,6 +34,13 @@ pub spec fn Lives.keep_nothing_idle(self) -> Bool {
 // The first frame that isn't played.
 pub spec fn Lives.end(self) -> Int { @spans.last()?.end else 0 }
 
+pub spec fn Lives.starts_black(self, life: Int) -> Bool { @all.get(life)?.starts_black == true }
+
+// Whether its first use is by this step of this frame, or before.
+pub spec fn Life.opens_by(self, frame: Int, step: Int) -> Bool {
+  not @span.is_empty() and (@span.start < frame or (@span.start == frame and @opener <= step))
+}
+
 // Whether one of a frame's steps lists a life.
 pub spec fn Lives.lists(self, life: Int, frame: Int) -> Bool {
   is_listed_in(@uses, @spans, life, frame)

@@ -25,11 +25,27 @@ spec fn Scheduler.is_granted_but(self, changes: [Change]) -> Bool {
   }
 }
 
+// Whether a gain has a copy for each one that its buffer lacks of its own.
+spec fn Scheduler.is_enough(self, change: Change) -> Bool {
+  @buffers.renamer.own(change.buffer) + change.copies >= change.own
+}
+
 pub spec fn Scheduler.is_for(self, sequence: Sequence, screen: Size, limits: Limits) -> Bool {
   @script.is_for(sequence)
     and @leases.lives.is_for(sequence, screen, limits.frames)
     and @leases.lives.loses_no_picture()
     and @limits == limits
+}
+
+// Whether a task's scene is open, or else it needs nothing that it would have to wait for.
+pub spec fn Scheduler.may_start(self, id: Int) -> Bool {
+  task = @tasks.all.get(id) else return false
+  task.frame < @leases.opened
+    or every at in task.first_binding..task.first_binding + task.binding_count { @may_go_early(at) }
+}
+
+spec fn Scheduler.may_go_early(self, binding: Int) -> Bool {
+  @seats().get(binding) is some(seat) and @buffers.renamer.own(seat.buffer) > 0
 }
 
 spec fn Scheduler.is_sound(self) -> Bool { @counts_waits(-1) and @starves_for_a_reason(-1) }
@@ -166,7 +182,14 @@ spec fn has_bound(buffers: Buffers, before: Buffers, id: Int, uses: [Use]) -> Bo
         and seats[at].buffer == uses[at - first].buffer
         and seats[at].access == uses[at - first].access
         and seats[at].turn is :waiting | :admitted
+        and (seats[at].version > 0 or not before.renamer.is_overwritten(seats[at].buffer))
     }
+}
+
+spec fn has_overwritten(buffers: Buffers, uses: [Use]) -> Bool {
+  every use in uses {
+    use.access is not :overwrite or buffers.renamer.is_overwritten(use.buffer)
+  }
 }
 
 // Unless the oldest task is running, it has all of its turns and needs no spare. So it's ready, or
