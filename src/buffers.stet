@@ -7,7 +7,7 @@
 part proofs/buffers
 
 import ./line { Binding, Lines, Seat, Turn, are_done, waits_for_a_reason, with_turn }
-import ./renamer { Freed, Renamer, Version, slot_is_waiting, slots_differ }
+import ./renamer { Freed, Renamer, Version, holds_no_spare, slot_is_waiting, slots_differ }
 import ./sequence { Access }
 import ./shelf { Coverage }
 
@@ -72,6 +72,7 @@ pub type Buffers {
     @renamer.versions(line.0).get(line.1) is some(version) and version.status is :placed
   }
   // It keeps it no longer than that.
+  claim every buffer in 0..@makers.size { @renamer.own(buffer) > 0 or @renamer.is_bare(buffer) }
   claim every buffer in 0..@makers.size {
     every number in 0..@makers[buffer].size - 1 {
       @renamer.versions(buffer)[number].status is :retired
@@ -123,6 +124,9 @@ pub fn Buffers.new(sizes: [Size], budget: Size) -> Buffers {
 
 pub fn Buffers.grant(edit self, buffer: Size, own: Size, copies: Size, starts_black: Bool) {
   proved require buffer < @renamer.sizes.size and copies * @renamer.sizes[buffer] <= @renamer.room
+  proved require 1 <= own <= 2
+  proved require if starts_black and @renamer.is_absent(buffer) { @renamer.own(buffer) == 0 }
+  claim @renamer.has_granted(old @renamer, buffer, copies)
   claim @has_only_replanned(old self, buffer)
     and @renamer.is_over(buffer) == (old @renamer).is_over(buffer)
   claim @renamer.room == old @renamer.room - copies * @renamer.sizes[buffer]
@@ -136,7 +140,7 @@ pub fn Buffers.grant(edit self, buffer: Size, own: Size, copies: Size, starts_bl
 
 pub fn Buffers.grant_spare(edit self, buffer: Size) {
   proved require buffer < @renamer.sizes.size and @renamer.has_room_for(buffer)
-  claim @has_only_resized(old self) and @renamer.follows(old @renamer)
+  claim @has_only_replanned(old self, buffer) and @renamer.has_one_more_spare(old @renamer, buffer)
 
   @renamer.grant_spare(buffer)
   @last_writes =
@@ -145,10 +149,11 @@ pub fn Buffers.grant_spare(edit self, buffer: Size) {
 
 // A buffer that's left with no slots is over. No task may be using it, and none will.
 pub fn Buffers.lapse(edit self, buffer: Size, own: Size, copies: Size) {
-  proved require @lines.moving is none
+  proved require @lines.moving is none and own <= 2
   proved require own > 0
     or every seat in @lines.seats { seat.buffer != buffer or seat.turn is :done }
   claim @has_only_replanned(old self, buffer) and @renamer.own(buffer) == own
+  claim @renamer.has_granted(old @renamer, buffer, -copies)
   claim own == 0 or @renamer.is_over(buffer) == (old @renamer).is_over(buffer)
 
   @renamer.lapse(buffer, own, copies)
@@ -156,7 +161,7 @@ pub fn Buffers.lapse(edit self, buffer: Size, own: Size, copies: Size) {
 }
 
 pub fn Buffers.pay_debts(edit self) {
-  claim @has_only_resized(old self) and @renamer.follows(old @renamer)
+  claim @has_only_resized(old self) and @renamer.follows(old @renamer) and @renamer.has_paid()
 
   @renamer.pay_debts()
 }
@@ -203,6 +208,8 @@ pub inline fn Buffers.overwrite(edit self, task: Size, buffer: u32) -> Freed? {
   claim @lines.moving is none and @has_plan_of(old self)
   claim @has_added(old self, task, buffer, :overwrite) and @renamer.is_overwritten(buffer)
   claim @lines.seats[old @lines.seats.size].turn is :admitted
+  claim @lines.seats[old @lines.seats.size].version > @renamer.marks(buffer).second
+    and @renamer.has_marks_of(old @renamer)
   claim every seat in old @lines.seats {
     if (old self).needs_spare(seat) { @needs_spare(seat) }
   }
@@ -224,6 +231,7 @@ pub inline fn Buffers.start(edit self, number: Size, coverage: Coverage) -> Plac
   proved require @lines.moving is none
   proved require @lines.seats[number].version > 0
     or not @renamer.is_absent(@lines.seats[number].buffer)
+  proved require @renamer.own(@lines.seats[number].buffer) > 0
   spec seat = (old @lines.seats)[number]
 
   // A read or an update finds what the write before it left, in the order they were written.
@@ -255,6 +263,16 @@ pub inline fn Buffers.start(edit self, number: Size, coverage: Coverage) -> Plac
   claim every buffer in 0..@renamer.lineages.size {
     (buffer == seat.buffer and seat.access is :overwrite)
       or @idle_for(buffer) == (old self).idle_for(buffer)
+  }
+
+  claim every buffer in 0..@renamer.lineages.size {
+    marks = (old @renamer).marks(buffer)
+    @renamer.marks(buffer)
+      == if buffer == seat.buffer and seat.access is :overwrite {
+        marks.after(seat.version, (old self).needs_spare(seat), @renamer.own(buffer))
+      } else {
+        marks
+      }
   }
 
   Binding { buffer, version, access, .. } = @binding(number)
@@ -413,5 +431,6 @@ pub spec fn Buffers.has_plan_of(self, other: Buffers) -> Bool {
   @renamer.has_plan_of(other.renamer) and every buffer in 0..@renamer.sizes.size {
     @renamer.is_over(buffer) == other.renamer.is_over(buffer)
       and @renamer.own(buffer) == other.renamer.own(buffer)
+      and @renamer.granted(buffer) == other.renamer.granted(buffer)
   }
 }

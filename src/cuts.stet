@@ -28,6 +28,7 @@ fn Scheduler.supply_scenes(edit self) {
 
     @lapse_all(@leases.reclaim(@buffers.renamer.room))
     if @leases.supplied == @leases.opened {
+      proof if @leases.opened == @frames_shown { has_all_room(self) }
       @grant_all(@leases.open_next(@buffers.renamer.room) else break)
       @early_from = @release_early(@leases.opened)
       @released_until = proof_only(@leases.opened)
@@ -35,10 +36,6 @@ fn Scheduler.supply_scenes(edit self) {
       @deal_spares()
       @grant_all(@leases.deal_rest(@buffers.renamer.room) else break)
     }
-  }
-
-  if @leases.opened <= @frames_shown and not @is_done() {
-    panic("a scene has room once the frames before it have been shown")
   }
 }
 
@@ -54,22 +51,28 @@ fn Scheduler.deal_spares(edit self) {
 }
 
 fn Scheduler.lapse_all(edit self, changes: [Change]) {
-  proved require @is_settled()
-    and @is_granted()
-    and @leases.may_lapse(changes)
-    and @leases.shown == @frames_shown
-  claim @is_settled() and @is_granted() and @has_only_replanned(old self)
+  proved require @is_settled() and @is_granted_but(gains: [], losses: changes)
+  proved require @leases.may_lapse(changes) and @leases.shown == @frames_shown
+  claim @is_settled() and @is_granted_but([], []) and @has_only_replanned(old self)
+  claim @buffers.renamer.has_paid()
 
-  for change in changes { @lapse(change) }
+  for done, change in changes {
+    invariant @is_settled()
+      and @is_granted_but(gains: [], losses: changes[done..])
+      and @has_only_replanned(old self)
+
+    @lapse(change)
+  }
+
   @buffers.pay_debts()
 }
 
 fn Scheduler.lapse(edit self, change: Change) {
-  proved require @is_settled()
-    and @is_granted()
-    and @leases.may_lapse([change])
-    and @leases.shown == @frames_shown
-  claim @is_settled() and @is_granted() and @has_only_replanned(old self)
+  proved require @is_settled() and @leases.may_lapse([change]) and @leases.shown == @frames_shown
+  proved require change.own <= @buffers.renamer.own(change.buffer)
+  claim @is_settled() and @has_only_replanned(old self)
+  claim @has_regranted(old self, change.buffer, -change.copies)
+  claim @buffers.renamer.own(change.buffer) == change.own
 
   proof frames_in_order(self)
   @buffers.lapse(change.buffer, change.own, change.copies)
@@ -77,13 +80,17 @@ fn Scheduler.lapse(edit self, change: Change) {
 }
 
 fn Scheduler.grant_all(edit self, changes: [Change]) {
-  proved require @is_settled() and @is_granted_but(changes) and @leases.is_result_of(changes)
+  proved require @is_settled()
+    and @is_granted_but(gains: changes, losses: [])
+    and @leases.is_result_of(changes)
   proved require bytes_of(@leases.lives, changes) <= @buffers.renamer.room
   proved require every change in changes { @is_enough(change) }
-  claim @is_settled() and @is_granted_but([]) and @has_only_replanned(old self)
+  claim @is_settled() and @is_granted_but([], []) and @has_only_replanned(old self)
 
   for done, change in changes {
-    invariant @is_settled() and @is_granted_but(changes[done..]) and @has_only_replanned(old self)
+    invariant @is_settled()
+      and @is_granted_but(gains: changes[done..], losses: [])
+      and @has_only_replanned(old self)
     invariant bytes_of(old @leases.lives, changes[done..]) <= @buffers.renamer.room
     invariant every later in changes { @is_enough(later) }
 
@@ -94,14 +101,13 @@ fn Scheduler.grant_all(edit self, changes: [Change]) {
 fn Scheduler.grant(edit self, change: Change) {
   proved require @is_settled()
     and change.copies * size_of(@leases.lives, change.buffer) <= @buffers.renamer.room
-  proved require @is_enough(change)
+  proved require @is_enough(change) and change.own <= 2
   claim @is_settled() and @has_only_replanned(old self)
   claim @buffers.renamer.room
     == old @buffers.renamer.room - change.copies * size_of(@leases.lives, change.buffer)
-  claim @buffers.renamer.own(change.buffer) >= change.own
-    and every buffer in 0..@leases.lives.all.size {
-      @buffers.renamer.own(buffer) >= (old @buffers.renamer).own(buffer)
-    }
+  claim @has_regranted(old self, change.buffer, change.copies)
+  claim @buffers.renamer.own(change.buffer)
+    == max(change.own, (old @buffers.renamer).own(change.buffer))
 
   Change { buffer, own, copies } = change
   Life { span, starts_black, .. } = @leases.lives.all[buffer]
@@ -155,11 +161,14 @@ fn Scheduler.release_early(edit self, frame: Int) -> Size {
 // Returns a binding that has to wait, of a task whose scene isn't open. It's one whose buffer has
 // no memory at all, if there is one.
 fn Scheduler.shortage_before_opening(self, id: Size) -> Size? {
+  proved require @is_granted()
   claim result is not none or @may_start(id)
 
   task = @tasks.at(id)
   var found: Size? = none
   for at in task.first_binding..task.end_binding() {
+    invariant found is not none or every done in task.first_binding..at { @may_bind(done) }
+
     Binding { buffer, access, .. } = @buffers.binding(at)
     if @buffers.renamer.lineages[buffer].own == 0 { return at }
     if access is not :overwrite { continue }

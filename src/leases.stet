@@ -39,7 +39,7 @@ fn Scene.buffers(self) -> List<Size> { @portions.map(portion => portion.buffer) 
 
 pub type Leases {
   pub readonly lives: Lives,
-  budget: Size,
+  pub readonly budget: Size,
   frames_in_flight: Size,
   usages: List<Usage>,
   leases: List<Lease>,
@@ -77,7 +77,9 @@ pub type Leases {
   claim every lease in @leases {
     every scene in @open { not (scene.span.start < lease.listed_until < scene.span.end) }
   }
-  claim every method { identical(@lives, old @lives) }
+  claim not needs.exceed(@lives, @budget)
+  claim every method { identical(@lives, old @lives) and @budget == old @budget }
+  claim every pub method { @follows(old self) }
 
 // `needed` is the smallest budget that would do, and `frame` is the first that needs it.
 pub data Refusal { needed: i128, frame: Int }
@@ -89,11 +91,14 @@ pub fn Leases.new(take lives: Lives, budget: Size, frames_in_flight: Size) -> Le
   }
 
   claim if succeeds {
-    identical(result.lives, lives) and result.opened == 0 and result.shown == 0
+    identical(result.lives, lives)
+      and result.opened == 0
+      and result.shown == 0
+      and result.is_planned()
   }
 
   claim if succeeds {
-    every buffer in 0..lives.all.size { result.own(buffer) == 0 }
+    every buffer in 0..lives.all.size { result.own(buffer) == 0 and result.copies(buffer) == 0 }
   }
 
   scenes = needs.of_scenes(lives)
@@ -118,6 +123,7 @@ pub fn Leases.new(take lives: Lives, budget: Size, frames_in_flight: Size) -> Le
 // Opens the next scene and returns what each buffer that it lists gains, unless that's more than
 // `room`. Call it once the scene's first frame may be in flight, and the one before is supplied.
 pub fn Leases.open_next(edit self, room: Size) -> List<Change>? {
+  proved require @is_planned()
   claim if result is some(changes) {
     @opened >= old @opened
       and @shown == old @shown
@@ -127,7 +133,14 @@ pub fn Leases.open_next(edit self, room: Size) -> List<Change>? {
     identical(self, old self)
   }
 
+  // A scene has room once the frames before it have been shown.
+  claim if old @shown == old @opened and old @opened < @lives.end() {
+    result is not none or room + (old self).bytes_up_to(@lives.all.size) < @budget
+  }
+
   scene = try @next
+  proof if @shown == @opened { next_scene_fits(self, scene, @lives.all.size) }
+  prove @opened >= @lives.end() or needs.is_played(@lives, @opened)
   if @bytes_to_open(scene) > room { return none }
   changes = renew_all(edit @leases, scene, proof_only(@lives))
   buffers = scene.buffers()
@@ -273,6 +286,8 @@ pub fn Leases.reclaim(edit self, room: Size) -> List<Change> {
 // Whether the copies that a buffer now has of its own all last into this frame of its life. If one
 // didn't, a pass of that frame could keep it from the scenes before.
 pub fn Leases.lasts_into(self, buffer: Size, frame: Size) -> Bool {
+  claim if result { @own(buffer) == 1 or frame < @second_until(buffer) }
+
   1 <= @leases[buffer].own <= @leases[buffer].own_in(@lives.all[buffer], frame)
 }
 
@@ -306,7 +321,7 @@ fn Leases.spares_before(self, buffer: Size, frame: Int) -> i128 {
 
 fn Leases.plan_next(edit self) {
   proved require @next is none
-  claim identical(@leases, old @leases) and @has_frames_of(old self)
+  claim identical(@leases, old @leases) and @has_frames_of(old self) and @is_planned()
 
   Need { span, bytes } = @unplanned.last() else return
   @go_to(span)

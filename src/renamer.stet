@@ -15,6 +15,8 @@
 // A buffer has no slots until it's granted some. When they lapse, their pool owes as many to the
 // budget, and pays with whichever of its slots are next free.
 
+part proofs/renamer
+
 import ./ring { Ring }
 import ./shelf { Coverage, Shelf }
 import ./slots { differs_only_at }
@@ -45,7 +47,16 @@ pub type Lineage {
   pool: Size,
   // Whether the last task that will ever use it has been added.
   pub readonly is_over: Bool = false,
+  grant: ProofOnly<Grant>,
+  marks: ProofOnly<Marks> = proof_only(Marks {}),
 }
+
+// The slots that have been set aside for a buffer and haven't lapsed, and the size of each.
+spec data Grant { copies: Int, bytes: Int }
+
+// A buffer's latest version that took a spare, and its latest that took that or one of two slots of
+// its own. Those that come after hold no more slots between them than it has of its own.
+pub data Marks { spare: Size = 0, second: Size = 0 }
 
 // The free slots are the spares, and those that the pool's buffers keep idle. A vacant slot has
 // been given up, and only its number is kept.
@@ -124,6 +135,14 @@ pub type Renamer {
   claim every number, pool in @pools {
     pool.free.size() >= pool.spares + @lineages.sum(lineage => lineage.idle_in(number))
   }
+  // What a pool has beyond its buffers' grants, it owes. The rest of the budget is room.
+  claim every number, pool in @pools {
+    pool.owed == pool.spares + @lineages.sum(lineage => lineage.surplus_in(number))
+  }
+  claim every number, pool in @pools { pool.owed == 0 or @debtors.has(number) }
+  claim @room + @pools.sum(pool => pool.owed * pool.bytes) + granted_bytes(@lineages) == @budget
+  claim every buffer, lineage in @lineages { lineage.grant.bytes == @sizes[buffer] }
+  claim every lineage in @lineages { lineage.keeps_to_marks() }
 
 // Takes each buffer's bytes.
 pub fn Renamer.new(sizes: [Size], budget: Size) -> Renamer {
@@ -169,18 +188,23 @@ fn Renamer.add_buffer(edit self, pool: Size) {
   var versions = Ring<Version>.new()
   versions.push(Version { writer: 0, status: :absent })
   @sizes = proof_only(@sizes + [@pools[pool].bytes])
-  @lineages.push(Lineage { versions, pool })
+  @lineages.push(Lineage {
+    versions,
+    pool,
+    grant: proof_only(Grant { copies: 0, bytes: @pools[pool].bytes }),
+  })
 }
 
 // Sets aside this many more slots of a buffer's size. It keeps enough of them to have `own`, and
 // the rest are spares. With `starts_black`, its first version gets one that has never been used.
 pub fn Renamer.grant(edit self, buffer: Size, own: Size, copies: Size, starts_black: Bool) {
-  proved require buffer < @sizes.size and copies * @sizes[buffer] <= @room
+  proved require buffer < @sizes.size and copies * @sizes[buffer] <= @room and own <= 2
+  proved require if starts_black and @is_absent(buffer) { @is_bare(buffer) }
   spec first = (old self).versions(buffer)[0]
   claim @follows(old self) and @has_lineages_of(old self, but: buffer)
   claim @room == old @room - copies * @sizes[buffer]
     and @is_over(buffer) == (old self).is_over(buffer)
-  claim @own(buffer) == max(own, (old self).own(buffer))
+  claim @own(buffer) == max(own, (old self).own(buffer)) and @has_granted(old self, buffer, copies)
   claim if starts_black and copies > 0 { not @is_absent(buffer) }
   claim @versions(buffer) == (old self).versions(buffer)
     or (first.status is :absent
@@ -193,9 +217,9 @@ pub fn Renamer.grant(edit self, buffer: Size, own: Size, copies: Size, starts_bl
     starts_black and copies > 0 and versions.start == 0 and versions.at(0).status is :absent
   if needs_black { @add_black(buffer) }
   for added in Int(needs_black)..copies {
-    invariant @room == old @room - added * @sizes[buffer]
+    invariant @room == old @room - added * @sizes[buffer] and @has_granted(old self, buffer, added)
 
-    @add_spare(@lineages[buffer].pool)
+    @add_spare(buffer)
   }
 
   @set_own(buffer, max(own, @lineages[buffer].own))
@@ -210,18 +234,24 @@ pub fn Renamer.has_room_for(self, buffer: Size) -> Bool {
 
 pub fn Renamer.grant_spare(edit self, buffer: Size) {
   proved require buffer < @sizes.size and @has_room_for(buffer)
-  claim @follows(old self) and identical(@lineages, old @lineages)
+  claim @follows(old self) and @has_one_more_spare(old self, buffer)
 
   number = @pool_of(buffer)
-  if @pools[number].owed > 0 { @pools[number].owed -= 1 } else { @add_spare(number) }
-  @least_room = min(@least_room, @room)
+  if @pools[number].owed > 0 {
+    @pools[number].owed -= 1
+    @lineages[buffer].count_grant(1)
+  } else {
+    @add_spare(buffer)
+    @least_room = min(@least_room, @room)
+  }
 }
 
 fn Renamer.add_black(edit self, buffer: Size) {
   proved require buffer < @sizes.size and @sizes[buffer] <= @room
-  proved require @versions(buffer)[0].status is :absent
+  proved require @versions(buffer)[0].status is :absent and @is_bare(buffer)
   claim @follows(old self) and @has_lineages_of(old self, but: buffer)
   claim @room == old @room - @sizes[buffer] and @slot_bytes.size == old @slot_bytes.size + 1
+  claim @has_granted(old self, buffer, 1)
   claim @is_over(buffer) == (old self).is_over(buffer) and @own(buffer) == (old self).own(buffer)
   claim @versions(buffer) == (old self).versions(buffer).with_item_at(0, Version {
     ..(old self).versions(buffer)[0],
@@ -237,14 +267,17 @@ fn Renamer.add_black(edit self, buffer: Size) {
   @owners = proof_only(@owners + [Owner.held(buffer, 0)])
   lineage.versions.change(0, (edit first) => (first.slot, first.status) = (slot, :placed))
   lineage.placed_in_order += 1
+  lineage.count_grant(1)
 }
 
 // A slot that's vacated and filled at one cut keeps its memory, so the last to be vacated is first.
-fn Renamer.add_spare(edit self, number: Size) {
-  proved require number < @pools.size and @pools[number].bytes <= @room
-  claim @follows(old self) and identical(@lineages, old @lineages)
-  claim @room == old @room - (old @pools)[number].bytes
+fn Renamer.add_spare(edit self, buffer: Size) {
+  proved require buffer < @sizes.size and @sizes[buffer] <= @room
+  claim @follows(old self) and @has_one_more_spare(old self, buffer)
+  claim @room == old @room - @sizes[buffer]
 
+  number = @pool_of(buffer)
+  @lineages[buffer].count_grant(1)
   edit pool = @pools[number]
   var slot = u32(@slot_bytes.size)
   if pool.vacant.is_empty() {
@@ -264,6 +297,8 @@ fn Renamer.add_spare(edit self, number: Size) {
 
 // Makes spares idle, or idle slots spare, so that a buffer holds this many.
 fn Renamer.set_own(edit self, buffer: Size, own: Size) {
+  proved require own <= 2
+  claim @has_granted(old self, buffer, 0)
   claim @has_plan_of(old self) and @has_lineages_of(old self, but: buffer)
   claim @versions(buffer) == (old self).versions(buffer)
   claim @own(buffer) == own and @is_over(buffer) == (old self).is_over(buffer)
@@ -276,6 +311,8 @@ fn Renamer.set_own(edit self, buffer: Size, own: Size) {
 
 // Leaves a buffer with `own` slots, and has its pool owe `copies` more.
 pub fn Renamer.lapse(edit self, buffer: Size, own: Size, copies: Size) {
+  proved require own <= 2
+  claim @has_granted(old self, buffer, -copies)
   claim @has_plan_of(old self) and @has_lineages_of(old self, but: buffer)
   claim @versions(buffer) == (old self).versions(buffer)
   claim @own(buffer) == own and @is_over(buffer) == (old self).is_over(buffer)
@@ -284,6 +321,7 @@ pub fn Renamer.lapse(edit self, buffer: Size, own: Size, copies: Size) {
   number = @lineages[buffer].pool
   if @pools[number].owed == 0 { @debtors.push(number) }
   @pools[number].owed += copies
+  @lineages[buffer].count_grant(-copies)
 }
 
 pub inline fn Renamer.can_pay_debt(self) -> Bool {
@@ -293,9 +331,12 @@ pub inline fn Renamer.can_pay_debt(self) -> Bool {
 // Gives up each slot that's owed, if its pool has a spare. The others stay owed.
 pub fn Renamer.pay_debts(edit self) {
   claim @follows(old self) and identical(@lineages, old @lineages)
-  claim @slot_bytes.size == old @slot_bytes.size
+  claim @slot_bytes.size == old @slot_bytes.size and @has_paid()
 
   for at in 0..@debtors.size {
+    invariant @debtors == old @debtors
+      and every earlier in @debtors[..at] { @pools.get(earlier) is some(pool) and pool.has_paid() }
+
     number = @debtors[at]
     while @pools[number].owed > 0 and @pools[number].spares > 0 { @vacate(number) }
   }
@@ -390,11 +431,17 @@ pub inline fn Renamer.place(
     coverage,
   })
 
+  claim @marks(buffer)
+    == (old self).marks(buffer).after(number, (old self).needs_spare(buffer, number), @own(buffer))
+
   needs_spare = @needs_spare(buffer, number)
+  proof counts_from_marks(@lineages[buffer])
+  prove if number >= @marks(buffer).spare { placed(@versions(buffer)[number..]) == 0 }
   prove @lineages.sum(other => other.idle_in(@lineages[buffer].pool)) >= @lineages[buffer].idle
   edit lineage = @lineages[buffer]
   edit pool = @pools[lineage.pool]
   if needs_spare { pool.spares -= 1 } else { lineage.idle -= 1 }
+  lineage.marks = proof_only(lineage.marks.after(number, needs_spare, lineage.own))
   slot = pool.free.pick(coverage)
   @owners = proof_only(@owners.with_item_at(slot, Owner.held(buffer, number)))
   lineage.versions.change(number, (edit version) => {
@@ -439,6 +486,7 @@ pub inline fn Renamer.retire(edit self, buffer: Size, number: Size) -> ignorable
   claim @lineages[buffer].idle_for() == (old @lineages)[buffer].idle_for()
     or (result is some(:idle) and @lineages[buffer].idle_for() is some(heir) and heir > number)
 
+  proof counts_from_marks(@lineages[buffer])
   edit lineage = @lineages[buffer]
   edit pool = @pools[lineage.pool]
   version = lineage.versions.at(number)
@@ -448,9 +496,12 @@ pub inline fn Renamer.retire(edit self, buffer: Size, number: Size) -> ignorable
     pool.shelve(number, version)
   }
 
+  spec since_spare = placed(lineage.versions.all[lineage.marks.spare..])
   lineage.set_status(number, :retired)
+  prove placed(lineage.versions.all[lineage.marks.spare..]) <= since_spare
   if number == lineage.versions.start { lineage.forget_retired() }
   if not has_slot { return none }
+  proof counts_from_marks(lineage)
   if lineage.idle + lineage.placed_in_order < lineage.own {
     lineage.idle += 1
     :idle
@@ -471,6 +522,10 @@ inline fn Pool.shelve(edit self, number: Size, version: Version) {
   } else {
     @free.put(version.slot, version.coverage)
   }
+}
+
+inline fn Lineage.count_grant(edit self, copies: Int) {
+  @grant = proof_only(Grant { ..@grant, copies: @grant.copies + copies })
 }
 
 // Ends or retires a version.
@@ -570,7 +625,10 @@ pub spec fn Renamer.has_lineages_of(self, other: Renamer, but: Int) -> Bool {
 }
 
 pub spec fn Renamer.differs_only_in(self, other: Renamer, buffer: Int) -> Bool {
-  @has_lineages_of(other, but: buffer) and @has_plan_of(other) and @own(buffer) == other.own(buffer)
+  @has_lineages_of(other, but: buffer)
+    and @has_plan_of(other)
+    and @own(buffer) == other.own(buffer)
+    and @granted(buffer) == other.granted(buffer)
 }
 
 // The version that can be placed with no spare, if any can. It may not have been added yet.
@@ -579,7 +637,11 @@ pub spec fn Lineage.idle_for(self) -> Int? {
 }
 
 pub spec fn Lineage.is_new(self) -> Bool {
-  @versions.all.size == 1 and @versions.all[0].status is :absent and not @is_over and @own == 0
+  @versions.all.size == 1
+    and @versions.all[0].status is :absent
+    and not @is_over
+    and @own == 0
+    and @grant.copies == 0
 }
 
 spec fn Lineage.idle_in(self, pool: Int) -> Int {

@@ -7,12 +7,12 @@
 
 part cuts, proofs/scheduler
 
-import ./buffers { Buffers, Placement, oldest_can_run }
-import ./leases { Change, Leases, Refusal, bytes_of, has_change, size_of }
+import ./buffers { Buffers, Placement, holds_only_its_own, oldest_can_run }
+import ./leases { Change, Leases, Refusal, bytes_of, copies_in, has_change, size_of }
 import ./line { Binding, Seat }
 import ./lives { Life, Lives, span_of }
 import ./needs { zooms }
-import ./renamer { Renamer }
+import ./renamer { Renamer, granted_bytes, owes_nothing }
 import ./ring { Ring }
 import ./script { Script, is_next, step_before }
 import ./sequence { Sequence, Use, are_allowed }
@@ -158,6 +158,16 @@ pub type Scheduler {
       @buffers.renamer.is_overwritten(buffer)
     }
   }
+  // Until its scene is open, a task takes no slot but one that its buffer will still have then.
+  claim every seat in @seats() {
+    frame = @tasks.all[seat.task].frame
+    marks = @buffers.renamer.marks(seat.buffer)
+    if seat.access is :overwrite and frame >= @leases.opened {
+      seat.version > marks.spare
+        and (seat.version > marks.second or frame < @leases.second_until(seat.buffer))
+    }
+  }
+  claim @leases.is_planned() and @leases.budget == @buffers.renamer.budget
   claim @released_until <= @leases.opened and @early_from <= @tasks.end
   claim every id, task in @tasks.all {
     (task.stage is not :early or task.frame >= @released_until)
@@ -285,9 +295,7 @@ pub inline fn Scheduler.start(
   }
 
   (first, end) = (task.first_binding, task.end_binding())
-  prove every at in first..end { @buffers.renamer.own(@seats()[at].buffer) > 0 } by {
-    frames_in_order(self)
-  }
+  prove every at in first..end { @may_bind(at) } by { frames_in_order(self) }
 
   @tasks.change(id, (edit started) => started.stage = :running)
   @behind_from = proof_only(first)
@@ -297,6 +305,7 @@ pub inline fn Scheduler.start(
   for at in first..end {
     invariant @is_sound() and @is_like(before) and @behind_from == at and @behind_to == end
     invariant @buffers.lines.moving is none
+    invariant every later in at..end { @may_bind(later) }
 
     placed(at, @start_binding(at, coverage))
   }
@@ -338,10 +347,16 @@ inline fn Scheduler.start_binding(edit self, number: Size, coverage: Coverage) -
     and number == @behind_from
     and number < @behind_to
   proved require number < @seats().size and @seats()[number].turn is :admitted
-  proved require @buffers.renamer.own(@seats()[number].buffer) > 0
+  proved require @may_bind(number)
   claim @is_sound() and @is_like(old self) and @buffers.lines.moving is none
   claim @behind_from == number + 1 and @behind_to == old @behind_to
+  claim every later in number + 1..@seats().size {
+    if @seats()[later].task == @seats()[number].task and (old self).may_bind(later) {
+      @may_bind(later)
+    }
+  }
 
+  proof versions_in_order(self, number)
   placement = @buffers.start(number, coverage)
   @behind_from = proof_only(number + 1)
   if placement.access is :overwrite { @offer_idle_slot(placement.buffer) }
@@ -587,6 +602,7 @@ inline fn Scheduler.add_task(edit self, step: u32) {
   claim @frames_begun == old @frames_begun + Int(step == @script.show_step)
 
   proof frames_in_order(self)
+  proof next_step_opens(self, step)
   (id, first_binding) = (@tasks.end, @buffers.lines.bindings.end)
   is_show = @is_show(step)
   uses = @script.uses[step]

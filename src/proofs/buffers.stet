@@ -69,6 +69,32 @@ proof fn earlier_version_is_gone(buffers: Buffers, number: Int, earlier: Int) {
   }
 }
 
+// A buffer holds just its own slots if no task that took any other is still to finish, nor any
+// before that one.
+pub proof fn holds_only_its_own(buffers: Buffers, buffer: Int, oldest_task: Int) {
+  require buffers.lines.moving is none, 0 <= buffer < buffers.renamer.lineages.size
+
+  spec renamer = buffers.renamer
+  spec mark = renamer.marks(buffer).beyond(renamer.own(buffer))
+
+  require every seat in buffers.lines.seats {
+    if seat.task < oldest_task {
+      seat.turn is :done
+    } else if seat.buffer == buffer and seat.access is :overwrite {
+      seat.version > mark
+    }
+  }
+
+  claim renamer.held(buffer) <= renamer.own(buffer)
+
+  if mark > 0 {
+    prove buffers.lines.seats[buffers.makers[buffer][mark]].task < oldest_task
+  }
+
+  prove every earlier in 0..mark { are_done(buffers.lines.seats, buffer, earlier) }
+  if renamer.own(buffer) > 0 { holds_no_spare(renamer, buffer) }
+}
+
 // A binding that has its turn is behind the overwrite that began its version.
 proof fn has_memory(buffers: Buffers, number: Int) {
   require 0 <= number < buffers.lines.seats.size

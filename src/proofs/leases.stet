@@ -8,6 +8,24 @@ pub spec fn Leases.copies(self, buffer: Int) -> Int { @leases.get(buffer)?.copie
 
 spec fn Lease.copies(self) -> Int { @own + @spares }
 
+pub spec fn Leases.second_until(self, buffer: Int) -> Int {
+  @leases.get(buffer)?.second_until else 0
+}
+
+// What's leased to the first `count` buffers.
+pub spec fn Leases.bytes_up_to(self, count: Int) -> Int {
+  if count <= 0 { return 0 }
+  @bytes_up_to(count - 1) + @copies(count - 1) * size_of(@lives, count - 1)
+}
+
+pub spec fn Leases.is_planned(self) -> Bool { @next is not none or @opened >= @lives.end() }
+
+pub spec fn Leases.follows(self, before: Leases) -> Bool {
+  @opened >= before.opened
+    and (@is_planned() or not before.is_planned())
+    and every buffer in 0..@leases.size { @second_until(buffer) >= before.second_until(buffer) }
+}
+
 pub spec fn size_of(lives: Lives, buffer: Int) -> Int {
   if 0 <= buffer < lives.all.size { lives.all[buffer].bytes } else { 0 }
 }
@@ -56,7 +74,7 @@ spec fn differ_by(more: [Lease], fewer: [Lease], changes: [Change]) -> Bool {
 
 spec fn are_enough(gains: [Change], before: [Lease]) -> Bool {
   every gain in gains {
-    (before.get(gain.buffer)?.own else 0) + gain.copies >= gain.own
+    (before.get(gain.buffer)?.own else 0) + gain.copies >= gain.own >= 1
   }
 }
 
@@ -186,7 +204,7 @@ spec fn Lease.is_right_for(self, lives: Lives, buffer: Int, shown: Int, opened: 
     and (@own == 0
       or (life.span.start < life.span.end and life.span.start <= opened and shown < life.span.end))
     and (if shown < @second_until {
-      is_zoomed_until(lives, buffer, opened, @second_until)
+      @own == 2 and is_zoomed_until(lives, buffer, opened, @second_until)
     } else {
       @own < 2
     })
@@ -242,4 +260,37 @@ proof fn lease_lasts(
   require not (scene.span.start < lease.listed_until < scene.span.end)
   claim lease.is_right_for(lives, buffer, frame + 1, opened)
     or (scene.span.end == frame + 1 and has_portion(scene.portions, buffer))
+}
+
+// Once the frames before a scene have been shown, what the first `count` buffers keep and what it
+// lacks of them add up to no more than its first frame counts of them.
+proof fn next_scene_fits(leases: Leases, scene: Scene, count: Int) {
+  require leases.shown == leases.opened,
+    scene.span.start == leases.opened,
+    not scene.span.is_empty()
+  require is_frugal(scene.portions, scene.span, leases.lives), 0 <= count <= leases.lives.all.size
+  claim leases.bytes_up_to(count) + leases.cost_up_to(scene.portions, count)
+    <= needs.bytes_in(leases.lives, leases.opened, count)
+
+  if count > 0 {
+    next_scene_fits(leases, scene, count - 1)
+    one_portion_each(leases, scene.portions, count - 1)
+  }
+}
+
+spec fn Leases.cost_up_to(self, portions: [Portion], count: Int) -> Int {
+  portions.sum(portion => if portion.buffer < count { portion.cost(@leases, @lives) } else { 0 })
+}
+
+proof fn one_portion_each(leases: Leases, portions: [Portion], buffer: Int) {
+  require portions.all_distinct(portion => portion.buffer)
+
+  spec cost = leases.cost_up_to(portions, buffer + 1) - leases.cost_up_to(portions, buffer)
+  claim cost == 0 or any portion in portions {
+    portion.buffer == buffer and cost == portion.cost(leases.leases, leases.lives)
+  }
+
+  if portions.size > 0 {
+    one_portion_each(leases, portions[..portions.size - 1], buffer)
+  }
 }

@@ -16,18 +16,23 @@ spec fn Scheduler.is_settled(self) -> Bool {
 
 // The buffers have the copies that the leases give them, and no task of an open scene is early.
 spec fn Scheduler.is_granted(self) -> Bool {
-  @released_until == @leases.opened and @is_granted_but([])
+  @released_until == @leases.opened and @is_granted_but([], [])
 }
 
-spec fn Scheduler.is_granted_but(self, changes: [Change]) -> Bool {
+// The buffers may have yet to hear of these changes.
+spec fn Scheduler.is_granted_but(self, gains: [Change], losses: [Change]) -> Bool {
   every buffer in 0..@leases.lives.all.size {
-    @buffers.renamer.own(buffer) >= @leases.own(buffer) or has_change(changes, buffer)
+    own = @buffers.renamer.own(buffer)
+    (own >= @leases.own(buffer) or has_change(gains, buffer))
+      and (own <= @leases.own(buffer) or has_change(losses, buffer))
+      and @buffers.renamer.granted(buffer) + copies_in(gains, buffer) - copies_in(losses, buffer)
+        == @leases.copies(buffer)
   }
 }
 
 // Whether a gain has a copy for each one that its buffer lacks of its own.
 spec fn Scheduler.is_enough(self, change: Change) -> Bool {
-  @buffers.renamer.own(change.buffer) + change.copies >= change.own
+  @buffers.renamer.own(change.buffer) + change.copies >= change.own >= 1
 }
 
 pub spec fn Scheduler.is_for(self, sequence: Sequence, screen: Size, limits: Limits) -> Bool {
@@ -41,11 +46,18 @@ pub spec fn Scheduler.is_for(self, sequence: Sequence, screen: Size, limits: Lim
 pub spec fn Scheduler.may_start(self, id: Int) -> Bool {
   task = @tasks.all.get(id) else return false
   task.frame < @leases.opened
-    or every at in task.first_binding..task.first_binding + task.binding_count { @may_go_early(at) }
+    or every at in task.first_binding..task.first_binding + task.binding_count { @may_bind(at) }
 }
 
-spec fn Scheduler.may_go_early(self, binding: Int) -> Bool {
-  @seats().get(binding) is some(seat) and @buffers.renamer.own(seat.buffer) > 0
+spec fn Scheduler.may_bind(self, binding: Int) -> Bool {
+  opaque
+
+  seat = @seats().get(binding) else return false
+  (frame, own) = (@tasks.all[seat.task].frame, @buffers.renamer.own(seat.buffer))
+  own > 0
+    and if seat.access is :overwrite and frame >= @leases.opened {
+      not @buffers.needs_spare(seat) and (own == 1 or frame < @leases.second_until(seat.buffer))
+    }
 }
 
 spec fn Scheduler.is_sound(self) -> Bool { @counts_waits(-1) and @starves_for_a_reason(-1) }
@@ -136,6 +148,12 @@ spec fn Scheduler.has_only_replanned(self, other: Scheduler) -> Bool {
     and @buffers.renamer.follows(other.buffers.renamer)
 }
 
+// Whether one buffer has been granted this many more copies, and the others are as they were.
+spec fn Scheduler.has_regranted(self, before: Scheduler, buffer: Int, copies: Int) -> Bool {
+  @buffers.renamer.has_granted(before.buffers.renamer, buffer, copies)
+    and @buffers.renamer.has_lineages_of(before.buffers.renamer, but: buffer)
+}
+
 spec fn Scheduler.has_bindings_of(self, other: Scheduler) -> Bool {
   identical(@buffers, other.buffers)
     and @behind_from == other.behind_from
@@ -172,6 +190,7 @@ spec fn has_bound(buffers: Buffers, before: Buffers, id: Int, uses: [Use]) -> Bo
   first = before.lines.seats.size
   buffers.lines.moving is none
     and buffers.has_plan_of(before)
+    and buffers.renamer.has_marks_of(before.renamer)
     and seats.size == first + uses.size
     and (every at in 0..first {
       seats[at] == before.lines.seats[at]
@@ -183,6 +202,8 @@ spec fn has_bound(buffers: Buffers, before: Buffers, id: Int, uses: [Use]) -> Bo
         and seats[at].access == uses[at - first].access
         and seats[at].turn is :waiting | :admitted
         and (seats[at].version > 0 or not before.renamer.is_overwritten(seats[at].buffer))
+        and (seats[at].access is not :overwrite
+          or seats[at].version > before.renamer.marks(seats[at].buffer).second)
     }
 }
 
@@ -228,6 +249,41 @@ proof fn frames_in_order(scheduler: Scheduler) {
   }
 }
 
+// No life opens between one task and the next, which overwrites any that it opens unless it's
+// black.
+proof fn next_step_opens(scheduler: Scheduler, step: Int) {
+  spec lives = scheduler.leases.lives
+  spec frame = scheduler.frames_begun
+  spec ahead = step_ahead_of(scheduler.tasks.all, scheduler.tasks.end, scheduler.script.show_step)
+
+  require is_next(scheduler.script.during, frame, ahead, step)
+
+  claim every buffer, life in lives.all {
+    if life.opens_by(frame, step) and not life.opens_by(frame, ahead) and not life.starts_black {
+      any use in lives.uses[step] { use.buffer == buffer and use.access is :overwrite }
+    }
+  }
+
+  claim every life in lives.all {
+    life.opens_by(frame + 1, -1) == life.opens_by(frame, scheduler.script.show_step)
+  }
+}
+
+// An overwrite in a later frame than a binding's makes a later version.
+proof fn versions_in_order(scheduler: Scheduler, number: Int) {
+  require 0 <= number < scheduler.seats().size
+
+  spec seat = scheduler.seats()[number]
+  spec tasks = scheduler.tasks.all
+  claim every other in scheduler.seats() {
+    if other.buffer == seat.buffer and other.access is :overwrite {
+      tasks[other.task].frame <= tasks[seat.task].frame or other.version > seat.version
+    }
+  }
+
+  frames_in_order(scheduler)
+}
+
 // A task of the oldest frame has the copies that it can't do without.
 proof fn has_its_copies(scheduler: Scheduler, number: Int) {
   require scheduler.is_at_rest(), scheduler.frames_shown < scheduler.leases.opened
@@ -239,4 +295,39 @@ proof fn has_its_copies(scheduler: Scheduler, number: Int) {
   require task.frame == scheduler.frames_shown
 
   claim seat.access is not :overwrite or scheduler.buffers.has_room_for(number)
+}
+
+// Once the frames of the open scenes have been shown, all of the budget that isn't leased is room.
+proof fn has_all_room(scheduler: Scheduler) {
+  spec leases = scheduler.leases
+  spec renamer = scheduler.buffers.renamer
+
+  require scheduler.is_settled(), scheduler.is_granted(), renamer.has_paid()
+  require leases.shown == scheduler.frames_shown, leases.shown == leases.opened
+
+  claim renamer.room + leases.bytes_up_to(leases.lives.all.size) == leases.budget
+
+  frames_in_order(scheduler)
+  prove every seat in scheduler.seats() {
+    seat.task < scheduler.tasks.start or scheduler.tasks.all[seat.task].frame >= leases.opened
+  }
+
+  prove every buffer in 0..renamer.lineages.size {
+    renamer.held(buffer) <= renamer.own(buffer)
+  } by {
+    holds_only_its_own(scheduler.buffers, buffer, scheduler.tasks.start)
+  }
+
+  owes_nothing(renamer)
+  grants_add_up(scheduler, renamer.lineages.size)
+}
+
+proof fn grants_add_up(scheduler: Scheduler, count: Int) {
+  spec lineages = scheduler.buffers.renamer.lineages
+
+  require scheduler.is_granted(), 0 <= count <= lineages.size
+
+  claim granted_bytes(lineages[..count]) == scheduler.leases.bytes_up_to(count)
+
+  if count > 0 { grants_add_up(scheduler, count - 1) }
 }
