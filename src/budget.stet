@@ -1,30 +1,16 @@
-// Divides some memory among the buffers of one scene.
+// Divides some room into spares for the buffers of one scene.
 
-// What one buffer asks for. It can't do without its `own` copies, and could use up to `most`.
-pub data Demand { bytes: Size, own: Size, most: i128 }
+// A buffer could use up to `most` spares.
+pub data Demand { bytes: Size, most: i128 }
 
-// `needed` is the smallest budget that would do.
-pub data TooSmall { needed: i128 }
-
-// How many copies of a buffer there may be. Those beyond its own are spares.
 pub data Share { demand: Demand, copies: Size }
 
-pub fn divide(budget: Size, demands: [Demand]) -> List<Share> fails TooSmall {
-  claim fails == (demands.sum(demand => demand.own * demand.bytes) > budget)
-  claim if succeeds { total_bytes(result) <= budget }
-  claim if succeeds { result.map(share => share.demand) == demands }
-  claim if succeeds {
-    every share in result {
-      share.demand.own <= share.copies <= max(share.demand.own, share.demand.most)
-    }
-  }
+pub fn divide(budget: Size, demands: [Demand]) -> List<Share> {
+  claim total_bytes(result) <= budget and result.map(share => share.demand) == demands
+  claim every share in result { share.copies <= max(share.demand.most, 0) }
 
-  var needed = i128(0)
-  for demand in demands { needed += i128(demand.own) * i128(demand.bytes) }
-  if needed > budget { fail TooSmall { needed } }
-
-  var shares = demands.map(demand => Share { demand, copies: demand.own })
-  var room = budget - Int(needed)
+  var shares = demands.map(demand => Share { demand, copies: 0 })
+  var room = Int(budget)
 
   // Buffers take turns, the largest first, so that small spares don't use up a large one's room.
   turns = List.filled_by(demands.size, at => at).sorted_by(at => -demands[at].bytes)

@@ -77,7 +77,7 @@ pub type Leases {
   claim every lease in @leases {
     every scene in @open { not (scene.span.start < lease.listed_until < scene.span.end) }
   }
-  claim not needs.exceed(@lives, @budget)
+  claim not needs.exceed(@lives, @budget) and every need in @unplanned { need.bytes <= @budget }
   claim every method { identical(@lives, old @lives) and @budget == old @budget }
   claim every pub method { @follows(old self) }
 
@@ -198,12 +198,11 @@ pub fn Leases.deal_rest(edit self, room: Size) -> List<Change>? {
   buffers = @open.last()?.buffers() else panic("a scene is open")
   demands = buffers.map(buffer => Demand {
     bytes: @lives.all[buffer].bytes,
-    own: 0,
     most: @leases[buffer].useful_spares(@usages[buffer], @shown, @frames_in_flight)
       - @leases[buffer].spares,
   })
 
-  shares = budget.divide(room, demands) catch _ { panic("each can do with none") }
+  shares = budget.divide(room, demands)
   prove every at, share in shares {
     share.demand == demands[at] and share.demand.bytes == size_of(@lives, buffers[at])
   }
@@ -354,14 +353,13 @@ fn Leases.deal(self, listed: Map<Size, Int>, span: Span, bytes: i128) -> List<Po
   }
 
   buffers = listed.keys().sorted_by(buffer => @lives.all[buffer].buffer)
-  demands = buffers.map(buffer => @demand(buffer, span, is_zoomed: listed[buffer] > span.start))
-  carried = Int(bytes) - demands.sum(demand => demand.own * demand.bytes)
-  shares = budget.divide(@budget - carried, demands) catch _ { panic("each scene fits the budget") }
+  demands = buffers.map(buffer => @demand(buffer, span))
+  shares = budget.divide(Size(@budget - bytes), demands)
   portions = List.filled_by(buffers.size, at => Portion {
     buffer: buffers[at],
-    own: demands[at].own,
+    own: if listed[buffers[at]] > span.start { 2 } else { 1 },
     second_until: listed[buffers[at]],
-    spares: shares[at].copies - demands[at].own,
+    spares: shares[at].copies,
   })
 
   portions
@@ -413,12 +411,9 @@ fn note_uses(uses: [Use], end: Int, edit listed: Map<Size, Int>) {
   }
 }
 
-fn Leases.demand(self, buffer: Size, scene: Span, is_zoomed: Bool) -> Demand {
-  claim result.own == 1 + Int(is_zoomed)
-
-  own = 1 + Int(is_zoomed)
-  spares = @usages[buffer].most_spares(scene, @frames_in_flight)
-  Demand { bytes: @lives.all[buffer].bytes, own, most: own + spares }
+fn Leases.demand(self, buffer: Size, scene: Span) -> Demand {
+  most = @usages[buffer].most_spares(scene, @frames_in_flight)
+  Demand { bytes: @lives.all[buffer].bytes, most }
 }
 
 // The frame mustn't be before the life.

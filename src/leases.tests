@@ -50,11 +50,11 @@ fn copies_alone(demo: Demo, frame: Int, bytes: Size, in_flight: Size) -> List<In
   (start, end) = demo.scene_around(frame)
   demands = List.filled_by(demo.shapes.size, buffer => Demand {
     bytes: 4 * demo.shapes[buffer].area(),
-    own: demo.count_of(buffer, frame),
-    most: demo.pictures_at_once(buffer, in_flight, start, end),
+    most: demo.pictures_at_once(buffer, in_flight, start, end) - demo.count_of(buffer, frame),
   })
 
-  budget.divide(bytes, demands).map(share => Int(share.copies))
+  shares = budget.divide(bytes - demo.bytes_in(frame), demands)
+  List.filled_by(shares.size, buffer => demo.count_of(buffer, frame) + shares[buffer].copies)
 }
 
 type InFlight = Size where 1 <= it <= 6
@@ -168,7 +168,7 @@ test "a pass's frames may be as far off as an Int allows" {
   demo.parts[1].during = Frames { start: high, end: low }
   in_flight = each(1, 5, Size.largest())
   leases = Leases.new(Lives.of(demo.sequence(), 0, none), 24, in_flight)
-  expect leases.demand(0, leases.lives.spans[0], is_zoomed: false).most == in_flight
+  expect leases.demand(0, leases.lives.spans[0]).most == in_flight - 1
 }
 
 test "a zoomer's second copy isn't counted again among the spares for the cut after it" {
