@@ -442,7 +442,6 @@ fn renew_all(edit leases: [Lease], scene: Scene, lives: ProofOnly<Lives>) -> Lis
       and differ_by(leases, old leases, changes)
       and are_enough(changes, old leases)
     invariant bytes_of(lives, changes) == shortfall_of(scene.portions[..done], old leases, lives)
-    invariant are_renewed(leases, old leases, scene.portions[..done], scene.span.end)
     invariant every change in changes { has_portion(scene.portions[..done], change.buffer) }
 
     edit lease = leases[portion.buffer]

@@ -27,9 +27,7 @@ pub fn of_scenes(lives: Lives) -> List<Need> {
   // Every step makes a cut where it starts and ends, even if the count stays the same.
   var rises = List<Rise>()
   for done, span in lives.spans {
-    invariant every frame: Int { level(rises, frame) == 0 }
     invariant every earlier in lives.spans[..done] { is_cut(rises, earlier) }
-    invariant lives.end() > 0 or rises.is_empty()
 
     count_in(edit rises, span, 0)
   }
@@ -46,7 +44,6 @@ pub fn of_scenes(lives: Lives) -> List<Need> {
   spec unsorted = rises
   sorted = rises.sorted_by(rise => rise.frame)
   prove every frame: Int { level(sorted, frame) == level(unsorted, frame) }
-  prove sorted.is_empty() or any rise in sorted { rise.frame == 0 }
   prove sorted.is_empty() or sorted[0].frame == 0
   add_up(sorted)
 }

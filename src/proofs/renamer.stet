@@ -112,6 +112,7 @@ pub proof fn owes_nothing(renamer: Renamer) {
 
   claim renamer.room + granted_bytes(renamer.lineages) == renamer.budget
 
+  // A pool that still owed a slot would have a spare to pay with.
   prove every number, pool in renamer.pools { pool.owed == 0 } by {
     sum_le(renamer.lineages, lineage => lineage.surplus_in(number), _ => 0)
   }
