@@ -56,6 +56,16 @@ test "a pass that waits for an earlier scene's memory had no spare, and isn't re
   }
 }
 
+test "the frames are the same when a scene starts on memory that the one before has given up" {
+  var demo = Demo.with_buffers([(100, 100), (each(90, 100, 200), 100)], frames: 20)
+  demo.draw(b, 0, 10)
+  demo.draw(c, 10, 20)
+  demo.parts[0].roles[b] = each(:overwrite, :zoom)
+  bytes = each(80_400, 120_400, 170_000)
+  played = play(demo.sequence(), 20, bytes)
+  expect played.state == demo.frames_in_order() and played.trace.memory_bytes <= bytes
+}
+
 // Buffer b is a logo, and c is a fire.
 fn logo_and_fire(frames: Size, is_redrawn: Bool) -> Demo {
   var demo = Demo.with_buffers([(20, 20), (30, 30)], frames)
