@@ -1,7 +1,7 @@
 # Notes
 
 ## Open questions
-None.
+- **May a scene borrow the spares of the one before?** Here it may, since buffers of one size share their spares. If it's still using one when the earlier scene gives it up, a spare of another size waits until that one is free, which can be after the earlier frames have been shown. The alternative leaves free spares unused while a pass waits for one.
 
 ## Rules that must always hold
 1. Every frame is the same, pixel for pixel, as if its passes had run one after another. So a picture that a later frame needs is never lost, and no scene sees another's leftovers.
@@ -29,7 +29,7 @@ None.
 - From when its first frame has its turn, a scene that lacks room takes it from the earlier frames. They keep what they count, and no more copies of a buffer than they can have pictures of it. A frame keeps its share until it has been shown.
 - A scene gets the buffers that it counts as soon as they fit, and then its spares, in turns, as each fits. What it has in common with the scenes in flight is shared, but an earlier zoomer's second copy isn't one of its spares. When its last frame has been shown, it gives up what they can't use.
 - Scenes get their memory in order, so the spares that one can still use come before the next one's buffers.
-- Buffers of one size share their spares across a cut too. One that's in use when it's given up is passed on as soon as it's free.
+- A spare that's in use when it's given up is passed on as soon as it's free.
 - Until its scene has the buffers that it counts, a pass runs only if it needs no spare, and its buffers already have memory of their own that they keep until its frame. Otherwise the trace lists it as having had no spare. Such a wait is never feedback.
 - Getting memory for a buffer that had none isn't a renaming. A buffer has none after a frame in which it doesn't count, so an update then doesn't wait for the passes that read it black before.
 - The trace's `memory_bytes` is the most that was set aside at any one time, even if some of it was never allocated.

@@ -2,7 +2,7 @@
 A task runtime for demo effects. You write a frame as a plain sequence of passes over named pixel buffers, and say what each pass reads and writes. overlap works out which passes must wait, and runs the rest on worker threads, several frames at a time. A pass that would overwrite a buffer that's still in use gets a spare in its place, which is called *renaming*. You get the frames that running the passes in order would give, in order, within a memory budget.
 
 ## Using it
-Add the package to your program with `stet add PATH/TO/overlap demos/overlap`, and write `trusted` at the end of its line in package.stet. Stet asks that of any package that starts threads. This one uses only threads and the clock. Your program's first `stet prove` checks the scheduler's proofs again, which takes about half a minute.
+Add the package to your program with `stet add PATH/TO/overlap demos/overlap`, and write `trusted` at the end of its line in package.stet. Stet asks that of any package that starts threads. This one uses only threads and the clock. Your program's first `stet prove` checks the scheduler's proofs again, which takes about a minute.
 
 ```stet
 import demos/overlap { Canvas, Options, Pass, Picture, Pixel, Sequence }
@@ -93,7 +93,9 @@ fn main() {
 
 To play on just that much, pass `budget_bytes: Size(least.bytes)`.
 
-In each scene, the rest of the budget becomes spares for that scene's buffers, which those with the same number of pixels share. Each is allocated when it's first needed. If there's room for two scenes and their spares, frames overlap across the cut between them. If not, the later scene's passes wait for memory, at most until the earlier frames have been shown.
+In each scene, the rest of the budget becomes spares for that scene's buffers, which those with the same number of pixels share. Each is allocated when it's first needed.
+
+Frames overlap across a cut too. If the later scene lacks room when its first frame has its turn, the earlier frames keep only what they count, and no more copies of a buffer than they can have pictures of it. The later scene's passes start as soon as the buffers that it counts fit beside that, which at the latest is when the earlier frames have been shown. Its spares follow as those frames make room. Scenes get their memory in order. So a 1080p demo with three buffers a scene and four passes of 9 ms holds 60 frames a second through its cuts on 100 MB, three times its smallest budget.
 
 What a scene gives up goes to a buffer of the same size, or is freed. Stet's allocator may keep some of what's freed, and hand out a larger block than was asked for. Twelve 1080p scenes of three buffers each take 35 MB on a budget of 33 MB. But where each scene's sizes were far from the last one's, the process took up to 55 MB more than that budget, and up to 115 MB more than one of 500 MB.
 
@@ -145,20 +147,21 @@ Proved:
 - **Frames in order.** The frame that's handed out to be shown is always the next by number, and every pass before it has finished. One that's ready is handed out, and the presenter is told to quit only after the last. (`Scheduler.next_show`, `Board.next_show`.)
 - **Renaming only for an overwrite.** A read or an update is never renamed, and an overwrite's canvas is all black, whatever picture its memory held. That an overwrite is the one to get the black canvas is only tested.
 - **Clearing never shows.** `row` and `pixels` return the canvas's picture, writing there changes only those pixels, and the finished picture is the one that the pass saw. Whatever it wrote, the memory that it hands back is black wherever it isn't marked as drawn, which is what the next canvas relies on. That's proved of each of those calls, given memory that's in that state. That nothing else changes it between them is only tested, as is reading a `Picture`. (src/picture.stet, src/proofs/picture.stet.)
-- **No deadlock in the scheduler.** Until the last frame is shown, there's a task or a frame to begin. The oldest task is running, or else has its pixels, needs no spare and is offered. At a cut, that relies on the first check below. A worker rests only if the demo is over, or the oldest task is running, or a worker is running brief passes, or a frame is ready and is marked as announced to the presenter, and it's told to quit only once playing has ended. That the bells ring, and the threads then wake and come back, is only tested. (`Scheduler.next_pass`, `oldest_is_free`, `Board.next_pass`.)
+- **No deadlock in the scheduler.** Until the last frame is shown, there's a task or a frame to begin. The oldest task is running, or else has its pixels, needs no spare and is offered. A worker rests only if the demo is over, or the oldest task is running, or a worker is running brief passes, or a frame is ready and is marked as announced to the presenter, and it's told to quit only once playing has ended. That the bells ring, and the threads then wake and come back, is only tested. (`Scheduler.next_pass`, `oldest_is_free`, `Board.next_pass`.)
+- **Every scene gets its memory.** On any budget that's accepted, a scene has the buffers that it counts once the frames before it have been shown. A buffer that's read or updated before any write has its memory when that pass starts. (`Leases.open_next`, `has_all_room`, `Scheduler.supply_scenes`, `Renamer.slot`.)
 - **The smallest budget.** A buffer's lives have just the frames in which it's listed or carried. A budget is refused just if some frame counts more, and the refusal and `smallest_budget` give the most that a frame counts, and the first such frame. The list of that frame's buffers is only tested. (`Lives.of`, `needs.smallest_budget`, `player.plan`.)
 - **The budget holds.** What's set aside never exceeds it, even during a cut, and nor do the black buffers that have been allocated and not dropped. That dropping one frees it, and that the runtime never copies one unless you keep a picture, is only tested, by the peak memory of real runs. (`Renamer`, `Slots`, `board.stays_within_budget`, `player.play`.)
 
 Checked on every call, with a panic if it's wrong:
-- Once the frames before a scene have been shown, there's room for it. So that any budget from the smallest up plays to the end is tested, and not proved.
-- A buffer that's read before it's written has been given its memory, and memory that's given up isn't being drawn on.
+- Memory that's given up isn't being drawn on.
 - A pass that's taken from a queue really is ready, and unless it's the oldest, there really are spares for it.
 - Indexes and sizes, such as a row's number.
 
 Only tested:
 - Whole frames equal those of a plain loop over the passes, and reach your closure in order. That's tried on generated demos of up to 40 passes and 16 buffers, whose scenes begin and end at any frame, in simulated orders of the threads, and on real threads with 1080p frames, with 1,000 passes and with the benchmark.
 - With spares enough, a pass waits only for its pixels, and the oldest that can run goes first. Passes start and finish in random orders, and each choice is compared with a plain scheduler's.
-- Each scene has the spares that it would have by itself, and no more is set aside than the scenes in flight could use. If the budget has room for that, a pass waits only for its pixels, across cuts too. The proofs would allow a plan with no spares at all.
+- At a cut, a scene's buffers and each of its spares come as soon as they fit beside what the earlier frames can use. That's compared with a plain count of pictures on generated demos, and a paced demo keeps its interval on a test's own clock. The proofs would allow a scene to wait until the earlier frames have been shown.
+- Away from its cuts, each scene has the spares that it would have by itself. No more is set aside than the scenes in flight could use. If the budget has room for that, a pass waits only for its pixels, across cuts too. The proofs would allow a plan with no spares at all.
 - No wake-up is lost. Generated demos are played on a test's own clock, with passes from 0 to 7 ms, and after every step no work may be left to a sleeping thread. The threads also run in simulated orders, under a clock that jumps.
 - When brief passes turn slow, all the workers share them. That's tested on such a clock for 40 passes, and on real threads for two.
 - The trace blames exactly the passes that wait for themselves in each scene. That's compared with a model, and with what the scheduler does while a pass is left running.
