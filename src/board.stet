@@ -191,6 +191,8 @@ inline fn Board.finish_pass(edit self, task: Size, worker: u8, edit job: Job) {
 }
 
 inline fn Board.find_pass(edit self, has_runner: Bool) -> Size? {
+  claim @scheduler.next_show() == (old @scheduler).next_show()
+
   if has_runner { @scheduler.next_long_pass() } else { @scheduler.next_pass() }
 }
 

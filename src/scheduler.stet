@@ -360,6 +360,16 @@ inline fn Scheduler.start_binding(edit self, number: Size, coverage: Coverage) -
   placement = @buffers.start(number, coverage)
   @behind_from = proof_only(number + 1)
   if placement.access is :overwrite { @offer_idle_slot(placement.buffer) }
+
+  // A task doesn't use a buffer again once it has overwritten it.
+  prove every later in number + 1..@seats().size {
+    seat = @seats()[later]
+    seat == (old self).seats()[later]
+      and if seat.task == @seats()[number].task {
+        @buffers.idle_for(seat.buffer) == (old @buffers).idle_for(seat.buffer)
+      }
+  }
+
   placement
 }
 

@@ -121,6 +121,7 @@ spec fn Scheduler.has_tasks_of(self, other: Scheduler) -> Bool {
     and @tasks.all.size == other.tasks.all.size
     and every id, task in @tasks.all {
       task.step == other.tasks.all[id].step
+        and task.frame == other.tasks.all[id].frame
         and task.first_binding == other.tasks.all[id].first_binding
         and (task.stage is :running) == (other.tasks.all[id].stage is :running)
         and (task.stage is :finished) == (other.tasks.all[id].stage is :finished)
