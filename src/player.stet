@@ -179,7 +179,8 @@ fn draw(sequence: Sequence, edit job: Job, edit canvases: List<Canvas>) {
     )
   }
 
-  step.effect(job.frame, job.inputs, edit canvases)
+  effect = step.effect.value
+  effect(job.frame, job.inputs, edit canvases)
 
   // If the inputs outlived the pass, their next writer could find them shared, and copy them.
   job.inputs.clear()

@@ -55,8 +55,11 @@ pub data Use { buffer: Size, access: Access }
 pub data Buffer { name: Text, shape: Shape }
 
 // A pass whose buffers have been looked up. Its uses are in the order in which its effect gets
-// them, so the reads come first.
-pub data Step { name: Text, effect: Effect, uses: List<Use>, during: Frames }
+// them, so the reads come first. Copies share the effect, whose settings may be large.
+pub data Step { name: Text, effect: Frozen<Effect>, uses: List<Use>, during: Frames }
+
+// Some frames in which to run a step, which is given by its position in `Sequence.steps`.
+pub data Cue { step: Size, during: Frames }
 
 // What a trace calls the showing of a frame.
 const show_name = "(show)"
@@ -115,7 +118,13 @@ pub fn Sequence.add_pass(edit self, pass: Pass) fails Mistake uses nothing {
   uses = @look_up(pass.reads, :read)
     + @look_up(pass.overwrites, :overwrite)
     + @look_up(pass.updates, :update)
-  @steps.push(Step { name: pass.name, effect: pass.effect, uses, during: pass.during })
+  @steps.push(Step { name: pass.name, effect: Frozen.of(pass.effect), uses, during: pass.during })
+}
+
+// Returns a sequence with the same buffers, and a step for each cue.
+internal fn Sequence.recut(self, cues: [Cue]) -> Sequence {
+  steps = cues.map(cue => Step { ..@steps[cue.step], during: cue.during })
+  Sequence { buffers: @buffers, steps }
 }
 
 internal fn Sequence.find_buffer(self, name: Str) -> Size fails Mistake {
