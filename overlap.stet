@@ -35,8 +35,8 @@ pub type Awaited = trace.Awaited
 pub type Feedback = feedback.Feedback
 pub type Pace = trace.Pace
 
-// Draws frames from number 0 on, and calls `show` with each in turn, on the caller's thread. `show`
-// can edit a copy of `state`, which is returned at the end. If `show` fails, so does this.
+// Draws frames from the start on, and calls `show` with each in turn, on the caller's thread.
+// `show` can edit a copy of `state`, which is returned at the end. If `show` fails, so does this.
 //
 // It starts threads, so only main's own task can call it. A `show` that keeps a frame's picture is
 // safe, but the runtime then has to replace that memory with a copy, which the budget doesn't

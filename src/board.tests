@@ -1,5 +1,6 @@
 import random
 import ./crew
+import ./excerpt { Excerpt }
 import ./scheduler { Limits }
 import ./sketches { Demo, Sketch, sequence_of }
 import ./trace { Event, Trace }
@@ -296,7 +297,8 @@ fn trace_of(
   edit board = studio.board
   expect board.most_bytes() <= budget
   recorded = board.last_frames()
-  Trace.of(demo.sequence(), board.scheduler.leases.lives, recorded, origin, 4, board.most_bytes())
+  whole = Excerpt.of(demo.sequence(), demo.screen, demo.frames, start: 0)
+  Trace.of(whole, board.scheduler.leases.lives, recorded, origin, 4, board.most_bytes())
 }
 
 fn Trace.event(self, frame: Int, pass: Str) -> Event {

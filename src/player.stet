@@ -4,6 +4,7 @@ import cores
 import tasks { Notify }
 import ./board { Bells, Board, Job, Loan }
 import ./crew
+import ./excerpt { Excerpt, Numbering }
 import ./lives { Lives }
 import ./needs
 import ./picture { Canvas, Picture, Sheet }
@@ -28,8 +29,10 @@ pub data Options {
   screen: Text,
   // The most memory for all buffers and spares, at four bytes a pixel.
   budget_bytes: Size,
-  // With none, it plays until `show` says to stop.
+  // The demo's length, counted from frame 0. With none, it plays until `show` says to stop.
   frames: Size? = none,
+  // The first frame to show. Earlier passes run only if their pictures are needed.
+  start: Size = 0,
   // With none, there's one for each core.
   workers: Workers? = none,
   // How many frames may be begun and not yet shown. With none, it's two more than the workers.
@@ -83,30 +86,34 @@ pub fn play<S: Copy + Owned, E: Copy>(
   claim Slots.new.calls.size <= 1
 
   // What's planned is the screen and the frames that the caller asked for.
-  claim before plan(_, shown, bounds, _) {
-    sequence.buffers.get(shown)?.name == options.screen and bounds.frames == options.frames
+  claim before plan(_, shown, bounds, first, _) {
+    sequence.buffers.get(shown)?.name == options.screen
+      and bounds.frames == options.frames
+      and first == options.start
   }
 
   workers = options.workers else min(cores.count(), max_workers)
   screen = find_screen(sequence, options.screen)
   frames_in_flight = options.frames_in_flight else workers + 2
   limits = Limits { frames: options.frames, frames_in_flight }
-  scheduler = plan(sequence, screen, limits, options.budget_bytes)
+  (excerpt, scheduler) = plan(sequence, screen, limits, options.start, options.budget_bytes)
   bells = Bells { workers: List.filled_by(workers, _ => Notify.new()), presenter: Notify.new() }
   lives = copy scheduler.leases.lives
   recording = Recording.new(options.traced_frames)
 
   origin = Clock.monotonic()
   (last_state, recorded, memory_bytes) = with Shared =
-      Board.new(sequence, scheduler, recording, bells, brief_limit) {
+      Board.new(excerpt.sequence, scheduler, recording, bells, brief_limit) {
     // Core 0 is the caller's thread. It gets no worker, so a long pass can't make a frame late.
     (_, shown) = tasks.all(
       () => cores.each(workers + 1, core => if core > 0 {
-        work(sequence, u8(core - 1), bells.workers[core - 1])
+        work(excerpt, u8(core - 1), bells.workers[core - 1])
       }),
       () => {
         // A failure cancels the workers, but a busy one wouldn't notice until it next had to wait.
-        final_state = present(options.interval, bells.presenter, state, show) catch e {
+        final_state = present(
+          excerpt.numbering, options.interval, bells.presenter, state, show,
+        ) catch e {
           Shared.close()
           fail e
         }
@@ -121,7 +128,7 @@ pub fn play<S: Copy + Owned, E: Copy>(
 
   Played {
     state: last_state,
-    trace: Trace.of(sequence, lives, recorded, origin, workers, memory_bytes),
+    trace: Trace.of(excerpt, lives, recorded, origin, workers, memory_bytes),
   }
 }
 
@@ -129,8 +136,14 @@ pub fn find_screen(sequence: Sequence, name: Str) -> Size fails PlayError {
   sequence.find_buffer(name) catch _ { fail :unknown_screen(name) }
 }
 
-fn plan(sequence: Sequence, screen: Size, limits: Limits, budget_bytes: Size) -> Scheduler
-    fails PlayError {
+// The budget has to do for the whole demo, whatever the start.
+fn plan(
+  sequence: Sequence,
+  screen: Size,
+  limits: Limits,
+  start: Size,
+  budget_bytes: Size,
+) -> (Excerpt, Scheduler) fails PlayError {
   spec lives = Lives.of(sequence, screen, limits.frames)
   claim if succeeds {
     not needs.exceed(lives, budget_bytes)
@@ -140,22 +153,35 @@ fn plan(sequence: Sequence, screen: Size, limits: Limits, budget_bytes: Size) ->
       and needs.is_peak(lives, frame, needed)
   }
 
-  claim if succeeds { result.is_for(sequence, screen, limits) }
   claim if succeeds {
-    result.is_at_rest() and result.buffers.renamer.budget == budget_bytes
+    identical(result.0, Excerpt.of(sequence, screen, limits.frames, start))
+      and result.1.is_for(result.0.sequence, screen, Limits { ..limits, frames: result.0.frames })
   }
 
-  Scheduler.new(sequence, screen, limits, budget_bytes) catch e {
+  claim if succeeds {
+    result.1.is_at_rest() and result.1.buffers.renamer.budget == budget_bytes
+  }
+
+  smallest = needs.smallest_budget(sequence, screen, limits.frames)
+  if smallest.frame is some(frame) and smallest.bytes > budget_bytes {
+    fail :budget_too_small(smallest.bytes, frame)
+  }
+
+  excerpt = Excerpt.of(sequence, screen, limits.frames, start)
+  played = Limits { ..limits, frames: excerpt.frames }
+  scheduler = Scheduler.new(excerpt.sequence, screen, played, budget_bytes) catch e {
     fail :budget_too_small(e.needed, e.frame)
   }
+
+  (excerpt, scheduler)
 }
 
-fn work(sequence: Sequence, worker: u8, bell: Notify) {
+fn work(excerpt: Excerpt, worker: u8, bell: Notify) {
   var job = Job.new(Clock.monotonic()), canvases = List<Canvas>()
   while not tasks.is_canceled() {
     job.end = Clock.monotonic()
     match Shared.next_pass(worker, edit job) {
-      :run => draw(sequence, edit job, edit canvases)
+      :run => draw(excerpt, edit job, edit canvases)
       :rest(:wait) => _ = bell.wait()
       :rest(:watch) => _ = bell.wait(crew.watch_interval)
       :quit => return
@@ -164,7 +190,8 @@ fn work(sequence: Sequence, worker: u8, bell: Notify) {
 }
 
 // `canvases` is empty before and after, and is passed in only to be used again.
-fn draw(sequence: Sequence, edit job: Job, edit canvases: List<Canvas>) {
+fn draw(excerpt: Excerpt, edit job: Job, edit canvases: List<Canvas>) {
+  Excerpt { sequence, numbering, .. } = excerpt
   step = sequence.steps[job.step]
   for Use { buffer, access } in step.uses[job.inputs.size..] {
     Loan { slot, memory } = job.loans.pop() else panic("a job has a loan for each of its outputs")
@@ -180,7 +207,7 @@ fn draw(sequence: Sequence, edit job: Job, edit canvases: List<Canvas>) {
   }
 
   effect = step.effect.value
-  effect(job.frame, job.inputs, edit canvases)
+  effect(numbering.number_of(job.frame), job.inputs, edit canvases)
 
   // If the inputs outlived the pass, their next writer could find them shared, and copy them.
   job.inputs.clear()
@@ -194,6 +221,7 @@ fn draw(sequence: Sequence, edit job: Job, edit canvases: List<Canvas>) {
 }
 
 fn present<S: Copy + Owned, E: Copy>(
+  numbering: Numbering,
   interval: Duration,
   bell: Notify,
   first_state: S,
@@ -203,10 +231,16 @@ fn present<S: Copy + Owned, E: Copy>(
   loop {
     :ok(order) = bell.wait_for_item(() => Shared.next_show(edit job)) else fail PlayError.canceled
     if order is :quit { break }
-    due = wait_for_turn(due) + interval
+    var flow = Flow.go_on
+    if job.frame < numbering.lead_in {
+      job.inputs.clear()
+    } else {
+      due = wait_for_turn(due) + interval
+      number = numbering.number_of(job.frame)
+      job.start = Clock.monotonic()
+      flow = show(edit state, Frame { number, picture: job.inputs.remove(0) })
+    }
 
-    job.start = Clock.monotonic()
-    flow = show(edit state, Frame { number: job.frame, picture: job.inputs.remove(0) })
     job.end = Clock.monotonic()
     Shared.finish_show(edit job)
     if flow is :stop { break }

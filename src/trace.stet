@@ -2,6 +2,7 @@
 
 part summary, timeline
 
+import ./excerpt { Excerpt }
 import ./feedback { Feedback }
 import ./lives { Lives }
 import ./recording { Record, Recorded }
@@ -20,6 +21,7 @@ pub data Event {
   end: Duration,
   // The buffers for which it was given other memory, since theirs was still in use.
   renamed: List<Text>,
+  // It's none if that pass was before the start.
   awaited: Awaited?,
   // A buffer for which it had no spare, or no memory yet, at a time when a worker was free to run
   // it.
@@ -38,18 +40,26 @@ pub data Trace {
 }
 
 internal fn Trace.of(
-  sequence: Sequence,
+  excerpt: Excerpt,
   lives: Lives,
   recorded: Recorded,
   origin: MonotonicTime,
   workers: Size,
   memory_bytes: Size,
 ) -> Trace {
+  Excerpt { sequence, numbering, .. } = excerpt
   uses = lives.uses
-  loops = feedback.find(sequence, lives, recorded.records)
-  var events = List<Event>(), binding = 0
-  events.reserve_exact(recorded.records.size)
-  for record in recorded.records {
+  first = recorded.records.partition_point(record => record.frame < numbering.lead_in)
+  (untraced, records) = (recorded.records[..first], recorded.records[first..])
+  loops = feedback.find(sequence, lives, records).map(found => Feedback {
+    ..found,
+    first_frame: numbering.number_of(found.first_frame),
+    last_frame: numbering.number_of(found.last_frame),
+  })
+
+  var events = List<Event>(), binding = untraced.sum(record => uses[record.step].size)
+  events.reserve_exact(records.size)
+  for record in records {
     var renamed = List<Text>()
     renamed.reserve_exact(
       recorded.is_renamed[binding..binding + uses[record.step].size].count(flag => flag)
@@ -59,31 +69,37 @@ internal fn Trace.of(
       binding += 1
     }
 
-    events.push(event_of(sequence, lives, record, renamed, origin))
+    events.push(event_of(excerpt, lives, record, renamed, origin))
   }
 
   Trace { events, feedback: loops, workers, memory_bytes }
 }
 
 fn event_of(
-  sequence: Sequence,
+  excerpt: Excerpt,
   lives: Lives,
   record: Record,
   take renamed: List<Text>,
   origin: MonotonicTime,
 ) -> Event {
+  Excerpt { sequence, numbering, .. } = excerpt
+  var awaited: Awaited? = none
+  if record.holds.awaited is some(hold) and record.frame - hold.frames_back >= numbering.lead_in {
+    awaited = Awaited {
+      pass: sequence.step_name(hold.step),
+      frame: numbering.number_of(record.frame - hold.frames_back),
+      buffer: name_of(sequence, lives, lives.uses[record.step][hold.use].buffer),
+    }
+  }
+
   Event {
-    frame: record.frame,
+    frame: numbering.number_of(record.frame),
     pass: sequence.step_name(record.step),
     worker: record.worker.map(worker => Size(worker)),
     start: record.start - origin,
     end: record.end - origin,
     renamed,
-    awaited: record.holds.awaited.map(hold => Awaited {
-      pass: sequence.step_name(hold.step),
-      frame: record.frame - hold.frames_back,
-      buffer: name_of(sequence, lives, lives.uses[record.step][hold.use].buffer),
-    }),
+    awaited,
     lacked_spare: record.holds.lacked_spare.map(life => name_of(sequence, lives, life)),
   }
 }
