@@ -4,7 +4,8 @@ import overlap {
   Canvas, Flow, Frame, Frames, Options, Pass, Picture, Pixel, Played, Sequence, Trace,
 }
 import sim
-import ../src/sketches { Demo }
+import tasks
+import ../src/sketches { Demo, buffer_name }
 
 const far = 1_000_000_000_000
 const ten_frames = Options { screen: "a", budget_bytes: 400, frames: 10, workers: 4 }
@@ -142,4 +143,83 @@ test "the trace covers the last frames, but none before the start" {
   expect frames_of(play(one_pass(paint), Options { ..options, start: 3 }).trace)
     == [15, 16, 17, 18, 19]
   expect frames_of(play(one_pass(paint), Options { ..options, start: 18 }).trace) == [18, 19]
+}
+
+test "a texture that was loaded long before the start is there" {
+  var sequence = Demo.with_buffers([(20, 20), (20, 20)], frames: 0).sequence()
+  during = Frames { start: 41, end: 43 }
+  sequence.add_pass(Pass { name: "load", effect: paint, overwrites: ["b"], during })
+  add_scene(edit sequence, "c", Frames { end: far }, forbidden, forbidden)
+  sequence.add_pass(Pass { name: "use", effect: spread, reads: ["b"], overwrites: ["a"] })
+
+  options = Options { ..ten_frames, budget_bytes: 3600, frames: none, start: far }
+  expect first_three(sequence, options)
+    == List.filled_by(3, at => Shot { number: far + at, pixel: 42 })
+}
+
+type Few = Size where 1 <= it <= 4
+
+// Showing is slow, so the workers get as far ahead as they can.
+fn play_from(
+  demo: Demo,
+  start: Size,
+  budget_bytes: Size,
+  workers: Few = 3,
+  frames_in_flight: Few = 4,
+) -> Played<List<List<Pixel>>> {
+  screen = buffer_name(demo.screen)
+  options = Options { screen, budget_bytes, frames: demo.frames, start, workers, frames_in_flight }
+  overlap.play(demo.sequence(), options, List<List<Pixel>>(), (edit shown, frame) => {
+    expect frame.number == start + shown.size
+    shown.push(frame.picture.pixels())
+    _ = tasks.sleep(10ms)
+    :go_on
+  })
+}
+
+fn passes_from(trace: Trace, start: Int) -> List<Text> {
+  trace.events.filter(event => event.frame >= start).map(event => "{event.frame} {event.pass}")
+}
+
+test "from any start, and on any budget that's enough, the frames are the whole demo's" (
+  seed: u32,
+  spare: u16,
+  workers: Few,
+  in_flight: Few,
+) {
+  demo = each(Demo.random(seed), Demo.choppy(seed))
+  budget = demo.least_bytes() + each(0, spare % 2000)
+  (frames, whole) = (demo.frames_in_order(), play_from(demo, 0, budget).trace)
+  for start in 1..=demo.frames {
+    played = play_from(demo, start, budget, workers, in_flight)
+    expect played.state == frames[start..] and played.trace.memory_bytes <= budget
+    expect passes_from(played.trace, 0) == passes_from(whole, start)
+  }
+}
+
+// Pass 1 zooms b, which it feeds from c, and pass 2 adds b to the screen. Pass 3 draws d just once.
+fn with_feedback() -> Demo {
+  var demo = Demo.with_buffers([(2, 2), (3, 1), (1, 3)], frames: 8)
+  demo.add([(3, :read), (2, :overwrite)], 3, none)
+  demo.add([(2, :read), (1, :zoom)], 3, none)
+  demo.add([(1, :read), (0, :update)], 3, none)
+  demo.add([(3, :overwrite)], 1, 2)
+  demo
+}
+
+test "however the threads take turns in the lead-in, the frames are the same" {
+  demo = with_feedback()
+  budget = demo.least_bytes() + each(0, 12, 420)
+  expect simulate(only: [], () => play_from(demo, 5, budget).state) == demo.frames_in_order()[5..]
+}
+
+test "the trace has the demo's own numbers, and nothing of the lead-in" {
+  trace = play_from(with_feedback(), 5, 1000, workers: 1).trace
+  expect trace.feedback.map(found => (found.passes, found.first_frame, found.last_frame)).sorted()
+    == [(["pass 1"], 5, 7), (["pass 2", "(show)"], 5, 7)]
+
+  updates = trace.events.filter(event => event.pass == "pass 2")
+  expect updates.map(event => event.awaited?.frame) == [none, 5, 6]
+  expect updates.all(event => event.renamed.is_empty())
+  expect trace.events.all(event => event.pass != "pass 1" or event.renamed == ["b"])
 }
