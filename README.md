@@ -53,7 +53,8 @@ fn main() {
 |-|-|-|
 | `screen` | The buffer that's shown after each frame | |
 | `budget_bytes` | The most memory for buffers and spares | |
-| `frames` | How many frames to play | until `:stop` |
+| `frames` | The demo's length, counted from frame 0 | until `:stop` |
+| `start` | The first frame to show | 0 |
 | `workers` | How many passes may run at once, from 1 to 255 | one for each core |
 | `frames_in_flight` | How many frames are begun and not yet shown. Each takes a little memory outside the budget | `workers` + 2 |
 | `interval` | The time between frames. Without one, overlapped frames can arrive in bunches | `0s` |
@@ -61,12 +62,27 @@ fn main() {
 
 Passes that take less than 50 µs run one after another on one worker, unless spreading them turns out to be faster. If one of them is suddenly slow, the rest are spread over all the workers as soon as it ends, or within about 2 ms if it's still running.
 
+## Starting at a given frame
+With `frames: 100` and `start: 90`, frames 90 to 99 are shown. They keep their numbers, for your closure and for the effects, and have the same pixels as when you play from 0. The start is shown as soon as it's ready, and the interval counts from there. A start at or past the end runs nothing and shows nothing.
+
+Earlier frames aren't shown, paced or traced, and their passes run only if the frames from the start on need their pictures. Those passes are the *lead-in*:
+
+| If the frames from the start on | The lead-in is |
+|-|-|
+| draw all that they use | nothing, however far off the start is |
+| use an earlier picture, such as a texture | the last pass that drew it, and those that fed that one |
+| carry on a feedback effect, such as a zoomer or a trail | that effect's whole history, and the passes that fed it |
+
+So only feedback makes a start slow. To shorten its history, overwrite its buffer in the first frame of its scene.
+
+The smallest budget doesn't depend on the start, so one that you try a scene on will do for the whole demo.
+
 ## The budget
 A *scene* is a run of frames with the same passes. Scenes share the budget, whatever their buffers' sizes, so the smallest budget is the most that any one frame counts, at four bytes a pixel. A buffer counts in a frame if:
 - it's the screen, or one of that frame's passes lists it; or
 - it's *carried*: an earlier frame wrote it, and its next use is a read or an update.
 
-It counts twice if one pass both reads and overwrites it. Only the frames that you ask for are looked at, or all of them if you give no number. `play` refuses less, and says what it needs and in which frame. You can also ask first, which starts no threads and allocates no pixels:
+It counts twice if one pass both reads and overwrites it. Frames are looked at from 0, whatever the start, up to the number that you give, or without end if you give none. `play` refuses less, and says what it needs and in which frame. You can also ask first, which starts no threads and allocates no pixels:
 
 ```stet
 import demos/overlap { Canvas, Frames, Pass, Picture, Sequence }
@@ -109,6 +125,7 @@ What a scene gives up goes to a buffer of the same size, or is freed. Stet's all
 ## The demo
     stet build demo/main.stet -o tmp/demo
     tmp/demo --zoom --watch                 # plays in the terminal
+    tmp/demo --zoom --watch --start 90      # plays just frames 90 to 119
     tmp/demo --timeline tmp/free.svg        # frames overlap freely
     tmp/demo --budget 11520000              # no spares: slower, with the same checksum
     tmp/demo --zoom --timeline tmp/zoom.svg # a feedback effect holds the frames back

@@ -11,7 +11,8 @@ data Settings {
   watch: Bool,                         // draw the frames in the terminal, 30 a second
   width: Side = 1280,                  // in pixels
   height: Side = 720,                  // in pixels
-  frames: Size = 120,                  // how many frames to play
+  frames: Size = 120,                  // how many frames the demo has
+  start: Size = 0,                     // the first frame to show
   budget: Size = 64_000_000,           // bytes for buffers and spares
   workers: overlap.Workers?,           // by default, one for each core
   in_flight: overlap.FramesInFlight?,  // by default, two more than the workers
@@ -87,7 +88,7 @@ fn build_sequence(settings: Settings) -> Sequence {
 fn show(edit seen: Seen, frame: Frame, settings: Settings) -> Flow {
   seen.checksum = (seen.checksum *% 0x100_0000_01b3) ^ u64(checksum(frame.picture.pixels()))
   if frame.number == settings.frames - 1 { seen.last = frame.picture }
-  if settings.watch { io.write_stdout(for_terminal(frame)) }
+  if settings.watch { io.write_stdout(for_terminal(frame, settings.start)) }
   :go_on
 }
 
@@ -98,9 +99,9 @@ simd fn checksum(pixels: [u32]) -> u32 {
 }
 
 // Each character is two pixels, one above the other.
-fn for_terminal(frame: Frame) -> Text {
+fn for_terminal(frame: Frame, start: Size) -> Text {
   picture = frame.picture
-  var text: Text = if frame.number == 0 { "" } else { "\u{1b}[{terminal_rows}A" }
+  var text: Text = if frame.number == start { "" } else { "\u{1b}[{terminal_rows}A" }
   for line in 0..terminal_rows {
     upper = picture.row(2 * line * picture.height / (2 * terminal_rows))
     lower = picture.row((2 * line + 1) * picture.height / (2 * terminal_rows))
@@ -129,6 +130,7 @@ fn main() -> u8 {
     screen: "screen",
     budget_bytes: settings.budget,
     frames: settings.frames,
+    start: settings.start,
     workers: settings.workers,
     frames_in_flight: settings.in_flight,
     interval: if settings.watch { 1s / 30 } else { 0s },

@@ -38,3 +38,13 @@ compare 328 --width 4 --height 4 --frames 5000 --zoom
   --still "$folder/last.ppm" > /dev/null
 grep -q '</svg>' "$folder/trace.svg"
 test "$(wc -c < "$folder/last.ppm")" -eq $((13 + 65 * 37 * 3))
+
+# A start changes no pixel, even of a zoomer. Only the frames after it move the terminal's cursor.
+"$folder/demo" --zoom --frames 30 --still "$folder/whole.ppm" > /dev/null
+"$folder/demo" --zoom --frames 30 --start 27 --watch --still "$folder/last.ppm" > "$folder/started"
+cmp "$folder/whole.ppm" "$folder/last.ppm"
+grep -q '^Frames 27 to 29' "$folder/started"
+test "$(grep -c '\[22A' "$folder/started")" = 2
+
+"$folder/demo" --start 500 > "$folder/started"
+grep -q '^No frames were traced' "$folder/started"
