@@ -3,9 +3,9 @@
 // It's a sequence of its own, whose frames count from 0 and have no gaps. So frames that are left
 // out cost nothing, and those that remain overlap and share the budget as any others do.
 
-import ./lead_in { Outline }
+import ./lead_in
 import ./lives { Span }
-import ./sequence { Cue, Frames, Sequence }
+import ./sequence { Cue, Frames, Sequence, Step }
 
 pub data Excerpt { sequence: Sequence, frames: Size, numbering: Numbering }
 
@@ -32,21 +32,19 @@ fn Numbering.add(edit self, span: Span) -> Span {
 pub fn Excerpt.of(demo: Sequence, screen: Size, frames: Size?, start: Size) -> Excerpt {
   end = frames else Size.largest()
   first = min(start, end)
-  outline = Outline.of(demo, screen, frames)
 
   // For each step, these are the excerpt's frames in which it runs.
   var runs = List.filled(demo.steps.size, List<Span>()), numbering = Numbering { start: first }
-  for stretch in reverse outline.lead_in(first) {
+  for stretch in reverse lead_in.find(demo, screen, Span { start: first, end }) {
     span = numbering.add(stretch.span)
     for step in stretch.steps { add_run(edit runs[step], span) }
   }
 
   skipped = first - numbering.lead_in
-  for step in 0..runs.size {
-    span = outline.spans[step]
-    (from, to) = (max(span.start, first), min(span.end, end))
+  for at, Step { during, .. } in demo.steps {
+    (from, to) = (max(during.start, first), min(during.end else end, end))
     if from < to {
-      add_run(edit runs[step], Span { start: from - skipped, end: to - skipped })
+      add_run(edit runs[at], Span { start: from - skipped, end: to - skipped })
     }
   }
 

@@ -8,7 +8,7 @@ const far = 1_000_000_000_000
 fn three_buffers() -> Demo { Demo.with_buffers(List.filled(3, (2, 2)), frames: 2 * far) }
 
 fn stretches_of(demo: Demo, start: Size) -> List<Stretch> {
-  Outline.of(demo.sequence(), demo.screen, demo.frames).lead_in(start).reversed()
+  find(demo.sequence(), demo.screen, Span { start, end: demo.frames }).reversed()
 }
 
 fn described(demo: Demo, start: Size) -> List<Text> {

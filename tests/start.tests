@@ -223,3 +223,10 @@ test "the trace has the demo's own numbers, and nothing of the lead-in" {
   expect updates.all(event => event.renamed.is_empty())
   expect trace.events.all(event => event.pass != "pass 1" or event.renamed == ["b"])
 }
+
+test "a pass's frames may be as far off as an Int allows" {
+  (low, high) = (Int.min_value(), Int.max_value())
+  var demo = with_feedback()
+  demo.add([(3, :update)], each(low, 2, high), each(low, 2, 4, high))
+  expect play_from(demo, 5, demo.least_bytes()).state == demo.frames_in_order()[5..]
+}
