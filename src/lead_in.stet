@@ -4,22 +4,48 @@
 // It walks back from the start, and keeps a flag for each buffer that says whether the picture that
 // it has there is *wanted*. A pass is needed if it writes one that is, and then so are its inputs.
 
-import ./lives { Span }
-import ./sequence { Sequence, Step, Use }
+part proofs/lead_in
+
+import ./lives { Deed, Span, has_use }
+import ./script { runs_in }
+import ./sequence { Sequence, Step, Use, are_allowed }
 
 // Some steps that run in each of these frames.
 pub data Stretch { span: Span, steps: List<Size> }
 
 // Returns the stretches with the latest first. Its time doesn't depend on how long the scenes are.
 pub fn find(demo: Sequence, screen: Size, shown: Span) -> List<Stretch> {
+  claim go_back(result, demo.steps, 0, shown.start)
+  claim Selection { steps: demo.steps, screen, shown, stretches: result }.is_complete_from(0)
+
   var wanted = wanted_by(demo, screen, shown), stretches = List<Stretch>(), end = shown.start
   while last_frame_to_write(demo.steps, wanted, end) is some(frame) {
+    invariant 0 <= end <= shown.start and go_back(stretches, demo.steps, end, shown.start)
+    invariant Selection { steps: demo.steps, screen, shown, stretches }.is_complete_from(end)
+    invariant Selection { steps: demo.steps, screen, shown, stretches }.wants(wanted, end)
+
     scene = scene_up_to(demo.steps, frame)
     end = scene.span.end
     while end > scene.span.start {
+      invariant scene.span.start <= end <= scene.span.end
+        and go_back(stretches, demo.steps, end, shown.start)
+      invariant Selection { steps: demo.steps, screen, shown, stretches }.is_complete_from(end)
+      invariant Selection { steps: demo.steps, screen, shown, stretches }.wants(wanted, end)
+
+      spec later = Selection { steps: demo.steps, screen, shown, stretches }
+      spec after = wanted
       stretch = walk_stretch(demo.steps, scene, end, edit wanted)
+      spec walk = FrameWalk {
+        steps: demo.steps,
+        playing: scene.steps,
+        needed: stretch.steps,
+        after,
+      }
+
+      spec span = stretch.span
       end = stretch.span.start
       if not stretch.steps.is_empty() { stretches.push(stretch) }
+      proof add_stretch(later, Selection { ..later, stretches }, scene, span, walk, wanted)
     }
   }
 
@@ -28,26 +54,49 @@ pub fn find(demo: Sequence, screen: Size, shown: Span) -> List<Stretch> {
 
 // A buffer is wanted if its first use in these frames is to be read, updated or shown.
 fn wanted_by(demo: Sequence, screen: Size, shown: Span) -> List<Bool> {
+  claim Selection { steps: demo.steps, screen, shown, stretches: [] }.wants(result, shown.start)
+
   var wanted = List.filled(demo.buffers.size, false)
   var first_used = List.filled(demo.buffers.size, shown.end)
-  for step in demo.steps {
-    frame = max(step.during.start, shown.start)
-    if not step.during.has(frame) { continue }
-    for Use { buffer, access } in step.uses {
-      if frame < first_used[buffer] {
-        (first_used[buffer], wanted[buffer]) = (frame, access is not :overwrite)
-      }
+  for done, step in demo.steps {
+    invariant every buffer, first in first_used {
+      first <= shown.end and is_first_use(demo.steps, done, shown, buffer, first, wanted[buffer])
     }
+
+    frame = max(step.during.start, shown.start)
+    if step.during.has(frame) { note_uses(step.uses, frame, edit first_used, edit wanted) }
   }
 
   if shown.start < first_used[screen] { wanted[screen] = true }
   wanted
 }
 
+fn note_uses(uses: [Use], frame: Int, edit first_used: [Int], edit wanted: [Bool]) {
+  proved require are_allowed(uses) and wanted.size == first_used.size
+  claim every buffer, earlier in old first_used {
+    if frame < earlier and has_use(uses, buffer, :list) {
+      first_used[buffer] == frame and wanted[buffer] == has_use(uses, buffer, :need)
+    } else {
+      first_used[buffer] == earlier and wanted[buffer] == (old wanted)[buffer]
+    }
+  }
+
+  for Use { buffer, access } in uses {
+    if frame < first_used[buffer] {
+      (first_used[buffer], wanted[buffer]) = (frame, access is not :overwrite)
+    }
+  }
+}
+
 // Returns the last frame before `end` in which a wanted buffer is written.
 fn last_frame_to_write(steps: [Step], wanted: [Bool], end: Int) -> Int? {
+  claim if result is some(frame) { 0 <= frame < end }
+  claim writes_end_by(steps, 0, wanted, result else -1, end)
+
   var found = -1
-  for step in reverse steps {
+  for at, step in reverse steps {
+    invariant writes_end_by(steps, at, wanted, found, end)
+
     if step.during.start >= end { continue }
     until = min(step.during.end else end, end)
     if until > max(found + 1, step.during.start) and writes_any(step.uses, wanted) {
@@ -60,8 +109,18 @@ fn last_frame_to_write(steps: [Step], wanted: [Bool], end: Int) -> Int? {
 
 // Returns this frame's scene, without its later frames.
 fn scene_up_to(steps: [Step], frame: Int) -> Stretch {
+  proved require frame >= 0
+  claim result.is_scene_of(steps) and result.span.start <= frame and result.span.end == frame + 1
+
   var start = 0, playing = List<Size>()
   for at, Step { during, .. } in steps {
+    invariant 0 <= start <= frame
+    invariant every point: Point {
+      if start <= point.frame <= frame {
+        has_step(playing, point.step) == (point.step < at and runs_at(steps, point))
+      }
+    }
+
     if during.has(frame) {
       playing.push(at)
       start = max(start, during.start)
@@ -76,6 +135,18 @@ fn scene_up_to(steps: [Step], frame: Int) -> Stretch {
 // Takes `wanted` back through the frame before `end`. If that leaves the same buffers wanted, all
 // of the scene's earlier frames need the same steps, and so are in the same stretch.
 fn walk_stretch(steps: [Step], scene: Stretch, end: Int, edit wanted: [Bool]) -> Stretch {
+  proved require scene.is_in_order() and every step in steps { are_allowed(step.uses) }
+  claim FrameWalk {
+    steps,
+    playing: scene.steps,
+    needed: result.steps,
+    after: old wanted,
+  }.has_reached(0, wanted)
+
+  claim every step in result.steps { has_step(scene.steps, step) }
+  claim result.span.end == end
+    and result.span.start == if wanted == old wanted { scene.span.start } else { end - 1 }
+
   after = copy wanted
   needed = walk_frame(steps, scene, edit wanted)
 
@@ -91,8 +162,23 @@ fn walk_stretch(steps: [Step], scene: Stretch, end: Int, edit wanted: [Bool]) ->
 
 // Takes `wanted` from the end of a frame to its beginning, and returns the steps that are needed.
 fn walk_frame(steps: [Step], scene: Stretch, edit wanted: [Bool]) -> List<Size> {
+  proved require scene.is_in_order() and every step in steps { are_allowed(step.uses) }
+  claim FrameWalk { steps, playing: scene.steps, needed: result, after: old wanted }.has_reached(
+    0,
+    wanted,
+  )
+  claim every step in result { has_step(scene.steps, step) }
+
   var needed = List<Size>()
-  for step in reverse scene.steps {
+  for at, step in reverse scene.steps {
+    invariant FrameWalk { steps, playing: scene.steps, needed, after: old wanted }.has_reached(
+      scene.steps.get(at) else steps.size,
+      wanted,
+    )
+    invariant every other in needed {
+      has_step(scene.steps, other) and other >= (scene.steps.get(at) else steps.size)
+    }
+
     if not writes_any(steps[step].uses, wanted) { continue }
     needed.push(step)
     want_inputs(steps[step].uses, edit wanted)
@@ -103,6 +189,13 @@ fn walk_frame(steps: [Step], scene: Stretch, edit wanted: [Bool]) -> List<Size> 
 
 // A step's reads come first, so a buffer that it reads and overwrites ends up wanted.
 fn want_inputs(uses: [Use], edit wanted: [Bool]) {
+  proved require are_allowed(uses)
+  claim every buffer: Size {
+    is_wanted(wanted, buffer)
+      == (has_use(uses, buffer, :need)
+        or (is_wanted(old wanted, buffer) and not has_use(uses, buffer, :write)))
+  }
+
   for use in reverse uses { wanted[use.buffer] = use.access is not :overwrite }
 }
 

@@ -82,7 +82,7 @@ pub spec fn step_before(steps: [u32], at: Int) -> Int {
   if 0 < at <= steps.size { steps[at - 1] } else { -1 }
 }
 
-spec fn runs_in(frames: Frames, frame: Int) -> Bool {
+pub spec fn runs_in(frames: Frames, frame: Int) -> Bool {
   frames.start <= frame and not has_ended(frames, frame)
 }
 

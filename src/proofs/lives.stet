@@ -88,7 +88,7 @@ spec fn is_carried_to(
 }
 
 // To need a life is to read or update it.
-type Deed = list | write | need
+pub type Deed = list | write | need
 
 spec fn does(step: Size, uses: [[Use]], spans: [Span], life: Int, deed: Deed) -> Bool {
   step < uses.size
@@ -97,7 +97,7 @@ spec fn does(step: Size, uses: [[Use]], spans: [Span], life: Int, deed: Deed) ->
     and has_use(uses[step], life, deed)
 }
 
-spec fn has_use(uses: [Use], life: Int, deed: Deed) -> Bool {
+pub spec fn has_use(uses: [Use], life: Int, deed: Deed) -> Bool {
   any use in uses {
     use.buffer == life
       and not (deed is :write and use.access is :read)
