@@ -15,20 +15,19 @@ pub data Stretch { span: Span, steps: List<Size> }
 
 // Returns the stretches with the latest first. Its time doesn't depend on how long the scenes are.
 pub fn find(demo: Sequence, screen: Size, shown: Span) -> List<Stretch> {
-  claim go_back(result, demo.steps, 0, shown.start)
+  claim go_back(result, 0, shown.start) and every stretch in result { stretch.is_of(demo.steps) }
   claim Selection { steps: demo.steps, screen, shown, stretches: result }.is_complete_from(0)
 
   var wanted = wanted_by(demo, screen, shown), stretches = List<Stretch>(), end = shown.start
   while last_frame_to_write(demo.steps, wanted, end) is some(frame) {
-    invariant 0 <= end <= shown.start and go_back(stretches, demo.steps, end, shown.start)
+    invariant 0 <= end <= shown.start and go_back(stretches, end, shown.start)
     invariant Selection { steps: demo.steps, screen, shown, stretches }.is_complete_from(end)
     invariant Selection { steps: demo.steps, screen, shown, stretches }.wants(wanted, end)
 
     scene = scene_up_to(demo.steps, frame)
     end = scene.span.end
     while end > scene.span.start {
-      invariant scene.span.start <= end <= scene.span.end
-        and go_back(stretches, demo.steps, end, shown.start)
+      invariant scene.span.start <= end <= scene.span.end and go_back(stretches, end, shown.start)
       invariant Selection { steps: demo.steps, screen, shown, stretches }.is_complete_from(end)
       invariant Selection { steps: demo.steps, screen, shown, stretches }.wants(wanted, end)
 
@@ -143,6 +142,7 @@ fn walk_stretch(steps: [Step], scene: Stretch, end: Int, edit wanted: [Bool]) ->
     after: old wanted,
   }.has_reached(0, wanted)
 
+  claim result.steps.all_distinct(step => step)
   claim every step in result.steps { has_step(scene.steps, step) }
   claim result.span.end == end
     and result.span.start == if wanted == old wanted { scene.span.start } else { end - 1 }
@@ -167,6 +167,7 @@ fn walk_frame(steps: [Step], scene: Stretch, edit wanted: [Bool]) -> List<Size> 
     0,
     wanted,
   )
+  claim result.all_distinct(step => step)
   claim every step in result { has_step(scene.steps, step) }
 
   var needed = List<Size>()

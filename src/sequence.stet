@@ -123,6 +123,8 @@ pub fn Sequence.add_pass(edit self, pass: Pass) fails Mistake uses nothing {
 
 // Returns a sequence with the same buffers, and a step for each cue.
 internal fn Sequence.recut(self, cues: [Cue]) -> Sequence {
+  claim result.is_recut_from(self, cues)
+
   steps = cues.map(cue => Step { ..@steps[cue.step], during: cue.during })
   Sequence { buffers: @buffers, steps }
 }
@@ -166,6 +168,13 @@ spec fn Sequence.are_uses_of(self, uses: [Use], pass: Pass) -> Bool {
         == if at < pass.reads.size { pass.reads[at] } else { written[at - pass.reads.size] }
       and (use.access is :read) == (at < pass.reads.size)
       and (use.access is :update) == (at >= pass.reads.size + pass.overwrites.size)
+  }
+}
+
+internal spec fn Sequence.is_recut_from(self, whole: Sequence, cues: [Cue]) -> Bool {
+  @buffers == whole.buffers and @steps.size == cues.size and every at, cue in cues {
+    cue.step < whole.steps.size
+      and identical(@steps[at], Step { ..whole.steps[cue.step], during: cue.during })
   }
 }
 

@@ -45,10 +45,11 @@ pub spec fn has_step(steps: [Size], step: Int) -> Bool {
   any other in steps { other == step }
 }
 
-// Whether they go back from `end` to no further than `start`, and have only passes of the demo.
-pub spec fn go_back(stretches: [Stretch], steps: [Step], start: Int, end: Int) -> Bool {
+// Whether they go back from `end` to no further than `start`, and none has a step twice.
+pub spec fn go_back(stretches: [Stretch], start: Int, end: Int) -> Bool {
   (every stretch in stretches {
-    start <= stretch.span.start < stretch.span.end <= end and stretch.is_of(steps)
+    start <= stretch.span.start < stretch.span.end <= end
+      and stretch.steps.all_distinct(step => step)
   })
     and every at in 0..stretches.size {
       every later in 0..at { stretches[at].span.end <= stretches[later].span.start }
