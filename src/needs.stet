@@ -1,9 +1,10 @@
 // Works out the memory that each scene can't do without, and so the smallest budget.
 
-part proofs/needs
+part proofs/counts, proofs/needs
 
-import ./lives { Lives, Span }
-import ./sequence { Sequence, Use, are_allowed }
+import ./lead_in { Point, does_at, is_left_alone, runs_at }
+import ./lives { Deed, Lives, Span, has_use, is_carried_to }
+import ./sequence { Sequence, Step, Use, are_allowed }
 
 // A scene's frames, and what each of them counts.
 pub data Need { span: Span, bytes: i128 }

@@ -70,7 +70,7 @@ spec fn is_accounted_for(
 
 // Whether a life was written before this frame, and its next use is a read or an update by this
 // step.
-spec fn is_carried_to(
+pub spec fn is_carried_to(
   next: Int,
   life: Int,
   frame: Int,
