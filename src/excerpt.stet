@@ -3,10 +3,11 @@
 // It's a sequence of its own, whose frames count from 0 and have no gaps. So frames that are left
 // out cost nothing, and those that remain overlap and share the budget as any others do.
 
-part proofs/excerpt
+part proofs/excerpt, proofs/excerpt_budget
 
 import ./lead_in { Point, Selection, Stretch, does_at, feeds, go_back, has_step, is_in, runs_at }
-import ./lives { Span }
+import ./lives { Lives, Span }
+import ./needs
 import ./script { runs_in }
 import ./sequence { Cue, Frames, Sequence, Step }
 

@@ -4,7 +4,7 @@ import cores
 import tasks { Notify }
 import ./board { Bells, Board, Job, Loan }
 import ./crew
-import ./excerpt { Excerpt, Numbering }
+import ./excerpt { Excerpt, Numbering, Pair, fits_same_budget }
 import ./lives { Lives }
 import ./needs
 import ./picture { Canvas, Picture, Sheet }
@@ -169,6 +169,18 @@ fn plan(
 
   excerpt = Excerpt.of(sequence, screen, limits.frames, start)
   played = Limits { ..limits, frames: excerpt.frames }
+
+  // An excerpt needs no more than its demo, so it's never refused.
+  spec pair = Pair {
+    demo: sequence,
+    screen,
+    frames: limits.frames,
+    demo_lives: lives,
+    excerpt,
+    lives: Lives.of(excerpt.sequence, screen, played.frames),
+  }
+
+  proof fits_same_budget(pair, budget_bytes)
   scheduler = Scheduler.new(excerpt.sequence, screen, played, budget_bytes) catch e {
     fail :budget_too_small(e.needed, e.frame)
   }

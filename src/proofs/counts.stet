@@ -315,3 +315,10 @@ proof fn one_life_counts(lives: Lives, frame: Int, count: Int, buffer: Size) {
 
   if count > 0 { one_life_counts(lives, frame, count - 1, buffer) }
 }
+
+pub proof fn only_played_frames_count(lives: Lives, frame: Int, count: Int) {
+  require 0 <= count <= lives.all.size, not is_played(lives, frame)
+  claim bytes_in(lives, frame, count) == 0
+
+  if count > 0 { only_played_frames_count(lives, frame, count - 1) }
+}

@@ -1,0 +1,181 @@
+// Proves that an excerpt fits any budget that its demo does. Each of its frames counts no more than
+// the demo's frame with that number, since it lists, carries and zooms no other buffers.
+
+part of excerpt
+
+// A demo and an excerpt of it, each with its lives.
+pub spec data Pair {
+  demo: Sequence,
+  screen: Size,
+  frames: Size?,
+  demo_lives: Lives,
+  excerpt: Excerpt,
+  lives: Lives,
+}
+
+pub spec fn Pair.is_valid(self) -> Bool {
+  @demo_lives.is_for(@demo, @screen, @frames)
+    and @lives.is_for(@excerpt.sequence, @screen, @excerpt.frames)
+    and @lives.keep_nothing_idle()
+    and @excerpt.is_part_of(@demo)
+    and @excerpt.has_its_inputs(@demo)
+    and @excerpt.numbering.number(@excerpt.frames) <= @demo_lives.end()
+}
+
+pub proof fn fits_same_budget(pair: Pair, budget: Size) {
+  require pair.is_valid(), not needs.exceed(pair.demo_lives, budget)
+  claim every frame: Int { needs.counted(pair.lives, frame) <= budget }
+
+  prove every frame: Int {
+    if not needs.is_played(pair.lives, frame) { needs.counted(pair.lives, frame) == 0 }
+  } by {
+    needs.only_played_frames_count(pair.lives, frame, pair.lives.all.size)
+  }
+
+  prove every frame: Int {
+    if needs.is_played(pair.lives, frame) { needs.counted(pair.lives, frame) <= budget }
+  } by {
+    spec number = pair.excerpt.numbering.number(frame)
+    prove needs.is_played(pair.demo_lives, number)
+    prove every life in 0..pair.lives.all.size {
+      needs.is_matched(pair.lives, life, frame, pair.demo_lives, number)
+    } by {
+      life_is_matched(pair, life, frame)
+    }
+
+    needs.counts_no_more(pair.lives, frame, pair.demo_lives, number, pair.demo.buffers.size)
+  }
+}
+
+proof fn life_is_matched(pair: Pair, life: Int, frame: Int) {
+  require pair.is_valid(), 0 <= life < pair.lives.all.size, 0 <= frame < pair.excerpt.frames
+
+  spec number = pair.excerpt.numbering.number(frame)
+  claim needs.is_matched(pair.lives, life, frame, pair.demo_lives, number)
+
+  spec buffer = pair.lives.all[life].buffer
+  if pair.lives.all[life].span.has(frame) {
+    alive_in_demo(pair, life, frame)
+    spec other =
+      pair.demo_lives.all.find_where(one => one.buffer == buffer and one.span.has(number)) else -1
+    prove every step, span in pair.lives.spans {
+      if span.has(frame) and needs.step_zooms(pair.lives, step, life) {
+        needs.is_zoomed(pair.demo_lives, other, number)
+      }
+    } by {
+      spec point = Point { frame, step }
+      needs.zooms_its_life(
+        pair.lives, pair.excerpt.sequence, pair.screen, pair.excerpt.frames, point, life,
+      )
+      needs.zooms_its_life(
+        pair.demo_lives,
+        pair.demo,
+        pair.screen,
+        pair.frames,
+        pair.excerpt.origin(point),
+        other,
+      )
+    }
+
+    prove needs.bytes_of_life(pair.lives, life, frame)
+      <= needs.bytes_of_life(pair.demo_lives, other, number)
+  }
+}
+
+proof fn alive_in_demo(pair: Pair, life: Int, frame: Int) {
+  require pair.is_valid(), 0 <= life < pair.lives.all.size, frame < pair.excerpt.frames
+  require pair.lives.all[life].span.has(frame)
+
+  spec buffer = pair.lives.all[life].buffer
+  spec number = pair.excerpt.numbering.number(frame)
+  claim needs.is_alive(pair.demo_lives, buffer, number)
+
+  spec steps = pair.excerpt.sequence.steps
+  if buffer == pair.screen or needs.is_listed(steps, buffer, frame) {
+    needs.alive_if_listed(pair.demo_lives, pair.demo, pair.screen, pair.frames, buffer, number)
+  } else {
+    needs.listed_or_carried(
+      pair.lives, pair.excerpt.sequence, pair.screen, pair.excerpt.frames, life, frame,
+    )
+    prove every reader: Point {
+      if needs.is_carried(steps, buffer, frame, reader) {
+        needs.is_alive(pair.demo_lives, buffer, number)
+      }
+    } by {
+      carried_in_demo(pair.excerpt, pair.demo, buffer, frame, reader)
+      needs.alive_if_carried(
+        pair.demo_lives,
+        pair.demo,
+        pair.screen,
+        pair.frames,
+        buffer,
+        number,
+        pair.excerpt.origin(reader),
+      )
+    }
+  }
+}
+
+// The excerpt has the demo's last write before the reader, so that isn't after this frame.
+proof fn carried_in_demo(
+  excerpt: Excerpt,
+  demo: Sequence,
+  buffer: Size,
+  frame: Int,
+  reader: Point,
+) {
+  spec steps = excerpt.sequence.steps
+
+  require excerpt.is_part_of(demo), excerpt.has_its_inputs(demo)
+  require needs.is_carried(steps, buffer, frame, reader)
+
+  spec number = excerpt.numbering.number(frame)
+  spec original = excerpt.origin(reader)
+  claim needs.is_carried(demo.steps, buffer, number, original)
+
+  prove excerpt.has(original) and does_at(demo.steps, original, buffer, :need)
+  prove every point: Point {
+    if runs_at(steps, point) {
+      does_at(steps, point, buffer, :write)
+        == does_at(demo.steps, excerpt.origin(point), buffer, :write)
+    }
+  }
+
+  prove every last: Point {
+    if feeds(demo.steps, buffer, last, original) { last.frame <= number }
+  } by {
+    prove excerpt.has(last)
+  }
+
+  prove every writer: Point {
+    if does_at(demo.steps, writer, buffer, :write) and writer.is_before(original) {
+      writer.frame <= number
+    }
+  } by {
+    some_write_is_last(demo.steps, buffer, writer, original, original)
+  }
+}
+
+// It's found by going back from the reader, one step at a time.
+proof fn some_write_is_last(steps: [Step], buffer: Int, writer: Point, from: Point, reader: Point) {
+  require does_at(steps, writer, buffer, :write),
+    writer.is_before(from),
+    0 <= from.step <= steps.size
+  require not reader.is_before(from), lead_in.is_left_alone(steps, buffer, from, reader)
+  decreases (from.frame, from.step)
+  claim any last: Point {
+    feeds(steps, buffer, last, reader) and writer.frame <= last.frame
+  }
+
+  spec previous = if from.step > 0 {
+    Point { ..from, step: from.step - 1 }
+  } else {
+    Point { frame: from.frame - 1, step: steps.size }
+  }
+
+  if does_at(steps, previous, buffer, :write) {
+    prove feeds(steps, buffer, previous, reader)
+  } else {
+    some_write_is_last(steps, buffer, writer, previous, reader)
+  }
+}
