@@ -73,6 +73,7 @@ pub fn Excerpt.of(demo: Sequence, screen: Size, frames: Size?, start: Size) -> E
 
   claim result.numbering.number(result.frames) == (frames else Size.largest())
 
+  // Each picture that's used or shown is drawn by the same pass as in the whole demo.
   claim result.is_part_of(demo)
   claim result.has_its_frames(demo, screen) and result.has_its_inputs(demo)
 

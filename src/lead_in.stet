@@ -16,20 +16,24 @@ pub data Stretch { span: Span, steps: List<Size> }
 // Returns the stretches with the latest first. Its time doesn't depend on how long the scenes are.
 pub fn find(demo: Sequence, screen: Size, shown: Span) -> List<Stretch> {
   claim go_back(result, 0, shown.start) and every stretch in result { stretch.is_of(demo.steps) }
+
+  // No picture that's needed is lost.
   claim Selection { steps: demo.steps, screen, shown, stretches: result }.is_complete_from(0)
 
   var wanted = wanted_by(demo, screen, shown), stretches = List<Stretch>(), end = shown.start
   while last_frame_to_write(demo.steps, wanted, end) is some(frame) {
     invariant 0 <= end <= shown.start and go_back(stretches, end, shown.start)
+
+    // Each picture that's needed so far is drawn by a pass that has been found, or is wanted.
     invariant Selection { steps: demo.steps, screen, shown, stretches }.is_complete_from(end)
-    invariant Selection { steps: demo.steps, screen, shown, stretches }.wants(wanted, end)
+      and Selection { steps: demo.steps, screen, shown, stretches }.wants(wanted, end)
 
     scene = scene_up_to(demo.steps, frame)
     end = scene.span.end
     while end > scene.span.start {
-      invariant scene.span.start <= end <= scene.span.end and go_back(stretches, end, shown.start)
+      // Both hold between a scene's stretches too.
       invariant Selection { steps: demo.steps, screen, shown, stretches }.is_complete_from(end)
-      invariant Selection { steps: demo.steps, screen, shown, stretches }.wants(wanted, end)
+        and Selection { steps: demo.steps, screen, shown, stretches }.wants(wanted, end)
 
       spec later = Selection { steps: demo.steps, screen, shown, stretches }
       spec after = wanted
@@ -93,9 +97,7 @@ fn last_frame_to_write(steps: [Step], wanted: [Bool], end: Int) -> Int? {
   claim writes_end_by(steps, 0, wanted, result else -1, end)
 
   var found = -1
-  for at, step in reverse steps {
-    invariant writes_end_by(steps, at, wanted, found, end)
-
+  for step in reverse steps {
     if step.during.start >= end { continue }
     until = min(step.during.end else end, end)
     if until > max(found + 1, step.during.start) and writes_any(step.uses, wanted) {
@@ -114,11 +116,6 @@ fn scene_up_to(steps: [Step], frame: Int) -> Stretch {
   var start = 0, playing = List<Size>()
   for at, Step { during, .. } in steps {
     invariant 0 <= start <= frame
-    invariant every point: Point {
-      if start <= point.frame <= frame {
-        has_step(playing, point.step) == (point.step < at and runs_at(steps, point))
-      }
-    }
 
     if during.has(frame) {
       playing.push(at)
@@ -171,15 +168,7 @@ fn walk_frame(steps: [Step], scene: Stretch, edit wanted: [Bool]) -> List<Size> 
   claim every step in result { has_step(scene.steps, step) }
 
   var needed = List<Size>()
-  for at, step in reverse scene.steps {
-    invariant FrameWalk { steps, playing: scene.steps, needed, after: old wanted }.has_reached(
-      scene.steps.get(at) else steps.size,
-      wanted,
-    )
-    invariant every other in needed {
-      has_step(scene.steps, other) and other >= (scene.steps.get(at) else steps.size)
-    }
-
+  for step in reverse scene.steps {
     if not writes_any(steps[step].uses, wanted) { continue }
     needed.push(step)
     want_inputs(steps[step].uses, edit wanted)

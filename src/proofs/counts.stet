@@ -211,15 +211,6 @@ pub proof fn zooms_its_life(
   require 0 <= number < lives.all.size, lives.all[number].span.has(point.frame)
   claim zooms_at(sequence.steps, point, lives.all[number].buffer)
     == (lives.spans[point.step].has(point.frame) and step_zooms(lives, point.step, number))
-
-  if runs_at(sequence.steps, point) {
-    prove lives.spans[point.step].has(point.frame)
-    prove every at, use in lives.uses[point.step] {
-      listed = sequence.steps[point.step].uses[at]
-      use.access == listed.access
-        and (use.buffer == number) == (listed.buffer == lives.all[number].buffer)
-    }
-  }
 }
 
 // What a frame counts of those of the first `count` lives that belong to the first `buffers`.

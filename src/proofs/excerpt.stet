@@ -6,7 +6,7 @@ pub spec fn Numbering.number(self, frame: Int) -> Int {
   if 0 <= frame < @numbers.size { @numbers[frame] } else { @start + frame - @lead_in }
 }
 
-// The demo's frames that come after the lead-in.
+// Whether this frame of the demo is one of those after the lead-in.
 pub spec fn Excerpt.shows(self, number: Int) -> Bool {
   @numbering.start <= number < @numbering.number(@frames)
 }
@@ -149,9 +149,6 @@ proof fn has_selection(excerpt: Excerpt, demo: Sequence, runs: [[Span]], selecti
     spec frame = numbering.numbers.find_where(number => number == pass.frame)
       else (pass.frame - numbering.start + numbering.lead_in)
     prove selection.shown.has(pass.frame) or numbering.has(pass.frame)
-    prove numbering.number(frame) == pass.frame
-    prove 0 <= frame < excerpt.frames
-    prove has_point(runs, Point { ..pass, frame })
     spec step = excerpt.cues.find_where(cue => is_cue_of(cue, Point { ..pass, frame })) else -1
     prove runs_at(excerpt.sequence.steps, Point { frame, step })
       and excerpt.origin(Point { frame, step }) == pass

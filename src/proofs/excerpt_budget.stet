@@ -36,7 +36,6 @@ pub proof fn fits_same_budget(pair: Pair, budget: Size) {
     if needs.is_played(pair.lives, frame) { needs.counted(pair.lives, frame) <= budget }
   } by {
     spec number = pair.excerpt.numbering.number(frame)
-    prove needs.is_played(pair.demo_lives, number)
     prove every life in 0..pair.lives.all.size {
       needs.is_matched(pair.lives, life, frame, pair.demo_lives, number)
     } by {
@@ -76,9 +75,6 @@ proof fn life_is_matched(pair: Pair, life: Int, frame: Int) {
         other,
       )
     }
-
-    prove needs.bytes_of_life(pair.lives, life, frame)
-      <= needs.bytes_of_life(pair.demo_lives, other, number)
   }
 }
 
@@ -133,18 +129,8 @@ proof fn carried_in_demo(
   spec original = excerpt.origin(reader)
   claim needs.is_carried(demo.steps, buffer, number, original)
 
-  prove excerpt.has(original) and does_at(demo.steps, original, buffer, :need)
-  prove every point: Point {
-    if runs_at(steps, point) {
-      does_at(steps, point, buffer, :write)
-        == does_at(demo.steps, excerpt.origin(point), buffer, :write)
-    }
-  }
-
   prove every last: Point {
     if feeds(demo.steps, buffer, last, original) { last.frame <= number }
-  } by {
-    prove excerpt.has(last)
   }
 
   prove every writer: Point {
@@ -173,9 +159,7 @@ proof fn some_write_is_last(steps: [Step], buffer: Int, writer: Point, from: Poi
     Point { frame: from.frame - 1, step: steps.size }
   }
 
-  if does_at(steps, previous, buffer, :write) {
-    prove feeds(steps, buffer, previous, reader)
-  } else {
+  if not does_at(steps, previous, buffer, :write) {
     some_write_is_last(steps, buffer, writer, previous, reader)
   }
 }

@@ -268,6 +268,7 @@ proof fn walk_finds(
     }
   }
 
+  // A picture from the frame before is wanted at this one's beginning, and so at that one's end.
   prove every writer: Point {
     if feeds(walk.steps, buffer, writer, reader) and span.has(writer.frame) {
       has_step(walk.needed, writer.step)
@@ -283,9 +284,5 @@ proof fn walk_finds(
         prove not does_at(walk.steps, Point { ..writer, step }, buffer, :write)
       }
     }
-  }
-
-  if is_left_alone(walk.steps, buffer, Point { frame: span.start, step: 0 }, reader) {
-    prove walk.leaves_alone(buffer, 0, until)
   }
 }
