@@ -197,6 +197,15 @@ test "from any start, and on any budget that's enough, the frames are the whole 
   }
 }
 
+test "buffers that are swapped in each frame have the right pictures at the start" {
+  var demo = Demo.with_buffers(List.filled(3, (2, 2)), frames: 23)
+  demo.add([(1, :overwrite), (2, :overwrite)], 0, 1)
+  cut = each(20, 21)
+  for (from, to) in [(1, 3), (2, 1), (3, 2)] { demo.add([(from, :read), (to, :overwrite)], 1, cut) }
+  demo.display(1, cut, none)
+  expect play_from(demo, 21, demo.least_bytes()).state == demo.frames_in_order()[21..]
+}
+
 // Pass 1 zooms b, which it feeds from c, and pass 2 adds b to the screen. Pass 3 draws d just once.
 fn with_feedback() -> Demo {
   var demo = Demo.with_buffers([(2, 2), (3, 1), (1, 3)], frames: 8)
