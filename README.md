@@ -157,16 +157,17 @@ On the smallest budget there's only one screen, and most of the time goes to fil
 bench/surprise.stet times 40 passes that cost nothing until a frame in which each takes 200 µs. Four workers finish such a frame in about 2.2 ms, and the slowest of 50 in about 4 ms.
 
 ## What's proved, and what's tested
-The proofs cover any sequence and budget, and any order in which passes start and finish. They're about calls that return, so they don't rule out a panic. They stop at the lock: the threads in src/player.stet, which carry out what the scheduler says, are only tested.
+The proofs cover any sequence, start and budget, and any order in which passes start and finish. They're about calls that return, so they don't rule out a panic. They stop at the lock: the threads in src/player.stet, which carry out what the scheduler says, are only tested.
 
 Proved:
+- **Any start.** The scheduler is given an *excerpt* of the demo: the lead-in, and then just the frames from the start on, in order and once each, with all of their passes. Each of its passes is one of the demo's, with the same effect, buffers and frame number, and in the same order. Whatever picture one of them reads or updates, or a frame from the start on shows, the excerpt has the pass that draws it in the whole demo. It fits any budget that the whole demo does, and the scheduler's proofs below then hold for it. That the threads pass on those numbers, and keep the lead-in from your closure and the trace, is only tested. (`lead_in.find`, `Excerpt.of`, `Numbering.number_of`, `fits_same_budget`, `player.plan`.)
 - **The same pixels.** Each frame has just the passes whose `during` includes it, using the buffers that they name, and then shows the screen that was asked for. The scheduler takes each *life* of a buffer, which is a run of frames in which it counts, for a buffer of its own. A life that comes after a write begins with an overwrite, so no picture is lost between lives. Within one, a pass that reads or updates it, or the showing of a frame, is given the memory that the previous write went to, in the order they were written. That write has finished, and no other has been given the memory since. If there's no previous write, the memory has never been given to a writer. Only readers have the same memory at the same time. Handing that memory to the effect, in the right order, is only tested. (`Sequence.add_pass`, `player.plan`, `Lives.of`, `Buffers.start`, and the claims on `Scheduler`.)
 - **Frames in order.** The frame that's handed out to be shown is always the next by number, and every pass before it has finished. One that's ready is handed out, and the presenter is told to quit only after the last. (`Scheduler.next_show`, `Board.next_show`.)
 - **Renaming only for an overwrite.** A read or an update is never renamed, and an overwrite's canvas is all black, whatever picture its memory held. That an overwrite is the one to get the black canvas is only tested.
 - **Clearing never shows.** `row` and `pixels` return the canvas's picture, writing there changes only those pixels, and the finished picture is the one that the pass saw. Whatever it wrote, the memory that it hands back is black wherever it isn't marked as drawn, which is what the next canvas relies on. That's proved of each of those calls, given memory that's in that state. That nothing else changes it between them is only tested, as is reading a `Picture`. (src/picture.stet, src/proofs/picture.stet.)
 - **No deadlock in the scheduler.** Until the last frame is shown, there's a task or a frame to begin. The oldest task is running, or else has its pixels, needs no spare and is offered. A worker rests only if the demo is over, or the oldest task is running, or a worker is running brief passes, or a frame is ready and is marked as announced to the presenter, and it's told to quit only once playing has ended. That the bells ring, and the threads then wake and come back, is only tested. (`Scheduler.next_pass`, `oldest_is_free`, `Board.next_pass`.)
 - **Every scene gets its memory.** On any budget that's accepted, a scene has the buffers that it counts once the frames before it have been shown. A buffer that's read or updated before any write has its memory when that pass starts. (`Leases.open_next`, `has_all_room`, `Scheduler.supply_scenes`, `Renamer.slot`.)
-- **The smallest budget.** A buffer's lives have just the frames in which it's listed or carried. A budget is refused just if some frame counts more, and the refusal and `smallest_budget` give the most that a frame counts, and the first such frame. The list of that frame's buffers is only tested. (`Lives.of`, `needs.smallest_budget`, `player.plan`.)
+- **The smallest budget.** A buffer's lives have just the frames in which it's listed or carried. A budget is refused just if some frame of the whole demo counts more, whatever the start, and the refusal and `smallest_budget` give the most that a frame counts, and the first such frame. The list of that frame's buffers is only tested. (`Lives.of`, `needs.smallest_budget`, `player.plan`.)
 - **The budget holds.** What's set aside never exceeds it, even during a cut, and nor do the black buffers that have been allocated and not dropped. That dropping one frees it, and that the runtime never copies one unless you keep a picture, is only tested, by the peak memory of real runs. (`Renamer`, `Slots`, `board.stays_within_budget`, `player.play`.)
 
 Checked on every call, with a panic if it's wrong:
@@ -176,11 +177,12 @@ Checked on every call, with a panic if it's wrong:
 
 Only tested:
 - Whole frames equal those of a plain loop over the passes, and reach your closure in order. That's tried on generated demos of up to 40 passes and 16 buffers, whose scenes begin and end at any frame, in simulated orders of the threads, and on real threads with 1080p frames, with 1,000 passes and with the benchmark.
+- From every start in generated demos, the frames equal that plain loop's from frame 0, and the trace lists just their passes. The lead-in has only the passes that a plain walk back finds, but for the case of swapped buffers in NOTES.md. The proofs would allow it to run every earlier pass.
 - With spares enough, a pass waits only for its pixels, and the oldest that can run goes first. Passes start and finish in random orders, and each choice is compared with a plain scheduler's.
 - At a cut, a scene's buffers and each of its spares come as soon as they fit beside what the earlier frames can use. That's compared with a plain count of pictures on generated demos, and a paced demo keeps its interval on a test's own clock. The proofs would allow a scene to wait until the earlier frames have been shown.
 - Away from its cuts, each scene has the spares that it would have by itself. No more is set aside than the scenes in flight could use. If the budget has room for that, a pass waits only for its pixels, across cuts too. The proofs would allow a plan with no spares at all.
 - No wake-up is lost. Generated demos are played on a test's own clock, with passes from 0 to 7 ms, and after every step no work may be left to a sleeping thread. The threads also run in simulated orders, under a clock that jumps.
 - When brief passes turn slow, all the workers share them. That's tested on such a clock for 40 passes, and on real threads for two.
 - The trace blames exactly the passes that wait for themselves in each scene. That's compared with a model, and with what the scheduler does while a pass is left running.
-- A failure in your closure stops the workers, and frames keep to the interval, even after a stall.
+- A failure in your closure stops the workers, a deadline ends a long lead-in, and frames keep to the interval, even after a stall.
 - Passes that have too few spares, and traces of 10,000 scenes, take time in proportion to their number. Asking about 10,000 scenes and playing them takes under a second.
