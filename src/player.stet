@@ -162,15 +162,10 @@ fn plan(
     result.1.is_at_rest() and result.1.buffers.renamer.budget == budget_bytes
   }
 
-  smallest = needs.smallest_budget(sequence, screen, limits.frames)
-  if smallest.frame is some(frame) and smallest.bytes > budget_bytes {
-    fail :budget_too_small(smallest.bytes, frame)
-  }
-
+  check_budget(sequence, screen, limits.frames, budget_bytes)
   excerpt = Excerpt.of(sequence, screen, limits.frames, start)
   played = Limits { ..limits, frames: excerpt.frames }
 
-  // An excerpt needs no more than its demo, so it's never refused.
   spec pair = Pair {
     demo: sequence,
     screen,
@@ -182,10 +177,29 @@ fn plan(
 
   proof fits_same_budget(pair, budget_bytes)
   scheduler = Scheduler.new(excerpt.sequence, screen, played, budget_bytes) catch e {
+    // An excerpt needs no more than its demo, so it's never refused.
+    prove false
     fail :budget_too_small(e.needed, e.frame)
   }
 
   (excerpt, scheduler)
+}
+
+fn check_budget(sequence: Sequence, screen: Size, frames: Size?, budget_bytes: Size)
+    fails PlayError {
+  spec lives = Lives.of(sequence, screen, frames)
+  claim if succeeds {
+    not needs.exceed(lives, budget_bytes)
+  } else {
+    fails :budget_too_small(needed, frame)
+      and needed > budget_bytes
+      and needs.is_peak(lives, frame, needed)
+  }
+
+  scenes = needs.of_scenes(Lives.of(sequence, screen, frames))
+  if needs.greatest(scenes) is some(need) and need.bytes > budget_bytes {
+    fail :budget_too_small(need.bytes, need.span.start)
+  }
 }
 
 fn work(excerpt: Excerpt, worker: u8, bell: Notify) {
