@@ -157,18 +157,20 @@ On the smallest budget there's only one screen, and most of the time goes to fil
 bench/surprise.stet times 40 passes that cost nothing until a frame in which each takes 200 µs. Four workers finish such a frame in about 2.2 ms, and the slowest of 50 in about 4 ms.
 
 ## What's proved, and what's tested
-The proofs cover any sequence, start and budget, and any order in which passes start and finish. They're about calls that return, so they don't rule out a panic. They stop at the lock: the threads in src/player.stet, which carry out what the scheduler says, are only tested.
+The proofs are about the *scheduler*, which decides when each pass runs and which memory it gets. They cover any sequence, start and budget, and any order in which passes start and finish. They don't rule out a panic, and say nothing about speed.
+
+Carrying out those decisions is only tested, so each rule below depends on that too. It includes storing the sizes and effects that you declare, keeping each picture unchanged between passes, calling each effect with the right frame number, pictures and canvases, calling your closure, and waking the threads.
 
 Proved:
-- **Any start.** The scheduler is given an *excerpt* of the demo: the lead-in, and then just the frames from the start on, in order and once each, with all of their passes. Each of its passes is one of the demo's, with the same effect, buffers and frame number, and in the same order. Whatever picture one of them reads or updates, or a frame from the start on shows, the excerpt has the pass that draws it in the whole demo. It fits any budget that the whole demo does, and the scheduler's proofs below then hold for it. That the threads pass on those numbers, and keep the lead-in from your closure and the trace, is only tested. (`lead_in.find`, `Excerpt.of`, `Numbering.number_of`, `fits_same_budget`, `player.plan`.)
-- **The same pixels.** Each frame has just the passes whose `during` includes it, using the buffers that they name, and then shows the screen that was asked for. The scheduler takes each *life* of a buffer, which is a run of frames in which it counts, for a buffer of its own. A life that comes after a write begins with an overwrite, so no picture is lost between lives. Within one, a pass that reads or updates it, or the showing of a frame, is given the memory that the previous write went to, in the order they were written. That write has finished, and no other has been given the memory since. If there's no previous write, the memory has never been given to a writer. Only readers have the same memory at the same time. Handing that memory to the effect, in the right order, is only tested. (`Sequence.add_pass`, `player.plan`, `Lives.of`, `Buffers.start`, and the claims on `Scheduler`.)
-- **Frames in order.** The frame that's handed out to be shown is always the next by number, and every pass before it has finished. One that's ready is handed out, and the presenter is told to quit only after the last. (`Scheduler.next_show`, `Board.next_show`.)
-- **Renaming only for an overwrite.** A read or an update is never renamed, and an overwrite's canvas is all black, whatever picture its memory held. That an overwrite is the one to get the black canvas is only tested.
-- **Clearing never shows.** `row` and `pixels` return the canvas's picture, writing there changes only those pixels, and the finished picture is the one that the pass saw. Whatever it wrote, the memory that it hands back is black wherever it isn't marked as drawn, which is what the next canvas relies on. That's proved of each of those calls, given memory that's in that state. That nothing else changes it between them is only tested, as is reading a `Picture`. (src/picture.stet, src/proofs/picture.stet.)
-- **No deadlock in the scheduler.** Until the last frame is shown, there's a task or a frame to begin. The oldest task is running, or else has its pixels, needs no spare and is offered. A worker rests only if the demo is over, or the oldest task is running, or a worker is running brief passes, or a frame is ready and is marked as announced to the presenter, and it's told to quit only once playing has ended. That the bells ring, and the threads then wake and come back, is only tested. (`Scheduler.next_pass`, `oldest_is_free`, `Board.next_pass`.)
-- **Every scene gets its memory.** On any budget that's accepted, a scene has the buffers that it counts once the frames before it have been shown. A buffer that's read or updated before any write has its memory when that pass starts. (`Leases.open_next`, `has_all_room`, `Scheduler.supply_scenes`, `Renamer.slot`.)
-- **The smallest budget.** A buffer's lives have just the frames in which it's listed or carried. A budget is refused just if some frame of the whole demo counts more, whatever the start, and the refusal and `smallest_budget` give the most that a frame counts, and the first such frame. The list of that frame's buffers is only tested. (`Lives.of`, `needs.smallest_budget`, `player.plan`.)
-- **The budget holds.** What's set aside never exceeds it, even during a cut, and nor do the black buffers that have been allocated and not dropped. That dropping one frees it, and that the runtime never copies one unless you keep a picture, is only tested, by the peak memory of real runs. (`Renamer`, `Slots`, `board.stays_within_budget`, `player.play`.)
+- **Each frame has the right passes.** They're the ones whose `during` includes it, with the buffers that they name. Then the screen that you asked for is shown. (`Sequence.add_pass`, `player.plan`, `Scheduler`.)
+- **Each pass gets the right picture.** Whatever reads, updates or shows a buffer gets the memory that its previous write went to, in the order that you wrote the passes. That write has finished, and nothing else has been given the memory to write to since, even across a cut. A buffer that nothing has written gets memory that has never been written. Only readers have the same memory at once. (`Lives.of`, `Buffers.start`, `Renamer.slot`.)
+- **Frames come in order.** The next to be shown is always the next by number, and all the passes before it have finished. None is skipped, and the scheduler says that the demo is over only after the last. (`Scheduler.next_show`, `Board.next_show`.)
+- **A start loses nothing.** The scheduler is given the lead-in, and then just the frames from the start on, in order and once each, with all of their passes. Each pass keeps its effect, its buffers, its frame's number and its place in the order. Every earlier pass whose picture is needed is in the lead-in. A budget that does for the whole demo does from any start, and the other rules here still hold. Keeping the lead-in's frames from your closure and the trace is only tested. (`lead_in.find`, `Excerpt.of`, `Numbering.number_of`, `fits_same_budget`, `player.plan`.)
+- **Only an overwrite is renamed.** A read or an update never is. (`Buffers.start`.)
+- **Old pixels never show.** A blank canvas is all black, whatever picture its memory held. `row` and `pixels` return what's on the canvas, writing there changes only those pixels, and the finished picture is just what the pass left. Each of those calls is proved by itself, for memory that's as the call before left it. Reading a `Picture` is only tested. (src/picture.stet, src/proofs/picture.stet.)
+- **The scheduler never deadlocks.** On any budget that's accepted, a scene has the buffers that it counts once the frames before it have been shown. The oldest unfinished job, which is a pass or the showing of a frame, is always running or free to start. Until the demo is over, a worker is told to rest only while that job or a brief pass is running, or a frame is ready to show. It's told to quit only once playing has ended. (`Leases.open_next`, `has_all_room`, `Scheduler.supply_scenes`, `oldest_is_free`, `Scheduler.next_pass`, `Board.next_pass`.)
+- **The smallest budget is exact.** Buffers count as "The budget" says. A budget is refused just if some frame of the whole demo counts more, whatever the start. The refusal and `smallest_budget` give the most that a frame counts, and the first such frame. The list of that frame's buffers is only tested. (`Lives.of`, `needs.smallest_budget`, `player.plan`.)
+- **Pixels stay within the budget.** The memory that's set aside for buffers and spares never exceeds it, even during a cut, and nor does what has been allocated for them and not dropped. That dropped memory is freed, and that a picture is copied only if you keep it, is only tested, by the peak memory of real runs. Nothing bounds the runtime's other memory, for the trace, the frames in flight and the lead-in, which can reach gigabytes (see REVIEWS.md). (`Renamer`, `Slots`, `board.stays_within_budget`, `player.play`.)
 
 Checked on every call, with a panic if it's wrong:
 - Memory that's given up isn't being drawn on.
@@ -185,4 +187,4 @@ Only tested:
 - When brief passes turn slow, all the workers share them. That's tested on such a clock for 40 passes, and on real threads for two.
 - The trace blames exactly the passes that wait for themselves in each scene. That's compared with a model, and with what the scheduler does while a pass is left running.
 - A failure in your closure stops the workers, a deadline ends a long lead-in, and frames keep to the interval, even after a stall.
-- Passes that have too few spares, and traces of 10,000 scenes, take time in proportion to their number. Asking about 10,000 scenes and playing them takes under a second.
+- Passes that have too few spares, and traces of 10,000 scenes, take time in proportion to their number. Asking about 10,000 scenes and playing them takes under a second, though the test allows 20. With thousands of scenes, three things aren't timed, and can take minutes: `summary()`, a lead-in with many passes in each scene, and thousands of frames in flight (see REVIEWS.md).
