@@ -374,3 +374,19 @@ test "a zoomer keeps both of its copies from the next scene, and no more" {
   expect demo.least_bytes() == 80_400 and not overlaps_at_cut(demo, each(80_400, 120_399))
   expect overlaps_at_cut(demo, 120_400)
 }
+
+// Returns the summary of three frames of a zoomer, which takes 10 ms in the last two.
+fn summary_of_zoomer(first_time: Duration, interval: Duration) -> Text {
+  var demo = Demo.with_buffers([], frames: 3)
+  demo.add([(demo.screen, :zoom)], 0, none)
+  times = [first_time, 10ms, 10ms]
+  trace_of(demo, 4000, (frame, step) => if step == 0 { times[frame] } else { 0s }, interval)
+    .summary()
+}
+
+test "a loop whose first frame was slow isn't said to need more than the whole frame" {
+  expect summary_of_zoomer(70ms, 0s)
+    .ends_with("\nFeedback through a in frames 0 to 2 (pass 0) needs 30.00 ms a frame.")
+  expect summary_of_zoomer(70ms, 100ms).ends_with("needs 30.00 ms of each 100.00 ms frame.")
+  expect summary_of_zoomer(10ms, 0s).ends_with("needs 10.00 ms of each 10.00 ms frame.")
+}
