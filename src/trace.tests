@@ -72,3 +72,22 @@ test "a pass's name can't break the timeline, and nor can an empty trace" {
   expect odd.timeline_svg().contains("&lt;b&gt;&amp;\u{fffd}")
   expect Trace { ..odd, events: [] }.timeline_svg().contains("0 frames")
 }
+
+// The figures are close, so that they're often printed the same though they differ.
+test "a loop is given as a part of the frame just if it's printed as no more than that" (
+  gap_micros: u16,
+  excess_micros: i8,
+) {
+  gap = 1us * gap_micros
+  need = max(gap + 1us * excess_micros / each(1, 16), 0s)
+  var trace = three_frames()
+  trace.events = List.filled_by(3, frame => event(frame, "(show)", none, gap * frame, gap * frame))
+  trace.feedback[0].time_per_frame = need
+
+  ending: Text = if printed(need) > printed(gap) { "a" } else { "of each {in_ms(gap)}" }
+  expect trace.summary().ends_with("needs {in_ms(need)} {ending} frame.")
+}
+
+fn printed(time: Duration) -> F64 {
+  in_ms(time).trim_suffix(" ms").to_float() else panic("a number")
+}
