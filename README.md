@@ -120,6 +120,8 @@ What a scene gives up goes to a buffer of the same size, or is freed. Stet's all
 
     Feedback through echo in frames 0 to 119 (zoom) needs 16.59 ms of each 16.73 ms frame.
 
+If the first figure would be the larger, as it can be when a loop's first frame is slow, the line ends "needs 16.59 ms a frame."
+
 `timeline_svg()` draws the passes in a lane for each worker. `events`, `feedback` and `pace()` have the same facts as data. A pass that waited for an earlier scene's memory is listed as having had no spare, and `memory_bytes` is the most that was set aside at any one time.
 
 ## The demo

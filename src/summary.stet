@@ -77,10 +77,14 @@ fn table_row(name: Str, cells: List<Text>) -> Text {
 
 fn Trace.feedback_line(self, found: Feedback) -> Text {
   var line = "Feedback through {found.buffers.join(", ")} in frames {found.first_frame} to {found.last_frame}"
-  line.add(" ({found.passes.join(", ")}) needs {in_ms(found.time_per_frame)}")
-  match @pace(found.first_frame, found.last_frame) {
-    some(pace) => line.add(" of each {in_ms(pace.mean_gap)} frame.")
-    none => line.add(" a frame.")
+  need = found.time_per_frame
+  line.add(" ({found.passes.join(", ")}) needs {in_ms(need)}")
+
+  // The gaps leave out the work on the first frame, so a loop can need more than they come to.
+  match @pace(found.first_frame, found.last_frame)?.mean_gap {
+    some(gap) if need <= gap or in_ms(need) == in_ms(gap) =>
+      line.add(" of each {in_ms(gap)} frame.")
+    else => line.add(" a frame.")
   }
 
   line
