@@ -333,6 +333,16 @@ test "a paced demo keeps to its interval at each cut" {
   }
 }
 
+// It's a 1080p demo, with a 3,600th of the pixels and of the budget.
+test "a slow half-size effect keeps to its interval on any budget with room for one spare" {
+  var demo = Demo.with_buffers([(16, 9)], frames: 60)
+  demo.shapes[demo.screen] = Shape { width: 32, height: 18 }
+  demo.draw(1, 0, none)
+  budget = each(12_441_600, 18_662_399, 18_662_400, 20_736_000) / 3600
+  trace = trace_of(demo, budget, (_, step) => if step == 0 { 22ms } else { 100us }, 16_667us)
+  expect trace.pace()?.longest_gap == 16_667us
+}
+
 // Pass 0 draws b in frames 0 to 9, and pass 2 draws c in frames 10 to 19.
 fn two_scenes(later_width: Size) -> Demo {
   var demo = Demo.with_buffers([(100, 100), (later_width, 100)], frames: 20)

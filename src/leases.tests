@@ -1,3 +1,4 @@
+import ./picture { Shape }
 import ./sequence { Frames }
 import ./sketches { Demo, Role, Sketch }
 
@@ -221,4 +222,19 @@ test "a zoomer's second copy isn't one of the next scene's spares" {
   demo.add([(1, :zoom)], 0, 10)
   demo.add([(1, :overwrite)], 10, 20)
   expect copies_after(demo, 280_400, [9, 10]) == [[7], [6]]
+}
+
+test "one more byte of budget doesn't take a half-size buffer's spares for the screen" {
+  var demo = Demo.with_buffers([(960, 540)], frames: 20)
+  demo.shapes[demo.screen] = Shape { width: 1920, height: 1080 }
+  demo.draw(1, 0, none)
+  (bytes, screen_spares, small_spares) = each(
+    (10_368_000, 0, 0),
+    (12_441_600, 0, 1),
+    (18_662_399, 0, 3),
+    (18_662_400, 0, 4),
+    (20_736_000, 1, 1),
+  )
+
+  expect Ledger.new(demo, bytes, 6).copies == [1 + screen_spares, 1 + small_spares]
 }
