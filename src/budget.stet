@@ -36,3 +36,9 @@ pub fn divide(budget: Size, demands: [Demand]) -> List<Share> {
 pub spec fn total_bytes(shares: [Share]) -> Int {
   shares.sum(share => share.copies * share.demand.bytes)
 }
+
+// More room never takes a buffer's last spare.
+pub proof fn keeps_a_spare(budget: Size, larger: Size, demands: [Demand], at: Size) {
+  require budget <= larger, at < demands.size
+  claim divide(budget, demands)[at].copies == 0 or divide(larger, demands)[at].copies > 0
+}

@@ -129,6 +129,30 @@ test "a scene never waits for a buffer or a spare that fits beside what the earl
   }
 }
 
+test "away from cuts, a buffer that has a spare on one budget has one on every larger budget" (
+  seed: u32,
+  in_flight: InFlight,
+) {
+  demo = each(Demo.random(seed), Demo.choppy(seed))
+  var bytes = demo.least_bytes(), had_spare = Set<(Int, Int)>()
+  for step in 0..12 {
+    bytes += (4 + 4 * (seed % 7)) << (step / 2)
+    var ledger = Ledger.new(demo, bytes, in_flight), has_spare = Set<(Int, Int)>()
+    for frame in 0..demo.frames {
+      if demo.scene_around(frame).1 >= frame + in_flight {
+        for buffer in 0..demo.shapes.size {
+          if ledger.spares_in(buffer, frame) > 0 { has_spare.add((frame, buffer)) }
+        }
+      }
+
+      ledger.show()
+    }
+
+    expect has_spare.has_all(had_spare)
+    had_spare = has_spare
+  }
+}
+
 const draw = Sketch { roles: [:overwrite, :ignore, :ignore, :ignore] }
 
 test "scenes of one frame that draw the same buffer keep its spares from each to the next" {
