@@ -12,6 +12,7 @@
 6. A pass waits only for the pixels that it needs, a spare, a worker, or its frame's turn to begin.
 7. The trace names each feedback effect that keeps frames from overlapping, and blames no other pass.
 8. At a cut, a scene never waits for memory that the earlier frames can no longer use.
+9. Away from a scene's cuts, a buffer that has a spare on one budget has one on every larger budget.
 
 ## Other rules
 - An overwrite starts black, and a pass may read what it overwrites.
@@ -29,7 +30,7 @@
 - If a brief pass takes over 50 µs and four times its usual, or another worker finds it still running after 50 µs, brief passes are spread for as long as it has taken, up to 1 ms.
 - In the trace, a pass's time includes the scheduling just before it.
 - After a late frame, the interval counts from that frame. No frames are dropped or hurried to catch up. One that was ready in time is late only if the caller's thread overslept by more than 2 ms.
-- In each scene, what's left of the budget is spares for that scene's buffers. They take turns at it, the largest first, and none gets more copies than the scene's frames in flight can have pictures of it. So a texture that's loaded once gets no spare. Any room that's still left goes in the same way to frames that are in flight across the cut, so that short scenes overlap too.
+- In each scene, what's left of the budget is spares for that scene's buffers. They take turns at it, the smallest first, and those of one size as they were declared. None gets more copies than the scene's frames in flight can have pictures of it. So a texture that's loaded once gets no spare. Any room that's still left goes in the same way to frames that are in flight across the cut, so that short scenes overlap too.
 - From when its first frame has its turn, a scene that lacks room takes it from the earlier frames. They keep what they count, and no more copies of a buffer than they can have pictures of it. A frame keeps its share until it has been shown.
 - A scene gets the buffers that it counts as soon as they fit, and then its spares, in turns, as each fits. What it has in common with the scenes in flight is shared, but an earlier zoomer's second copy isn't one of its spares. When its last frame has been shown, it gives up what they can't use.
 - Scenes get their memory in order, so the spares that one can still use come before the next one's buffers.

@@ -111,6 +111,8 @@ To play on just that much, pass `budget_bytes: Size(least.bytes)`.
 
 In each scene, the rest of the budget becomes spares for that scene's buffers, which those with the same number of pixels share. Each is allocated when it's first needed.
 
+The buffers take turns at the spares, the smallest first: in each round, every one that could use another spare gets one, if it fits. A larger budget can still leave a buffer fewer spares, though it never takes the last, away from the scene's cuts. Beside a 1080p screen, a 960×540 buffer has four spares on 18,662,400 bytes. On 20,736,000 it has one, and so does the screen.
+
 Frames overlap across a cut too. If the later scene lacks room when its first frame has its turn, the earlier frames keep only what they count, and no more copies of a buffer than they can have pictures of it. The later scene's passes start as soon as the buffers that it counts fit beside that, which at the latest is when the earlier frames have been shown. Its spares follow as those frames make room. Scenes get their memory in order. So a 1080p demo with three buffers a scene and four passes of 9 ms holds 60 frames a second through its cuts on 100 MB, three times its smallest budget.
 
 What a scene gives up goes to a buffer of the same size, or is freed. Stet's allocator may keep some of what's freed, and hand out a larger block than was asked for. Twelve 1080p scenes of three buffers each take 35 MB on a budget of 33 MB. But where each scene's sizes were far from the last one's, the process took up to 55 MB more than that budget, and up to 115 MB more than one of 500 MB.

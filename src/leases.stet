@@ -151,12 +151,12 @@ pub fn Leases.open_next(edit self, room: Size) -> List<Change>? {
   changes
 }
 
-// Takes the buffers of the scene that has just opened. The largest has the first turn.
+// Takes the buffers of the scene that has just opened. The smallest has the first turn.
 fn Leases.line_up(edit self, buffers: [Size]) {
   claim identical(self, Leases { ..old self, turns: @turns, unchecked: @unchecked })
 
   lacking = buffers.filter(buffer => @spares_lacking(buffer) > 0)
-  @turns = Deque.of(lacking.sorted_by(buffer => -@lives.all[buffer].bytes))
+  @turns = Deque.of(lacking.sorted_by(buffer => @lives.all[buffer].bytes))
   @unchecked.extend(buffers)
 }
 

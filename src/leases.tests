@@ -223,7 +223,7 @@ test "buffers go on taking turns at their spares as each frame makes room for on
   demo.add([(1, :overwrite)], 0, 10)
   demo.add([(2, :overwrite), (3, :overwrite)], 10, 20)
   expect copies_after(demo, 240_400, [4, 5, 6, 7, 8, 9, 10])
-    == [[6, 0, 0], [5, 0, 0], [4, 1, 1], [3, 1, 2], [2, 2, 2], [1, 2, 3], [0, 3, 3]]
+    == [[6, 0, 0], [5, 0, 0], [4, 1, 1], [3, 2, 1], [2, 2, 2], [1, 3, 2], [0, 3, 3]]
 }
 
 test "a last frame that draws a buffer and then blurs it keeps just two copies" {

@@ -40,7 +40,7 @@ fn is_quick_when_starved(widths: [Int]) -> Bool {
 
   usual = time_of(sequence, options)
   for spares in 1..widths.size {
-    budget_bytes = options.budget_bytes + 4 * widths[..spares].sum()
+    budget_bytes = options.budget_bytes + 4 * widths.last_items(spares).sum()
     took = time_of(sequence, Options { ..options, budget_bytes })
     if not is_in_proportion("Widths {widths}, {spares} spare", took, usual) { return false }
   }
@@ -69,7 +69,7 @@ fn is_quick_to_trace(scene_frames: Int) -> Bool {
 }
 
 fn main() -> u8 {
-  // Buffers of one width share their spares, and the widest are given them first.
+  // Buffers of one width share their spares, and the narrowest are given them first.
   kinds: List<List<Int>> = [[1, 1], [2, 1], [1, 1, 1], [4, 2, 1], [3, 1, 1], [3, 3, 1]]
   slow = kinds.count(widths => not is_quick_when_starved(widths))
   u8(slow + [1, 2, 3].count(frames => not is_quick_to_trace(frames)))
