@@ -1,0 +1,12 @@
+// Times large demos on real threads, and fails if one takes longer than it should.
+
+import ./declaring
+import ./measure { Wrong }
+
+fn main() {
+  [load] = Env.args() else fail Wrong { what: "give the name of a load" }
+  match load.utf8_lossy() {
+    "declaring" => declaring.check_all()
+    else => fail Wrong { what: "there's no such load" }
+  }
+}
