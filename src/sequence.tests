@@ -42,6 +42,68 @@ test "a pass that can't be run is refused, and leaves the sequence as it was" {
   expect sequence.add_pass(Pass { ..idle(), name: "(show)" }) fails :pass_exists("(show)")
 }
 
+test "a pass or a buffer that's refused leaves its name free" {
+  var sequence = with_buffers()
+  expect sequence.add_pass(Pass { ..idle(), updates: ["x"] }) fails :unknown_buffer("x")
+  expect sequence.add_buffer("x", 0, 1) fails :bad_size("x")
+  sequence.add_buffer("x", 1, 1)
+  sequence.add_pass(Pass { ..idle(), updates: ["x"] })
+}
+
+type Letter = a | b | c | d
+type Letters = List<Letter> where it.size <= 2
+type Declaration = buffer(Letter, Bool) | pass(u8, Letters, Letters, Letters)
+
+fn names_of(letters: Letters) -> List<Text> { letters.map(letter => "{letter.name}") }
+
+// Searches all that has been declared.
+fn plain_mistake(sequence: Sequence, pass: Pass) -> Mistake? {
+  if sequence.steps.any(step => step.name == pass.name) { return :pass_exists(pass.name) }
+  written = pass.overwrites + pass.updates
+  for at, name in written {
+    if written[..at].has(name) { return :written_twice(name) }
+  }
+
+  for name in pass.updates {
+    if pass.reads.has(name) { return :read_and_updated(name) }
+  }
+
+  for name in pass.reads + written {
+    if not sequence.buffers.any(buffer => buffer.name == name) { return :unknown_buffer(name) }
+  }
+
+  none
+}
+
+test "declarations are refused just as a plain search would" (declarations: List<Declaration>) {
+  var sequence = Sequence.new()
+  for declaration in declarations {
+    var expected: Mistake? = none, found: Mistake? = none
+    match declaration {
+      :buffer(letter, has_width) => {
+        name = letter.name
+        if not has_width { expected = :bad_size(name) }
+        if sequence.buffers.any(buffer => buffer.name == name) { expected = :buffer_exists(name) }
+        sequence.add_buffer(name, Int(has_width), 1) catch e { found = e }
+      }
+      :pass(number, reads, overwrites, updates) => {
+        pass = Pass {
+          name: "{number % 8}",
+          effect: draw_nothing,
+          reads: names_of(reads),
+          overwrites: names_of(overwrites),
+          updates: names_of(updates),
+        }
+
+        expected = plain_mistake(sequence, pass)
+        sequence.add_pass(pass) catch e { found = e }
+      }
+    }
+
+    expect found == expected
+  }
+}
+
 test "a range of frames has its start but not its end" {
   expect [1, 2, 3, 4].filter(frame => Frames { start: 2, end: 4 }.has(frame)) == [2, 3]
   expect Frames {}.has(0) and Frames {}.has(Int.max_value())

@@ -9,6 +9,7 @@ pub fn check_all() {
   }
 
   check_time("36,000 buffers", 1s, () => time_of(() => add_layers(36_000)))
+  check_time("Passes that list 100,000 buffers", 1s, () => time_of(() => add_wide_passes(100_000)))
 }
 
 fn keyed(frames: Int) -> Sequence {
@@ -32,4 +33,13 @@ fn add_layers(count: Int) {
     sequence.add_pass(Pass { name: "draw {name}", effect: add(_, _, _, 1), overwrites: [name] })
     sequence.add_pass(Pass { name: "read {name}", effect: add(_, _, _, 0), reads: [name] })
   }
+}
+
+fn add_wide_passes(count: Int) {
+  names = List.filled_by(count, tile => "tile {tile}")
+  var sequence = with_buffers(names)
+  (left, right) = (names[..count / 2], names[count / 2..])
+  pass = Pass { name: "zoom", effect: add(_, _, _, 0), reads: names, overwrites: names }
+  sequence.add_pass(pass)
+  sequence.add_pass(Pass { ..pass, name: "blend", reads: left, overwrites: [], updates: right })
 }
