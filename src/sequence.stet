@@ -67,7 +67,10 @@ const show_name = "(show)"
 pub type Sequence {
   internal readonly buffers: List<Buffer> = [],
   internal readonly steps: List<Step> = [],
+  buffers_by_name: Map<Text, Size> = Map(),
+  step_names: Set<Text> = Set(),
 }
+  claim every name, at in @buffers_by_name { at < @buffers.size and @buffers[at].name == name }
   claim every step in @steps { are_allowed(step.uses) }
   claim every step in @steps {
     every use in step.uses { use.buffer < @buffers.size }
@@ -79,8 +82,9 @@ pub fn Sequence.new() -> Sequence { Sequence {} }
 // next.
 pub fn Sequence.add_buffer(edit self, name: Str, width: Int, height: Int) fails Mistake
     uses nothing {
-  if @buffers.any(buffer => buffer.name == name) { fail :buffer_exists(name) }
+  if @buffers_by_name.has(name) { fail :buffer_exists(name) }
   shape = Shape.from_sides(width, height) else fail :bad_size(name)
+  @buffers_by_name[name] = @buffers.size
   @buffers.push(Buffer { name, shape })
 }
 
@@ -97,28 +101,32 @@ pub fn Sequence.add_pass(edit self, pass: Pass) fails Mistake uses nothing {
   }
 
   // The trace tells passes apart by their names.
-  if pass.name == show_name or @steps.any(step => step.name == pass.name) {
-    fail :pass_exists(pass.name)
-  }
+  if pass.name == show_name or @step_names.has(pass.name) { fail :pass_exists(pass.name) }
 
-  written = pass.overwrites + pass.updates
-  for at, name in written {
-    invariant every later in 0..at {
-      every earlier in 0..later { written[earlier] != written[later] }
-    }
-
-    if written[..at].has(name) { fail :written_twice(name) }
-  }
-
-  // Its input would change under it as it drew.
-  if pass.updates.first_where(name => pass.reads.has(name)) is some(name) {
-    fail :read_and_updated(name)
-  }
-
+  check_lists(pass)
   uses = @look_up(pass.reads, :read)
     + @look_up(pass.overwrites, :overwrite)
     + @look_up(pass.updates, :update)
   @steps.push(Step { name: pass.name, effect: Frozen.of(pass.effect), uses, during: pass.during })
+  @step_names.add(pass.name)
+}
+
+fn check_lists(pass: Pass) fails Mistake {
+  claim if succeeds {
+    (pass.overwrites + pass.updates).all_distinct(name => name)
+      and every name in pass.updates { not pass.reads.has(name) }
+  }
+
+  var written = Set<Text>()
+  for name in pass.overwrites + pass.updates {
+    if not written.add(name) { fail :written_twice(name) }
+  }
+
+  // Its input would change under it as it drew.
+  reads = Set.of(pass.reads)
+  if pass.updates.first_where(name => reads.has(name)) is some(name) {
+    fail :read_and_updated(name)
+  }
 }
 
 // Returns a sequence with the same buffers, and a step for each cue.
@@ -126,13 +134,13 @@ internal fn Sequence.recut(self, cues: [Cue]) -> Sequence {
   claim result.is_recut_from(self, cues)
 
   steps = cues.map(cue => Step { ..@steps[cue.step], during: cue.during })
-  Sequence { buffers: @buffers, steps }
+  Sequence { ..self, steps }
 }
 
 internal fn Sequence.find_buffer(self, name: Str) -> Size fails Mistake {
   claim if succeeds { result < @buffers.size and @buffers[result].name == name }
 
-  @buffers.find_where(buffer => buffer.name == name) else fail :unknown_buffer(name)
+  @buffers_by_name.get(name) else fail :unknown_buffer(name)
 }
 
 // The step after the last one shows the frame.

@@ -53,7 +53,8 @@ pub fn time_of<E>(work: fn() fails E) -> Duration fails E {
 pub fn about(usual: Duration) -> Duration { usual * 3 + 500ms }
 
 // The best of three tries counts, since other programs may be using the cores.
-pub fn check_time<E>(what: Str, limit: Duration, measure: fn() -> Duration fails E) fails E | Wrong {
+pub fn check_time<E>(what: Str, limit: Duration, measure: fn() -> Duration fails E)
+    fails E | Wrong {
   for _ in 0..3 {
     took = measure()
     Console.print("{what}: {took}, of {limit} allowed.")
