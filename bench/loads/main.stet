@@ -2,11 +2,13 @@
 
 import ./declaring
 import ./measure { Wrong }
+import ./reports
 
 fn main() {
   [load] = Env.args() else fail Wrong { what: "give the name of a load" }
   match load.utf8_lossy() {
     "declaring" => declaring.check_all()
+    "reports" => reports.check_all()
     else => fail Wrong { what: "there's no such load" }
   }
 }
