@@ -67,6 +67,20 @@ test "the timeline has a bar for each pass, and marks those in a feedback loop" 
   expect svg.contains("<rect x='243.6' y='64' width='163.6'")
 }
 
+test "the timeline marks a pass only in the frames of the loops that name it" {
+  var trace = three_frames()
+  trace.events = List.filled_by(8, frame => event(frame, "zoom", 0, 1ms * frame, 1ms * frame))
+  trace.feedback = [(5, 6, "zoom"), (3, 4, "blur"), (1, 2, "zoom")].map(((first, last, pass)) => {
+    Feedback { ..trace.feedback[0], first_frame: first, last_frame: last, passes: [pass] }
+  })
+
+  bars = trace.timeline_svg()
+    .lines()
+    .filter(line => line.contains("<g>"))
+    .map(line => line.contains("#d00000"))
+  expect bars == [false, true, true, false, false, true, true, false]
+}
+
 test "a pass's name can't break the timeline, and nor can an empty trace" {
   odd = Trace { ..three_frames(), events: [event(0, "<b>&\u{1}", 0, 0ms, 0ms)] }
   expect odd.timeline_svg().contains("&lt;b&gt;&amp;\u{fffd}")

@@ -4,8 +4,26 @@ import overlap { Frames, Options, Pass, Sequence }
 import ./measure { about, add, check, check_time, play, time_of, usual_options, with_buffers }
 
 pub fn check_all() {
+  // The same number of events, from a few loops of many passes to many loops of one.
+  for (scenes, sprites) in [(1, 60_000), (250, 250), (30_000, 1)] { check_sprites(scenes, sprites) }
   check_scenes(20_000)
   check_tiles(8160)
+}
+
+// Each scene has a loop of the same sprites.
+fn check_sprites(scenes: Size, sprites: Size) {
+  var sequence = with_buffers(["screen"])
+  effect = add(_, _, _, 1)
+  for sprite in 0..sprites {
+    sequence.add_pass(Pass { name: "sprite {sprite}", effect, updates: ["screen"] })
+  }
+
+  for scene in 0..scenes {
+    sequence.add_pass(Pass { name: "scene {scene}", effect, during: frames_of(scene) })
+  }
+
+  options = Options { ..usual_options, frames: 3 * scenes, traced_frames: 3 * scenes }
+  check_reports("{sprites} sprites in {scenes} scenes", sequence, options, loops: scenes)
 }
 
 fn check_scenes(count: Size) {
@@ -47,6 +65,6 @@ fn check_reports(what: Str, sequence: Sequence, options: Options, loops: Size) {
   check_time("Its timeline", limit, () => time_of(() => timeline = run.trace.timeline_svg()))
   check(summary.count("\nFeedback through ") == loops, "the summary's loops")
 
-  marked = run.trace.feedback.sum(found => found.last_frame - found.first_frame + 1)
+  marked = run.trace.feedback.sum(found => found.passes.size * (found.last_frame - found.first_frame + 1))
   check(timeline.count("#d00000") == marked, "the timeline's marks")
 }
