@@ -8,14 +8,17 @@ pub data Pace { mean_gap: Duration, longest_gap: Duration }
 // Returns none if fewer than two of these frames are in the trace.
 pub fn Trace.pace(self, first_frame: Int = 0, last_frame: Int = Int.max_value()) -> Pace? {
   shows = @events.filter(event => event.worker is none and first_frame <= event.frame <= last_frame)
-  if shows.size < 2 { return none }
-
   var longest_gap = 0s
   for at in 1..shows.size {
     longest_gap = max(longest_gap, shows[at].start - shows[at - 1].start)
   }
 
-  Pace { mean_gap: (shows[shows.size - 1].start - shows[0].start) / (shows.size - 1), longest_gap }
+  Pace { mean_gap: try mean_gap_of(shows), longest_gap }
+}
+
+fn mean_gap_of(shows: [Event]) -> Duration? {
+  if shows.size < 2 { return none }
+  (shows[shows.size - 1].start - shows[0].start) / (shows.size - 1)
 }
 
 pub fn Trace.summary(self) -> Text {
@@ -38,7 +41,8 @@ pub fn Trace.summary(self) -> Text {
     lines.push("No feedback keeps these frames from overlapping.")
   }
 
-  for found in @feedback { lines.push(@feedback_line(found)) }
+  shows = @events.filter(event => event.worker is none)
+  for found in @feedback { lines.push(feedback_line(found, shows)) }
   lines.join("\n")
 }
 
@@ -75,13 +79,15 @@ fn table_row(name: Str, cells: List<Text>) -> Text {
   name + cells.map(cell => cell.pad_start(11)).join("")
 }
 
-fn Trace.feedback_line(self, found: Feedback) -> Text {
+fn feedback_line(found: Feedback, shows: [Event]) -> Text {
+  from = shows.partition_point(show => show.frame < found.first_frame)
+  to = shows.partition_point(show => show.frame <= found.last_frame)
   var line = "Feedback through {found.buffers.join(", ")} in frames {found.first_frame} to {found.last_frame}"
   need = found.time_per_frame
   line.add(" ({found.passes.join(", ")}) needs {in_ms(need)}")
 
   // The gaps leave out the work on the first frame, so a loop can need more than they come to.
-  match @pace(found.first_frame, found.last_frame)?.mean_gap {
+  match mean_gap_of(shows[from..to]) {
     some(gap) if need <= gap or in_ms(need) == in_ms(gap) =>
       line.add(" of each {in_ms(gap)} frame.")
     else => line.add(" a frame.")

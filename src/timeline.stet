@@ -39,7 +39,8 @@ pub fn Trace.timeline_svg(self) -> Text {
     shapes.push("<text x='8' y='{top_margin + lane * lane_height + 17}'>{name}</text>")
   }
 
-  for event in @events { shapes.push(@bar(event, axis)) }
+  blame = Blame.of(@feedback)
+  for event in @events { shapes.push(@bar(event, axis, blame)) }
 
   width = left_margin + axis.width + 10
   height = top_margin + (@workers + 1) * lane_height
@@ -53,7 +54,7 @@ pub fn Trace.timeline_svg(self) -> Text {
   picture.xml()
 }
 
-fn Trace.bar(self, event: Event, axis: Axis) -> Html {
+fn Trace.bar(self, event: Event, axis: Axis, blame: Blame) -> Html {
   left = axis.x(event.start)
   span = max(axis.x(event.end) - left, 1.0)  // Even the quickest pass can be seen.
   (x, width) = (left.to_fixed(1), span.to_fixed(1))
@@ -63,7 +64,7 @@ fn Trace.bar(self, event: Event, axis: Axis) -> Html {
     "<rect x='{x}' y='{y}' width='{width}' height='26' fill='{color}' stroke='white' stroke-width='0.5'/>",
   ]
 
-  if @is_in_feedback(event) {
+  if blame.has(event) {
     shapes.push("<rect x='{x}' y='{y + 26}' width='{width}' height='4' fill='#d00000'/>")
   }
 
@@ -74,10 +75,25 @@ fn Trace.bar(self, event: Event, axis: Axis) -> Html {
   "<g><title>{describe(event)}</title>{shapes}</g>\n"
 }
 
-fn Trace.is_in_feedback(self, event: Event) -> Bool {
-  @feedback.any(
-    found => found.first_frame <= event.frame <= found.last_frame and found.passes.has(event.pass)
-  )
+// For each pass, the first and last frames of each loop that it's in, in order.
+type Blame { loops: Map<Text, List<(Size, Size)>> }
+
+fn Blame.of(all: [Feedback]) -> Blame {
+  var loops = Map<Text, List<(Size, Size)>>()
+  for Feedback { first_frame, last_frame, passes, .. } in all {
+    for pass in passes {
+      loops.get_or_insert(pass, []).push((first_frame, last_frame))
+    }
+  }
+
+  for _, edit of_pass in loops { of_pass.sort() }
+  Blame { loops }
+}
+
+fn Blame.has(self, event: Event) -> Bool {
+  loops = @loops.get(event.pass) else return false
+  begun = loops.partition_point(((first, _)) => first <= event.frame)
+  loops.get(begun - 1) is some((_, last)) and event.frame <= last
 }
 
 fn describe(event: Event) -> Text {

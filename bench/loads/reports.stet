@@ -65,6 +65,7 @@ fn check_reports(what: Str, sequence: Sequence, options: Options, loops: Size) {
   check_time("Its timeline", limit, () => time_of(() => timeline = run.trace.timeline_svg()))
   check(summary.count("\nFeedback through ") == loops, "the summary's loops")
 
-  marked = run.trace.feedback.sum(found => found.passes.size * (found.last_frame - found.first_frame + 1))
+  marked =
+    run.trace.feedback.sum(found => found.passes.size * (found.last_frame - found.first_frame + 1))
   check(timeline.count("#d00000") == marked, "the timeline's marks")
 }
