@@ -10,6 +10,7 @@ const top_margin = 30
 const width_per_frame = 90
 const least_width = 900
 const letter_width = 7
+const last_line = "\n</svg>"
 
 // Neighboring frames get different colors, so overlap shows as a mix of them.
 const frame_colors = ["#8ecae6", "#ffd166", "#a7d8a0", "#cdb4db", "#f4b6a6", "#c9d1d9"]
@@ -39,9 +40,6 @@ pub fn Trace.timeline_svg(self) -> Text {
     shapes.push("<text x='8' y='{top_margin + lane * lane_height + 17}'>{name}</text>")
   }
 
-  blame = Blame.of(@feedback)
-  for event in @events { shapes.push(@bar(event, axis, blame)) }
-
   width = left_margin + axis.width + 10
   height = top_margin + (@workers + 1) * lane_height
   picture: Html = """
@@ -51,7 +49,13 @@ pub fn Trace.timeline_svg(self) -> Text {
     {shapes}
     </svg>
     """
-  picture.xml()
+
+  // There may be millions of bars, so they go straight into the text, before its last line.
+  var svg: Text = picture.xml().trim_suffix(last_line)
+  blame = Blame.of(@feedback)
+  for event in @events { svg.add(@bar(event, axis, blame).xml()) }
+  svg.add(last_line)
+  svg
 }
 
 fn Trace.bar(self, event: Event, axis: Axis, blame: Blame) -> Html {

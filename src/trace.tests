@@ -58,6 +58,7 @@ test "the summary says when there's nothing to report" {
 test "the timeline has a bar for each pass, and marks those in a feedback loop" {
   svg = three_frames().timeline_svg()
   expect svg.count("<g>") == 6 and svg.count("#d00000") == 3
+  expect svg.count("</svg>") == 1 and svg.ends_with("</g>\n\n</svg>")
   expect svg.contains(
     "zoom in frame 1 took 2.00 ms. It waited for zoom in frame 0, because of echo. It renamed echo."
   )
