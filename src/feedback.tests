@@ -1,3 +1,5 @@
+import bitset { BitSet }
+import random
 import ./scheduler { Holds, Limits, Scheduler }
 import ./sequence { Frames }
 import ./sketches { Demo, Name, Part, Role, Sketch, Sketches, Timing }
@@ -231,6 +233,41 @@ test "where every frame has other passes, those that wait for themselves are bla
   demo.frames = min(demo.frames, 6)
   demo.add_captions(demo.parts.first()?.roles else List.filled(demo.shapes.size, Role.ignore))
   expect blamed_in(feedback_of(demo)) == names_of(held_up_in(demo, 0, demo.frames - 1))
+}
+
+// A picture may take several frames to come round, so many passes of a loop aren't blamed.
+test "a montage of many passes blames just those that a plain search finds" (seed: u32) {
+  var rng = random.new(seed)
+  var demo = Demo.with_buffers(List.filled(40, (1, 1)), frames: 2 + rng.below(3))
+  for _ in 0..150 {
+    role = [Role.overwrite, :update, :zoom][rng.below(3)]
+    uses = [(rng.below(41), Role.read), (rng.below(41), Role.read), (rng.below(41), role)]
+    demo.add(uses, rng.below(8) / 7, 2 + rng.below(9))
+  }
+
+  demo.add_captions(List.filled(41, Role.ignore))
+  expect blamed_in(feedback_of(demo)) == names_of(plainly_blamed(demo))
+}
+
+// Gives each task the set of all the steps that it waits for.
+fn plainly_blamed(demo: Demo) -> List<Int> {
+  lives = Lives.of(demo.sequence(), demo.screen, demo.frames)
+  var hazards = Hazards.new(lives.all.size), behind = List<BitSet>(), blamed = Set<Int>()
+  var have_run = BitSet.new()
+  for frame in 0..demo.frames {
+    for step in demo.steps_in(frame) {
+      var awaited = BitSet.new()
+      for on in hazards.add(behind.size, lives.uses[step], 0) { awaited.add_all(behind[on.task]) }
+      if not awaited.add(step) { blamed.add(step) }
+      have_run.add(step)
+      behind.push(awaited)
+    }
+
+    _ = hazards.add(behind.size, lives.uses[demo.parts.size], 0)
+    behind.push(copy have_run)
+  }
+
+  blamed.keys()
 }
 
 fn blamed_in(loops: [Feedback]) -> List<Text> {
