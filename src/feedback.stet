@@ -5,7 +5,8 @@ import graph
 import ./hazards { Hazards }
 import ./lives { Lives }
 import ./recording { Record }
-import ./sequence { Frames, Sequence }
+import ./sequence { Sequence }
+import ./waits { Waits }
 
 pub data Feedback {
   // It was seen from the first of these frames to the last.
@@ -48,7 +49,7 @@ fn scene_of(cuts: [Int], frame: Size) -> Size? {
   if cuts[at] - cuts[at - 1] > 1 { at } else { none }
 }
 
-type Loop { steps: List<Size>, carriers: List<Size> = [], longest_chain: Duration = 0s }
+type Loop { steps: List<Size>, carriers: Set<Size> = Set(), longest_chain: Duration = 0s }
 
 fn find_in_scene(
   sequence: Sequence,
@@ -63,7 +64,7 @@ fn find_in_scene(
   }
 
   // When each task would have ended, if it had waited for nothing but its own loop.
-  var ends = List<Duration>(), hazards = Hazards.new(lives.all.size)
+  var ends = List<Duration>(), hazards = Hazards.new()
   for at, record in records {
     home = loop_of[record.step]
 
@@ -74,7 +75,7 @@ fn find_in_scene(
       if loop_of[earlier.step] != home { continue }
       start = max(start, ends[dependency.task])
       if earlier.frame < record.frame {
-        loops[home].carriers.push_unique(lives.all[dependency.buffer].buffer)
+        loops[home].carriers.add(lives.all[dependency.buffer].buffer)
       }
     }
 
@@ -85,10 +86,9 @@ fn find_in_scene(
   loops.retain(found => not found.carriers.is_empty())
 
   // A montage's waits may join up in a loop that no run of its frames really has.
-  if is_montage {
-    for edit found in loops {
-      found.steps.retain(step => waits_for_itself(sequence, lives, records, step))
-    }
+  if is_montage and not loops.is_empty() {
+    blamed = waits_in_loops(sequence, lives, records, loop_of).steps_behind_themselves()
+    for edit found in loops { found.steps.retain(step => blamed.has(step)) }
   }
 
   first_frame = records[0].frame
@@ -97,27 +97,31 @@ fn find_in_scene(
     first_frame,
     last_frame,
     passes: found.steps.sorted().map(step => sequence.step_name(step)),
-    buffers: found.carriers.sorted().map(buffer => sequence.buffers[buffer].name),
+    buffers: found.carriers.keys().sorted().map(buffer => sequence.buffers[buffer].name),
     time_per_frame: found.longest_chain / (last_frame - first_frame + 1),
   })
 }
 
-// Whether one of a step's tasks has to wait, by way of any others, for an earlier one of its own.
-fn waits_for_itself(sequence: Sequence, lives: Lives, records: [Record], step: Size) -> Bool {
-  during = sequence.steps.get(step)?.during else Frames {}
-  from = records.partition_point(record => record.frame < during.start)
-  var is_behind = List<Bool>(), has_run = false, hazards = Hazards.new(lives.all.size)
-  for at, record in records[from..] {
-    if not during.has(record.frame) { break }
-    dependencies = hazards.add(at, lives.uses[record.step], oldest: 0)
-    waits = dependencies.any(dependency => is_behind[dependency.task])
-      or (has_run and record.step == sequence.steps.size)
-    if waits and record.step == step { return true }
-    has_run = has_run or record.step == step
-    is_behind.push(waits or record.step == step)
+// Returns the waits within each loop, since no other can lead a step back to itself.
+fn waits_in_loops(
+  sequence: Sequence,
+  lives: Lives,
+  records: [Record],
+  loop_of: Map<Size, Size>,
+) -> Waits {
+  var waits = Waits.new(), hazards = Hazards.new(), last_show = 0
+  for at, record in records {
+    var awaited = hazards.add(at, lives.uses[record.step], oldest: 0).map(on => on.task)
+    if record.step == sequence.steps.size {
+      for earlier in last_show..at { awaited.push(earlier) }
+      last_show = at
+    }
+
+    awaited.retain(task => loop_of[records[task].step] == loop_of[record.step])
+    waits.add(record.step, awaited)
   }
 
-  false
+  waits
 }
 
 // Groups the scene's steps that depend on each other, whether or not they happened to wait. A step
@@ -127,7 +131,7 @@ fn candidate_loops(sequence: Sequence, lives: Lives, records: [Record]) -> List<
 
   // To `hazards`, a task is a position in `records`.
   var steps = Set<Size>(), edges = Set<(Size, Size)>()
-  var hazards = Hazards.new(lives.all.size)
+  var hazards = Hazards.new()
   for at, record in records {
     steps.add(record.step)
     edges.add((record.step, show_step))

@@ -252,7 +252,7 @@ test "a montage of many passes blames just those that a plain search finds" (see
 // Gives each task the set of all the steps that it waits for.
 fn plainly_blamed(demo: Demo) -> List<Int> {
   lives = Lives.of(demo.sequence(), demo.screen, demo.frames)
-  var hazards = Hazards.new(lives.all.size), behind = List<BitSet>(), blamed = Set<Int>()
+  var hazards = Hazards.new(), behind = List<BitSet>(), blamed = Set<Int>()
   var have_run = BitSet.new()
   for frame in 0..demo.frames {
     for step in demo.steps_in(frame) {

@@ -16,18 +16,17 @@ pub data Dependency { task: Size, buffer: Size, hazard: Hazard }
 // The last task that wrote to a buffer, and those that have read it since.
 type History { writer: Size? = none, readers: Deque<Size> = Deque() }
 
-pub type Hazards { histories: List<History> }
+// It has only the buffers that are used, since the trace makes one for each scene.
+pub type Hazards { histories: Map<Size, History> = Map() }
 
-pub fn Hazards.new(buffer_count: Size) -> Hazards {
-  Hazards { histories: List.filled(buffer_count, History {}) }
-}
+pub fn Hazards.new() -> Hazards { Hazards {} }
 
 // Records the next task, and returns what it has to wait for. Tasks before `oldest` have finished,
 // and are left out.
 pub fn Hazards.add(edit self, task: Size, uses: [Use], oldest: Size) -> List<Dependency> {
   var found = List<Dependency>()
   for Use { buffer, access } in uses {
-    edit history = @histories[buffer]
+    edit history = @histories.get_or_insert(buffer, History {})
 
     // Without this, a texture that's read forever would have an endless list of readers.
     while history.readers.first() is some(reader) and reader < oldest {

@@ -50,7 +50,7 @@ pub fn Scheduler.new(sequence: Sequence, screen: Size, limits: Limits, budget: S
     steps: sequence.steps,
     leases: Leases.new(lives, budget, limits.frames_in_flight),
     limits,
-    hazards: Hazards.new(lives.all.size),
+    hazards: Hazards.new(),
     renamer: Renamer.new(lives.all, budget),
   }
 
