@@ -1,5 +1,6 @@
 // Times large demos on real threads, and fails if one takes longer than it should.
 
+import ./budgets
 import ./declaring
 import ./measure { Wrong }
 import ./reports
@@ -11,6 +12,7 @@ fn main() {
     "declaring" => declaring.check_all()
     "reports" => reports.check_all()
     "tracing" => tracing.check_all()
+    "budgets" => budgets.check_all()
     else => fail Wrong { what: "there's no such load" }
   }
 }
