@@ -322,6 +322,26 @@ test "a pass gets all the spares that it needs, or none" {
   expect rig.started.keys() == [(0, 0), (0, 2)]
 }
 
+test "passes that overwrite many buffers start just when the plain scheduler's do" (
+  seed: u32,
+  spare: u8,
+  in_flight: InFlight,
+) {
+  var rng = random.new(seed)
+  var demo = Demo.with_buffers(List.filled_by(12, _ => (1 + rng.below(3), 1)), frames: 5)
+  for _ in 0..16 {
+    var uses = List.filled_by(1 + rng.below(2), _ => (rng.below(13), Role.all[1 + rng.below(4)]))
+    if rng.below(4) == 0 {
+      uses.append(List.filled_by(12, _ => (rng.below(13), Role.overwrite)))
+    }
+
+    demo.add(uses, rng.below(8) / 6, 2 + rng.below(12))
+  }
+
+  var rig = Rig.of(demo, spare, in_flight)
+  rig.play_at_random(4, seed)
+}
+
 test "a worker that wants only a long pass leaves the brief ones" {
   draw = Sketch { roles: [:overwrite, :ignore, :ignore, :ignore] }
   reader = Sketch { roles: [:read, :ignore, :ignore, :ignore] }
