@@ -17,7 +17,8 @@ import ./ring { Ring }
 import ./script { Script, is_next, step_before }
 import ./sequence { Sequence, Use, are_allowed }
 import ./shelf { Coverage }
-import ./task_set { TaskSet }
+import ./starved { Starved }
+import ./task_set { TaskSet, earlier }
 
 // A task is one step of one frame. Each frame ends with a task that shows it, whose step is one
 // past the sequence's last.
@@ -35,13 +36,21 @@ pub data Task {
   stage: Stage = :waiting,
   // The queue that it's in, while it's ready or starved.
   length: Length = :long,
-  // While it's starved, how many spares it found in the pool that had too few.
-  spares_found: u32 = 0,
+  // What it lacked when it was last starved.
+  shortage: Shortage = Shortage {},
   // While it's starved, the binding that it has no spare for.
   lacking: ProofOnly<Size> = proof_only(0),
 }
 
 pub fn Task.end_binding(self) -> Size { @first_binding + @binding_count }
+
+inline fn Task.starved_pool(self, renamer: Renamer) -> Size {
+  renamer.pool_of(@holds.lacked_spare else panic("the task is starved"))
+}
+
+// A task wants at least this many `spares` of one pool. The first is for the overwrite that's `at`
+// this place in its step's `overwrites`.
+pub data Shortage { at: u32 = 0, spares: u32 = 0 }
 
 // A starved task is in a set of the pool that `holds.lacked_spare` belongs to. An early one lacks
 // memory too, but is in no set, since it can't take a spare until its scene is open.
@@ -57,12 +66,12 @@ pub data Hold { frames_back: u32, step: u32, use: u32 }
 pub type Length = long | brief
 
 // The passes of one length that wait for no other task and haven't started. One that's found to
-// lack a spare is moved to a `starved` set, and isn't looked at again until that pool has more.
+// lack a spare is moved to a `starved` set, and isn't looked at again until that pool has enough.
 type Queue {
   ready: TaskSet = TaskSet.new(),
-  // For each pool, a set for each number of spares that was found to be too few.
-  starved: List<List<TaskSet>>,
-  // Each pool that has more spares than one of its starved passes found is among these.
+  // There's one for each pool.
+  starved: List<Starved>,
+  // Each pool that has spares enough for one of its starved passes is among these.
   stocked: List<Size> = [],
 }
 
@@ -70,8 +79,7 @@ type Queue {
 inline fn Queue.remove(edit self, id: Size, task: Task, renamer: Renamer) {
   if task.stage is :ready { return @ready.remove(id) }
   if task.stage is :early { return }
-  buffer = task.holds.lacked_spare else panic("the task is starved")
-  @starved[renamer.pool_of(buffer)][task.spares_found].remove(id)
+  @starved[task.starved_pool(renamer)].remove(id, task.shortage.spares)
 }
 
 pub data Limits { frames: Size?, frames_in_flight: Size } where frames_in_flight >= 1
@@ -80,6 +88,8 @@ pub type Scheduler {
   script: Script,
   // There's one for each step, and one for showing.
   lengths: List<Length>,
+  // For each of those, which of its uses are overwrites, with those of one pool together.
+  overwrites: List<List<u32>>,
   limits: Limits,
   pub readonly leases: Leases,
   pub readonly buffers: Buffers,
@@ -128,6 +138,10 @@ pub type Scheduler {
     @tasks.all.get(seat.task) is some(task)
       and @script.uses[task.step].get(at - task.first_binding)
         == Use { buffer: seat.buffer, access: seat.access }
+  }
+  claim @overwrites.size == @script.uses.size
+  claim every step, overwrites in @overwrites {
+    every use in overwrites { use < @script.uses[step].size }
   }
   // It starts only once they all have their turns, and they keep those until it finishes.
   claim every at, seat in @seats() {
@@ -199,19 +213,32 @@ pub fn Scheduler.new(sequence: Sequence, screen: Size, limits: Limits, budget: S
   leases = Leases.new(Lives.of(sequence, screen, limits.frames), budget, limits.frames_in_flight)
   buffers = Buffers.new(leases.lives.all.map(life => life.bytes), budget)
   script = Script.new(sequence, leases.lives)
-  queue = Queue { starved: List.filled(buffers.renamer.pool_count(), List<TaskSet>()) }
+  queue = Queue { starved: List.filled(buffers.renamer.pool_count(), Starved.new()) }
+  overwrites = script.uses.map(uses => overwrites_by_pool(uses, buffers.renamer))
   var scheduler = Scheduler {
     script,
     limits,
     leases,
     buffers,
     lengths: List.filled(sequence.steps.size + 1, Length.long),
+    overwrites,
     queues: [queue, queue],
   }
 
   scheduler.supply_scenes()
   scheduler.begin_frames()
   scheduler
+}
+
+// The pools are in the order in which the step first lists them.
+fn overwrites_by_pool(uses: [Use], renamer: Renamer) -> List<u32> {
+  claim every at in result { at < uses.size }
+
+  overwrites = List.filled_by(uses.size, at => u32(at)).filter(at => uses[at].access is :overwrite)
+  pools = Set.of(overwrites.map(at => renamer.pool_of(uses[at].buffer)))
+  overwrites.sorted_by(
+    at => pools.position(renamer.pool_of(uses[at].buffer)) else panic("it's there")
+  )
 }
 
 pub fn Scheduler.is_done(self) -> Bool { @limits.frames == @frames_shown }
@@ -450,7 +477,7 @@ inline fn Scheduler.forget_finished(edit self) {
 
 inline fn offer_spare(edit queues: [Queue; 2], pool: Size) {
   for edit queue in queues {
-    if queue.starved[pool].any(set => not set.is_empty()) { queue.stocked.push_unique(pool) }
+    if not queue.starved[pool].is_empty() { queue.stocked.push_unique(pool) }
   }
 }
 
@@ -461,6 +488,11 @@ inline fn Scheduler.offer_idle_slot(edit self, buffer: Size) {
   heir = @buffers.heir(buffer) else return
   task = @tasks.at(heir)
   if task.stage is not :starved | :early { return }
+  if task.stage is :starved and @shortage_left(heir, buffer) is some(left) {
+    @starve(heir, left)
+    return offer_spare(edit @queues, @buffers.renamer.pool_of(buffer))
+  }
+
   @queues[Int(task.length)].remove(heir, task, @buffers.renamer)
   @tasks.change(heir, (edit fed) => make_ready(edit fed, heir, @lengths, edit @queues))
 }
@@ -492,12 +524,7 @@ inline fn Scheduler.first_candidate(edit self, length: Length) -> Size? {
   var found = queue.ready.first()
   for at in reverse 0..queue.stocked.size {
     pool = queue.stocked[at]
-    edit sets = queue.starved[pool]
-    var fed: Size? = none
-    for spares in 0..min(@buffers.renamer.spares(pool), sets.size) {
-      fed = earlier(fed, sets[spares].first())
-    }
-
+    fed = queue.starved[pool].first_fed_by(@buffers.renamer.spares(pool))
     if fed is none { queue.stocked.swap_remove(at) }
     found = earlier(found, fed)
   }
@@ -505,46 +532,85 @@ inline fn Scheduler.first_candidate(edit self, length: Length) -> Size? {
   found
 }
 
-inline fn earlier(a: Size?, b: Size?) -> Size? {
-  one = a else return b
-  min(one, b else one)
-}
+fn Scheduler.starve(edit self, id: Size, shortage: Shortage) {
+  proved require @counts_waits(-1) and @is_short(id, shortage)
+  proved require every other, task in @tasks.all {
+    other == id or task.stage is not :starved or @lacks_spare(other, task.lacking)
+  }
 
-fn Scheduler.starve(edit self, id: Size, binding: Size) {
-  proved require @is_at_rest()
-  proved require @lacks_spare(id, binding)
-  claim @is_at_rest() and @is_like(old self)
+  claim @is_sound() and @is_like(old self) and @has_bindings_of(old self)
 
+  binding = @overwrite(id, shortage.at)
   buffer = @buffers.binding(binding).buffer
-  pool = @buffers.renamer.pool_of(buffer)
-  spares = u32(@buffers.renamer.spares(pool))
   Task { stage, length, .. } = @tasks.at(id)
   if stage is not :ready | :starved { panic("a queue has only tasks that are ready or starved") }
   @queues[Int(length)].remove(id, @tasks.at(id), @buffers.renamer)
   lacking: ProofOnly<Size> = proof_only(binding)
   @tasks.change(id, (edit task) => {
-    (task.stage, task.holds.lacked_spare, task.spares_found) = (:starved, buffer, spares)
+    (task.stage, task.holds.lacked_spare, task.shortage) = (:starved, buffer, shortage)
     task.lacking = lacking
   })
 
-  edit sets = @queues[Int(length)].starved[pool]
-  while sets.size <= spares { sets.push(TaskSet.new()) }
-  sets[spares].add(id)
+  @queues[Int(length)].starved[@buffers.renamer.pool_of(buffer)].add(id, shortage.spares)
 }
 
-// Returns a binding by which a task overwrites a buffer, if there's no memory for it yet.
-inline fn Scheduler.shortage(self, id: Size) -> Size? {
-  claim if result is some(binding) { @lacks_spare(id, binding) }
+// Returns a pool that has too few spares for a task. It goes on from the last one that it found, so
+// that a task with many pools doesn't count those before again for each.
+inline fn Scheduler.shortage(self, id: Size) -> Shortage? {
+  claim if result is some(shortage) { @is_short(id, shortage) }
 
-  task = @tasks.at(id)
-  for at in task.first_binding..task.end_binding() {
-    pool = @pool_needed(at) else continue
-    var taken = 0
-    for earlier in task.first_binding..at { taken += Int(@pool_needed(earlier) == pool) }
-    if taken >= @buffers.renamer.spares(pool) { return at }
+  last = @tasks.at(id).shortage.at
+  if last > 0 and @shortage_from(id, last) is some(shortage) { return shortage }
+  @shortage_from(id, 0)
+}
+
+inline fn Scheduler.shortage_from(self, id: Size, from: u32) -> Shortage? {
+  claim if result is some(shortage) { @is_short(id, shortage) }
+
+  var next = @next_want(id, from)
+  while next is some(first) {
+    var spares: u32 = 0
+    while next is some(want) and want.pool == first.pool {
+      spares += 1
+      next = @next_want(id, want.at + 1)
+    }
+
+    if spares > @buffers.renamer.spares(first.pool) { return Shortage { at: first.at, spares } }
   }
 
   none
+}
+
+// Returns what's left of a starved task's shortage now that this buffer keeps a slot for it. A pass
+// may overwrite thousands of buffers that come free one by one, so this doesn't count them again.
+inline fn Scheduler.shortage_left(self, id: Size, buffer: Size) -> Shortage? {
+  claim if result is some(shortage) { @is_short(id, shortage) }
+
+  task = @tasks.at(id)
+  pool = task.starved_pool(@buffers.renamer)
+  spares = task.shortage.spares - u32(@buffers.renamer.pool_of(buffer) == pool)
+  if spares == 0 { return none }
+  want = try @next_want(id, task.shortage.at)
+  if want.pool == pool { Shortage { at: want.at, spares } } else { none }
+}
+
+// An overwrite that needs a spare, by its place in its step's `overwrites`.
+data Want { at: u32, pool: Size }
+
+inline fn Scheduler.next_want(self, id: Size, from: u32) -> Want? {
+  claim if result is some(want) { @is_short(id, Shortage { at: want.at }) }
+
+  for at in from..u32(@overwrites[@tasks.at(id).step].size) {
+    if @pool_needed(@overwrite(id, at)) is some(pool) { return Want { at, pool } }
+  }
+
+  none
+}
+
+// Returns the binding of one of a task's overwrites.
+inline fn Scheduler.overwrite(self, id: Size, at: u32) -> Size {
+  task = @tasks.at(id)
+  task.first_binding + @overwrites[task.step][at]
 }
 
 // Returns none if the binding needs no spare.

@@ -57,3 +57,8 @@ fn TaskSet.reach(edit self, word: Size) {
 }
 
 fn bit_of(task: Size) -> u64 { u64(1) << (task % word_bits) }
+
+pub inline fn earlier(a: Size?, b: Size?) -> Size? {
+  one = a else return b
+  min(one, b else one)
+}

@@ -90,6 +90,13 @@ spec fn Scheduler.lacks_spare(self, id: Int, binding: Int) -> Bool {
     and @buffers.needs_spare(seat)
 }
 
+spec fn Scheduler.is_short(self, id: Int, shortage: Shortage) -> Bool {
+  @tasks.all.get(id) is some(task)
+    and @overwrites.get(task.step) is some(overwrites)
+    and overwrites.get(shortage.at) is some(use)
+    and @lacks_spare(id, task.first_binding + use)
+}
+
 spec fn Scheduler.is_caught_up(self) -> Bool {
   @behind_from >= @behind_to and @buffers.lines.moving is none
 }
