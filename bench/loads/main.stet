@@ -4,6 +4,7 @@ import ./budgets
 import ./declaring
 import ./measure { Wrong }
 import ./reports
+import ./starting
 import ./tracing
 
 fn main() {
@@ -13,6 +14,8 @@ fn main() {
     "reports" => reports.check_all()
     "tracing" => tracing.check_all()
     "budgets" => budgets.check_all()
+    "beat" => starting.check_beat(sprites: 160, gap: 2, pixel: 874_960)
+    "slow-beat" => starting.check_beat(sprites: 1000, gap: 15, pixel: 731_800)
     else => fail Wrong { what: "there's no such load" }
   }
 }
