@@ -16,6 +16,8 @@ fn main() {
     "budgets" => budgets.check_all()
     "beat" => starting.check_beat(sprites: 160, gap: 2, pixel: 874_960)
     "slow-beat" => starting.check_beat(sprites: 1000, gap: 15, pixel: 731_800)
+    "layers" => starting.check_layers()
+    "relay" => starting.check_relay()
     else => fail Wrong { what: "there's no such load" }
   }
 }

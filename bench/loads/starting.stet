@@ -2,7 +2,8 @@
 // check only one of these, since its peak memory never falls.
 
 import io
-import overlap { Canvas, Options, Pass, Picture, Pixel, Sequence }
+import overlap { Canvas, Frames, Options, Pass, Picture, Pixel, Sequence }
+import random
 import ./measure { about, add, check, check_time, only_in, play, usual_options, with_buffers }
 
 const frames = 10_800
@@ -37,9 +38,43 @@ fn sprite(frame: Int, inputs: [Picture], edit outputs: [Canvas], gap: Size) {
   add(frame, inputs, edit outputs, 1)
 }
 
+// Each frame stamps some of 16 layers, so hardly any two frames need the same sprites.
+pub fn check_layers() {
+  layers = List.filled_by(16, layer => "layer {layer}")
+  var sequence = with_buffers(layers + ["screen"]), rng = random.new(1)
+  effect = add(_, _, _, 1)
+  for name in layers { sequence.add_pass(Pass { name, effect, overwrites: [name] }) }
+  for at in 0..500 { sequence.add_pass(Pass { name: "{at}", effect, updates: [layers[at % 16]] }) }
+  for frame in 0..frames {
+    (reads, during) = (layers.filter(_ => rng.below(2) == 0), only_in(frame))
+    sequence.add_pass(Pass { name: "stamp {frame}", effect, reads, updates: ["screen"], during })
+  }
+
+  _ = check_start("16 layers", frames, sequence, sequence)
+}
+
+// Each scene draws a buffer of its own from the last scene's, so all of them are needed.
+pub fn check_relay() {
+  scenes = 60_000
+  names = List.filled_by(scenes, scene => "{scene}") + ["screen"]
+  var sequence = with_buffers(names)
+  for scene in 0..scenes {
+    sequence.add_pass(Pass {
+      name: names[scene],
+      effect: add(_, _, _, 1),
+      reads: [names[scene]],
+      overwrites: [names[scene + 1]],
+      during: Frames { start: 2 * scene, end: 2 * scene + 2 },
+    })
+  }
+
+  _ = check_start("{scenes} scenes", 2 * scenes, sequence, sequence)
+}
+
 // Plays a demo whole, and then its twin from the last frame. Returns that frame's pixel.
 fn check_start(what: Str, length: Size, demo: Sequence, started: Sequence) -> Pixel {
-  options = Options { ..usual_options, frames: length }
+  budget_bytes = max(Size(overlap.smallest_budget(demo, "screen").bytes), usual_options.budget_bytes)
+  options = Options { ..usual_options, budget_bytes, frames: length }
   whole = play(demo, options)
   usual_bytes = peak_bytes()
   check_time("A start with {what}", about(whole.took), () => {
