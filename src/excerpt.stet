@@ -5,11 +5,12 @@
 
 part proofs/excerpt, proofs/excerpt_budget
 
-import ./lead_in { Point, Selection, Stretch, does_at, feeds, go_back, has_step, is_in, runs_at }
+import ./lead_in { Point, Selection, does_at, feeds, go_back, is_in, runs_at }
 import ./lives { Lives, Span }
 import ./needs
 import ./script { runs_in }
 import ./sequence { Cue, Frames, Sequence, Step }
+import ./sweep { Stretch, has_step }
 
 pub data Excerpt {
   sequence: Sequence,

@@ -6,29 +6,29 @@
 
 part proofs/lead_in
 
-import ./lives { Deed, Span, has_use }
+import ./lives { Deed, Span, has_use, span_of }
 import ./script { runs_in }
-import ./sequence { Sequence, Step, Use, are_allowed }
-
-// Some steps that run in each of these frames.
-pub data Stretch { span: Span, steps: List<Size> }
+import ./sequence { Frames, Sequence, Step, Use, are_allowed }
+import ./sweep { Stretch, Sweep, has_step }
 
 // Returns the stretches with the latest first. Its time doesn't depend on how long the scenes are.
 pub fn find(demo: Sequence, screen: Size, shown: Span) -> List<Stretch> {
-  claim go_back(result, 0, shown.start) and every stretch in result { stretch.is_of(demo.steps) }
+  claim go_back(result, 0, shown.start) and every stretch in result { is_of(stretch, demo.steps) }
 
   // No picture that's needed is lost.
   claim Selection { steps: demo.steps, screen, shown, stretches: result }.is_complete_from(0)
 
   var wanted = wanted_by(demo, screen, shown), stretches = List<Stretch>(), end = shown.start
-  while last_frame_to_write(demo.steps, wanted, end) is some(frame) {
+  var rewind = Sweep.new(demo.steps.map(step => counted_back(step.during, Size(shown.start))))
+  while scene_before(edit rewind, demo.steps, wanted, Size(shown.start)) is some(scene) {
+    invariant goes_back_through(rewind, demo.steps, shown.start)
+      and rewind.scene.span.end == shown.start - end
     invariant 0 <= end <= shown.start and go_back(stretches, end, shown.start)
 
     // Each picture that's needed so far is drawn by a pass that has been found, or is wanted.
     invariant Selection { steps: demo.steps, screen, shown, stretches }.is_complete_from(end)
       and Selection { steps: demo.steps, screen, shown, stretches }.wants(wanted, end)
 
-    scene = scene_up_to(demo.steps, frame)
     end = scene.span.end
     while end > scene.span.start {
       // Both hold between a scene's stretches too.
@@ -91,41 +91,33 @@ fn note_uses(uses: [Use], frame: Int, edit first_used: [Int], edit wanted: [Bool
   }
 }
 
-// Returns the last frame before `end` in which a wanted buffer is written.
-fn last_frame_to_write(steps: [Step], wanted: [Bool], end: Int) -> Int? {
-  claim if result is some(frame) { 0 <= frame < end }
-  claim writes_end_by(steps, 0, wanted, result else -1, end)
+// Returns a step's frames before the start, numbered back from there, so that the last is 0.
+fn counted_back(during: Frames, start: Size) -> Span {
+  claim is_counted_back(result, during, start)
 
-  var found = -1
-  for step in reverse steps {
-    if step.during.start >= end { continue }
-    until = min(step.during.end else end, end)
-    if until > max(found + 1, step.during.start) and writes_any(step.uses, wanted) {
-      found = until - 1
-    }
-  }
+  span = span_of(during, start)
 
-  if found >= 0 { found } else { none }
+  // A step with no frames makes no cut.
+  if span.is_empty() { return Span { start: 0, end: 0 } }
+  Span { start: start - span.end, end: start - span.start }
 }
 
-// Returns this frame's scene, without its later frames.
-fn scene_up_to(steps: [Step], frame: Int) -> Stretch {
-  proved require frame >= 0
-  claim result.is_scene_of(steps) and result.span.start <= frame and result.span.end == frame + 1
-
-  var start = 0, playing = List<Size>()
-  for at, Step { during, .. } in steps {
-    invariant 0 <= start <= frame
-
-    if during.has(frame) {
-      playing.push(at)
-      start = max(start, during.start)
-    } else if during.end is some(end) and during.start < end <= frame {
-      start = max(start, end)
-    }
+// Goes back to the next frame that writes a wanted buffer, and returns its scene up to there.
+fn scene_before(edit rewind: Sweep, steps: [Step], wanted: [Bool], start: Size) -> Stretch? {
+  proved require goes_back_through(rewind, steps, start)
+  spec end = start - old rewind.scene.span.end
+  claim goes_back_through(rewind, steps, start)
+  claim writes_nothing_in(steps, wanted, result?.span.end else 0, end)
+  claim if result is some(scene) {
+    is_scene_of(scene, steps)
+      and scene.span.start < scene.span.end <= end
+      and rewind.scene.span.end == start - scene.span.start
   }
 
-  Stretch { span: Span { start, end: frame + 1 }, steps: playing }
+  frame = try rewind.next_frame_with(step => writes_any(steps[step].uses, wanted))
+  rewind.go_to(Size(frame))
+  Stretch { span, steps: playing } = rewind.scene
+  Stretch { span: Span { start: start - span.end, end: start - span.start }, steps: playing }
 }
 
 // Takes `wanted` back through the frame before `end`. If that leaves the same buffers wanted, all
@@ -144,17 +136,33 @@ fn walk_stretch(steps: [Step], scene: Stretch, end: Int, edit wanted: [Bool]) ->
   claim result.span.end == end
     and result.span.start == if wanted == old wanted { scene.span.start } else { end - 1 }
 
-  after = copy wanted
+  // Only these can change, and the demo may have far more.
+  listed = buffers_of(steps, scene)
+  after = listed.map(buffer => wanted[buffer])
   needed = walk_frame(steps, scene, edit wanted)
 
   // By now a picture has had time to go through every pass. Buffers that are swapped could take
   // turns at being wanted forever, so from here each stays wanted.
   if scene.span.end - end > scene.steps.size {
-    for buffer, was_wanted in after { wanted[buffer] = wanted[buffer] or was_wanted }
+    for at, buffer in listed { wanted[buffer] = wanted[buffer] or after[at] }
   }
 
-  start = if wanted == after { scene.span.start } else { end - 1 }
+  is_steady = every at, buffer in listed { wanted[buffer] == after[at] }
+  start = if is_steady { scene.span.start } else { end - 1 }
   Stretch { span: Span { start, end }, steps: needed }
+}
+
+fn buffers_of(steps: [Step], scene: Stretch) -> List<Size> {
+  claim every buffer: Size {
+    result.has(buffer) or not is_listed_by(steps, scene.steps, buffer)
+  }
+
+  var buffers = List<Size>()
+  for step in scene.steps {
+    for use in steps[step].uses { buffers.push(use.buffer) }
+  }
+
+  buffers
 }
 
 // Takes `wanted` from the end of a frame to its beginning, and returns the steps that are needed.
@@ -166,6 +174,9 @@ fn walk_frame(steps: [Step], scene: Stretch, edit wanted: [Bool]) -> List<Size> 
   )
   claim result.all_distinct(step => step)
   claim every step in result { has_step(scene.steps, step) }
+  claim every buffer, was_wanted in old wanted {
+    wanted[buffer] == was_wanted or is_listed_by(steps, scene.steps, buffer)
+  }
 
   var needed = List<Size>()
   for step in reverse scene.steps {
@@ -189,6 +200,7 @@ fn want_inputs(uses: [Use], edit wanted: [Bool]) {
   for use in reverse uses { wanted[use.buffer] = use.access is not :overwrite }
 }
 
+// The sweep's claims call this, so it mustn't be able to panic.
 fn writes_any(uses: [Use], wanted: [Bool]) -> Bool {
-  uses.any(use => use.access is not :read and wanted[use.buffer])
+  uses.any(use => use.access is not :read and wanted.get(use.buffer) == true)
 }

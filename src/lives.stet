@@ -107,7 +107,7 @@ pub fn span_of(during: Frames, frames: Size?) -> Span {
   Span { start, end: (during.end else last).clamp(start, last) }
 }
 
-fn in_order(spans: [Span]) -> List<Size> {
+pub fn in_order(spans: [Span]) -> List<Size> {
   claim are_in_order(result, spans)
 
   List<Size>.filled_by(spans.size, step => step).sorted_by(step => spans[step].start)

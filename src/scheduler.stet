@@ -647,16 +647,16 @@ fn Scheduler.begin_frame(edit self) {
   frame = @frames_begun
   @script.go_to(frame)
   spec script = @script
-  for at in 0..@script.scene.steps.size {
-    invariant if at < script.scene.steps.size {
+  for at in 0..@script.sweep.scene.steps.size {
+    invariant if at < script.sweep.scene.steps.size {
       @frames_begun == frame
         and step_ahead_of(@tasks.all, @tasks.end, script.show_step)
-          == step_before(script.scene.steps, at)
+          == step_before(script.sweep.scene.steps, at)
     } else {
       @has_whole_frames()
     }
 
-    @add_task(@script.scene.steps[at])
+    @add_task(u32(@script.sweep.scene.steps[at]))
   }
 }
 

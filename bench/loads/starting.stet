@@ -20,7 +20,11 @@ fn beat(sprites: Size, gap: Size, sprite_gap: Size) -> Sequence {
   effect = add(_, _, _, 0)
   sequence.add_pass(Pass { name: "clear", effect, overwrites: ["layer"] })
   for at in 0..sprites {
-    sequence.add_pass(Pass { name: "{at}", effect: sprite(_, _, _, sprite_gap), updates: ["layer"] })
+    sequence.add_pass(Pass {
+      name: "{at}",
+      effect: sprite(_, _, _, sprite_gap),
+      updates: ["layer"],
+    })
   }
 
   for frame in 0..frames by gap {
@@ -44,7 +48,10 @@ pub fn check_layers() {
   var sequence = with_buffers(layers + ["screen"]), rng = random.new(1)
   effect = add(_, _, _, 1)
   for name in layers { sequence.add_pass(Pass { name, effect, overwrites: [name] }) }
-  for at in 0..500 { sequence.add_pass(Pass { name: "{at}", effect, updates: [layers[at % 16]] }) }
+  for at in 0..500 {
+    sequence.add_pass(Pass { name: "{at}", effect, updates: [layers[at % 16]] })
+  }
+
   for frame in 0..frames {
     (reads, during) = (layers.filter(_ => rng.below(2) == 0), only_in(frame))
     sequence.add_pass(Pass { name: "stamp {frame}", effect, reads, updates: ["screen"], during })
@@ -73,7 +80,8 @@ pub fn check_relay() {
 
 // Plays a demo whole, and then its twin from the last frame. Returns that frame's pixel.
 fn check_start(what: Str, length: Size, demo: Sequence, started: Sequence) -> Pixel {
-  budget_bytes = max(Size(overlap.smallest_budget(demo, "screen").bytes), usual_options.budget_bytes)
+  budget_bytes =
+    max(Size(overlap.smallest_budget(demo, "screen").bytes), usual_options.budget_bytes)
   options = Options { ..usual_options, budget_bytes, frames: length }
   whole = play(demo, options)
   usual_bytes = peak_bytes()

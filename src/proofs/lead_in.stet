@@ -34,15 +34,11 @@ pub spec fn feeds(steps: [Step], buffer: Int, writer: Point, reader: Point) -> B
 }
 
 pub spec fn is_in(stretches: [Stretch], point: Point) -> Bool {
-  any stretch in stretches { stretch.has(point) }
+  any stretch in stretches { has_point(stretch, point) }
 }
 
-pub spec fn Stretch.has(self, point: Point) -> Bool {
-  @span.has(point.frame) and has_step(@steps, point.step)
-}
-
-pub spec fn has_step(steps: [Size], step: Int) -> Bool {
-  any other in steps { other == step }
+pub spec fn has_point(stretch: Stretch, point: Point) -> Bool {
+  stretch.span.has(point.frame) and has_step(stretch.steps, point.step)
 }
 
 // Whether they go back from `end` to no further than `start`, and none has a step twice.
@@ -56,23 +52,19 @@ pub spec fn go_back(stretches: [Stretch], start: Int, end: Int) -> Bool {
     }
 }
 
-pub spec fn Stretch.is_of(self, steps: [Step]) -> Bool {
+pub spec fn is_of(stretch: Stretch, steps: [Step]) -> Bool {
   every point: Point {
-    if @has(point) { runs_at(steps, point) }
+    if has_point(stretch, point) { runs_at(steps, point) }
   }
 }
 
 // Whether it has all the passes of its frames, in order.
-spec fn Stretch.is_scene_of(self, steps: [Step]) -> Bool {
+spec fn is_scene_of(stretch: Stretch, steps: [Step]) -> Bool {
   (every point: Point {
-    if @span.has(point.frame) { runs_at(steps, point) == has_step(@steps, point.step) }
-  }) and @is_in_order()
-}
-
-spec fn Stretch.is_in_order(self) -> Bool {
-  every later in 0..@steps.size {
-    every earlier in 0..later { @steps[earlier] < @steps[later] }
-  }
+    if stretch.span.has(point.frame) {
+      runs_at(steps, point) == has_step(stretch.steps, point.step)
+    }
+  }) and stretch.is_in_order()
 }
 
 // The passes that are to run: those of these stretches, and all those of the frames that are shown.
@@ -142,15 +134,31 @@ spec fn is_first_use(
     })
 }
 
-// Whether no step from `first` on writes a wanted buffer after the frame `last` and before `end`.
-spec fn writes_end_by(steps: [Step], first: Int, wanted: [Bool], last: Int, end: Int) -> Bool {
+// Whether no step writes a wanted buffer from the frame `start` up to, but not including, `end`.
+spec fn writes_nothing_in(steps: [Step], wanted: [Bool], start: Int, end: Int) -> Bool {
   every buffer: Size {
     every point: Point {
-      if point.step >= first and last < point.frame < end and is_wanted(wanted, buffer) {
+      if start <= point.frame < end and is_wanted(wanted, buffer) {
         not does_at(steps, point, buffer, :write)
       }
     }
   }
+}
+
+spec fn is_listed_by(steps: [Step], playing: [Size], buffer: Int) -> Bool {
+  any step in playing {
+    step < steps.size and has_use(steps[step].uses, buffer, :list)
+  }
+}
+
+spec fn goes_back_through(rewind: Sweep, steps: [Step], start: Int) -> Bool {
+  rewind.spans.size == steps.size
+    and every at, step in steps { is_counted_back(rewind.spans[at], step.during, start) }
+}
+
+spec fn is_counted_back(span: Span, during: Frames, start: Int) -> Bool {
+  (from, to) = (max(during.start, 0), min(during.end else start, start))
+  if from < to { span.start == start - to and span.end == start - from } else { span.end == 0 }
 }
 
 // A walk back through one frame of a scene, from what's wanted `after` it.
@@ -213,7 +221,7 @@ proof fn add_stretch(
   }
 
   require every point: Point { point.frame >= span.end or not later.has(point) }
-  require scene.is_scene_of(all.steps), scene.span.covers(span), walk.playing == scene.steps
+  require is_scene_of(scene, all.steps), scene.span.covers(span), walk.playing == scene.steps
   require walk.has_reached(0, wanted), span.start < span.end
   require span.start == span.end - 1 or wanted == walk.after
   claim all.is_complete_from(span.start) and all.wants(wanted, span.start)
@@ -249,7 +257,7 @@ proof fn walk_finds(
   buffer: Size,
   reader: Point,
 ) {
-  require scene.is_scene_of(walk.steps), scene.span.covers(span), walk.playing == scene.steps
+  require is_scene_of(scene, walk.steps), scene.span.covers(span), walk.playing == scene.steps
   require walk.has_reached(0, wanted), span.start < span.end, span.start <= reader.frame
   require span.start == span.end - 1 or wanted == walk.after
 

@@ -1,0 +1,108 @@
+// Goes from one scene to a later one, in a time that depends only on the steps that it meets.
+
+import ./lives { Span, are_in_order, in_order }
+
+// Some steps that run in each of these frames.
+pub data Stretch { span: Span, steps: List<Size> }
+
+pub type Sweep {
+  // Each step's frames.
+  pub readonly spans: List<Span>,
+  // The steps in the order in which they first run, and how many of them have been met.
+  arrivals: List<Size>,
+  arrived: Size = 0,
+  // At first it has no frames.
+  pub readonly scene: Stretch = Stretch { span: Span { start: 0, end: 0 }, steps: [] },
+}
+  claim is_scene(@scene, @spans)
+  claim has_met(@arrivals, @arrived, @spans, @scene)
+
+pub fn Sweep.new(take spans: List<Span>) -> Sweep {
+  claim result.spans == spans and result.scene.span.end == 0
+
+  Sweep { arrivals: in_order(spans), spans }
+}
+
+// Has `scene` be this frame's, without its earlier frames.
+pub fn Sweep.go_to(edit self, frame: Size) {
+  proved require frame >= @scene.span.end
+  claim @spans == old @spans and @scene.span.start == frame and frame < @scene.span.end
+
+  var steps = copy @scene.steps, arrived = @arrived
+  while @arrivals.get(arrived) is some(step) and @spans[step].start <= frame {
+    invariant @arrived <= arrived <= @arrivals.size
+    invariant steps == @scene.steps + @arrivals[@arrived..arrived]
+    invariant every at in 0..arrived { @spans[@arrivals[at]].start <= frame }
+
+    steps.push(step)
+    arrived += 1
+  }
+
+  next_start = @arrivals.get(arrived).map(step => @spans[step].start) else Int.max_value()
+  (@scene, @arrived) = (scene_of(steps, @spans, Span { start: frame, end: next_start }), arrived)
+}
+
+// Returns those of these steps that go on into a span, until the first of them ends.
+fn scene_of(steps: [Size], spans: [Span], span: Span) -> Stretch {
+  proved require steps.all_distinct(step => step) and not span.is_empty()
+  claim result.is_in_order() and result.span.start == span.start
+  claim span.start < result.span.end <= span.end
+  claim every step in result.steps { step < spans.size and result.span.end <= spans[step].end }
+  claim every step in 0..spans.size {
+    has_step(result.steps, step) == (has_step(steps, step) and spans[step].end > span.start)
+  }
+
+  playing = steps.filter(step => spans[step].end > span.start).sorted()
+  var end = span.end
+  for step in playing { end = min(end, spans[step].end) }
+  Stretch { span: Span { ..span, end }, steps: playing }
+}
+
+// Returns the first frame after the scene that has a step which is sought.
+pub fn Sweep.next_frame_with(self, is_sought: pure fn(Size) -> Bool) -> Int? {
+  claim if result is some(frame) {
+    frame >= @scene.span.end and any span in @spans { span.has(frame) }
+  }
+
+  claim every step, span in @spans {
+    span.is_empty()
+      or span.end <= @scene.span.end
+      or (result is some(frame) and frame <= max(span.start, @scene.span.end))
+      or not is_sought(step)
+  }
+
+  end = @scene.span.end
+  if @scene.steps.any(step => @spans[step].end > end and is_sought(step)) { return end }
+  step =
+    try @arrivals[@arrived..].first_where(step => not @spans[step].is_empty() and is_sought(step))
+  @spans[step].start
+}
+
+// Whether it has just the steps of each of its frames, in order.
+spec fn is_scene(scene: Stretch, spans: [Span]) -> Bool {
+  scene.is_in_order()
+    and (every step in scene.steps { step < spans.size and spans[step].covers(scene.span) })
+    and every step, span in spans {
+      has_step(scene.steps, step) or span.end <= scene.span.start or span.start >= scene.span.end
+    }
+}
+
+// Whether the first `count` arrivals are the steps that start before a scene's end.
+spec fn has_met(arrivals: [Size], count: Int, spans: [Span], scene: Stretch) -> Bool {
+  opaque
+
+  are_in_order(arrivals, spans)
+    and count <= arrivals.size
+    and (scene.steps.is_empty() or not scene.span.is_empty())
+    and every at, step in arrivals { (at < count) == (spans[step].start < scene.span.end) }
+}
+
+pub spec fn has_step(steps: [Size], step: Int) -> Bool {
+  any other in steps { other == step }
+}
+
+pub spec fn Stretch.is_in_order(self) -> Bool {
+  every later in 0..@steps.size {
+    every earlier in 0..later { @steps[earlier] < @steps[later] }
+  }
+}
