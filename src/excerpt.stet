@@ -2,22 +2,25 @@
 //
 // It's a sequence of its own, whose frames count from 0 and have no gaps. So frames that are left
 // out cost nothing, and those that remain overlap and share the budget as any others do.
+//
+// Each step lasts from the first frame that needs it to the last, and is skipped in any between
+// that don't. So an excerpt has no more steps than its demo, however often they come and go.
 
 part proofs/excerpt, proofs/excerpt_budget
 
-import ./lead_in { Point, Selection, does_at, feeds, go_back, is_in, runs_at }
+import ./lead_in { Point, Selection, does_at, feeds, is_roster_of, runs_at }
 import ./lives { Lives, Span }
 import ./needs
-import ./script { runs_in }
-import ./sequence { Cue, Frames, Sequence, Step }
-import ./sweep { Stretch, has_step }
+import ./roster { Roster, go_back }
+import ./script { keeps_first_frames, runs_in }
+import ./sequence { Frames, Sequence, Step }
 
 pub data Excerpt {
   sequence: Sequence,
   frames: Size,
   numbering: Numbering,
-  // There's one for each of its steps.
-  cues: ProofOnly<List<Cue>> = proof_only([]),
+  // The passes of the lead-in.
+  roster: Roster,
 }
 
 // From this frame of an excerpt on, this many of the demo's frames have been left out.
@@ -75,132 +78,56 @@ pub fn Excerpt.of(demo: Sequence, screen: Size, frames: Size?, start: Size) -> E
   claim result.numbering.number(result.frames) == (frames else Size.largest())
 
   // Each picture that's used or shown is drawn by the same pass as in the whole demo.
-  claim result.is_part_of(demo)
+  claim result.is_part_of(demo) and keeps_first_frames(result.roster, result.sequence)
   claim result.has_its_frames(demo, screen) and result.has_its_inputs(demo)
 
   end = frames else Size.largest()
   shown = Span { start: min(start, end), end }
-  stretches = lead_in.find(demo, screen, shown)
-
-  // For each step, these are the excerpt's frames in which it runs.
-  var runs = List.filled(demo.steps.size, List<Span>())
-  numbering = add_lead_in(edit runs, stretches, shown.start)
+  var roster = lead_in.find(demo, screen, shown)
+  spec selection = Selection { steps: demo.steps, screen, shown, roster }
+  numbering = close_gaps(edit roster, shown.start)
   skipped = shown.start - numbering.lead_in
-  add_shown(edit runs, demo.steps, shown, skipped)
-  cues = cues_of(runs)
-  excerpt = Excerpt {
-    sequence: demo.recut(cues),
-    frames: end - skipped,
-    numbering,
-    cues: proof_only(cues),
-  }
-
-  proof has_selection(excerpt, demo, runs, Selection {
-    steps: demo.steps,
-    screen,
-    shown,
-    stretches,
+  during = List.filled_by(demo.steps.size, step => {
+    joined(roster.frames_of(step), shown_part(demo.steps[step].during, shown, skipped))
   })
 
+  excerpt = Excerpt { sequence: demo.recut(during), frames: end - skipped, numbering, roster }
+  proof has_selection(excerpt, demo, selection)
   excerpt
 }
 
-fn add_lead_in(edit runs: [List<Span>], stretches: [Stretch], start: Size) -> Numbering {
-  proved require go_back(stretches, 0, start) and every spans in runs { spans.is_empty() }
-  claim result.start == start and every spans in runs { are_runs(spans, result.lead_in) }
-  claim every point: Point {
-    has_point(runs, point) == result.leads_in_with(stretches, point)
-  }
+// Moves a lead-in's stretches up against each other, from frame 0.
+fn close_gaps(edit roster: Roster, start: Size) -> Numbering {
+  proved require every span in roster.spans { span.end <= start }
+  claim result.start == start and result.renumbers(old roster, roster)
 
-  claim every stretch in stretches {
-    every number in stretch.span.start..stretch.span.end { result.has(number) }
-  }
-
-  var numbering = Numbering { start }
-  for at, stretch in reverse stretches {
-    invariant numbering.start == start
-      and every spans in runs { are_runs(spans, numbering.lead_in) }
+  var numbering = Numbering { start }, moved = copy roster.spans
+  for at, span in reverse roster.spans {
+    invariant numbering.start == start and moved.size == roster.spans.size
     invariant every number in numbering.numbers {
-      at < stretches.size and number < stretches[at].span.end
+      at < moved.size and number < roster.spans[at].end
     }
 
-    invariant every point: Point {
-      has_point(runs, point) == numbering.leads_in_with(stretches, point)
+    invariant numbering.lead_in == (moved.get(at)?.end else 0)
+    invariant every done in at..moved.size {
+      moved[done].start < moved[done].end <= numbering.lead_in
+        and (every later in at..done { moved[done].end <= moved[later].start })
+        and numbering.moves(roster.spans[done], moved[done])
     }
 
-    invariant every done in at..stretches.size {
-      every number in stretches[done].span.start..stretches[done].span.end { numbering.has(number) }
-    }
-
-    add_runs(edit runs, stretch.steps, numbering.add(stretch.span))
+    moved[at] = numbering.add(span)
   }
 
+  roster.move_to(moved)
   numbering
 }
 
-fn add_runs(edit runs: [List<Span>], steps: [Size], span: Span) {
-  proved require steps.all_distinct(step => step)
-    and every spans in runs { are_runs(spans, span.start) }
-  claim every spans in runs { are_runs(spans, span.end) }
-  claim every point: Point {
-    has_point(runs, point)
-      == (has_point(old runs, point) or (span.has(point.frame) and has_step(steps, point.step)))
-  }
-
-  for done, step in steps {
-    invariant every other, spans in runs {
-      has_step(steps[..done], other) or spans == (old runs)[other]
-    }
-
-    add_run(edit runs[step], span)
-  }
+// Returns where a step's frames from the start on come in the excerpt, if it has any.
+fn shown_part(during: Frames, shown: Span, skipped: Size) -> Span? {
+  (from, to) = (max(during.start, shown.start), min(during.end else shown.end, shown.end))
+  if from < to { Span { start: from - skipped, end: to - skipped } } else { none }
 }
 
-fn add_shown(edit runs: [List<Span>], steps: [Step], shown: Span, skipped: Size) {
-  proved require runs.size == steps.size
-    and every spans in runs { are_runs(spans, shown.start - skipped) }
-  claim every spans in runs { are_runs(spans, shown.end - skipped) }
-  claim every point: Point {
-    frame = point.frame + skipped
-    has_point(runs, point)
-      == (has_point(old runs, point)
-        or (shown.has(frame) and runs_at(steps, Point { ..point, frame })))
-  }
-
-  for at, Step { during, .. } in steps {
-    (from, to) = (max(during.start, shown.start), min(during.end else shown.end, shown.end))
-    if from < to {
-      add_run(edit runs[at], Span { start: from - skipped, end: to - skipped })
-    }
-  }
-}
-
-// Runs that touch are joined, since each cut takes time for each of a sequence's steps.
-fn add_run(edit runs: List<Span>, span: Span) {
-  proved require are_runs(runs, span.start)
-  claim are_runs(runs, span.end)
-  claim every frame: Int {
-    has_frame(runs, frame) == (has_frame(old runs, frame) or span.has(frame))
-  }
-
-  if runs.last() is some(last) and last.end == span.start {
-    runs[runs.size - 1] = Span { ..last, end: span.end }
-  } else {
-    runs.push(span)
-  }
-}
-
-fn cues_of(runs: [List<Span>]) -> List<Cue> {
-  proved require every spans in runs { are_runs(spans, Int.max_value()) }
-  claim are_in_order(result)
-  claim every point: Point {
-    has_point(runs, point) == any cue in result { is_cue_of(cue, point) }
-  }
-
-  var cues = List<Cue>()
-  for step, spans in runs {
-    for Span { start, end } in spans { cues.push(Cue { step, during: Frames { start, end } }) }
-  }
-
-  cues
+fn joined(earlier: Span?, later: Span?) -> Frames {
+  Frames { start: (earlier else later)?.start else 0, end: (later else earlier)?.end else 0 }
 }

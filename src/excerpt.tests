@@ -1,5 +1,6 @@
 import ./needs
 import ./sketches { Demo }
+import ./sweep { Stretch }
 
 const b = 1
 const c = 2
@@ -11,7 +12,10 @@ fn excerpt_of(demo: Demo, start: Size) -> Excerpt {
 // Lists each frame's number and passes.
 fn Excerpt.described(self) -> List<Text> {
   List.filled_by(@frames, frame => {
-    names = @sequence.steps.filter(step => step.during.has(frame)).map(step => step.name)
+    all = List<Size>.filled_by(@sequence.steps.size, step => step)
+    steps = all.filter(step => @sequence.steps[step].during.has(frame))
+    scene = Stretch { span: Span { start: frame, end: frame + 1 }, steps }
+    names = @roster.narrow(scene, frame).steps.map(step => @sequence.steps[step].name)
     "{@numbering.number_of(frame)}: {names.join(", ")}"
   })
 }
@@ -42,9 +46,18 @@ test "a pass that runs in frame after frame of an excerpt is still one step" {
   expect excerpt_of(snapshots(), each(0, 11, 98)).sequence.steps.size == 4
 }
 
-test "an excerpt from the end on has no frames and no steps" {
+test "a pass that's needed now and then is still one step, and is skipped in between" {
+  var demo = snapshots()
+  demo.add([(c, :update)], 30, 32)
+  excerpt = excerpt_of(demo, 99)
+  expect excerpt.sequence.steps.size == 5
+  expect excerpt.described()[1..5]
+    == ["11: pass 0, pass 1", "30: pass 4", "31: pass 4", "50: pass 0, pass 2"]
+}
+
+test "an excerpt from the end on has no frames and no passes" {
   excerpt = excerpt_of(snapshots(), each(100, 101, Size.largest()))
-  expect excerpt.frames == 0 and excerpt.sequence.steps.is_empty()
+  expect excerpt.frames == 0 and excerpt.sequence.steps.all(step => step.during.end == 0)
 }
 
 test "from the start on, an excerpt's frames are the demo's" (seed: u32) {
@@ -53,6 +66,7 @@ test "from the start on, an excerpt's frames are the demo's" (seed: u32) {
     sequence: demo.sequence(),
     frames: demo.frames,
     numbering: Numbering { start: 0 },
+    roster: Roster.new(0),
   }
 
   for start in 0..=demo.frames {

@@ -7,35 +7,40 @@
 part proofs/lead_in
 
 import ./lives { Deed, Span, has_use, span_of }
+import ./roster { Roster }
 import ./script { runs_in }
 import ./sequence { Frames, Sequence, Step, Use, are_allowed }
 import ./sweep { Stretch, Sweep, has_step }
 
-// Returns the stretches with the latest first. Its time doesn't depend on how long the scenes are.
-pub fn find(demo: Sequence, screen: Size, shown: Span) -> List<Stretch> {
-  claim go_back(result, 0, shown.start) and every stretch in result { is_of(stretch, demo.steps) }
+// Its time doesn't depend on how long the scenes are.
+pub fn find(demo: Sequence, screen: Size, shown: Span) -> Roster {
+  claim is_roster_of(result, demo.steps, 0, shown.start)
 
   // No picture that's needed is lost.
-  claim Selection { steps: demo.steps, screen, shown, stretches: result }.is_complete_from(0)
+  claim Selection { steps: demo.steps, screen, shown, roster: result }.is_complete_from(0)
 
-  var wanted = wanted_by(demo, screen, shown), stretches = List<Stretch>(), end = shown.start
-  var rewind = Sweep.new(demo.steps.map(step => counted_back(step.during, Size(shown.start))))
-  while scene_before(edit rewind, demo.steps, wanted, Size(shown.start)) is some(scene) {
-    invariant goes_back_through(rewind, demo.steps, shown.start)
-      and rewind.scene.span.end == shown.start - end
-    invariant 0 <= end <= shown.start and go_back(stretches, end, shown.start)
+  start = Size(shown.start)
+  var wanted = wanted_by(demo, screen, shown)
+  var roster = Roster.new(demo.steps.size)
+  var end = shown.start
+  var rewind = Sweep.new(demo.steps.map(step => counted_back(step.during, start)))
+  while scene_before(edit rewind, demo.steps, wanted, start) is some(scene) {
+    invariant goes_back_through(rewind, demo.steps, start) and rewind.scene.span.end == start - end
+    invariant 0 <= end <= start and is_roster_of(roster, demo.steps, end, start)
 
     // Each picture that's needed so far is drawn by a pass that has been found, or is wanted.
-    invariant Selection { steps: demo.steps, screen, shown, stretches }.is_complete_from(end)
-      and Selection { steps: demo.steps, screen, shown, stretches }.wants(wanted, end)
+    invariant Selection { steps: demo.steps, screen, shown, roster }.is_complete_from(end)
+      and Selection { steps: demo.steps, screen, shown, roster }.wants(wanted, end)
 
     end = scene.span.end
     while end > scene.span.start {
-      // Both hold between a scene's stretches too.
-      invariant Selection { steps: demo.steps, screen, shown, stretches }.is_complete_from(end)
-        and Selection { steps: demo.steps, screen, shown, stretches }.wants(wanted, end)
+      invariant end <= scene.span.end and is_roster_of(roster, demo.steps, end, start)
 
-      spec later = Selection { steps: demo.steps, screen, shown, stretches }
+      // Both hold between a scene's stretches too.
+      invariant Selection { steps: demo.steps, screen, shown, roster }.is_complete_from(end)
+        and Selection { steps: demo.steps, screen, shown, roster }.wants(wanted, end)
+
+      spec later = Selection { steps: demo.steps, screen, shown, roster }
       spec after = wanted
       stretch = walk_stretch(demo.steps, scene, end, edit wanted)
       spec walk = FrameWalk {
@@ -45,19 +50,20 @@ pub fn find(demo: Sequence, screen: Size, shown: Span) -> List<Stretch> {
         after,
       }
 
-      spec span = stretch.span
       end = stretch.span.start
-      if not stretch.steps.is_empty() { stretches.push(stretch) }
-      proof add_stretch(later, Selection { ..later, stretches }, scene, span, walk, wanted)
+      if not stretch.steps.is_empty() { roster.add(stretch) }
+      proof add_stretch(later, Selection { ..later, roster }, scene, stretch.span, walk, wanted)
     }
   }
 
-  stretches
+  roster
 }
 
 // A buffer is wanted if its first use in these frames is to be read, updated or shown.
 fn wanted_by(demo: Sequence, screen: Size, shown: Span) -> List<Bool> {
-  claim Selection { steps: demo.steps, screen, shown, stretches: [] }.wants(result, shown.start)
+  claim Selection { steps: demo.steps, screen, shown, roster: Roster.new(0) }.wants(
+    result, shown.start,
+  )
 
   var wanted = List.filled(demo.buffers.size, false)
   var first_used = List.filled(demo.buffers.size, shown.end)

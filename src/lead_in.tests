@@ -8,7 +8,10 @@ const far = 1_000_000_000_000
 fn three_buffers() -> Demo { Demo.with_buffers(List.filled(3, (2, 2)), frames: 2 * far) }
 
 fn stretches_of(demo: Demo, start: Size) -> List<Stretch> {
-  find(demo.sequence(), demo.screen, Span { start, end: demo.frames }).reversed()
+  roster = find(demo.sequence(), demo.screen, Span { start, end: demo.frames })
+  steps = List<Size>.filled_by(demo.parts.size, step => step)
+  roster.spans.reversed()
+    .map(span => roster.narrow(Stretch { span, steps: copy steps }, Size(span.start)))
 }
 
 fn described(demo: Demo, start: Size) -> List<Text> {

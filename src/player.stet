@@ -155,7 +155,12 @@ fn plan(
 
   claim if succeeds {
     identical(result.0, Excerpt.of(sequence, screen, limits.frames, start))
-      and result.1.is_for(result.0.sequence, screen, Limits { ..limits, frames: result.0.frames })
+      and result.1.is_for(
+        result.0.sequence,
+        screen,
+        Limits { ..limits, frames: result.0.frames },
+        result.0.roster,
+      )
   }
 
   claim if succeeds {
@@ -176,7 +181,9 @@ fn plan(
   }
 
   proof fits_same_budget(pair, budget_bytes)
-  scheduler = Scheduler.new(excerpt.sequence, screen, played, budget_bytes) catch e {
+  scheduler = Scheduler.new(
+    excerpt.sequence, screen, played, budget_bytes, excerpt.roster,
+  ) catch e {
     // An excerpt needs no more than its demo, so it's never refused.
     prove false
     fail :budget_too_small(e.needed, e.frame)

@@ -14,7 +14,8 @@ import ./lives { Life, Lives, span_of }
 import ./needs { zooms }
 import ./renamer { Renamer, granted_bytes, owes_nothing }
 import ./ring { Ring }
-import ./script { Script, is_next, step_before }
+import ./roster { Roster }
+import ./script { Script, is_next, keeps_first_frames, step_before }
 import ./sequence { Sequence, Use, are_allowed }
 import ./shelf { Coverage }
 import ./starved { Starved }
@@ -110,7 +111,7 @@ pub type Scheduler {
   claim every id, task in @tasks.all {
     task.frame == frame_after(@tasks.all, id, @script.show_step)
       and is_next(
-        @script.during,
+        @script.timetable,
         task.frame,
         step_ahead_of(@tasks.all, id, @script.show_step),
         task.step,
@@ -149,7 +150,7 @@ pub type Scheduler {
   }
   // The script, the leases and the buffers are for the same lives.
   claim @script.uses == @leases.lives.uses
-  claim every step, during in @script.during {
+  claim every step, during in @script.timetable.during {
     @leases.lives.spans[step] == span_of(during, @limits.frames)
   }
   claim @buffers.renamer.sizes.size == @leases.lives.all.size
@@ -189,14 +190,21 @@ pub type Scheduler {
   }
   claim every method {
     @script.uses == old @script.uses
-      and @script.during == old @script.during
+      and identical(@script.timetable, old @script.timetable)
       and @limits == old @limits
       and identical(@leases.lives, old @leases.lives)
       and @buffers.renamer.budget == old @buffers.renamer.budget
   }
 
-pub fn Scheduler.new(sequence: Sequence, screen: Size, limits: Limits, budget: Size) -> Scheduler
-    fails Refusal {
+// The passes that the roster skips get no tasks, but their buffers count.
+pub fn Scheduler.new(
+  sequence: Sequence,
+  screen: Size,
+  limits: Limits,
+  budget: Size,
+  roster: Roster = Roster.new(0),
+) -> Scheduler fails Refusal {
+  proved require keeps_first_frames(roster, sequence)
   claim if succeeds {
     not needs.exceed(Lives.of(sequence, screen, limits.frames), budget)
   }
@@ -207,12 +215,12 @@ pub fn Scheduler.new(sequence: Sequence, screen: Size, limits: Limits, budget: S
 
   claim if succeeds { result.is_at_rest() and result.frames_shown == 0 }
   claim if succeeds {
-    result.is_for(sequence, screen, limits) and result.buffers.renamer.budget == budget
+    result.is_for(sequence, screen, limits, roster) and result.buffers.renamer.budget == budget
   }
 
   leases = Leases.new(Lives.of(sequence, screen, limits.frames), budget, limits.frames_in_flight)
   buffers = Buffers.new(leases.lives.all.map(life => life.bytes), budget)
-  script = Script.new(sequence, leases.lives)
+  script = Script.new(sequence, leases.lives, roster)
   queue = Queue { starved: List.filled(buffers.renamer.pool_count(), Starved.new()) }
   overwrites = script.uses.map(uses => overwrites_by_pool(uses, buffers.renamer))
   var scheduler = Scheduler {
@@ -647,16 +655,16 @@ fn Scheduler.begin_frame(edit self) {
   frame = @frames_begun
   @script.go_to(frame)
   spec script = @script
-  for at in 0..@script.sweep.scene.steps.size {
-    invariant if at < script.sweep.scene.steps.size {
+  for at in 0..@script.stretch.steps.size {
+    invariant if at < script.stretch.steps.size {
       @frames_begun == frame
         and step_ahead_of(@tasks.all, @tasks.end, script.show_step)
-          == step_before(script.sweep.scene.steps, at)
+          == step_before(script.stretch.steps, at)
     } else {
       @has_whole_frames()
     }
 
-    @add_task(u32(@script.sweep.scene.steps[at]))
+    @add_task(u32(@script.stretch.steps[at]))
   }
 }
 
@@ -666,7 +674,7 @@ inline fn Scheduler.add_task(edit self, step: u32) {
     and @has_unfinished_oldest()
     and @limits.frames != @frames_begun
   proved require is_next(
-    @script.during,
+    @script.timetable,
     @frames_begun,
     step_ahead_of(@tasks.all, @tasks.end, @script.show_step),
     step,

@@ -1,59 +1,109 @@
 // What the scheduler needs of a sequence: the steps that each frame has, and what they use. Each
 // frame ends with a step that shows it.
 
-import ./lives { Lives, span_of }
+import ./lead_in { Point }
+import ./lives { Lives, Span, span_of }
+import ./roster { Roster }
 import ./sequence { Frames, Sequence, Use }
-import ./sweep { Sweep }
+import ./sweep { Stretch, Sweep, has_step }
+
+// A step runs in each of its frames, unless the roster skips it. The last step is the showing.
+pub data Timetable { during: ProofOnly<List<Frames>>, roster: Roster }
 
 pub type Script {
-  // These have an item for each step, and one for showing.
+  // There's an item for each step, and one for showing.
   pub readonly uses: List<List<Use>>,
-  pub readonly during: ProofOnly<List<Frames>>,
   pub readonly show_step: u32,
-  pub readonly sweep: Sweep,
+  pub readonly timetable: Timetable,
+  sweep: Sweep,
+  // The steps of the last frame that it went to, and of those after it that have the same.
+  pub readonly stretch: Stretch = Stretch { span: Span { start: 0, end: 0 }, steps: [] },
 }
   claim @uses.size == @show_step + 1
-    and @during.size == @uses.size
-    and @during[@show_step] == Frames {}
-  claim @sweep.spans.size == @during.size
-  claim every step, frames in @during { @sweep.spans[step] == span_of(frames, none) }
+    and @timetable.during.size == @uses.size
+    and @timetable.during[@show_step] == Frames {}
+  claim every step, frames in @timetable.during {
+    keeps_first_frame(@timetable.roster, step, frames)
+  }
+  claim @timetable.roster.step_count() <= @show_step and @timetable.is_followed_by(@sweep, @stretch)
 
-pub fn Script.new(sequence: Sequence, lives: Lives) -> Script {
-  proved require lives.uses.size == sequence.steps.size + 1
-  claim result.is_for(sequence) and result.uses == lives.uses
+pub fn Script.new(sequence: Sequence, lives: Lives, take roster: Roster) -> Script {
+  proved require lives.uses.size == sequence.steps.size + 1 and keeps_first_frames(roster, sequence)
+  claim result.is_for(sequence, roster) and result.uses == lives.uses
 
   during = sequence.steps.map(step => step.during) + [Frames {}]
   Script {
-    sweep: Sweep.new(during.map(frames => span_of(frames, none))),
-    show_step: u32(sequence.steps.size),
     uses: lives.uses,
-    during: proof_only(during),
+    show_step: u32(sequence.steps.size),
+    timetable: Timetable { during: proof_only(during), roster },
+    sweep: Sweep.new(during.map(frames => span_of(frames, none))),
   }
 }
 
-// Has the sweep's scene be the one that this frame is in. Frames have to come in order.
+// Has `stretch` be the one that this frame is in. Frames have to come in order.
 pub inline fn Script.go_to(edit self, frame: Size) {
-  require frame >= @sweep.scene.span.start
-  claim @uses == old @uses and @during == old @during
-  claim every at, step in @sweep.scene.steps {
-    is_next(@during, frame, step_before(@sweep.scene.steps, at), step)
+  require frame >= @stretch.span.start
+  claim @uses == old @uses and identical(@timetable, old @timetable)
+  claim every at, step in @stretch.steps {
+    is_next(@timetable, frame, step_before(@stretch.steps, at), step)
   }
 
-  claim step_before(@sweep.scene.steps, @sweep.scene.steps.size) == @show_step
+  claim step_before(@stretch.steps, @stretch.steps.size) == @show_step
+
+  if frame >= @stretch.span.end { @begin_stretch(frame) }
+  prove @timetable.has(Point { frame, step: @show_step })
+}
+
+fn Script.begin_stretch(edit self, frame: Size) {
+  proved require frame >= @stretch.span.end
+  claim @uses == old @uses and identical(@timetable, old @timetable) and @stretch.span.has(frame)
 
   if frame >= @sweep.scene.span.end { @sweep.go_to(frame) }
+  @stretch = @timetable.roster.narrow(@sweep.scene, frame)
 }
 
-pub spec fn Script.is_for(self, sequence: Sequence) -> Bool {
+pub spec fn Script.is_for(self, sequence: Sequence, roster: Roster) -> Bool {
   @show_step == sequence.steps.size
-    and every at, step in sequence.steps { @during[at] == step.during }
+    and identical(@timetable.roster, roster)
+    and every at, step in sequence.steps { @timetable.during[at] == step.during }
+}
+
+// Whether it's for no other steps, and skips none in its first frame, where a buffer's life may
+// begin.
+pub spec fn keeps_first_frames(roster: Roster, sequence: Sequence) -> Bool {
+  roster.step_count() <= sequence.steps.size
+    and every at, step in sequence.steps { keeps_first_frame(roster, at, step.during) }
+}
+
+spec fn keeps_first_frame(roster: Roster, step: Int, during: Frames) -> Bool {
+  frame = max(during.start, 0)
+  not (runs_in(during, frame) and roster.skips(Point { frame, step }))
+}
+
+spec fn Timetable.has(self, point: Point) -> Bool {
+  0 <= point.step < @during.size
+    and runs_in(@during[point.step], point.frame)
+    and not @roster.skips(point)
+}
+
+// Whether the sweep is of its steps, and the stretch has just those that run in its frames.
+spec fn Timetable.is_followed_by(self, sweep: Sweep, stretch: Stretch) -> Bool {
+  opaque
+
+  sweep.spans.size == @during.size
+    and (every step, frames in @during { sweep.spans[step] == span_of(frames, none) })
+    and sweep.scene.span.start <= stretch.span.end
+    and stretch.is_in_order()
+    and every point: Point {
+      if stretch.span.has(point.frame) { has_step(stretch.steps, point.step) == @has(point) }
+    }
 }
 
 // Whether `step` is the first of a frame's steps that comes after `before`, which may be -1.
-pub spec fn is_next(during: [Frames], frame: Int, before: Int, step: Int) -> Bool {
-  -1 <= before < step < during.size
-    and runs_in(during[step], frame)
-    and every between in before + 1..step { not runs_in(during[between], frame) }
+pub spec fn is_next(timetable: Timetable, frame: Int, before: Int, step: Int) -> Bool {
+  -1 <= before < step
+    and timetable.has(Point { frame, step })
+    and every between in before + 1..step { not timetable.has(Point { frame, step: between }) }
 }
 
 pub spec fn step_before(steps: [Size], at: Int) -> Int {

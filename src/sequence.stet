@@ -58,9 +58,6 @@ pub data Buffer { name: Text, shape: Shape }
 // them, so the reads come first. Copies share the effect, whose settings may be large.
 pub data Step { name: Text, effect: Frozen<Effect>, uses: List<Use>, during: Frames }
 
-// Some frames in which to run a step, which is given by its position in `Sequence.steps`.
-pub data Cue { step: Size, during: Frames }
-
 // What a trace calls the showing of a frame.
 const show_name = "(show)"
 
@@ -129,12 +126,15 @@ fn check_lists(pass: Pass) fails Mistake {
   }
 }
 
-// Returns a sequence with the same buffers, and a step for each cue.
-internal fn Sequence.recut(self, cues: [Cue]) -> Sequence {
-  claim result.is_recut_from(self, cues)
+// Returns the same sequence, with other frames for each step.
+internal fn Sequence.recut(self, during: [Frames]) -> Sequence {
+  proved require during.size == @steps.size
+  claim result.is_recut_from(self) and every at, step in result.steps { step.during == during[at] }
 
-  steps = cues.map(cue => Step { ..@steps[cue.step], during: cue.during })
-  Sequence { ..self, steps }
+  Sequence {
+    ..self,
+    steps: List.filled_by(@steps.size, at => Step { ..@steps[at], during: during[at] }),
+  }
 }
 
 internal fn Sequence.find_buffer(self, name: Str) -> Size fails Mistake {
@@ -179,10 +179,9 @@ spec fn Sequence.are_uses_of(self, uses: [Use], pass: Pass) -> Bool {
   }
 }
 
-internal spec fn Sequence.is_recut_from(self, whole: Sequence, cues: [Cue]) -> Bool {
-  @buffers == whole.buffers and @steps.size == cues.size and every at, cue in cues {
-    cue.step < whole.steps.size
-      and identical(@steps[at], Step { ..whole.steps[cue.step], during: cue.during })
+internal spec fn Sequence.is_recut_from(self, whole: Sequence) -> Bool {
+  @buffers == whole.buffers and @steps.size == whole.steps.size and every at, step in @steps {
+    identical(step, Step { ..whole.steps[at], during: step.during })
   }
 }
 

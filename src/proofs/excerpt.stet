@@ -13,19 +13,19 @@ pub spec fn Excerpt.shows(self, number: Int) -> Bool {
 
 // Returns the pass of the demo that one of its own passes is.
 pub spec fn Excerpt.origin(self, point: Point) -> Point {
-  Point { frame: @numbering.number(point.frame), step: @cues.get(point.step)?.step else -1 }
+  Point { ..point, frame: @numbering.number(point.frame) }
 }
 
 // Whether it has this pass of the demo.
 pub spec fn Excerpt.has(self, original: Point) -> Bool {
   any point: Point {
-    runs_at(@sequence.steps, point) and @origin(point) == original
+    runs_at(@sequence.steps, point) and not @roster.skips(point) and @origin(point) == original
   }
 }
 
 // Whether its passes are some of the demo's, in the same order and once each.
 pub spec fn Excerpt.is_part_of(self, demo: Sequence) -> Bool {
-  @sequence.is_recut_from(demo, @cues)
+  @sequence.is_recut_from(demo)
     and (every point: Point {
       if runs_at(@sequence.steps, point) {
         point.frame < @frames and runs_at(demo.steps, @origin(point))
@@ -71,76 +71,73 @@ pub spec fn Excerpt.has_its_frames(self, demo: Sequence, screen: Int) -> Bool {
   }
 }
 
-// Whether they follow each other, and none goes past `end`.
-spec fn are_runs(runs: [Span], end: Int) -> Bool {
-  every later, run in runs {
-    run.end <= end and every earlier in 0..later { runs[earlier].end <= run.start }
-  }
-}
-
-spec fn has_frame(runs: [Span], frame: Int) -> Bool {
-  any run in runs { run.has(frame) }
-}
-
-spec fn has_point(runs: [[Span]], point: Point) -> Bool {
-  0 <= point.step < runs.size and has_frame(runs[point.step], point.frame)
-}
-
-spec fn is_cue_of(cue: Cue, point: Point) -> Bool {
-  cue.step == point.step and runs_in(cue.during, point.frame)
-}
-
-// Whether the steps are in order, and no step has two cues for one frame.
-spec fn are_in_order(cues: [Cue]) -> Bool {
-  every later, cue in cues {
-    every earlier in 0..later { precedes(cues[earlier], cue.step, cue.during.start) }
-  }
-}
-
-spec fn precedes(cue: Cue, step: Int, frame: Int) -> Bool {
-  cue.step < step or (cue.step == step and cue.during.end is some(end) and end <= frame)
-}
-
 // Whether the lead-in has this frame of the demo.
 spec fn Numbering.has(self, number: Int) -> Bool {
   any other in @numbers { other == number }
 }
 
-// Whether this is a step of a frame of the lead-in, and one of the stretches has it.
-spec fn Numbering.leads_in_with(self, stretches: [Stretch], point: Point) -> Bool {
-  0 <= point.frame < @numbers.size
-    and is_in(stretches, Point { ..point, frame: @numbers[point.frame] })
+// Whether the lead-in has all of these frames of the demo, and has them just at `to`.
+spec fn Numbering.moves(self, from: Span, to: Span) -> Bool {
+  (every number in from.start..from.end { @has(number) })
+    and every frame, number in @numbers { to.has(frame) == from.has(number) }
 }
 
-// An excerpt that's made from the runs of a selection's passes has just those passes.
-proof fn has_selection(excerpt: Excerpt, demo: Sequence, runs: [[Span]], selection: Selection) {
+// Whether two rosters have the same passes, by the demo's frames and by the lead-in's.
+spec fn Numbering.renumbers(self, from: Roster, to: Roster) -> Bool {
+  to.step_count() == from.step_count()
+    and to.end() == @lead_in
+    and (every pass: Point { not from.has(pass) or @has(pass.frame) })
+    and every point: Point {
+      to.has(point)
+        == (0 <= point.frame < @lead_in
+          and from.has(Point { ..point, frame: @number(point.frame) }))
+    }
+}
+
+// Whether a selection has the pass that would be at this point of an excerpt.
+spec fn Excerpt.selects(self, selection: Selection, point: Point) -> Bool {
+  0 <= point.frame < @frames
+    and runs_at(selection.steps, @origin(point))
+    and selection.has(@origin(point))
+}
+
+// Whether a step lasts from the first frame in which it's selected to the last.
+spec fn Excerpt.is_cut_to(self, selection: Selection, step: Int, during: Frames) -> Bool {
+  end = during.end else return false
+  (every frame: Int {
+    runs_in(during, frame) or not @selects(selection, Point { frame, step })
+  })
+    and (during.start == end
+      or (@selects(selection, Point { frame: during.start, step })
+        and @selects(selection, Point { frame: end - 1, step })))
+}
+
+// An excerpt that's cut to a selection's passes has just those passes.
+proof fn has_selection(excerpt: Excerpt, demo: Sequence, selection: Selection) {
   spec numbering = excerpt.numbering
+  spec steps = excerpt.sequence.steps
 
-  require excerpt.sequence.is_recut_from(demo, excerpt.cues), numbering.lead_in <= excerpt.frames
+  require excerpt.sequence.is_recut_from(demo), identical(selection.steps, demo.steps)
   require selection.shown.start == numbering.start,
-    selection.shown.end == numbering.number(excerpt.frames)
-  require every stretch in selection.stretches {
-    every number in stretch.span.start..stretch.span.end { numbering.has(number) }
+    selection.shown.end == numbering.number(excerpt.frames),
+    numbering.lead_in <= excerpt.frames
+  require is_roster_of(selection.roster, demo.steps, 0, numbering.start),
+    numbering.renumbers(selection.roster, excerpt.roster)
+  require every at, step in steps { excerpt.is_cut_to(selection, at, step.during) }
+
+  claim excerpt.is_part_of(demo) and keeps_first_frames(excerpt.roster, excerpt.sequence)
+  claim every pass: Point {
+    excerpt.has(pass) == (runs_at(demo.steps, pass) and selection.has(pass))
   }
 
-  require every point: Point {
-    has_point(runs, point) == any cue in excerpt.cues { is_cue_of(cue, point) }
-  }
-
-  require every point: Point {
-    pass = Point { ..point, frame: numbering.number(point.frame) }
-    has_point(runs, point)
-      == (0 <= point.frame < excerpt.frames and runs_at(demo.steps, pass) and selection.has(pass))
-  }
-
-  claim every point: Point {
-    if runs_at(excerpt.sequence.steps, point) {
-      has_point(runs, Point { ..point, step: excerpt.cues[point.step].step })
+  prove every point: Point {
+    if runs_at(steps, point) {
+      point.frame < excerpt.frames and runs_at(demo.steps, excerpt.origin(point))
     }
   }
 
-  claim every pass: Point {
-    excerpt.has(pass) == (runs_at(demo.steps, pass) and selection.has(pass))
+  prove every point: Point {
+    excerpt.selects(selection, point) == (runs_at(steps, point) and not excerpt.roster.skips(point))
   }
 
   prove every pass: Point {
@@ -149,8 +146,7 @@ proof fn has_selection(excerpt: Excerpt, demo: Sequence, runs: [[Span]], selecti
     spec frame = numbering.numbers.find_where(number => number == pass.frame)
       else (pass.frame - numbering.start + numbering.lead_in)
     prove selection.shown.has(pass.frame) or numbering.has(pass.frame)
-    spec step = excerpt.cues.find_where(cue => is_cue_of(cue, Point { ..pass, frame })) else -1
-    prove runs_at(excerpt.sequence.steps, Point { frame, step })
-      and excerpt.origin(Point { frame, step }) == pass
+    prove excerpt.origin(Point { ..pass, frame }) == pass
+      and excerpt.selects(selection, Point { ..pass, frame })
   }
 }

@@ -18,6 +18,7 @@ pub spec fn Pair.is_valid(self) -> Bool {
     and @lives.is_for(@excerpt.sequence, @screen, @excerpt.frames)
     and @lives.keep_nothing_idle()
     and @excerpt.is_part_of(@demo)
+    and keeps_first_frames(@excerpt.roster, @excerpt.sequence)
     and @excerpt.has_its_inputs(@demo)
     and @excerpt.numbering.number(@excerpt.frames) <= @demo_lives.end()
 }
@@ -98,7 +99,10 @@ proof fn alive_in_demo(pair: Pair, life: Int, frame: Int) {
         needs.is_alive(pair.demo_lives, buffer, number)
       }
     } by {
-      carried_in_demo(pair.excerpt, pair.demo, buffer, frame, reader)
+      // The reader may be skipped, but not in its first frame, which is also after this one.
+      spec first = Point { ..reader, frame: steps[reader.step].during.start }
+      prove not does_at(steps, Point { ..reader, frame }, buffer, :list)
+      carried_in_demo(pair.excerpt, pair.demo, buffer, frame, first)
       needs.alive_if_carried(
         pair.demo_lives,
         pair.demo,
@@ -106,7 +110,7 @@ proof fn alive_in_demo(pair: Pair, life: Int, frame: Int) {
         pair.frames,
         buffer,
         number,
-        pair.excerpt.origin(reader),
+        pair.excerpt.origin(first),
       )
     }
   }
@@ -123,7 +127,7 @@ proof fn carried_in_demo(
   spec steps = excerpt.sequence.steps
 
   require excerpt.is_part_of(demo), excerpt.has_its_inputs(demo)
-  require needs.is_carried(steps, buffer, frame, reader)
+  require needs.is_carried(steps, buffer, frame, reader), not excerpt.roster.skips(reader)
 
   spec number = excerpt.numbering.number(frame)
   spec original = excerpt.origin(reader)

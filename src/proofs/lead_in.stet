@@ -33,29 +33,13 @@ pub spec fn feeds(steps: [Step], buffer: Int, writer: Point, reader: Point) -> B
     and is_left_alone(steps, buffer, Point { ..writer, step: writer.step + 1 }, reader)
 }
 
-pub spec fn is_in(stretches: [Stretch], point: Point) -> Bool {
-  any stretch in stretches { has_point(stretch, point) }
-}
-
-pub spec fn has_point(stretch: Stretch, point: Point) -> Bool {
-  stretch.span.has(point.frame) and has_step(stretch.steps, point.step)
-}
-
-// Whether they go back from `end` to no further than `start`, and none has a step twice.
-pub spec fn go_back(stretches: [Stretch], start: Int, end: Int) -> Bool {
-  (every stretch in stretches {
-    start <= stretch.span.start < stretch.span.end <= end
-      and stretch.steps.all_distinct(step => step)
-  })
-    and every at in 0..stretches.size {
-      every later in 0..at { stretches[at].span.end <= stretches[later].span.start }
+// Whether it has only passes that these steps have, from the frame `start` up to `end`.
+pub spec fn is_roster_of(roster: Roster, steps: [Step], start: Int, end: Int) -> Bool {
+  roster.step_count() == steps.size
+    and (every span in roster.spans { start <= span.start and span.end <= end })
+    and every point: Point {
+      if roster.has(point) { runs_at(steps, point) }
     }
-}
-
-pub spec fn is_of(stretch: Stretch, steps: [Step]) -> Bool {
-  every point: Point {
-    if has_point(stretch, point) { runs_at(steps, point) }
-  }
 }
 
 // Whether it has all the passes of its frames, in order.
@@ -67,8 +51,8 @@ spec fn is_scene_of(stretch: Stretch, steps: [Step]) -> Bool {
   }) and stretch.is_in_order()
 }
 
-// The passes that are to run: those of these stretches, and all those of the frames that are shown.
-pub spec data Selection { steps: List<Step>, screen: Int, shown: Span, stretches: List<Stretch> }
+// The passes that are to run: those of a roster, and all those of the frames that are shown.
+pub spec data Selection { steps: List<Step>, screen: Int, shown: Span, roster: Roster }
 
 // Whether it reads, updates or shows a buffer at this point.
 pub spec fn Selection.needs(self, buffer: Int, reader: Point) -> Bool {
@@ -77,7 +61,7 @@ pub spec fn Selection.needs(self, buffer: Int, reader: Point) -> Bool {
 }
 
 pub spec fn Selection.has(self, point: Point) -> Bool {
-  @shown.has(point.frame) or is_in(@stretches, point)
+  @shown.has(point.frame) or @roster.has(point)
 }
 
 // Whether it has each pass, from this frame on, that draws a picture that it needs.
@@ -213,7 +197,7 @@ proof fn add_stretch(
   wanted: [Bool],
 ) {
   require later.is_complete_from(span.end), later.wants(walk.after, span.end)
-  require identical(all, Selection { ..later, stretches: all.stretches }),
+  require identical(all, Selection { ..later, roster: all.roster }),
     identical(walk.steps, all.steps)
   require every point: Point {
     all.has(point)

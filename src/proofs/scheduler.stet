@@ -35,8 +35,14 @@ spec fn Scheduler.is_enough(self, change: Change) -> Bool {
   @buffers.renamer.own(change.buffer) + change.copies >= change.own >= 1
 }
 
-pub spec fn Scheduler.is_for(self, sequence: Sequence, screen: Size, limits: Limits) -> Bool {
-  @script.is_for(sequence)
+pub spec fn Scheduler.is_for(
+  self,
+  sequence: Sequence,
+  screen: Size,
+  limits: Limits,
+  roster: Roster,
+) -> Bool {
+  @script.is_for(sequence, roster)
     and @leases.lives.is_for(sequence, screen, limits.frames)
     and @leases.lives.loses_no_picture()
     and @limits == limits
@@ -142,7 +148,7 @@ pub spec fn Scheduler.has_shown_as(self, other: Scheduler) -> Bool {
 spec fn Scheduler.has_memory_of(self, other: Scheduler) -> Bool {
   @limits == other.limits
     and @script.uses == other.script.uses
-    and @script.during == other.script.during
+    and identical(@script.timetable, other.script.timetable)
     and identical(@leases, other.leases)
     and @released_until == other.released_until
     and @buffers.has_plan_of(other.buffers)
@@ -264,7 +270,7 @@ proof fn next_step_opens(scheduler: Scheduler, step: Int) {
   spec frame = scheduler.frames_begun
   spec ahead = step_ahead_of(scheduler.tasks.all, scheduler.tasks.end, scheduler.script.show_step)
 
-  require is_next(scheduler.script.during, frame, ahead, step)
+  require is_next(scheduler.script.timetable, frame, ahead, step)
 
   claim every buffer, life in lives.all {
     if life.opens_by(frame, step) and not life.opens_by(frame, ahead) and not life.starts_black {
