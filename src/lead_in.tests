@@ -1,3 +1,5 @@
+import ./excerpt { Excerpt }
+import ./scheduler { Limits, Scheduler, Task }
 import ./sketches { Demo, Role }
 
 const b = 1
@@ -95,6 +97,25 @@ fn plain_walk(demo: Demo, start: Size) -> Walk {
   walk
 }
 
+// Returns the frame and step of each pass that a scheduler runs on its way to a start.
+fn scheduled_before(demo: Demo, start: Size) -> Set<(Int, Int)> {
+  Excerpt { sequence, frames, numbering, roster } =
+    Excerpt.of(demo.sequence(), demo.screen, demo.frames, start)
+  limits = Limits { frames, frames_in_flight: 3 }
+  var scheduler = Scheduler.new(sequence, demo.screen, limits, demo.least_bytes(), roster)
+  var passes = Set<(Int, Int)>()
+  while scheduler.frames_shown < numbering.lead_in {
+    id = scheduler.next_show() else scheduler.next_pass() else panic("the oldest task can start")
+    Task { frame, step, .. } = scheduler.task(id)
+    if step < demo.parts.size { passes.add((numbering.number_of(frame), step)) }
+    scheduler.start(id, :sparse, (_, _) => {})
+    scheduler.finish(id)
+    scheduler.begin_frames()
+  }
+
+  passes
+}
+
 test "the lead-in has just the passes that a plain walk back finds" (seed: u32) {
   demo = each(Demo.random(seed), Demo.choppy(seed))
   for start in 0..=demo.frames {
@@ -103,6 +124,7 @@ test "the lead-in has just the passes that a plain walk back finds" (seed: u32) 
       for frame in span.start..span.end { found.extend(steps.map(step => (frame, Int(step)))) }
     }
 
+    expect scheduled_before(demo, start) == found
     walk = plain_walk(demo, start)
     expect if walk.is_unsettled { found.has_all(walk.needed) } else { found == walk.needed }
   }

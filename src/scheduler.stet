@@ -690,6 +690,14 @@ inline fn Scheduler.add_task(edit self, step: u32) {
   (id, first_binding) = (@tasks.end, @buffers.lines.bindings.end)
   is_show = @is_show(step)
   uses = @script.uses[step]
+
+  // The step that opens a life is never skipped there, so a buffer that isn't black has a picture.
+  prove every use in uses {
+    use.access is :overwrite
+      or @leases.lives.starts_black(use.buffer)
+      or @buffers.renamer.is_overwritten(use.buffer)
+  }
+
   unmet = bind(edit @buffers, id, uses, edit @queues)
   var task = Task {
     frame: @frames_begun,
