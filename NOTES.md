@@ -1,7 +1,7 @@
 # Notes
 
 ## Open questions
-- **May a start skip a feedback effect's history?** Here it may not, since rule 1 outranks getting there quickly. So starting three minutes into a zoomer runs three minutes' worth of that zoomer and what feeds it, unpaced. The alternative is quick, but begins it black, and shows frames that the whole demo never has.
+None.
 
 ## Rules that must always hold
 1. Every frame is the same, pixel for pixel, as if all the passes from frame 0 on had run one after another, whatever the start. So a picture that a later frame needs is never lost, and no scene sees another's leftovers.
@@ -16,12 +16,13 @@
 
 ## Other rules
 - An overwrite starts black, and a pass may read what it overwrites.
-- The budget covers only pixels, and frames in flight get no limit. Memory that the runtime has dropped counts as released, even if the allocator keeps it.
+- Frames in flight get no limit. Memory that the runtime has dropped counts as released, even if the allocator keeps it.
 - A scene is a run of frames with the same passes, and a cut is where one ends and the next begins.
 - A buffer counts in a frame if it's the screen, if one of that frame's passes lists it, or if it's carried: an earlier frame wrote it, and its next use is a read or an update. It counts twice if one pass both reads and overwrites it. All of the demo's frames are looked at, whatever the start, and none past its end.
 - The smallest budget is the most that any one frame counts. Less is refused before any frame, with that figure and the first frame that needs it. A program can ask for both, and for that frame's buffers, without playing.
-- A pass of a frame before the start runs only if it's needed: if what it draws is read, updated or shown from the start on, or is read or updated by another pass that's needed. Those passes are the lead-in. They all run before the start is shown, even one whose picture is for a much later scene.
+- A pass of a frame before the start runs only if it's needed: if what it draws is read, updated or shown from the start on, or is read or updated by another pass that's needed. Those passes are the lead-in.
 - If which buffers are needed keeps changing from frame to frame, as when two are swapped, the lead-in may run a scene's passes for all of those buffers in every frame.
+- In the lead-in, a pass's buffers count and get spares from the first frame that needs it to the last, or to the start if it runs there, even in frames between that skip it.
 - The trace's times and `memory_bytes` include the lead-in. A pass whose last wait was for the lead-in has no `awaited`.
 - A demo with no number of frames ends after 2^56, which is the largest number that it could be given.
 - A frame is shown once all of its passes have finished, even those that the screen doesn't depend on.

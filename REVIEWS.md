@@ -93,3 +93,6 @@ It should return within about a second of the last frame in each case, since the
 ### For the owner to decide
 - **Should a pass that swaps its canvases swap their pictures?** `draw` overwrites `back` with the frame's number, and `flip` updates `front` and `back` with just `outputs.swap(0, 1)`. Showing `front`, I expected frames of 0, 1, 2, 3 and 4, as a plain loop that calls those effects on a list of buffers would give. All five were black, with no warning. A test shows that this is deliberate, but neither README.md nor NOTES.md says that a canvas stays with its buffer, and this is the usual way to write a page flip.
 - **Should the demo say when `--still` saves nothing?** With `--frames 3 --start 3 --still FILE` it exits with 0 and writes no file, so a script would take an earlier run's picture for this one's.
+
+## 2027-01-08, what became of those two
+All of their bugs are fixed, but for the first review's third: thousands of frames in flight over thousands of scenes may stay slow. On each question, the owner chose to keep the behavior, and README.md now tells users of it.

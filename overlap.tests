@@ -150,6 +150,19 @@ test "a pass that swaps its canvases doesn't mix up their buffers" {
   expect play(sequence, options, List<List<Pixel>>(), keep_pixels).state == [[7, 7], [7, 7]]
 }
 
+fn flip(_frame: Int, inputs: [Picture], edit outputs: [Canvas]) {
+  for at, input in inputs { outputs[at].pixels().copy_from(input.pixels()) }
+}
+
+test "a page flip reads both pages, and overwrites each with the other" {
+  var sequence =
+    sequence_of([Sketch { roles: [:ignore, :overwrite, :ignore, :ignore], timing: :first_only }])
+  sequence.add_pass(Pass { name: "flip", effect: flip, reads: ["b", "a"], overwrites: ["a", "b"] })
+  shown = play(sequence, Options { ..roomy, frames: 4 }, List<List<Pixel>>(), keep_pixels).state
+  (drawn, black) = (shown[0], List.filled(6, Pixel(0)))
+  expect drawn != black and shown == [drawn, black, drawn, black]
+}
+
 fn add_inputs(_frame: Int, inputs: [Picture], edit outputs: [Canvas]) {
   outputs[0].pixels().fill(inputs[0].pixels()[0] + inputs[1].pixels()[0] + 1)
 }
