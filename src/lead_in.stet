@@ -26,7 +26,6 @@ pub fn find(demo: Sequence, screen: Size, shown: Span) -> Roster {
   var rewind = Sweep.new(demo.steps.map(step => counted_back(step.during, start)))
   while scene_before(edit rewind, demo.steps, wanted, start) is some(scene) {
     invariant goes_back_through(rewind, demo.steps, start) and rewind.scene.span.end == start - end
-    invariant 0 <= end <= start and is_roster_of(roster, demo.steps, end, start)
 
     // Each picture that's needed so far is drawn by a pass that has been found, or is wanted.
     invariant Selection { steps: demo.steps, screen, shown, roster }.is_complete_from(end)

@@ -44,7 +44,6 @@ pub fn Roster.add(edit self, stretch: Stretch) {
   number = @spans.size
   @spans.push(stretch.span)
   for done, step in stretch.steps {
-    invariant @spans == old @spans + [stretch.span] and @step_count() == old @step_count()
     invariant every other: Int {
       every at in 0..@spans.size {
         @lists(at, other)

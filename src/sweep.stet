@@ -30,10 +30,6 @@ pub fn Sweep.go_to(edit self, frame: Size) {
 
   var steps = copy @scene.steps, arrived = @arrived
   while @arrivals.get(arrived) is some(step) and @spans[step].start <= frame {
-    invariant @arrived <= arrived <= @arrivals.size
-    invariant steps == @scene.steps + @arrivals[@arrived..arrived]
-    invariant every at in 0..arrived { @spans[@arrivals[at]].start <= frame }
-
     steps.push(step)
     arrived += 1
   }

@@ -130,12 +130,7 @@ proof fn has_selection(excerpt: Excerpt, demo: Sequence, selection: Selection) {
     excerpt.has(pass) == (runs_at(demo.steps, pass) and selection.has(pass))
   }
 
-  prove every point: Point {
-    if runs_at(steps, point) {
-      point.frame < excerpt.frames and runs_at(demo.steps, excerpt.origin(point))
-    }
-  }
-
+  // Between a step's first and last frames, the roster skips just those that aren't selected.
   prove every point: Point {
     excerpt.selects(selection, point) == (runs_at(steps, point) and not excerpt.roster.skips(point))
   }
@@ -145,7 +140,6 @@ proof fn has_selection(excerpt: Excerpt, demo: Sequence, selection: Selection) {
   } by {
     spec frame = numbering.numbers.find_where(number => number == pass.frame)
       else (pass.frame - numbering.start + numbering.lead_in)
-    prove selection.shown.has(pass.frame) or numbering.has(pass.frame)
     prove excerpt.origin(Point { ..pass, frame }) == pass
       and excerpt.selects(selection, Point { ..pass, frame })
   }

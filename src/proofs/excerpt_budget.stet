@@ -101,7 +101,6 @@ proof fn alive_in_demo(pair: Pair, life: Int, frame: Int) {
     } by {
       // The reader may be skipped, but not in its first frame, which is also after this one.
       spec first = Point { ..reader, frame: steps[reader.step].during.start }
-      prove not does_at(steps, Point { ..reader, frame }, buffer, :list)
       carried_in_demo(pair.excerpt, pair.demo, buffer, frame, first)
       needs.alive_if_carried(
         pair.demo_lives,
