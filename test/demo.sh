@@ -48,3 +48,11 @@ test "$(grep -c '\[22A' "$folder/started")" = 2
 
 "$folder/demo" --start 500 > "$folder/started"
 grep -q '^No frames were traced' "$folder/started"
+
+# With no frame to show, it leaves the still as it was, and saves an empty timeline.
+"$folder/demo" --frames 3 --start 3 --still "$folder/last.ppm" --timeline "$folder/empty.svg" \
+  > "$folder/started"
+printf 'No frames were traced.\nChecksum of all frames: 0\n' | cmp - "$folder/started"
+cmp "$folder/whole.ppm" "$folder/last.ppm"
+grep -q '>0 frames' "$folder/empty.svg"
+if grep -q '<g>' "$folder/empty.svg"; then exit 1; fi
