@@ -4,6 +4,7 @@
 pub module
 
 import ./src/feedback
+import ./src/frames
 import ./src/needs
 import ./src/picture
 import ./src/player
@@ -17,7 +18,7 @@ pub type Canvas = picture.Canvas
 pub type Sequence = sequence.Sequence
 pub type Pass = sequence.Pass
 pub type Effect = sequence.Effect
-pub type Frames = sequence.Frames
+pub type Frames = frames.Frames
 pub type Mistake = sequence.Mistake
 
 pub type Options = player.Options

@@ -8,12 +8,12 @@
 
 part proofs/excerpt, proofs/excerpt_budget
 
-import ./lead_in { Point, Selection, does_at, feeds, is_roster_of, runs_at }
-import ./lives { Lives, Span }
+import ./frames { Frames, Point, Span, runs_in }
+import ./lead_in { Selection, is_roster_of }
+import ./lives { Lives }
 import ./needs
-import ./roster { Roster, go_back }
-import ./script { keeps_first_frames, runs_in }
-import ./sequence { Frames, Sequence, Step }
+import ./roster { Roster, go_back, keeps_first_frames }
+import ./sequence { Sequence, Step, does_at, feeds, is_left_alone, runs_at }
 
 pub data Excerpt {
   sequence: Sequence,

@@ -1,6 +1,6 @@
+import ./frames { Stretch }
 import ./needs
 import ./sketches { Demo }
-import ./sweep { Stretch }
 
 const b = 1
 const c = 2

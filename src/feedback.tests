@@ -1,7 +1,7 @@
 import bitset { BitSet }
 import random
+import ./frames { Frames }
 import ./scheduler { Holds, Limits, Scheduler }
-import ./sequence { Frames }
 import ./sketches { Demo, Name, Part, Role, Sketch, Sketches, Timing }
 
 // Analyzes a demo in which step n takes n + 1 milliseconds.

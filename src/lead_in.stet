@@ -6,11 +6,12 @@
 
 part proofs/lead_in
 
-import ./lives { Deed, Span, has_use, span_of }
+import ./frames { Frames, Point, Span, Stretch, has_step, span_of }
 import ./roster { Roster }
-import ./script { runs_in }
-import ./sequence { Frames, Sequence, Step, Use, are_allowed }
-import ./sweep { Stretch, Sweep, has_step }
+import ./sequence {
+  Sequence, Step, Use, are_allowed, does_at, feeds, has_use, is_left_alone, runs_at,
+}
+import ./sweep { Sweep }
 
 // Its time doesn't depend on how long the scenes are.
 pub fn find(demo: Sequence, screen: Size, shown: Span) -> Roster {

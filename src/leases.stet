@@ -11,7 +11,8 @@
 part proofs/leases
 
 import ./budget { Demand, total_bytes }
-import ./lives { Life, Lives, Span }
+import ./frames { Span }
+import ./lives { Life, Lives }
 import ./needs { Need, is_scene, is_zoom, step_zooms, zooms }
 import ./sequence { Use }
 import ./usage { Usage }

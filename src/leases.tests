@@ -1,5 +1,5 @@
+import ./frames { Frames }
 import ./picture { Shape }
-import ./sequence { Frames }
 import ./sketches { Demo, Role, Sketch }
 
 // Shows a demo's frames in turn, and keeps count of each buffer's copies.

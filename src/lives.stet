@@ -5,13 +5,9 @@
 
 part proofs/lives
 
+import ./frames { Frames, Span, are_in_order, in_order, span_of }
 import ./picture { pixel_bytes }
-import ./sequence { Frames, Sequence, Use, are_allowed }
-
-// The frames from `start` up to, but not including, `end`. All of them are to be played.
-pub data Span { start: Int, end: Int } where 0 <= start <= end
-
-pub fn Span.is_empty(self) -> Bool { @start == @end }
+import ./sequence { Deed, Sequence, Use, are_allowed, has_use }
 
 pub data Life {
   // A position in `Sequence.buffers`.
@@ -99,18 +95,6 @@ pub fn Lives.of(sequence: Sequence, screen: Size, frames: Size?) -> Lives {
   }
 
   Lives { all: splitter.lives, uses, spans, arrivals }
-}
-
-pub fn span_of(during: Frames, frames: Size?) -> Span {
-  last = frames else Int.max_value()
-  start = during.start.clamp(0, last)
-  Span { start, end: (during.end else last).clamp(start, last) }
-}
-
-pub fn in_order(spans: [Span]) -> List<Size> {
-  claim are_in_order(result, spans)
-
-  List<Size>.filled_by(spans.size, step => step).sorted_by(step => spans[step].start)
 }
 
 // For each buffer, `latest` has its last life so far.

@@ -2,9 +2,11 @@
 
 part proofs/counts, proofs/needs
 
-import ./lead_in { Point, does_at, is_left_alone, runs_at }
-import ./lives { Deed, Lives, Span, has_use, is_carried_to }
-import ./sequence { Sequence, Step, Use, are_allowed }
+import ./frames { Point, Span }
+import ./lives { Lives, is_carried_to }
+import ./sequence {
+  Deed, Sequence, Step, Use, are_allowed, does_at, has_use, is_left_alone, runs_at,
+}
 
 // A scene's frames, and what each of them counts.
 pub data Need { span: Span, bytes: i128 }

@@ -1,4 +1,4 @@
-import ./sequence { Frames }
+import ./frames { Frames }
 import ./sketches { Demo, Name, Sketch, Sketches, buffer_name }
 
 fn expect_counts(demo: Demo) {

@@ -4,9 +4,8 @@
 // stretch, from the first that has it to the last.
 
 import bitset { BitSet }
-import ./lead_in { Point }
-import ./lives { Span }
-import ./sweep { Stretch, has_step }
+import ./frames { Frames, Point, Span, Stretch, has_step, runs_in }
+import ./sequence { Sequence }
 
 // The stretches that have a step. The bits count from `first`.
 type Entry { first: Size, last: Size, bits: BitSet }
@@ -159,4 +158,16 @@ pub spec fn go_back(spans: [Span]) -> Bool {
   every at, span in spans {
     span.start < span.end and every later in 0..at { span.end <= spans[later].start }
   }
+}
+
+// Whether it's for no other steps, and skips none in its first frame, where a buffer's life may
+// begin.
+pub spec fn keeps_first_frames(roster: Roster, sequence: Sequence) -> Bool {
+  roster.step_count() <= sequence.steps.size
+    and every at, step in sequence.steps { keeps_first_frame(roster, at, step.during) }
+}
+
+pub spec fn keeps_first_frame(roster: Roster, step: Int, during: Frames) -> Bool {
+  frame = max(during.start, 0)
+  not (runs_in(during, frame) and roster.skips(Point { frame, step }))
 }

@@ -8,14 +8,15 @@
 part cuts, proofs/scheduler
 
 import ./buffers { Buffers, Placement, holds_only_its_own, oldest_can_run }
+import ./frames { span_of }
 import ./leases { Change, Leases, Refusal, bytes_of, copies_in, has_change, size_of }
 import ./line { Binding, Seat }
-import ./lives { Life, Lives, span_of }
+import ./lives { Life, Lives }
 import ./needs { zooms }
 import ./renamer { Renamer, granted_bytes, owes_nothing }
 import ./ring { Ring }
-import ./roster { Roster }
-import ./script { Script, is_next, keeps_first_frames, step_before }
+import ./roster { Roster, keeps_first_frames }
+import ./script { Script, is_next, step_before }
 import ./sequence { Sequence, Use, are_allowed }
 import ./shelf { Coverage }
 import ./starved { Starved }

@@ -1,6 +1,6 @@
 import random
+import ./frames { Frames }
 import ./plain_scheduler as plain
-import ./sequence { Frames }
 import ./sketches { Demo, Name, Role, Sketch, Sketches }
 
 // A frame and a step. It also stands for the pixels which that task wrote.

@@ -1,11 +1,11 @@
 // What the scheduler needs of a sequence: the steps that each frame has, and what they use. Each
 // frame ends with a step that shows it.
 
-import ./lead_in { Point }
-import ./lives { Lives, Span, span_of }
-import ./roster { Roster }
-import ./sequence { Frames, Sequence, Use }
-import ./sweep { Stretch, Sweep, has_step }
+import ./frames { Frames, Point, Span, Stretch, has_step, runs_in, span_of }
+import ./lives { Lives }
+import ./roster { Roster, keeps_first_frame, keeps_first_frames }
+import ./sequence { Sequence, Use }
+import ./sweep { Sweep }
 
 // A step runs in each of its frames, unless the roster skips it. The last step is the showing.
 pub data Timetable { during: ProofOnly<List<Frames>>, roster: Roster }
@@ -68,18 +68,6 @@ pub spec fn Script.is_for(self, sequence: Sequence, roster: Roster) -> Bool {
     and every at, step in sequence.steps { @timetable.during[at] == step.during }
 }
 
-// Whether it's for no other steps, and skips none in its first frame, where a buffer's life may
-// begin.
-pub spec fn keeps_first_frames(roster: Roster, sequence: Sequence) -> Bool {
-  roster.step_count() <= sequence.steps.size
-    and every at, step in sequence.steps { keeps_first_frame(roster, at, step.during) }
-}
-
-spec fn keeps_first_frame(roster: Roster, step: Int, during: Frames) -> Bool {
-  frame = max(during.start, 0)
-  not (runs_in(during, frame) and roster.skips(Point { frame, step }))
-}
-
 spec fn Timetable.has(self, point: Point) -> Bool {
   0 <= point.step < @during.size
     and runs_in(@during[point.step], point.frame)
@@ -109,9 +97,3 @@ pub spec fn is_next(timetable: Timetable, frame: Int, before: Int, step: Int) ->
 pub spec fn step_before(steps: [Size], at: Int) -> Int {
   if 0 < at <= steps.size { steps[at - 1] } else { -1 }
 }
-
-pub spec fn runs_in(frames: Frames, frame: Int) -> Bool {
-  frames.start <= frame and not has_ended(frames, frame)
-}
-
-spec fn has_ended(frames: Frames, frame: Int) -> Bool { frames.end is some(end) and end <= frame }

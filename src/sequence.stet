@@ -1,5 +1,8 @@
 // What the user writes: named buffers, and the passes that make one frame, in order.
 
+part proofs/sequence
+
+import ./frames { Frames, Point, runs_in }
 import ./picture { Canvas, Picture, Shape }
 
 // Draws one pass of one frame. `inputs` has the pass's `reads`, and `outputs` has its `overwrites`
@@ -16,13 +19,6 @@ pub data Pass {
   // These keep their pixels, so the pass waits until nothing earlier is using them.
   updates: List<Text> = [],
   during: Frames = Frames {},
-}
-
-// The frames from `start` up to, but not including, `end`.
-pub data Frames { start: Int = 0, end: Int? = none }
-
-pub fn Frames.has(self, frame: Int) -> Bool {
-  frame >= @start and not (@end is some(end) and frame >= end)
 }
 
 pub type Mistake =

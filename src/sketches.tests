@@ -1,8 +1,9 @@
 // Generates sequences for tests, and has the plain way of running one.
 
 import random
+import ./frames { Frames }
 import ./picture { Canvas, Picture, Pixel, Shape }
-import ./sequence { Frames, Pass, Sequence }
+import ./sequence { Pass, Sequence }
 
 // With so few buffers, passes often clash. Three have the same area, and so share their spares.
 pub table Name | width: Size | height: Size {

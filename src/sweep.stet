@@ -1,9 +1,6 @@
 // Goes from one scene to a later one, in a time that depends only on the steps that it meets.
 
-import ./lives { Span, are_in_order, in_order }
-
-// Some steps that run in each of these frames.
-pub data Stretch { span: Span, steps: List<Size> }
+import ./frames { Span, Stretch, are_in_order, has_step, in_order }
 
 pub type Sweep {
   // Each step's frames.
@@ -91,14 +88,4 @@ spec fn has_met(arrivals: [Size], count: Int, spans: [Span], scene: Stretch) -> 
     and count <= arrivals.size
     and (scene.steps.is_empty() or not scene.span.is_empty())
     and every at, step in arrivals { (at < count) == (spans[step].start < scene.span.end) }
-}
-
-pub spec fn has_step(steps: [Size], step: Int) -> Bool {
-  any other in steps { other == step }
-}
-
-pub spec fn Stretch.is_in_order(self) -> Bool {
-  every later in 0..@steps.size {
-    every earlier in 0..later { @steps[earlier] < @steps[later] }
-  }
 }

@@ -1,7 +1,8 @@
 // Counts the pictures of a buffer that the frames in flight can have at once. That's how many
 // copies of it are worth having, and a texture that's loaded once has only one.
 
-import ./lives { Lives, Span }
+import ./frames { Span }
+import ./lives { Lives }
 import ./needs { is_zoom }
 import ./sequence { Access }
 

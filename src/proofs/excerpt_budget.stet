@@ -150,7 +150,7 @@ proof fn some_write_is_last(steps: [Step], buffer: Int, writer: Point, from: Poi
   require does_at(steps, writer, buffer, :write),
     writer.is_before(from),
     0 <= from.step <= steps.size
-  require not reader.is_before(from), lead_in.is_left_alone(steps, buffer, from, reader)
+  require not reader.is_before(from), is_left_alone(steps, buffer, from, reader)
   decreases (from.frame, from.step)
   claim any last: Point {
     feeds(steps, buffer, last, reader) and writer.frame <= last.frame

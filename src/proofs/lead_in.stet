@@ -2,37 +2,6 @@
 
 part of lead_in
 
-// One step of one frame. The step after the last one shows the frame.
-pub spec data Point { frame: Int, step: Int }
-
-pub spec fn Point.is_before(self, other: Point) -> Bool {
-  @frame < other.frame or (@frame == other.frame and @step < other.step)
-}
-
-pub spec fn runs_at(steps: [Step], point: Point) -> Bool {
-  0 <= point.step < steps.size
-    and point.frame >= 0
-    and runs_in(steps[point.step].during, point.frame)
-}
-
-pub spec fn does_at(steps: [Step], point: Point, buffer: Int, deed: Deed) -> Bool {
-  runs_at(steps, point) and has_use(steps[point.step].uses, buffer, deed)
-}
-
-// Whether no pass writes a buffer from one point up to, but not including, another.
-pub spec fn is_left_alone(steps: [Step], buffer: Int, from: Point, to: Point) -> Bool {
-  every point: Point {
-    if does_at(steps, point, buffer, :write) { point.is_before(from) or not point.is_before(to) }
-  }
-}
-
-// Whether `writer` draws the picture that a buffer has at `reader`, if every pass runs.
-pub spec fn feeds(steps: [Step], buffer: Int, writer: Point, reader: Point) -> Bool {
-  does_at(steps, writer, buffer, :write)
-    and writer.is_before(reader)
-    and is_left_alone(steps, buffer, Point { ..writer, step: writer.step + 1 }, reader)
-}
-
 // Whether it has only passes that these steps have, from the frame `start` up to `end`.
 pub spec fn is_roster_of(roster: Roster, steps: [Step], start: Int, end: Int) -> Bool {
   roster.step_count() == steps.size

@@ -87,22 +87,11 @@ pub spec fn is_carried_to(
     }
 }
 
-// To need a life is to read or update it.
-pub type Deed = list | write | need
-
 spec fn does(step: Size, uses: [[Use]], spans: [Span], life: Int, deed: Deed) -> Bool {
   step < uses.size
     and step < spans.size
     and not spans[step].is_empty()
     and has_use(uses[step], life, deed)
-}
-
-pub spec fn has_use(uses: [Use], life: Int, deed: Deed) -> Bool {
-  any use in uses {
-    use.buffer == life
-      and not (deed is :write and use.access is :read)
-      and not (deed is :need and use.access is :overwrite)
-  }
 }
 
 // Whether a buffer's lives follow each other, and none starts black after one that was written.
@@ -160,29 +149,6 @@ spec fn are_lives_of(uses: [Use], listed: [Use], lives: [Life]) -> Bool {
       and lives[use.buffer].buffer == listed[at].buffer
       and use.access == listed[at].access
   }
-}
-
-// Whether these are all the steps, by their first frames and then as they were written.
-pub spec fn are_in_order(steps: [Size], spans: [Span]) -> Bool {
-  (every step in steps { step < spans.size })
-    and (every step in 0..spans.size {
-      any other in steps { other == step }
-    })
-    and every later in 0..steps.size {
-      every earlier in 0..later {
-        spans[steps[earlier]].start < spans[steps[later]].start
-          or (spans[steps[earlier]].start == spans[steps[later]].start
-            and steps[earlier] < steps[later])
-      }
-    }
-}
-
-pub spec fn Span.covers(self, other: Span) -> Bool { @start <= other.start and other.end <= @end }
-
-pub spec fn Span.has(self, frame: Int) -> Bool { @start <= frame < @end }
-
-pub spec fn Span.overlaps(self, other: Span) -> Bool {
-  @start < @end and @start < other.end and other.start < @end
 }
 
 spec fn has_life(lives: [Life], number: Int) -> Bool {
