@@ -102,9 +102,6 @@ fn counted_back(during: Frames, start: Size) -> Span {
   claim is_counted_back(result, during, start)
 
   span = span_of(during, start)
-
-  // A step with no frames makes no cut.
-  if span.is_empty() { return Span { start: 0, end: 0 } }
   Span { start: start - span.end, end: start - span.start }
 }
 
@@ -121,7 +118,7 @@ fn scene_before(edit rewind: Sweep, steps: [Step], wanted: [Bool], start: Size) 
   }
 
   frame = try rewind.next_frame_with(step => writes_any(steps[step].uses, wanted))
-  rewind.go_to(Size(frame))
+  rewind.go_to(frame)
   Stretch { span, steps: playing } = rewind.scene
   Stretch { span: Span { start: start - span.end, end: start - span.start }, steps: playing }
 }

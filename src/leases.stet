@@ -15,6 +15,7 @@ import ./frames { Span }
 import ./lives { Life, Lives }
 import ./needs { Need, is_scene, is_zoom, step_zooms, zooms }
 import ./sequence { Use }
+import ./sweep { Sweep }
 import ./usage { Usage }
 
 // A buffer gains or loses this many `copies`. It then has `own` that are its own, and not spares.
@@ -34,9 +35,9 @@ type Lease {
 // What a scene would have of a buffer that it lists, if it played by itself.
 data Portion { buffer: Size, own: Size, second_until: Int, spares: Size } where 1 <= own <= 2
 
-data Scene { span: Span, portions: List<Portion> }
+data ScenePlan { span: Span, portions: List<Portion> }
 
-fn Scene.buffers(self) -> List<Size> { @portions.map(portion => portion.buffer) }
+fn ScenePlan.buffers(self) -> List<Size> { @portions.map(portion => portion.buffer) }
 
 pub type Leases {
   pub readonly lives: Lives,
@@ -46,12 +47,11 @@ pub type Leases {
   leases: List<Lease>,
   // The scenes that have yet to be planned, with the soonest last.
   unplanned: List<Need>,
-  // How many of `lives.arrivals` have been met, and those of them that run in the next scene.
-  arrived: Size = 0,
-  playing: List<Size> = [],
+  // It's at the last scene that was planned.
+  sweep: Sweep,
   // The next scene to open, and those that are open and not yet shown.
-  next: Scene? = none,
-  open: Deque<Scene> = Deque(),
+  next: ScenePlan? = none,
+  open: Deque<ScenePlan> = Deque(),
   // The first frame that hasn't been shown, whose scene isn't supplied, and whose scene isn't open.
   pub readonly shown: Size = 0,
   pub readonly supplied: Int = 0,
@@ -61,11 +61,8 @@ pub type Leases {
   // The buffers that may have come to have more copies than pictures since the last `reclaim`.
   unchecked: Set<Size> = Set(),
 }
-  claim @leases.size == @lives.all.size and @arrived <= @lives.arrivals.size and @opened >= 0
-  claim every step in @lives.arrivals[..@arrived] { @is_playing_or_over(step) }
-  claim every step in @playing {
-    @lives.spans.get(step) is some(span) and span.start <= @opened
-  }
+  claim @leases.size == @lives.all.size and @opened >= 0
+  claim @sweep.spans == @lives.spans and @sweep.scene.span.start <= @opened
   // The open scenes lead from the first frame that isn't shown to the next scene, and the rest from
   // that one to the end.
   claim @shown <= @supplied <= @opened and lead_from(@open, @shown, @opened)
@@ -114,6 +111,7 @@ pub fn Leases.new(take lives: Lives, budget: Size, frames_in_flight: Size) -> Le
     usages: usage.of_lives(lives),
     leases: List.filled(lives.all.size, Lease {}),
     unplanned: scenes.reversed(),
+    sweep: Sweep.new(lives.spans),
     lives,
   }
 
@@ -241,7 +239,7 @@ pub fn Leases.end_frame(edit self) -> List<Change> {
   }
 
   if end == shown {
-    Scene { portions, .. } = @open.pop_front() else panic("a scene is open")
+    ScenePlan { portions, .. } = @open.pop_front() else panic("a scene is open")
     for done, Portion { buffer, .. } in portions {
       invariant serve(@leases, @lives, shown, @opened) and differ_by(old @leases, @leases, changes)
       invariant end_in(changes, @leases) and keep_pictures(changes, @lives, shown)
@@ -297,7 +295,7 @@ fn Leases.bytes_lacking(self) -> Int {
   @turns.map(buffer => @spares_lacking(buffer) * @lives.all[buffer].bytes).sum()
 }
 
-fn Leases.bytes_to_open(self, scene: Scene) -> Int {
+fn Leases.bytes_to_open(self, scene: ScenePlan) -> Int {
   claim result == shortfall_of(scene.portions, @leases, @lives)
 
   scene.portions.sum(portion => {
@@ -324,13 +322,13 @@ fn Leases.plan_next(edit self) {
   claim identical(@leases, old @leases) and @has_frames_of(old self) and @is_planned()
 
   Need { span, bytes } = @unplanned.last() else return
-  @go_to(span)
+  @sweep.go_to(span.start)
   @next = @plan(span, bytes)
   @unplanned.pop()
 }
 
-fn Leases.plan(self, span: Span, bytes: i128) -> Scene {
-  proved require is_scene(span, @lives) and are_steps_of(@playing, span, @lives)
+fn Leases.plan(self, span: Span, bytes: i128) -> ScenePlan {
+  proved require is_scene(span, @lives) and are_steps_of(@sweep.scene.steps, span, @lives)
   claim result.span == span and is_plan_for(result, @lives)
 
   listed = @listed()
@@ -338,7 +336,7 @@ fn Leases.plan(self, span: Span, bytes: i128) -> Scene {
     if during.overlaps(span) { is_listed(@lives, step, listed) }
   }
 
-  Scene { span, portions: @deal(listed, span, bytes) }
+  ScenePlan { span, portions: @deal(listed, span, bytes) }
 }
 
 // Deals what's left of the budget in a scene that needs these bytes, as if no other were playing.
@@ -366,31 +364,17 @@ fn Leases.deal(self, listed: Map<Size, Int>, span: Span, bytes: i128) -> List<Po
   portions
 }
 
-// Has `playing` be the steps of the next scene.
-fn Leases.go_to(edit self, scene: Span) {
-  proved require scene.start == @opened and is_scene(scene, @lives)
-  claim identical(self, Leases { ..old self, arrived: @arrived, playing: @playing })
-  claim are_steps_of(@playing, scene, @lives)
-
-  while @lives.arrivals.get(@arrived) is some(step) and @lives.spans[step].start < scene.end {
-    if not @lives.spans[step].is_empty() { @playing.push(step) }
-    @arrived += 1
-  }
-
-  @playing.retain(step => @lives.spans[step].end > scene.start)
-}
-
-// Returns the buffers that the playing steps list, each with the frame until which they zoom it.
+// Returns the buffers that the sweep's steps list, each with the frame until which they zoom it.
 fn Leases.listed(self) -> Map<Size, Int> {
-  claim every step in @playing { is_listed(@lives, step, result) }
+  claim every step in @sweep.scene.steps { is_listed(@lives, step, result) }
   claim every buffer, until in result {
-    any step in @playing {
+    any step in @sweep.scene.steps {
       is_note_of(@lives.uses[step], @lives.spans[step].end, buffer, until)
     }
   }
 
   var listed = Map<Size, Int>()
-  for step in @playing {
+  for step in @sweep.scene.steps {
     note_uses(@lives.uses[step], @lives.spans[step].end, edit listed)
   }
 
@@ -429,7 +413,7 @@ fn Lease.useful_spares(self, uses: Usage, frame: Size, frames_in_flight: Size) -
   uses.most_spares(Span { start: frame, end: @listed_until }, frames_in_flight)
 }
 
-fn renew_all(edit leases: [Lease], scene: Scene, lives: ProofOnly<Lives>) -> List<Change> {
+fn renew_all(edit leases: [Lease], scene: ScenePlan, lives: ProofOnly<Lives>) -> List<Change> {
   proved require scene.portions.all_distinct(portion => portion.buffer)
   claim end_in(result, leases)
     and differ_by(leases, old leases, result)

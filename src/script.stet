@@ -58,7 +58,7 @@ fn Script.begin_stretch(edit self, frame: Size) {
   proved require frame >= @stretch.span.end
   claim @uses == old @uses and identical(@timetable, old @timetable) and @stretch.span.has(frame)
 
-  if frame >= @sweep.scene.span.end { @sweep.go_to(frame) }
+  @sweep.go_to(frame)
   @stretch = @timetable.roster.narrow(@sweep.scene, frame)
 }
 

@@ -20,14 +20,25 @@ pub fn Sweep.new(take spans: List<Span>) -> Sweep {
   Sweep { arrivals: in_order(spans), spans }
 }
 
-// Has `scene` be this frame's, without its earlier frames.
-pub fn Sweep.go_to(edit self, frame: Size) {
-  proved require frame >= @scene.span.end
-  claim @spans == old @spans and @scene.span.start == frame and frame < @scene.span.end
+// Has `scene` be this frame's. A scene that it comes to partway through lacks its earlier frames.
+pub fn Sweep.go_to(edit self, frame: Int) {
+  proved require @scene.span.start <= frame < Int.max_value()
+  claim @spans == old @spans and @scene.span.has(frame)
+  claim if frame >= old @scene.span.end { @scene.span.start == frame }
 
+  if frame < @scene.span.end { return }
   var steps = copy @scene.steps, arrived = @arrived
-  while @arrivals.get(arrived) is some(step) and @spans[step].start <= frame {
-    steps.push(step)
+  while @arrivals.get(arrived) is some(step) {
+    invariant every at in @arrived..arrived {
+      @spans[@arrivals[at]].is_empty() or has_step(steps, @arrivals[at])
+    }
+
+    // A step with no frames makes no cut.
+    if not @spans[step].is_empty() {
+      if @spans[step].start > frame { break }
+      steps.push(step)
+    }
+
     arrived += 1
   }
 
@@ -75,17 +86,18 @@ pub fn Sweep.next_frame_with(self, is_sought: pure fn(Size) -> Bool) -> Int? {
 spec fn is_scene(scene: Stretch, spans: [Span]) -> Bool {
   scene.is_in_order()
     and (every step in scene.steps { step < spans.size and spans[step].covers(scene.span) })
-    and every step, span in spans {
-      has_step(scene.steps, step) or span.end <= scene.span.start or span.start >= scene.span.end
-    }
+    and every step, span in spans { has_step(scene.steps, step) or not span.overlaps(scene.span) }
 }
 
-// Whether the first `count` arrivals are the steps that start before a scene's end.
+// Whether, of the steps that have frames, just the first `count` arrivals start before a scene's
+// end.
 spec fn has_met(arrivals: [Size], count: Int, spans: [Span], scene: Stretch) -> Bool {
   opaque
 
   are_in_order(arrivals, spans)
     and count <= arrivals.size
     and (scene.steps.is_empty() or not scene.span.is_empty())
-    and every at, step in arrivals { (at < count) == (spans[step].start < scene.span.end) }
+    and every at, step in arrivals {
+      spans[step].is_empty() or (at < count) == (spans[step].start < scene.span.end)
+    }
 }

@@ -111,7 +111,7 @@ spec fn goes_back_through(rewind: Sweep, steps: [Step], start: Int) -> Bool {
 
 spec fn is_counted_back(span: Span, during: Frames, start: Int) -> Bool {
   (from, to) = (max(during.start, 0), min(during.end else start, start))
-  if from < to { span.start == start - to and span.end == start - from } else { span.end == 0 }
+  if from < to { span.start == start - to and span.end == start - from } else { span.is_empty() }
 }
 
 // A walk back through one frame of a scene, from what's wanted `after` it.

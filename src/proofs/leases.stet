@@ -116,13 +116,8 @@ spec fn Lease.is_renewal(self, before: Lease, portion: Portion, scene_end: Int) 
     and @listed_until == scene_end
 }
 
-spec fn Leases.is_playing_or_over(self, step: Size) -> Bool {
-  span = @lives.spans.get(step) else return false
-  span.start == span.end or span.end <= @opened or @playing.has(step)
-}
-
 // Whether the scenes follow each other up to `end`, and the first has the frame `start`.
-spec fn lead_from(scenes: Deque<Scene>, start: Int, end: Int) -> Bool {
+spec fn lead_from(scenes: Deque<ScenePlan>, start: Int, end: Int) -> Bool {
   if scenes.size == 0 { return start == end }
   scenes[0].span.has(start) and every at in 0..scenes.size {
     scenes[at].span.end <= end
@@ -139,7 +134,7 @@ spec fn lead_back(scenes: [Need], start: Int, lives: Lives) -> Bool {
 }
 
 // Whether a scene's portions are enough for each step that runs in it, and no more.
-spec fn is_plan_for(scene: Scene, lives: Lives) -> Bool {
+spec fn is_plan_for(scene: ScenePlan, lives: Lives) -> Bool {
   is_scene(scene.span, lives)
     and is_frugal(scene.portions, scene.span, lives)
     and every step, span in lives.spans {
@@ -251,7 +246,7 @@ proof fn lease_lasts(
   lease: Lease,
   lives: Lives,
   buffer: Int,
-  scene: Scene,
+  scene: ScenePlan,
   frame: Int,
   opened: Int,
 ) {
@@ -264,7 +259,7 @@ proof fn lease_lasts(
 
 // Once the frames before a scene have been shown, what the first `count` buffers keep and what it
 // lacks of them add up to no more than its first frame counts of them.
-proof fn next_scene_fits(leases: Leases, scene: Scene, count: Int) {
+proof fn next_scene_fits(leases: Leases, scene: ScenePlan, count: Int) {
   require leases.shown == leases.opened,
     scene.span.start == leases.opened,
     not scene.span.is_empty()
