@@ -79,31 +79,13 @@ pub type Leases {
   claim every method { identical(@lives, old @lives) and @budget == old @budget }
   claim every pub method { @follows(old self) }
 
-// `needed` is the smallest budget that would do, and `frame` is the first that needs it.
-pub data Refusal { needed: i128, frame: Int }
-
-pub fn Leases.new(take lives: Lives, budget: Size, frames_in_flight: Size) -> Leases fails Refusal {
-  claim if succeeds { not needs.exceed(lives, budget) }
-  claim if fails Refusal { needed, frame } {
-    needed > budget and needs.is_peak(lives, frame, needed)
-  }
-
-  claim if succeeds {
-    identical(result.lives, lives)
-      and result.opened == 0
-      and result.shown == 0
-      and result.is_planned()
-  }
-
-  claim if succeeds {
-    every buffer in 0..lives.all.size { result.own(buffer) == 0 and result.copies(buffer) == 0 }
-  }
+pub fn Leases.new(take lives: Lives, budget: Size, frames_in_flight: Size) -> Leases {
+  proved require needs.fit_in(lives, budget)
+  claim identical(result.lives, lives) and result.opened == 0 and result.shown == 0
+  claim result.is_planned()
+  claim every buffer in 0..lives.all.size { result.own(buffer) == 0 and result.copies(buffer) == 0 }
 
   scenes = needs.of_scenes(lives)
-  if needs.greatest(scenes) is some(need) and need.bytes > budget {
-    fail Refusal { needed: need.bytes, frame: need.span.start }
-  }
-
   prove lives.end() == 0 or needs.is_played(lives, lives.end() - 1)
   var leases = Leases {
     budget,

@@ -156,8 +156,18 @@ pub fn is_zoom(use: Use, uses: [Use]) -> Bool {
     and uses.any(other => other.buffer == use.buffer and other.access is :read)
 }
 
-// Returns the first of the scenes that need the most.
-pub fn greatest(needs: [Need]) -> Need? {
+// Returns the first of the scenes that need the most, unless there are no frames.
+pub fn peak(lives: Lives) -> Need? {
+  claim if result is some(need) {
+    is_peak(lives, need.span.start, need.bytes)
+  } else {
+    every frame: Int { not is_played(lives, frame) }
+  }
+
+  greatest(of_scenes(lives))
+}
+
+fn greatest(needs: [Need]) -> Need? {
   claim is_greatest(result, needs)
 
   var found: Need? = none
@@ -176,8 +186,7 @@ pub fn smallest_budget(sequence: Sequence, screen: Size, frames: Size?) -> Small
   }
 
   lives = Lives.of(sequence, screen, frames)
-  need = greatest(of_scenes(lives))
-    else return SmallestBudget { bytes: 0, frame: none, buffers: [] }
+  need = peak(lives) else return SmallestBudget { bytes: 0, frame: none, buffers: [] }
   frame = need.span.start
   counted = lives.all.filter(life => life.span.start <= frame < life.span.end)
   buffers = counted.map(life => life.buffer).sorted().map(buffer => sequence.buffers[buffer].name)

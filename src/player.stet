@@ -167,7 +167,11 @@ fn plan(
     result.1.is_at_rest() and result.1.buffers.renamer.budget == budget_bytes
   }
 
-  check_budget(sequence, screen, limits.frames, budget_bytes)
+  peak = needs.peak(Lives.of(sequence, screen, limits.frames))
+  if peak is some(need) and need.bytes > budget_bytes {
+    fail :budget_too_small(need.bytes, need.span.start)
+  }
+
   excerpt = Excerpt.of(sequence, screen, limits.frames, start)
   played = Limits { ..limits, frames: excerpt.frames }
 
@@ -181,32 +185,8 @@ fn plan(
   }
 
   proof fits_same_budget(pair, budget_bytes)
-  scheduler = Scheduler.new(
-    excerpt.sequence, screen, played, budget_bytes, excerpt.roster,
-  ) catch e {
-    // An excerpt needs no more than its demo, so it's never refused.
-    prove false
-    fail :budget_too_small(e.needed, e.frame)
-  }
-
+  scheduler = Scheduler.new(excerpt.sequence, screen, played, budget_bytes, excerpt.roster)
   (excerpt, scheduler)
-}
-
-fn check_budget(sequence: Sequence, screen: Size, frames: Size?, budget_bytes: Size)
-    fails PlayError {
-  spec lives = Lives.of(sequence, screen, frames)
-  claim if succeeds {
-    not needs.exceed(lives, budget_bytes)
-  } else {
-    fails :budget_too_small(needed, frame)
-      and needed > budget_bytes
-      and needs.is_peak(lives, frame, needed)
-  }
-
-  scenes = needs.of_scenes(Lives.of(sequence, screen, frames))
-  if needs.greatest(scenes) is some(need) and need.bytes > budget_bytes {
-    fail :budget_too_small(need.bytes, need.span.start)
-  }
 }
 
 fn work(excerpt: Excerpt, worker: u8, bell: Notify) {

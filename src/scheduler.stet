@@ -9,7 +9,7 @@ part cuts, proofs/scheduler
 
 import ./buffers { Buffers, Placement, holds_only_its_own, oldest_can_run }
 import ./frames { span_of }
-import ./leases { Change, Leases, Refusal, bytes_of, copies_in, has_change, size_of }
+import ./leases { Change, Leases, bytes_of, copies_in, has_change, size_of }
 import ./line { Binding, Seat }
 import ./lives { Life, Lives }
 import ./needs { zooms }
@@ -204,20 +204,11 @@ pub fn Scheduler.new(
   limits: Limits,
   budget: Size,
   roster: Roster = Roster.new(0),
-) -> Scheduler fails Refusal {
+) -> Scheduler {
   proved require keeps_first_frames(roster, sequence)
-  claim if succeeds {
-    not needs.exceed(Lives.of(sequence, screen, limits.frames), budget)
-  }
-
-  claim if fails Refusal { needed, frame } {
-    needed > budget and needs.is_peak(Lives.of(sequence, screen, limits.frames), frame, needed)
-  }
-
-  claim if succeeds { result.is_at_rest() and result.frames_shown == 0 }
-  claim if succeeds {
-    result.is_for(sequence, screen, limits, roster) and result.buffers.renamer.budget == budget
-  }
+  proved require needs.fit_in(Lives.of(sequence, screen, limits.frames), budget)
+  claim result.is_at_rest() and result.frames_shown == 0
+  claim result.is_for(sequence, screen, limits, roster) and result.buffers.renamer.budget == budget
 
   leases = Leases.new(Lives.of(sequence, screen, limits.frames), budget, limits.frames_in_flight)
   buffers = Buffers.new(leases.lives.all.map(life => life.bytes), budget)

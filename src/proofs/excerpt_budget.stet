@@ -25,7 +25,7 @@ pub spec fn Pair.is_valid(self) -> Bool {
 
 pub proof fn fits_same_budget(pair: Pair, budget: Size) {
   require pair.is_valid(), not needs.exceed(pair.demo_lives, budget)
-  claim every frame: Int { needs.counted(pair.lives, frame) <= budget }
+  claim needs.fit_in(pair.lives, budget)
 
   prove every frame: Int {
     if not needs.is_played(pair.lives, frame) { needs.counted(pair.lives, frame) == 0 }

@@ -37,6 +37,10 @@ pub spec fn exceed(lives: Lives, budget: Int) -> Bool {
   any frame: Int { is_played(lives, frame) and counted(lives, frame) > budget }
 }
 
+pub spec fn fit_in(lives: Lives, budget: Int) -> Bool {
+  every frame: Int { counted(lives, frame) <= budget }
+}
+
 // Whether this is the first frame that counts the most.
 pub spec fn is_peak(lives: Lives, frame: Int, bytes: Int) -> Bool {
   counted(lives, frame) == bytes and every other: Int {
