@@ -3,10 +3,10 @@
 
 import tasks { Notify }
 import ./crew { Crew, Rest }
+import ./excerpt { Excerpt }
 import ./picture { Picture, Shape }
 import ./recording { Record, Recorded, Recording }
 import ./scheduler { Scheduler, Task }
-import ./sequence { Sequence }
 import ./shelf { Coverage }
 import ./slots { Memory, Slots, stays_within_plan }
 import ./timings { Timings }
@@ -60,7 +60,7 @@ pub type Board {
   }
 
 pub fn Board.new(
-  sequence: Sequence,
+  excerpt: Excerpt,
   take scheduler: Scheduler,
   take recording: Recording,
   bells: Bells,
@@ -70,7 +70,8 @@ pub fn Board.new(
   claim result.scheduler.buffers.renamer.budget == scheduler.buffers.renamer.budget
 
   slots = Slots.new(scheduler.buffers.renamer.slot_bytes)
-  shapes = scheduler.leases.lives.all.map(life => sequence.buffers[life.buffer].shape)
+  Excerpt { sequence, lives, .. } = excerpt
+  shapes = lives.all.map(life => sequence.buffers[life.buffer].shape)
   Board {
     scheduler,
     shapes,

@@ -1,8 +1,6 @@
 import random
 import ./crew
-import ./excerpt { Excerpt }
-import ./scheduler { Limits }
-import ./sketches { Demo, Sketch, sequence_of }
+import ./sketches { Demo, Sketch }
 import ./trace { Event, Trace }
 
 const writer = Sketch { roles: [:overwrite, :ignore, :ignore, :ignore] }
@@ -12,12 +10,11 @@ const reader = Sketch { roles: [:read, :ignore, :ignore, :ignore] }
 type Rig { board: Board, jobs: List<Job>, now: MonotonicTime }
 
 fn Rig.new(sketches: [Sketch], frames: Size) -> Rig {
-  sequence = sequence_of(sketches)
-  limits = Limits { frames, frames_in_flight: 1 }
-  scheduler = Scheduler.new(sequence, 0, limits, 1000)
+  excerpt = Demo.of(sketches, :a, frames).excerpt()
+  scheduler = Scheduler.new(excerpt, 1000, frames_in_flight: 1)
   bells = Bells { workers: List.filled_by(4, _ => Notify.new()), presenter: Notify.new() }
   now = Clock.monotonic()
-  board = Board.new(sequence, scheduler, Recording.new(0), bells, 50us)
+  board = Board.new(excerpt, scheduler, Recording.new(0), bells, 50us)
   Rig { board, jobs: List.filled(4, Job.new(now)), now }
 }
 
@@ -131,14 +128,13 @@ fn Studio.new(
   in_flight: Size,
   wake_time: Duration,
 ) -> Studio {
-  sequence = demo.sequence()
-  limits = Limits { frames: demo.frames, frames_in_flight: in_flight }
-  scheduler = Scheduler.new(sequence, demo.screen, limits, demo.least_bytes() + spare)
+  excerpt = demo.excerpt()
+  scheduler = Scheduler.new(excerpt, demo.least_bytes() + spare, in_flight)
   all = List.filled_by(workers + 1, _ => Notify.new())
   bells = Bells { workers: all[..workers], presenter: all[workers] }
   now = Clock.monotonic()
   Studio {
-    board: Board.new(sequence, scheduler, Recording.new(demo.frames), bells, 50us),
+    board: Board.new(excerpt, scheduler, Recording.new(demo.frames), bells, 50us),
     bells: all,
     threads: List.filled(workers + 1, Doing.coming(now)),
     jobs: List.filled(workers + 1, Job.new(now)),
@@ -297,8 +293,7 @@ fn trace_of(
   edit board = studio.board
   expect board.most_bytes() <= budget
   recorded = board.last_frames()
-  whole = Excerpt.of(demo.sequence(), demo.screen, demo.frames, start: 0)
-  Trace.of(whole, board.scheduler.leases.lives, recorded, origin, 4, board.most_bytes())
+  Trace.of(demo.excerpt(), recorded, origin, 4, board.most_bytes())
 }
 
 fn Trace.event(self, frame: Int, pass: Str) -> Event {

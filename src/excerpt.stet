@@ -17,9 +17,11 @@ import ./sequence { Sequence, Step, does_at, feeds, is_left_alone, runs_at }
 
 pub data Excerpt {
   sequence: Sequence,
+  screen: Size,
   frames: Size,
+  lives: Lives,
   numbering: Numbering,
-  // The passes of the lead-in.
+  // The passes of the lead-in. One that it skips doesn't run, but its buffers count.
   roster: Roster,
 }
 
@@ -78,7 +80,7 @@ pub fn Excerpt.of(demo: Sequence, screen: Size, frames: Size?, start: Size) -> E
   claim result.numbering.number(result.frames) == (frames else Size.largest())
 
   // Each picture that's used or shown is drawn by the same pass as in the whole demo.
-  claim result.is_part_of(demo) and keeps_first_frames(result.roster, result.sequence)
+  claim result.is_part_of(demo) and result.screen == screen and result.is_playable()
   claim result.has_its_frames(demo, screen) and result.has_its_inputs(demo)
 
   end = frames else Size.largest()
@@ -91,7 +93,9 @@ pub fn Excerpt.of(demo: Sequence, screen: Size, frames: Size?, start: Size) -> E
     joined(roster.frames_of(step), shown_part(demo.steps[step].during, shown, skipped))
   })
 
-  excerpt = Excerpt { sequence: demo.recut(during), frames: end - skipped, numbering, roster }
+  sequence = demo.recut(during)
+  lives = Lives.of(sequence, screen, end - skipped)
+  excerpt = Excerpt { sequence, screen, frames: end - skipped, lives, numbering, roster }
   proof has_selection(excerpt, demo, selection)
   excerpt
 }

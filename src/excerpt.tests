@@ -5,10 +5,6 @@ import ./sketches { Demo }
 const b = 1
 const c = 2
 
-fn excerpt_of(demo: Demo, start: Size) -> Excerpt {
-  Excerpt.of(demo.sequence(), demo.screen, demo.frames, start)
-}
-
 // Lists each frame's number and passes.
 fn Excerpt.described(self) -> List<Text> {
   List.filled_by(@frames, frame => {
@@ -31,7 +27,7 @@ fn snapshots() -> Demo {
 }
 
 test "an excerpt leaves out the earlier frames in which nothing is needed" {
-  excerpt = excerpt_of(snapshots(), 98)
+  excerpt = snapshots().excerpt(98)
   expect excerpt.numbering.lead_in == 3
   expect excerpt.described() == [
     "10: pass 0, pass 1",
@@ -43,26 +39,27 @@ test "an excerpt leaves out the earlier frames in which nothing is needed" {
 }
 
 test "a pass that runs in frame after frame of an excerpt is still one step" {
-  expect excerpt_of(snapshots(), each(0, 11, 98)).sequence.steps.size == 4
+  expect snapshots().excerpt(each(0, 11, 98)).sequence.steps.size == 4
 }
 
 test "a pass that's needed now and then is still one step, and is skipped in between" {
   var demo = snapshots()
   demo.add([(c, :update)], 30, 32)
-  excerpt = excerpt_of(demo, 99)
+  excerpt = demo.excerpt(99)
   expect excerpt.sequence.steps.size == 5
   expect excerpt.described()[1..5]
     == ["11: pass 0, pass 1", "30: pass 4", "31: pass 4", "50: pass 0, pass 2"]
 }
 
 test "an excerpt from the end on has no frames and no passes" {
-  excerpt = excerpt_of(snapshots(), each(100, 101, Size.largest()))
+  excerpt = snapshots().excerpt(each(100, 101, Size.largest()))
   expect excerpt.frames == 0 and excerpt.sequence.steps.all(step => step.during.end == 0)
 }
 
 test "from the start on, an excerpt's frames are the demo's" (seed: u32) {
   demo = each(Demo.random(seed), Demo.choppy(seed))
   whole = Excerpt {
+    ..demo.excerpt(),
     sequence: demo.sequence(),
     frames: demo.frames,
     numbering: Numbering { start: 0 },
@@ -70,7 +67,7 @@ test "from the start on, an excerpt's frames are the demo's" (seed: u32) {
   }
 
   for start in 0..=demo.frames {
-    excerpt = excerpt_of(demo, start)
+    excerpt = demo.excerpt(start)
     expect excerpt.described()[excerpt.numbering.lead_in..] == whole.described()[start..]
   }
 }
@@ -79,7 +76,7 @@ test "an excerpt needs no more memory than the whole demo" (seed: u32) {
   demo = each(Demo.random(seed), Demo.choppy(seed))
   least = demo.least_bytes()
   for start in 0..=demo.frames {
-    Excerpt { sequence, frames, .. } = excerpt_of(demo, start)
+    Excerpt { sequence, frames, .. } = demo.excerpt(start)
     expect needs.smallest_budget(sequence, demo.screen, frames).bytes <= least
   }
 }

@@ -1,7 +1,7 @@
 import bitset { BitSet }
 import random
 import ./frames { Frames }
-import ./scheduler { Holds, Limits, Scheduler }
+import ./scheduler { Holds, Scheduler }
 import ./sketches { Demo, Name, Part, Role, Sketch, Sketches, Timing }
 
 // Analyzes a demo in which step n takes n + 1 milliseconds.
@@ -192,9 +192,7 @@ test "a zoomer is blamed even if each frame has a caption of its own" {
 // Whether the real scheduler, with every spare that it could want, keeps a later pass of this step
 // from starting for as long as the one in `frame` runs.
 fn holds_itself_up(demo: Demo, step: Size, frame: Size) -> Bool {
-  sequence = demo.sequence()
-  limits = Limits { frames: demo.frames, frames_in_flight: demo.frames }
-  var scheduler = Scheduler.new(sequence, demo.screen, limits, 1 << 40), started = 0
+  var scheduler = Scheduler.new(demo.excerpt(), 1 << 40, frames_in_flight: demo.frames), started = 0
   while (scheduler.next_show() else scheduler.next_pass()) is some(id) {
     task = scheduler.task(id)
     is_held = task.step == step and task.frame == frame

@@ -1,5 +1,4 @@
-import ./excerpt { Excerpt }
-import ./scheduler { Limits, Scheduler, Task }
+import ./scheduler { Scheduler, Task }
 import ./sketches { Demo, Role }
 
 const b = 1
@@ -99,10 +98,9 @@ fn plain_walk(demo: Demo, start: Size) -> Walk {
 
 // Returns the frame and step of each pass that a scheduler runs on its way to a start.
 fn scheduled_before(demo: Demo, start: Size) -> Set<(Int, Int)> {
-  Excerpt { sequence, frames, numbering, roster } =
-    Excerpt.of(demo.sequence(), demo.screen, demo.frames, start)
-  limits = Limits { frames, frames_in_flight: 3 }
-  var scheduler = Scheduler.new(sequence, demo.screen, limits, demo.least_bytes(), roster)
+  excerpt = demo.excerpt(start)
+  numbering = excerpt.numbering
+  var scheduler = Scheduler.new(excerpt, demo.least_bytes(), frames_in_flight: 3)
   var passes = Set<(Int, Int)>()
   while scheduler.frames_shown < numbering.lead_in {
     id = scheduler.next_show() else scheduler.next_pass() else panic("the oldest task can start")

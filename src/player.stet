@@ -9,7 +9,7 @@ import ./lives { Lives }
 import ./needs
 import ./picture { Canvas, Picture, Sheet }
 import ./recording { Recording }
-import ./scheduler { Limits, Scheduler }
+import ./scheduler { Scheduler }
 import ./sequence { Sequence, Use }
 import ./slots { Slots }
 import ./timings
@@ -86,24 +86,20 @@ pub fn play<S: Copy + Owned, E: Copy>(
   claim Slots.new.calls.size <= 1
 
   // What's planned is the screen and the frames that the caller asked for.
-  claim before plan(_, shown, bounds, first, _) {
-    sequence.buffers.get(shown)?.name == options.screen
-      and bounds.frames == options.frames
-      and first == options.start
+  claim before plan(_, shown, asked, _) {
+    sequence.buffers.get(shown)?.name == options.screen and asked == options
   }
 
   workers = options.workers else min(cores.count(), max_workers)
   screen = find_screen(sequence, options.screen)
   frames_in_flight = options.frames_in_flight else workers + 2
-  limits = Limits { frames: options.frames, frames_in_flight }
-  (excerpt, scheduler) = plan(sequence, screen, limits, options.start, options.budget_bytes)
+  (excerpt, scheduler) = plan(sequence, screen, options, frames_in_flight)
   bells = Bells { workers: List.filled_by(workers, _ => Notify.new()), presenter: Notify.new() }
-  lives = copy scheduler.leases.lives
   recording = Recording.new(options.traced_frames)
 
   origin = Clock.monotonic()
   (last_state, recorded, memory_bytes) = with Shared =
-      Board.new(excerpt.sequence, scheduler, recording, bells, brief_limit) {
+      Board.new(excerpt, scheduler, recording, bells, brief_limit) {
     // Core 0 is the caller's thread. It gets no worker, so a long pass can't make a frame late.
     (_, shown) = tasks.all(
       () => cores.each(workers + 1, core => if core > 0 {
@@ -126,10 +122,7 @@ pub fn play<S: Copy + Owned, E: Copy>(
     (shown, Shared.last_frames(), Shared.most_bytes())
   }
 
-  Played {
-    state: last_state,
-    trace: Trace.of(excerpt, lives, recorded, origin, workers, memory_bytes),
-  }
+  Played { state: last_state, trace: Trace.of(excerpt, recorded, origin, workers, memory_bytes) }
 }
 
 pub fn find_screen(sequence: Sequence, name: Str) -> Size fails PlayError {
@@ -138,54 +131,40 @@ pub fn find_screen(sequence: Sequence, name: Str) -> Size fails PlayError {
 
 // The budget has to do for the whole demo, whatever the start.
 fn plan(
-  sequence: Sequence,
+  demo: Sequence,
   screen: Size,
-  limits: Limits,
-  start: Size,
-  budget_bytes: Size,
+  options: Options,
+  frames_in_flight: Size,
 ) -> (Excerpt, Scheduler) fails PlayError {
-  spec lives = Lives.of(sequence, screen, limits.frames)
+  spec lives = Lives.of(demo, screen, options.frames)
   claim if succeeds {
-    not needs.exceed(lives, budget_bytes)
+    not needs.exceed(lives, options.budget_bytes)
   } else {
     fails :budget_too_small(needed, frame)
-      and needed > budget_bytes
+      and needed > options.budget_bytes
       and needs.is_peak(lives, frame, needed)
   }
 
   claim if succeeds {
-    identical(result.0, Excerpt.of(sequence, screen, limits.frames, start))
-      and result.1.is_for(
-        result.0.sequence,
-        screen,
-        Limits { ..limits, frames: result.0.frames },
-        result.0.roster,
-      )
+    identical(result.0, Excerpt.of(demo, screen, options.frames, options.start))
+      and result.1.is_for(result.0, frames_in_flight)
   }
 
   claim if succeeds {
-    result.1.is_at_rest() and result.1.buffers.renamer.budget == budget_bytes
+    result.1.is_at_rest() and result.1.buffers.renamer.budget == options.budget_bytes
   }
 
-  peak = needs.peak(Lives.of(sequence, screen, limits.frames))
+  Options { frames, start, budget_bytes, .. } = options
+  peak = needs.peak(Lives.of(demo, screen, frames))
   if peak is some(need) and need.bytes > budget_bytes {
     fail :budget_too_small(need.bytes, need.span.start)
   }
 
-  excerpt = Excerpt.of(sequence, screen, limits.frames, start)
-  played = Limits { ..limits, frames: excerpt.frames }
+  excerpt = Excerpt.of(demo, screen, frames, start)
 
-  spec pair = Pair {
-    demo: sequence,
-    screen,
-    frames: limits.frames,
-    demo_lives: lives,
-    excerpt,
-    lives: Lives.of(excerpt.sequence, screen, played.frames),
-  }
-
-  proof fits_same_budget(pair, budget_bytes)
-  scheduler = Scheduler.new(excerpt.sequence, screen, played, budget_bytes, excerpt.roster)
+  // An excerpt needs no more than its demo.
+  proof fits_same_budget(Pair { demo, screen, frames, demo_lives: lives, excerpt }, budget_bytes)
+  scheduler = Scheduler.new(excerpt, budget_bytes, frames_in_flight)
   (excerpt, scheduler)
 }
 

@@ -8,16 +8,16 @@
 part cuts, proofs/scheduler
 
 import ./buffers { Buffers, Placement, holds_only_its_own, oldest_can_run }
+import ./excerpt { Excerpt }
 import ./frames { span_of }
 import ./leases { Change, Leases, bytes_of, copies_in, has_change, size_of }
 import ./line { Binding, Seat }
-import ./lives { Life, Lives }
+import ./lives { Life }
 import ./needs { zooms }
 import ./renamer { Renamer, granted_bytes, owes_nothing }
 import ./ring { Ring }
-import ./roster { Roster, keeps_first_frames }
 import ./script { Script, is_next, step_before }
-import ./sequence { Sequence, Use, are_allowed }
+import ./sequence { Use, are_allowed }
 import ./shelf { Coverage }
 import ./starved { Starved }
 import ./task_set { TaskSet, earlier }
@@ -84,7 +84,7 @@ inline fn Queue.remove(edit self, id: Size, task: Task, renamer: Renamer) {
   @starved[task.starved_pool(renamer)].remove(id, task.shortage.spares)
 }
 
-pub data Limits { frames: Size?, frames_in_flight: Size } where frames_in_flight >= 1
+data Limits { frames: Size, frames_in_flight: Size } where frames_in_flight >= 1
 
 pub type Scheduler {
   script: Script,
@@ -120,7 +120,7 @@ pub type Scheduler {
   }
   claim @frames_begun == frame_after(@tasks.all, @tasks.end, @script.show_step)
   claim @frames_shown == frame_after(@tasks.all, @tasks.start, @script.show_step)
-  claim if @limits.frames is some(frames) { @frames_begun <= frames }
+  claim @frames_begun <= @limits.frames
   // A frame isn't shown until every task before it has finished.
   claim every id, task in @tasks.all {
     (id >= @tasks.start or task.stage is :finished)
@@ -197,22 +197,15 @@ pub type Scheduler {
       and @buffers.renamer.budget == old @buffers.renamer.budget
   }
 
-// The passes that the roster skips get no tasks, but their buffers count.
-pub fn Scheduler.new(
-  sequence: Sequence,
-  screen: Size,
-  limits: Limits,
-  budget: Size,
-  roster: Roster = Roster.new(0),
-) -> Scheduler {
-  proved require keeps_first_frames(roster, sequence)
-  proved require needs.fit_in(Lives.of(sequence, screen, limits.frames), budget)
+pub fn Scheduler.new(excerpt: Excerpt, budget: Size, frames_in_flight: Size) -> Scheduler {
+  proved require excerpt.is_playable() and needs.fit_in(excerpt.lives, budget)
   claim result.is_at_rest() and result.frames_shown == 0
-  claim result.is_for(sequence, screen, limits, roster) and result.buffers.renamer.budget == budget
+  claim result.is_for(excerpt, frames_in_flight) and result.buffers.renamer.budget == budget
 
-  leases = Leases.new(Lives.of(sequence, screen, limits.frames), budget, limits.frames_in_flight)
+  limits = Limits { frames: excerpt.frames, frames_in_flight }
+  leases = Leases.new(excerpt.lives, budget, frames_in_flight)
   buffers = Buffers.new(leases.lives.all.map(life => life.bytes), budget)
-  script = Script.new(sequence, leases.lives, roster)
+  script = Script.new(excerpt)
   queue = Queue { starved: List.filled(buffers.renamer.pool_count(), Starved.new()) }
   overwrites = script.uses.map(uses => overwrites_by_pool(uses, buffers.renamer))
   var scheduler = Scheduler {
@@ -220,7 +213,7 @@ pub fn Scheduler.new(
     limits,
     leases,
     buffers,
-    lengths: List.filled(sequence.steps.size + 1, Length.long),
+    lengths: List.filled(excerpt.lives.uses.size, Length.long),
     overwrites,
     queues: [queue, queue],
   }
@@ -636,8 +629,7 @@ pub inline fn Scheduler.begin_frames(edit self) {
 
 // The first frame whose turn hasn't come.
 inline fn Scheduler.horizon(self) -> Int {
-  end = @frames_shown + @limits.frames_in_flight
-  if @limits.frames is some(frames) { min(frames, end) } else { end }
+  min(@limits.frames, @frames_shown + @limits.frames_in_flight)
 }
 
 fn Scheduler.begin_frame(edit self) {

@@ -44,8 +44,7 @@ fn Rig.of(demo: Demo, spare_bytes: Size, frames_in_flight: Size) -> Rig {
   Demo { screen, frames, .. } = demo
   sequence = demo.sequence()
   bytes = demo.least_bytes() + spare_bytes
-  limits = Limits { frames, frames_in_flight }
-  scheduler = Scheduler.new(sequence, screen, limits, bytes)
+  scheduler = Scheduler.new(demo.excerpt(), bytes, frames_in_flight)
   memory = List.filled(scheduler.buffers.renamer.slot_bytes.size, black)
   Rig {
     demo,

@@ -1,9 +1,9 @@
 // What the scheduler needs of a sequence: the steps that each frame has, and what they use. Each
 // frame ends with a step that shows it.
 
+import ./excerpt { Excerpt }
 import ./frames { Frames, Point, Span, Stretch, has_step, runs_in, span_of }
-import ./lives { Lives }
-import ./roster { Roster, keeps_first_frame, keeps_first_frames }
+import ./roster { Roster, keeps_first_frame }
 import ./sequence { Sequence, Use }
 import ./sweep { Sweep }
 
@@ -27,15 +27,16 @@ pub type Script {
   }
   claim @timetable.roster.step_count() <= @show_step and @timetable.is_followed_by(@sweep, @stretch)
 
-pub fn Script.new(sequence: Sequence, lives: Lives, take roster: Roster) -> Script {
-  proved require lives.uses.size == sequence.steps.size + 1 and keeps_first_frames(roster, sequence)
-  claim result.is_for(sequence, roster) and result.uses == lives.uses
+pub fn Script.new(excerpt: Excerpt) -> Script {
+  proved require excerpt.is_playable()
+  claim result.is_for(excerpt.sequence, excerpt.roster) and result.uses == excerpt.lives.uses
 
-  during = sequence.steps.map(step => step.during) + [Frames {}]
+  steps = excerpt.sequence.steps
+  during = steps.map(step => step.during) + [Frames {}]
   Script {
-    uses: lives.uses,
-    show_step: u32(sequence.steps.size),
-    timetable: Timetable { during: proof_only(during), roster },
+    uses: excerpt.lives.uses,
+    show_step: u32(steps.size),
+    timetable: Timetable { during: proof_only(during), roster: excerpt.roster },
     sweep: Sweep.new(during.map(frames => span_of(frames, none))),
   }
 }

@@ -1,6 +1,7 @@
 // Generates sequences for tests, and has the plain way of running one.
 
 import random
+import ./excerpt { Excerpt }
 import ./frames { Frames }
 import ./picture { Canvas, Picture, Pixel, Shape }
 import ./sequence { Pass, Sequence }
@@ -169,6 +170,10 @@ pub fn Demo.sequence(self) -> Sequence {
   }
 
   sequence
+}
+
+pub fn Demo.excerpt(self, start: Size = 0) -> Excerpt {
+  Excerpt.of(@sequence(), @screen, @frames, start)
 }
 
 // What the passes of these frames do with a buffer, in order, if they list it.

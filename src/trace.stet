@@ -41,13 +41,12 @@ pub data Trace {
 
 internal fn Trace.of(
   excerpt: Excerpt,
-  lives: Lives,
   recorded: Recorded,
   origin: MonotonicTime,
   workers: Size,
   memory_bytes: Size,
 ) -> Trace {
-  Excerpt { sequence, numbering, .. } = excerpt
+  Excerpt { sequence, lives, numbering, .. } = excerpt
   uses = lives.uses
   first = recorded.records.partition_point(record => record.frame < numbering.lead_in)
   (untraced, records) = (recorded.records[..first], recorded.records[first..])
@@ -69,7 +68,7 @@ internal fn Trace.of(
       binding += 1
     }
 
-    events.push(event_of(excerpt, lives, record, renamed, origin))
+    events.push(event_of(excerpt, record, renamed, origin))
   }
 
   Trace { events, feedback: loops, workers, memory_bytes }
@@ -77,12 +76,11 @@ internal fn Trace.of(
 
 fn event_of(
   excerpt: Excerpt,
-  lives: Lives,
   record: Record,
   take renamed: List<Text>,
   origin: MonotonicTime,
 ) -> Event {
-  Excerpt { sequence, numbering, .. } = excerpt
+  Excerpt { sequence, lives, numbering, .. } = excerpt
   var awaited: Awaited? = none
   if record.holds.awaited is some(hold) and record.frame - hold.frames_back >= numbering.lead_in {
     awaited = Awaited {

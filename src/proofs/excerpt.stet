@@ -6,6 +6,13 @@ pub spec fn Numbering.number(self, frame: Int) -> Int {
   if 0 <= frame < @numbers.size { @numbers[frame] } else { @start + frame - @lead_in }
 }
 
+// Whether its lives are its sequence's, and its roster skips no pass that begins one.
+pub spec fn Excerpt.is_playable(self) -> Bool {
+  @lives.is_for(@sequence, @screen, @frames)
+    and @lives.keep_nothing_idle()
+    and keeps_first_frames(@roster, @sequence)
+}
+
 // Whether this frame of the demo is one of those after the lead-in.
 pub spec fn Excerpt.shows(self, number: Int) -> Bool {
   @numbering.start <= number < @numbering.number(@frames)

@@ -3,69 +3,72 @@
 
 part of excerpt
 
-// A demo and an excerpt of it, each with its lives.
+// A demo with its lives, and an excerpt of it.
 pub spec data Pair {
   demo: Sequence,
   screen: Size,
   frames: Size?,
   demo_lives: Lives,
   excerpt: Excerpt,
-  lives: Lives,
 }
 
 pub spec fn Pair.is_valid(self) -> Bool {
   @demo_lives.is_for(@demo, @screen, @frames)
-    and @lives.is_for(@excerpt.sequence, @screen, @excerpt.frames)
-    and @lives.keep_nothing_idle()
+    and @excerpt.screen == @screen
+    and @excerpt.is_playable()
     and @excerpt.is_part_of(@demo)
-    and keeps_first_frames(@excerpt.roster, @excerpt.sequence)
     and @excerpt.has_its_inputs(@demo)
     and @excerpt.numbering.number(@excerpt.frames) <= @demo_lives.end()
 }
 
 pub proof fn fits_same_budget(pair: Pair, budget: Size) {
+  spec lives = pair.excerpt.lives
+
   require pair.is_valid(), not needs.exceed(pair.demo_lives, budget)
-  claim needs.fit_in(pair.lives, budget)
+
+  claim needs.fit_in(lives, budget)
 
   prove every frame: Int {
-    if not needs.is_played(pair.lives, frame) { needs.counted(pair.lives, frame) == 0 }
+    if not needs.is_played(lives, frame) { needs.counted(lives, frame) == 0 }
   } by {
-    needs.only_played_frames_count(pair.lives, frame, pair.lives.all.size)
+    needs.only_played_frames_count(lives, frame, lives.all.size)
   }
 
   prove every frame: Int {
-    if needs.is_played(pair.lives, frame) { needs.counted(pair.lives, frame) <= budget }
+    if needs.is_played(lives, frame) { needs.counted(lives, frame) <= budget }
   } by {
     spec number = pair.excerpt.numbering.number(frame)
-    prove every life in 0..pair.lives.all.size {
-      needs.is_matched(pair.lives, life, frame, pair.demo_lives, number)
+    prove every life in 0..lives.all.size {
+      needs.is_matched(lives, life, frame, pair.demo_lives, number)
     } by {
       life_is_matched(pair, life, frame)
     }
 
-    needs.counts_no_more(pair.lives, frame, pair.demo_lives, number, pair.demo.buffers.size)
+    needs.counts_no_more(lives, frame, pair.demo_lives, number, pair.demo.buffers.size)
   }
 }
 
 proof fn life_is_matched(pair: Pair, life: Int, frame: Int) {
-  require pair.is_valid(), 0 <= life < pair.lives.all.size, 0 <= frame < pair.excerpt.frames
+  spec lives = pair.excerpt.lives
+
+  require pair.is_valid(), 0 <= life < lives.all.size, 0 <= frame < pair.excerpt.frames
 
   spec number = pair.excerpt.numbering.number(frame)
-  claim needs.is_matched(pair.lives, life, frame, pair.demo_lives, number)
+  claim needs.is_matched(lives, life, frame, pair.demo_lives, number)
 
-  spec buffer = pair.lives.all[life].buffer
-  if pair.lives.all[life].span.has(frame) {
+  spec buffer = lives.all[life].buffer
+  if lives.all[life].span.has(frame) {
     alive_in_demo(pair, life, frame)
     spec other =
       pair.demo_lives.all.find_where(one => one.buffer == buffer and one.span.has(number)) else -1
-    prove every step, span in pair.lives.spans {
-      if span.has(frame) and needs.step_zooms(pair.lives, step, life) {
+    prove every step, span in lives.spans {
+      if span.has(frame) and needs.step_zooms(lives, step, life) {
         needs.is_zoomed(pair.demo_lives, other, number)
       }
     } by {
       spec point = Point { frame, step }
       needs.zooms_its_life(
-        pair.lives, pair.excerpt.sequence, pair.screen, pair.excerpt.frames, point, life,
+        lives, pair.excerpt.sequence, pair.screen, pair.excerpt.frames, point, life,
       )
       needs.zooms_its_life(
         pair.demo_lives,
@@ -80,10 +83,12 @@ proof fn life_is_matched(pair: Pair, life: Int, frame: Int) {
 }
 
 proof fn alive_in_demo(pair: Pair, life: Int, frame: Int) {
-  require pair.is_valid(), 0 <= life < pair.lives.all.size, frame < pair.excerpt.frames
-  require pair.lives.all[life].span.has(frame)
+  spec lives = pair.excerpt.lives
 
-  spec buffer = pair.lives.all[life].buffer
+  require pair.is_valid(), 0 <= life < lives.all.size, frame < pair.excerpt.frames
+  require lives.all[life].span.has(frame)
+
+  spec buffer = lives.all[life].buffer
   spec number = pair.excerpt.numbering.number(frame)
   claim needs.is_alive(pair.demo_lives, buffer, number)
 
@@ -92,7 +97,7 @@ proof fn alive_in_demo(pair: Pair, life: Int, frame: Int) {
     needs.alive_if_listed(pair.demo_lives, pair.demo, pair.screen, pair.frames, buffer, number)
   } else {
     needs.listed_or_carried(
-      pair.lives, pair.excerpt.sequence, pair.screen, pair.excerpt.frames, life, frame,
+      lives, pair.excerpt.sequence, pair.screen, pair.excerpt.frames, life, frame,
     )
     prove every reader: Point {
       if needs.is_carried(steps, buffer, frame, reader) {

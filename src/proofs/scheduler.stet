@@ -35,17 +35,12 @@ spec fn Scheduler.is_enough(self, change: Change) -> Bool {
   @buffers.renamer.own(change.buffer) + change.copies >= change.own >= 1
 }
 
-pub spec fn Scheduler.is_for(
-  self,
-  sequence: Sequence,
-  screen: Size,
-  limits: Limits,
-  roster: Roster,
-) -> Bool {
-  @script.is_for(sequence, roster)
-    and @leases.lives.is_for(sequence, screen, limits.frames)
+pub spec fn Scheduler.is_for(self, excerpt: Excerpt, frames_in_flight: Size) -> Bool {
+  @script.is_for(excerpt.sequence, excerpt.roster)
+    and @leases.lives.is_for(excerpt.sequence, excerpt.screen, excerpt.frames)
     and @leases.lives.loses_no_picture()
-    and @limits == limits
+    and @limits.frames == excerpt.frames
+    and @limits.frames_in_flight == frames_in_flight
 }
 
 // Whether a task's scene is open, or else it needs nothing that it would have to wait for.
