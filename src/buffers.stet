@@ -178,6 +178,17 @@ pub inline fn Buffers.binding(self, number: Size) -> read Binding {
   @lines.bindings.at(number)
 }
 
+// Returns the pool that a binding would take a spare from, if it needs one.
+pub inline fn Buffers.pool_needed(self, number: Size) -> Size? {
+  claim number < @lines.seats.size
+  claim (result is not none)
+    == (@lines.seats[number].access is :overwrite and @needs_spare(@lines.seats[number]))
+
+  Binding { buffer, version, access, .. } = @binding(number)
+  if access is not :overwrite or not @renamer.needs_spare(buffer, version) { return none }
+  @renamer.pool_of(buffer)
+}
+
 // Returns the task that a buffer is keeping an idle slot for.
 pub inline fn Buffers.heir(self, buffer: Size) -> Size? {
   claim every seat in @lines.seats {

@@ -172,7 +172,7 @@ fn Scheduler.shortage_before_opening(self, id: Size) -> Size? {
     Binding { buffer, access, .. } = @buffers.binding(at)
     if @buffers.renamer.lineages[buffer].own == 0 { return at }
     if access is not :overwrite { continue }
-    if @pool_needed(at) is not none or not @leases.lasts_into(buffer, task.frame) {
+    if @buffers.pool_needed(at) is not none or not @leases.lasts_into(buffer, task.frame) {
       found = found else at
     }
   }

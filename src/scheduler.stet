@@ -19,6 +19,7 @@ import ./ring { Ring }
 import ./script { Script, is_next, step_before }
 import ./sequence { Use, are_allowed }
 import ./shelf { Coverage }
+import ./shortage { Overwrites, Shortage, overwrites_by_pool }
 import ./starved { Starved }
 import ./task_set { TaskSet, earlier }
 
@@ -49,10 +50,6 @@ pub fn Task.end_binding(self) -> Size { @first_binding + @binding_count }
 inline fn Task.starved_pool(self, renamer: Renamer) -> Size {
   renamer.pool_of(@holds.lacked_spare else panic("the task is starved"))
 }
-
-// A task wants at least this many `spares` of one pool. The first is for the overwrite that's `at`
-// this place in its step's `overwrites`.
-pub data Shortage { at: u32 = 0, spares: u32 = 0 }
 
 // A starved task is in a set of the pool that `holds.lacked_spare` belongs to. An early one lacks
 // memory too, but is in no set, since it can't take a spare until its scene is open.
@@ -221,17 +218,6 @@ pub fn Scheduler.new(excerpt: Excerpt, budget: Size, frames_in_flight: Size) -> 
   scheduler.supply_scenes()
   scheduler.begin_frames()
   scheduler
-}
-
-// The pools are in the order in which the step first lists them.
-fn overwrites_by_pool(uses: [Use], renamer: Renamer) -> List<u32> {
-  claim every at in result { at < uses.size }
-
-  overwrites = List.filled_by(uses.size, at => u32(at)).filter(at => uses[at].access is :overwrite)
-  pools = Set.of(overwrites.map(at => renamer.pool_of(uses[at].buffer)))
-  overwrites.sorted_by(
-    at => pools.position(renamer.pool_of(uses[at].buffer)) else panic("it's there")
-  )
 }
 
 pub fn Scheduler.is_done(self) -> Bool { @limits.frames == @frames_shown }
@@ -481,9 +467,12 @@ inline fn Scheduler.offer_idle_slot(edit self, buffer: Size) {
   heir = @buffers.heir(buffer) else return
   task = @tasks.at(heir)
   if task.stage is not :starved | :early { return }
-  if task.stage is :starved and @shortage_left(heir, buffer) is some(left) {
-    @starve(heir, left)
-    return offer_spare(edit @queues, @buffers.renamer.pool_of(buffer))
+  if task.stage is :starved {
+    (pool, freed_pool) = (task.starved_pool(@buffers.renamer), @buffers.renamer.pool_of(buffer))
+    if @overwrites_of(task).shortage_left(@buffers, task.shortage, pool, freed_pool) is some(left) {
+      @starve(heir, left)
+      return offer_spare(edit @queues, freed_pool)
+    }
   }
 
   @queues[Int(task.length)].remove(heir, task, @buffers.renamer)
@@ -501,10 +490,11 @@ fn Scheduler.search(edit self, only_long: Bool) -> Size? {
     var next = @first_candidate(:long)
     if not only_long { next = earlier(next, @first_candidate(:brief)) }
     id = try next
-    if @tasks.at(id).frame >= @leases.opened {
+    task = @tasks.at(id)
+    if task.frame >= @leases.opened {
       @hold_back(id, @shortage_before_opening(id) else return id)
     } else {
-      @starve(id, @shortage(id) else return id)
+      @starve(id, @overwrites_of(task).shortage(@buffers, task.shortage) else return id)
     }
   }
 }
@@ -533,7 +523,7 @@ fn Scheduler.starve(edit self, id: Size, shortage: Shortage) {
 
   claim @is_sound() and @is_like(old self) and @has_bindings_of(old self)
 
-  binding = @overwrite(id, shortage.at)
+  binding = @overwrites_of(@tasks.at(id)).binding(shortage.at)
   buffer = @buffers.binding(binding).buffer
   Task { stage, length, .. } = @tasks.at(id)
   if stage is not :ready | :starved { panic("a queue has only tasks that are ready or starved") }
@@ -547,74 +537,8 @@ fn Scheduler.starve(edit self, id: Size, shortage: Shortage) {
   @queues[Int(length)].starved[@buffers.renamer.pool_of(buffer)].add(id, shortage.spares)
 }
 
-// Returns a pool that has too few spares for a task. It goes on from the last one that it found, so
-// that a task with many pools doesn't count those before again for each.
-inline fn Scheduler.shortage(self, id: Size) -> Shortage? {
-  claim if result is some(shortage) { @is_short(id, shortage) }
-
-  last = @tasks.at(id).shortage.at
-  if last > 0 and @shortage_from(id, last) is some(shortage) { return shortage }
-  @shortage_from(id, 0)
-}
-
-inline fn Scheduler.shortage_from(self, id: Size, from: u32) -> Shortage? {
-  claim if result is some(shortage) { @is_short(id, shortage) }
-
-  var next = @next_want(id, from)
-  while next is some(first) {
-    var spares: u32 = 0
-    while next is some(want) and want.pool == first.pool {
-      spares += 1
-      next = @next_want(id, want.at + 1)
-    }
-
-    if spares > @buffers.renamer.spares(first.pool) { return Shortage { at: first.at, spares } }
-  }
-
-  none
-}
-
-// Returns what's left of a starved task's shortage now that this buffer keeps a slot for it. A pass
-// may overwrite thousands of buffers that come free one by one, so this doesn't count them again.
-inline fn Scheduler.shortage_left(self, id: Size, buffer: Size) -> Shortage? {
-  claim if result is some(shortage) { @is_short(id, shortage) }
-
-  task = @tasks.at(id)
-  pool = task.starved_pool(@buffers.renamer)
-  spares = task.shortage.spares - u32(@buffers.renamer.pool_of(buffer) == pool)
-  if spares == 0 { return none }
-  want = try @next_want(id, task.shortage.at)
-  if want.pool == pool { Shortage { at: want.at, spares } } else { none }
-}
-
-// An overwrite that needs a spare, by its place in its step's `overwrites`.
-data Want { at: u32, pool: Size }
-
-inline fn Scheduler.next_want(self, id: Size, from: u32) -> Want? {
-  claim if result is some(want) { @is_short(id, Shortage { at: want.at }) }
-
-  for at in from..u32(@overwrites[@tasks.at(id).step].size) {
-    if @pool_needed(@overwrite(id, at)) is some(pool) { return Want { at, pool } }
-  }
-
-  none
-}
-
-// Returns the binding of one of a task's overwrites.
-inline fn Scheduler.overwrite(self, id: Size, at: u32) -> Size {
-  task = @tasks.at(id)
-  task.first_binding + @overwrites[task.step][at]
-}
-
-// Returns none if the binding needs no spare.
-inline fn Scheduler.pool_needed(self, binding: Size) -> Size? {
-  claim binding < @seats().size
-  claim (result is not none)
-    == (@seats()[binding].access is :overwrite and @buffers.needs_spare(@seats()[binding]))
-
-  Binding { buffer, version, access, .. } = @buffers.binding(binding)
-  if access is not :overwrite or not @buffers.renamer.needs_spare(buffer, version) { return none }
-  @buffers.renamer.pool_of(buffer)
+inline fn Scheduler.overwrites_of(self, task: Task) -> Overwrites {
+  Overwrites { first_binding: task.first_binding, uses: @overwrites[task.step] }
 }
 
 // Adds the tasks of each frame whose turn has come. Call it at some time after a frame is shown.
