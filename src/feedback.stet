@@ -2,10 +2,12 @@
 // work on an earlier frame. No number of spares or workers lets two frames of such a loop overlap.
 
 import graph
-import ./hazards { Hazards }
+import ./excerpt { Excerpt }
+import ./frames { Span }
 import ./lives { Lives }
+import ./montage { Montage }
 import ./recording { Record }
-import ./sequence { Sequence }
+import ./sweep { Sweep }
 import ./waits { Waits }
 
 pub data Feedback {
@@ -19,127 +21,128 @@ pub data Feedback {
   time_per_frame: Duration,
 }
 
+// Some steps that depend on each other. Its `carriers` are the lives that tie one of its frames to
+// the next.
+type Loop { steps: List<Size>, carriers: Set<Size> = Set(), longest_chain: Duration = 0s }
+
 // Takes records in the order that their tasks were written, and returns the slowest loop first.
-pub fn find(sequence: Sequence, lives: Lives, records: [Record]) -> List<Feedback> {
-  [first, ..] = records else return []
-
-  // Each scene is taken by itself, since two scenes' waits could make a loop that neither has.
-  var cuts: List<Int> = [first.frame, records[records.size - 1].frame + 1]
-  for step in sequence.steps {
-    // A step with no frames changes no scene.
-    if not step.during.has(step.during.start) { continue }
-    cuts.push(step.during.start)
-    if step.during.end is some(end) { cuts.push(end) }
-  }
-
-  cuts.sort()
+pub fn find(excerpt: Excerpt, records: [Record]) -> List<Feedback> {
   var found = List<Feedback>()
-  for scene in records.chunks_by(record => scene_of(cuts, record.frame)) {
-    is_montage = scene_of(cuts, scene[0].frame) is none
-    found.append(find_in_scene(sequence, lives, scene, is_montage))
+
+  // Each scene is taken by itself, since two scenes' waits could make a loop that neither has. But
+  // no loop shows in one frame, so scenes of one frame are taken together, as a montage.
+  for scenes in scenes_of(excerpt.lives, records)
+      .chunks_by(scene => start_unless_one_frame(scene)) {
+    span = Span { ..scenes[0], end: scenes[scenes.size - 1].end }
+    from = records.partition_point(record => record.frame < span.start)
+    to = records.partition_point(record => record.frame < span.end)
+    for one in loops_in(records[from..to], excerpt.lives, is_montage: scenes.size > 1) {
+      found.push(one.report(excerpt, span))
+    }
   }
 
   found.sorted_by(feedback => -feedback.time_per_frame.micros())
 }
 
-// Returns none if the frame is a scene by itself. No loop shows in one frame, so a run of those is
-// taken as one scene, a *montage*.
-fn scene_of(cuts: [Int], frame: Size) -> Size? {
-  at = cuts.partition_point(cut => cut <= frame)
-  if cuts[at] - cuts[at - 1] > 1 { at } else { none }
+// Returns the frames that are recorded of each scene.
+fn scenes_of(lives: Lives, records: [Record]) -> List<Span> {
+  [first, ..] = records else return []
+  end = records[records.size - 1].frame + 1
+  var sweep = Sweep.new(lives.spans), scenes = List<Span>(), frame = Int(first.frame)
+  while frame < end {
+    sweep.go_to(frame)
+    scenes.push(Span { start: frame, end: min(sweep.scene.span.end, end) })
+    frame = sweep.scene.span.end
+  }
+
+  scenes
 }
 
-type Loop { steps: List<Size>, carriers: Set<Size> = Set(), longest_chain: Duration = 0s }
+fn start_unless_one_frame(scene: Span) -> Int? {
+  if scene.end - scene.start > 1 { scene.start } else { none }
+}
 
-fn find_in_scene(
-  sequence: Sequence,
-  lives: Lives,
-  records: [Record],
-  is_montage: Bool,
-) -> List<Feedback> {
-  var loops = candidate_loops(sequence, lives, records)
-  var loop_of = Map<Size, Size>()
-  for at, candidate in loops {
-    for step in candidate.steps { loop_of[step] = at }
-  }
-
-  // When each task would have ended, if it had waited for nothing but its own loop.
-  var ends = List<Duration>(), hazards = Hazards.new()
-  for at, record in records {
-    home = loop_of[record.step]
-
-    // Showing waits for every earlier task.
-    var start = if record.step == sequence.steps.size { loops[home].longest_chain } else { 0s }
-    for dependency in hazards.add(at, lives.uses[record.step], oldest: 0) {
-      earlier = records[dependency.task]
-      if loop_of[earlier.step] != home { continue }
-      start = max(start, ends[dependency.task])
-      if earlier.frame < record.frame {
-        loops[home].carriers.add(lives.all[dependency.buffer].buffer)
-      }
-    }
-
-    ends.push(start + (record.end - record.start))
-    loops[home].longest_chain = max(loops[home].longest_chain, ends[at])
-  }
-
+fn loops_in(records: [Record], lives: Lives, is_montage: Bool) -> List<Loop> {
+  waits = Waits.among(records, lives)
+  var loops = group_steps(records, waits).map(steps => Loop { steps })
+  homes = homes_of(records, loops)
+  follow_chains(edit loops, records, waits, homes)
   loops.retain(found => not found.carriers.is_empty())
 
   // A montage's waits may join up in a loop that no run of its frames really has.
   if is_montage and not loops.is_empty() {
-    blamed = waits_in_loops(sequence, lives, records, loop_of).steps_behind_themselves()
+    blamed = montage_of(records, waits, homes).steps_behind_themselves()
     for edit found in loops { found.steps.retain(step => blamed.has(step)) }
+    loops.retain(found => not found.steps.is_empty())
   }
 
-  first_frame = records[0].frame
-  last_frame = records[records.size - 1].frame
-  loops.filter(found => not found.steps.is_empty()).map(found => Feedback {
-    first_frame,
-    last_frame,
-    passes: found.steps.sorted().map(step => sequence.step_name(step)),
-    buffers: found.carriers.keys().sorted().map(buffer => sequence.buffers[buffer].name),
-    time_per_frame: found.longest_chain / (last_frame - first_frame + 1),
-  })
+  loops
 }
 
-// Returns the waits within each loop, since no other can lead a step back to itself.
-fn waits_in_loops(
-  sequence: Sequence,
-  lives: Lives,
-  records: [Record],
-  loop_of: Map<Size, Size>,
-) -> Waits {
-  var waits = Waits.new(), hazards = Hazards.new(), last_show = 0
-  for at, record in records {
-    var awaited = hazards.add(at, lives.uses[record.step], oldest: 0).map(on => on.task)
-    if record.step == sequence.steps.size {
-      for earlier in last_show..at { awaited.push(earlier) }
-      last_show = at
-    }
-
-    awaited.retain(task => loop_of[records[task].step] == loop_of[record.step])
-    waits.add(record.step, awaited)
-  }
-
-  waits
-}
-
-// Groups the scene's steps that depend on each other, whether or not they happened to wait. A step
-// that's in no loop is in a group of its own.
-fn candidate_loops(sequence: Sequence, lives: Lives, records: [Record]) -> List<Loop> {
-  show_step = sequence.steps.size
-
-  // To `hazards`, a task is a position in `records`.
+// Groups the steps that depend on each other, whether or not they happened to wait. A step that's
+// in no loop is in a group of its own.
+fn group_steps(records: [Record], waits: Waits) -> List<List<Size>> {
   var steps = Set<Size>(), edges = Set<(Size, Size)>()
-  var hazards = Hazards.new()
-  for at, record in records {
+  for task, record in records {
     steps.add(record.step)
-    edges.add((record.step, show_step))
-    for dependency in hazards.add(at, lives.uses[record.step], oldest: 0) {
-      edges.add((records[dependency.task].step, record.step))
-    }
+    for wait in waits.of_task(task) { edges.add((records[wait.task].step, record.step)) }
   }
 
   graph.strongly_connected_components(steps.keys(), edges.keys())
-    .map(group => Loop { steps: group })
+}
+
+// Returns which loop each task is in.
+fn homes_of(records: [Record], loops: [Loop]) -> List<Size> {
+  var loop_of = Map<Size, Size>()
+  for at, one in loops {
+    for step in one.steps { loop_of[step] = at }
+  }
+
+  records.map(record => loop_of[record.step])
+}
+
+// Finds each loop's carriers and its longest chain.
+fn follow_chains(edit loops: [Loop], records: [Record], waits: Waits, homes: [Size]) {
+  // When each task would have ended, if it had waited for nothing but its own loop.
+  var ends = List<Duration>()
+  for task, record in records {
+    edit home = loops[homes[task]]
+    var start = 0s
+    for wait in waits.of_task(task) {
+      if homes[wait.task] != homes[task] { continue }
+      start = max(start, ends[wait.task])
+      if wait.life is some(life) and records[wait.task].frame < record.frame {
+        home.carriers.add(life)
+      }
+    }
+
+    ends.push(start + (record.end - record.start))
+    home.longest_chain = max(home.longest_chain, ends[task])
+  }
+}
+
+// It has only the waits within each loop, since no other can lead a step back to itself.
+fn montage_of(records: [Record], waits: Waits, homes: [Size]) -> Montage {
+  var montage = Montage.new()
+  for task, record in records {
+    var awaited = waits.of_task(task).map(wait => wait.task)
+    awaited.retain(earlier => homes[earlier] == homes[task])
+    montage.add(record.step, awaited)
+  }
+
+  montage
+}
+
+// Puts a loop that was seen in these frames of an excerpt in the demo's own names and numbers.
+fn Loop.report(self, excerpt: Excerpt, span: Span) -> Feedback {
+  Excerpt { sequence, lives, numbering, .. } = excerpt
+  var buffers = @carriers.map(life => lives.all[life].buffer).sorted()
+  buffers.dedup()
+  Feedback {
+    first_frame: numbering.number_of(Size(span.start)),
+    last_frame: numbering.number_of(Size(span.end - 1)),
+    passes: @steps.sorted().map(step => sequence.step_name(step)),
+    buffers: buffers.map(buffer => sequence.buffers[buffer].name),
+    time_per_frame: @longest_chain / (span.end - span.start),
+  }
 }

@@ -1,12 +1,12 @@
 import bitset { BitSet }
 import random
 import ./frames { Frames }
+import ./hazards { Hazards }
 import ./scheduler { Holds, Scheduler }
 import ./sketches { Demo, Name, Part, Role, Sketch, Sketches, Timing }
 
 // Analyzes a demo in which step n takes n + 1 milliseconds.
 fn feedback_of(demo: Demo) -> List<Feedback> {
-  sequence = demo.sequence()
   start = Clock.monotonic()
   var records = List<Record>()
   for frame in 0..demo.frames {
@@ -17,7 +17,7 @@ fn feedback_of(demo: Demo) -> List<Feedback> {
     }
   }
 
-  find(sequence, Lives.of(sequence, demo.screen, demo.frames), records)
+  find(demo.excerpt(), records)
 }
 
 fn feedback_in(sketches: [Sketch]) -> List<Feedback> { feedback_of(Demo.of(sketches, frames: 10)) }

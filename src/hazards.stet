@@ -7,11 +7,8 @@
 
 import ./sequence { Use }
 
-pub type Hazard =
-  | needs_pixels    // The task reads or updates what the earlier one wrote.
-  | updates_in_use  // The task updates, in place, what the earlier one reads.
-
-pub data Dependency { task: Size, buffer: Size, hazard: Hazard }
+// The later task reads or updates what this one wrote, or updates, in place, what this one reads.
+pub data Dependency { task: Size, buffer: Size }
 
 // The last task that wrote to a buffer, and those that have read it since.
 type History { writer: Size? = none, readers: Deque<Size> = Deque() }
@@ -36,13 +33,11 @@ pub fn Hazards.add(edit self, task: Size, uses: [Use], oldest: Size) -> List<Dep
     }
 
     if access is not :overwrite and history.writer is some(writer) and writer >= oldest {
-      found.push(Dependency { task: writer, buffer, hazard: :needs_pixels })
+      found.push(Dependency { task: writer, buffer })
     }
 
     if access is :update {
-      for reader in history.readers {
-        found.push(Dependency { task: reader, buffer, hazard: :updates_in_use })
-      }
+      for reader in history.readers { found.push(Dependency { task: reader, buffer }) }
     }
 
     if access is :read {

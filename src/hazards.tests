@@ -26,7 +26,7 @@ test "a pass that reads what it overwrites waits for the last writer, and not fo
   var hazards = Hazards.new()
   zoom = [Use { buffer: 0, access: :read }, Use { buffer: 0, access: :overwrite }]
   expect hazards.add(0, zoom, 0).is_empty()
-  expect hazards.add(1, zoom, 0) == [Dependency { task: 0, buffer: 0, hazard: :needs_pixels }]
+  expect hazards.add(1, zoom, 0) == [Dependency { task: 0, buffer: 0 }]
 }
 
 test "passes on different buffers don't wait for each other" {

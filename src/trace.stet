@@ -50,11 +50,7 @@ internal fn Trace.of(
   uses = lives.uses
   first = recorded.records.partition_point(record => record.frame < numbering.lead_in)
   (untraced, records) = (recorded.records[..first], recorded.records[first..])
-  loops = feedback.find(sequence, lives, records).map(found => Feedback {
-    ..found,
-    first_frame: numbering.number_of(found.first_frame),
-    last_frame: numbering.number_of(found.last_frame),
-  })
+  loops = feedback.find(excerpt, records)
 
   var events = List<Event>(), binding = untraced.sum(record => uses[record.step].size)
   events.reserve_exact(records.size)
