@@ -4,7 +4,7 @@ import ./sequence { Access }
 fn waits(accesses: [Access]) -> List<List<Int>> {
   var hazards = Hazards.new(), found = List<List<Int>>()
   for task, access in accesses {
-    found.push(hazards.add(task, [Use { buffer: 0, access }], 0).map(on => Int(on.task)))
+    found.push(hazards.add(task, [LifeUse { life: 0, access }], 0).map(on => Int(on.task)))
   }
 
   found
@@ -24,22 +24,22 @@ test "an overwrite waits for nothing, and hides what came before it" {
 
 test "a pass that reads what it overwrites waits for the last writer, and not for itself" {
   var hazards = Hazards.new()
-  zoom = [Use { buffer: 0, access: :read }, Use { buffer: 0, access: :overwrite }]
+  zoom = [LifeUse { life: 0, access: :read }, LifeUse { life: 0, access: :overwrite }]
   expect hazards.add(0, zoom, 0).is_empty()
-  expect hazards.add(1, zoom, 0) == [Dependency { task: 0, buffer: 0 }]
+  expect hazards.add(1, zoom, 0) == [Dependency { task: 0, life: 0 }]
 }
 
 test "passes on different buffers don't wait for each other" {
   var hazards = Hazards.new()
-  _ = hazards.add(0, [Use { buffer: 0, access: :update }], 0)
-  expect hazards.add(1, [Use { buffer: 1, access: :update }], 0).is_empty()
+  _ = hazards.add(0, [LifeUse { life: 0, access: :update }], 0)
+  expect hazards.add(1, [LifeUse { life: 1, access: :update }], 0).is_empty()
 }
 
 test "finished tasks are forgotten" {
   var hazards = Hazards.new()
-  _ = hazards.add(0, [Use { buffer: 0, access: :overwrite }], 0)
+  _ = hazards.add(0, [LifeUse { life: 0, access: :overwrite }], 0)
   for task in 1..100 {
-    expect hazards.add(task, [Use { buffer: 0, access: :read }], task).is_empty()
+    expect hazards.add(task, [LifeUse { life: 0, access: :read }], task).is_empty()
   }
 
   expect hazards.histories[0].readers.size == 1

@@ -12,9 +12,8 @@ part proofs/leases
 
 import ./budget { Demand, total_bytes }
 import ./frames { Span }
-import ./lives { Life, Lives }
+import ./lives { Life, LifeUse, Lives }
 import ./needs { Need, is_scene, is_zoom, step_zooms, zooms }
-import ./sequence { Use }
 import ./sweep { Sweep }
 import ./usage { Usage }
 
@@ -363,7 +362,7 @@ fn Leases.listed(self) -> Map<Size, Int> {
   listed
 }
 
-fn note_uses(uses: [Use], end: Int, edit listed: Map<Size, Int>) {
+fn note_uses(uses: [LifeUse], end: Int, edit listed: Map<Size, Int>) {
   claim has_risen(listed, old listed) and every use in uses { is_noted(use, uses, end, listed) }
   claim every buffer, until in listed {
     (old listed).get(buffer) == until or is_note_of(uses, end, buffer, until)
@@ -373,7 +372,7 @@ fn note_uses(uses: [Use], end: Int, edit listed: Map<Size, Int>) {
     invariant has_risen(listed, old listed)
     invariant every earlier in uses[..done] { is_noted(earlier, uses, end, listed) }
 
-    edit until = listed.get_or_insert(use.buffer, 0)
+    edit until = listed.get_or_insert(use.life, 0)
     if is_zoom(use, uses) { until = max(until, end) }
   }
 }

@@ -1,13 +1,16 @@
 // Splits each buffer into its *lives*: the runs of frames in which it counts against the budget.
 //
 // No picture passes from one life to the next, since a later one begins with an overwrite, or
-// before anything has written the buffer. So the scheduler takes each life for a buffer of its own.
+// before anything has written the buffer. So memory is planned and scheduled by life.
+//
+// Everywhere, a `buffer` is one that was declared. A `life` is a position in `Lives.all`, which is
+// called its `number` where the Life itself is at hand.
 
 part proofs/lives
 
 import ./frames { Frames, Span, are_in_order, in_order, span_of }
 import ./picture { pixel_bytes }
-import ./sequence { Deed, Sequence, Use, are_allowed, has_use }
+import ./sequence { Access, Deed, Sequence, Use, are_allowed }
 
 pub data Life {
   // A position in `Sequence.buffers`.
@@ -20,17 +23,22 @@ pub data Life {
   is_written: Bool = false,
 }
 
+// A step's use of a buffer, by the life that the buffer has in that step's frames.
+pub data LifeUse { life: Size, access: Access }
+
 pub type Lives {
   // A buffer's first life has the buffer's own position, and is empty if no frame uses it.
   pub readonly all: List<Life>,
-  // These have an item for each step, and one for showing. Here a use's `buffer` is a life.
-  pub readonly uses: List<List<Use>>,
+  // These have an item for each step, and one for showing.
+  pub readonly uses: List<List<LifeUse>>,
   pub readonly spans: List<Span>,
   // The steps, in the order in which they first run.
   pub readonly arrivals: List<Size>,
 }
   claim @uses.size == @spans.size and are_in_order(@arrivals, @spans)
-  claim every step, uses in @uses { are_allowed(uses) and are_within(uses, @spans[step], @all) }
+  claim every step, uses in @uses {
+    may_go_together(uses) and are_within(uses, @spans[step], @all)
+  }
   claim @spans.last() is some(shown)
     and shown.start == 0
     and every span in @spans { shown.covers(span) }
@@ -47,7 +55,7 @@ pub fn Lives.of(sequence: Sequence, screen: Size, frames: Size?) -> Lives {
   spans = during.map(of_step => span_of(of_step, frames))
   arrivals = in_order(spans)
   listed = sequence.uses_by_step(screen)
-  var splitter = Splitter.new(sequence), uses = copy listed
+  var splitter = Splitter.new(sequence), uses = listed.map(of_step => by_first_life(of_step))
   spec first = splitter.lives
   for done, step in arrivals {
     invariant uses.size == listed.size and have_grown(splitter.lives, first)
@@ -97,6 +105,10 @@ pub fn Lives.of(sequence: Sequence, screen: Size, frames: Size?) -> Lives {
   Lives { all: splitter.lives, uses, spans, arrivals }
 }
 
+fn by_first_life(listed: [Use]) -> List<LifeUse> {
+  listed.map(use => LifeUse { life: use.buffer, access: use.access })
+}
+
 // For each buffer, `latest` has its last life so far.
 type Splitter { lives: List<Life>, latest: List<Size> }
   claim every buffer, life in @latest { life < @lives.size and @lives[life].buffer == buffer }
@@ -124,7 +136,7 @@ fn Splitter.new(sequence: Sequence) -> Splitter {
 }
 
 // Returns a step's uses, by life. Steps have to be added in the order in which they first run.
-fn Splitter.add_step(edit self, step: Size, listed: [Use], span: Span) -> List<Use> {
+fn Splitter.add_step(edit self, step: Size, listed: [Use], span: Span) -> List<LifeUse> {
   proved require not span.is_empty()
     and are_allowed(listed)
     and have_begun(@lives, step + 1, span.start)
@@ -134,11 +146,11 @@ fn Splitter.add_step(edit self, step: Size, listed: [Use], span: Span) -> List<U
   claim are_opened_by(@lives, old @lives, step, span, result)
   claim have_grown_for(@lives, old @lives, span, result)
 
-  var uses = List<Use>()
+  var uses = List<LifeUse>()
   for use in listed {
     invariant are_opened_by(@lives, old @lives, step, span, uses)
 
-    uses.push(Use { ..use, buffer: @add(step, use, span) })
+    uses.push(LifeUse { life: @add(step, use, span), access: use.access })
   }
 
   uses
@@ -148,7 +160,7 @@ fn Splitter.add_step(edit self, step: Size, listed: [Use], span: Span) -> List<U
 fn Splitter.add(edit self, step: Size, use: Use, span: Span) -> Size {
   proved require not span.is_empty() and have_begun(@lives, step + 1, span.start)
   claim have_grown(@lives, old @lives) and @latest.size == old @latest.size
-  claim have_grown_for(@lives, old @lives, span, [Use { ..use, buffer: result }])
+  claim have_grown_for(@lives, old @lives, span, [LifeUse { life: result, access: use.access }])
   claim result < @lives.size and @lives[result].buffer == use.buffer
   claim @lives[result].span.covers(span) and (use.access is :read or @lives[result].is_written)
   claim every number, life in @lives {

@@ -3,10 +3,8 @@
 part proofs/counts, proofs/needs
 
 import ./frames { Point, Span }
-import ./lives { Lives, is_carried_to }
-import ./sequence {
-  Deed, Sequence, Step, Use, are_allowed, does_at, has_use, is_left_alone, runs_at,
-}
+import ./lives { LifeUse, Lives, is_carried_to, may_go_together, uses_life }
+import ./sequence { Deed, Sequence, Step, does_at, is_left_alone, runs_at }
 
 // A scene's frames, and what each of them counts.
 pub data Need { span: Span, bytes: i128 }
@@ -69,8 +67,8 @@ fn zoomed_spans(lives: Lives) -> List<List<Span>> {
   zoomed
 }
 
-fn add_zooms(edit zoomed: [List<Span>], uses: [Use], span: Span) {
-  proved require are_allowed(uses)
+fn add_zooms(edit zoomed: [List<Span>], uses: [LifeUse], span: Span) {
+  proved require may_go_together(uses)
   claim every life, spans in zoomed {
     spans
       == if zooms_among(uses, uses, life) {
@@ -81,7 +79,7 @@ fn add_zooms(edit zoomed: [List<Span>], uses: [Use], span: Span) {
   }
 
   for use in uses {
-    if is_zoom(use, uses) { zoomed[use.buffer].push(span) }
+    if is_zoom(use, uses) { zoomed[use.life].push(span) }
   }
 }
 
@@ -149,11 +147,10 @@ fn add_up(rises: [Rise]) -> List<Need> {
 }
 
 // Whether this use overwrites a buffer that its step also reads. That takes two copies at once.
-pub fn is_zoom(use: Use, uses: [Use]) -> Bool {
+pub fn is_zoom(use: LifeUse, uses: [LifeUse]) -> Bool {
   claim result == zooms(use, uses)
 
-  use.access is :overwrite
-    and uses.any(other => other.buffer == use.buffer and other.access is :read)
+  use.access is :overwrite and uses.any(other => other.life == use.life and other.access is :read)
 }
 
 // Returns the first of the scenes that need the most, unless there are no frames.

@@ -2,8 +2,8 @@
 // whenever it needs to know something, and only counts the memory, so its slots have no numbers.
 
 import ./leases { Change }
-import ./lives { Life }
-import ./sequence { Access, Use }
+import ./lives { Life, LifeUse }
+import ./sequence { Access }
 
 // A use of a buffer, and the version that it means.
 pub data Binding { buffer: Size, access: Access, version: Size }
@@ -87,9 +87,9 @@ fn Renamer.set_own(edit self, buffer: Size, own: Size) {
 }
 
 // Binds the next task's uses to versions. Tasks have to be bound in the order they were written.
-pub fn Renamer.bind(edit self, uses: [Use]) -> List<Binding> {
+pub fn Renamer.bind(edit self, uses: [LifeUse]) -> List<Binding> {
   var bindings = List<Binding>()
-  for Use { buffer, access } in uses {
+  for LifeUse { life: buffer, access } in uses {
     edit versions = @lineages[buffer].versions
     newest = versions.size - 1
     if access is :overwrite {

@@ -90,7 +90,7 @@ pub fn Scheduler.finish(edit self, id: Size) {
   for dependent in replace(edit task.dependents, []) {
     edit later = @window[dependent.task - @oldest]
     later.unmet -= 1
-    later.holds.awaited = Hold { frame, step, buffer: dependent.buffer }
+    later.holds.awaited = Hold { frame, step, buffer: dependent.life }
     if later.unmet == 0 {
       @ready.insert(@ready.partition_point(other => other < dependent.task), dependent.task)
     }

@@ -12,12 +12,11 @@ import ./excerpt { Excerpt }
 import ./frames { span_of }
 import ./leases { Change, Leases, bytes_of, copies_in, has_change, size_of }
 import ./line { Binding, Seat }
-import ./lives { Life }
+import ./lives { Life, LifeUse, may_go_together }
 import ./needs { zooms }
 import ./renamer { Renamer, granted_bytes, owes_nothing }
 import ./ring { Ring }
 import ./script { Script, is_next, step_before }
-import ./sequence { Use, are_allowed }
 import ./shelf { Coverage }
 import ./shortage { Overwrites, Shortage, overwrites_by_pool }
 import ./starved { Starved }
@@ -136,7 +135,7 @@ pub type Scheduler {
   claim every at, seat in @seats() {
     @tasks.all.get(seat.task) is some(task)
       and @script.uses[task.step].get(at - task.first_binding)
-        == Use { buffer: seat.buffer, access: seat.access }
+        == LifeUse { life: seat.buffer, access: seat.access }
   }
   claim @overwrites.size == @script.uses.size
   claim every step, overwrites in @overwrites {
@@ -602,8 +601,8 @@ inline fn Scheduler.add_task(edit self, step: u32) {
   // The step that opens a life is never skipped there, so a buffer that isn't black has a picture.
   prove every use in uses {
     use.access is :overwrite
-      or @leases.lives.starts_black(use.buffer)
-      or @buffers.renamer.is_overwritten(use.buffer)
+      or @leases.lives.starts_black(use.life)
+      or @buffers.renamer.is_overwritten(use.life)
   }
 
   unmet = bind(edit @buffers, id, uses, edit @queues)
@@ -621,10 +620,10 @@ inline fn Scheduler.add_task(edit self, step: u32) {
 }
 
 // Adds a new task's bindings, and returns how many have to wait.
-inline fn bind(edit buffers: Buffers, id: Size, uses: [Use], edit queues: [Queue; 2]) -> u32 {
-  proved require buffers.lines.moving is none and are_allowed(uses)
+inline fn bind(edit buffers: Buffers, id: Size, uses: [LifeUse], edit queues: [Queue; 2]) -> u32 {
+  proved require buffers.lines.moving is none and may_go_together(uses)
   proved require every seat in buffers.lines.seats { seat.task < id }
-  proved require every use in uses { not buffers.renamer.is_over(use.buffer) }
+  proved require every use in uses { not buffers.renamer.is_over(use.life) }
   claim has_bound(buffers, old buffers, id, uses) and has_overwritten(buffers, uses)
   claim result == waits_of(buffers.lines.seats, id)
   claim every other in 0..id {
@@ -640,7 +639,7 @@ inline fn bind(edit buffers: Buffers, id: Size, uses: [Use], edit queues: [Queue
       waits_of(buffers.lines.seats, other) == waits_of(old buffers.lines.seats, other)
     }
 
-    Use { buffer, access } = use
+    LifeUse { life: buffer, access } = use
     if access is not :overwrite {
       unmet += u32(buffers.join(id, u32(buffer), access))
     } else if buffers.overwrite(id, u32(buffer)) is some(:spare) {

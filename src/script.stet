@@ -3,8 +3,9 @@
 
 import ./excerpt { Excerpt }
 import ./frames { Frames, Point, Span, Stretch, has_step, runs_in, span_of }
+import ./lives { LifeUse }
 import ./roster { Roster, keeps_first_frame }
-import ./sequence { Sequence, Use }
+import ./sequence { Sequence }
 import ./sweep { Sweep }
 
 // A step runs in each of its frames, unless the roster skips it. The last step is the showing.
@@ -12,7 +13,7 @@ pub data Timetable { during: ProofOnly<List<Frames>>, roster: Roster }
 
 pub type Script {
   // There's an item for each step, and one for showing.
-  pub readonly uses: List<List<Use>>,
+  pub readonly uses: List<List<LifeUse>>,
   pub readonly show_step: u32,
   pub readonly timetable: Timetable,
   sweep: Sweep,

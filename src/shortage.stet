@@ -4,8 +4,8 @@
 // goes on from the last shortage that was found, and doesn't count them all again.
 
 import ./buffers { Buffers }
+import ./lives { LifeUse }
 import ./renamer { Renamer }
-import ./sequence { Use }
 
 // A task wants at least this many `spares` of one pool. The first is for the overwrite that's `at`
 // this place in its `Overwrites`.
@@ -19,13 +19,13 @@ data Want { at: u32, pool: Size }
 
 // Returns which of a step's uses are overwrites, with those of one pool together. The pools are in
 // the order in which the step first lists them.
-pub fn overwrites_by_pool(uses: [Use], renamer: Renamer) -> List<u32> {
+pub fn overwrites_by_pool(uses: [LifeUse], renamer: Renamer) -> List<u32> {
   claim every at in result { at < uses.size }
 
   overwrites = List.filled_by(uses.size, at => u32(at)).filter(at => uses[at].access is :overwrite)
-  pools = Set.of(overwrites.map(at => renamer.pool_of(uses[at].buffer)))
+  pools = Set.of(overwrites.map(at => renamer.pool_of(uses[at].life)))
   overwrites.sorted_by(
-    at => pools.position(renamer.pool_of(uses[at].buffer)) else panic("it's there")
+    at => pools.position(renamer.pool_of(uses[at].life)) else panic("it's there")
   )
 }
 

@@ -60,7 +60,7 @@ internal fn Trace.of(
       recorded.is_renamed[binding..binding + uses[record.step].size].count(flag => flag)
     )
     for use in uses[record.step] {
-      if recorded.is_renamed[binding] { renamed.push(name_of(sequence, lives, use.buffer)) }
+      if recorded.is_renamed[binding] { renamed.push(name_of(sequence, lives, use.life)) }
       binding += 1
     }
 
@@ -82,7 +82,7 @@ fn event_of(
     awaited = Awaited {
       pass: sequence.step_name(hold.step),
       frame: numbering.number_of(record.frame - hold.frames_back),
-      buffer: name_of(sequence, lives, lives.uses[record.step][hold.use].buffer),
+      buffer: name_of(sequence, lives, lives.uses[record.step][hold.use].life),
     }
   }
 

@@ -1,4 +1,4 @@
-// Counts the pictures of a buffer that the frames in flight can have at once. That's how many
+// Counts the pictures of a life that the frames in flight can have at once. That's how many
 // copies of it are worth having, and a texture that's loaded once has only one.
 
 import ./frames { Span }
@@ -6,13 +6,13 @@ import ./lives { Lives }
 import ./needs { is_zoom }
 import ./sequence { Access }
 
-// One step's use of a buffer, in each of these frames.
+// One step's use of a life, in each of these frames.
 data Visit { span: Span, access: Access, is_zoom: Bool }
 
-// A run of frames that all use a buffer in the same way.
+// A run of frames that all use a life in the same way.
 data Phase { span: Span, overwrites: Size = 0, first_use: Access? = none, is_zoomed: Bool = false }
 
-// The phases in which a buffer is used, in order.
+// The phases in which a life is used, in order.
 pub type Usage { phases: List<Phase> }
 
 pub fn of_lives(lives: Lives) -> List<Usage> {
@@ -20,7 +20,7 @@ pub fn of_lives(lives: Lives) -> List<Usage> {
   for step, uses in lives.uses {
     span = lives.spans[step]
     for use in uses {
-      visits[use.buffer].push(Visit { span, access: use.access, is_zoom: is_zoom(use, uses) })
+      visits[use.life].push(Visit { span, access: use.access, is_zoom: is_zoom(use, uses) })
     }
   }
 
@@ -49,7 +49,7 @@ fn Usage.of(visits: [Visit]) -> Usage {
   Usage { phases: phases.filter(phase => phase.first_use is not none) }
 }
 
-// Looks only at these frames. The buffer has to be used in the last of them, and in the same way in
+// Looks only at these frames. The life has to be used in the last of them, and in the same way in
 // all but the first `frames_in_flight - 1`.
 pub fn Usage.most_spares(self, frames: Span, frames_in_flight: Size) -> i128 {
   count = min(frames_in_flight, frames.end - frames.start)
@@ -79,11 +79,11 @@ fn Usage.phases_in(self, frames: Span) -> [Phase] {
   @phases[from..@phases.partition_point(phase => phase.span.start < frames.end)]
 }
 
-// Counts the pictures beyond the buffer's own copies. It has to be used in one of these frames.
+// Counts the pictures beyond the life's own copies. It has to be used in one of these frames.
 fn Usage.spares_in(self, frames: Span) -> i128 {
   phases = @phases_in(frames)
 
-  // A zoomed buffer has two copies of its own, and keeps one for the picture from before.
+  // A zoomed life has two copies of its own, and keeps one for the picture from before.
   has_old = phases[0].first_use != :overwrite and not phases.any(phase => phase.is_zoomed)
   Int(has_old) - 1 + overwrites_in(phases, frames)
 }

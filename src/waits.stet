@@ -17,7 +17,7 @@ pub fn Waits.among(records: [Record], lives: Lives) -> Waits {
   var waits = Waits { all: [], bounds: [0] }, hazards = Hazards.new(), last_show = 0
   for task, record in records {
     for on in hazards.add(task, lives.uses[record.step], oldest: 0) {
-      waits.all.push(Wait { task: on.task, life: on.buffer })
+      waits.all.push(Wait { task: on.task, life: on.life })
     }
 
     // Showing waits for its frame's passes, and for the showing before it.

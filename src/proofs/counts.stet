@@ -36,7 +36,7 @@ proof fn uses_its_life(
   claim lives.spans[point.step].has(point.frame) and is_alive(lives, buffer, point.frame)
   claim every number, life in lives.all {
     if life.buffer == buffer and life.span.has(point.frame) {
-      has_use(lives.uses[point.step], number, deed)
+      uses_life(lives.uses[point.step], number, deed)
     }
   }
 }
@@ -54,7 +54,7 @@ proof fn uses_its_buffer(
     0 <= number < lives.all.size,
     lives.all[number].buffer != screen
   require 0 <= point.step < lives.spans.size, lives.spans[point.step].has(point.frame)
-  require has_use(lives.uses[point.step], number, deed)
+  require uses_life(lives.uses[point.step], number, deed)
   claim does_at(sequence.steps, point, lives.all[number].buffer, deed)
 }
 
@@ -127,7 +127,7 @@ pub proof fn listed_or_carried(
   }
 
   prove every step, span in lives.spans {
-    if span.has(frame) and has_use(lives.uses[step], number, :list) {
+    if span.has(frame) and uses_life(lives.uses[step], number, :list) {
       is_listed(sequence.steps, buffer, frame)
     }
   } by {
@@ -165,7 +165,7 @@ proof fn carries_buffer(
 
   uses_its_buffer(lives, sequence, screen, frames, reader, number, :need)
   prove every step, span in lives.spans {
-    if not span.is_empty() and has_use(lives.uses[step], number, :write) {
+    if not span.is_empty() and uses_life(lives.uses[step], number, :write) {
       does_at(sequence.steps, Point { frame: span.start, step }, buffer, :write)
     }
   } by {
@@ -189,12 +189,14 @@ proof fn carries_buffer(
     spec at = lives.arrivals.find_where(step => step == point.step) else -1
     prove 0 <= at < next
     prove lives.all[number].span.has(reader.frame)
-    prove point.frame <= frame or has_use(lives.uses[point.step], number, :write)
+    prove point.frame <= frame or uses_life(lives.uses[point.step], number, :write)
   }
 }
 
 pub spec fn zooms_at(steps: [Step], point: Point, buffer: Int) -> Bool {
-  runs_at(steps, point) and zooms_among(steps[point.step].uses, steps[point.step].uses, buffer)
+  runs_at(steps, point)
+    and (any use in steps[point.step].uses { use.buffer == buffer and use.access is :read })
+    and any use in steps[point.step].uses { use.buffer == buffer and use.access is :overwrite }
 }
 
 pub proof fn zooms_its_life(

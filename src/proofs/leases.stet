@@ -91,7 +91,7 @@ spec fn serve(leases: [Lease], lives: Lives, shown: Int, opened: Int) -> Bool {
   every step, span in lives.spans {
     if span.start < span.end and span.start < opened and shown < span.end {
       every use in lives.uses[step] {
-        leases.get(use.buffer) is some(lease)
+        leases.get(use.life) is some(lease)
           and lease.own >= 1
           and if zooms(use, lives.uses[step]) { lease.own >= 2 and lease.second_until >= span.end }
       }
@@ -141,7 +141,7 @@ spec fn is_plan_for(scene: ScenePlan, lives: Lives) -> Bool {
       if span.overlaps(scene.span) {
         every use in lives.uses[step] {
           any portion in scene.portions {
-            portion.buffer == use.buffer
+            portion.buffer == use.life
               and portion.own >= 1
               and if zooms(use, lives.uses[step]) {
                 portion.own >= 2 and portion.second_until >= span.end
@@ -165,13 +165,13 @@ spec fn is_listed(lives: Lives, step: Size, listed: Map<Size, Int>) -> Bool {
   }
 }
 
-spec fn is_noted(use: Use, uses: [Use], end: Int, listed: Map<Size, Int>) -> Bool {
-  listed.get(use.buffer) is some(until) and (until >= end or not zooms(use, uses))
+spec fn is_noted(use: LifeUse, uses: [LifeUse], end: Int, listed: Map<Size, Int>) -> Bool {
+  listed.get(use.life) is some(until) and (until >= end or not zooms(use, uses))
 }
 
-spec fn is_note_of(uses: [Use], end: Int, buffer: Int, until: Int) -> Bool {
+spec fn is_note_of(uses: [LifeUse], end: Int, buffer: Int, until: Int) -> Bool {
   any use in uses {
-    use.buffer == buffer and (until == 0 or (until == end and zooms(use, uses)))
+    use.life == buffer and (until == 0 or (until == end and zooms(use, uses)))
   }
 }
 

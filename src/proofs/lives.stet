@@ -46,9 +46,9 @@ pub spec fn Lives.lists(self, life: Int, frame: Int) -> Bool {
   is_listed_in(@uses, @spans, life, frame)
 }
 
-spec fn is_listed_in(uses: [[Use]], spans: [Span], life: Int, frame: Int) -> Bool {
+spec fn is_listed_in(uses: [[LifeUse]], spans: [Span], life: Int, frame: Int) -> Bool {
   any step in 0..min(uses.size, spans.size) {
-    spans[step].has(frame) and has_use(uses[step], life, :list)
+    spans[step].has(frame) and uses_life(uses[step], life, :list)
   }
 }
 
@@ -57,7 +57,7 @@ spec fn is_accounted_for(
   life: Life,
   number: Int,
   steps: [Size],
-  uses: [[Use]],
+  uses: [[LifeUse]],
   spans: [Span],
 ) -> Bool {
   (not life.is_written or any step in steps { does(step, uses, spans, number, :write) })
@@ -75,7 +75,7 @@ pub spec fn is_carried_to(
   life: Int,
   frame: Int,
   steps: [Size],
-  uses: [[Use]],
+  uses: [[LifeUse]],
   spans: [Span],
 ) -> Bool {
   0 <= next < steps.size
@@ -87,11 +87,26 @@ pub spec fn is_carried_to(
     }
 }
 
-spec fn does(step: Size, uses: [[Use]], spans: [Span], life: Int, deed: Deed) -> Bool {
+spec fn does(step: Size, uses: [[LifeUse]], spans: [Span], life: Int, deed: Deed) -> Bool {
   step < uses.size
     and step < spans.size
     and not spans[step].is_empty()
-    and has_use(uses[step], life, deed)
+    and uses_life(uses[step], life, deed)
+}
+
+pub spec fn uses_life(uses: [LifeUse], life: Int, deed: Deed) -> Bool {
+  any use in uses { use.life == life and deed.is_done_by(use.access) }
+}
+
+// A step uses a life twice only as it may a buffer: to read it, and then read or overwrite it.
+pub spec fn may_go_together(uses: [LifeUse]) -> Bool {
+  every later in 0..uses.size {
+    every earlier in 0..later {
+      if uses[earlier].life == uses[later].life {
+        uses[earlier].access is :read and uses[later].access is not :update
+      }
+    }
+  }
 }
 
 // Whether a buffer's lives follow each other, and none starts black after one that was written.
@@ -111,9 +126,9 @@ spec fn are_apart(lives: [Life]) -> Bool {
 
 // Whether a step that runs has each use in a life that covers its frames, and that it doesn't read
 // or update before the life's opener has overwritten it, unless it starts black.
-spec fn are_placed(uses: [Use], step: Int, span: Span, lives: [Life]) -> Bool {
+spec fn are_placed(uses: [LifeUse], step: Int, span: Span, lives: [Life]) -> Bool {
   span.is_empty() or every use in uses {
-    lives.get(use.buffer) is some(life)
+    lives.get(use.life) is some(life)
       and life.span.covers(span)
       and (use.access is :read or life.is_written)
       and (use.access is :overwrite
@@ -123,7 +138,7 @@ spec fn are_placed(uses: [Use], step: Int, span: Span, lives: [Life]) -> Bool {
   }
 }
 
-spec fn has_opener(life: Life, number: Int, uses: [[Use]], spans: [Span]) -> Bool {
+spec fn has_opener(life: Life, number: Int, uses: [[LifeUse]], spans: [Span]) -> Bool {
   life.opener < uses.size
     and life.opener < spans.size
     and spans[life.opener].start == life.span.start
@@ -131,22 +146,22 @@ spec fn has_opener(life: Life, number: Int, uses: [[Use]], spans: [Span]) -> Boo
     and opens(uses[life.opener], life, number)
 }
 
-spec fn opens(uses: [Use], life: Life, number: Int) -> Bool {
+spec fn opens(uses: [LifeUse], life: Life, number: Int) -> Bool {
   any use in uses {
-    use.buffer == number and life.starts_black == (use.access is not :overwrite)
+    use.life == number and life.starts_black == (use.access is not :overwrite)
   }
 }
 
-pub spec fn are_within(uses: [Use], span: Span, lives: [Life]) -> Bool {
+pub spec fn are_within(uses: [LifeUse], span: Span, lives: [Life]) -> Bool {
   every use in uses {
-    use.buffer < lives.size and (span.is_empty() or lives[use.buffer].span.covers(span))
+    use.life < lives.size and (span.is_empty() or lives[use.life].span.covers(span))
   }
 }
 
-spec fn are_lives_of(uses: [Use], listed: [Use], lives: [Life]) -> Bool {
+spec fn are_lives_of(uses: [LifeUse], listed: [Use], lives: [Life]) -> Bool {
   uses.size == listed.size and every at, use in uses {
-    use.buffer < lives.size
-      and lives[use.buffer].buffer == listed[at].buffer
+    use.life < lives.size
+      and lives[use.life].buffer == listed[at].buffer
       and use.access == listed[at].access
   }
 }
@@ -178,7 +193,13 @@ spec fn have_grown(lives: [Life], before: [Life]) -> Bool {
 }
 
 // Whether this step is the opener of each life that's new.
-spec fn are_opened_by(lives: [Life], before: [Life], step: Int, span: Span, uses: [Use]) -> Bool {
+spec fn are_opened_by(
+  lives: [Life],
+  before: [Life],
+  step: Int,
+  span: Span,
+  uses: [LifeUse],
+) -> Bool {
   every number, life in lives {
     life.span.is_empty()
       or has_life(before, number)
@@ -188,17 +209,17 @@ spec fn are_opened_by(lives: [Life], before: [Life], step: Int, span: Span, uses
 
 // Whether each life has gained only the frames of a step that uses it, or those that it's carried
 // through to that step.
-spec fn have_grown_for(lives: [Life], before: [Life], span: Span, uses: [Use]) -> Bool {
+spec fn have_grown_for(lives: [Life], before: [Life], span: Span, uses: [LifeUse]) -> Bool {
   every number, life in lives {
     was = before.get(number) else Life { buffer: 0, bytes: 0 }
-    (not life.is_written or was.is_written or has_use(uses, number, :write))
+    (not life.is_written or was.is_written or uses_life(uses, number, :write))
       and every frame in life.span.start..life.span.end {
         was.span.has(frame)
-          or (span.has(frame) and has_use(uses, number, :list))
+          or (span.has(frame) and uses_life(uses, number, :list))
           or (was.is_written
             and not was.span.is_empty()
             and was.span.end <= frame < span.start
-            and has_use(uses, number, :need))
+            and uses_life(uses, number, :need))
       }
   }
 }
@@ -209,8 +230,8 @@ proof fn account_for_step(
   before: [Life],
   number: Int,
   steps: [Size],
-  uses: [[Use]],
-  uses_before: [[Use]],
+  uses: [[LifeUse]],
+  uses_before: [[LifeUse]],
   spans: [Span],
 ) {
   require 0 <= number < lives.size,
@@ -263,7 +284,7 @@ proof fn last_frame_is_listed(
   lives: [Life],
   number: Int,
   steps: [Size],
-  uses: [[Use]],
+  uses: [[LifeUse]],
   spans: [Span],
 ) {
   require 0 <= number < lives.size, uses.size == spans.size

@@ -19,13 +19,13 @@ pub spec fn is_zoomed(lives: Lives, life: Int, frame: Int) -> Bool {
   }
 }
 
-pub spec fn zooms(use: Use, uses: [Use]) -> Bool {
+pub spec fn zooms(use: LifeUse, uses: [LifeUse]) -> Bool {
   use.access is :overwrite
-    and any other in uses { other.buffer == use.buffer and other.access is :read }
+    and any other in uses { other.life == use.life and other.access is :read }
 }
 
-spec fn zooms_among(some_uses: [Use], uses: [Use], life: Int) -> Bool {
-  any use in some_uses { use.buffer == life and zooms(use, uses) }
+spec fn zooms_among(some_uses: [LifeUse], uses: [LifeUse], life: Int) -> Bool {
+  any use in some_uses { use.life == life and zooms(use, uses) }
 }
 
 pub spec fn is_played(lives: Lives, frame: Int) -> Bool {

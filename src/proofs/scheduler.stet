@@ -194,7 +194,7 @@ spec fn waits_of(seats: [Seat], id: Int) -> Int {
 }
 
 // Whether all that has changed is that a task has been given bindings for these uses.
-spec fn has_bound(buffers: Buffers, before: Buffers, id: Int, uses: [Use]) -> Bool {
+spec fn has_bound(buffers: Buffers, before: Buffers, id: Int, uses: [LifeUse]) -> Bool {
   seats = buffers.lines.seats
   first = before.lines.seats.size
   buffers.lines.moving is none
@@ -207,7 +207,7 @@ spec fn has_bound(buffers: Buffers, before: Buffers, id: Int, uses: [Use]) -> Bo
     })
     and every at in first..seats.size {
       seats[at].task == id
-        and seats[at].buffer == uses[at - first].buffer
+        and seats[at].buffer == uses[at - first].life
         and seats[at].access == uses[at - first].access
         and seats[at].turn is :waiting | :admitted
         and (seats[at].version > 0 or not before.renamer.is_overwritten(seats[at].buffer))
@@ -216,9 +216,9 @@ spec fn has_bound(buffers: Buffers, before: Buffers, id: Int, uses: [Use]) -> Bo
     }
 }
 
-spec fn has_overwritten(buffers: Buffers, uses: [Use]) -> Bool {
+spec fn has_overwritten(buffers: Buffers, uses: [LifeUse]) -> Bool {
   every use in uses {
-    use.access is not :overwrite or buffers.renamer.is_overwritten(use.buffer)
+    use.access is not :overwrite or buffers.renamer.is_overwritten(use.life)
   }
 }
 
@@ -269,7 +269,7 @@ proof fn next_step_opens(scheduler: Scheduler, step: Int) {
 
   claim every buffer, life in lives.all {
     if life.opens_by(frame, step) and not life.opens_by(frame, ahead) and not life.starts_black {
-      any use in lives.uses[step] { use.buffer == buffer and use.access is :overwrite }
+      any use in lives.uses[step] { use.life == buffer and use.access is :overwrite }
     }
   }
 

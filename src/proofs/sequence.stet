@@ -5,12 +5,12 @@ part of sequence
 // To need a buffer is to read or update it.
 pub type Deed = list | write | need
 
+pub spec fn Deed.is_done_by(self, access: Access) -> Bool {
+  not (self is :write and access is :read) and not (self is :need and access is :overwrite)
+}
+
 pub spec fn has_use(uses: [Use], buffer: Int, deed: Deed) -> Bool {
-  any use in uses {
-    use.buffer == buffer
-      and not (deed is :write and use.access is :read)
-      and not (deed is :need and use.access is :overwrite)
-  }
+  any use in uses { use.buffer == buffer and deed.is_done_by(use.access) }
 }
 
 pub spec fn runs_at(steps: [Step], point: Point) -> Bool {
