@@ -69,14 +69,14 @@ fn Scheduler.lapse_all(edit self, changes: [Change]) {
 
 fn Scheduler.lapse(edit self, change: Change) {
   proved require @is_settled() and @leases.may_lapse([change]) and @leases.shown == @frames_shown
-  proved require change.own <= @buffers.renamer.own(change.buffer)
+  proved require change.own <= @buffers.renamer.own(change.life)
   claim @is_settled() and @has_only_replanned(old self)
-  claim @has_regranted(old self, change.buffer, -change.copies)
-  claim @buffers.renamer.own(change.buffer) == change.own
+  claim @has_regranted(old self, change.life, -change.copies)
+  claim @buffers.renamer.own(change.life) == change.own
 
   proof frames_in_order(self)
-  @buffers.lapse(change.buffer, change.own, change.copies)
-  @offer_memory(change.buffer)
+  @buffers.lapse(change.life, change.own, change.copies)
+  @offer_memory(change.life)
 }
 
 fn Scheduler.grant_all(edit self, changes: [Change]) {
@@ -100,16 +100,16 @@ fn Scheduler.grant_all(edit self, changes: [Change]) {
 
 fn Scheduler.grant(edit self, change: Change) {
   proved require @is_settled()
-    and change.copies * size_of(@leases.lives, change.buffer) <= @buffers.renamer.room
+    and change.copies * size_of(@leases.lives, change.life) <= @buffers.renamer.room
   proved require @is_enough(change) and change.own <= 2
   claim @is_settled() and @has_only_replanned(old self)
   claim @buffers.renamer.room
-    == old @buffers.renamer.room - change.copies * size_of(@leases.lives, change.buffer)
-  claim @has_regranted(old self, change.buffer, change.copies)
-  claim @buffers.renamer.own(change.buffer)
-    == max(change.own, (old @buffers.renamer).own(change.buffer))
+    == old @buffers.renamer.room - change.copies * size_of(@leases.lives, change.life)
+  claim @has_regranted(old self, change.life, change.copies)
+  claim @buffers.renamer.own(change.life)
+    == max(change.own, (old @buffers.renamer).own(change.life))
 
-  Change { buffer, own, copies } = change
+  Change { life: buffer, own, copies } = change
   Life { span, starts_black, .. } = @leases.lives.all[buffer]
   is_new = @buffers.renamer.lineages[buffer].own == 0
   @buffers.grant(buffer, own, copies, starts_black)

@@ -1,4 +1,4 @@
-// Decides how many copies of each buffer are set aside, and until when. Here a buffer is a life.
+// Decides how many copies of each life of a buffer are set aside, and until when.
 //
 // Scenes get their memory in order. One is *opened* when there's room for the copies that it can't
 // do without. Its spares follow one at a time, and it's *supplied* once it has all that it would
@@ -17,11 +17,11 @@ import ./needs { Need, is_scene, is_zoom, step_zooms, zooms }
 import ./sweep { Sweep }
 import ./usage { Usage }
 
-// A buffer gains or loses this many `copies`. It then has `own` that are its own, and not spares.
-pub data Change { buffer: Size, own: Size, copies: Size }
+// A life gains or loses this many `copies`. It then has `own` that are its own, and not spares.
+pub data Change { life: Size, own: Size, copies: Size }
 
-// The first copy is kept for the buffer's whole life, and the second until `second_until` frames
-// have been shown. The last open scene that lists the buffer ends at `listed_until`, and is `due`
+// The first copy is kept for the whole life, and the second until `second_until` frames
+// have been shown. The last open scene that lists the life ends at `listed_until`, and is `due`
 // some spares of it.
 type Lease {
   own: Size = 0,
@@ -31,12 +31,12 @@ type Lease {
   due: Size = 0,
 }
 
-// What a scene would have of a buffer that it lists, if it played by itself.
-data Portion { buffer: Size, own: Size, second_until: Int, spares: Size } where 1 <= own <= 2
+// What a scene would have of a life that it lists, if it played by itself.
+data Portion { life: Size, own: Size, second_until: Int, spares: Size } where 1 <= own <= 2
 
 data ScenePlan { span: Span, portions: List<Portion> }
 
-fn ScenePlan.buffers(self) -> List<Size> { @portions.map(portion => portion.buffer) }
+fn ScenePlan.listed(self) -> List<Size> { @portions.map(portion => portion.life) }
 
 pub type Leases {
   pub readonly lives: Lives,
@@ -55,9 +55,9 @@ pub type Leases {
   pub readonly shown: Size = 0,
   pub readonly supplied: Int = 0,
   pub readonly opened: Int = 0,
-  // The buffers of the last open scene that lack spares, in the order of their turns.
+  // The lives of the last open scene that lack spares, in the order of their turns.
   turns: Deque<Size> = Deque(),
-  // The buffers that may have come to have more copies than pictures since the last `reclaim`.
+  // The lives that may have come to have more copies than pictures since the last `reclaim`.
   unchecked: Set<Size> = Set(),
 }
   claim @leases.size == @lives.all.size and @opened >= 0
@@ -68,9 +68,9 @@ pub type Leases {
   claim every scene in @open { is_plan_for(scene, @lives) }
   claim if @next is some(scene) { scene.span.start == @opened and is_plan_for(scene, @lives) }
   claim lead_back(@unplanned, @next?.span.end else @opened, @lives)
-  // A buffer has its own copies for each open scene that's still to be shown.
+  // A life has its own copies for each open scene that's still to be shown.
   claim serve(@leases, @lives, @shown, @opened)
-  claim every buffer, lease in @leases { lease.is_right_for(@lives, buffer, @shown, @opened) }
+  claim every life, lease in @leases { lease.is_right_for(@lives, life, @shown, @opened) }
   claim every lease in @leases {
     every scene in @open { not (scene.span.start < lease.listed_until < scene.span.end) }
   }
@@ -82,7 +82,7 @@ pub fn Leases.new(take lives: Lives, budget: Size, frames_in_flight: Size) -> Le
   proved require needs.fit_in(lives, budget)
   claim identical(result.lives, lives) and result.opened == 0 and result.shown == 0
   claim result.is_planned()
-  claim every buffer in 0..lives.all.size { result.own(buffer) == 0 and result.copies(buffer) == 0 }
+  claim every life in 0..lives.all.size { result.own(life) == 0 and result.copies(life) == 0 }
 
   scenes = needs.of_scenes(lives)
   prove lives.end() == 0 or needs.is_played(lives, lives.end() - 1)
@@ -100,7 +100,7 @@ pub fn Leases.new(take lives: Lives, budget: Size, frames_in_flight: Size) -> Le
   leases
 }
 
-// Opens the next scene and returns what each buffer that it lists gains, unless that's more than
+// Opens the next scene and returns what each life that it lists gains, unless that's more than
 // `room`. Call it once the scene's first frame may be in flight, and the one before is supplied.
 pub fn Leases.open_next(edit self, room: Size) -> List<Change>? {
   proved require @is_planned()
@@ -123,39 +123,39 @@ pub fn Leases.open_next(edit self, room: Size) -> List<Change>? {
   prove @opened >= @lives.end() or needs.is_played(@lives, @opened)
   if @bytes_to_open(scene) > room { return none }
   changes = renew_all(edit @leases, scene, proof_only(@lives))
-  buffers = scene.buffers()
+  listed = scene.listed()
   (@opened, @next) = (scene.span.end, none)
   @open.push_back(scene)
-  @line_up(buffers)
+  @line_up(listed)
   @plan_next()
   changes
 }
 
-// Takes the buffers of the scene that has just opened. The smallest has the first turn.
-fn Leases.line_up(edit self, buffers: [Size]) {
+// Takes the lives of the scene that has just opened. The smallest has the first turn.
+fn Leases.line_up(edit self, listed: [Size]) {
   claim identical(self, Leases { ..old self, turns: @turns, unchecked: @unchecked })
 
-  lacking = buffers.filter(buffer => @spares_lacking(buffer) > 0)
-  @turns = Deque.of(lacking.sorted_by(buffer => @lives.all[buffer].bytes))
-  @unchecked.extend(buffers)
+  lacking = listed.filter(life => @spares_lacking(life) > 0)
+  @turns = Deque.of(lacking.sorted_by(life => @lives.all[life].bytes))
+  @unchecked.extend(listed)
 }
 
-// Gives a spare to the next buffer that lacks one and `has_room` for it, and returns that buffer.
+// Gives a spare to the next life that lacks one and `has_room` for it, and returns that life.
 pub fn Leases.deal_spare(edit self, has_room: pure fn(Size) -> Bool) -> Size? {
-  claim @has_frames_of(old self) and every buffer in 0..@lives.all.size {
-    @own(buffer) == (old self).own(buffer)
-      and @copies(buffer) == (old self).copies(buffer) + Int(result == buffer)
+  claim @has_frames_of(old self) and every life in 0..@lives.all.size {
+    @own(life) == (old self).own(life)
+      and @copies(life) == (old self).copies(life) + Int(result == life)
   }
 
-  claim if result is some(buffer) { buffer < @lives.all.size and has_room(buffer) }
+  claim if result is some(life) { life < @lives.all.size and has_room(life) }
 
   for _ in 0..@turns.size {
-    buffer = @turns.pop_front() else panic("each buffer has one turn")
-    if @spares_lacking(buffer) == 0 { continue }
-    @turns.push_back(buffer)
-    if has_room(buffer) {
-      @leases[buffer].spares += 1
-      return buffer
+    life = @turns.pop_front() else panic("each life has one turn")
+    if @spares_lacking(life) == 0 { continue }
+    @turns.push_back(life)
+    if has_room(life) {
+      @leases[life].spares += 1
+      return life
     }
   }
 
@@ -174,65 +174,65 @@ pub fn Leases.deal_rest(edit self, room: Size) -> List<Change>? {
     identical(self, old self)
   }
 
-  if @turns.any(buffer => @spares_lacking(buffer) > 0) { return none }
-  buffers = @open.last()?.buffers() else panic("a scene is open")
-  demands = buffers.map(buffer => Demand {
-    bytes: @lives.all[buffer].bytes,
-    most: @leases[buffer].useful_spares(@usages[buffer], @shown, @frames_in_flight)
-      - @leases[buffer].spares,
+  if @turns.any(life => @spares_lacking(life) > 0) { return none }
+  listed = @open.last()?.listed() else panic("a scene is open")
+  demands = listed.map(life => Demand {
+    bytes: @lives.all[life].bytes,
+    most: @leases[life].useful_spares(@usages[life], @shown, @frames_in_flight)
+      - @leases[life].spares,
   })
 
   shares = budget.divide(room, demands)
   prove every at, share in shares {
-    share.demand == demands[at] and share.demand.bytes == size_of(@lives, buffers[at])
+    share.demand == demands[at] and share.demand.bytes == size_of(@lives, listed[at])
   }
 
   var changes = List<Change>()
-  for at, buffer in buffers {
+  for at, life in listed {
     invariant bytes_of(@lives, changes) == total_bytes(shares[..at])
       and @has_gained(old self, changes)
 
     copies = shares[at].copies
-    edit lease = @leases[buffer]
+    edit lease = @leases[life]
     lease.spares += copies
-    if copies > 0 { changes.push(Change { buffer, own: lease.own, copies }) }
+    if copies > 0 { changes.push(Change { life, own: lease.own, copies }) }
   }
 
-  @unchecked.extend(buffers)
+  @unchecked.extend(listed)
   @supplied = @opened
   changes
 }
 
-// Returns what buffers lose now that one more frame has been shown.
+// Returns what lives lose now that one more frame has been shown.
 pub fn Leases.end_frame(edit self) -> List<Change> {
   claim @opened == old @opened and @shown == old @shown + 1 and @has_lost(old self, result)
 
   shown = @shown + 1
   end = @open[0].span.end
-  if end < shown + @frames_in_flight { @unchecked.extend(@open[0].buffers()) }
-  if @supplied < @opened { @unchecked.extend(@open[@open.size - 1].buffers()) }
+  if end < shown + @frames_in_flight { @unchecked.extend(@open[0].listed()) }
+  if @supplied < @opened { @unchecked.extend(@open[@open.size - 1].listed()) }
   var changes = List<Change>()
-  prove every buffer, lease in @leases {
-    lease.is_right_for(@lives, buffer, shown, @opened)
-      or (end == shown and has_portion(@open[0].portions, buffer))
+  prove every life, lease in @leases {
+    lease.is_right_for(@lives, life, shown, @opened)
+      or (end == shown and has_portion(@open[0].portions, life))
   } by {
-    lease_lasts(lease, @lives, buffer, @open[0], @shown, @opened)
+    lease_lasts(lease, @lives, life, @open[0], @shown, @opened)
   }
 
   if end == shown {
     ScenePlan { portions, .. } = @open.pop_front() else panic("a scene is open")
-    for done, Portion { buffer, .. } in portions {
+    for done, Portion { life, .. } in portions {
       invariant serve(@leases, @lives, shown, @opened) and differ_by(old @leases, @leases, changes)
       invariant end_in(changes, @leases) and keep_pictures(changes, @lives, shown)
-      invariant every change in changes { has_portion(portions[..done], change.buffer) }
+      invariant every change in changes { has_portion(portions[..done], change.life) }
       invariant every other, lease in @leases {
         lease.is_right_for(@lives, other, shown, @opened)
           or (lease == (old @leases)[other] and has_portion(portions[done..], other))
       }
 
-      edit lease = @leases[buffer]
-      spares = lease.useful_spares(@usages[buffer], shown, @frames_in_flight)
-      lease.limit(buffer, lease.own_in(@lives.all[buffer], shown), spares, edit changes)
+      edit lease = @leases[life]
+      spares = lease.useful_spares(@usages[life], shown, @frames_in_flight)
+      lease.limit(life, lease.own_in(@lives.all[life], shown), spares, edit changes)
     }
   }
 
@@ -248,54 +248,54 @@ pub fn Leases.reclaim(edit self, room: Size) -> List<Change> {
   if @unchecked.is_empty() or @bytes_lacking() <= room { return [] }
   is_next_waiting = @next is not none and @opened < @shown + @frames_in_flight
   var changes = List<Change>()
-  for buffer in replace(edit @unchecked, Set()) {
+  for life in replace(edit @unchecked, Set()) {
     // An open scene may itself be among the frames before one that's waiting.
     if is_next_waiting {
-      @leases[buffer].due = Size(min(@leases[buffer].due, @spares_before(buffer, @opened)))
+      @leases[life].due = Size(min(@leases[life].due, @spares_before(life, @opened)))
     }
 
-    spares = max(@spares_before(buffer, @supplied), @spares_due(buffer))
-    edit lease = @leases[buffer]
-    lease.limit(buffer, lease.own, spares, edit changes)
+    spares = max(@spares_before(life, @supplied), @spares_due(life))
+    edit lease = @leases[life]
+    lease.limit(life, lease.own, spares, edit changes)
   }
 
   changes
 }
 
-// Whether the copies that a buffer now has of its own all last into this frame of its life. If one
+// Whether the copies that a life now has of its own all last into this frame of it. If one
 // didn't, a pass of that frame could keep it from the scenes before.
-pub fn Leases.lasts_into(self, buffer: Size, frame: Size) -> Bool {
-  claim if result { @own(buffer) == 1 or frame < @second_until(buffer) }
+pub fn Leases.lasts_into(self, life: Size, frame: Size) -> Bool {
+  claim if result { @own(life) == 1 or frame < @second_until(life) }
 
-  1 <= @leases[buffer].own <= @leases[buffer].own_in(@lives.all[buffer], frame)
+  1 <= @leases[life].own <= @leases[life].own_in(@lives.all[life], frame)
 }
 
 // What the first scene that isn't supplied needs for its spares if it's open, or else to open.
 fn Leases.bytes_lacking(self) -> Int {
   if @supplied == @opened { return @bytes_to_open(@next else return 0) }
-  @turns.map(buffer => @spares_lacking(buffer) * @lives.all[buffer].bytes).sum()
+  @turns.map(life => @spares_lacking(life) * @lives.all[life].bytes).sum()
 }
 
 fn Leases.bytes_to_open(self, scene: ScenePlan) -> Int {
   claim result == shortfall_of(scene.portions, @leases, @lives)
 
   scene.portions.sum(portion => {
-    @leases[portion.buffer].shortfall(portion) * @lives.all[portion.buffer].bytes
+    @leases[portion.life].shortfall(portion) * @lives.all[portion.life].bytes
   })
 }
 
 // A scene that's supplied is due nothing more.
-fn Leases.spares_due(self, buffer: Size) -> Size {
-  if @leases[buffer].listed_until > @supplied { @leases[buffer].due } else { 0 }
+fn Leases.spares_due(self, life: Size) -> Size {
+  if @leases[life].listed_until > @supplied { @leases[life].due } else { 0 }
 }
 
-fn Leases.spares_lacking(self, buffer: Size) -> Size {
-  max(@spares_due(buffer) - @leases[buffer].spares, 0)
+fn Leases.spares_lacking(self, life: Size) -> Size {
+  max(@spares_due(life) - @leases[life].spares, 0)
 }
 
-// How many pictures beyond a buffer's own copies there are in the unshown frames before this one.
-fn Leases.spares_before(self, buffer: Size, frame: Int) -> i128 {
-  max(@usages[buffer].pictures_in(Span { start: @shown, end: frame }) - @leases[buffer].own, 0)
+// How many pictures beyond a life's own copies there are in the unshown frames before this one.
+fn Leases.spares_before(self, life: Size, frame: Int) -> i128 {
+  max(@usages[life].pictures_in(Span { start: @shown, end: frame }) - @leases[life].own, 0)
 }
 
 fn Leases.plan_next(edit self) {
@@ -322,35 +322,35 @@ fn Leases.plan(self, span: Span, bytes: i128) -> ScenePlan {
 
 // Deals what's left of the budget in a scene that needs these bytes, as if no other were playing.
 fn Leases.deal(self, listed: Map<Size, Int>, span: Span, bytes: i128) -> List<Portion> {
-  proved require every buffer, until in listed { is_wanted(@lives, buffer, span, until) }
+  proved require every life, until in listed { is_wanted(@lives, life, span, until) }
   claim is_frugal(result, span, @lives)
-  claim every buffer, until in listed {
+  claim every life, until in listed {
     any portion in result {
-      portion.buffer == buffer
+      portion.life == life
         and portion.second_until == until
         and portion.own == if until > span.start { 2 } else { 1 }
     }
   }
 
-  buffers = listed.keys().sorted_by(buffer => @lives.all[buffer].buffer)
-  demands = buffers.map(buffer => @demand(buffer, span))
+  ordered = listed.keys().sorted_by(life => @lives.all[life].buffer)
+  demands = ordered.map(life => @demand(life, span))
   shares = budget.divide(Size(@budget - bytes), demands)
-  portions = List.filled_by(buffers.size, at => Portion {
-    buffer: buffers[at],
-    own: if listed[buffers[at]] > span.start { 2 } else { 1 },
-    second_until: listed[buffers[at]],
+  portions = List.filled_by(ordered.size, at => Portion {
+    life: ordered[at],
+    own: if listed[ordered[at]] > span.start { 2 } else { 1 },
+    second_until: listed[ordered[at]],
     spares: shares[at].copies,
   })
 
   portions
 }
 
-// Returns the buffers that the sweep's steps list, each with the frame until which they zoom it.
+// Returns the lives that the sweep's steps list, each with the frame until which they zoom it.
 fn Leases.listed(self) -> Map<Size, Int> {
   claim every step in @sweep.scene.steps { is_listed(@lives, step, result) }
-  claim every buffer, until in result {
+  claim every life, until in result {
     any step in @sweep.scene.steps {
-      is_note_of(@lives.uses[step], @lives.spans[step].end, buffer, until)
+      is_note_of(@lives.uses[step], @lives.spans[step].end, life, until)
     }
   }
 
@@ -364,8 +364,8 @@ fn Leases.listed(self) -> Map<Size, Int> {
 
 fn note_uses(uses: [LifeUse], end: Int, edit listed: Map<Size, Int>) {
   claim has_risen(listed, old listed) and every use in uses { is_noted(use, uses, end, listed) }
-  claim every buffer, until in listed {
-    (old listed).get(buffer) == until or is_note_of(uses, end, buffer, until)
+  claim every life, until in listed {
+    (old listed).get(life) == until or is_note_of(uses, end, life, until)
   }
 
   for done, use in uses {
@@ -377,9 +377,9 @@ fn note_uses(uses: [LifeUse], end: Int, edit listed: Map<Size, Int>) {
   }
 }
 
-fn Leases.demand(self, buffer: Size, scene: Span) -> Demand {
-  most = @usages[buffer].most_spares(scene, @frames_in_flight)
-  Demand { bytes: @lives.all[buffer].bytes, most }
+fn Leases.demand(self, life: Size, scene: Span) -> Demand {
+  most = @usages[life].most_spares(scene, @frames_in_flight)
+  Demand { bytes: @lives.all[life].bytes, most }
 }
 
 // The frame mustn't be before the life.
@@ -395,7 +395,7 @@ fn Lease.useful_spares(self, uses: Usage, frame: Size, frames_in_flight: Size) -
 }
 
 fn renew_all(edit leases: [Lease], scene: ScenePlan, lives: ProofOnly<Lives>) -> List<Change> {
-  proved require scene.portions.all_distinct(portion => portion.buffer)
+  proved require scene.portions.all_distinct(portion => portion.life)
   claim end_in(result, leases)
     and differ_by(leases, old leases, result)
     and are_enough(result, old leases)
@@ -408,12 +408,12 @@ fn renew_all(edit leases: [Lease], scene: ScenePlan, lives: ProofOnly<Lives>) ->
       and differ_by(leases, old leases, changes)
       and are_enough(changes, old leases)
     invariant bytes_of(lives, changes) == shortfall_of(scene.portions[..done], old leases, lives)
-    invariant every change in changes { has_portion(scene.portions[..done], change.buffer) }
+    invariant every change in changes { has_portion(scene.portions[..done], change.life) }
 
-    edit lease = leases[portion.buffer]
+    edit lease = leases[portion.life]
     copies = lease.shortfall(portion)
     lease.renew(portion, scene.span.end)
-    changes.push(Change { buffer: portion.buffer, own: lease.own, copies })
+    changes.push(Change { life: portion.life, own: lease.own, copies })
   }
 
   changes
@@ -428,9 +428,9 @@ fn Lease.renew(edit self, portion: Portion, scene_end: Int) {
 }
 
 // Keeps no more than these copies, and notes any that it loses.
-fn Lease.limit(edit self, buffer: Size, own: Size, spares: i128, edit changes: List<Change>) {
+fn Lease.limit(edit self, life: Size, own: Size, spares: i128, edit changes: List<Change>) {
   before = @own + @spares
   (@own, @spares) = (min(@own, own), Size(min(@spares, spares)))
   copies = before - @own - @spares
-  if copies > 0 { changes.push(Change { buffer, own: @own, copies }) }
+  if copies > 0 { changes.push(Change { life, own: @own, copies }) }
 }

@@ -22,8 +22,8 @@ fn Ledger.supply_scenes(edit self) {
   sizes = @leases.lives.all.map(life => life.bytes)
   while @leases.supplied < @leases.shown + @in_flight {
     for change in @leases.reclaim(@room) { @add(change, -1) }
-    while @leases.deal_spare(buffer => sizes[buffer] <= @room) is some(buffer) {
-      @add(Change { buffer, own: 0, copies: 1 }, 1)
+    while @leases.deal_spare(life => sizes[life] <= @room) is some(life) {
+      @add(Change { life, own: 0, copies: 1 }, 1)
     }
 
     is_open = @leases.supplied < @leases.opened
@@ -33,7 +33,7 @@ fn Ledger.supply_scenes(edit self) {
 }
 
 fn Ledger.add(edit self, change: Change, sign: Int) {
-  life = @leases.lives.all[change.buffer]
+  life = @leases.lives.all[change.life]
   @copies[life.buffer] += sign * change.copies
   @room -= sign * change.copies * life.bytes
 }

@@ -37,7 +37,7 @@ pub fn Renamer.new(lives: [Life], budget: Size) -> Renamer {
 }
 
 pub fn Renamer.grant(edit self, change: Change) {
-  edit lineage = @lineages[change.buffer]
+  edit lineage = @lineages[change.life]
   @room -= change.copies * lineage.life.bytes
   @spares[lineage.life.bytes] += change.copies
   if lineage.own == 0 and lineage.life.starts_black {
@@ -45,7 +45,7 @@ pub fn Renamer.grant(edit self, change: Change) {
     @spares[lineage.life.bytes] -= 1
   }
 
-  @set_own(change.buffer, change.own)
+  @set_own(change.life, change.own)
 }
 
 pub fn Renamer.has_room_for(self, buffer: Size) -> Bool {
@@ -64,8 +64,8 @@ pub fn Renamer.grant_spare(edit self, buffer: Size) {
 }
 
 pub fn Renamer.lapse(edit self, change: Change) {
-  @set_own(change.buffer, change.own)
-  edit lineage = @lineages[change.buffer]
+  @set_own(change.life, change.own)
+  edit lineage = @lineages[change.life]
   @debts[lineage.life.bytes] += change.copies
   if change.own == 0 { @spares[lineage.life.bytes] += lineage.versions.size }
 }

@@ -2,17 +2,15 @@
 
 part of leases
 
-pub spec fn Leases.own(self, buffer: Int) -> Int { @leases.get(buffer)?.own else 0 }
+pub spec fn Leases.own(self, life: Int) -> Int { @leases.get(life)?.own else 0 }
 
-pub spec fn Leases.copies(self, buffer: Int) -> Int { @leases.get(buffer)?.copies() else 0 }
+pub spec fn Leases.copies(self, life: Int) -> Int { @leases.get(life)?.copies() else 0 }
 
 spec fn Lease.copies(self) -> Int { @own + @spares }
 
-pub spec fn Leases.second_until(self, buffer: Int) -> Int {
-  @leases.get(buffer)?.second_until else 0
-}
+pub spec fn Leases.second_until(self, life: Int) -> Int { @leases.get(life)?.second_until else 0 }
 
-// What's leased to the first `count` buffers.
+// What's leased to the first `count` lives.
 pub spec fn Leases.bytes_up_to(self, count: Int) -> Int {
   if count <= 0 { return 0 }
   @bytes_up_to(count - 1) + @copies(count - 1) * size_of(@lives, count - 1)
@@ -23,23 +21,23 @@ pub spec fn Leases.is_planned(self) -> Bool { @next is not none or @opened >= @l
 pub spec fn Leases.follows(self, before: Leases) -> Bool {
   @opened >= before.opened
     and (@is_planned() or not before.is_planned())
-    and every buffer in 0..@leases.size { @second_until(buffer) >= before.second_until(buffer) }
+    and every life in 0..@leases.size { @second_until(life) >= before.second_until(life) }
 }
 
-pub spec fn size_of(lives: Lives, buffer: Int) -> Int {
-  if 0 <= buffer < lives.all.size { lives.all[buffer].bytes } else { 0 }
+pub spec fn size_of(lives: Lives, life: Int) -> Int {
+  if 0 <= life < lives.all.size { lives.all[life].bytes } else { 0 }
 }
 
 pub spec fn bytes_of(lives: Lives, changes: [Change]) -> Int {
-  changes.sum(change => change.copies * size_of(lives, change.buffer))
+  changes.sum(change => change.copies * size_of(lives, change.life))
 }
 
-pub spec fn copies_in(changes: [Change], buffer: Int) -> Int {
-  changes.sum(change => if change.buffer == buffer { change.copies } else { 0 })
+pub spec fn copies_in(changes: [Change], life: Int) -> Int {
+  changes.sum(change => if change.life == life { change.copies } else { 0 })
 }
 
-pub spec fn has_change(changes: [Change], buffer: Int) -> Bool {
-  any change in changes { change.buffer == buffer }
+pub spec fn has_change(changes: [Change], life: Int) -> Bool {
+  any change in changes { change.life == life }
 }
 
 pub spec fn Leases.has_gained(self, before: Leases, changes: [Change]) -> Bool {
@@ -58,35 +56,35 @@ pub spec fn Leases.may_lapse(self, changes: [Change]) -> Bool {
   end_in(changes, @leases) and keep_pictures(changes, @lives, @shown)
 }
 
-// Whether each change says how many copies its buffer now has of its own.
+// Whether each change says how many copies its life now has of its own.
 spec fn end_in(changes: [Change], leases: [Lease]) -> Bool {
-  every change in changes { leases.get(change.buffer)?.own == change.own }
+  every change in changes { leases.get(change.life)?.own == change.own }
 }
 
 // Whether the changes are just what one list of leases has more than another.
 spec fn differ_by(more: [Lease], fewer: [Lease], changes: [Change]) -> Bool {
-  more.size == fewer.size and every buffer in 0..more.size {
-    more[buffer].copies() == fewer[buffer].copies() + copies_in(changes, buffer)
-      and more[buffer].own >= fewer[buffer].own
-      and (more[buffer].own == fewer[buffer].own or has_change(changes, buffer))
+  more.size == fewer.size and every life in 0..more.size {
+    more[life].copies() == fewer[life].copies() + copies_in(changes, life)
+      and more[life].own >= fewer[life].own
+      and (more[life].own == fewer[life].own or has_change(changes, life))
   }
 }
 
 spec fn are_enough(gains: [Change], before: [Lease]) -> Bool {
   every gain in gains {
-    (before.get(gain.buffer)?.own else 0) + gain.copies >= gain.own >= 1
+    (before.get(gain.life)?.own else 0) + gain.copies >= gain.own >= 1
   }
 }
 
-// Whether no change takes a buffer's last copy before its life is over.
+// Whether no change takes a life's last copy before it's over.
 spec fn keep_pictures(changes: [Change], lives: Lives, shown: Int) -> Bool {
   every change in changes {
-    change.own > 0 or (lives.all.get(change.buffer) is some(life) and life.span.end <= shown)
+    change.own > 0 or (lives.all.get(change.life) is some(life) and life.span.end <= shown)
   }
 }
 
 // Whether each step that runs in an open scene, and is still to be shown, has the copies that it
-// can't do without: one of each buffer that it lists, and two of one that it zooms.
+// can't do without: one of each life that it lists, and two of one that it zooms.
 spec fn serve(leases: [Lease], lives: Lives, shown: Int, opened: Int) -> Bool {
   every step, span in lives.spans {
     if span.start < span.end and span.start < opened and shown < span.end {
@@ -102,10 +100,10 @@ spec fn serve(leases: [Lease], lives: Lives, shown: Int, opened: Int) -> Bool {
 // Whether just the leases that these portions name have been renewed.
 spec fn are_renewed(leases: [Lease], before: [Lease], portions: [Portion], scene_end: Int) -> Bool {
   leases.size == before.size
-    and (every buffer, lease in leases { lease == before[buffer] or has_portion(portions, buffer) })
+    and (every life, lease in leases { lease == before[life] or has_portion(portions, life) })
     and every portion in portions {
-      leases.get(portion.buffer) is some(lease)
-        and lease.is_renewal(before[portion.buffer], portion, scene_end)
+      leases.get(portion.life) is some(lease)
+        and lease.is_renewal(before[portion.life], portion, scene_end)
     }
 }
 
@@ -141,7 +139,7 @@ spec fn is_plan_for(scene: ScenePlan, lives: Lives) -> Bool {
       if span.overlaps(scene.span) {
         every use in lives.uses[step] {
           any portion in scene.portions {
-            portion.buffer == use.life
+            portion.life == use.life
               and portion.own >= 1
               and if zooms(use, lives.uses[step]) {
                 portion.own >= 2 and portion.second_until >= span.end
@@ -169,14 +167,14 @@ spec fn is_noted(use: LifeUse, uses: [LifeUse], end: Int, listed: Map<Size, Int>
   listed.get(use.life) is some(until) and (until >= end or not zooms(use, uses))
 }
 
-spec fn is_note_of(uses: [LifeUse], end: Int, buffer: Int, until: Int) -> Bool {
+spec fn is_note_of(uses: [LifeUse], end: Int, life: Int, until: Int) -> Bool {
   any use in uses {
-    use.life == buffer and (until == 0 or (until == end and zooms(use, uses)))
+    use.life == life and (until == 0 or (until == end and zooms(use, uses)))
   }
 }
 
 spec fn has_risen(listed: Map<Size, Int>, before: Map<Size, Int>) -> Bool {
-  every buffer, earlier in before { listed.get(buffer) is some(until) and until >= earlier }
+  every life, earlier in before { listed.get(life) is some(until) and until >= earlier }
 }
 
 pub spec fn Leases.has_frames_of(self, other: Leases) -> Bool {
@@ -188,76 +186,76 @@ spec fn shortfall_of(portions: [Portion], leases: [Lease], lives: Lives) -> Int 
 }
 
 spec fn Portion.cost(self, leases: [Lease], lives: Lives) -> Int {
-  max(@own - (leases.get(@buffer)?.own else 0), 0) * size_of(lives, @buffer)
+  max(@own - (leases.get(@life)?.own else 0), 0) * size_of(lives, @life)
 }
 
-// Whether a buffer has memory for as long as an open scene lists it, and each copy only until a
+// Whether a life has memory for as long as an open scene lists it, and each copy only until a
 // frame that lists it has been shown.
-spec fn Lease.is_right_for(self, lives: Lives, buffer: Int, shown: Int, opened: Int) -> Bool {
-  life = lives.all.get(buffer) else return false
+spec fn Lease.is_right_for(self, lives: Lives, number: Int, shown: Int, opened: Int) -> Bool {
+  life = lives.all.get(number) else return false
   @own <= 2
     and (@own == 0
       or (life.span.start < life.span.end and life.span.start <= opened and shown < life.span.end))
     and (if shown < @second_until {
-      @own == 2 and is_zoomed_until(lives, buffer, opened, @second_until)
+      @own == 2 and is_zoomed_until(lives, number, opened, @second_until)
     } else {
       @own < 2
     })
     and if shown < @listed_until {
-      @own > 0 and @listed_until <= opened and lives.lists(buffer, @listed_until - 1)
+      @own > 0 and @listed_until <= opened and lives.lists(number, @listed_until - 1)
     } else {
       @spares == 0
     }
 }
 
-// Whether a step that has begun by the frame `from` zooms a buffer, and ends at `until`.
-spec fn is_zoomed_until(lives: Lives, buffer: Int, from: Int, until: Int) -> Bool {
+// Whether a step that has begun by the frame `from` zooms a life, and ends at `until`.
+spec fn is_zoomed_until(lives: Lives, life: Int, from: Int, until: Int) -> Bool {
   any step in 0..lives.spans.size {
     span = lives.spans[step]
     span.start <= from
       and span.start < span.end
       and span.end == until
-      and step_zooms(lives, step, buffer)
+      and step_zooms(lives, step, life)
   }
 }
 
-// Whether a scene lists a buffer, and it's zoomed from then until this frame, unless that's 0.
-spec fn is_wanted(lives: Lives, buffer: Int, scene: Span, second_until: Int) -> Bool {
-  lives.all.get(buffer) is some(life)
+// Whether a scene lists a life, and it's zoomed from then until this frame, unless that's 0.
+spec fn is_wanted(lives: Lives, number: Int, scene: Span, second_until: Int) -> Bool {
+  lives.all.get(number) is some(life)
     and life.span.covers(scene)
-    and lives.lists(buffer, scene.end - 1)
-    and (second_until == 0 or is_zoomed_until(lives, buffer, scene.start, second_until))
+    and lives.lists(number, scene.end - 1)
+    and (second_until == 0 or is_zoomed_until(lives, number, scene.start, second_until))
 }
 
 // Whether a scene's portions are no more than it counts.
 spec fn is_frugal(portions: [Portion], scene: Span, lives: Lives) -> Bool {
-  portions.all_distinct(portion => portion.buffer) and every portion in portions {
-    is_wanted(lives, portion.buffer, scene, portion.second_until)
+  portions.all_distinct(portion => portion.life) and every portion in portions {
+    is_wanted(lives, portion.life, scene, portion.second_until)
       and portion.own == if portion.second_until > scene.start { 2 } else { 1 }
   }
 }
 
-spec fn has_portion(portions: [Portion], buffer: Int) -> Bool {
-  any portion in portions { portion.buffer == buffer }
+spec fn has_portion(portions: [Portion], life: Int) -> Bool {
+  any portion in portions { portion.life == life }
 }
 
-// A lease can only end with a scene that lists its buffer.
+// A lease can only end with a scene that lists its life.
 proof fn lease_lasts(
   lease: Lease,
   lives: Lives,
-  buffer: Int,
+  life: Int,
   scene: ScenePlan,
   frame: Int,
   opened: Int,
 ) {
-  require lease.is_right_for(lives, buffer, frame, opened)
+  require lease.is_right_for(lives, life, frame, opened)
   require is_plan_for(scene, lives), scene.span.has(frame)
   require not (scene.span.start < lease.listed_until < scene.span.end)
-  claim lease.is_right_for(lives, buffer, frame + 1, opened)
-    or (scene.span.end == frame + 1 and has_portion(scene.portions, buffer))
+  claim lease.is_right_for(lives, life, frame + 1, opened)
+    or (scene.span.end == frame + 1 and has_portion(scene.portions, life))
 }
 
-// Once the frames before a scene have been shown, what the first `count` buffers keep and what it
+// Once the frames before a scene have been shown, what the first `count` lives keep and what it
 // lacks of them add up to no more than its first frame counts of them.
 proof fn next_scene_fits(leases: Leases, scene: ScenePlan, count: Int) {
   require leases.shown == leases.opened,
@@ -274,18 +272,18 @@ proof fn next_scene_fits(leases: Leases, scene: ScenePlan, count: Int) {
 }
 
 spec fn Leases.cost_up_to(self, portions: [Portion], count: Int) -> Int {
-  portions.sum(portion => if portion.buffer < count { portion.cost(@leases, @lives) } else { 0 })
+  portions.sum(portion => if portion.life < count { portion.cost(@leases, @lives) } else { 0 })
 }
 
-proof fn one_portion_each(leases: Leases, portions: [Portion], buffer: Int) {
-  require portions.all_distinct(portion => portion.buffer)
+proof fn one_portion_each(leases: Leases, portions: [Portion], life: Int) {
+  require portions.all_distinct(portion => portion.life)
 
-  spec cost = leases.cost_up_to(portions, buffer + 1) - leases.cost_up_to(portions, buffer)
+  spec cost = leases.cost_up_to(portions, life + 1) - leases.cost_up_to(portions, life)
   claim cost == 0 or any portion in portions {
-    portion.buffer == buffer and cost == portion.cost(leases.leases, leases.lives)
+    portion.life == life and cost == portion.cost(leases.leases, leases.lives)
   }
 
   if portions.size > 0 {
-    one_portion_each(leases, portions[..portions.size - 1], buffer)
+    one_portion_each(leases, portions[..portions.size - 1], life)
   }
 }

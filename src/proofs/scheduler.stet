@@ -32,7 +32,7 @@ spec fn Scheduler.is_granted_but(self, gains: [Change], losses: [Change]) -> Boo
 
 // Whether a gain has a copy for each one that its buffer lacks of its own.
 spec fn Scheduler.is_enough(self, change: Change) -> Bool {
-  @buffers.renamer.own(change.buffer) + change.copies >= change.own >= 1
+  @buffers.renamer.own(change.life) + change.copies >= change.own >= 1
 }
 
 pub spec fn Scheduler.is_for(self, excerpt: Excerpt, frames_in_flight: Size) -> Bool {
