@@ -38,6 +38,7 @@ pub data Bells { workers: List<Notify>, presenter: Notify }
 
 pub type Board {
   scheduler: Scheduler,
+  // There's one for each life.
   shapes: List<Shape>,
   slots: Slots,
   recording: Recording,
@@ -222,7 +223,7 @@ inline fn Board.lend(edit self, id: Size, edit job: Job) {
   @scheduler.start(id, @coverages[job.step], (binding, placed) => {
     if placed.is_renamed { @recording.note_renamed(binding) }
     if placed.access is :read {
-      job.inputs.push(Picture.of(@shapes[placed.buffer], @slots.share(placed.slot)))
+      job.inputs.push(Picture.of(@shapes[placed.life], @slots.share(placed.slot)))
     } else {
       job.loans.push(Loan { slot: placed.slot, memory: @slots.lend(placed.slot) })
     }

@@ -1,7 +1,7 @@
 // Passes memory from one scene to the next, as the leases say.
 //
 // Frames begin in their turn even if their scene isn't open. Their tasks can then use only memory
-// that their buffers would keep in any case. So when the earlier frames have been shown, all that
+// that their lives would keep in any case. So when the earlier frames have been shown, all that
 // those had is free, and the scene has room.
 
 part of scheduler
@@ -44,9 +44,9 @@ fn Scheduler.deal_spares(edit self) {
   claim @is_settled() and @is_granted() and @has_tasks_of(old self)
   claim @leases.has_frames_of(old @leases) and @buffers.renamer.follows(old @buffers.renamer)
 
-  while @leases.deal_spare(buffer => @buffers.renamer.has_room_for(buffer)) is some(buffer) {
-    @buffers.grant_spare(buffer)
-    offer_spare(edit @queues, @buffers.renamer.pool_of(buffer))
+  while @leases.deal_spare(life => @buffers.renamer.has_room_for(life)) is some(life) {
+    @buffers.grant_spare(life)
+    offer_spare(edit @queues, @buffers.renamer.pool_of(life))
   }
 }
 
@@ -109,22 +109,22 @@ fn Scheduler.grant(edit self, change: Change) {
   claim @buffers.renamer.own(change.life)
     == max(change.own, (old @buffers.renamer).own(change.life))
 
-  Change { life: buffer, own, copies } = change
-  Life { span, starts_black, .. } = @leases.lives.all[buffer]
-  is_new = @buffers.renamer.lineages[buffer].own == 0
-  @buffers.grant(buffer, own, copies, starts_black)
-  @offer_memory(buffer)
+  Change { life, own, copies } = change
+  Life { span, starts_black, .. } = @leases.lives.all[life]
+  is_new = @buffers.renamer.lineages[life].own == 0
+  @buffers.grant(life, own, copies, starts_black)
+  @offer_memory(life)
 
   // Its readers in later scenes may have lacked nothing else.
   if is_new and starts_black { _ = @release_early(span.end) }
 }
 
-fn Scheduler.offer_memory(edit self, buffer: Size) {
-  proved require @counts_waits(-1) and @starves_for_a_reason(but_for: buffer)
+fn Scheduler.offer_memory(edit self, life: Size) {
+  proved require @counts_waits(-1) and @starves_for_a_reason(but_for: life)
   claim @is_sound() and @is_like(old self) and @has_bindings_of(old self)
 
-  @offer_idle_slot(buffer)
-  offer_spare(edit @queues, @buffers.renamer.pool_of(buffer))
+  @offer_idle_slot(life)
+  offer_spare(edit @queues, @buffers.renamer.pool_of(life))
 }
 
 // Has the early tasks before this frame be looked at again, and returns where that frame's begin.
@@ -158,7 +158,7 @@ fn Scheduler.release_early(edit self, frame: Int) -> Size {
   id
 }
 
-// Returns a binding that has to wait, of a task whose scene isn't open. It's one whose buffer has
+// Returns a binding that has to wait, of a task whose scene isn't open. It's one whose life has
 // no memory at all, if there is one.
 fn Scheduler.shortage_before_opening(self, id: Size) -> Size? {
   proved require @is_granted()
@@ -169,10 +169,10 @@ fn Scheduler.shortage_before_opening(self, id: Size) -> Size? {
   for at in task.first_binding..task.end_binding() {
     invariant found is not none or every done in task.first_binding..at { @may_bind(done) }
 
-    Binding { buffer, access, .. } = @buffers.binding(at)
-    if @buffers.renamer.lineages[buffer].own == 0 { return at }
+    Binding { life, access, .. } = @buffers.binding(at)
+    if @buffers.renamer.lineages[life].own == 0 { return at }
     if access is not :overwrite { continue }
-    if @buffers.pool_needed(at) is not none or not @leases.lasts_into(buffer, task.frame) {
+    if @buffers.pool_needed(at) is not none or not @leases.lasts_into(life, task.frame) {
       found = found else at
     }
   }
@@ -184,9 +184,9 @@ fn Scheduler.hold_back(edit self, id: Size, binding: Size) {
   proved require @is_at_rest() and id < @tasks.end and @tasks.all[id].frame >= @leases.opened
   claim @is_at_rest() and @is_like(old self)
 
-  buffer = @buffers.binding(binding).buffer
+  life = @buffers.binding(binding).life
   Task { stage, length, .. } = @tasks.at(id)
   if stage is not :ready { panic("a task isn't starved before its scene is open") }
   @queues[Int(length)].ready.remove(id)
-  @tasks.change(id, (edit task) => (task.stage, task.holds.lacked_spare) = (:early, buffer))
+  @tasks.change(id, (edit task) => (task.stage, task.holds.lacked_spare) = (:early, life))
 }

@@ -1,15 +1,15 @@
-// The plain version of the renamer, for the plain scheduler. It searches a buffer's versions
+// The plain version of the renamer, for the plain scheduler. It searches a life's versions
 // whenever it needs to know something, and only counts the memory, so its slots have no numbers.
 
 import ./leases { Change }
 import ./lives { Life, LifeUse }
 import ./sequence { Access }
 
-// A use of a buffer, and the version that it means.
-pub data Binding { buffer: Size, access: Access, version: Size }
+// A use of a life, and the version that it means.
+pub data Binding { life: Size, access: Access, version: Size }
 
-// A binding is renamed if an earlier version of the buffer is still in use.
-pub data Placement { buffer: Size, access: Access, is_renamed: Bool }
+// A binding is renamed if an earlier version of the life is still in use.
+pub data Placement { life: Size, access: Access, is_renamed: Bool }
 
 type Version { number: Size, has_slot: Bool, users: Size }
 
@@ -23,7 +23,7 @@ type Lineage {
 
 pub type Renamer {
   lineages: List<Lineage>,
-  // Buffers with the same number of bytes share their spares, and their debts.
+  // Lives with the same number of bytes share their spares, and their debts.
   spares: Map<Int, Int>,
   debts: Map<Int, Int>,
   pub readonly room: Size,
@@ -48,13 +48,13 @@ pub fn Renamer.grant(edit self, change: Change) {
   @set_own(change.life, change.own)
 }
 
-pub fn Renamer.has_room_for(self, buffer: Size) -> Bool {
-  bytes = @lineages[buffer].life.bytes
+pub fn Renamer.has_room_for(self, life: Size) -> Bool {
+  bytes = @lineages[life].life.bytes
   @debts[bytes] > 0 or bytes <= @room
 }
 
-pub fn Renamer.grant_spare(edit self, buffer: Size) {
-  bytes = @lineages[buffer].life.bytes
+pub fn Renamer.grant_spare(edit self, life: Size) {
+  bytes = @lineages[life].life.bytes
   if @debts[bytes] > 0 {
     @debts[bytes] -= 1
   } else {
@@ -79,8 +79,8 @@ pub fn Renamer.pay_debts(edit self) {
   }
 }
 
-fn Renamer.set_own(edit self, buffer: Size, own: Size) {
-  edit lineage = @lineages[buffer]
+fn Renamer.set_own(edit self, life: Size, own: Size) {
+  edit lineage = @lineages[life]
   @spares[lineage.life.bytes] += lineage.idle
   (lineage.own, lineage.idle) = (own, max(own - lineage.placed_in_order(), 0))
   @spares[lineage.life.bytes] -= lineage.idle
@@ -89,33 +89,33 @@ fn Renamer.set_own(edit self, buffer: Size, own: Size) {
 // Binds the next task's uses to versions. Tasks have to be bound in the order they were written.
 pub fn Renamer.bind(edit self, uses: [LifeUse]) -> List<Binding> {
   var bindings = List<Binding>()
-  for LifeUse { life: buffer, access } in uses {
-    edit versions = @lineages[buffer].versions
+  for LifeUse { life, access } in uses {
+    edit versions = @lineages[life].versions
     newest = versions.size - 1
     if access is :overwrite {
       version = versions[newest].number + 1
       versions.push(Version { number: version, has_slot: false, users: 1 })
-      bindings.push(Binding { buffer, access, version })
-      @retire_if_unwanted(buffer, newest)
+      bindings.push(Binding { life, access, version })
+      @retire_if_unwanted(life, newest)
     } else {
       versions[newest].users += 1
-      bindings.push(Binding { buffer, access, version: versions[newest].number })
+      bindings.push(Binding { life, access, version: versions[newest].number })
     }
   }
 
   bindings
 }
 
-// Returns a buffer that a task overwrites, if there's no memory for it yet.
+// Returns a life that a task overwrites, if there's no memory for it yet.
 pub fn Renamer.shortage(self, bindings: [Binding]) -> Size? {
   for at, binding in bindings {
     if not @needs_spare(binding) { continue }
-    bytes = @lineages[binding.buffer].life.bytes
+    bytes = @lineages[binding.life].life.bytes
     taken = bindings[..at].count(other => {
-      @lineages[other.buffer].life.bytes == bytes and @needs_spare(other)
+      @lineages[other.life].life.bytes == bytes and @needs_spare(other)
     })
 
-    if taken >= @spares[bytes] { return binding.buffer }
+    if taken >= @spares[bytes] { return binding.life }
   }
 
   none
@@ -126,9 +126,9 @@ pub fn Renamer.shortage(self, bindings: [Binding]) -> Size? {
 pub fn Renamer.place(edit self, bindings: [Binding]) -> List<Placement> {
   var placements = List<Placement>()
   for binding in bindings {
-    Binding { buffer, access, version } = binding
+    Binding { life, access, version } = binding
     needs_spare = @needs_spare(binding)
-    edit lineage = @lineages[buffer]
+    edit lineage = @lineages[life]
     at = lineage.position(version)
     if access is :overwrite {
       lineage.versions[at].has_slot = true
@@ -136,32 +136,32 @@ pub fn Renamer.place(edit self, bindings: [Binding]) -> List<Placement> {
     }
 
     expect lineage.versions[at].has_slot
-    placements.push(Placement { buffer, access, is_renamed: access is :overwrite and at > 0 })
+    placements.push(Placement { life, access, is_renamed: access is :overwrite and at > 0 })
   }
 
   placements
 }
 
-// Records that a task has finished with its buffers.
+// Records that a task has finished with its lives.
 pub fn Renamer.release(edit self, bindings: [Binding]) {
   for binding in bindings {
-    edit lineage = @lineages[binding.buffer]
+    edit lineage = @lineages[binding.life]
     at = lineage.position(binding.version)
     lineage.versions[at].users -= 1
-    @retire_if_unwanted(binding.buffer, at)
+    @retire_if_unwanted(binding.life, at)
   }
 }
 
-pub fn Renamer.has_memory(self, buffer: Size) -> Bool { @lineages[buffer].own > 0 }
+pub fn Renamer.has_memory(self, life: Size) -> Bool { @lineages[life].own > 0 }
 
 pub fn Renamer.needs_spare(self, binding: Binding) -> Bool {
   if binding.access is not :overwrite { return false }
-  lineage = @lineages[binding.buffer]
+  lineage = @lineages[binding.life]
   lineage.idle == 0 or lineage.versions[lineage.first_unplaced()].number != binding.version
 }
 
-fn Renamer.retire_if_unwanted(edit self, buffer: Size, at: Size) {
-  edit lineage = @lineages[buffer]
+fn Renamer.retire_if_unwanted(edit self, life: Size, at: Size) {
+  edit lineage = @lineages[life]
   if lineage.versions[at].users > 0 or at == lineage.versions.size - 1 { return }
 
   if not lineage.versions.remove(at).has_slot { return }

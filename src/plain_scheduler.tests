@@ -20,9 +20,9 @@ type Task {
   is_finished: Bool = false,
 }
 
-// What held a pass back: the last task that it waited for, and a buffer that it had no spare for.
+// What held a pass back: the last task that it waited for, and a life that it had no spare for.
 pub data Holds { awaited: Hold? = none, lacked_spare: Size? = none }
-pub data Hold { frame: Size, step: Size, buffer: Size }
+pub data Hold { frame: Size, step: Size, life: Size }
 
 // A task that has started, and the memory that it has until it's finished.
 pub data Started { task: Size, frame: Size, step: Size, placements: List<Placement>, holds: Holds }
@@ -90,7 +90,7 @@ pub fn Scheduler.finish(edit self, id: Size) {
   for dependent in replace(edit task.dependents, []) {
     edit later = @window[dependent.task - @oldest]
     later.unmet -= 1
-    later.holds.awaited = Hold { frame, step, buffer: dependent.life }
+    later.holds.awaited = Hold { frame, step, life: dependent.life }
     if later.unmet == 0 {
       @ready.insert(@ready.partition_point(other => other < dependent.task), dependent.task)
     }
@@ -115,21 +115,21 @@ pub fn Scheduler.finish(edit self, id: Size) {
 
 fn Scheduler.first_runnable(edit self) -> Size? {
   for at, id in @ready {
-    buffer = @shortage(@window[id - @oldest]) else return at
-    @window[id - @oldest].holds.lacked_spare = buffer
+    life = @shortage(@window[id - @oldest]) else return at
+    @window[id - @oldest].holds.lacked_spare = life
   }
 
   none
 }
 
-// Until its scene is open, a task can use only the memory that its buffers will keep in any case.
+// Until its scene is open, a task can use only the memory that its lives will keep in any case.
 fn Scheduler.shortage(self, task: Task) -> Size? {
   if task.frame < @leases.opened { return @renamer.shortage(task.bindings) }
   task.bindings.first_where(binding => {
-    not @renamer.has_memory(binding.buffer)
+    not @renamer.has_memory(binding.life)
       or @renamer.needs_spare(binding)
-      or (binding.access is :overwrite and not @leases.lasts_into(binding.buffer, task.frame))
-  })?.buffer
+      or (binding.access is :overwrite and not @leases.lasts_into(binding.life, task.frame))
+  })?.life
 }
 
 fn Scheduler.start(edit self, id: Size) -> Started {
@@ -147,8 +147,8 @@ fn Scheduler.supply_scenes(edit self) {
   while @leases.supplied < @horizon() {
     for change in @leases.reclaim(@renamer.room) { @renamer.lapse(change) }
     @renamer.pay_debts()
-    while @leases.deal_spare(buffer => @renamer.has_room_for(buffer)) is some(buffer) {
-      @renamer.grant_spare(buffer)
+    while @leases.deal_spare(life => @renamer.has_room_for(life)) is some(life) {
+      @renamer.grant_spare(life)
     }
 
     room = @renamer.room

@@ -2,15 +2,15 @@ data Share { bytes: Size, own: Size, spares: Size }
 
 fn share(bytes: Size, own: Size, spares: Size) -> Share { Share { bytes, own, spares } }
 
-// Each buffer starts black, and the budget has no room to spare.
+// Each life starts black, and the budget has no room to spare.
 fn granted(shares: [Share]) -> Renamer {
   budget = shares.sum(one => one.bytes * (one.own + one.spares))
   var renamer = Renamer.new(shares.map(one => one.bytes), budget)
-  for buffer, one in shares { renamer.grant(buffer, one.own, one.own + one.spares, true) }
+  for life, one in shares { renamer.grant(life, one.own, one.own + one.spares, true) }
   renamer
 }
 
-// Returns a renamer for one buffer, with versions 1 to `newest` still to be written. Each writer's
+// Returns a renamer for one life, with versions 1 to `newest` still to be written. Each writer's
 // number is its version's.
 fn with_versions(own: Size, spares: Size, newest: Size) -> Renamer {
   var renamer = granted([share(4, own, spares)])
@@ -18,8 +18,8 @@ fn with_versions(own: Size, spares: Size, newest: Size) -> Renamer {
   renamer
 }
 
-fn Renamer.can_place(self, number: Size, buffer: Size = 0) -> Bool {
-  not @needs_spare(buffer, number) or @spares(@pool_of(buffer)) > 0
+fn Renamer.can_place(self, number: Size, life: Size = 0) -> Bool {
+  not @needs_spare(life, number) or @spares(@pool_of(life)) > 0
 }
 
 test "a buffer that isn't in use is overwritten with no spare, and stays in the same memory" {
@@ -69,23 +69,23 @@ test "a pass that reads what it overwrites needs no spare" {
 
 test "buffers of one size share their spares" {
   var renamer = granted([share(4, 1, 1), share(4, 1, 0), share(8, 1, 0)])
-  for buffer in 0..3 { renamer.add_version(buffer, buffer) }
-  expect renamer.can_place(1, buffer: 1) and not renamer.can_place(1, buffer: 2)
+  for life in 0..3 { renamer.add_version(life, life) }
+  expect renamer.can_place(1, life: 1) and not renamer.can_place(1, life: 2)
   _ = renamer.place(1, 1)
-  expect not renamer.can_place(1, buffer: 0)
+  expect not renamer.can_place(1, life: 0)
 }
 
 test "buffers that are never in use together take turns in one slot" {
   var renamer = granted(List.filled(3, share(4, 1, 0))), slots = Set<u32>()
-  for buffer in 0..3 {
-    for writer in 0..2 { renamer.add_version(buffer, writer) }
-    renamer.retire(buffer, 0)
+  for life in 0..3 {
+    for writer in 0..2 { renamer.add_version(life, writer) }
+    renamer.retire(life, 0)
   }
 
-  for buffer in 0..3 {
-    _ = renamer.place(buffer, 1)
-    slots.add(renamer.slot(buffer, 1))
-    renamer.retire(buffer, 1)
+  for life in 0..3 {
+    _ = renamer.place(life, 1)
+    slots.add(renamer.slot(life, 1))
+    renamer.retire(life, 1)
   }
 
   expect slots.size == 1
@@ -108,7 +108,7 @@ test "a buffer's slot goes to a later one of its size, unless that one has to st
   var renamer = Renamer.new([8, bytes], 8)
   renamer.grant(0, own: 1, copies: 1, starts_black: true)
   renamer.lapse(0, own: 0, copies: 1)
-  renamer.end_buffer(0)
+  renamer.end_life(0)
   renamer.pay_debts()
   renamer.grant(1, own: 1, copies: 1, starts_black: starts_black)
   expect renamer.slot_bytes[..]

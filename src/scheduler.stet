@@ -3,7 +3,7 @@
 //
 // A task costs about the same however many are in flight, and nothing is allocated for it.
 //
-// Here, and in the buffers, each life of a buffer is a buffer of its own.
+// It knows a buffer only by its lives.
 
 part cuts, proofs/scheduler
 
@@ -26,7 +26,7 @@ import ./task_set { TaskSet, earlier }
 // past the sequence's last.
 //
 // Thousands are in flight, and they share the cache with the pixels. So here and in the records
-// around it, a step, a buffer or a slot is a u32.
+// around it, a step, a life or a slot is a u32.
 pub data Task {
   frame: Size,
   first_binding: Size,
@@ -54,10 +54,10 @@ inline fn Task.starved_pool(self, renamer: Renamer) -> Size {
 // memory too, but is in no set, since it can't take a spare until its scene is open.
 pub type Stage = waiting | ready | starved | early | running | finished
 
-// What held a pass back: the last task that it waited for, and a buffer that it had no spare for.
+// What held a pass back: the last task that it waited for, and a life that it had no spare for.
 pub data Holds { awaited: Hold? = none, lacked_spare: u32? = none }
 
-// `use` says which of the later task's uses is of a buffer that the two have in common.
+// `use` says which of the later task's uses is of a life that the two have in common.
 pub data Hold { frames_back: u32, step: u32, use: u32 }
 
 // How long a step's passes are expected to take.
@@ -135,7 +135,7 @@ pub type Scheduler {
   claim every at, seat in @seats() {
     @tasks.all.get(seat.task) is some(task)
       and @script.uses[task.step].get(at - task.first_binding)
-        == LifeUse { life: seat.buffer, access: seat.access }
+        == LifeUse { life: seat.life, access: seat.access }
   }
   claim @overwrites.size == @script.uses.size
   claim every step, overwrites in @overwrites {
@@ -151,32 +151,32 @@ pub type Scheduler {
     @leases.lives.spans[step] == span_of(during, @limits.frames)
   }
   claim @buffers.renamer.sizes.size == @leases.lives.all.size
-  claim every buffer, bytes in @buffers.renamer.sizes { bytes == size_of(@leases.lives, buffer) }
+  claim every life, bytes in @buffers.renamer.sizes { bytes == size_of(@leases.lives, life) }
   claim every task in @tasks.all { @leases.lives.spans[task.step].has(task.frame) }
-  // A buffer keeps its picture until its life is over.
-  claim every buffer, life in @leases.lives.all {
-    if @buffers.renamer.is_over(buffer) { life.span.end <= @frames_shown }
+  // A life keeps its picture until it's over.
+  claim every number, life in @leases.lives.all {
+    if @buffers.renamer.is_over(number) { life.span.end <= @frames_shown }
   }
-  // A buffer that's read or updated before any overwrite starts black, and so has a black slot from
+  // A life that's read or updated before any overwrite starts black, and so has a black slot from
   // when it first has any.
-  claim every seat in @seats() { seat.version > 0 or @leases.lives.starts_black(seat.buffer) }
-  claim every buffer, life in @leases.lives.all {
+  claim every seat in @seats() { seat.version > 0 or @leases.lives.starts_black(seat.life) }
+  claim every number, life in @leases.lives.all {
     if life.starts_black {
-      @buffers.renamer.own(buffer) == 0 or not @buffers.renamer.is_absent(buffer)
+      @buffers.renamer.own(number) == 0 or not @buffers.renamer.is_absent(number)
     } else if life.opens_by(
       @frames_begun,
       step_ahead_of(@tasks.all, @tasks.end, @script.show_step),
     ) {
-      @buffers.renamer.is_overwritten(buffer)
+      @buffers.renamer.is_overwritten(number)
     }
   }
-  // Until its scene is open, a task takes no slot but one that its buffer will still have then.
+  // Until its scene is open, a task takes no slot but one that its life will still have then.
   claim every seat in @seats() {
     frame = @tasks.all[seat.task].frame
-    marks = @buffers.renamer.marks(seat.buffer)
+    marks = @buffers.renamer.marks(seat.life)
     if seat.access is :overwrite and frame >= @leases.opened {
       seat.version > marks.spare
-        and (seat.version > marks.second or frame < @leases.second_until(seat.buffer))
+        and (seat.version > marks.second or frame < @leases.second_until(seat.life))
     }
   }
   claim @leases.is_planned() and @leases.budget == @buffers.renamer.budget
@@ -364,14 +364,14 @@ inline fn Scheduler.start_binding(edit self, number: Size, coverage: Coverage) -
   proof versions_in_order(self, number)
   placement = @buffers.start(number, coverage)
   @behind_from = proof_only(number + 1)
-  if placement.access is :overwrite { @offer_idle_slot(placement.buffer) }
+  if placement.access is :overwrite { @offer_idle_slot(placement.life) }
 
-  // A task doesn't use a buffer again once it has overwritten it.
+  // A task doesn't use a life again once it has overwritten it.
   prove every later in number + 1..@seats().size {
     seat = @seats()[later]
     seat == (old self).seats()[later]
       and if seat.task == @seats()[number].task {
-        @buffers.idle_for(seat.buffer) == (old @buffers).idle_for(seat.buffer)
+        @buffers.idle_for(seat.life) == (old @buffers).idle_for(seat.life)
       }
   }
 
@@ -387,16 +387,16 @@ inline fn Scheduler.finish_binding(edit self, number: Size, frame: Size, step: u
   claim @is_sound() and @is_like(old self) and @buffers.lines.moving is none
   claim @behind_from == number + 1 and @behind_to == old @behind_to
 
-  Binding { buffer, version, .. } = @buffers.binding(number)
+  Binding { life, version, .. } = @buffers.binding(number)
   @buffers.leave(number)
   @behind_from = proof_only(number + 1)
   loop {
-    invariant @is_sound() and @is_like(old self) and @buffers.lines.is_moving(buffer, version)
+    invariant @is_sound() and @is_like(old self) and @buffers.lines.is_moving(life, version)
 
-    match @buffers.move_on(buffer, version) {
+    match @buffers.move_on(life, version) {
       :admitted(later) => @end_wait(later, frame, step)
-      :settled(some(:idle)) => return @offer_idle_slot(buffer)
-      :settled(some(:spare)) => return offer_spare(edit @queues, @buffers.renamer.pool_of(buffer))
+      :settled(some(:idle)) => return @offer_idle_slot(life)
+      :settled(some(:spare)) => return offer_spare(edit @queues, @buffers.renamer.pool_of(life))
       :settled(none) => return
     }
   }
@@ -420,7 +420,7 @@ inline fn Scheduler.end_wait(edit self, binding: Size, frame: Size, step: u32) {
   })
 }
 
-// Of several buffers that two tasks have in common, the trace names the later task's last.
+// Of several lives that two tasks have in common, the trace names the later task's last.
 inline fn Task.hold_by(self, frame: Size, step: u32, binding: Size) -> Hold {
   var hold = Hold { frames_back: u32(@frame - frame), step, use: u32(binding - @first_binding) }
   if @holds.awaited is some(last) and last.frames_back == hold.frames_back and last.step == step {
@@ -459,15 +459,15 @@ inline fn offer_spare(edit queues: [Queue; 2], pool: Size) {
   }
 }
 
-inline fn Scheduler.offer_idle_slot(edit self, buffer: Size) {
-  proved require @counts_waits(-1) and @starves_for_a_reason(but_for: buffer)
+inline fn Scheduler.offer_idle_slot(edit self, life: Size) {
+  proved require @counts_waits(-1) and @starves_for_a_reason(but_for: life)
   claim @is_sound() and @is_like(old self) and @has_bindings_of(old self)
 
-  heir = @buffers.heir(buffer) else return
+  heir = @buffers.heir(life) else return
   task = @tasks.at(heir)
   if task.stage is not :starved | :early { return }
   if task.stage is :starved {
-    (pool, freed_pool) = (task.starved_pool(@buffers.renamer), @buffers.renamer.pool_of(buffer))
+    (pool, freed_pool) = (task.starved_pool(@buffers.renamer), @buffers.renamer.pool_of(life))
     if @overwrites_of(task).shortage_left(@buffers, task.shortage, pool, freed_pool) is some(left) {
       @starve(heir, left)
       return offer_spare(edit @queues, freed_pool)
@@ -523,17 +523,17 @@ fn Scheduler.starve(edit self, id: Size, shortage: Shortage) {
   claim @is_sound() and @is_like(old self) and @has_bindings_of(old self)
 
   binding = @overwrites_of(@tasks.at(id)).binding(shortage.at)
-  buffer = @buffers.binding(binding).buffer
+  life = @buffers.binding(binding).life
   Task { stage, length, .. } = @tasks.at(id)
   if stage is not :ready | :starved { panic("a queue has only tasks that are ready or starved") }
   @queues[Int(length)].remove(id, @tasks.at(id), @buffers.renamer)
   lacking: ProofOnly<Size> = proof_only(binding)
   @tasks.change(id, (edit task) => {
-    (task.stage, task.holds.lacked_spare, task.shortage) = (:starved, buffer, shortage)
+    (task.stage, task.holds.lacked_spare, task.shortage) = (:starved, life, shortage)
     task.lacking = lacking
   })
 
-  @queues[Int(length)].starved[@buffers.renamer.pool_of(buffer)].add(id, shortage.spares)
+  @queues[Int(length)].starved[@buffers.renamer.pool_of(life)].add(id, shortage.spares)
 }
 
 inline fn Scheduler.overwrites_of(self, task: Task) -> Overwrites {
@@ -598,7 +598,7 @@ inline fn Scheduler.add_task(edit self, step: u32) {
   is_show = @is_show(step)
   uses = @script.uses[step]
 
-  // The step that opens a life is never skipped there, so a buffer that isn't black has a picture.
+  // The step that opens a life is never skipped there, so one that isn't black has a picture.
   prove every use in uses {
     use.access is :overwrite
       or @leases.lives.starts_black(use.life)
@@ -639,12 +639,12 @@ inline fn bind(edit buffers: Buffers, id: Size, uses: [LifeUse], edit queues: [Q
       waits_of(buffers.lines.seats, other) == waits_of(old buffers.lines.seats, other)
     }
 
-    LifeUse { life: buffer, access } = use
+    LifeUse { life, access } = use
     if access is not :overwrite {
-      unmet += u32(buffers.join(id, u32(buffer), access))
-    } else if buffers.overwrite(id, u32(buffer)) is some(:spare) {
+      unmet += u32(buffers.join(id, u32(life), access))
+    } else if buffers.overwrite(id, u32(life)) is some(:spare) {
       // A slot that's kept idle needs no offer, since it can only be for this task.
-      offer_spare(edit queues, buffers.renamer.pool_of(buffer))
+      offer_spare(edit queues, buffers.renamer.pool_of(life))
     }
   }
 

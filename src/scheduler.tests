@@ -90,7 +90,7 @@ fn Rig.begin(edit self, take task: Started) {
   expect not @started.has(turn) and task.frame < @shown + @frames_in_flight
   expect @has_pixels(turn)
   for at, placed in task.placements {
-    buffer = @scheduler.leases.lives.all[placed.buffer].buffer
+    buffer = @scheduler.leases.lives.all[placed.life].buffer
     expect @scheduler.buffers.renamer.slot_bytes[placed.slot] == 4 * @demo.shapes[buffer].area()
     if placed.is_renamed { expect @role(turn, buffer).overwrites }
     if placed.access is not :overwrite { expect @memory[placed.slot] == @last_writer(turn, buffer) }
@@ -110,12 +110,12 @@ fn expect_same(fast: Started?, slow: plain.Started?) {
   expect fast.map(started => started.task) == slow.map(started => started.task)
   (some(one), some(other)) = (fast, slow) else return
   expect (one.frame, one.step) == (other.frame, other.step)
-  expect one.placements.map(placed => (placed.buffer, placed.access, placed.is_renamed))
-    == other.placements.map(placed => (placed.buffer, placed.access, placed.is_renamed))
+  expect one.placements.map(placed => (placed.life, placed.access, placed.is_renamed))
+    == other.placements.map(placed => (placed.life, placed.access, placed.is_renamed))
   expect other.holds.awaited == one.holds.awaited.map(hold => plain.Hold {
     frame: one.frame - hold.frames_back,
     step: hold.step,
-    buffer: one.placements[hold.use].buffer,
+    life: one.placements[hold.use].life,
   })
 
   expect (one.holds.lacked_spare is none) == (other.holds.lacked_spare is none)

@@ -18,19 +18,19 @@ pub proof fn oldest_can_run(buffers: Buffers, number: Int) {
 
   if seats[number].turn is :waiting { waits_for_a_reason(buffers.lines, number) }
   if seats[number].access is :overwrite {
-    spec buffer = seats[number].buffer
+    spec life = seats[number].life
     spec version = seats[number].version
-    spec versions = buffers.renamer.versions(buffer)
+    spec versions = buffers.renamer.versions(life)
     prove every earlier in 0..version {
       versions[earlier].status is :retired
         or (earlier == version - 1
-          and buffers.renamer.own(buffer) >= 2
+          and buffers.renamer.own(life) >= 2
           and versions[earlier].status is not :unplaced)
     } by {
       earlier_version_is_gone(buffers, number, earlier)
     }
 
-    slot_is_waiting(buffers.renamer, buffer, version)
+    slot_is_waiting(buffers.renamer, life, version)
   }
 }
 
@@ -45,54 +45,54 @@ proof fn earlier_version_is_gone(buffers: Buffers, number: Int, earlier: Int) {
 
   require 0 <= earlier < seats[number].version, buffers.has_room_for(number)
 
-  spec buffer = seats[number].buffer
-  spec status = buffers.renamer.versions(buffer)[earlier].status
+  spec life = seats[number].life
+  spec status = buffers.renamer.versions(life)[earlier].status
   claim status is :retired
     or (earlier == seats[number].version - 1
-      and buffers.renamer.own(buffer) >= 2
+      and buffers.renamer.own(life) >= 2
       and status is not :unplaced)
 
   if earlier > 0 {
-    prove buffers.makers[buffer][earlier] < number
-    prove seats[buffers.makers[buffer][earlier]].turn is :done
+    prove buffers.makers[life][earlier] < number
+    prove seats[buffers.makers[life][earlier]].turn is :done
   }
 
-  spec next = buffers.makers[buffer][earlier + 1]
+  spec next = buffers.makers[life][earlier + 1]
   prove next <= number
   prove every at, seat in seats {
-    if seat.is_in(buffer, earlier) and seat.turn is not :done {
+    if seat.is_in(life, earlier) and seat.turn is not :done {
       at < next
         and seat.task == seats[number].task
         and next == number
-        and buffers.renamer.own(buffer) >= 2
+        and buffers.renamer.own(life) >= 2
     }
   }
 }
 
-// A buffer holds just its own slots if no task that took any other is still to finish, nor any
+// A life holds just its own slots if no task that took any other is still to finish, nor any
 // before that one.
-pub proof fn holds_only_its_own(buffers: Buffers, buffer: Int, oldest_task: Int) {
-  require buffers.lines.moving is none, 0 <= buffer < buffers.renamer.lineages.size
+pub proof fn holds_only_its_own(buffers: Buffers, life: Int, oldest_task: Int) {
+  require buffers.lines.moving is none, 0 <= life < buffers.renamer.lineages.size
 
   spec renamer = buffers.renamer
-  spec mark = renamer.marks(buffer).beyond(renamer.own(buffer))
+  spec mark = renamer.marks(life).beyond(renamer.own(life))
 
   require every seat in buffers.lines.seats {
     if seat.task < oldest_task {
       seat.turn is :done
-    } else if seat.buffer == buffer and seat.access is :overwrite {
+    } else if seat.life == life and seat.access is :overwrite {
       seat.version > mark
     }
   }
 
-  claim renamer.held(buffer) <= renamer.own(buffer)
+  claim renamer.held(life) <= renamer.own(life)
 
   if mark > 0 {
-    prove buffers.lines.seats[buffers.makers[buffer][mark]].task < oldest_task
+    prove buffers.lines.seats[buffers.makers[life][mark]].task < oldest_task
   }
 
-  prove every earlier in 0..mark { are_done(buffers.lines.seats, buffer, earlier) }
-  if renamer.own(buffer) > 0 { holds_no_spare(renamer, buffer) }
+  prove every earlier in 0..mark { are_done(buffers.lines.seats, life, earlier) }
+  if renamer.own(life) > 0 { holds_no_spare(renamer, life) }
 }
 
 // A binding that has its turn is behind the overwrite that began its version.
@@ -125,7 +125,7 @@ proof fn finds_previous_write(buffers: Buffers, number: Int) {
 
   // Any other write before this binding was to an earlier version, or was done before that one.
   prove every earlier in 0..number {
-    if writes_to(seats[earlier], seat.buffer) { found is some(last) and earlier <= last }
+    if writes_to(seats[earlier], seat.life) { found is some(last) and earlier <= last }
   } by {
     has_memory(buffers, number)
     cases seats[earlier].version == seat.version

@@ -1,25 +1,25 @@
-// Why all that isn't granted is room, once no buffer is using a spare.
+// Why all that isn't granted is room, once no life is using a spare.
 
 part of renamer
 
-pub spec fn Renamer.granted(self, buffer: Int) -> Int {
-  if 0 <= buffer < @lineages.size { @lineages[buffer].grant.copies } else { 0 }
+pub spec fn Renamer.granted(self, life: Int) -> Int {
+  if 0 <= life < @lineages.size { @lineages[life].grant.copies } else { 0 }
 }
 
 pub spec fn granted_bytes(lineages: [Lineage]) -> Int {
   lineages.sum(lineage => lineage.grant.copies * lineage.grant.bytes)
 }
 
-pub spec fn Renamer.has_granted(self, before: Renamer, buffer: Int, copies: Int) -> Bool {
-  @granted(buffer) == before.granted(buffer) + copies and @marks(buffer) == before.marks(buffer)
+pub spec fn Renamer.has_granted(self, before: Renamer, life: Int, copies: Int) -> Bool {
+  @granted(life) == before.granted(life) + copies and @marks(life) == before.marks(life)
 }
 
-pub spec fn Renamer.has_one_more_spare(self, before: Renamer, buffer: Int) -> Bool {
-  @has_lineages_of(before, but: buffer)
-    and @has_granted(before, buffer, 1)
-    and identical(@lineages[buffer], Lineage {
-      ..before.lineages[buffer],
-      grant: @lineages[buffer].grant,
+pub spec fn Renamer.has_one_more_spare(self, before: Renamer, life: Int) -> Bool {
+  @has_lineages_of(before, but: life)
+    and @has_granted(before, life, 1)
+    and identical(@lineages[life], Lineage {
+      ..before.lineages[life],
+      grant: @lineages[life].grant,
     })
 }
 
@@ -29,14 +29,14 @@ pub spec fn Renamer.has_paid(self) -> Bool {
 
 spec fn Pool.has_paid(self) -> Bool { @owed == 0 or @spares == 0 }
 
-// Whether a buffer has no slots, of its own or in use.
-pub spec fn Renamer.is_bare(self, buffer: Int) -> Bool {
-  @own(buffer) == 0 and every version in @versions(buffer) { version.status is not :placed }
+// Whether a life has no slots, of its own or in use.
+pub spec fn Renamer.is_bare(self, life: Int) -> Bool {
+  @own(life) == 0 and every version in @versions(life) { version.status is not :placed }
 }
 
-// The slots that a buffer has in use or keeps idle.
-pub spec fn Renamer.held(self, buffer: Int) -> Int {
-  if 0 <= buffer < @lineages.size { @lineages[buffer].held() } else { 0 }
+// The slots that a life has in use or keeps idle.
+pub spec fn Renamer.held(self, life: Int) -> Int {
+  if 0 <= life < @lineages.size { @lineages[life].held() } else { 0 }
 }
 
 spec fn Lineage.held(self) -> Int { @idle + placed(@versions.all) }
@@ -47,12 +47,12 @@ spec fn Lineage.surplus_in(self, pool: Int) -> Int {
   if @pool == pool { @held() - @grant.copies } else { 0 }
 }
 
-pub spec fn Renamer.marks(self, buffer: Int) -> Marks {
-  if 0 <= buffer < @lineages.size { @lineages[buffer].marks } else { Marks {} }
+pub spec fn Renamer.marks(self, life: Int) -> Marks {
+  if 0 <= life < @lineages.size { @lineages[life].marks } else { Marks {} }
 }
 
 pub spec fn Renamer.has_marks_of(self, other: Renamer) -> Bool {
-  every buffer in 0..@lineages.size { @marks(buffer) == other.marks(buffer) }
+  every life in 0..@lineages.size { @marks(life) == other.marks(life) }
 }
 
 // What they are once this version has been placed.
@@ -90,25 +90,23 @@ proof fn counts_from_marks(lineage: Lineage) {
     <= if lineage.first_unplaced > lineage.marks.spare { lineage.placed_in_order } else { 1 }
 }
 
-// A buffer holds just its own slots once the versions up to its mark are out of the way.
-pub proof fn holds_no_spare(renamer: Renamer, buffer: Int) {
-  require renamer.own(buffer) > 0
+// A life holds just its own slots once the versions up to its mark are out of the way.
+pub proof fn holds_no_spare(renamer: Renamer, life: Int) {
+  require renamer.own(life) > 0
 
-  spec versions = renamer.versions(buffer)
-  spec mark = renamer.marks(buffer).beyond(renamer.own(buffer))
+  spec versions = renamer.versions(life)
+  spec mark = renamer.marks(life).beyond(renamer.own(life))
 
   require versions[mark].status is not :unplaced
   require every earlier in 0..mark { versions[earlier].status is :retired }
 
-  claim renamer.held(buffer) <= renamer.own(buffer)
+  claim renamer.held(life) <= renamer.own(life)
 }
 
-// If no buffer holds more than it was granted, each debt can be paid.
+// If no life holds more than it was granted, each debt can be paid.
 pub proof fn owes_nothing(renamer: Renamer) {
   require renamer.has_paid()
-  require every buffer in 0..renamer.lineages.size {
-    renamer.held(buffer) <= renamer.granted(buffer)
-  }
+  require every life in 0..renamer.lineages.size { renamer.held(life) <= renamer.granted(life) }
 
   claim renamer.room + granted_bytes(renamer.lineages) == renamer.budget
 

@@ -14,23 +14,23 @@ spec fn Scheduler.is_settled(self) -> Bool {
   @is_sound() and @is_caught_up() and @has_whole_frames() and @has_unfinished_oldest()
 }
 
-// The buffers have the copies that the leases give them, and no task of an open scene is early.
+// The lives have the copies that the leases give them, and no task of an open scene is early.
 spec fn Scheduler.is_granted(self) -> Bool {
   @released_until == @leases.opened and @is_granted_but([], [])
 }
 
-// The buffers may have yet to hear of these changes.
+// The renamer may have yet to hear of these changes.
 spec fn Scheduler.is_granted_but(self, gains: [Change], losses: [Change]) -> Bool {
-  every buffer in 0..@leases.lives.all.size {
-    own = @buffers.renamer.own(buffer)
-    (own >= @leases.own(buffer) or has_change(gains, buffer))
-      and (own <= @leases.own(buffer) or has_change(losses, buffer))
-      and @buffers.renamer.granted(buffer) + copies_in(gains, buffer) - copies_in(losses, buffer)
-        == @leases.copies(buffer)
+  every life in 0..@leases.lives.all.size {
+    own = @buffers.renamer.own(life)
+    (own >= @leases.own(life) or has_change(gains, life))
+      and (own <= @leases.own(life) or has_change(losses, life))
+      and @buffers.renamer.granted(life) + copies_in(gains, life) - copies_in(losses, life)
+        == @leases.copies(life)
   }
 }
 
-// Whether a gain has a copy for each one that its buffer lacks of its own.
+// Whether a gain has a copy for each one that its life lacks of its own.
 spec fn Scheduler.is_enough(self, change: Change) -> Bool {
   @buffers.renamer.own(change.life) + change.copies >= change.own >= 1
 }
@@ -54,10 +54,10 @@ spec fn Scheduler.may_bind(self, binding: Int) -> Bool {
   opaque
 
   seat = @seats().get(binding) else return false
-  (frame, own) = (@tasks.all[seat.task].frame, @buffers.renamer.own(seat.buffer))
+  (frame, own) = (@tasks.all[seat.task].frame, @buffers.renamer.own(seat.life))
   own > 0
     and if seat.access is :overwrite and frame >= @leases.opened {
-      not @buffers.needs_spare(seat) and (own == 1 or frame < @leases.second_until(seat.buffer))
+      not @buffers.needs_spare(seat) and (own == 1 or frame < @leases.second_until(seat.life))
     }
 }
 
@@ -72,14 +72,14 @@ spec fn Scheduler.counts_waits(self, but_one_of: Int) -> Bool {
   }
 }
 
-// A starved pass still needs a spare. One buffer's idle slot may not yet have been offered.
+// A starved pass still needs a spare. One life's idle slot may not yet have been offered.
 spec fn Scheduler.starves_for_a_reason(self, but_for: Int) -> Bool {
   every id, task in @tasks.all {
     if task.stage is :starved {
       @seats().get(task.lacking) is some(seat)
         and seat.task == id
         and seat.access is :overwrite
-        and (seat.buffer == but_for or @buffers.needs_spare(seat))
+        and (seat.life == but_for or @buffers.needs_spare(seat))
     }
   }
 }
@@ -149,7 +149,7 @@ spec fn Scheduler.has_memory_of(self, other: Scheduler) -> Bool {
     and @buffers.has_plan_of(other.buffers)
 }
 
-// Whether just the buffers' copies may be different, and which tasks are waiting for those.
+// Whether just the lives' copies may be different, and which tasks are waiting for those.
 spec fn Scheduler.has_only_replanned(self, other: Scheduler) -> Bool {
   @has_tasks_of(other)
     and identical(@leases, other.leases)
@@ -157,10 +157,10 @@ spec fn Scheduler.has_only_replanned(self, other: Scheduler) -> Bool {
     and @buffers.renamer.follows(other.buffers.renamer)
 }
 
-// Whether one buffer has been granted this many more copies, and the others are as they were.
-spec fn Scheduler.has_regranted(self, before: Scheduler, buffer: Int, copies: Int) -> Bool {
-  @buffers.renamer.has_granted(before.buffers.renamer, buffer, copies)
-    and @buffers.renamer.has_lineages_of(before.buffers.renamer, but: buffer)
+// Whether one life has been granted this many more copies, and the others are as they were.
+spec fn Scheduler.has_regranted(self, before: Scheduler, life: Int, copies: Int) -> Bool {
+  @buffers.renamer.has_granted(before.buffers.renamer, life, copies)
+    and @buffers.renamer.has_lineages_of(before.buffers.renamer, but: life)
 }
 
 spec fn Scheduler.has_bindings_of(self, other: Scheduler) -> Bool {
@@ -207,12 +207,12 @@ spec fn has_bound(buffers: Buffers, before: Buffers, id: Int, uses: [LifeUse]) -
     })
     and every at in first..seats.size {
       seats[at].task == id
-        and seats[at].buffer == uses[at - first].life
+        and seats[at].life == uses[at - first].life
         and seats[at].access == uses[at - first].access
         and seats[at].turn is :waiting | :admitted
-        and (seats[at].version > 0 or not before.renamer.is_overwritten(seats[at].buffer))
+        and (seats[at].version > 0 or not before.renamer.is_overwritten(seats[at].life))
         and (seats[at].access is not :overwrite
-          or seats[at].version > before.renamer.marks(seats[at].buffer).second)
+          or seats[at].version > before.renamer.marks(seats[at].life).second)
     }
 }
 
@@ -267,9 +267,9 @@ proof fn next_step_opens(scheduler: Scheduler, step: Int) {
 
   require is_next(scheduler.script.timetable, frame, ahead, step)
 
-  claim every buffer, life in lives.all {
+  claim every number, life in lives.all {
     if life.opens_by(frame, step) and not life.opens_by(frame, ahead) and not life.starts_black {
-      any use in lives.uses[step] { use.life == buffer and use.access is :overwrite }
+      any use in lives.uses[step] { use.life == number and use.access is :overwrite }
     }
   }
 
@@ -285,7 +285,7 @@ proof fn versions_in_order(scheduler: Scheduler, number: Int) {
   spec seat = scheduler.seats()[number]
   spec tasks = scheduler.tasks.all
   claim every other in scheduler.seats() {
-    if other.buffer == seat.buffer and other.access is :overwrite {
+    if other.life == seat.life and other.access is :overwrite {
       tasks[other.task].frame <= tasks[seat.task].frame or other.version > seat.version
     }
   }
@@ -321,10 +321,8 @@ proof fn has_all_room(scheduler: Scheduler) {
     seat.task < scheduler.tasks.start or scheduler.tasks.all[seat.task].frame >= leases.opened
   }
 
-  prove every buffer in 0..renamer.lineages.size {
-    renamer.held(buffer) <= renamer.own(buffer)
-  } by {
-    holds_only_its_own(scheduler.buffers, buffer, scheduler.tasks.start)
+  prove every life in 0..renamer.lineages.size { renamer.held(life) <= renamer.own(life) } by {
+    holds_only_its_own(scheduler.buffers, life, scheduler.tasks.start)
   }
 
   owes_nothing(renamer)
