@@ -212,7 +212,7 @@ pub inline fn Buffers.join(edit self, task: Size, life: u32, access: Access) -> 
 
 // Adds an overwrite, which never waits for a turn. If the version that it replaces is unused, that
 // one's slot is freed.
-pub inline fn Buffers.overwrite(edit self, task: Size, life: u32) -> Freed? {
+pub inline fn Buffers.add_overwrite(edit self, task: Size, life: u32) -> Freed? {
   proved require @may_add(task, life, :overwrite)
   claim @lines.moving is none and @has_plan_of(old self)
   claim @has_added(old self, task, life, :overwrite) and @renamer.is_overwritten(life)
@@ -385,8 +385,8 @@ pub spec fn Buffers.may_add(self, task: Int, life: Int, access: Access) -> Bool 
     and every seat in @lines.seats { may_follow(seat, task, life, access) }
 }
 
-// Tasks are added in order. One that has read a life may read it again or overwrite it, and no
-// task uses a life twice in any other way.
+// Tasks are added in order. One that has read a life may read it again or overwrite it, and no task
+// uses a life twice in any other way.
 pub spec fn may_follow(earlier: Seat, task: Int, life: Int, access: Access) -> Bool {
   earlier.task <= task
     and if earlier.task == task and earlier.life == life {

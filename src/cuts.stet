@@ -158,9 +158,9 @@ fn Scheduler.release_early(edit self, frame: Int) -> Size {
   id
 }
 
-// Returns a binding that has to wait, of a task whose scene isn't open. It's one whose life has
-// no memory at all, if there is one.
-fn Scheduler.shortage_before_opening(self, id: Size) -> Size? {
+// Returns a binding that has to wait, of a task whose scene isn't open. It's one whose life has no
+// memory at all, if there is one.
+fn Scheduler.binding_lacking_memory(self, id: Size) -> Size? {
   proved require @is_granted()
   claim result is not none or @may_start(id)
 

@@ -20,9 +20,9 @@ import ./usage { Usage }
 // A life gains or loses this many `copies`. It then has `own` that are its own, and not spares.
 pub data Change { life: Size, own: Size, copies: Size }
 
-// The first copy is kept for the whole life, and the second until `second_until` frames
-// have been shown. The last open scene that lists the life ends at `listed_until`, and is `due`
-// some spares of it.
+// The first copy is kept for the whole life, and the second until `second_until` frames have been
+// shown. The last open scene that lists the life ends at `listed_until`, and is `due` some spares
+// of it.
 type Lease {
   own: Size = 0,
   second_until: Int = 0,
@@ -262,7 +262,7 @@ pub fn Leases.reclaim(edit self, room: Size) -> List<Change> {
   changes
 }
 
-// Whether the copies that a life now has of its own all last into this frame of it. If one
+// Whether the copies that a life now has of its own all last into this one of its frames. If one
 // didn't, a pass of that frame could keep it from the scenes before.
 pub fn Leases.lasts_into(self, life: Size, frame: Size) -> Bool {
   claim if result { @own(life) == 1 or frame < @second_until(life) }

@@ -10,7 +10,7 @@ const search_width = 64
 type Task { step: Size, chain: Size, ends_chain: Bool = true, followers: List<Size> = [] }
 
 // A task's own step, and the steps that it waits for, among those of a search.
-data Marks { own: u64 = 0, behind: u64 = 0 }
+data StepBits { own: u64 = 0, behind: u64 = 0 }
 
 pub type Montage { tasks: List<Task> = [], tasks_by_step: Map<Size, List<Size>> = Map() }
 
@@ -42,27 +42,27 @@ pub fn Montage.steps_behind_themselves(self) -> Set<Size> {
     }
   }
 
-  var marks = List.filled(@tasks.size, Marks {})
-  for steps in doubtful.chunks(search_width) { @search(steps, edit marks, edit found) }
+  var bits = List.filled(@tasks.size, StepBits {})
+  for steps in doubtful.chunks(search_width) { @search(steps, edit bits, edit found) }
   found
 }
 
-// Visits just the tasks that wait for these steps. `marks` is blank before and after.
-fn Montage.search(self, steps: [Size], edit marks: [Marks], edit found: Set<Size>) {
-  var marked = TaskSet.new()
+// Visits just the tasks that wait for these steps. `bits` is blank before and after.
+fn Montage.search(self, steps: [Size], edit bits: [StepBits], edit found: Set<Size>) {
+  var pending = TaskSet.new()
   for bit, step in steps {
     for id in @tasks_by_step[step] {
-      marks[id].own = u64(1) << bit
-      marked.add(id)
+      bits[id].own = u64(1) << bit
+      pending.add(id)
     }
   }
 
   // A step is followed until it's found, or has had its last task.
   var followed = u64.max_value()
-  while marked.first() is some(id) {
-    marked.remove(id)
+  while pending.first() is some(id) {
+    pending.remove(id)
     Task { step, followers, .. } = @tasks[id]
-    Marks { own, behind } = replace(edit marks[id], Marks {})
+    StepBits { own, behind } = replace(edit bits[id], StepBits {})
     is_found = (own & behind) != 0
     if is_found { found.add(step) }
     if is_found or (own != 0 and @tasks_by_step[step].last() == id) { followed &= ~own }
@@ -70,8 +70,8 @@ fn Montage.search(self, steps: [Size], edit marks: [Marks], edit found: Set<Size
     passed_on = (own | behind) & followed
     if passed_on == 0 { continue }
     for follower in followers {
-      if marks[follower] == Marks {} { marked.add(follower) }
-      marks[follower].behind |= passed_on
+      if bits[follower] == StepBits {} { pending.add(follower) }
+      bits[follower].behind |= passed_on
     }
   }
 }

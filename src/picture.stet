@@ -35,7 +35,7 @@ const narrow_width = cache_line
 
 // The rows that a pass may have drawn on, and those that still hold some earlier picture. Any other
 // row is black.
-data Marks { drawn: u64 = 0, stale: u64 = 0 }
+data RowMarks { drawn: u64 = 0, stale: u64 = 0 }
 
 type Positive = Size where it >= 1
 
@@ -45,13 +45,13 @@ pub type Sheet {
   pixels: List<Pixel>,
   // The length of the rows that are marked. A spare may last have been a buffer of another shape.
   width: Positive,
-  marks: List<Marks>,
+  marks: List<RowMarks>,
 }
 
 pub fn Sheet.black(area: Positive) -> Sheet {
   claim result.pixels.size == area and result.is_black() and result.is_at_rest()
 
-  Sheet { pixels: List.filled(area, Pixel(0)), width: area, marks: [Marks {}] }
+  Sheet { pixels: List.filled(area, Pixel(0)), width: area, marks: [RowMarks {}] }
 }
 
 // Whether most of its rows may have been drawn on.
@@ -79,7 +79,7 @@ fn Sheet.reshape(edit self, shape: Shape) {
 
   @width = shape.width
   @marks.clear()
-  @marks.grow_to(shape.height.ceil_div(rows_per_word), Marks {})
+  @marks.grow_to(shape.height.ceil_div(rows_per_word), RowMarks {})
 }
 
 // Clears each run of rows in one go.
@@ -121,7 +121,10 @@ fn Sheet.clear_rows(edit self, word: Size, rows: u64) {
 
 fn Sheet.clear_stale(edit self) {
   claim @width == old @width and @pixels.size == old @pixels.size and @marks.size == old @marks.size
-  claim every word in 0..@marks.size { @marks[word] == Marks { drawn: (old @marks)[word].drawn } }
+  claim every word in 0..@marks.size {
+    @marks[word] == RowMarks { drawn: (old @marks)[word].drawn }
+  }
+
   claim every at in 0..@pixels.size { @pixels[at] == (old self).shown_at(at) }
 
   spec before = self
@@ -138,7 +141,7 @@ fn Sheet.clear_stale(edit self) {
 inline fn Sheet.clear_stale_word(edit self, word: Size) {
   claim @width == old @width and @pixels.size == old @pixels.size
   claim word < @marks.size
-    and @marks == (old @marks).with_item_at(word, Marks { drawn: (old @marks)[word].drawn })
+    and @marks == (old @marks).with_item_at(word, RowMarks { drawn: (old @marks)[word].drawn })
   claim every at in 0..@pixels.size { @shown_at(at) == (old self).shown_at(at) }
 
   stale = replace(edit @marks[word].stale, 0)
@@ -215,7 +218,7 @@ internal fn Canvas.blank(shape: Shape, slot: Size, take sheet: Sheet) -> Canvas 
   }
 
   if sheet.width != shape.width { sheet.reshape(shape) }
-  for edit marks in sheet.marks { marks = Marks { stale: marks.drawn } }
+  for edit marks in sheet.marks { marks = RowMarks { stale: marks.drawn } }
   Canvas { width: shape.width, height: shape.height, slot, sheet }
 }
 
@@ -275,7 +278,7 @@ inline fn Canvas.open_row(edit self, y: Size) {
     all_row_bounds((y + 1) * @width + @sheet.pixels.size, @width, y, 1)
   }
 
-  marks = Marks { drawn: marks.drawn | bit, stale: stale & ~bit }
+  marks = RowMarks { drawn: marks.drawn | bit, stale: stale & ~bit }
   if (stale & bit) == 0 { return }
   if @width < narrow_width {
     marks.stale = 0

@@ -1,5 +1,5 @@
-// The plain version of the renamer, for the plain scheduler. It searches a life's versions
-// whenever it needs to know something, and only counts the memory, so its slots have no numbers.
+// The plain version of the renamer, for the plain scheduler. It searches a life's versions whenever
+// it needs to know something, and only counts the memory, so its slots have no numbers.
 
 import ./leases { Change }
 import ./lives { Life, LifeUse }

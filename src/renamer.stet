@@ -22,8 +22,8 @@ import ./ring { Ring }
 import ./shelf { Coverage, Shelf }
 import ./slots { differs_only_at }
 
-// A life's first version has no writer, and is `absent` unless it's granted a black slot. The
-// last version of a life that's over has `ended` once others may have its memory.
+// A life's first version has no writer, and is `absent` unless it's granted a black slot. The last
+// version of a life that's over has `ended` once others may have its memory.
 pub type Status = absent | unplaced | placed | retired | ended
 
 pub data Version {
@@ -49,7 +49,7 @@ pub type Lineage {
   // Whether the last task that will ever use it has been added.
   pub readonly is_over: Bool = false,
   grant: ProofOnly<Grant>,
-  marks: ProofOnly<Marks> = proof_only(Marks {}),
+  marks: ProofOnly<VersionMarks> = proof_only(VersionMarks {}),
 }
 
 // The slots that have been set aside for a life and haven't lapsed, and the size of each.
@@ -57,16 +57,16 @@ spec data Grant { copies: Int, bytes: Int }
 
 // A life's latest version that took a spare, and its latest that took that or one of two slots of
 // its own. Those that come after hold no more slots between them than it has of its own.
-pub data Marks { spare: Size = 0, second: Size = 0 }
+pub data VersionMarks { spare: Size = 0, second: Size = 0 }
 
-// The free slots are the spares, and those that the pool's lives keep idle. A vacant slot has
-// been given up, and only its number is kept.
+// The free slots are the spares, and those that the pool's lives keep idle. A vacant slot has been
+// given up, and only its number is kept.
 type Pool {
   bytes: Size,
   free: Shelf = Shelf.new(),
   spares: Size = 0,
   owed: Size = 0,
-  vacant: Shelf = Shelf.new(),
+  vacant: List<u32> = [],
 }
 
 // What proofs know of a slot: the pool whose shelf it's on, or the life and version that has it.
@@ -196,8 +196,8 @@ fn Renamer.add_life(edit self, pool: Size) {
   })
 }
 
-// Sets aside this many more slots of a life's size. It keeps enough of them to have `own`, and
-// the rest are spares. With `starts_black`, its first version gets one that has never been used.
+// Sets aside this many more slots of a life's size. It keeps enough of them to have `own`, and the
+// rest are spares. With `starts_black`, its first version gets one that has never been used.
 pub fn Renamer.grant(edit self, life: Size, own: Size, copies: Size, starts_black: Bool) {
   proved require life < @sizes.size and copies * @sizes[life] <= @room and own <= 2
   proved require if starts_black and @is_absent(life) { @is_bare(life) }
@@ -280,13 +280,13 @@ fn Renamer.add_spare(edit self, life: Size) {
   @lineages[life].count_grant(1)
   edit pool = @pools[number]
   var slot = u32(@slot_bytes.size)
-  if pool.vacant.is_empty() {
-    @slot_bytes.push(pool.bytes)
-    @owners = proof_only(@owners + [Owner.shelved(number)])
-  } else {
-    slot = pool.vacant.pick_any()
+  if pool.vacant.pop() is some(vacant) {
+    slot = vacant
     @slot_bytes[slot] = pool.bytes
     @owners = proof_only(@owners.with_item_at(slot, Owner.shelved(number)))
+  } else {
+    @slot_bytes.push(pool.bytes)
+    @owners = proof_only(@owners + [Owner.shelved(number)])
   }
 
   @room -= pool.bytes
@@ -353,7 +353,7 @@ fn Renamer.vacate(edit self, number: Size) {
   slot = pool.free.pick_any()
   pool.spares -= 1
   pool.owed -= 1
-  pool.vacant.add_untouched(slot)
+  pool.vacant.push(slot)
   @owners = proof_only(@owners.with_item_at(slot, Owner.vacant(number)))
   @slot_bytes[slot] = 0
   @room += pool.bytes

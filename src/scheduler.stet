@@ -491,14 +491,15 @@ fn Scheduler.search(edit self, only_long: Bool) -> Size? {
     id = try next
     task = @tasks.at(id)
     if task.frame >= @leases.opened {
-      @hold_back(id, @shortage_before_opening(id) else return id)
+      @hold_back(id, @binding_lacking_memory(id) else return id)
     } else {
       @starve(id, @overwrites_of(task).shortage(@buffers, task.shortage) else return id)
     }
   }
 }
 
-// Returns the oldest pass that's ready, or whose pool has more spares than when it was starved.
+// Returns the oldest pass that's ready, or that's starved and whose pool now has as many spares as
+// it wants.
 inline fn Scheduler.first_candidate(edit self, length: Length) -> Size? {
   claim identical(self, Scheduler { ..old self, queues: @queues })
 
@@ -642,7 +643,7 @@ inline fn bind(edit buffers: Buffers, id: Size, uses: [LifeUse], edit queues: [Q
     LifeUse { life, access } = use
     if access is not :overwrite {
       unmet += u32(buffers.join(id, u32(life), access))
-    } else if buffers.overwrite(id, u32(life)) is some(:spare) {
+    } else if buffers.add_overwrite(id, u32(life)) is some(:spare) {
       // A slot that's kept idle needs no offer, since it can only be for this task.
       offer_spare(edit queues, buffers.renamer.pool_of(life))
     }

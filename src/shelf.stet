@@ -1,7 +1,7 @@
 // The free slots of one size, and which of them a pass should get.
 //
-// The slot that was freed last is the likeliest to be in a cache. But if its last pass filled it,
-// a pass that draws a few rows would have to clear it all, so the two kinds are kept apart.
+// The slot that was freed last is the likeliest to be in a cache. But if its last pass filled it, a
+// pass that draws a few rows would have to clear it all, so the two kinds are kept apart.
 
 // How much of its memory a pass draws on.
 pub type Coverage = sparse | full
@@ -17,10 +17,6 @@ pub fn Shelf.new() -> Shelf {
   claim result.size() == 0 and every slot: u32 { result.count_of(slot) == 0 }
 
   Shelf {}
-}
-
-pub fn Shelf.is_empty(self) -> Bool {
-  @sparse.is_empty() and @full.is_empty() and @untouched.is_empty()
 }
 
 pub fn Shelf.add_untouched(edit self, slot: u32) {

@@ -7,7 +7,7 @@ pub type Memory = Frozen<Sheet>
 
 // Its `bytes` are what the plan gives it.
 type Slot { bytes: Size, state: State = :unused }
-type State = unused | held(Memory) | lent
+type State = unused | held(Memory) | lent | freed
 
 pub type Slots {
   slots: List<Slot>,
@@ -65,9 +65,9 @@ pub fn Slots.resize(edit self, changed: [u32], plan: [Size]) {
   }
 }
 
-// Frees the pixels for good.
+// Frees the pixels for good. Unlike an unused slot, a freed one is never allocated again.
 pub fn Slots.free(edit self) {
-  for edit slot in @slots { slot.state = :lent }
+  for edit slot in @slots { slot.state = :freed }
 }
 
 fn Slots.allocate(edit self, slot: Size) {

@@ -1,5 +1,5 @@
-// Counts the pictures of a life that the frames in flight can have at once. That's how many
-// copies of it are worth having, and a texture that's loaded once has only one.
+// Counts the pictures of a life that the frames in flight can have at once. That's how many copies
+// of it are worth having, and a texture that's loaded once has only one.
 
 import ./frames { Span }
 import ./lives { Lives }

@@ -69,8 +69,8 @@ proof fn earlier_version_is_gone(buffers: Buffers, number: Int, earlier: Int) {
   }
 }
 
-// A life holds just its own slots if no task that took any other is still to finish, nor any
-// before that one.
+// A life holds just its own slots if no task that took any other is still to finish, nor any before
+// that one.
 pub proof fn holds_only_its_own(buffers: Buffers, life: Int, oldest_task: Int) {
   require buffers.lines.moving is none, 0 <= life < buffers.renamer.lineages.size
 

@@ -189,8 +189,8 @@ spec fn Portion.cost(self, leases: [Lease], lives: Lives) -> Int {
   max(@own - (leases.get(@life)?.own else 0), 0) * size_of(lives, @life)
 }
 
-// Whether a life has memory for as long as an open scene lists it, and each copy only until a
-// frame that lists it has been shown.
+// Whether a life has memory for as long as an open scene lists it, and each copy only until a frame
+// that lists it has been shown.
 spec fn Lease.is_right_for(self, lives: Lives, number: Int, shown: Int, opened: Int) -> Bool {
   life = lives.all.get(number) else return false
   @own <= 2

@@ -47,8 +47,8 @@ spec fn Lineage.surplus_in(self, pool: Int) -> Int {
   if @pool == pool { @held() - @grant.copies } else { 0 }
 }
 
-pub spec fn Renamer.marks(self, life: Int) -> Marks {
-  if 0 <= life < @lineages.size { @lineages[life].marks } else { Marks {} }
+pub spec fn Renamer.marks(self, life: Int) -> VersionMarks {
+  if 0 <= life < @lineages.size { @lineages[life].marks } else { VersionMarks {} }
 }
 
 pub spec fn Renamer.has_marks_of(self, other: Renamer) -> Bool {
@@ -56,15 +56,15 @@ pub spec fn Renamer.has_marks_of(self, other: Renamer) -> Bool {
 }
 
 // What they are once this version has been placed.
-pub spec fn Marks.after(self, number: Size, took_spare: Bool, own: Int) -> Marks {
-  Marks {
+pub spec fn VersionMarks.after(self, number: Size, took_spare: Bool, own: Int) -> VersionMarks {
+  VersionMarks {
     spare: if took_spare { max(@spare, number) } else { @spare },
     second: if took_spare or own >= 2 { max(@second, number) } else { @second },
   }
 }
 
 // The latest version that may have taken a slot beyond this many.
-pub spec fn Marks.beyond(self, own: Int) -> Int {
+pub spec fn VersionMarks.beyond(self, own: Int) -> Int {
   if own >= 2 { @spare } else { @second }
 }
 
