@@ -1,10 +1,10 @@
-// At worst, a start takes about the same time and memory as playing everything. A process can
-// check only one of these, since its peak memory never falls.
+// At worst, a start takes about the same time and memory as playing everything.
 
-import io
 import overlap { Canvas, Frames, Options, Pass, Picture, Pixel, Sequence }
 import random
-import ./measure { about, add, check, check_time, only_in, play, usual_options, with_buffers }
+import ./measure {
+  about, add, check, check_once, check_time, only_in, peak_bytes, play, usual_options, with_buffers,
+}
 
 const frames = 10_800
 
@@ -78,11 +78,56 @@ pub fn check_relay() {
   _ = check_start("{scenes} scenes", 2 * scenes, sequence, sequence)
 }
 
+// Every scene adds to the screen, so each is in the lead-in, though the frames between aren't.
+pub fn check_gaps() {
+  scenes = 10_000
+  var sequence = with_buffers(["screen", "sky"])
+  sequence.add_pass(Pass { name: "paint", effect: paint, overwrites: ["sky"] })
+  for scene in 0..scenes {
+    (name, during) = ("{scene}", Frames { start: 3 * scene, end: 3 * scene + 2 })
+    sequence.add_pass(Pass { name, effect: stir, reads: ["sky"], updates: ["screen"], during })
+  }
+
+  options = Options { screen: "screen", budget_bytes: 800 }
+  _ = check_start("{scenes} scenes and their gaps", 3 * scenes, sequence, sequence, options)
+}
+
+fn paint(frame: Int, _inputs: [Picture], edit outputs: [Canvas]) {
+  outputs[0].pixels().fill(Pixel(frame % 256))
+}
+
+fn stir(frame: Int, inputs: [Picture], edit outputs: [Canvas]) {
+  edit row = outputs[0].row(0)
+  row[0] = (row[0] *% 31) +% inputs[0].row(0)[0] +% u32.wrap(frame)
+}
+
+// With no lead-in, it takes no time to get anywhere.
+pub fn check_far_off() {
+  far = 1_000_000_000_000
+  var sequence = with_buffers(["screen"])
+  sequence.add_pass(Pass { name: "paint", effect: paint, overwrites: ["screen"] })
+
+  options = Options { screen: "screen", budget_bytes: 400, start: far }
+  check_once("A far start", 1s, () => {
+    played = overlap.play(sequence, options, List<Int>(), (edit numbers, frame) => {
+      numbers.push(frame.number)
+      if numbers.size == 3 { :stop } else { :go_on }
+    })
+
+    check(played.state == [far, far + 1, far + 2], "the frames' numbers")
+  })
+}
+
 // Plays a demo whole, and then its twin from the last frame. Returns that frame's pixel.
-fn check_start(what: Str, length: Size, demo: Sequence, started: Sequence) -> Pixel {
-  budget_bytes =
-    max(Size(overlap.smallest_budget(demo, "screen").bytes), usual_options.budget_bytes)
-  options = Options { ..usual_options, budget_bytes, frames: length }
+fn check_start(
+  what: Str,
+  length: Size,
+  demo: Sequence,
+  started: Sequence,
+  base: Options = usual_options,
+) -> Pixel {
+  budget_bytes = max(Size(overlap.smallest_budget(demo, "screen").bytes), base.budget_bytes)
+  options = Options { ..base, budget_bytes, frames: length }
   whole = play(demo, options)
   usual_bytes = peak_bytes()
   check_time("A start with {what}", about(whole.took), () => {
@@ -97,10 +142,4 @@ fn check_start(what: Str, length: Size, demo: Sequence, started: Sequence) -> Pi
   }
 
   whole.pixel
-}
-
-fn peak_bytes() -> Int? {
-  status = io.read("/proc/self/status") catch io.Error { reason: :missing, .. } { return none }
-  line = try status.utf8_lossy().lines().first_where(line => line.starts_with("VmHWM:"))
-  1024 * try (try line.words().get(1)).to_int()
 }

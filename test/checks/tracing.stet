@@ -1,7 +1,9 @@
 // The wait after the last frame, in which the trace is made, depends only on the trace's size.
 
 import overlap { Frames, Options, Pass, Sequence }
-import ./measure { Run, about, add, check, check_time, only_in, play, usual_options, with_buffers }
+import ./measure {
+  Run, about, add, check, check_time, draw_nothing, only_in, play, usual_options, with_buffers,
+}
 
 const options = Options { ..usual_options, budget_bytes: 40_000_000 }
 
@@ -9,6 +11,7 @@ pub fn check_all() {
   check_shapes()
   check_flashes()
   check_scenes()
+  for length in [1, 2, 3] { check_zoomers(10_000, length) }
 }
 
 // Loops of several shapes are timed against as many passes that have none.
@@ -59,6 +62,22 @@ fn play_scenes(buffers: [Text]) -> Run {
 
   frames = 2 * buffers.size
   play(sequence, Options { ..options, frames, traced_frames: frames })
+}
+
+// Each scene has a zoomer of its own. It's played with every frame traced, against none.
+fn check_zoomers(scenes: Size, length: Size) {
+  var sequence = Sequence.new()
+  sequence.add_buffer("echo", 1, 1)
+  for scene in 0..scenes {
+    during = Frames { start: scene * length, end: (scene + 1) * length }
+    sequence.add_pass(Pass { ..draw("{scene}", ["echo"], ["echo"]), effect: draw_nothing, during })
+  }
+
+  frames = scenes * length
+  untraced = Options { screen: "echo", budget_bytes: 100, frames, traced_frames: 0 }
+  check_time("Zoomers in scenes of {length}", about(play(sequence, untraced).took), () => {
+    play(sequence, Options { ..untraced, traced_frames: frames }).took
+  })
 }
 
 fn check_flashes() {

@@ -1,5 +1,6 @@
-// What the loads have in common: effects that touch one pixel, and ways to time and check them.
+// What the checks have in common: effects that touch one pixel, and ways to measure a run.
 
+import io
 import overlap { Canvas, Frames, Options, Picture, Pixel, Sequence, Trace }
 
 pub const usual_options = Options { screen: "screen", budget_bytes: 4000, workers: 4 }
@@ -19,6 +20,8 @@ pub fn add(_frame: Int, inputs: [Picture], edit outputs: [Canvas], extra: Pixel)
     row[0] = row[0] +% sum
   }
 }
+
+pub fn draw_nothing(_frame: Int, _inputs: [Picture], edit _outputs: [Canvas]) {}
 
 pub fn with_buffers(names: [Text]) -> Sequence {
   var sequence = Sequence.new()
@@ -62,4 +65,18 @@ pub fn check_time<E>(what: Str, limit: Duration, measure: fn() -> Duration fails
   }
 
   fail Wrong { what }
+}
+
+// This is for a limit that's so generous that it needs no second try.
+pub fn check_once<E>(what: Str, limit: Duration, work: fn() fails E) fails E | Wrong {
+  took = time_of(work)
+  Console.print("{what}: {took}, of {limit} allowed.")
+  check(took < limit, what)
+}
+
+// Returns none if the system doesn't report a process's peak memory.
+pub fn peak_bytes() -> Int? {
+  status = io.read("/proc/self/status") catch io.Error { reason: :missing, .. } { return none }
+  line = try status.utf8_lossy().lines().first_where(line => line.starts_with("VmHWM:"))
+  1024 * try (try line.words().get(1)).to_int()
 }

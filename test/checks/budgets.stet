@@ -1,8 +1,9 @@
-// With a pass that overwrites many buffers, every budget takes about the same time as the smallest.
+// With passes that overwrite several buffers, every budget takes about the same time as the
+// smallest.
 
 import overlap { Canvas, Frames, Options, Pass, Picture, Pixel, Sequence }
 import random
-import ./measure { about, add, check, check_time, play, usual_options }
+import ./measure { about, add, check, check_time, draw_nothing, play, usual_options }
 
 // The order in which the tiles are read, and so come free.
 type Order = forward | backward | shuffled
@@ -12,6 +13,31 @@ pub fn check_all() {
   tenths = [12, 15, 18, 20, 25, 30, 100]
   check_budgets("510 tiles", squares(510, side: 64), tenths, frames: 600, pixel: 305_490)
   check_budgets("2,040 tiles", squares(2040, side: 32), tenths, frames: 60, pixel: 120_360)
+
+  // Buffers of one width share their spares, and the narrowest are given them first.
+  kinds: List<List<Int>> = [[1, 1], [2, 1], [1, 1, 1], [4, 2, 1], [3, 1, 1], [3, 3, 1]]
+  for widths in kinds { check_starved(widths) }
+}
+
+// Each pass overwrites a buffer of each width, as one with a color and a depth buffer does. It's
+// played with each number of spares that's too few for that, against none.
+fn check_starved(widths: [Int]) {
+  names = List.filled_by(widths.size, at => "{at}")
+  var sequence = Sequence.new()
+  for at, width in widths { sequence.add_buffer(names[at], width, 1) }
+  for at in 0..1000 {
+    sequence.add_pass(Pass { name: "{at}", effect: draw_nothing, overwrites: names })
+  }
+
+  least = 4 * widths.sum()
+  options = Options { screen: "0", budget_bytes: least, frames: 60, frames_in_flight: 16 }
+  limit = about(play(sequence, options).took)
+  for spares in 1..widths.size {
+    budget_bytes = least + 4 * widths.last_items(spares).sum()
+    check_time("Widths {widths}, {spares} spare", limit, () => {
+      play(sequence, Options { ..options, budget_bytes }).took
+    })
+  }
 }
 
 // Each of three scenes has 8,000 tiles of its own, which come in this many sizes.
