@@ -3,6 +3,7 @@
 
 import cli
 import overlap { Canvas, Options, Pass, Picture, Sequence }
+import ./busy { churn }
 
 // Prints what the slow frames took, and what their passes would take on one worker.
 data Settings {
@@ -17,21 +18,18 @@ const frame_count = 1500
 
 fn is_slow(frame: Int) -> Bool { frame % 30 == 29 }
 
-fn churn(frame: Int, _inputs: [Picture], edit outputs: [Canvas], rounds: Size) {
-  if not is_slow(frame) { return }
-  edit row = outputs[0].row(0)
-  var pixel = row[0]
-  for _ in 0..rounds { pixel = (pixel *% 0x9e37_79b1).rotate_left(7) +% 1 }
-  row[0] = pixel
+fn sometimes_slow(frame: Int, _inputs: [Picture], edit outputs: [Canvas], rounds: Size) {
+  if is_slow(frame) { churn(edit outputs[0], rounds) }
 }
 
 fn main() -> u8 {
   settings = cli.read<Settings>("surprise") catch e { return cli.report(e) }
   var sequence = Sequence.new()
+  effect = sometimes_slow(_, _, _, settings.rounds)
   for at in 0..pass_count {
     name = "{at}"
     sequence.add_buffer(name, 1, 1)
-    sequence.add_pass(Pass { name, effect: churn(_, _, _, settings.rounds), updates: [name] })
+    sequence.add_pass(Pass { name, effect, updates: [name] })
   }
 
   options = Options {

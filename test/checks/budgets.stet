@@ -26,7 +26,7 @@ fn check_starved(widths: [Int]) {
   var sequence = Sequence.new()
   for at, width in widths { sequence.add_buffer(names[at], width, 1) }
   for at in 0..1000 {
-    sequence.add_pass(Pass { name: "{at}", effect: draw_nothing, overwrites: names })
+    sequence.add_pass(Pass { name: "{at}", effect: draw_nothing, overwrites: copy names })
   }
 
   least = 4 * widths.sum()

@@ -6,9 +6,12 @@
 import ./budgets
 import ./declaring
 import ./measure { Wrong }
+import ./memory
 import ./reports
+import ./scenes
 import ./starting
 import ./tracing
+import ./wiring
 import ./workers
 
 type Group = speed | playing
@@ -25,6 +28,14 @@ table Check             | group: Group {
   start_after_gaps      | :speed
   start_far_off         | :speed
   deadline              | :playing
+  failure               | :playing
+  surprise              | :playing
+  wiring                | :playing
+  memory                | :playing
+  full_screens          | :playing
+  buffers_of_every_size | :playing
+  slow_frame_before_cut | :playing
+  many_scenes           | :playing
 }
 
 fn run(check: Check) {
@@ -40,6 +51,14 @@ fn run(check: Check) {
     :start_after_gaps => starting.check_gaps()
     :start_far_off => starting.check_far_off()
     :deadline => workers.check_deadline()
+    :failure => workers.check_failure()
+    :surprise => workers.check_surprise()
+    :wiring => wiring.check_all()
+    :memory => memory.check_all()
+    :full_screens => scenes.check_full_screens()
+    :buffers_of_every_size => scenes.check_buffers_of_every_size()
+    :slow_frame_before_cut => scenes.check_slow_frame_before_cut()
+    :many_scenes => scenes.check_many_scenes()
   }
 }
 

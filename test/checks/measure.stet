@@ -80,3 +80,11 @@ pub fn peak_bytes() -> Int? {
   line = try status.utf8_lossy().lines().first_where(line => line.starts_with("VmHWM:"))
   1024 * try (try line.words().get(1)).to_int()
 }
+
+// Takes the peak from before anything was played. Threads and bookkeeping may take the slack.
+pub fn check_peak(before: Int?, budget_bytes: Int, slack_bytes: Int) {
+  first = before else return Console.print("The system doesn't report peak memory.")
+  taken = (peak_bytes() else fail Wrong { what: "the peak's report" }) - first
+  Console.print("A budget of {budget_bytes} bytes took {taken}.")
+  check(taken <= budget_bytes + slack_bytes, "the peak memory")
+}

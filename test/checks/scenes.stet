@@ -1,25 +1,14 @@
 // Plays large demos of many scenes on real threads, in the memory of one scene. The process's peak
 // memory shows that what a scene gives up is really reused or released.
 
-import io
 import overlap {
   Canvas, Event, Frames, Options, Pass, Picture, Pixel, Sequence, SmallestBudget, Trace,
 }
-
-data Wrong { what: Text }
-
-fn check(is_right: Bool, what: Str) {
-  if not is_right { fail Wrong { what } }
-}
+import ../../bench/busy { churn }
+import ./measure { Wrong, check, check_once, check_peak, peak_bytes }
 
 // Threads and bookkeeping take a little memory. Another copy of any large buffer would take more.
 const slack_bytes = 3_500_000
-
-fn peak_bytes() -> Int? {
-  status = io.read("/proc/self/status") catch io.Error { reason: :missing, .. } { return none }
-  line = try status.utf8_lossy().lines().first_where(line => line.starts_with("VmHWM:"))
-  1024 * try (try line.words().get(1)).to_int()
-}
 
 fn fill(frame: Int, _inputs: [Picture], edit outputs: [Canvas]) {
   outputs[0].pixels().fill(Pixel(frame + 1))
@@ -27,13 +16,8 @@ fn fill(frame: Int, _inputs: [Picture], edit outputs: [Canvas]) {
 
 // Takes several milliseconds, and much longer in one frame.
 fn fill_slowly(frame: Int, inputs: [Picture], edit outputs: [Canvas], slowest_frame: Int) {
-  var pixel = Pixel(frame)
-  for _ in 0..if frame == slowest_frame { 200_000_000 } else { 10_000_000 } {
-    pixel = (pixel *% 0x9e37_79b1).rotate_left(7) +% 1
-  }
-
   fill(frame, inputs, edit outputs)
-  outputs[0].row(0)[0] = pixel
+  churn(edit outputs[0], if frame == slowest_frame { 200_000_000 } else { 10_000_000 })
 }
 
 fn double(_frame: Int, inputs: [Picture], edit outputs: [Canvas]) {
@@ -96,17 +80,12 @@ fn play_on_smallest(
   fail Wrong { what: "one byte less was accepted" }
 }
 
-fn check_peak(before: Int?, budget_bytes: Int) {
-  (some(first), some(peak)) = (before, peak_bytes()) else return
-  Console.print("A budget of {budget_bytes} bytes took {peak - first}.")
-  check(peak - first <= budget_bytes + slack_bytes, "peak memory")
-}
-
 fn most_at_once(events: [Event]) -> Int {
   events.map(one => events.count(other => other.start <= one.start < other.end)).max() else 0
 }
 
-fn play_buffers_of_every_size(before: Int?) {
+pub fn check_buffers_of_every_size() {
+  before = peak_bytes()
   var sequence = with_screen(10, 10)
   for scene in 0..12 {
     sequence.add_buffer("{scene}", 1000 + scene, 1000)
@@ -116,16 +95,17 @@ fn play_buffers_of_every_size(before: Int?) {
 
   smallest = SmallestBudget { bytes: 4_044_400, frame: 330, buffers: ["screen", "11"] }
   _ = play_on_smallest(sequence, 360, smallest, factor: 2)
-  check_peak(before, 4_044_400)
+  check_peak(before, 4_044_400, slack_bytes)
 
   events = play(sequence, 360, 17_000_000, factor: 2).events
-  check_peak(before, 17_000_000)
+  check_peak(before, 17_000_000, slack_bytes)
   for scene in 0..12 {
     check(most_at_once(events.filter(event => event.pass == "{scene}")) == 4, "overlap in {scene}")
   }
 }
 
-fn play_full_screens(before: Int?) {
+pub fn check_full_screens() {
+  before = peak_bytes()
   var sequence = with_screen(1920, 1080)
   for scene in 0..12 {
     names = List.filled_by(3, at => "{scene}.{at}")
@@ -135,10 +115,10 @@ fn play_full_screens(before: Int?) {
 
   buffers: List<Text> = ["screen", "0.0", "0.1", "0.2"]
   _ = play_on_smallest(sequence, 360, SmallestBudget { bytes: 33_177_600, frame: 0, buffers }, 8)
-  check_peak(before, 33_177_600)
+  check_peak(before, 33_177_600, slack_bytes)
 }
 
-fn play_slow_frame_before_cut() {
+pub fn check_slow_frame_before_cut() {
   var sequence = with_screen(10, 10)
   for (name, width) in [("A", 100), ("B", 60), ("C", 50)] { sequence.add_buffer(name, width, 100) }
   add_chain(edit sequence, ["A"], Frames { end: 10 }, fill_slowly(_, _, _, 9))
@@ -154,30 +134,15 @@ fn play_slow_frame_before_cut() {
   }
 }
 
-fn play_many_scenes() {
+pub fn check_many_scenes() {
   var sequence = with_screen(1, 1)
   for scene in 1..=10_000 {
     sequence.add_buffer("{scene}", scene, 1)
     add_chain(edit sequence, ["{scene}"], Frames { start: 2 * scene - 2, end: 2 * scene }, fill)
   }
 
-  start = Clock.monotonic()
   smallest = SmallestBudget { bytes: 40_004, frame: 19_998, buffers: ["screen", "10000"] }
-  _ = play_on_smallest(sequence, 20_000, smallest, factor: 2)
-  took = Clock.monotonic() - start
-  Console.print("10,000 scenes took {took}.")
-  check(took < 20s, "time")
-}
-
-// It plays one demo, since the peak never falls, and the allocator may keep an earlier one's
-// memory.
-fn main() {
-  before = peak_bytes()
-  match Env.args().first()?.to_int() {
-    some(1) => play_full_screens(before)
-    some(2) => play_buffers_of_every_size(before)
-    some(3) => play_slow_frame_before_cut()
-    some(4) => play_many_scenes()
-    else => fail Wrong { what: "the argument has to be from 1 to 4" }
-  }
+  check_once("10,000 scenes", 20s, () => {
+    _ = play_on_smallest(sequence, 20_000, smallest, factor: 2)
+  })
 }

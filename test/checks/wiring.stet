@@ -3,6 +3,7 @@
 
 import overlap { Canvas, Options, Pass, Picture, Pixel, Sequence }
 import random
+import ./measure { check }
 
 const buffer_count = 50
 const pass_count = 1000
@@ -44,7 +45,7 @@ fn sequence_of(wirings: [Wiring]) -> Sequence {
   sequence
 }
 
-fn main() -> u8 {
+pub fn check_all() {
   var rng = random.new(1)
   wirings = List.filled_by(pass_count, _ => {
     target = rng.below(buffer_count)
@@ -70,8 +71,6 @@ fn main() -> u8 {
 
     nanoseconds = (Clock.monotonic() - start).micros() * 1000 / (pass_count * frame_count)
     Console.print("{spares} spares: {nanoseconds} ns a pass")
-    if played.state != expected { return 1 }
+    check(played.state == expected, "the frames")
   }
-
-  0
 }
