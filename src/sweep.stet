@@ -27,7 +27,7 @@ pub fn Sweep.go_to(edit self, frame: Int) {
   claim if frame >= old @scene.span.end { @scene.span.start == frame }
 
   if frame < @scene.span.end { return }
-  var steps = copy @scene.steps, arrived = @arrived
+  var steps = replace(edit @scene.steps, []), arrived = @arrived
   while @arrivals.get(arrived) is some(step) {
     invariant every at in @arrived..arrived {
       @spans[@arrivals[at]].is_empty() or has_step(steps, @arrivals[at])
@@ -47,7 +47,7 @@ pub fn Sweep.go_to(edit self, frame: Int) {
 }
 
 // Returns those of these steps that go on into a span, until the first of them ends.
-fn scene_of(steps: [Size], spans: [Span], span: Span) -> Stretch {
+fn scene_of(take steps: List<Size>, spans: [Span], span: Span) -> Stretch {
   proved require steps.all_distinct(step => step) and not span.is_empty()
   claim result.is_in_order() and result.span.start == span.start
   claim span.start < result.span.end <= span.end
@@ -56,10 +56,11 @@ fn scene_of(steps: [Size], spans: [Span], span: Span) -> Stretch {
     has_step(result.steps, step) == (has_step(steps, step) and spans[step].end > span.start)
   }
 
-  playing = steps.filter(step => spans[step].end > span.start).sorted()
+  steps.retain(step => spans[step].end > span.start)
+  steps.sort()
   var end = span.end
-  for step in playing { end = min(end, spans[step].end) }
-  Stretch { span: Span { ..span, end }, steps: playing }
+  for step in steps { end = min(end, spans[step].end) }
+  Stretch { span: Span { ..span, end }, steps }
 }
 
 // Returns the first frame after the scene that has a step which is sought.
