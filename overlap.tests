@@ -1,10 +1,9 @@
 import random
 import sim
 import tasks
+import ./src/generators { Choices, random_demo, small_demo }
 import ./src/player
-import ./src/sketches {
-  Demo, Name, Sketch, Sketches, buffer_name, frames_in_order, least_bytes, sequence_of,
-}
+import ./src/sketches { Demo, Sketch, buffer_name }
 
 type Spare = Size where it <= 100
 type Few = Size where 1 <= it <= 4
@@ -28,13 +27,13 @@ fn keep_pixels(edit shown: List<List<Pixel>>, frame: Frame) -> Flow {
 }
 
 fn frames_played(sketches: [Sketch], options: Options) -> List<List<Pixel>> {
-  play(sequence_of(sketches), options, List<List<Pixel>>(), keep_pixels).state
+  play(Demo.of(sketches).sequence(), options, List<List<Pixel>>(), keep_pixels).state
 }
 
 // On a test's clock every pass is brief, and so most run on one worker. This spreads them all.
 fn frames_spread(sketches: [Sketch], options: Options) -> List<List<Pixel>> {
   player.play(
-    sequence_of(sketches),
+    Demo.of(sketches).sequence(),
     options,
     List<List<Pixel>>(),
     keep_pixels,
@@ -43,16 +42,16 @@ fn frames_spread(sketches: [Sketch], options: Options) -> List<List<Pixel>> {
 }
 
 test "any sequence gives the frames of its passes in order" (
-  sketches: Sketches,
-  screen: Name,
+  choices: Choices,
   spare: Spare,
   workers: Few,
   frames_in_flight: Few,
 ) {
-  budget_bytes = Demo.of(sketches, screen).least_bytes() + spare
-  options = Options { screen: screen.name, budget_bytes, frames: 5, workers, frames_in_flight }
-  expect frames_played(sketches, options) == frames_in_order(sketches, screen, 5)
-  expect frames_spread(sketches, options) == frames_in_order(sketches, screen, 5)
+  demo = small_demo(choices)
+  (screen, budget_bytes) = (buffer_name(demo.screen), demo.least_bytes() + spare)
+  options = Options { screen, budget_bytes, frames: 5, workers, frames_in_flight }
+  expect frames_played(demo.passes, options) == demo.frames_in_order()
+  expect frames_spread(demo.passes, options) == demo.frames_in_order()
 }
 
 fn frames_of(
@@ -79,13 +78,17 @@ test "a long demo with many scenes gives the frames of its passes in order" (
   workers: Few,
   in_flight: Few,
 ) {
-  demo = Demo.random(seed)
+  demo = random_demo(seed)
   expect frames_of(demo, each(0, spare % 2000), workers, in_flight, each(0s, 50us))
     == demo.frames_in_order()
 }
 
 test "however the threads take turns, with few spares or none, the frames are the same" {
-  options = Options { ..roomy, budget_bytes: least_bytes(with_feedback) + each(0, 24, 1000) }
+  options = Options {
+    ..roomy,
+    budget_bytes: Demo.of(with_feedback).least_bytes() + each(0, 24, 1000),
+  }
+
   is_spread = each(false, true)
   shown = simulate(only: [], () => {
     if is_spread {
@@ -95,7 +98,7 @@ test "however the threads take turns, with few spares or none, the frames are th
     }
   })
 
-  expect shown == frames_in_order(with_feedback, :a, 6)
+  expect shown == Demo.of(with_feedback, frames: 6).frames_in_order()
 }
 
 // Time passes whenever it's read, by a step that's usually brief and now and then long.
@@ -124,18 +127,19 @@ test "however the threads take turns and whatever the passes take, the demo play
 
 test "the defaults play too, as do no frames and no passes" {
   expect frames_played(with_feedback, Options { screen: "c", budget_bytes: 1000, frames: 3 })
-    == frames_in_order(with_feedback, :c, 3)
+    == Demo.of(with_feedback, screen: 2, frames: 3).frames_in_order()
   expect frames_played(with_feedback, Options { ..roomy, frames: 0 }).is_empty()
   expect frames_played([], Options { ..roomy, screen: "d", frames: 2 }) == [[0, 0], [0, 0]]
 }
 
 test "a picture that show keeps isn't drawn over" {
-  played = play(sequence_of(with_feedback), roomy, List<Picture>(), (edit kept, frame) => {
+  played = play(Demo.of(with_feedback).sequence(), roomy, List<Picture>(), (edit kept, frame) => {
     kept.push(frame.picture)
     :go_on
   })
 
-  expect played.state.map(picture => copy picture.pixels()) == frames_in_order(with_feedback, :a, 6)
+  expect played.state.map(picture => copy picture.pixels())
+    == Demo.of(with_feedback, frames: 6).frames_in_order()
 }
 
 fn swap_and_draw(_frame: Int, _inputs: [Picture], edit outputs: [Canvas]) {
@@ -144,7 +148,7 @@ fn swap_and_draw(_frame: Int, _inputs: [Picture], edit outputs: [Canvas]) {
 }
 
 test "a pass that swaps its canvases doesn't mix up their buffers" {
-  var sequence = sequence_of([])
+  var sequence = Demo.of([]).sequence()
   sequence.add_pass(Pass { name: "swap", effect: swap_and_draw, overwrites: ["a", "d"] })
   options = Options { ..roomy, screen: "d", frames: 2 }
   expect play(sequence, options, List<List<Pixel>>(), keep_pixels).state == [[7, 7], [7, 7]]
@@ -155,8 +159,9 @@ fn flip(_frame: Int, inputs: [Picture], edit outputs: [Canvas]) {
 }
 
 test "a page flip reads both pages, and overwrites each with the other" {
-  var sequence =
-    sequence_of([Sketch { roles: [:ignore, :overwrite, :ignore, :ignore], timing: :first_only }])
+  var sequence = Demo.of([
+    Sketch { roles: [:ignore, :overwrite, :ignore, :ignore], during: Frames { end: 1 } },
+  ]).sequence()
   sequence.add_pass(Pass { name: "flip", effect: flip, reads: ["b", "a"], overwrites: ["a", "b"] })
   shown = play(sequence, Options { ..roomy, frames: 4 }, List<List<Pixel>>(), keep_pixels).state
   (drawn, black) = (shown[0], List.filled(6, Pixel(0)))
@@ -168,7 +173,7 @@ fn add_inputs(_frame: Int, inputs: [Picture], edit outputs: [Canvas]) {
 }
 
 test "a pass may read a buffer twice" {
-  var sequence = sequence_of([])
+  var sequence = Demo.of([]).sequence()
   sequence.add_pass(Pass {
     name: "twice",
     effect: add_inputs,
@@ -182,10 +187,15 @@ test "a pass may read a buffer twice" {
 
 test "show can stop an endless sequence" {
   played = simulate(only: [], () => {
-    play(sequence_of(with_feedback), Options { ..roomy, frames: none }, 0, (edit count, frame) => {
-      count += 1
-      if frame.number == 3 { :stop } else { :go_on }
-    })
+    play(
+      Demo.of(with_feedback).sequence(),
+      Options { ..roomy, frames: none },
+      0,
+      (edit count, frame) => {
+        count += 1
+        if frame.number == 3 { :stop } else { :go_on }
+      },
+    )
   })
 
   expect played.state == 4
@@ -193,16 +203,21 @@ test "show can stop an endless sequence" {
 
 test "a failure in show ends the playing" {
   expect simulate(only: [], () => {
-    play(sequence_of(with_feedback), Options { ..roomy, frames: none }, 0, (edit _, frame) => {
-      if frame.number == 2 { fail Broken { frame: frame.number } }
-      :go_on
-    })
+    play(
+      Demo.of(with_feedback).sequence(),
+      Options { ..roomy, frames: none },
+      0,
+      (edit _, frame) => {
+        if frame.number == 2 { fail Broken { frame: frame.number } }
+        :go_on
+      },
+    )
   }) fails Broken { frame: 2 }
 }
 
 test "a deadline ends the playing, and says so" {
   expect tasks.limit_waits(1s, () => {
-    play(sequence_of(with_feedback), Options { ..roomy, frames: none }, 0, (edit _, _) => {
+    play(Demo.of(with_feedback).sequence(), Options { ..roomy, frames: none }, 0, (edit _, _) => {
       _ = tasks.sleep(300ms)
       :go_on
     })
@@ -213,11 +228,16 @@ test "frames keep to the interval, and a late one isn't followed by a burst" {
   sim.set_max_delay(0ms)
   start = Clock.monotonic()
   options = Options { ..roomy, interval: 20ms }
-  played = play(sequence_of(with_feedback), options, List<Duration>(), (edit times, frame) => {
-    times.push(Clock.monotonic() - start)
-    _ = tasks.sleep(if frame.number == 2 { 70ms } else { 5ms })
-    :go_on
-  })
+  played = play(
+    Demo.of(with_feedback).sequence(),
+    options,
+    List<Duration>(),
+    (edit times, frame) => {
+      times.push(Clock.monotonic() - start)
+      _ = tasks.sleep(if frame.number == 2 { 70ms } else { 5ms })
+      :go_on
+    },
+  )
 
   expect played.state == [0ms, 20ms, 40ms, 110ms, 130ms, 150ms]
 }
@@ -240,7 +260,7 @@ fn times_with_stall(from: Duration, stall: Duration) -> List<Duration> {
   start = Clock.monotonic()
   with Clock = StallingClock { from: start + from, stall } {
     options = Options { ..roomy, interval: 20ms }
-    played = play(sequence_of(with_feedback), options, List<Duration>(), (edit times, _) => {
+    played = play(Demo.of(with_feedback).sequence(), options, List<Duration>(), (edit times, _) => {
       times.push(Clock.monotonic() - start)
       :go_on
     })
@@ -276,7 +296,7 @@ test "a deadline ends the wait for a frame's turn" {
 
 // Showing is slow here, so the workers get as far ahead as they can.
 fn trace_of(sketches: [Sketch], options: Options) -> Trace {
-  played = play(sequence_of(sketches), options, 0, (edit _, _) => {
+  played = play(Demo.of(sketches).sequence(), options, 0, (edit _, _) => {
     _ = tasks.sleep(10ms)
     :go_on
   })
@@ -301,9 +321,9 @@ test "the trace says when a buffer was renamed, and when there was no spare" {
   renaming = trace_of(redraw, roomy)
   expect renaming.events[2] is Event { frame: 1, renamed: ["a"], lacked_spare: none, .. }
 
-  waiting = trace_of(redraw, Options { ..roomy, budget_bytes: least_bytes(redraw) + 23 })
+  waiting = trace_of(redraw, Options { ..roomy, budget_bytes: Demo.of(redraw).least_bytes() + 23 })
   expect waiting.events[2] is Event { frame: 1, renamed: [], lacked_spare: "a", .. }
-  expect waiting.memory_bytes == least_bytes(redraw)
+  expect waiting.memory_bytes == Demo.of(redraw).least_bytes()
 }
 
 test "a texture that's loaded once leaves the spares to the screen" {
@@ -336,17 +356,15 @@ test "a texture that's loaded once leaves the spares to the screen" {
 
 test "no spares are planned for frames that will never be played" {
   options = Options { ..roomy, budget_bytes: 100_000, frames: 3, frames_in_flight: 1 << 40 }
-  expect trace_of(redraw, options).memory_bytes == least_bytes(redraw) + 2 * 24
+  expect trace_of(redraw, options).memory_bytes == Demo.of(redraw).least_bytes() + 2 * 24
 }
 
 test "however large the budget, just what the scenes in flight could use is set aside" (
   seed: u32,
   in_flight: Few,
 ) {
-  var demo = Demo.random(seed)
-  if each(false, true) {
-    for edit part in demo.parts { part.during = Frames {} }
-  }
+  var demo = random_demo(seed)
+  if each(false, true) { demo = demo.without_cuts() }
 
   frames_in_flight = in_flight * each(1, 4)
   alone = List.filled_by(demo.frames, frame => demo.usable_bytes(frame, frames_in_flight))
@@ -381,7 +399,7 @@ test "options that can't be met are refused" {
 }
 
 test "a program can ask for the smallest budget, unless its screen is unknown" {
-  sequence = sequence_of(with_feedback)
+  sequence = Demo.of(with_feedback).sequence()
   expect smallest_budget(sequence, "a")
     == SmallestBudget { bytes: 104, frame: 0, buffers: ["a", "b", "c", "d"] }
   expect smallest_budget(sequence, "a", 0) == SmallestBudget { bytes: 0, frame: none, buffers: [] }

@@ -1,5 +1,6 @@
 import random
 import ./crew
+import ./generators { random_demo }
 import ./sketches { Demo, Sketch }
 import ./trace { Event, Trace }
 
@@ -10,7 +11,7 @@ const reader = Sketch { roles: [:read, :ignore, :ignore, :ignore] }
 type Rig { board: Board, jobs: List<Job>, now: MonotonicTime }
 
 fn Rig.new(sketches: [Sketch], frames: Size) -> Rig {
-  excerpt = Demo.of(sketches, :a, frames).excerpt()
+  excerpt = Demo.of(sketches, frames: frames).excerpt()
   scheduler = Scheduler.new(excerpt, 1000, frames_in_flight: 1)
   bells = Bells { workers: List.filled_by(4, _ => Notify.new()), presenter: Notify.new() }
   now = Clock.monotonic()
@@ -234,8 +235,8 @@ test "whatever the passes take, no wake-up is lost and no work is left to a slee
   in_flight: Few,
 ) {
   var rng = random.new(seed)
-  demo = Demo.random(seed)
-  usual = List.filled_by(demo.parts.size + 1, _ => pass_times[rng.below(1 + seed % 10)])
+  demo = random_demo(seed)
+  usual = List.filled_by(demo.passes.size + 1, _ => pass_times[rng.below(1 + seed % 10)])
   wake_time = pass_times[rng.below(pass_times.size)]
   var studio = Studio.new(demo, each(0, 8 * Int(spare)), workers, in_flight, wake_time)
   studio.play((_, step) => {
@@ -375,7 +376,7 @@ test "a scene's spares follow as the frames before it are shown" {
 
 test "a zoomer keeps both of its copies from the next scene, and no more" {
   var demo = two_scenes(100)
-  demo.parts[0].roles[1] = :zoom
+  demo.passes[0].roles[1] = :zoom
   expect demo.least_bytes() == 80_400 and not overlaps_at_cut(demo, each(80_400, 120_399))
   expect overlaps_at_cut(demo, 120_400)
 }

@@ -1,4 +1,5 @@
 import ./frames { Stretch }
+import ./generators { choppy_demo, random_demo }
 import ./needs
 import ./sketches { Demo }
 
@@ -57,7 +58,7 @@ test "an excerpt from the end on has no frames and no passes" {
 }
 
 test "from the start on, an excerpt's frames are the demo's" (seed: u32) {
-  demo = each(Demo.random(seed), Demo.choppy(seed))
+  demo = each(random_demo(seed), choppy_demo(seed))
   whole = Excerpt {
     ..demo.excerpt(),
     sequence: demo.sequence(),
@@ -73,7 +74,7 @@ test "from the start on, an excerpt's frames are the demo's" (seed: u32) {
 }
 
 test "an excerpt needs no more memory than the whole demo" (seed: u32) {
-  demo = each(Demo.random(seed), Demo.choppy(seed))
+  demo = each(random_demo(seed), choppy_demo(seed))
   least = demo.least_bytes()
   for start in 0..=demo.frames {
     Excerpt { sequence, frames, .. } = demo.excerpt(start)

@@ -1,17 +1,18 @@
 import bitset { BitSet }
 import random
 import ./frames { Frames }
+import ./generators { Choices, random_demo, small_demo }
 import ./hazards { Hazards }
 import ./scheduler { Holds, Scheduler }
-import ./sketches { Demo, Name, Part, Role, Sketch, Sketches, Timing }
+import ./sketches { Demo, Role, Sketch }
 
 // Analyzes a demo in which step n takes n + 1 milliseconds.
 fn feedback_of(demo: Demo) -> List<Feedback> {
   start = Clock.monotonic()
   var records = List<Record>()
   for frame in 0..demo.frames {
-    for step in 0..=demo.parts.size {
-      if demo.parts.get(step) is some(part) and not part.runs_in(frame) { continue }
+    for step in 0..=demo.passes.size {
+      if demo.passes.get(step) is some(sketch) and not sketch.runs_in(frame) { continue }
       end = start + 1ms * (step + 1)
       records.push(Record { frame, step: u32(step), worker: 0, start, end, holds: Holds {} })
     }
@@ -28,8 +29,8 @@ fn described(sketches: [Sketch]) -> List<Text> {
   })
 }
 
-fn pass(a: Role, b: Role, c: Role = :ignore, timing: Timing = :always) -> Sketch {
-  Sketch { roles: [a, b, c, :ignore], timing }
+fn pass(a: Role, b: Role, c: Role = :ignore, during: Frames = Frames {}) -> Sketch {
+  Sketch { roles: [a, b, c, :ignore], during }
 }
 
 test "reusing a buffer, or updating one that was drawn this frame, isn't feedback" {
@@ -80,7 +81,7 @@ test "a loop that takes two frames to come round costs half as much" {
 
 test "a loop is blamed only for the frames that have it" {
   // The first pass cuts the zoomer's loop, but not until the third frame.
-  expect feedback_in([pass(:overwrite, :ignore, timing: :from_third), pass(:zoom, :ignore)])
+  expect feedback_in([pass(:overwrite, :ignore, during: Frames { start: 2 }), pass(:zoom, :ignore)])
     is [Feedback { first_frame: 0, last_frame: 1, passes: ["pass 1"], .. }]
 }
 
@@ -95,8 +96,8 @@ fn must_wait(roles: [List<Role>], earlier: Int, later: Int) -> Bool {
   }
 }
 
-test "the passes that are blamed are just those that wait for themselves" (drawn: Sketches) {
-  sketches = drawn.map(sketch => Sketch { ..sketch, timing: :always })
+test "the passes that are blamed are just those that wait for themselves" (choices: Choices) {
+  sketches = small_demo(choices).without_cuts().passes
   one_frame = (sketches + [pass(:read, :ignore)]).map(sketch => copy sketch.roles[..])
   roles = List.filled_by(one_frame.size * 10, task => one_frame[task % one_frame.size])
   blamed = feedback_in(sketches).flat_map(found => found.passes)
@@ -116,7 +117,7 @@ fn looping_steps(demo: Demo, frame: Int) -> List<Int> {
   steps = demo.steps_in(frame)
   show =
     List.filled_by(demo.shapes.size, at => if at == demo.screen { Role.read } else { Role.ignore })
-  one_frame = steps.map(step => copy demo.parts[step].roles) + [show]
+  one_frame = steps.map(step => copy demo.passes[step].roles) + [show]
   (roles, count) = (one_frame + one_frame, one_frame.size)
   followers = List.filled_by(count, at => {
     List
@@ -140,11 +141,11 @@ fn looping_steps(demo: Demo, frame: Int) -> List<Int> {
 }
 
 fn Demo.steps_in(self, frame: Int) -> List<Int> {
-  List.filled_by(@parts.size, step => step).filter(step => @parts[step].runs_in(frame))
+  List.filled_by(@passes.size, step => step).filter(step => @passes[step].runs_in(frame))
 }
 
 test "each scene of a long demo blames just its own loops, as does each montage" (seed: u32) {
-  demo = Demo.random(seed)
+  demo = random_demo(seed)
   found = feedback_of(demo)
   frames = List.filled_by(demo.frames, frame => frame)
   scenes = frames.chunks_by(frame => demo.steps_in(frame)).map(scene => copy scene)
@@ -164,14 +165,14 @@ test "each scene of a long demo blames just its own loops, as does each montage"
 
 test "a pass that never runs doesn't cut a scene in two" {
   var demo = Demo.of([pass(:zoom, :ignore), pass(:ignore, :overwrite)], frames: 2)
-  demo.parts[1].during = Frames { start: 1, end: each(0, 1) }
+  demo.passes[1].during = Frames { start: 1, end: each(0, 1) }
   expect feedback_of(demo) is [Feedback { first_frame: 0, last_frame: 1, passes: ["pass 0"], .. }]
 }
 
 // Adds a pass for each frame, which runs in no other.
 fn Demo.add_captions(edit self, roles: List<Role>) {
   for start in 0..@frames {
-    @parts.push(Part { roles, during: Frames { start, end: start + 1 } })
+    @passes.push(Sketch { roles, during: Frames { start, end: start + 1 } })
   }
 }
 
@@ -201,16 +202,15 @@ fn holds_itself_up(demo: Demo, step: Size, frame: Size) -> Bool {
     if not is_held { scheduler.finish(id) }
   }
 
-  started < List.filled_by(demo.frames, at => at).count(at => demo.parts[step].runs_in(at))
+  started < List.filled_by(demo.frames, at => at).count(at => demo.passes[step].runs_in(at))
 }
 
 test "the passes that are blamed are just those that the scheduler holds up for themselves" (
-  drawn: Sketches,
-  screen: Name,
+  choices: Choices,
 ) {
-  demo = Demo.of(drawn.map(sketch => Sketch { ..sketch, timing: :always }), screen, frames: 10)
+  demo = small_demo(choices, frames: 10).without_cuts()
   blamed = feedback_of(demo).flat_map(found => found.passes)
-  for step in 0..demo.parts.size {
+  for step in 0..demo.passes.size {
     expect blamed.has("pass {step}") == holds_itself_up(demo, step, 0)
   }
 }
@@ -218,18 +218,18 @@ test "the passes that are blamed are just those that the scheduler holds up for 
 // Returns the passes that the scheduler holds up for themselves, if only these frames are played.
 fn held_up_in(whole: Demo, first: Size, last: Size) -> List<Int> {
   var demo = Demo { ..whole, frames: last + 1 }
-  for edit part in demo.parts { part.during.start = max(part.during.start, first) }
-  List.filled_by(demo.parts.size, step => step).filter(step => {
+  for edit sketch in demo.passes { sketch.during.start = max(sketch.during.start, first) }
+  List.filled_by(demo.passes.size, step => step).filter(step => {
     any frame in first..last {
-      demo.parts[step].runs_in(frame) and holds_itself_up(demo, step, frame)
+      demo.passes[step].runs_in(frame) and holds_itself_up(demo, step, frame)
     }
   })
 }
 
 test "where every frame has other passes, those that wait for themselves are blamed" (seed: u32) {
-  var demo = Demo.random(seed)
+  var demo = random_demo(seed)
   demo.frames = min(demo.frames, 6)
-  demo.add_captions(demo.parts.first()?.roles else List.filled(demo.shapes.size, Role.ignore))
+  demo.add_captions(demo.passes.first()?.roles else List.filled(demo.shapes.size, Role.ignore))
   expect blamed_in(feedback_of(demo)) == names_of(held_up_in(demo, 0, demo.frames - 1))
 }
 
@@ -261,7 +261,7 @@ fn plainly_blamed(demo: Demo) -> List<Int> {
       behind.push(awaited)
     }
 
-    _ = hazards.add(behind.size, lives.uses[demo.parts.size], 0)
+    _ = hazards.add(behind.size, lives.uses[demo.passes.size], 0)
     behind.push(copy have_run)
   }
 
@@ -277,10 +277,10 @@ fn names_of(steps: [Int]) -> List<Text> { steps.map(step => "pass {step}").sorte
 test "a buffer that's read black, and updated only after a gap, ties no frames together" {
   // The second pass feeds one that reads c in frame 0, and is fed by one that updates c in frame 2.
   var demo = Demo.of([], frames: 3)
-  demo.parts = [
-    Part { roles: [:ignore, :ignore, :update, :overwrite], during: Frames { start: 2 } },
-    Part { roles: [:ignore, :overwrite, :ignore, :read], during: Frames {} },
-    Part { roles: [:ignore, :read, :read, :ignore], during: Frames { end: 1 } },
+  demo.passes = [
+    Sketch { roles: [:ignore, :ignore, :update, :overwrite], during: Frames { start: 2 } },
+    Sketch { roles: [:ignore, :overwrite, :ignore, :read], during: Frames {} },
+    Sketch { roles: [:ignore, :read, :read, :ignore], during: Frames { end: 1 } },
   ]
 
   expect held_up_in(demo, 0, 2).is_empty() and feedback_of(demo).is_empty()

@@ -1,3 +1,4 @@
+import ./generators { choppy_demo, random_demo }
 import ./scheduler { Scheduler, Task }
 import ./sketches { Demo, Role }
 
@@ -10,7 +11,7 @@ fn three_buffers() -> Demo { Demo.with_buffers(List.filled(3, (2, 2)), frames: 2
 
 fn stretches_of(demo: Demo, start: Size) -> List<Stretch> {
   roster = find(demo.sequence(), demo.screen, Span { start, end: demo.frames })
-  steps = List<Size>.filled_by(demo.parts.size, step => step)
+  steps = List<Size>.filled_by(demo.passes.size, step => step)
   roster.spans.reversed()
     .map(span => roster.narrow(Stretch { span, steps: copy steps }, Size(span.start)))
 }
@@ -78,17 +79,17 @@ fn plain_walk(demo: Demo, start: Size) -> Walk {
   for frame in reverse 0..demo.frames {
     if frame >= start { wanted.add(demo.screen) }
     after = copy wanted
-    for step, part in reverse demo.parts {
-      written = part.buffers(role => role.overwrites or role.updates)
+    for step, pass in reverse demo.passes {
+      written = pass.buffers(role => role.overwrites or role.updates)
       is_needed = frame >= start or written.any(buffer => wanted.has(buffer))
-      if not (part.runs_in(frame) and is_needed) { continue }
+      if not (pass.runs_in(frame) and is_needed) { continue }
       if frame < start { walk.needed.add((frame, step)) }
       wanted.retain(buffer => not written.has(buffer))
-      wanted.extend(part.buffers(role => role.reads or role.updates))
+      wanted.extend(pass.buffers(role => role.reads or role.updates))
     }
 
     depth = min(demo.scene_around(frame).1, start) - frame
-    if wanted != after and depth > demo.parts.count(part => part.runs_in(frame)) + 1 {
+    if wanted != after and depth > demo.passes.count(pass => pass.runs_in(frame)) + 1 {
       walk.is_unsettled = true
     }
   }
@@ -105,7 +106,7 @@ fn scheduled_before(demo: Demo, start: Size) -> Set<(Int, Int)> {
   while scheduler.frames_shown < numbering.lead_in {
     id = scheduler.next_show() else scheduler.next_pass() else panic("the oldest task can start")
     Task { frame, step, .. } = scheduler.task(id)
-    if step < demo.parts.size { passes.add((numbering.number_of(frame), step)) }
+    if step < demo.passes.size { passes.add((numbering.number_of(frame), step)) }
     scheduler.start(id, :sparse, (_, _) => {})
     scheduler.finish(id)
     scheduler.begin_frames()
@@ -115,7 +116,7 @@ fn scheduled_before(demo: Demo, start: Size) -> Set<(Int, Int)> {
 }
 
 test "the lead-in has just the passes that a plain walk back finds" (seed: u32) {
-  demo = each(Demo.random(seed), Demo.choppy(seed))
+  demo = each(random_demo(seed), choppy_demo(seed))
   for start in 0..=demo.frames {
     var found = Set<(Int, Int)>()
     for Stretch { span, steps } in stretches_of(demo, start) {

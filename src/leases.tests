@@ -1,4 +1,5 @@
 import ./frames { Frames }
+import ./generators { choppy_demo, random_demo }
 import ./picture { Shape }
 import ./sketches { Demo, Role, Sketch }
 
@@ -65,7 +66,7 @@ test "each scene has what it would alone, except for what its last frames can't 
   spare: u16,
   in_flight: InFlight,
 ) {
-  demo = each(Demo.random(seed), Demo.choppy(seed))
+  demo = each(random_demo(seed), choppy_demo(seed))
   bytes = demo.least_bytes() + each(0, Int(spare) % 4000, 1 << 40)
   roomy = demo.roomy_bytes(in_flight)
   var ledger = Ledger.new(demo, bytes, in_flight)
@@ -90,7 +91,7 @@ test "a scene opens in its turn if there's room for it and the others in flight,
   seed: u32,
   in_flight: InFlight,
 ) {
-  demo = each(Demo.random(seed), Demo.choppy(seed))
+  demo = each(random_demo(seed), choppy_demo(seed))
   (roomy, unneeded) = (demo.roomy_bytes(in_flight), each(0, 1 << 20))
   var ledger = Ledger.new(demo, roomy + unneeded, in_flight)
   for frame in 0..demo.frames {
@@ -105,7 +106,7 @@ test "a scene never waits for a buffer or a spare that fits beside what the earl
   spare: u16,
   in_flight: InFlight,
 ) {
-  demo = each(Demo.random(seed), Demo.choppy(seed))
+  demo = each(random_demo(seed), choppy_demo(seed))
   bytes = demo.least_bytes() + Int(spare) % each(200, 8000)
   var ledger = Ledger.new(demo, bytes, in_flight)
   for frame in 0..demo.frames {
@@ -133,7 +134,7 @@ test "away from cuts, a buffer that has a spare on one budget has one on every l
   seed: u32,
   in_flight: InFlight,
 ) {
-  demo = each(Demo.random(seed), Demo.choppy(seed))
+  demo = each(random_demo(seed), choppy_demo(seed))
   var bytes = demo.least_bytes(), had_spare = Set<(Int, Int)>()
   for step in 0..12 {
     bytes += (4 + 4 * (seed % 7)) << (step / 2)
@@ -157,7 +158,7 @@ const draw = Sketch { roles: [:overwrite, :ignore, :ignore, :ignore] }
 
 test "scenes of one frame that draw the same buffer keep its spares from each to the next" {
   var demo = Demo.of(List.filled(9, draw), frames: 9)
-  for start, edit part in demo.parts { part.during = Frames { start, end: start + 1 } }
+  for start, edit pass in demo.passes { pass.during = Frames { start, end: start + 1 } }
   copies = each(1..=6)
   var ledger = Ledger.new(demo, 24 * copies, 4)
   for frame in 0..5 {
@@ -189,8 +190,8 @@ test "only an overwritten buffer gets spares, and a zoomer needs two copies" {
 test "a pass's frames may be as far off as an Int allows" {
   (low, high) = (Int.min_value(), Int.max_value())
   var demo = Demo.of([draw, draw])
-  demo.parts[0].during = Frames { start: low, end: high }
-  demo.parts[1].during = Frames { start: high, end: low }
+  demo.passes[0].during = Frames { start: low, end: high }
+  demo.passes[1].during = Frames { start: high, end: low }
   in_flight = each(1, 5, Size.largest())
   leases = Leases.new(Lives.of(demo.sequence(), 0, none), 24, in_flight)
   expect leases.demand(0, leases.lives.spans[0]).most == in_flight - 1
@@ -202,7 +203,7 @@ test "a zoomer's second copy isn't counted again among the spares for the cut af
 
 test "spares for a cut are given up with the scene that had a use for them" {
   var demo = Demo.one_frame_each([:overwrite, :read, :read])
-  demo.parts.append(List.filled(3, demo.parts[0]))
+  demo.passes.append(List.filled(3, demo.passes[0]))
   var ledger = Ledger.new(demo, 1000, 3)
   expect ledger.copies[1] == 4
   ledger.show()

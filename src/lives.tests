@@ -1,3 +1,4 @@
+import ./generators { choppy_demo, random_demo }
 import ./sketches { Demo, Role }
 
 // Returns the lives of a buffer that has each of these roles for one frame.
@@ -24,7 +25,7 @@ test "a buffer that no frame uses has an empty life" {
 }
 
 test "a buffer has one life in each frame in which it counts, and none in any other" (seed: u32) {
-  demo = each(Demo.random(seed), Demo.choppy(seed))
+  demo = each(random_demo(seed), choppy_demo(seed))
   lives = Lives.of(demo.sequence(), demo.screen, demo.frames)
   for frame in 0..demo.frames + 2 {
     alive = lives.all.filter(life => life.span.start <= frame < life.span.end)

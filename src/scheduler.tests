@@ -1,7 +1,8 @@
 import random
 import ./frames { Frames }
+import ./generators { Choices, choppy_demo, random_demo, small_demo }
 import ./plain_scheduler as plain
-import ./sketches { Demo, Name, Role, Sketch, Sketches }
+import ./sketches { Demo, Role, Sketch }
 
 // A frame and a step. It also stands for the pixels which that task wrote.
 type Turn = (Int, Int)
@@ -36,8 +37,8 @@ type Rig {
   shown: Size = 0,
 }
 
-fn Rig.new(sketches: [Sketch], screen: Name, spare_bytes: Size, frames_in_flight: Size) -> Rig {
-  Rig.of(Demo.of(sketches, screen), spare_bytes, frames_in_flight)
+fn Rig.new(sketches: [Sketch], spare_bytes: Size, frames_in_flight: Size) -> Rig {
+  Rig.of(Demo.of(sketches), spare_bytes, frames_in_flight)
 }
 
 fn Rig.of(demo: Demo, spare_bytes: Size, frames_in_flight: Size) -> Rig {
@@ -60,20 +61,20 @@ fn Rig.of(demo: Demo, spare_bytes: Size, frames_in_flight: Size) -> Rig {
 fn turns_of(demo: Demo) -> List<Turn> {
   var turns = List<Turn>()
   for frame in 0..demo.frames {
-    for step, part in demo.parts {
-      if part.runs_in(frame) { turns.push((frame, step)) }
+    for step, pass in demo.passes {
+      if pass.runs_in(frame) { turns.push((frame, step)) }
     }
 
-    turns.push((frame, demo.parts.size))
+    turns.push((frame, demo.passes.size))
   }
 
   turns
 }
 
-fn Rig.show_step(self) -> Size { @demo.parts.size }
+fn Rig.show_step(self) -> Size { @demo.passes.size }
 
 fn Rig.role(self, turn: Turn, buffer: Int) -> Role {
-  if @demo.parts.get(turn.1) is some(part) { return part.roles[buffer] }
+  if @demo.passes.get(turn.1) is some(pass) { return pass.roles[buffer] }
   if buffer == @demo.screen { :read } else { :ignore }
 }
 
@@ -246,14 +247,13 @@ type InFlight = Size where 1 <= it <= 4
 type Workers = Size where 1 <= it <= 5
 
 test "in any order and on any budget, each task finds the right pixels and all of them finish" (
-  sketches: Sketches,
-  screen: Name,
+  choices: Choices,
   spare: Spare,
   in_flight: InFlight,
   workers: Workers,
   seed: u32,
 ) {
-  var rig = Rig.new(sketches, screen, each(0, spare), in_flight)
+  var rig = Rig.of(small_demo(choices), each(0, spare), in_flight)
   rig.play_at_random(workers, seed)
 }
 
@@ -265,17 +265,16 @@ test "passes that run ahead and take the spares can't starve one that a loop hol
     Sketch { roles: [:overwrite, :ignore, :ignore, :ignore] },
   ]
 
-  var rig = Rig.new(sketches, :a, 24 * each(0..4), 4)
+  var rig = Rig.new(sketches, 24 * each(0..4), 4)
   rig.play_at_random(3, u32(each(0..20)))
 }
 
 test "with spares enough, a pass waits only for its pixels" (
-  sketches: Sketches,
-  screen: Name,
+  choices: Choices,
   in_flight: InFlight,
   seed: u32,
 ) {
-  var rig = Rig.new(sketches, screen, 1 << 20, in_flight)
+  var rig = Rig.of(small_demo(choices), 1 << 20, in_flight)
   rig.play_eagerly(seed)
 }
 
@@ -285,7 +284,7 @@ test "long demos with many scenes find the right pixels and finish, in any order
   in_flight: InFlight,
   workers: Workers,
 ) {
-  var rig = Rig.of(Demo.random(seed), each(0, spare % 2000), 2 * in_flight - seed % 2)
+  var rig = Rig.of(random_demo(seed), each(0, spare % 2000), 2 * in_flight - seed % 2)
   rig.play_at_random(2 * workers, seed)
 }
 
@@ -293,13 +292,13 @@ test "in a long demo with spares enough, a pass waits only for its pixels" (
   seed: u32,
   in_flight: InFlight,
 ) {
-  var rig = Rig.of(Demo.random(seed), 1 << 30, in_flight)
+  var rig = Rig.of(random_demo(seed), 1 << 30, in_flight)
   rig.play_eagerly(seed)
 }
 
 test "each spare lets one more frame be drawn at once" {
   spares = each(0..4)
-  var rig = Rig.new([Sketch { roles: [:overwrite, :ignore, :ignore, :ignore] }], :a, spares * 24, 4)
+  var rig = Rig.new([Sketch { roles: [:overwrite, :ignore, :ignore, :ignore] }], spares * 24, 4)
   rig.start_all()
   expect rig.started.keys() == List.filled_by(spares + 1, frame => (frame, 0))
 }
@@ -307,7 +306,7 @@ test "each spare lets one more frame be drawn at once" {
 test "a pass that has no spare doesn't hold up a later one that needs none" {
   draw = Sketch { roles: [:overwrite, :ignore, :ignore, :ignore] }
   other = Sketch { roles: [:ignore, :update, :ignore, :ignore] }
-  var rig = Rig.new([draw, draw, other], :a, 0, 1)
+  var rig = Rig.new([draw, draw, other], 0, 1)
   rig.start_all()
   expect rig.started.keys() == [(0, 0), (0, 2)]
 }
@@ -316,7 +315,7 @@ test "a pass gets all the spares that it needs, or none" {
   reader = Sketch { roles: [:read, :read, :ignore, :ignore] }
   both = Sketch { roles: [:overwrite, :overwrite, :ignore, :ignore] }
   one = Sketch { roles: [:ignore, :overwrite, :ignore, :ignore] }
-  var rig = Rig.new([reader, both, one], :a, 24, 1)
+  var rig = Rig.new([reader, both, one], 24, 1)
   rig.start_all()
   expect rig.started.keys() == [(0, 0), (0, 2)]
 }
@@ -344,7 +343,7 @@ test "passes that overwrite many buffers start just when the plain scheduler's d
 test "a worker that wants only a long pass leaves the brief ones" {
   draw = Sketch { roles: [:overwrite, :ignore, :ignore, :ignore] }
   reader = Sketch { roles: [:read, :ignore, :ignore, :ignore] }
-  var rig = Rig.new([draw, reader, reader], :a, 0, 1)
+  var rig = Rig.new([draw, reader, reader], 0, 1)
   rig.scheduler.set_length(1, :brief)
   expect rig.start_pass()
   rig.finish(0)
@@ -354,9 +353,9 @@ test "a worker that wants only a long pass leaves the brief ones" {
 }
 
 test "the memory of a buffer whose scene is over is used again, but isn't a spare" {
-  early = Sketch { roles: [:ignore, :overwrite, :ignore, :ignore], timing: :first_only }
-  late = Sketch { roles: [:ignore, :ignore, :overwrite, :ignore], timing: :from_third }
-  var rig = Rig.new([early, late], :a, 0, 2)
+  early = Sketch { roles: [:ignore, :overwrite, :ignore, :ignore], during: Frames { end: 1 } }
+  late = Sketch { roles: [:ignore, :ignore, :overwrite, :ignore], during: Frames { start: 2 } }
+  var rig = Rig.new([early, late], 0, 2)
   while not rig.scheduler.is_done() {
     rig.start_all()
     expect rig.running.count(task => task.step == 1) <= 1
@@ -371,20 +370,20 @@ test "a scene that begins late and then ends hands its memory to the next, and n
   copier = Sketch { roles: [:update, :read, :ignore, :ignore] }
   next = Sketch { roles: [:ignore, :ignore, :overwrite, :ignore] }
   var demo = Demo.of([once, copier, next], frames: 8)
-  demo.parts[0].during = Frames { start: 2, end: 3 }
-  demo.parts[1].during = Frames { start: 2, end: 5 }
-  demo.parts[2].during = Frames { start: each(3, 5), end: 7 }
+  demo.passes[0].during = Frames { start: 2, end: 3 }
+  demo.passes[1].during = Frames { start: 2, end: 5 }
+  demo.passes[2].during = Frames { start: each(3, 5), end: 7 }
   var rig = Rig.of(demo, each(0, 24), each(1, 3, 8))
   rig.play_at_random(3, u32(each(0..10)))
 }
 
 // Frame 0 draws b, which is still running, and frame 1 draws c. Both of them write d.
 fn at_a_cut(spare_bytes: Size) -> Rig {
-  draw_b = Sketch { roles: [:ignore, :overwrite, :ignore, :ignore], timing: :first_only }
+  draw_b = Sketch { roles: [:ignore, :overwrite, :ignore, :ignore], during: Frames { end: 1 } }
   draw_c = Sketch { roles: [:ignore, :ignore, :overwrite, :ignore] }
   write_d = Sketch { roles: [:ignore, :ignore, :ignore, each(Role.update, :overwrite, :zoom)] }
   var demo = Demo.of([draw_b, draw_c, write_d], frames: 2)
-  demo.parts[1].during = Frames { start: 1 }
+  demo.passes[1].during = Frames { start: 1 }
   var rig = Rig.of(demo, spare_bytes, 2)
   rig.start_all()
   rig.finish(1)
@@ -412,7 +411,7 @@ test "with a cut at most frames, any budget from the smallest up plays to the en
   in_flight: InFlight,
   workers: Workers,
 ) {
-  var rig = Rig.of(Demo.choppy(seed), each(0, spare), 2 * in_flight - seed % 2)
+  var rig = Rig.of(choppy_demo(seed), each(0, spare), 2 * in_flight - seed % 2)
   rig.play_at_random(2 * workers, seed)
 }
 
@@ -420,7 +419,7 @@ test "with just room for the scenes in flight and their spares, a pass waits onl
   seed: u32,
   in_flight: InFlight,
 ) {
-  demo = each(Demo.random(seed), Demo.choppy(seed))
+  demo = each(random_demo(seed), choppy_demo(seed))
   var rig = Rig.of(demo, demo.roomy_bytes(in_flight) - demo.least_bytes(), in_flight)
   rig.play_eagerly(seed)
 }

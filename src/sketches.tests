@@ -1,18 +1,9 @@
-// Generates sequences for tests, and has the plain way of running one.
+// Demos for tests, given by what each pass does to each buffer.
 
-import random
 import ./excerpt { Excerpt }
 import ./frames { Frames }
 import ./picture { Canvas, Picture, Pixel, Shape }
 import ./sequence { Pass, Sequence }
-
-// With so few buffers, passes often clash. Three have the same area, and so share their spares.
-pub table Name | width: Size | height: Size {
-  a            | 2           | 3
-  b            | 2           | 3
-  c            | 3           | 2
-  d            | 1           | 2
-}
 
 pub table Role | reads: Bool | overwrites: Bool | updates: Bool {
   ignore       | false       | false            | false
@@ -22,39 +13,15 @@ pub table Role | reads: Bool | overwrites: Bool | updates: Bool {
   zoom         | true        | true             | false
 }
 
-pub type Timing = always | first_only | from_third
-
-// A pass, with what it does to each buffer.
-pub data Sketch { roles: [Role; 4], timing: Timing = :always }
-
-pub type Sketches = List<Sketch> where it.size <= 6
-
-pub fn Sketch.runs_in(self, frame: Int) -> Bool {
-  match @timing {
-    :always => true
-    :first_only => frame == 0
-    :from_third => frame >= 2
-  }
-}
-
-// Any number of buffers and passes. Sketches are the small ones, which shrink well.
-pub data Demo { shapes: List<Shape>, parts: List<Part>, screen: Size, frames: Size }
-
 // A pass, with a role for each buffer.
-pub data Part { roles: List<Role>, during: Frames }
+pub data Sketch { roles: List<Role>, during: Frames = Frames {} }
 
-pub fn Demo.of(sketches: [Sketch], screen: Name = :a, frames: Size = 5) -> Demo {
-  shapes = Name.all.map(name => Shape { width: name.width, height: name.height })
-  parts = sketches.map(sketch => Part {
-    roles: copy sketch.roles[..],
-    during: match sketch.timing {
-      :always => Frames {}
-      :first_only => Frames { end: 1 }
-      :from_third => Frames { start: 2 }
-    },
-  })
+pub data Demo { shapes: List<Shape>, passes: List<Sketch>, screen: Size, frames: Size }
 
-  Demo { shapes, parts, screen: Int(screen), frames }
+// Returns a demo with the buffers a to d. Three have the same area, and so share their spares.
+pub fn Demo.of(passes: [Sketch], screen: Size = 0, frames: Size = 5) -> Demo {
+  shapes = [(2, 3), (2, 3), (3, 2), (1, 2)].map(((width, height)) => Shape { width, height })
+  Demo { shapes, passes, screen, frames }
 }
 
 // Returns a demo with a frame for each role, in which one pass gives buffer b that role.
@@ -62,7 +29,7 @@ pub fn Demo.one_frame_each(roles: [Role]) -> Demo {
   var demo = Demo.of([], frames: roles.size)
   for start, role in roles {
     during = Frames { start, end: start + 1 }
-    demo.parts.push(Part { roles: [:ignore, role, :ignore, :ignore], during })
+    demo.passes.push(Sketch { roles: [:ignore, role, :ignore, :ignore], during })
   }
 
   demo
@@ -71,13 +38,13 @@ pub fn Demo.one_frame_each(roles: [Role]) -> Demo {
 // Returns a demo with no passes. Buffer a is a screen of 10 by 10, and the rest have these sides.
 pub fn Demo.with_buffers(sides: List<(Size, Size)>, frames: Size) -> Demo {
   shapes = sides.map(((width, height)) => Shape { width, height })
-  Demo { shapes: [Shape { width: 10, height: 10 }] + shapes, parts: [], screen: 0, frames }
+  Demo { shapes: [Shape { width: 10, height: 10 }] + shapes, passes: [], screen: 0, frames }
 }
 
 pub fn Demo.add(edit self, uses: List<(Int, Role)>, start: Int, end: Int?) {
   var roles = List.filled(@shapes.size, Role.ignore)
   for (buffer, role) in uses { roles[buffer] = role }
-  @parts.push(Part { roles, during: Frames { start, end } })
+  @passes.push(Sketch { roles, during: Frames { start, end } })
 }
 
 pub fn Demo.display(edit self, buffer: Int, start: Int, end: Int?) {
@@ -89,66 +56,19 @@ pub fn Demo.draw(edit self, buffer: Int, start: Int, end: Int?) {
   @display(buffer, start, end)
 }
 
-// The first three share their spares, and have narrow rows, wide rows and two words of marks.
-const shapes_to_draw = [(2, 66), (33, 4), (12, 11), (2, 3), (3, 2), (1, 1)]
-
-// Returns up to 40 passes over up to 16 buffers, in scenes that begin and end at any frame. Most
-// buffers belong to one scene, so that their memory goes to others when it's over.
-pub fn Demo.random(seed: u32) -> Demo {
-  var rng = random.new(seed)
-  frames = 4 + rng.below(9)
-  var scenes: List<Frames> = [Frames {}]
-  for _ in 0..1 + rng.below(4) {
-    start = rng.below(frames + 1) - 1
-    scenes.push(Frames { start, end: if rng.below(5) == 0 { none } else { start + rng.below(5) } })
-  }
-
-  homes = List.filled_by(1 + rng.below(16), _ => rng.below(scenes.size))
-  shapes = homes.map(_ => {
-    (width, height) = shapes_to_draw[rng.below(shapes_to_draw.size)]
-    Shape { width, height }
-  })
-
-  parts = List.filled_by(rng.below(41), _ => {
-    scene = rng.below(scenes.size)
-    var roles = List.filled(shapes.size, Role.ignore)
-    for _ in 0..1 + rng.below(8) {
-      buffer = rng.below(shapes.size)
-      if homes[buffer] == scene or homes[buffer] == 0 or rng.below(20) == 0 {
-        roles[buffer] = Role.all[rng.below(Role.all.size)]
-      }
-    }
-
-    Part { roles, during: scenes[scene] }
-  })
-
-  Demo { shapes, parts, screen: rng.below(shapes.size), frames }
-}
-
-// Returns a demo with a cut at most frames, whose few buffers are often dropped and taken up again.
-pub fn Demo.choppy(seed: u32) -> Demo {
-  var rng = random.new(seed)
-  shapes = List.filled_by(2 + rng.below(5), _ => Shape { width: 1 + rng.below(3), height: 2 })
-  parts = List.filled_by(rng.below(20), _ => {
-    var roles = List.filled(shapes.size, Role.ignore)
-    for _ in 0..1 + rng.below(3) {
-      roles[rng.below(shapes.size)] = Role.all[rng.below(Role.all.size)]
-    }
-
-    start = rng.below(16)
-    Part { roles, during: Frames { start, end: start + 1 + rng.below(1 + rng.below(8)) } }
-  })
-
-  Demo { shapes, parts, screen: 0, frames: 16 }
+// Returns the same demo, with every pass in every frame.
+pub fn Demo.without_cuts(take self) -> Demo {
+  for edit pass in @passes { pass.during = Frames {} }
+  self
 }
 
 pub fn buffer_name(buffer: Int) -> Text { "{Char(u8('a' + buffer))}" }
 
-pub fn Part.buffers(self, has: fn(Role) -> Bool) -> List<Int> {
+pub fn Sketch.buffers(self, has: fn(Role) -> Bool) -> List<Int> {
   List.filled_by(@roles.size, buffer => buffer).filter(buffer => has(@roles[buffer]))
 }
 
-pub fn Part.runs_in(self, frame: Int) -> Bool {
+pub fn Sketch.runs_in(self, frame: Int) -> Bool {
   @during.start <= frame < (@during.end else Int.max_value())
 }
 
@@ -158,14 +78,14 @@ pub fn Demo.sequence(self) -> Sequence {
     sequence.add_buffer(buffer_name(at), shape.width, shape.height)
   }
 
-  for at, part in @parts {
+  for at, pass in @passes {
     sequence.add_pass(Pass {
       name: "pass {at}",
       effect: scribble(_, _, _, at),
-      reads: part.buffers(role => role.reads).map(buffer_name),
-      overwrites: part.buffers(role => role.overwrites).map(buffer_name),
-      updates: part.buffers(role => role.updates).map(buffer_name),
-      during: part.during,
+      reads: pass.buffers(role => role.reads).map(buffer_name),
+      overwrites: pass.buffers(role => role.overwrites).map(buffer_name),
+      updates: pass.buffers(role => role.updates).map(buffer_name),
+      during: pass.during,
     })
   }
 
@@ -180,9 +100,9 @@ pub fn Demo.excerpt(self, start: Size = 0) -> Excerpt {
 fn Demo.roles_in(self, buffer: Int, start: Int, end: Int) -> List<Role> {
   var roles = List<Role>()
   for frame in start..min(end, @frames) {
-    for part in @parts {
-      if part.runs_in(frame) and part.roles[buffer] is not :ignore {
-        roles.push(part.roles[buffer])
+    for pass in @passes {
+      if pass.runs_in(frame) and pass.roles[buffer] is not :ignore {
+        roles.push(pass.roles[buffer])
       }
     }
   }
@@ -213,7 +133,7 @@ pub fn Demo.bytes_in(self, frame: Int) -> Int {
 pub fn Demo.scene_around(self, frame: Int) -> (Int, Int) {
   alike = List
     .filled_by(@frames, other => other)
-    .filter(other => @parts.all(part => part.runs_in(other) == part.runs_in(frame)))
+    .filter(other => @passes.all(pass => pass.runs_in(other) == pass.runs_in(frame)))
   var start = frame, end = frame
   while alike.has(start - 1) { start -= 1 }
   while alike.has(end) { end += 1 }
@@ -307,14 +227,14 @@ pub fn Demo.frames_in_order(self) -> List<List<Pixel>> {
   var buffers = @shapes.map(shape => List.filled(shape.width * shape.height, Pixel(0)))
   var shown = List<List<Pixel>>()
   for frame in 0..@frames {
-    for at, part in @parts {
-      if not part.runs_in(frame) { continue }
+    for at, pass in @passes {
+      if not pass.runs_in(frame) { continue }
       var digest = mix(u32(frame), u32(at))
-      for buffer in part.buffers(role => role.reads) { digest = mix_all(digest, buffers[buffer]) }
+      for buffer in pass.buffers(role => role.reads) { digest = mix_all(digest, buffers[buffer]) }
 
-      overwritten = part.buffers(role => role.overwrites)
+      overwritten = pass.buffers(role => role.overwrites)
       for buffer in overwritten { buffers[buffer].fill(0) }
-      for buffer in overwritten + part.buffers(role => role.updates) {
+      for buffer in overwritten + pass.buffers(role => role.updates) {
         Shape { width, height } = @shapes[buffer]
         digest = mix(digest, 1)
         y = Int(digest) % height
@@ -326,14 +246,6 @@ pub fn Demo.frames_in_order(self) -> List<List<Pixel>> {
   }
 
   shown
-}
-
-pub fn sequence_of(sketches: [Sketch]) -> Sequence { Demo.of(sketches).sequence() }
-
-pub fn least_bytes(sketches: [Sketch]) -> Size { Demo.of(sketches).least_bytes() }
-
-pub fn frames_in_order(sketches: [Sketch], screen: Name, frames: Size) -> List<List<Pixel>> {
-  Demo.of(sketches, screen, frames).frames_in_order()
 }
 
 // Depends on every pixel that it's given, and draws just one row of each output, so that a stale

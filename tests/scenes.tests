@@ -60,7 +60,7 @@ test "the frames are the same when a scene starts on memory that the one before 
   var demo = Demo.with_buffers([(100, 100), (each(90, 100, 200), 100)], frames: 20)
   demo.draw(b, 0, 10)
   demo.draw(c, 10, 20)
-  demo.parts[0].roles[b] = each(:overwrite, :zoom)
+  demo.passes[0].roles[b] = each(:overwrite, :zoom)
   bytes = each(80_400, 120_400, 170_000)
   played = play(demo.sequence(), 20, bytes)
   expect played.state == demo.frames_in_order() and played.trace.memory_bytes <= bytes

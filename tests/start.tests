@@ -5,6 +5,7 @@ import overlap {
 }
 import sim
 import tasks
+import ../src/generators { choppy_demo, random_demo }
 import ../src/sketches { Demo, buffer_name }
 
 const far = 1_000_000_000_000
@@ -187,7 +188,7 @@ test "from any start, and on any budget that's enough, the frames are the whole 
   workers: Few,
   in_flight: Few,
 ) {
-  demo = each(Demo.random(seed), Demo.choppy(seed))
+  demo = each(random_demo(seed), choppy_demo(seed))
   budget = demo.least_bytes() + each(0, spare % 2000)
   (frames, whole) = (demo.frames_in_order(), play_from(demo, 0, budget).trace)
   for start in 1..=demo.frames {
