@@ -2,6 +2,7 @@ import random
 import sim
 import tasks
 import ./src/generators { Choices, random_demo, small_demo }
+import ./src/model
 import ./src/player
 import ./src/sketches { Demo, Sketch, buffer_name }
 
@@ -11,12 +12,15 @@ type Few = Size where 1 <= it <= 4
 data Broken { frame: Int }
 
 // A fresh picture, a zoomer that's fed by it, a trail that's updated in place, and a mix of them.
-const with_feedback: List<Sketch> = [
-  Sketch { roles: [:ignore, :overwrite, :ignore, :ignore] },
-  Sketch { roles: [:ignore, :read, :zoom, :ignore] },
-  Sketch { roles: [:ignore, :read, :ignore, :update] },
-  Sketch { roles: [:overwrite, :ignore, :read, :read] },
-]
+const with_feedback = Demo.of(
+  [
+    Sketch { roles: [:ignore, :overwrite, :ignore, :ignore] },
+    Sketch { roles: [:ignore, :read, :zoom, :ignore] },
+    Sketch { roles: [:ignore, :read, :ignore, :update] },
+    Sketch { roles: [:overwrite, :ignore, :read, :read] },
+  ],
+  frames: 6,
+)
 
 const roomy = Options { screen: "a", budget_bytes: 1000, frames: 6, workers: 3 }
 
@@ -26,19 +30,13 @@ fn keep_pixels(edit shown: List<List<Pixel>>, frame: Frame) -> Flow {
   :go_on
 }
 
-fn frames_played(sketches: [Sketch], options: Options) -> List<List<Pixel>> {
-  play(Demo.of(sketches).sequence(), options, List<List<Pixel>>(), keep_pixels).state
+fn frames_played(demo: Demo, options: Options) -> List<List<Pixel>> {
+  play(demo.sequence(), options, List<List<Pixel>>(), keep_pixels).state
 }
 
 // On a test's clock every pass is brief, and so most run on one worker. This spreads them all.
-fn frames_spread(sketches: [Sketch], options: Options) -> List<List<Pixel>> {
-  player.play(
-    Demo.of(sketches).sequence(),
-    options,
-    List<List<Pixel>>(),
-    keep_pixels,
-    brief_limit: 0s,
-  ).state
+fn frames_spread(demo: Demo, options: Options) -> List<List<Pixel>> {
+  player.play(demo.sequence(), options, List<List<Pixel>>(), keep_pixels, brief_limit: 0s).state
 }
 
 test "any sequence gives the frames of its passes in order" (
@@ -48,10 +46,10 @@ test "any sequence gives the frames of its passes in order" (
   frames_in_flight: Few,
 ) {
   demo = small_demo(choices)
-  (screen, budget_bytes) = (buffer_name(demo.screen), demo.least_bytes() + spare)
+  (screen, budget_bytes) = (buffer_name(demo.screen), model.least_bytes(demo) + spare)
   options = Options { screen, budget_bytes, frames: 5, workers, frames_in_flight }
-  expect frames_played(demo.passes, options) == demo.frames_in_order()
-  expect frames_spread(demo.passes, options) == demo.frames_in_order()
+  expect frames_played(demo, options) == model.frames_in_order(demo)
+  expect frames_spread(demo, options) == model.frames_in_order(demo)
 }
 
 fn frames_of(
@@ -63,7 +61,7 @@ fn frames_of(
 ) -> List<List<Pixel>> {
   options = Options {
     screen: buffer_name(demo.screen),
-    budget_bytes: demo.least_bytes() + spare,
+    budget_bytes: model.least_bytes(demo) + spare,
     frames: demo.frames,
     workers,
     frames_in_flight: in_flight,
@@ -80,14 +78,11 @@ test "a long demo with many scenes gives the frames of its passes in order" (
 ) {
   demo = random_demo(seed)
   expect frames_of(demo, each(0, spare % 2000), workers, in_flight, each(0s, 50us))
-    == demo.frames_in_order()
+    == model.frames_in_order(demo)
 }
 
 test "however the threads take turns, with few spares or none, the frames are the same" {
-  options = Options {
-    ..roomy,
-    budget_bytes: Demo.of(with_feedback).least_bytes() + each(0, 24, 1000),
-  }
+  options = Options { ..roomy, budget_bytes: model.least_bytes(with_feedback) + each(0, 24, 1000) }
 
   is_spread = each(false, true)
   shown = simulate(only: [], () => {
@@ -98,7 +93,7 @@ test "however the threads take turns, with few spares or none, the frames are th
     }
   })
 
-  expect shown == Demo.of(with_feedback, frames: 6).frames_in_order()
+  expect shown == model.frames_in_order(with_feedback)
 }
 
 // Time passes whenever it's read, by a step that's usually brief and now and then long.
@@ -118,28 +113,27 @@ test "however the threads take turns and whatever the passes take, the demo play
   workers: Few,
   in_flight: Few,
 ) {
-  demo = Demo.of(with_feedback, frames: 8)
+  demo = Demo { ..with_feedback, frames: 8 }
   with Clock = UnevenClock { rng: random.new(seed), time: Clock.monotonic() } {
     shown = simulate(only: [], () => frames_of(demo, 24 * (seed % 3), workers, in_flight, 50us))
-    expect shown == demo.frames_in_order()
+    expect shown == model.frames_in_order(demo)
   }
 }
 
 test "the defaults play too, as do no frames and no passes" {
   expect frames_played(with_feedback, Options { screen: "c", budget_bytes: 1000, frames: 3 })
-    == Demo.of(with_feedback, screen: 2, frames: 3).frames_in_order()
+    == model.frames_in_order(Demo { ..with_feedback, screen: 2, frames: 3 })
   expect frames_played(with_feedback, Options { ..roomy, frames: 0 }).is_empty()
-  expect frames_played([], Options { ..roomy, screen: "d", frames: 2 }) == [[0, 0], [0, 0]]
+  expect frames_played(Demo.of([]), Options { ..roomy, screen: "d", frames: 2 }) == [[0, 0], [0, 0]]
 }
 
 test "a picture that show keeps isn't drawn over" {
-  played = play(Demo.of(with_feedback).sequence(), roomy, List<Picture>(), (edit kept, frame) => {
+  played = play(with_feedback.sequence(), roomy, List<Picture>(), (edit kept, frame) => {
     kept.push(frame.picture)
     :go_on
   })
 
-  expect played.state.map(picture => copy picture.pixels())
-    == Demo.of(with_feedback, frames: 6).frames_in_order()
+  expect played.state.map(picture => copy picture.pixels()) == model.frames_in_order(with_feedback)
 }
 
 fn swap_and_draw(_frame: Int, _inputs: [Picture], edit outputs: [Canvas]) {
@@ -187,15 +181,10 @@ test "a pass may read a buffer twice" {
 
 test "show can stop an endless sequence" {
   played = simulate(only: [], () => {
-    play(
-      Demo.of(with_feedback).sequence(),
-      Options { ..roomy, frames: none },
-      0,
-      (edit count, frame) => {
-        count += 1
-        if frame.number == 3 { :stop } else { :go_on }
-      },
-    )
+    play(with_feedback.sequence(), Options { ..roomy, frames: none }, 0, (edit count, frame) => {
+      count += 1
+      if frame.number == 3 { :stop } else { :go_on }
+    })
   })
 
   expect played.state == 4
@@ -203,21 +192,16 @@ test "show can stop an endless sequence" {
 
 test "a failure in show ends the playing" {
   expect simulate(only: [], () => {
-    play(
-      Demo.of(with_feedback).sequence(),
-      Options { ..roomy, frames: none },
-      0,
-      (edit _, frame) => {
-        if frame.number == 2 { fail Broken { frame: frame.number } }
-        :go_on
-      },
-    )
+    play(with_feedback.sequence(), Options { ..roomy, frames: none }, 0, (edit _, frame) => {
+      if frame.number == 2 { fail Broken { frame: frame.number } }
+      :go_on
+    })
   }) fails Broken { frame: 2 }
 }
 
 test "a deadline ends the playing, and says so" {
   expect tasks.limit_waits(1s, () => {
-    play(Demo.of(with_feedback).sequence(), Options { ..roomy, frames: none }, 0, (edit _, _) => {
+    play(with_feedback.sequence(), Options { ..roomy, frames: none }, 0, (edit _, _) => {
       _ = tasks.sleep(300ms)
       :go_on
     })
@@ -228,16 +212,11 @@ test "frames keep to the interval, and a late one isn't followed by a burst" {
   sim.set_max_delay(0ms)
   start = Clock.monotonic()
   options = Options { ..roomy, interval: 20ms }
-  played = play(
-    Demo.of(with_feedback).sequence(),
-    options,
-    List<Duration>(),
-    (edit times, frame) => {
-      times.push(Clock.monotonic() - start)
-      _ = tasks.sleep(if frame.number == 2 { 70ms } else { 5ms })
-      :go_on
-    },
-  )
+  played = play(with_feedback.sequence(), options, List<Duration>(), (edit times, frame) => {
+    times.push(Clock.monotonic() - start)
+    _ = tasks.sleep(if frame.number == 2 { 70ms } else { 5ms })
+    :go_on
+  })
 
   expect played.state == [0ms, 20ms, 40ms, 110ms, 130ms, 150ms]
 }
@@ -260,7 +239,7 @@ fn times_with_stall(from: Duration, stall: Duration) -> List<Duration> {
   start = Clock.monotonic()
   with Clock = StallingClock { from: start + from, stall } {
     options = Options { ..roomy, interval: 20ms }
-    played = play(Demo.of(with_feedback).sequence(), options, List<Duration>(), (edit times, _) => {
+    played = play(with_feedback.sequence(), options, List<Duration>(), (edit times, _) => {
       times.push(Clock.monotonic() - start)
       :go_on
     })
@@ -295,8 +274,8 @@ test "a deadline ends the wait for a frame's turn" {
 }
 
 // Showing is slow here, so the workers get as far ahead as they can.
-fn trace_of(sketches: [Sketch], options: Options) -> Trace {
-  played = play(Demo.of(sketches).sequence(), options, 0, (edit _, _) => {
+fn trace_of(demo: Demo, options: Options) -> Trace {
+  played = play(demo.sequence(), options, 0, (edit _, _) => {
     _ = tasks.sleep(10ms)
     :go_on
   })
@@ -306,7 +285,7 @@ fn trace_of(sketches: [Sketch], options: Options) -> Trace {
 
 fn draw_nothing(_frame: Int, _inputs: [Picture], edit _outputs: [Canvas]) {}
 
-const redraw: List<Sketch> = [Sketch { roles: [:overwrite, :ignore, :ignore, :ignore] }]
+const redraw = Demo.of([Sketch { roles: [:overwrite, :ignore, :ignore, :ignore] }])
 
 test "the trace lists the passes of the last frames, in the order they were written" {
   trace = simulate(only: [], () => trace_of(redraw, Options { ..roomy, traced_frames: 2 }))
@@ -321,9 +300,9 @@ test "the trace says when a buffer was renamed, and when there was no spare" {
   renaming = trace_of(redraw, roomy)
   expect renaming.events[2] is Event { frame: 1, renamed: ["a"], lacked_spare: none, .. }
 
-  waiting = trace_of(redraw, Options { ..roomy, budget_bytes: Demo.of(redraw).least_bytes() + 23 })
+  waiting = trace_of(redraw, Options { ..roomy, budget_bytes: model.least_bytes(redraw) + 23 })
   expect waiting.events[2] is Event { frame: 1, renamed: [], lacked_spare: "a", .. }
-  expect waiting.memory_bytes == Demo.of(redraw).least_bytes()
+  expect waiting.memory_bytes == model.least_bytes(redraw)
 }
 
 test "a texture that's loaded once leaves the spares to the screen" {
@@ -356,7 +335,7 @@ test "a texture that's loaded once leaves the spares to the screen" {
 
 test "no spares are planned for frames that will never be played" {
   options = Options { ..roomy, budget_bytes: 100_000, frames: 3, frames_in_flight: 1 << 40 }
-  expect trace_of(redraw, options).memory_bytes == Demo.of(redraw).least_bytes() + 2 * 24
+  expect trace_of(redraw, options).memory_bytes == model.least_bytes(redraw) + 2 * 24
 }
 
 test "however large the budget, just what the scenes in flight could use is set aside" (
@@ -367,17 +346,17 @@ test "however large the budget, just what the scenes in flight could use is set 
   if each(false, true) { demo = demo.without_cuts() }
 
   frames_in_flight = in_flight * each(1, 4)
-  alone = List.filled_by(demo.frames, frame => demo.usable_bytes(frame, frames_in_flight))
+  alone = List.filled_by(demo.frames, frame => model.usable_bytes(demo, frame, frames_in_flight))
 
   // The two bounds are the same if only one scene is ever in flight.
   screen = buffer_name(demo.screen)
   options = Options { screen, budget_bytes: 1 << 40, frames: demo.frames, frames_in_flight }
   trace = play(demo.sequence(), options, 0, (edit _, _) => :go_on).trace
-  expect (alone.max() else 0) <= trace.memory_bytes <= demo.roomy_bytes(frames_in_flight)
+  expect (alone.max() else 0) <= trace.memory_bytes <= model.roomy_bytes(demo, frames_in_flight)
 }
 
 test "the trace says which pass another waited for" {
-  trail: List<Sketch> = [Sketch { roles: [:update, :ignore, :ignore, :ignore] }]
+  trail = Demo.of([Sketch { roles: [:update, :ignore, :ignore, :ignore] }])
   expect trace_of(trail, roomy).events[2].awaited
     == Awaited { pass: "(show)", frame: 0, buffer: "a" }
 }
@@ -399,7 +378,7 @@ test "options that can't be met are refused" {
 }
 
 test "a program can ask for the smallest budget, unless its screen is unknown" {
-  sequence = Demo.of(with_feedback).sequence()
+  sequence = with_feedback.sequence()
   expect smallest_budget(sequence, "a")
     == SmallestBudget { bytes: 104, frame: 0, buffers: ["a", "b", "c", "d"] }
   expect smallest_budget(sequence, "a", 0) == SmallestBudget { bytes: 0, frame: none, buffers: [] }

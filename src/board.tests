@@ -1,6 +1,7 @@
 import random
 import ./crew
 import ./generators { random_demo }
+import ./model
 import ./sketches { Demo, Sketch }
 import ./trace { Event, Trace }
 
@@ -130,7 +131,7 @@ fn Studio.new(
   wake_time: Duration,
 ) -> Studio {
   excerpt = demo.excerpt()
-  scheduler = Scheduler.new(excerpt, demo.least_bytes() + spare, in_flight)
+  scheduler = Scheduler.new(excerpt, model.least_bytes(demo) + spare, in_flight)
   all = List.filled_by(workers + 1, _ => Notify.new())
   bells = Bells { workers: all[..workers], presenter: all[workers] }
   now = Clock.monotonic()
@@ -287,7 +288,7 @@ fn trace_of(
   time_of: fn(Size, Size) -> Duration,
   interval: Duration = 0s,
 ) -> Trace {
-  var studio = Studio.new(demo, budget - demo.least_bytes(), 4, 6, 50us)
+  var studio = Studio.new(demo, budget - model.least_bytes(demo), 4, 6, 50us)
   origin = studio.now
   studio.interval = interval
   studio.play(time_of)
@@ -377,7 +378,7 @@ test "a scene's spares follow as the frames before it are shown" {
 test "a zoomer keeps both of its copies from the next scene, and no more" {
   var demo = two_scenes(100)
   demo.passes[0].roles[1] = :zoom
-  expect demo.least_bytes() == 80_400 and not overlaps_at_cut(demo, each(80_400, 120_399))
+  expect model.least_bytes(demo) == 80_400 and not overlaps_at_cut(demo, each(80_400, 120_399))
   expect overlaps_at_cut(demo, 120_400)
 }
 

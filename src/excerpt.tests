@@ -1,5 +1,6 @@
 import ./frames { Stretch }
 import ./generators { choppy_demo, random_demo }
+import ./model
 import ./needs
 import ./sketches { Demo }
 
@@ -75,7 +76,7 @@ test "from the start on, an excerpt's frames are the demo's" (seed: u32) {
 
 test "an excerpt needs no more memory than the whole demo" (seed: u32) {
   demo = each(random_demo(seed), choppy_demo(seed))
-  least = demo.least_bytes()
+  least = model.least_bytes(demo)
   for start in 0..=demo.frames {
     Excerpt { sequence, frames, .. } = demo.excerpt(start)
     expect needs.smallest_budget(sequence, demo.screen, frames).bytes <= least

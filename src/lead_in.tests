@@ -1,4 +1,5 @@
 import ./generators { choppy_demo, random_demo }
+import ./model
 import ./scheduler { Scheduler, Task }
 import ./sketches { Demo, Role }
 
@@ -88,7 +89,7 @@ fn plain_walk(demo: Demo, start: Size) -> Walk {
       wanted.extend(pass.buffers(role => role.reads or role.updates))
     }
 
-    depth = min(demo.scene_around(frame).1, start) - frame
+    depth = min(model.scene_around(demo, frame).1, start) - frame
     if wanted != after and depth > demo.passes.count(pass => pass.runs_in(frame)) + 1 {
       walk.is_unsettled = true
     }
@@ -101,7 +102,7 @@ fn plain_walk(demo: Demo, start: Size) -> Walk {
 fn scheduled_before(demo: Demo, start: Size) -> Set<(Int, Int)> {
   excerpt = demo.excerpt(start)
   numbering = excerpt.numbering
-  var scheduler = Scheduler.new(excerpt, demo.least_bytes(), frames_in_flight: 3)
+  var scheduler = Scheduler.new(excerpt, model.least_bytes(demo), frames_in_flight: 3)
   var passes = Set<(Int, Int)>()
   while scheduler.frames_shown < numbering.lead_in {
     id = scheduler.next_show() else scheduler.next_pass() else panic("the oldest task can start")

@@ -1,5 +1,6 @@
 import ./frames { Frames }
 import ./generators { choppy_demo, random_demo }
+import ./model
 import ./picture { Shape }
 import ./sketches { Demo, Role, Sketch }
 
@@ -49,14 +50,15 @@ fn Ledger.spares_in(self, buffer: Size, frame: Int) -> Int {
 
 // The copies that each buffer would have in a frame, if its scene were all that there was to plan.
 fn copies_alone(demo: Demo, frame: Int, bytes: Size, in_flight: Size) -> List<Int> {
-  (start, end) = demo.scene_around(frame)
+  (start, end) = model.scene_around(demo, frame)
   demands = List.filled_by(demo.shapes.size, buffer => Demand {
     bytes: 4 * demo.shapes[buffer].area(),
-    most: demo.pictures_at_once(buffer, in_flight, start, end) - demo.count_of(buffer, frame),
+    most: model.pictures_at_once(demo, buffer, in_flight, start, end)
+      - model.count_of(demo, buffer, frame),
   })
 
-  shares = budget.divide(bytes - demo.bytes_in(frame), demands)
-  List.filled_by(shares.size, buffer => demo.count_of(buffer, frame) + shares[buffer].copies)
+  shares = budget.divide(bytes - model.bytes_in(demo, frame), demands)
+  List.filled_by(shares.size, buffer => model.count_of(demo, buffer, frame) + shares[buffer].copies)
 }
 
 type InFlight = Size where 1 <= it <= 6
@@ -67,16 +69,21 @@ test "each scene has what it would alone, except for what its last frames can't 
   in_flight: InFlight,
 ) {
   demo = each(random_demo(seed), choppy_demo(seed))
-  bytes = demo.least_bytes() + each(0, Int(spare) % 4000, 1 << 40)
-  roomy = demo.roomy_bytes(in_flight)
+  bytes = model.least_bytes(demo) + each(0, Int(spare) % 4000, 1 << 40)
+  roomy = model.roomy_bytes(demo, in_flight)
   var ledger = Ledger.new(demo, bytes, in_flight)
   for frame in 0..demo.frames {
     expect ledger.leases.opened > frame
     alone = copies_alone(demo, frame, bytes, in_flight)
-    end = demo.scene_around(frame).1
+    end = model.scene_around(demo, frame).1
     is_at_cut = end < min(frame + in_flight, demo.frames) and bytes < roomy
     for buffer, copies in alone {
-      kept = if is_at_cut { min(copies, demo.copies_kept(buffer, frame, end)) } else { copies }
+      kept = if is_at_cut {
+        min(copies, model.copies_kept(demo, buffer, frame, end))
+      } else {
+        copies
+      }
+
       expect ledger.copies[buffer] >= kept
       if ledger.leases.opened == end { expect ledger.copies[buffer] == kept }
     }
@@ -92,7 +99,7 @@ test "a scene opens in its turn if there's room for it and the others in flight,
   in_flight: InFlight,
 ) {
   demo = each(random_demo(seed), choppy_demo(seed))
-  (roomy, unneeded) = (demo.roomy_bytes(in_flight), each(0, 1 << 20))
+  (roomy, unneeded) = (model.roomy_bytes(demo, in_flight), each(0, 1 << 20))
   var ledger = Ledger.new(demo, roomy + unneeded, in_flight)
   for frame in 0..demo.frames {
     expect ledger.room >= unneeded
@@ -107,18 +114,25 @@ test "a scene never waits for a buffer or a spare that fits beside what the earl
   in_flight: InFlight,
 ) {
   demo = each(random_demo(seed), choppy_demo(seed))
-  bytes = demo.least_bytes() + Int(spare) % each(200, 8000)
+  bytes = model.least_bytes(demo) + Int(spare) % each(200, 8000)
   var ledger = Ledger.new(demo, bytes, in_flight)
   for frame in 0..demo.frames {
     opened = ledger.leases.opened
     if opened < min(frame + in_flight, demo.frames) {
-      expect demo.bytes_of(buffer => demo.copies_at_cut(buffer, frame, opened)) > bytes
+      expect model.bytes_of(demo, buffer => model.copies_at_cut(demo, buffer, frame, opened))
+        > bytes
     } else {
-      cut = max(frame, demo.scene_around(opened - 1).0)
+      cut = max(frame, model.scene_around(demo, opened - 1).0)
       alone = copies_alone(demo, cut, bytes, in_flight)
-      due = List.filled_by(alone.size, buffer => alone[buffer] - demo.count_of(buffer, cut))
-      taken = demo.bytes_of(buffer => {
-        demo.copies_at_cut(buffer, frame, cut, min(ledger.spares_in(buffer, cut), due[buffer]))
+      due = List.filled_by(alone.size, buffer => alone[buffer] - model.count_of(demo, buffer, cut))
+      taken = model.bytes_of(demo, buffer => {
+        model.copies_at_cut(
+          demo,
+          buffer,
+          frame,
+          cut,
+          min(ledger.spares_in(buffer, cut), due[buffer]),
+        )
       })
 
       for buffer, shape in demo.shapes {
@@ -135,12 +149,12 @@ test "away from cuts, a buffer that has a spare on one budget has one on every l
   in_flight: InFlight,
 ) {
   demo = each(random_demo(seed), choppy_demo(seed))
-  var bytes = demo.least_bytes(), had_spare = Set<(Int, Int)>()
+  var bytes = model.least_bytes(demo), had_spare = Set<(Int, Int)>()
   for step in 0..12 {
     bytes += (4 + 4 * (seed % 7)) << (step / 2)
     var ledger = Ledger.new(demo, bytes, in_flight), has_spare = Set<(Int, Int)>()
     for frame in 0..demo.frames {
-      if demo.scene_around(frame).1 >= frame + in_flight {
+      if model.scene_around(demo, frame).1 >= frame + in_flight {
         for buffer in 0..demo.shapes.size {
           if ledger.spares_in(buffer, frame) > 0 { has_spare.add((frame, buffer)) }
         }

@@ -1,4 +1,5 @@
 import ./generators { choppy_demo, random_demo }
+import ./model
 import ./sketches { Demo, Role }
 
 // Returns the lives of a buffer that has each of these roles for one frame.
@@ -29,6 +30,6 @@ test "a buffer has one life in each frame in which it counts, and none in any ot
   lives = Lives.of(demo.sequence(), demo.screen, demo.frames)
   for frame in 0..demo.frames + 2 {
     alive = lives.all.filter(life => life.span.start <= frame < life.span.end)
-    expect alive.map(life => Int(life.buffer)).sorted() == demo.counted_in(frame)
+    expect alive.map(life => Int(life.buffer)).sorted() == model.counted_in(demo, frame)
   }
 }

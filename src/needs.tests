@@ -1,15 +1,16 @@
 import ./frames { Frames }
 import ./generators { Choices, choppy_demo, random_demo, small_demo }
+import ./model
 import ./sketches { Demo, buffer_name }
 
 fn expect_counts(demo: Demo) {
-  totals = List.filled_by(demo.frames, frame => i128(demo.bytes_in(frame)))
+  totals = List.filled_by(demo.frames, frame => i128(model.bytes_in(demo, frame)))
   needs = of_scenes(Lives.of(demo.sequence(), demo.screen, demo.frames))
   expect needs.flat_map(need => List.filled(need.span.end - need.span.start, need.bytes)) == totals
 
   bytes = totals.max() else 0
   frame = totals.find(bytes)
-  buffers = demo.counted_in(frame else 0).map(buffer_name)
+  buffers = model.counted_in(demo, frame else 0).map(buffer_name)
   expect smallest_budget(demo.sequence(), demo.screen, demo.frames)
     == SmallestBudget { bytes, frame: frame.map(at => Int(at)), buffers }
 }

@@ -1,6 +1,7 @@
 import random
 import ./frames { Frames }
 import ./generators { Choices, choppy_demo, random_demo, small_demo }
+import ./model
 import ./plain_scheduler as plain
 import ./sketches { Demo, Role, Sketch }
 
@@ -44,7 +45,7 @@ fn Rig.new(sketches: [Sketch], spare_bytes: Size, frames_in_flight: Size) -> Rig
 fn Rig.of(demo: Demo, spare_bytes: Size, frames_in_flight: Size) -> Rig {
   Demo { screen, frames, .. } = demo
   sequence = demo.sequence()
-  bytes = demo.least_bytes() + spare_bytes
+  bytes = model.least_bytes(demo) + spare_bytes
   scheduler = Scheduler.new(demo.excerpt(), bytes, frames_in_flight)
   memory = List.filled(scheduler.buffers.renamer.slot_bytes.size, black)
   Rig {
@@ -165,7 +166,8 @@ fn Rig.finish(edit self, at: Int) {
 fn Rig.expect_no_needless_wait(self) {
   cut = @scheduler.leases.opened
   if cut < min(@shown + @frames_in_flight, @demo.frames) {
-    expect @demo.bytes_of(buffer => @demo.copies_at_cut(buffer, @shown, cut)) > @budget
+    expect model.bytes_of(@demo, buffer => model.copies_at_cut(@demo, buffer, @shown, cut))
+      > @budget
   }
 }
 
@@ -217,7 +219,10 @@ fn Rig.has_pixels(self, turn: Turn) -> Bool {
 
     // Those who read it black, before a frame in which it didn't count, had other memory.
     var first = turn.0
-    while first > 0 and (writer != black or @demo.count_of(buffer, first - 1) > 0) { first -= 1 }
+    while first > 0 and (writer != black or model.count_of(@demo, buffer, first - 1) > 0) {
+      first -= 1
+    }
+
     readers = @turns_before(turn).filter(other => {
       writer < other and other.0 >= first and @role(other, buffer).reads
     })
@@ -420,7 +425,7 @@ test "with just room for the scenes in flight and their spares, a pass waits onl
   in_flight: InFlight,
 ) {
   demo = each(random_demo(seed), choppy_demo(seed))
-  var rig = Rig.of(demo, demo.roomy_bytes(in_flight) - demo.least_bytes(), in_flight)
+  var rig = Rig.of(demo, model.roomy_bytes(demo, in_flight) - model.least_bytes(demo), in_flight)
   rig.play_eagerly(seed)
 }
 
@@ -435,7 +440,7 @@ test "a spare that a later scene has borrowed is passed on as soon as it's free"
   var demo = Demo.with_buffers([(20, 10), (20, 10), (19, 10)], frames: 8)
   demo.add([(1, :overwrite)], 0, 4)
   for buffer in [2, 3] { demo.add([(buffer, :overwrite)], 4, 8) }
-  var rig = Rig.of(demo, 400 + 6 * 800 - demo.least_bytes(), 8)
+  var rig = Rig.of(demo, 400 + 6 * 800 - model.least_bytes(demo), 8)
   rig.start_all()
   for step in [0, 3] {
     for frame in 0..4 { rig.finish_turn((frame, step)) }

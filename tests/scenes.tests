@@ -2,6 +2,7 @@
 
 import overlap { Canvas, Frames, Options, Pass, Picture, Pixel, Played, Sequence, SmallestBudget }
 import tasks
+import ../src/model
 import ../src/sketches { Demo }
 
 const screen = 0
@@ -27,7 +28,7 @@ fn expect_smallest(demo: Demo, bytes: Size, frame: Int, buffers: List<Text>) {
     and at == frame
 
   played = play(sequence, demo.frames, bytes)
-  expect played.state == demo.frames_in_order() and played.trace.memory_bytes == bytes
+  expect played.state == model.frames_in_order(demo) and played.trace.memory_bytes == bytes
 }
 
 fn one_buffer_then_two() -> Demo {
@@ -63,7 +64,7 @@ test "the frames are the same when a scene starts on memory that the one before 
   demo.passes[0].roles[b] = each(:overwrite, :zoom)
   bytes = each(80_400, 120_400, 170_000)
   played = play(demo.sequence(), 20, bytes)
-  expect played.state == demo.frames_in_order() and played.trace.memory_bytes <= bytes
+  expect played.state == model.frames_in_order(demo) and played.trace.memory_bytes <= bytes
 }
 
 // Buffer b is a logo, and c is a fire.
@@ -112,8 +113,9 @@ test "however the threads take turns at a cut, the frames are the same" {
   demo.draw(2, 1, 3)
   demo.display(3, 3, 4)
   demo.display(b, 4, 6)
-  bytes = demo.least_bytes() + each(0, 12, 420)
-  expect simulate(only: [], () => play(demo.sequence(), 6, bytes).state) == demo.frames_in_order()
+  bytes = model.least_bytes(demo) + each(0, 12, 420)
+  expect simulate(only: [], () => play(demo.sequence(), 6, bytes).state)
+    == model.frames_in_order(demo)
 }
 
 const white: Pixel = 0xffffff
@@ -185,7 +187,7 @@ test "a scene that's far off counts, and the demo plays until it's stopped" {
     if shown.size == 12 { :stop } else { :go_on }
   })
 
-  expect played.state == demo.frames_in_order()
+  expect played.state == model.frames_in_order(demo)
 }
 
 test "a picture that show keeps stays as it was when its memory passes on" {
@@ -197,5 +199,5 @@ test "a picture that show keeps stays as it was when its memory passes on" {
     :go_on
   })
 
-  expect played.state.map(picture => copy picture.pixels()) == demo.frames_in_order()
+  expect played.state.map(picture => copy picture.pixels()) == model.frames_in_order(demo)
 }

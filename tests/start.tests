@@ -6,6 +6,7 @@ import overlap {
 import sim
 import tasks
 import ../src/generators { choppy_demo, random_demo }
+import ../src/model
 import ../src/sketches { Demo, buffer_name }
 
 const far = 1_000_000_000_000
@@ -189,8 +190,8 @@ test "from any start, and on any budget that's enough, the frames are the whole 
   in_flight: Few,
 ) {
   demo = each(random_demo(seed), choppy_demo(seed))
-  budget = demo.least_bytes() + each(0, spare % 2000)
-  (frames, whole) = (demo.frames_in_order(), play_from(demo, 0, budget).trace)
+  budget = model.least_bytes(demo) + each(0, spare % 2000)
+  (frames, whole) = (model.frames_in_order(demo), play_from(demo, 0, budget).trace)
   for start in 1..=demo.frames {
     played = play_from(demo, start, budget, workers, in_flight)
     expect played.state == frames[start..] and played.trace.memory_bytes <= budget
@@ -204,7 +205,7 @@ test "buffers that are swapped in each frame have the right pictures at the star
   cut = each(20, 21)
   for (from, to) in [(1, 3), (2, 1), (3, 2)] { demo.add([(from, :read), (to, :overwrite)], 1, cut) }
   demo.display(1, cut, none)
-  expect play_from(demo, 21, demo.least_bytes()).state == demo.frames_in_order()[21..]
+  expect play_from(demo, 21, model.least_bytes(demo)).state == model.frames_in_order(demo)[21..]
 }
 
 // Pass 1 zooms b, which it feeds from c, and pass 2 adds b to the screen. Pass 3 draws d just once.
@@ -219,8 +220,9 @@ fn with_feedback() -> Demo {
 
 test "however the threads take turns in the lead-in, the frames are the same" {
   demo = with_feedback()
-  budget = demo.least_bytes() + each(0, 12, 420)
-  expect simulate(only: [], () => play_from(demo, 5, budget).state) == demo.frames_in_order()[5..]
+  budget = model.least_bytes(demo) + each(0, 12, 420)
+  expect simulate(only: [], () => play_from(demo, 5, budget).state)
+    == model.frames_in_order(demo)[5..]
 }
 
 test "the trace has the demo's own numbers, and nothing of the lead-in" {
@@ -238,5 +240,5 @@ test "a pass's frames may be as far off as an Int allows" {
   (low, high) = (Int.min_value(), Int.max_value())
   var demo = with_feedback()
   demo.add([(3, :update)], each(low, 2, high), each(low, 2, 4, high))
-  expect play_from(demo, 5, demo.least_bytes()).state == demo.frames_in_order()[5..]
+  expect play_from(demo, 5, model.least_bytes(demo)).state == model.frames_in_order(demo)[5..]
 }
