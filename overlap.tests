@@ -3,7 +3,7 @@ import sim
 import tasks
 import ./src/generators { Choices, random_demo, small_demo }
 import ./src/model
-import ./src/player
+import ./src/playback { options_for, play_and_keep, slow_show }
 import ./src/sketches { Demo, Sketch, buffer_name }
 
 type Spare = Size where it <= 100
@@ -24,21 +24,6 @@ const with_feedback = Demo.of(
 
 const roomy = Options { screen: "a", budget_bytes: 1000, frames: 6, workers: 3 }
 
-fn keep_pixels(edit shown: List<List<Pixel>>, frame: Frame) -> Flow {
-  expect frame.number == shown.size
-  shown.push(frame.picture.pixels())
-  :go_on
-}
-
-fn frames_played(demo: Demo, options: Options) -> List<List<Pixel>> {
-  play(demo.sequence(), options, List<List<Pixel>>(), keep_pixels).state
-}
-
-// On a test's clock every pass is brief, and so most run on one worker. This spreads them all.
-fn frames_spread(demo: Demo, options: Options) -> List<List<Pixel>> {
-  player.play(demo.sequence(), options, List<List<Pixel>>(), keep_pixels, brief_limit: 0s).state
-}
-
 test "any sequence gives the frames of its passes in order" (
   choices: Choices,
   spare: Spare,
@@ -46,28 +31,10 @@ test "any sequence gives the frames of its passes in order" (
   frames_in_flight: Few,
 ) {
   demo = small_demo(choices)
-  (screen, budget_bytes) = (buffer_name(demo.screen), model.least_bytes(demo) + spare)
-  options = Options { screen, budget_bytes, frames: 5, workers, frames_in_flight }
-  expect frames_played(demo, options) == model.frames_in_order(demo)
-  expect frames_spread(demo, options) == model.frames_in_order(demo)
-}
-
-fn frames_of(
-  demo: Demo,
-  spare: Size,
-  workers: Few,
-  in_flight: Few,
-  brief_limit: Duration,
-) -> List<List<Pixel>> {
-  options = Options {
-    screen: buffer_name(demo.screen),
-    budget_bytes: model.least_bytes(demo) + spare,
-    frames: demo.frames,
-    workers,
-    frames_in_flight: in_flight,
-  }
-
-  player.play(demo.sequence(), options, List<List<Pixel>>(), keep_pixels, brief_limit).state
+  options = options_for(demo, model.least_bytes(demo) + spare, workers, frames_in_flight)
+  expect play_and_keep(demo.sequence(), options).state == model.frames_in_order(demo)
+  expect play_and_keep(demo.sequence(), options, brief_limit: 0s).state
+    == model.frames_in_order(demo)
 }
 
 test "a long demo with many scenes gives the frames of its passes in order" (
@@ -77,20 +44,17 @@ test "a long demo with many scenes gives the frames of its passes in order" (
   in_flight: Few,
 ) {
   demo = random_demo(seed)
-  expect frames_of(demo, each(0, spare % 2000), workers, in_flight, each(0s, 50us))
+  options = options_for(demo, model.least_bytes(demo) + each(0, spare % 2000), workers, in_flight)
+  expect play_and_keep(demo.sequence(), options, brief_limit: each(0s, 50us)).state
     == model.frames_in_order(demo)
 }
 
 test "however the threads take turns, with few spares or none, the frames are the same" {
   options = Options { ..roomy, budget_bytes: model.least_bytes(with_feedback) + each(0, 24, 1000) }
 
-  is_spread = each(false, true)
+  brief_limit = each(50us, 0s)
   shown = simulate(only: [], () => {
-    if is_spread {
-      frames_spread(with_feedback, options)
-    } else {
-      frames_played(with_feedback, options)
-    }
+    play_and_keep(with_feedback.sequence(), options, brief_limit: brief_limit).state
   })
 
   expect shown == model.frames_in_order(with_feedback)
@@ -114,17 +78,20 @@ test "however the threads take turns and whatever the passes take, the demo play
   in_flight: Few,
 ) {
   demo = Demo { ..with_feedback, frames: 8 }
+  options = options_for(demo, model.least_bytes(demo) + 24 * (seed % 3), workers, in_flight)
   with Clock = UnevenClock { rng: random.new(seed), time: Clock.monotonic() } {
-    shown = simulate(only: [], () => frames_of(demo, 24 * (seed % 3), workers, in_flight, 50us))
+    shown = simulate(only: [], () => play_and_keep(demo.sequence(), options).state)
     expect shown == model.frames_in_order(demo)
   }
 }
 
 test "the defaults play too, as do no frames and no passes" {
-  expect frames_played(with_feedback, Options { screen: "c", budget_bytes: 1000, frames: 3 })
+  sequence = with_feedback.sequence()
+  expect play_and_keep(sequence, Options { screen: "c", budget_bytes: 1000, frames: 3 }).state
     == model.frames_in_order(Demo { ..with_feedback, screen: 2, frames: 3 })
-  expect frames_played(with_feedback, Options { ..roomy, frames: 0 }).is_empty()
-  expect frames_played(Demo.of([]), Options { ..roomy, screen: "d", frames: 2 }) == [[0, 0], [0, 0]]
+  expect play_and_keep(sequence, Options { ..roomy, frames: 0 }).state.is_empty()
+  expect play_and_keep(Demo.of([]).sequence(), Options { ..roomy, screen: "d", frames: 2 }).state
+    == [[0, 0], [0, 0]]
 }
 
 test "a picture that show keeps isn't drawn over" {
@@ -145,7 +112,7 @@ test "a pass that swaps its canvases doesn't mix up their buffers" {
   var sequence = Demo.of([]).sequence()
   sequence.add_pass(Pass { name: "swap", effect: swap_and_draw, overwrites: ["a", "d"] })
   options = Options { ..roomy, screen: "d", frames: 2 }
-  expect play(sequence, options, List<List<Pixel>>(), keep_pixels).state == [[7, 7], [7, 7]]
+  expect play_and_keep(sequence, options).state == [[7, 7], [7, 7]]
 }
 
 fn flip(_frame: Int, inputs: [Picture], edit outputs: [Canvas]) {
@@ -157,7 +124,7 @@ test "a page flip reads both pages, and overwrites each with the other" {
     Sketch { roles: [:ignore, :overwrite, :ignore, :ignore], during: Frames { end: 1 } },
   ]).sequence()
   sequence.add_pass(Pass { name: "flip", effect: flip, reads: ["b", "a"], overwrites: ["a", "b"] })
-  shown = play(sequence, Options { ..roomy, frames: 4 }, List<List<Pixel>>(), keep_pixels).state
+  shown = play_and_keep(sequence, Options { ..roomy, frames: 4 }).state
   (drawn, black) = (shown[0], List.filled(6, Pixel(0)))
   expect drawn != black and shown == [drawn, black, drawn, black]
 }
@@ -176,7 +143,7 @@ test "a pass may read a buffer twice" {
   })
 
   options = Options { ..roomy, screen: "d", frames: 3 }
-  expect play(sequence, options, List<List<Pixel>>(), keep_pixels).state == [[1, 1], [3, 3], [7, 7]]
+  expect play_and_keep(sequence, options).state == [[1, 1], [3, 3], [7, 7]]
 }
 
 test "show can stop an endless sequence" {
@@ -270,17 +237,12 @@ test "whenever a stall comes and however long it is, no frame is over 2 ms early
 
 test "a deadline ends the wait for a frame's turn" {
   options = Options { ..roomy, interval: 1h }
-  expect tasks.limit_waits(1s, () => frames_played(with_feedback, options)) fails :canceled
+  sequence = with_feedback.sequence()
+  expect tasks.limit_waits(1s, () => play_and_keep(sequence, options)) fails :canceled
 }
 
-// Showing is slow here, so the workers get as far ahead as they can.
 fn trace_of(demo: Demo, options: Options) -> Trace {
-  played = play(demo.sequence(), options, 0, (edit _, _) => {
-    _ = tasks.sleep(10ms)
-    :go_on
-  })
-
-  played.trace
+  play_and_keep(demo.sequence(), options, slow_show).trace
 }
 
 fn draw_nothing(_frame: Int, _inputs: [Picture], edit _outputs: [Canvas]) {}
@@ -325,11 +287,7 @@ test "a texture that's loaded once leaves the spares to the screen" {
 
   // There's room for a second texture, or for four more screens.
   options = Options { ..roomy, budget_bytes: 2 * 64 + 16 }
-  played = play(sequence, options, 0, (edit _, _) => {
-    _ = tasks.sleep(10ms)
-    :go_on
-  })
-
+  played = play_and_keep(sequence, options, slow_show)
   expect played.trace.events.all(event => event.lacked_spare is none)
 }
 
@@ -370,11 +328,10 @@ test "the trace names the feedback effects, and no other pass" {
 }
 
 test "options that can't be met are refused" {
-  expect frames_played(with_feedback, Options { ..roomy, screen: "x" }) fails :unknown_screen("x")
-  expect frames_played(with_feedback, Options {
-    ..roomy,
-    budget_bytes: 103,
-  }) fails :budget_too_small(104, 0)
+  sequence = with_feedback.sequence()
+  (unknown, tight) = (Options { ..roomy, screen: "x" }, Options { ..roomy, budget_bytes: 103 })
+  expect play_and_keep(sequence, unknown) fails :unknown_screen("x")
+  expect play_and_keep(sequence, tight) fails :budget_too_small(104, 0)
 }
 
 test "a program can ask for the smallest budget, unless its screen is unknown" {

@@ -1,6 +1,7 @@
 // Small demos that are worked out by hand, from declaring them to reading their traces.
 
 import overlap { Canvas, Frames, Options, Pass, Picture, Pixel, Played, Sequence }
+import ../src/playback { play_and_keep }
 
 const usual = Options { screen: "screen", budget_bytes: 4000, workers: 4 }
 
@@ -21,10 +22,8 @@ fn with_buffers(names: [Text]) -> Sequence {
 }
 
 fn first_pixels(sequence: Sequence, options: Options) -> Played<List<Pixel>> {
-  overlap.play(sequence, options, List<Pixel>(), (edit pixels, frame) => {
-    pixels.push(frame.picture.row(0)[0])
-    :go_on
-  })
+  Played { state, trace } = play_and_keep(sequence, options)
+  Played { state: state.map(pixels => pixels[0]), trace }
 }
 
 test "each refusal says what's wrong" {

@@ -1,33 +1,23 @@
 // Demos whose scenes share the budget. test/scenes.sh plays the large ones on real threads.
 
-import overlap { Canvas, Frames, Options, Pass, Picture, Pixel, Played, Sequence, SmallestBudget }
-import tasks
+import overlap { Canvas, Frames, Options, Pass, Picture, Pixel, SmallestBudget }
 import ../src/model
+import ../src/playback { options_for, play_and_keep, slow_show }
 import ../src/sketches { Demo }
 
 const screen = 0
 const b = 1
 const c = 2
 
-// Showing is slow, so the workers get as far ahead as they can.
-fn play(sequence: Sequence, frames: Size, budget_bytes: Size) -> Played<List<List<Pixel>>> {
-  options = Options { screen: "a", budget_bytes, frames, workers: 4 }
-  overlap.play(sequence, options, List<List<Pixel>>(), (edit shown, frame) => {
-    shown.push(frame.picture.pixels())
-    _ = tasks.sleep(10ms)
-    :go_on
-  })
-}
-
 fn expect_smallest(demo: Demo, bytes: Size, frame: Int, buffers: List<Text>) {
   sequence = demo.sequence()
   expect overlap.smallest_budget(sequence, "a", demo.frames)
     == SmallestBudget { bytes, frame, buffers }
-  expect play(sequence, demo.frames, bytes - 1) fails :budget_too_small(needed, at)
+  expect play_and_keep(sequence, options_for(demo, bytes - 1)) fails :budget_too_small(needed, at)
     and needed == bytes
     and at == frame
 
-  played = play(sequence, demo.frames, bytes)
+  played = play_and_keep(sequence, options_for(demo, bytes), slow_show)
   expect played.state == model.frames_in_order(demo) and played.trace.memory_bytes == bytes
 }
 
@@ -45,8 +35,9 @@ test "a scene's memory passes to buffers of other sizes" {
 
 test "a pass that waits for an earlier scene's memory had no spare, and isn't renamed" {
   is_roomy = each(false, true)
-  trace =
-    play(one_buffer_then_two().sequence(), 20, if is_roomy { 1_000_000 } else { 44_400 }).trace
+  demo = one_buffer_then_two()
+  options = options_for(demo, if is_roomy { 1_000_000 } else { 44_400 })
+  trace = play_and_keep(demo.sequence(), options, slow_show).trace
   pass = trace.events.first_where(event => event.pass == "pass 2") else panic("it ran")
   show = trace.events.last_where(event => event.frame == 9) else panic("it was shown")
   expect pass.frame == 10 and pass.renamed.is_empty() and trace.feedback.is_empty()
@@ -63,7 +54,7 @@ test "the frames are the same when a scene starts on memory that the one before 
   demo.draw(c, 10, 20)
   demo.passes[0].roles[b] = each(:overwrite, :zoom)
   bytes = each(80_400, 120_400, 170_000)
-  played = play(demo.sequence(), 20, bytes)
+  played = play_and_keep(demo.sequence(), options_for(demo, bytes), slow_show)
   expect played.state == model.frames_in_order(demo) and played.trace.memory_bytes <= bytes
 }
 
@@ -86,10 +77,11 @@ test "a picture is carried only to frames that are asked for, and that don't red
 }
 
 test "no frames need no memory" {
-  sequence = logo_and_fire(0, false).sequence()
+  demo = logo_and_fire(0, false)
+  sequence = demo.sequence()
   expect overlap.smallest_budget(sequence, "a", 0)
     == SmallestBudget { bytes: 0, frame: none, buffers: [] }
-  expect play(sequence, 0, 0).trace.memory_bytes == 0
+  expect play_and_keep(sequence, options_for(demo, 0)).trace.memory_bytes == 0
 }
 
 // Buffer b is an echo, and c is a fire.
@@ -113,8 +105,8 @@ test "however the threads take turns at a cut, the frames are the same" {
   demo.draw(2, 1, 3)
   demo.display(3, 3, 4)
   demo.display(b, 4, 6)
-  bytes = model.least_bytes(demo) + each(0, 12, 420)
-  expect simulate(only: [], () => play(demo.sequence(), 6, bytes).state)
+  options = options_for(demo, model.least_bytes(demo) + each(0, 12, 420))
+  expect simulate(only: [], () => play_and_keep(demo.sequence(), options, slow_show).state)
     == model.frames_in_order(demo)
 }
 
@@ -135,8 +127,8 @@ fn show_range(_frame: Int, inputs: [Picture], edit outputs: [Canvas]) {
 }
 
 test "a buffer that nothing has written is black, whatever its memory held" {
-  var sequence =
-    Demo.with_buffers([(20, 20), (20, 20), (20, 20), (1000, 1000)], frames: 15).sequence()
+  demo = Demo.with_buffers([(20, 20), (20, 20), (20, 20), (1000, 1000)], frames: 15)
+  var sequence = demo.sequence()
   sequence.add_pass(Pass {
     name: "whiten",
     effect: whiten,
@@ -158,9 +150,9 @@ test "a buffer that nothing has written is black, whatever its memory held" {
 
   expect overlap.smallest_budget(sequence, "a", 15)
     == SmallestBudget { bytes: 2000, frame: 0, buffers: ["a", "b"] }
-  expect play(sequence, 15, 1999) fails :budget_too_small(2000, 0)
+  expect play_and_keep(sequence, options_for(demo, 1999)) fails :budget_too_small(2000, 0)
 
-  played = play(sequence, 15, each(2000, 3600, 100_000))
+  played = play_and_keep(sequence, options_for(demo, each(2000, 3600, 100_000)), slow_show)
   expected: List<Pixel> = [white, white, white, white, white, 0, 0, 0, 0, 0, 1, 2, 3, 4, 5]
   expect played.state.map(pixels => (pixels[0], pixels[1])) == expected.map(pixel => (pixel, pixel))
   expect not played.trace.events.any(event => event.renamed.has("d"))

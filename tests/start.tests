@@ -4,10 +4,10 @@ import overlap {
   Canvas, Flow, Frame, Frames, Options, Pass, Picture, Pixel, Played, Sequence, Trace,
 }
 import sim
-import tasks
 import ../src/generators { choppy_demo, random_demo }
 import ../src/model
-import ../src/sketches { Demo, buffer_name }
+import ../src/playback { options_for, play_and_keep, slow_show }
+import ../src/sketches { Demo }
 
 const far = 1_000_000_000_000
 const ten_frames = Options { screen: "a", budget_bytes: 400, frames: 10, workers: 4 }
@@ -161,22 +161,8 @@ test "a texture that was loaded long before the start is there" {
 
 type Few = Size where 1 <= it <= 4
 
-// Showing is slow, so the workers get as far ahead as they can.
-fn play_from(
-  demo: Demo,
-  start: Size,
-  budget_bytes: Size,
-  workers: Few = 3,
-  frames_in_flight: Few = 4,
-) -> Played<List<List<Pixel>>> {
-  screen = buffer_name(demo.screen)
-  options = Options { screen, budget_bytes, frames: demo.frames, start, workers, frames_in_flight }
-  overlap.play(demo.sequence(), options, List<List<Pixel>>(), (edit shown, frame) => {
-    expect frame.number == start + shown.size
-    shown.push(frame.picture.pixels())
-    _ = tasks.sleep(10ms)
-    :go_on
-  })
+fn starting_at(demo: Demo, start: Size, budget_bytes: Size) -> Options {
+  Options { ..options_for(demo, budget_bytes, workers: 3, frames_in_flight: 4), start }
 }
 
 fn passes_from(trace: Trace, start: Int) -> List<Text> {
@@ -191,9 +177,11 @@ test "from any start, and on any budget that's enough, the frames are the whole 
 ) {
   demo = each(random_demo(seed), choppy_demo(seed))
   budget = model.least_bytes(demo) + each(0, spare % 2000)
-  (frames, whole) = (model.frames_in_order(demo), play_from(demo, 0, budget).trace)
+  (sequence, frames) = (demo.sequence(), model.frames_in_order(demo))
+  whole = play_and_keep(sequence, starting_at(demo, 0, budget), slow_show).trace
+  options = options_for(demo, budget, workers, in_flight)
   for start in 1..=demo.frames {
-    played = play_from(demo, start, budget, workers, in_flight)
+    played = play_and_keep(sequence, Options { ..options, start }, slow_show)
     expect played.state == frames[start..] and played.trace.memory_bytes <= budget
     expect passes_from(played.trace, 0) == passes_from(whole, start)
   }
@@ -205,7 +193,9 @@ test "buffers that are swapped in each frame have the right pictures at the star
   cut = each(20, 21)
   for (from, to) in [(1, 3), (2, 1), (3, 2)] { demo.add([(from, :read), (to, :overwrite)], 1, cut) }
   demo.display(1, cut, none)
-  expect play_from(demo, 21, model.least_bytes(demo)).state == model.frames_in_order(demo)[21..]
+  options = starting_at(demo, 21, model.least_bytes(demo))
+  expect play_and_keep(demo.sequence(), options, slow_show).state
+    == model.frames_in_order(demo)[21..]
 }
 
 // Pass 1 zooms b, which it feeds from c, and pass 2 adds b to the screen. Pass 3 draws d just once.
@@ -220,13 +210,15 @@ fn with_feedback() -> Demo {
 
 test "however the threads take turns in the lead-in, the frames are the same" {
   demo = with_feedback()
-  budget = model.least_bytes(demo) + each(0, 12, 420)
-  expect simulate(only: [], () => play_from(demo, 5, budget).state)
+  options = starting_at(demo, 5, model.least_bytes(demo) + each(0, 12, 420))
+  expect simulate(only: [], () => play_and_keep(demo.sequence(), options, slow_show).state)
     == model.frames_in_order(demo)[5..]
 }
 
 test "the trace has the demo's own numbers, and nothing of the lead-in" {
-  trace = play_from(with_feedback(), 5, 1000, workers: 1).trace
+  demo = with_feedback()
+  options = Options { ..starting_at(demo, 5, 1000), workers: 1 }
+  trace = play_and_keep(demo.sequence(), options, slow_show).trace
   expect trace.feedback.map(found => (found.passes, found.first_frame, found.last_frame)).sorted()
     == [(["pass 1"], 5, 7), (["pass 2", "(show)"], 5, 7)]
 
@@ -240,5 +232,7 @@ test "a pass's frames may be as far off as an Int allows" {
   (low, high) = (Int.min_value(), Int.max_value())
   var demo = with_feedback()
   demo.add([(3, :update)], each(low, 2, high), each(low, 2, 4, high))
-  expect play_from(demo, 5, model.least_bytes(demo)).state == model.frames_in_order(demo)[5..]
+  options = starting_at(demo, 5, model.least_bytes(demo))
+  expect play_and_keep(demo.sequence(), options, slow_show).state
+    == model.frames_in_order(demo)[5..]
 }
