@@ -37,13 +37,13 @@ pub type Order = run | rest(Rest) | quit
 pub data Bells { workers: List<Notify>, presenter: Notify }
 
 pub type Board {
-  scheduler: Scheduler,
+  internal readonly scheduler: Scheduler,
   // There's one for each life.
   shapes: List<Shape>,
   slots: Slots,
   recording: Recording,
   bells: Bells,
-  timings: Timings,
+  internal readonly timings: Timings,
   // For each step, what its last pass's was.
   coverages: List<Coverage>,
   crew: Crew,

@@ -1,3 +1,6 @@
+import ./sketches { Demo }
+import ./studio { trace_of }
+
 fn event(frame: Size, pass: Str, worker: Size?, start: Duration, end: Duration) -> Event {
   Event { frame, pass, worker, start, end, renamed: [], awaited: none, lacked_spare: none }
 }
@@ -105,4 +108,20 @@ test "a loop is given as a part of the frame just if it's printed as no more tha
 
 fn printed(time: Duration) -> F64 {
   in_ms(time).trim_suffix(" ms").to_float() else panic("a number")
+}
+
+// Returns the summary of three frames of a zoomer, which takes 10 ms in the last two.
+fn summary_of_zoomer(first_time: Duration, interval: Duration) -> Text {
+  var demo = Demo.with_buffers([], frames: 3)
+  demo.add([(demo.screen, :zoom)], 0, none)
+  times = [first_time, 10ms, 10ms]
+  trace_of(demo, 4000, (frame, step) => if step == 0 { times[frame] } else { 0s }, interval)
+    .summary()
+}
+
+test "a loop whose first frame was slow isn't said to need more than the whole frame" {
+  expect summary_of_zoomer(70ms, 0s)
+    .ends_with("\nFeedback through a in frames 0 to 2 (pass 0) needs 30.00 ms a frame.")
+  expect summary_of_zoomer(70ms, 100ms).ends_with("needs 30.00 ms of each 100.00 ms frame.")
+  expect summary_of_zoomer(10ms, 0s).ends_with("needs 10.00 ms of each 10.00 ms frame.")
 }
