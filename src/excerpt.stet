@@ -12,7 +12,7 @@ import ./frames { Frames, Point, Span, runs_in }
 import ./lead_in { Selection, is_roster_of }
 import ./lives { Lives }
 import ./needs
-import ./roster { Roster, go_back, keeps_first_frames }
+import ./roster { Roster, keeps_first_frames }
 import ./sequence { Sequence, Step, does_at, feeds, is_left_alone, runs_at }
 
 pub data Excerpt {

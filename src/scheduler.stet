@@ -13,7 +13,7 @@ import ./frames { span_of }
 import ./leases { Change, Leases, bytes_of, copies_in, has_change, size_of }
 import ./line { Binding, Seat }
 import ./lives { Life, LifeUse, may_go_together }
-import ./needs { zooms }
+import ./needs
 import ./renamer { Renamer, granted_bytes, owes_nothing }
 import ./ring { Ring }
 import ./script { Script, is_next, step_before }
