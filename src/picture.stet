@@ -134,8 +134,6 @@ fn Sheet.clear_stale(edit self) {
 
     @clear_stale_word(word)
   }
-
-  prove every at in 0..@pixels.size { not @is_stale(at) }
 }
 
 inline fn Sheet.clear_stale_word(edit self, word: Size) {

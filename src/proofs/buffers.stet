@@ -126,8 +126,5 @@ proof fn finds_previous_write(buffers: Buffers, number: Int) {
   // Any other write before this binding was to an earlier version, or was done before that one.
   prove every earlier in 0..number {
     if writes_to(seats[earlier], seat.life) { found is some(last) and earlier <= last }
-  } by {
-    has_memory(buffers, number)
-    cases seats[earlier].version == seat.version
   }
 }

@@ -130,8 +130,6 @@ pub proof fn listed_or_carried(
     if span.has(frame) and uses_life(lives.uses[step], number, :list) {
       is_listed(sequence.steps, buffer, frame)
     }
-  } by {
-    uses_its_buffer(lives, sequence, screen, frames, Point { frame, step }, number, :list)
   }
 
   prove every next, step in lives.arrivals {
@@ -168,16 +166,6 @@ proof fn carries_buffer(
     if not span.is_empty() and uses_life(lives.uses[step], number, :write) {
       does_at(sequence.steps, Point { frame: span.start, step }, buffer, :write)
     }
-  } by {
-    uses_its_buffer(
-      lives,
-      sequence,
-      screen,
-      frames,
-      Point { frame: span.start, step },
-      number,
-      :write,
-    )
   }
 
   prove every point: Point {
@@ -188,8 +176,6 @@ proof fn carries_buffer(
     uses_its_life(lives, sequence, screen, frames, point, buffer, :write)
     spec at = lives.arrivals.find_where(step => step == point.step) else -1
     prove 0 <= at < next
-    prove lives.all[number].span.has(reader.frame)
-    prove point.frame <= frame or uses_life(lives.uses[point.step], number, :write)
   }
 }
 

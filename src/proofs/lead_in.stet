@@ -235,6 +235,7 @@ proof fn walk_finds(
       has_step(walk.needed, writer.step)
     }
   } by {
+    // No step writes the buffer between the two, whether or not they're in one frame.
     prove walk.writes(buffer, writer.step)
     if writer.frame == frame {
       prove walk.leaves_alone(buffer, writer.step + 1, until)

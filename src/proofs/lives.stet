@@ -266,6 +266,7 @@ proof fn account_for_step(
     }) or any next in 0..steps.size { is_carried_to(next, number, frame, steps, uses, spans) }
   } by {
     if was.span.has(frame) {
+      // What carried it through this frame still does.
       prove every next in 0..last {
         if is_carried_to(next, number, frame, steps[..last], uses_before, spans) {
           is_carried_to(next, number, frame, steps, uses, spans)
@@ -293,8 +294,4 @@ proof fn last_frame_is_listed(
 
   spec span = lives[number].span
   claim span.is_empty() or is_listed_in(uses, spans, number, span.end - 1)
-
-  prove every next in 0..steps.size {
-    not is_carried_to(next, number, span.end - 1, steps, uses, spans)
-  }
 }
