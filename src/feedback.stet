@@ -8,7 +8,7 @@ import ./lives { Lives }
 import ./montage { Montage }
 import ./recording { Record }
 import ./sweep { Sweep }
-import ./waits { Waits }
+import ./waits { Tie, Waits }
 
 pub data Feedback {
   // It was seen from the first of these frames to the last.
@@ -65,8 +65,14 @@ fn start_unless_one_frame(scene: Span) -> Int? {
 fn loops_in(records: [Record], lives: Lives, is_montage: Bool) -> List<Loop> {
   waits = Waits.among(records, lives)
   var loops = group_steps(records, waits).map(steps => Loop { steps })
-  homes = homes_of(records, loops)
-  follow_chains(edit loops, records, waits, homes)
+  loop_of = loops_by_step(loops)
+  for Tie { step, awaited_step, life } in waits.ties {
+    if loop_of[step] == loop_of[awaited_step] { loops[loop_of[step]].carriers.add(life) }
+  }
+
+  // These say which loop each task is in.
+  homes = records.map(record => loop_of[record.step])
+  time_chains(edit loops, records, waits, homes)
   loops.retain(found => not found.carriers.is_empty())
 
   // A montage's waits may join up in a loop that no run of its frames really has.
@@ -85,38 +91,33 @@ fn group_steps(records: [Record], waits: Waits) -> List<List<Size>> {
   var steps = Set<Size>(), edges = Set<(Size, Size)>()
   for task, record in records {
     steps.add(record.step)
-    for wait in waits.of_task(task) { edges.add((records[wait.task].step, record.step)) }
+    for earlier in waits.awaited_by(task) { edges.add((records[earlier].step, record.step)) }
   }
 
   graph.strongly_connected_components(steps.keys(), edges.keys())
 }
 
-// Returns which loop each task is in.
-fn homes_of(records: [Record], loops: [Loop]) -> List<Size> {
+fn loops_by_step(loops: [Loop]) -> Map<Size, Size> {
   var loop_of = Map<Size, Size>()
   for at, one in loops {
     for step in one.steps { loop_of[step] = at }
   }
 
-  records.map(record => loop_of[record.step])
+  loop_of
 }
 
-// Finds each loop's carriers and its longest chain.
-fn follow_chains(edit loops: [Loop], records: [Record], waits: Waits, homes: [Size]) {
+// Finds each loop's longest chain of work.
+fn time_chains(edit loops: [Loop], records: [Record], waits: Waits, homes: [Size]) {
   // When each task would have ended, if it had waited for nothing but its own loop.
   var ends = List<Duration>()
   for task, record in records {
-    edit home = loops[homes[task]]
     var start = 0s
-    for wait in waits.of_task(task) {
-      if homes[wait.task] != homes[task] { continue }
-      start = max(start, ends[wait.task])
-      if wait.life is some(life) and records[wait.task].frame < record.frame {
-        home.carriers.add(life)
-      }
+    for earlier in waits.awaited_by(task) {
+      if homes[earlier] == homes[task] { start = max(start, ends[earlier]) }
     }
 
     ends.push(start + (record.end - record.start))
+    edit home = loops[homes[task]]
     home.longest_chain = max(home.longest_chain, ends[task])
   }
 }
@@ -125,8 +126,7 @@ fn follow_chains(edit loops: [Loop], records: [Record], waits: Waits, homes: [Si
 fn montage_of(records: [Record], waits: Waits, homes: [Size]) -> Montage {
   var montage = Montage.new()
   for task, record in records {
-    var awaited = waits.of_task(task).map(wait => wait.task)
-    awaited.retain(earlier => homes[earlier] == homes[task])
+    awaited = waits.awaited_by(task).filter(earlier => homes[earlier] == homes[task])
     montage.add(record.step, awaited)
   }
 

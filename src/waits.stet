@@ -5,31 +5,44 @@ import ./hazards { Hazards }
 import ./lives { Lives }
 import ./recording { Record }
 
-// A wait for an earlier task. It has no `life` if it's only that showing waits for the whole frame.
-pub data Wait { task: Size, life: Size? }
+// A step waits for another's work on an earlier frame, because they both use this life.
+pub data Tie { step: u32, awaited_step: u32, life: u32 }
 
-// Task n has the waits from `bounds[n]` up to `bounds[n + 1]`.
-pub type Waits { all: List<Wait>, bounds: List<Size> }
+pub type Waits {
+  // Task n waits for those from `bounds[n]` up to `bounds[n + 1]`.
+  awaited: List<Size> = [],
+  bounds: List<Size> = [0],
+  pub readonly ties: Set<Tie> = Set(),
+}
 
 // Takes the records of whole frames, in the order that their tasks were written.
 pub fn Waits.among(records: [Record], lives: Lives) -> Waits {
   show_step = lives.uses.size - 1
-  var waits = Waits { all: [], bounds: [0] }, hazards = Hazards.new(), last_show = 0
-  for task, record in records {
-    for on in hazards.add(task, lives.uses[record.step], oldest: 0) {
-      waits.all.push(Wait { task: on.task, life: on.life })
+  var waits = Waits {}, hazards = Hazards.new(), last_show = 0
+  for task, Record { frame, step, .. } in records {
+    for on in hazards.add(task, lives.uses[step], oldest: 0) {
+      waits.add(on.task)
+      earlier = records[on.task]
+      if earlier.frame < frame {
+        waits.ties.add(Tie { step, awaited_step: earlier.step, life: u32(on.life) })
+      }
     }
 
     // Showing waits for its frame's passes, and for the showing before it.
-    if record.step == show_step {
-      for earlier in last_show..task { waits.all.push(Wait { task: earlier, life: none }) }
+    if step == show_step {
+      for earlier in last_show..task { waits.add(earlier) }
       last_show = task
     }
 
-    waits.bounds.push(waits.all.size)
+    waits.bounds.push(waits.awaited.size)
   }
 
   waits
 }
 
-pub fn Waits.of_task(self, task: Size) -> [Wait] { @all[@bounds[task]..@bounds[task + 1]] }
+pub fn Waits.awaited_by(self, task: Size) -> [Size] { @awaited[@bounds[task]..@bounds[task + 1]] }
+
+// The latest task may wait for one other for thousands of buffers in a row, which is kept once.
+fn Waits.add(edit self, earlier: Size) {
+  if @awaited[@bounds[@bounds.size - 1]..].last() != earlier { @awaited.push(earlier) }
+}
