@@ -1,4 +1,5 @@
-// Demos whose scenes share the budget. test/scenes.sh plays the large ones on real threads.
+// Demos whose scenes share the budget. test/checks/scenes.stet plays the large ones on real
+// threads.
 
 import overlap { Canvas, Frames, Options, Pass, Picture, Pixel, SmallestBudget }
 import ../src/model
