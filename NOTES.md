@@ -1,4 +1,15 @@
+# Notes
 
+## Rules that must always hold
+1. Every frame is the same, pixel for pixel, as if all the passes from frame 0 on had run one after another, whatever the start. So a picture that a later frame needs is never lost, and no scene sees another's leftovers.
+2. Just the frames from the start on are delivered, in order, and none is skipped or repeated.
+3. A buffer is renamed only for a pass that overwrites all of it.
+4. Running out of spares delays work, but never deadlocks it. Any budget from the smallest up plays to the end, from any start.
+5. Buffers and spares never take more memory than the budget, even during a cut or on the way to the start.
+6. A pass waits only for the pixels that it needs, a spare, a worker, or its frame's turn to begin.
+7. The trace names each feedback effect that keeps frames from overlapping, and blames no other pass.
+8. At a cut, a scene never waits for memory that the earlier frames can no longer use.
+9. Away from a scene's cuts, a buffer that has a spare on one budget has one on every larger budget.
 
 ## Other rules
 These are the ones that neither SPEC.md nor README.md gives.
