@@ -41,3 +41,9 @@ build "s/budget_bytes: 8_000_000/$smallest/"
 expect_played
 build "s/budget_bytes: 8_000_000/$smallest - 1/"
 expect_refused 1843200
+
+# These buffers take eight terabytes, so asking about them has to allocate none of it.
+build 's/640, 360/1_000_000, 1_000_000/'
+expect_refused 8000000000000
+grep -q 'starts no threads and allocates no pixels' README.md ||
+  fail "README.md doesn't say that it's safe to ask about a demo that's too large to play."
