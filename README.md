@@ -86,6 +86,8 @@ Scenes hand their memory on to each other, so the smallest budget is the most th
 
 `play` refuses a smaller budget before it shows anything, and says what it needs and the first frame that needs it. `smallest_budget` tells you the same without playing, along with that frame's buffers. Both look at the whole demo, whatever the start.
 
+To play on just the smallest budget, pass `budget_bytes: Size(least.bytes)` in the example above. Asking for it starts no threads and allocates no pixels, so it's safe even for a demo that's too large to play.
+
 In each scene, the rest of the budget becomes spares, which are what let frames overlap. A larger budget can leave one buffer fewer spares, because another's now fits. Away from a cut, it never takes a buffer's last.
 
 The budget covers only pixels. The memory for the passes, the frames in flight, a start and the trace comes on top of it, and a million frames in flight take over a gigabyte. Stet's allocator may also keep memory that has been freed. Where each scene's sizes were far from the last one's, a process took up to 55 MB more than a budget of 33 MB, and up to 115 MB more than one of 500 MB.
